@@ -1,0 +1,48 @@
+// Times are whole minutes since the midnight that begins a run's day. A night shift runs on past
+// 1440, into the next day.
+import json { Json }
+
+pub const minutes_per_day = 1440
+
+pub type MinuteOfDay = Int where 0 <= it < minutes_per_day
+
+// The same hours of every day, up to but not including `to`. They cross midnight if `to` is the
+// smaller, and are the whole day if the two are equal.
+pub data Hours is Json { from: MinuteOfDay, to: MinuteOfDay }
+
+pub fn Hours.covers(self, minute: Int) -> Bool {
+  of_day = minute.floor_mod(minutes_per_day)
+  if @from < @to { @from <= of_day < @to } else { of_day >= @from or of_day < @to }
+}
+
+// When the hours that begin on a run's day are over.
+pub fn Hours.end(self) -> Int {
+  if @from < @to { @to } else { @to + minutes_per_day }
+}
+
+pub fn Hours.overlaps(self, starts: Int, ends: Int) -> Bool {
+  claim result == (any minute in starts..ends { @covers(minute) })
+
+  first_covered = if @covers(starts) { starts } else { next_time(@from, starts) }
+  prove @covers(first_covered)
+  first_covered < ends
+}
+
+// The first time from `now` on that a clock shows `of_day`.
+pub fn next_time(of_day: MinuteOfDay, now: Int) -> Int {
+  now + (of_day - now).floor_mod(minutes_per_day)
+}
+
+pub fn clock(minute: Int) -> Text {
+  of_day = minute.floor_mod(minutes_per_day)
+  "{(of_day / 60).zero_pad(2)}:{(of_day % 60).zero_pad(2)}"
+}
+
+pub fn Hours.label(self) -> Text {
+  if @from == @to { "all day" } else { "{clock(@from)}–{clock(@to)}" }
+}
+
+pub fn length(minutes: Int) -> Text {
+  if minutes < 60 { return "{minutes} min" }
+  if minutes % 60 == 0 { "{minutes / 60} h" } else { "{minutes / 60} h {minutes % 60} min" }
+}
