@@ -1,7 +1,11 @@
 // Short ways to build the values that the tests use.
 import time { Date }
+import ./city { City }
 import ./grid { Along, Corner, Place }
-import ./jobs { Depth, Report }
+import ./hours { Hours }
+import ./jobs { Depth, Job, Report }
+import ./stops { Stop }
+import ./trucks { Crew, Refill }
 
 pub fn corner(code: Str) -> Corner { Corner.parse(code) else panic("that's on the grid") }
 
@@ -19,3 +23,21 @@ pub fn report(
   place = Place { corner: corner(at), along }
   Report { number, place, width_cm: 100, depth_cm, promised: march(due) }
 }
+
+// The plant is at A1. A block takes 2 minutes, a fresh load 20 and a top-up 10.
+pub const town = City { plant: Corner { street: 1, avenue: 1 } }
+
+// This crew works from 07:00, which is minute 420, to 15:00.
+pub const ana = Crew {
+  id: 1,
+  name: "Ana",
+  capacity_kg: 500,
+  hot_minutes: 180,
+  shift: Hours { from: 420, to: 900 },
+}
+
+pub fn repair_at(id: Int, at: Str, depth_cm: Depth = 10) -> Stop {
+  Stop { id, work: :repair(Job(report(id, at: at, depth_cm: depth_cm))) }
+}
+
+pub fn plant_stop(kind: Refill) -> Stop { Stop { id: 0, work: :refill(kind) } }

@@ -1,0 +1,100 @@
+// Plays a crew's stops through in order, to find when it reaches each and what goes wrong there.
+import ./city { City }
+import ./grid { Corner }
+import ./jobs { Job }
+import ./lanes { KeepOpen, broken_rule, first_clear_start }
+import ./run_spec
+import ./stops { Stop }
+import ./trucks { Crew, Load, Refill }
+
+// Where a truck is, when, and with what.
+pub data Truck { corner: Corner, time: Int, load: Load }
+
+pub data Visit {
+  stop: Stop,
+  arrival: Truck,
+  starts: Int,
+  departure: Truck,
+  is_short: Bool = false,
+  is_cold: Bool = false,
+  broken_rule: KeepOpen? = none,
+  // From here the crew couldn't be back at the plant by the end of its shift.
+  is_overtime: Bool = false,
+}
+
+pub fn Visit.ends(self) -> Int { @departure.time }
+pub fn Visit.has_bad_mix(self) -> Bool { @is_short or @is_cold }
+
+pub fn Visit.is_flagged(self) -> Bool {
+  @is_short or @is_cold or @broken_rule is not none or @is_overtime
+}
+
+pub data Run { crew: Crew, visits: List<Visit>, returns: Int }
+
+pub fn estimate(stops: [Stop], crew: Crew, city: City) -> Run {
+  claim result.crew == crew and result.visits.size == stops.size
+  claim every i in 0..stops.size { result.visits[i].stop == stops[i] }
+  claim run_spec.is_chained(result.visits, crew, city)
+  claim every i in 0..stops.size { run_spec.has_exact_mix_flags(result.visits, i, crew) }
+  claim every visit in result.visits { run_spec.has_exact_lane_flag(visit, city) }
+
+  var truck = setting_out(crew, city), visits = List<Visit>()
+  for stop in stops {
+    invariant run_spec.is_chained(visits, crew, city)
+    invariant truck == run_spec.truck_before(visits, visits.size, crew, city)
+
+    visit = make_visit(truck, stop, crew, city)
+    truck = visit.departure
+    visits.push(visit)
+  }
+
+  prove every i in 0..stops.size { run_spec.has_exact_mix_flags(visits, i, crew) } by {
+    run_spec.load_before(visits, i, crew, city)
+  }
+
+  Run { crew, visits, returns: truck.driven_to(city.plant, city).time }
+}
+
+// A crew leaves the plant with a fresh load as its shift begins.
+pub fn setting_out(crew: Crew, city: City) -> Truck {
+  Truck { corner: city.plant, time: crew.shift.from, load: crew.fresh_load(crew.shift.from) }
+}
+
+fn Truck.driven_to(self, corner: Corner, city: City) -> Truck {
+  Truck { corner, time: @time + city.drive_minutes(@corner, corner), load: @load }
+}
+
+fn make_visit(truck: Truck, stop: Stop, crew: Crew, city: City) -> Visit {
+  claim result.stop == stop and run_spec.follows(truck, result, crew, city)
+  claim run_spec.has_exact_lane_flag(result, city)
+
+  match stop.work {
+    :repair(job) => repair(truck.driven_to(job.place().corner, city), stop, job, crew, city)
+    :refill(kind) => refill(truck.driven_to(city.plant, city), stop, kind, crew, city)
+  }
+}
+
+fn repair(arrival: Truck, stop: Stop, job: Job, crew: Crew, city: City) -> Visit {
+  var starts = arrival.time
+  if stop.waits_for_lane {
+    starts = first_clear_start(city.keep_open, job, starts) else starts
+  }
+
+  ends = starts + job.minutes()
+  Visit {
+    stop,
+    arrival,
+    starts,
+    departure: Truck { ..arrival, time: ends, load: arrival.load.after_laying(job.kg()) },
+    is_short: job.kg() > arrival.load.kg,
+    is_cold: ends > arrival.load.hot_until,
+    broken_rule: broken_rule(city.keep_open, job, starts, ends),
+    is_overtime: ends + city.drive_minutes(arrival.corner, city.plant) > crew.shift.end(),
+  }
+}
+
+fn refill(arrival: Truck, stop: Stop, kind: Refill, crew: Crew, city: City) -> Visit {
+  ends = arrival.time + city.refill_minutes(kind)
+  departure = Truck { ..arrival, time: ends, load: arrival.load.refilled(kind, crew, ends) }
+  Visit { stop, arrival, starts: arrival.time, departure }
+}

@@ -1,0 +1,24 @@
+// A stop is something for a crew to drive to.
+import json { Json }
+import ./jobs { Job }
+import ./trucks { Refill }
+
+pub type Work = repair(Job) | refill(Refill)
+pub Work is Json
+
+pub data Stop is Json {
+  key id: Int,
+  work: Work,
+  // The crew parks until the lane may be closed, while its mix goes on cooling.
+  waits_for_lane: Bool = false,
+}
+
+pub fn Stop.job(self) -> Job? {
+  if @work is :repair(job) { job } else { none }
+}
+
+pub fn Stop.is_repair(self) -> Bool { @work is :repair(_) }
+
+pub fn Stop.kg(self) -> Int {
+  if @work is :repair(job) { job.kg() } else { 0 }
+}
