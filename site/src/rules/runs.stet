@@ -31,6 +31,12 @@ pub fn Visit.is_flagged(self) -> Bool {
 
 pub data Run { crew: Crew, visits: List<Visit>, returns: Int }
 
+pub fn Run.stops(self) -> List<Stop> { @visits.map(visit => visit.stop) }
+pub fn Run.flag_count(self) -> Int { @visits.count(visit => visit.is_flagged()) }
+
+// The stop where the mix would run out or get too cold.
+pub fn Run.first_bad_mix(self) -> Size? { @visits.find_where(visit => visit.has_bad_mix()) }
+
 pub fn estimate(stops: [Stop], crew: Crew, city: City) -> Run {
   claim result.crew == crew and result.visits.size == stops.size
   claim every i in 0..stops.size { result.visits[i].stop == stops[i] }

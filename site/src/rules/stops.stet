@@ -22,3 +22,6 @@ pub fn Stop.is_repair(self) -> Bool { @work is :repair(_) }
 pub fn Stop.kg(self) -> Int {
   if @work is :repair(job) { job.kg() } else { 0 }
 }
+
+// A refill that's only being tried out has no id yet. A sheet's ids begin at 1.
+pub fn Stop.proposed_refill(kind: Refill) -> Stop { Stop { id: 0, work: :refill(kind) } }

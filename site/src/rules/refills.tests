@@ -1,0 +1,35 @@
+import ./fixtures { ana, repair_at, town }
+import ./hours { Hours }
+import ./lanes { KeepOpen }
+import ./trucks { Crew }
+
+// Ana's 500 kg run out at the third stop.
+const three: List<Stop> = [repair_at(1, "A2"), repair_at(2, "A9"), repair_at(3, "A10")]
+
+test "a sound run needs no refill" {
+  expect best_fit(estimate(three[..2], ana, town), town) is none
+  expect best_fit(estimate([], ana, town), town) is none
+}
+
+test "a top-up goes where the run passes closest to the plant" {
+  run = estimate(three, ana, town)
+  fit = best_fit(run, town) else panic("one fits")
+  expect (fit.index, fit.kind, fit.run.returns - run.returns) == (1, :top_up, 14)
+}
+
+test "cold mix calls for a fresh load" {
+  run = estimate(three, Crew { ..ana, capacity_kg: 2000, hot_minutes: 110 }, town)
+  expect best_fit(run, town)?.kind == :fresh
+}
+
+test "no refill helps with a hole that's larger than the truck" {
+  run = estimate([repair_at(1, "A2"), repair_at(2, "A3", depth_cm: 21)], ana, town)
+  expect run.first_bad_mix() == 1 and best_fit(run, town) is none
+}
+
+test "a longer detour is better than pushing a sound repair into the rush hour" {
+  stops = [repair_at(1, "A2"), repair_at(2, "B9"), repair_at(3, "A10")]
+  rule = KeepOpen { road: :street(2), hours: Hours { from: 525, to: 700 } }
+  city = City { ..town, keep_open: [rule] }
+  expect best_fit(estimate(stops, ana, city), city)?.index == 2
+}
