@@ -4,7 +4,8 @@ import ./city { City }
 import ./grid { Along, Corner, Place }
 import ./hours { Hours }
 import ./jobs { Depth, Job, Report }
-import ./stops { Stop }
+import ./sheet { Sheet }
+import ./stops { Slot, Stop }
 import ./trucks { Crew, Refill }
 
 pub fn corner(code: Str) -> Corner { Corner.parse(code) else panic("that's on the grid") }
@@ -41,3 +42,13 @@ pub fn repair_at(id: Int, at: Str, depth_cm: Depth = 10) -> Stop {
 }
 
 pub fn plant_stop(kind: Refill) -> Stop { Stop { id: 0, work: :refill(kind) } }
+
+// A sheet for `town`, with Ana's crew. Each report's stop has the report's position as its id.
+pub fn sheet_of(reports: [Report]) -> Sheet {
+  var sheet = Sheet(town)
+  sheet.add_crew(ana)
+  for each_report in reports { sheet.add_report(each_report) }
+  sheet
+}
+
+pub fn ana_on(day: Int) -> Slot { Slot { crew: 1, day: march(day) } }

@@ -1,14 +1,19 @@
 // A stop is something for a crew to drive to.
 import json { Json }
+import time { Date }
 import ./jobs { Job }
 import ./trucks { Refill }
 
 pub type Work = repair(Job) | refill(Refill)
 pub Work is Json
 
+// One crew's run on one day.
+pub data Slot is Json { crew: Int, day: Date }
+
 pub data Stop is Json {
   key id: Int,
   work: Work,
+  slot: Slot? = none,
   // The crew parks until the lane may be closed, while its mix goes on cooling.
   waits_for_lane: Bool = false,
 }
@@ -18,6 +23,8 @@ pub fn Stop.job(self) -> Job? {
 }
 
 pub fn Stop.is_repair(self) -> Bool { @work is :repair(_) }
+
+pub fn Stop.is_waiting(self) -> Bool { @is_repair() and @slot is none }
 
 pub fn Stop.kg(self) -> Int {
   if @work is :repair(job) { job.kg() } else { 0 }

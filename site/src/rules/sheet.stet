@@ -1,0 +1,98 @@
+// Everything that the dispatcher has entered.
+//
+// All the stops are in one list, and each says which run it's in, so a repair can't be in two runs.
+// A run's order is the order of its stops in that list.
+import json { Json }
+import time { Date }
+import ./city { City }
+import ./jobs { Job, Report }
+import ./runs { Run, estimate }
+import ./stops { Slot, Stop, Work }
+import ./trucks { Crew, Refill }
+
+pub type Sheet {
+  pub city: City,
+  pub readonly crews: List<Crew> = [],
+  pub readonly stops: List<Stop> = [],
+  next_stop: Int = 1,
+  next_report: Int = 1,
+  next_crew: Int = 1,
+}
+  // allow(slow-guard): A sheet holds a few thousand stops at most.
+  claim every later in 0..@stops.size {
+    every earlier in 0..later { @stops[earlier].id != @stops[later].id }
+  }
+  claim every stop in @stops { stop.id < @next_stop }
+
+pub Sheet is Json
+
+pub fn Sheet.new(city: City) -> Sheet { Sheet { city } }
+
+// How many times a report is on the sheet.
+spec fn copies(stops: [Stop], report: Report) -> Int {
+  stops.sum(stop => if stop.work is :repair(job) { job.reports.count_of(report) } else { 0 })
+}
+
+fn Sheet.position(self, id: Int) -> Size? { @stops.find_where(stop => stop.id == id) }
+
+pub fn Sheet.stop(self, id: Int) -> Stop? { @stops[try @position(id)] }
+pub fn Sheet.crew(self, id: Int) -> Crew? { @crews.first_where(crew => crew.id == id) }
+
+pub fn Sheet.run(self, crew: Crew, day: Date) -> Run {
+  slot = Slot { crew: crew.id, day }
+  estimate(@stops.filter(stop => stop.slot == slot), crew, @city)
+}
+
+pub fn Sheet.runs_on(self, day: Date) -> List<Run> { @crews.map(crew => @run(crew, day)) }
+
+// The repairs that are in no run, with the earliest promise first.
+pub fn Sheet.waiting(self) -> List<Stop> {
+  @stops.filter(stop => stop.is_waiting()).sorted_by(stop => {
+    job = stop.job() else panic("only repairs wait")
+    (job.promised(), job.number())
+  })
+}
+
+fn Sheet.add_stop(edit self, work: Work) -> ignorable Int {
+  @stops.push(Stop { id: @next_stop, work })
+  @next_stop += 1
+  @next_stop - 1
+}
+
+// Gives the report the next number, and returns the id of its stop.
+pub fn Sheet.add_report(edit self, report: Report) -> ignorable Int {
+  @next_report += 1
+  @add_stop(:repair(Job(Report { ..report, number: @next_report - 1 })))
+}
+
+pub fn Sheet.add_refill(edit self, kind: Refill, slot: Slot, before: Int? = none) {
+  id = @add_stop(:refill(kind))
+  @move_stop(id, slot, before: before)
+}
+
+// Puts a stop in a run, ahead of the stop `before` or else last. With no run, a repair goes back to
+// wait, and a refill is dropped.
+pub fn Sheet.move_stop(edit self, id: Int, slot: Slot?, before: Int? = none) {
+  claim every report: Report { copies(@stops, report) == copies(old @stops, report) }
+
+  from = @position(id) else return
+  stop = @stops.remove(from)
+  if slot is none and not stop.is_repair() { return }
+  to = @stops.find_where(other => other.id == before) else @stops.size
+  @stops.insert(to, Stop { ..stop, slot })
+}
+
+pub fn Sheet.set_waits_for_lane(edit self, id: Int, waits: Bool) {
+  at = @position(id) else return
+  @stops[at].waits_for_lane = waits
+}
+
+pub fn Sheet.set_refill(edit self, id: Int, kind: Refill) {
+  at = @position(id) else return
+  if not @stops[at].is_repair() { @stops[at].work = :refill(kind) }
+}
+
+pub fn Sheet.add_crew(edit self, crew: Crew) {
+  @crews.push(Crew { ..crew, id: @next_crew })
+  @next_crew += 1
+}
