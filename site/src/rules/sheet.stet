@@ -14,6 +14,8 @@ pub type Sheet {
   pub city: City,
   pub readonly crews: List<Crew> = [],
   pub readonly stops: List<Stop> = [],
+  // Pairs of report numbers that look like duplicates, and that the dispatcher says aren't.
+  pub kept_apart: List<(Int, Int)> = [],
   next_stop: Int = 1,
   next_report: Int = 1,
   next_crew: Int = 1,
@@ -36,6 +38,7 @@ spec fn copies(stops: [Stop], report: Report) -> Int {
 fn Sheet.position(self, id: Int) -> Size? { @stops.find_where(stop => stop.id == id) }
 
 pub fn Sheet.stop(self, id: Int) -> Stop? { @stops[try @position(id)] }
+pub fn Sheet.job(self, id: Int) -> Job? { @stops[try @position(id)].job() }
 pub fn Sheet.crew(self, id: Int) -> Crew? { @crews.first_where(crew => crew.id == id) }
 
 pub fn Sheet.run(self, crew: Crew, day: Date) -> Run {
@@ -63,6 +66,63 @@ fn Sheet.add_stop(edit self, work: Work) -> ignorable Int {
 pub fn Sheet.add_report(edit self, report: Report) -> ignorable Int {
   @next_report += 1
   @add_stop(:repair(Job(Report { ..report, number: @next_report - 1 })))
+}
+
+// Replaces the job's report that has the same number.
+pub fn Sheet.correct_report(edit self, id: Int, report: Report) {
+  at = @position(id) else return
+  job = @stops[at].job() else return
+  reports = job.reports.map(other => if other.number == report.number { report } else { other })
+  @stops[at].work = :repair(Job { reports })
+}
+
+// The job goes too, if this was its only report.
+pub fn Sheet.remove_report(edit self, id: Int, number: Int) {
+  at = @position(id) else return
+  job = @stops[at].job() else return
+  reports = job.reports.filter(report => report.number != number)
+  if reports.is_empty() {
+    _ = @stops.remove(at)
+  } else {
+    @stops[at].work = :repair(Job { reports })
+  }
+}
+
+// Makes two jobs one, which stays in whichever of their runs is sooner.
+pub fn Sheet.merge(edit self, first: Int, second: Int) {
+  claim every report: Report { copies(@stops, report) == copies(old @stops, report) }
+  claim if first != second and old @job(first) is some(a) and old @job(second) is some(b) {
+    @stops.sum(stop => stop.kg()) == old @stops.sum(stop => stop.kg()) - min(a.kg(), b.kg())
+      and (any stop in @stops {
+        stop.work is :repair(job)
+          and (job.reports == a.reports + b.reports or job.reports == b.reports + a.reports)
+      })
+  }
+
+  (some(one), some(other)) = (@position(first), @position(second)) else return
+  if one == other { return }
+  (stays, goes) = if @stops[other].is_sooner_than(@stops[one]) {
+    (other, one)
+  } else {
+    (one, other)
+  }
+
+  (some(staying), some(going)) = (@stops[stays].job(), @stops[goes].job()) else return
+  @stops[stays].work = :repair(staying.merged_with(going))
+  _ = @stops.remove(goes)
+}
+
+// Takes a report out of a merged job, to wait as a job of its own.
+pub fn Sheet.split_off(edit self, id: Int, number: Int) {
+  claim every report: Report { copies(@stops, report) == copies(old @stops, report) }
+
+  at = @position(id) else return
+  var reports = (@stops[at].job() else return).reports
+  index = reports.find_where(report => report.number == number) else return
+  if reports.size == 1 { return }
+  leaving = reports.remove(index)
+  @stops[at].work = :repair(Job { reports })
+  @add_stop(:repair(Job(leaving)))
 }
 
 pub fn Sheet.add_refill(edit self, kind: Refill, slot: Slot, before: Int? = none) {

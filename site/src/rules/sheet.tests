@@ -37,3 +37,32 @@ test "a sheet reads back, unless two of its stops share an id" {
   expect json.try_decode<Sheet>(text) == sheet
   expect json.try_decode<Sheet>(text.replace(`"id":2`, `"id":1`)) is none
 }
+
+test "merging two planned repairs keeps the sooner, whichever is named first" {
+  var sheet = sheet_of([report(1, due: 3), report(2, depth_cm: 5)])
+  sheet.move_stop(1, ana_on(5))
+  sheet.move_stop(2, ana_on(2))
+  (first, second) = each((1, 2), (2, 1))
+  sheet.merge(first, second)
+  expect run_ids(sheet, 2) == [2] and run_ids(sheet, 5) == []
+  expect sheet.job(2)?.promised() == march(3)
+  expect sheet.run(ana, march(2)).visits[0].departure.load.kg == 260
+}
+
+test "a job can't be merged with itself, a refill or one that has gone" {
+  var sheet = sheet_of([report(1)])
+  sheet.add_refill(:fresh, ana_on(1))
+  before = sheet
+  sheet.merge(1, each(1, 2, 3))
+  expect sheet == before
+}
+
+test "a report that's split off or deleted takes its size and its date with it" {
+  var sheet = sheet_of([report(1, depth_cm: 5), report(2, due: 3)])
+  sheet.move_stop(1, ana_on(1))
+  sheet.merge(2, 1)
+  is_split = each(true, false)
+  if is_split { sheet.split_off(1, 2) } else { sheet.remove_report(1, 2) }
+  expect sheet.job(1) == Job(report(1, depth_cm: 5)) and run_ids(sheet, 1) == [1]
+  expect sheet.waiting().size == (if is_split { 1 } else { 0 })
+}

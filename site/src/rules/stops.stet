@@ -26,6 +26,12 @@ pub fn Stop.is_repair(self) -> Bool { @work is :repair(_) }
 
 pub fn Stop.is_waiting(self) -> Bool { @is_repair() and @slot is none }
 
+pub fn Stop.is_sooner_than(self, other: Stop) -> Bool {
+  mine = @slot else return false
+  theirs = other.slot else return true
+  mine.day < theirs.day
+}
+
 pub fn Stop.kg(self) -> Int {
   if @work is :repair(job) { job.kg() } else { 0 }
 }
