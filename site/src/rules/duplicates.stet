@@ -10,7 +10,7 @@ pub data Listed { key id: Int, job: Job }
 pub data Pair { first: Listed, second: Listed }
 
 fn open_jobs(sheet: Sheet) -> List<Listed> {
-  sheet.stops.filter_map(stop => Listed { id: stop.id, job: try stop.job() })
+  sheet.stops.filter_map(stop => Listed { id: stop.id, job: try stop.open_job() })
 }
 
 // Callers name the nearest corner, so a hole in the middle of a block is reported at both ends.

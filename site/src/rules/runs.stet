@@ -1,6 +1,8 @@
 // Plays a crew's stops through in order, to find when it reaches each and what goes wrong there.
+import time { Date }
 import ./city { City }
 import ./grid { Corner }
+import ./hours { minutes_per_day }
 import ./jobs { Job }
 import ./lanes { KeepOpen, broken_rule, first_clear_start }
 import ./run_spec
@@ -27,6 +29,11 @@ pub fn Visit.has_bad_mix(self) -> Bool { @is_short or @is_cold }
 
 pub fn Visit.is_flagged(self) -> Bool {
   @is_short or @is_cold or @broken_rule is not none or @is_overtime
+}
+
+// The date on which the work ends, which is after its run's day if that's past midnight.
+pub fn Visit.end_day(self, run_day: Date) -> Date {
+  run_day.plus_days((@ends() - 1).floor_div(minutes_per_day)) else panic("the calendar has ended")
 }
 
 pub data Run { crew: Crew, visits: List<Visit>, returns: Int }

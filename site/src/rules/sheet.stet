@@ -39,6 +39,7 @@ fn Sheet.position(self, id: Int) -> Size? { @stops.find_where(stop => stop.id ==
 
 pub fn Sheet.stop(self, id: Int) -> Stop? { @stops[try @position(id)] }
 pub fn Sheet.job(self, id: Int) -> Job? { @stops[try @position(id)].job() }
+fn Sheet.open_job(self, id: Int) -> Job? { @stops[try @position(id)].open_job() }
 pub fn Sheet.crew(self, id: Int) -> Crew? { @crews.first_where(crew => crew.id == id) }
 
 pub fn Sheet.run(self, crew: Crew, day: Date) -> Run {
@@ -88,10 +89,13 @@ pub fn Sheet.remove_report(edit self, id: Int, number: Int) {
   }
 }
 
-// Makes two jobs one, which stays in whichever of their runs is sooner.
+// Makes two jobs one, which stays in whichever of their runs is sooner. A job that has been
+// repaired isn't merged, since a new report there may mean that the patch has failed.
 pub fn Sheet.merge(edit self, first: Int, second: Int) {
   claim every report: Report { copies(@stops, report) == copies(old @stops, report) }
-  claim if first != second and old @job(first) is some(a) and old @job(second) is some(b) {
+  claim if first != second
+      and old @open_job(first) is some(a)
+      and old @open_job(second) is some(b) {
     @stops.sum(stop => stop.kg()) == old @stops.sum(stop => stop.kg()) - min(a.kg(), b.kg())
       and (any stop in @stops {
         stop.work is :repair(job)
@@ -107,7 +111,7 @@ pub fn Sheet.merge(edit self, first: Int, second: Int) {
     (one, other)
   }
 
-  (some(staying), some(going)) = (@stops[stays].job(), @stops[goes].job()) else return
+  (some(staying), some(going)) = (@stops[stays].open_job(), @stops[goes].open_job()) else return
   @stops[stays].work = :repair(staying.merged_with(going))
   _ = @stops.remove(goes)
 }
@@ -131,11 +135,12 @@ pub fn Sheet.add_refill(edit self, kind: Refill, slot: Slot, before: Int? = none
 }
 
 // Puts a stop in a run, ahead of the stop `before` or else last. With no run, a repair goes back to
-// wait, and a refill is dropped.
+// wait, and a refill is dropped. A repair that's been made stays in the run that made it.
 pub fn Sheet.move_stop(edit self, id: Int, slot: Slot?, before: Int? = none) {
   claim every report: Report { copies(@stops, report) == copies(old @stops, report) }
 
   from = @position(id) else return
+  if @stops[from].is_repaired() and @stops[from].slot != slot { return }
   stop = @stops.remove(from)
   if slot is none and not stop.is_repair() { return }
   to = @stops.find_where(other => other.id == before) else @stops.size
@@ -145,6 +150,11 @@ pub fn Sheet.move_stop(edit self, id: Int, slot: Slot?, before: Int? = none) {
 pub fn Sheet.set_waits_for_lane(edit self, id: Int, waits: Bool) {
   at = @position(id) else return
   @stops[at].waits_for_lane = waits
+}
+
+pub fn Sheet.set_repaired(edit self, id: Int, day: Date?) {
+  at = @position(id) else return
+  if @stops[at].is_repair() { @stops[at].repaired_on = day }
 }
 
 pub fn Sheet.set_refill(edit self, id: Int, kind: Refill) {

@@ -66,3 +66,14 @@ test "a report that's split off or deleted takes its size and its date with it" 
   expect sheet.job(1) == Job(report(1, depth_cm: 5)) and run_ids(sheet, 1) == [1]
   expect sheet.waiting().size == (if is_split { 1 } else { 0 })
 }
+
+test "a repair that's been made can't be merged, or leave its run" {
+  var sheet = sheet_of([report(1), report(2)])
+  sheet.move_stop(1, ana_on(1))
+  sheet.set_repaired(1, march(1))
+  before = sheet
+  sheet.merge(2, 1)
+  sheet.move_stop(1, none)
+  sheet.move_stop(1, ana_on(2))
+  expect sheet == before
+}

@@ -16,15 +16,21 @@ pub data Stop is Json {
   slot: Slot? = none,
   // The crew parks until the lane may be closed, while its mix goes on cooling.
   waits_for_lane: Bool = false,
+  repaired_on: Date? = none,
 }
 
 pub fn Stop.job(self) -> Job? {
   if @work is :repair(job) { job } else { none }
 }
 
-pub fn Stop.is_repair(self) -> Bool { @work is :repair(_) }
+pub fn Stop.open_job(self) -> Job? {
+  if @is_repaired() { none } else { @job() }
+}
 
-pub fn Stop.is_waiting(self) -> Bool { @is_repair() and @slot is none }
+pub fn Stop.is_repair(self) -> Bool { @work is :repair(_) }
+pub fn Stop.is_repaired(self) -> Bool { @repaired_on is not none }
+pub fn Stop.is_open(self) -> Bool { @is_repair() and not @is_repaired() }
+pub fn Stop.is_waiting(self) -> Bool { @is_open() and @slot is none }
 
 pub fn Stop.is_sooner_than(self, other: Stop) -> Bool {
   mine = @slot else return false

@@ -1,0 +1,76 @@
+// Which promised dates the plan keeps, and which it misses.
+import time { Date }
+import ./jobs { Job }
+import ./runs { Visit }
+import ./sheet { Sheet }
+import ./stops { Stop }
+
+pub type Outlook =
+  | repaired(day: Date)
+  | planned(day: Date)
+  // It's in a run, but can't be made as planned.
+  | flagged(visit: Visit)
+  // Its run's day has passed, and nobody has ticked it off.
+  | unconfirmed(day: Date)
+  | waiting
+
+// An open promise has no plan yet, and there's still time to make one.
+pub type Verdict = missed | open | kept | closed
+
+pub data Promise { stop: Stop, job: Job, outlook: Outlook, verdict: Verdict }
+
+fn planned_visit(sheet: Sheet, stop: Stop) -> Visit? {
+  slot = try stop.slot
+  sheet.run(try sheet.crew(slot.crew), slot.day).visits
+    .first_where(visit => visit.stop.id == stop.id)
+}
+
+fn outlook_for(sheet: Sheet, stop: Stop, today: Date) -> Outlook {
+  if stop.repaired_on is some(day) { return :repaired(day) }
+  slot = stop.slot else return :waiting
+  if slot.day < today { return :unconfirmed(slot.day) }
+  visit = planned_visit(sheet, stop) else return :waiting
+  if visit.is_flagged() { :flagged(visit) } else { :planned(visit.end_day(slot.day)) }
+}
+
+fn verdict_on(outlook: Outlook, promised: Date, today: Date) -> Verdict {
+  match outlook {
+    :repaired(_) => :closed
+    :planned(day) => if day <= promised { :kept } else { :missed }
+    :flagged(_) => :missed
+    :unconfirmed(_) | :waiting => if promised <= today { :missed } else { :open }
+  }
+}
+
+fn judge(sheet: Sheet, stop: Stop, job: Job, today: Date) -> Promise {
+  claim result.stop == stop and result.job == job
+  claim (result.verdict == :closed) == stop.is_repaired()
+
+  // No caller is told that all is well unless a crew can make the repair by that caller's date.
+  claim (result.verdict == :kept)
+    == (not stop.is_repaired()
+      and stop.slot is some(slot)
+      and slot.day >= today
+      and planned_visit(sheet, stop) is some(visit)
+      and not (visit.is_short or visit.is_cold or visit.is_overtime)
+      and visit.broken_rule is none
+      and (every report in job.reports { visit.end_day(slot.day) <= report.promised }))
+  claim if result.verdict == :open {
+    every report in job.reports { today < report.promised }
+  }
+
+  outlook = outlook_for(sheet, stop, today)
+  Promise { stop, job, outlook, verdict: verdict_on(outlook, job.promised(), today) }
+}
+
+// A promise for each job, with the earliest first.
+pub fn review(sheet: Sheet, today: Date) -> List<Promise> {
+  claim result.size == sheet.stops.count(stop => stop.is_repair())
+
+  var promises = List<Promise>()
+  for stop in sheet.stops {
+    if stop.work is :repair(job) { promises.push(judge(sheet, stop, job, today)) }
+  }
+
+  promises.sorted_by(promise => (promise.job.promised(), promise.job.number()))
+}

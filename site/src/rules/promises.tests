@@ -1,0 +1,50 @@
+import ./fixtures { ana, ana_on, march, report, sheet_of }
+import ./hours { Hours }
+import ./stops { Slot }
+import ./trucks { Crew }
+
+fn verdicts(sheet: Sheet, today: Int) -> List<Verdict> {
+  review(sheet, march(today)).map(promise => promise.verdict)
+}
+
+test "a repair with no run is missed from the day that it's due" {
+  sheet = sheet_of([report(1, due: 6), report(2, due: 5), report(3, due: 4)])
+  expect review(sheet, march(5)).map(promise => promise.job.number()) == [3, 2, 1]
+  expect verdicts(sheet, 5) == [:missed, :missed, :open]
+}
+
+test "the promised day is in time, and the next isn't" {
+  var sheet = sheet_of([report(1, due: 10), report(2, due: 10)])
+  sheet.move_stop(1, ana_on(10))
+  sheet.move_stop(2, ana_on(11))
+  expect verdicts(sheet, 5) == [:kept, :missed]
+}
+
+test "a flagged repair keeps no promise, however early its run is" {
+  var sheet = sheet_of([report(1), report(2), report(3)])
+  for id in 1..=3 { sheet.move_stop(id, ana_on(5)) }
+  expect verdicts(sheet, 5) == [:kept, :kept, :missed]
+}
+
+test "a merge can make a planned repair late" {
+  var sheet = sheet_of([report(1, due: 10), report(2, due: 6)])
+  sheet.move_stop(1, ana_on(8))
+  sheet.merge(1, 2)
+  expect verdicts(sheet, 5) == [:missed]
+}
+
+test "a past run counts only once it's ticked off" {
+  var sheet = sheet_of([report(1, due: 10)])
+  sheet.move_stop(1, ana_on(5))
+  expect verdicts(sheet, 6) == [:open] and verdicts(sheet, 10) == [:missed]
+  sheet.set_repaired(1, march(5))
+  expect verdicts(sheet, 11) == [:closed]
+}
+
+test "a repair that ends after midnight is made on the next day" {
+  (leaves, verdict) = each((1398, Verdict.kept), (1399, Verdict.missed))
+  var sheet = sheet_of([report(1, due: 10)])
+  sheet.add_crew(Crew { ..ana, shift: Hours { from: leaves, to: 300 } })
+  sheet.move_stop(1, Slot { crew: 2, day: march(10) })
+  expect verdicts(sheet, 5) == [verdict]
+}
