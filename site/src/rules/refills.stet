@@ -20,7 +20,7 @@ pub fn best_fit(run: Run, city: City) -> Fit? {
 
   bad = try run.first_bad_mix()
   var fits = List<Fit>()
-  for index in 1..=bad {
+  for index in max(1, run.stops_behind())..=bad {
     for kind in Refill.all {
       refilled = with_refill(run, index, kind, city)
       if refilled.first_bad_mix() is some(next) and next <= bad + 1 { continue }

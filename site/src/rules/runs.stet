@@ -41,6 +41,15 @@ pub data Run { crew: Crew, visits: List<Visit>, returns: Int }
 pub fn Run.stops(self) -> List<Stop> { @visits.map(visit => visit.stop) }
 pub fn Run.flag_count(self) -> Int { @visits.count(visit => visit.is_flagged()) }
 
+// How many stops the crew has left behind it. Nothing can be added among those.
+pub fn Run.stops_behind(self) -> Size {
+  if @visits.find_last_where(visit => visit.stop.is_repaired()) is some(last) {
+    last + 1
+  } else {
+    0
+  }
+}
+
 // The stop where the mix would run out or get too cold.
 pub fn Run.first_bad_mix(self) -> Size? { @visits.find_where(visit => visit.has_bad_mix()) }
 
