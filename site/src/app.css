@@ -1,0 +1,18 @@
+/* The bar is a strip of road, with a painted line along its edge. */
+.top {
+  display: flex;
+  flex-wrap: wrap;
+  align-items: center;
+  gap: 0.25rem 1.5rem;
+  padding: 0.5rem 1.25rem 0.875rem;
+  color: var(--foreground);
+  background:
+    repeating-linear-gradient(90deg, var(--road-paint) 0 28px, transparent 28px 48px)
+      left bottom 4px / 100% 2px no-repeat,
+    var(--asphalt);
+}
+
+h1 { display: flex; align-items: center; gap: 0.5rem; margin: 0; font-size: 1.125rem; }
+h1 :global(svg) { color: var(--road-paint); }
+
+main { padding: 1rem 1.25rem 3rem; }

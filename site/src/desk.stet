@@ -1,0 +1,29 @@
+// The page's state: the saved sheet, the day that's being planned, and what follows from those.
+import locale
+import storage
+import time { Date }
+import ./example { example_sheet }
+import ./rules/promises { review }
+import ./rules/sheet { Sheet }
+
+fn local_today() -> Date { locale.local_date(Clock.now()) else time.date(Clock.now()) }
+
+pub var today = local_today()
+pub var day = local_today()
+
+live saved = storage.slot("sheet", example_sheet(@today))
+
+pub live sheet = @saved.value
+pub live runs = @sheet.runs_on(@day)
+pub live waiting = @sheet.waiting()
+pub live all_promises = review(@sheet, @today)
+
+// A dispatcher may leave the page open overnight.
+task follow_the_date {
+  loop {
+    await sleep(1m)
+    now = local_today()
+    if @day == @today { @day = now }
+    @today = now
+  }
+}
