@@ -43,3 +43,13 @@ html, body { background: var(--desk); }
   li { display: flex; align-items: center; gap: 0.375rem; margin: 0; }
   i { width: 0.75rem; height: 0.75rem; }
 }
+
+.crew-dot {
+  display: inline-block;
+  flex: none;
+  width: 0.625rem;
+  height: 0.625rem;
+  margin-inline-end: 0.375rem;
+  border-radius: 50%;
+  background: var(--crew);
+}

@@ -18,6 +18,8 @@ pub live runs = @sheet.runs_on(@day)
 pub live waiting = @sheet.waiting()
 pub live all_promises = review(@sheet, @today)
 
+pub fn change(make_change: pure fn(edit Sheet)) { @saved.change(make_change) }
+
 // A dispatcher may leave the page open overnight.
 task follow_the_date {
   loop {

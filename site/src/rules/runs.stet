@@ -41,6 +41,13 @@ pub data Run { crew: Crew, visits: List<Visit>, returns: Int }
 pub fn Run.stops(self) -> List<Stop> { @visits.map(visit => visit.stop) }
 pub fn Run.flag_count(self) -> Int { @visits.count(visit => visit.is_flagged()) }
 
+pub fn Run.repair_count(self) -> Int { @visits.count(visit => visit.stop.is_repair()) }
+pub fn Run.kg(self) -> Int { @visits.sum(visit => visit.stop.kg()) }
+
+pub fn Run.drive_minutes(self) -> Int {
+  @returns - @crew.shift.from - @visits.sum(visit => visit.ends() - visit.arrival.time)
+}
+
 // How many stops the crew has left behind it. Nothing can be added among those.
 pub fn Run.stops_behind(self) -> Size {
   if @visits.find_last_where(visit => visit.stop.is_repaired()) is some(last) {

@@ -1,11 +1,11 @@
-section { position: relative; }
+section { position: relative; align-self: start; padding: 0.5rem 0.375rem 0.125rem; }
 
 /* The legend and the zoom buttons share a strip below the last street. */
 svg { display: block; width: 100%; padding-bottom: 2.25rem; }
-.legend { position: absolute; bottom: 1.5rem; padding: 0.25rem; background: var(--card); }
+.legend { position: absolute; bottom: 0.75rem; left: 0.75rem; padding: 0.25rem; background: var(--card); }
 
-text { text-anchor: middle; dominant-baseline: central; font-size: 13px; font-weight: 700; }
-.axis { fill: var(--muted-foreground); font-size: 12px; font-weight: 500; }
+text { text-anchor: middle; dominant-baseline: central; font-size: 15px; font-weight: 700; }
+.axis { fill: var(--muted-foreground); font-size: 14px; font-weight: 500; }
 
 .road { stroke: var(--road); stroke-width: 9; stroke-linecap: round; }
 .road.busy { stroke: var(--busy-road); }

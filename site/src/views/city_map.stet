@@ -97,7 +97,7 @@ pub view CityMap() {
     </Zoomable>
     <ul class="legend">
       <li><i class="key-waiting"></i>"Waiting"</li>
-      <li><i class="key-flagged"></i>"Flagged stop"</li>
+      <li><i class="key-flagged"></i>"Flagged"</li>
       <li><i class="key-busy"></i>"Lane hours"</li>
     </ul>
   </section>
@@ -115,8 +115,8 @@ view MapPin(pin: Pin, pins_under: Int) {
     aria-label={pin.title}
     data-tip={pin.title}
   >
-    if pin.is_flagged { <circle class="halo" r="15"/> }
-    <circle class="dot" r={if pin.label.is_empty() { 6 } else { 11 }}/>
+    if pin.is_flagged { <circle class="halo" r="17"/> }
+    <circle class="dot" r={if pin.label.is_empty() { 8 } else { 13 }}/>
     <text>{pin.label}</text>
   </g>
 }

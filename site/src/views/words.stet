@@ -1,6 +1,11 @@
 // How the page names things, so that every view says it the same way.
+import locale
+import time { Date }
+import ../rules/hours { clock, length }
 import ../rules/jobs { Job }
-import ../rules/trucks { Crew }
+import ../rules/runs { Run, Visit }
+import ../rules/stops { Stop }
+import ../rules/trucks { Crew, Refill }
 
 const crew_colors = 6
 
@@ -8,3 +13,67 @@ const crew_colors = 6
 pub fn color_number(crew: Crew) -> Int { (crew.id - 1).floor_mod(crew_colors) + 1 }
 
 pub fn job_name(job: Job) -> Text { "#{job.number()} {job.place().title()}" }
+
+pub table refill_name(kind: Refill) -> Str {
+  :fresh  => "Fresh load"
+  :top_up => "Top-up"
+}
+
+pub fn stop_name(stop: Stop) -> Text {
+  match stop.work {
+    :repair(job) => job_name(job)
+    :refill(kind) => "{refill_name(kind)} at the plant"
+  }
+}
+
+pub fn kg(amount: Int) -> Text { "{amount.with_commas()} kg" }
+
+pub fn times(visit: Visit) -> Text { "{clock(visit.starts)}–{clock(visit.ends())}" }
+
+pub fn day_name(day: Date, today: Date) -> Text {
+  match time.days_between(today, day) {
+    -1 => "yesterday"
+    0 => "today"
+    1 => "tomorrow"
+    else => locale.date(day, if day.year == today.year { :month_and_day } else { :medium })
+  }
+}
+
+pub type Trouble = short | cold | lane | overtime
+
+pub data Flag { key trouble: Trouble, text: Text }
+
+pub fn flags(visit: Visit) -> List<Flag> {
+  load = visit.arrival.load
+  var found = List<Flag>()
+  if visit.is_short {
+    text = if load.kg == 0 {
+      "No mix left"
+    } else {
+      "Mix runs out, {kg(visit.stop.kg() - load.kg)} short"
+    }
+
+    found.push(Flag { trouble: :short, text })
+  }
+
+  if visit.is_cold {
+    found.push(Flag { trouble: :cold, text: "Mix too cold after {clock(load.hot_until)}" })
+  }
+
+  if visit.broken_rule is some(rule) {
+    found.push(Flag {
+      trouble: :lane,
+      text: "{rule.road.title()} must stay open {rule.hours.label()}",
+    })
+  }
+
+  if visit.is_overtime {
+    found.push(Flag { trouble: :overtime, text: "Runs past the shift" })
+  }
+
+  found
+}
+
+pub fn run_summary(run: Run) -> Text {
+  "{run.repair_count().with_noun("repair", "repairs")} · {kg(run.kg())} · {length(run.drive_minutes())} driving"
+}

@@ -1,0 +1,65 @@
+// The waiting repairs and each crew's run, as columns to drag stops between.
+import extra/sortable
+import ../desk
+import ../rules/hours { clock }
+import ../rules/runs { Run }
+import ../rules/stops { Slot }
+import ./stop_card { Card, StopCard }
+import ./words
+
+fn cards_of(run: Run) -> List<Card> {
+  List.filled_by(run.visits.size, i => Card {
+    stop: run.visits[i].stop,
+    visit: run.visits[i],
+    number: i + 1,
+  })
+}
+
+// The first column is for the repairs that are waiting, and the crews' follow it.
+fn drop_card(move: sortable.Move<Int>) {
+  slot = desk.sheet.crews.get(move.to.list - 1).map(crew => Slot { crew: crew.id, day: desk.day })
+  desk.change(sheet => sheet.move_stop(move.id, slot, before: move.before))
+}
+
+pub view Board() {
+  live lists = [desk.waiting.map(stop => Card { stop })] + desk.runs.map(cards_of)
+  live board = sortable.board(
+    @lists,
+    card => card.stop.id,
+    card => words.stop_name(card.stop),
+    on.move: drop_card(value),
+  )
+
+  <div class="board">
+    <section class="column waiting">
+      <header>
+        <h2>"Waiting " <span class="badge">"{desk.waiting.size}"</span></h2>
+        <p>"Earliest promise first. Drag one into a run."</p>
+      </header>
+      <sortable.Column board={@board} index={0} label="Waiting" class="cards">
+        view row(card) { <StopCard card={card}/> }
+      </sortable.Column>
+      if desk.waiting.is_empty() { <footer>"Nothing is waiting."</footer> }
+    </section>
+    for i, run in desk.runs key run.crew.id {
+      <section class="column run crew-{words.color_number(run.crew)}">
+        <header>
+          <h2><i class="crew-dot"></i>{run.crew.name}</h2>
+          <p>{words.run_summary(run)}</p>
+        </header>
+        <sortable.Column board={@board} index={i + 1} label="{run.crew.name}’s run" class="cards">
+          view row(card) { <StopCard card={card}/> }
+        </sortable.Column>
+        <footer>
+          <span>
+            if run.visits.is_empty() {
+              "Drag a repair here."
+            } else {
+              "Back at {clock(run.returns)}"
+            }
+          </span>
+        </footer>
+      </section>
+    }
+  </div>
+}

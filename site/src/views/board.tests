@@ -1,0 +1,41 @@
+import test_tabs { css }
+import ../pages { busy_day, open_sheet }
+
+with test_tabs
+
+test "a run shows its times, its asphalt and the stop where that runs out" {
+  tab = open_sheet(busy_day())
+  expect tab.texts(css(".run .timing"))
+    == ["07:02–07:44 · 260 kg left", "07:58–08:40 · 20 kg left", "08:42–09:24 · 0 kg left"]
+  expect tab.texts(css(".run li:nth-child(3) .flag")) == ["Mix runs out, 220 kg short"]
+  expect tab.count(css(".flag")) == 1
+  expect tab.is_visible("3 repairs · 720 kg · 36 min driving") and tab.is_visible("Back at 09:42")
+  expect tab.texts(css(".waiting .facts")) == ["#4 · C3 · 120 kg · due tomorrow"]
+}
+
+test "repairs move by their menus, and stay there after a reload" {
+  tab = open_sheet(busy_day())
+  tab.click("Options for #4 Cedar St at 3rd Ave")
+  tab.click("Give to Ana")
+  tab.click("Options for #2 Alder St at 9th Ave")
+  tab.click("Take out of the run")
+  tab.reload()
+  expect tab.texts(css(".run .title"))
+    == ["Alder St at 2nd Ave", "Alder St at 10th Ave", "Cedar St at 3rd Ave"]
+  expect tab.texts(css(".waiting .title")) == ["Alder St at 9th Ave"]
+}
+
+test "a dragged repair lands where it's dropped, unless Escape comes first" {
+  is_canceled = each(false, true)
+  tab = open_sheet(busy_day())
+  tab.resize(1280, 1200)
+  tab.point_at(css(".waiting .facts"), 20.0, 5.0)
+  tab.pointer_down()
+  tab.point_at(css(".run .cards"), 60.0, 20.0)
+  tab.point_at(css(".run .cards"), 60.0, 5.0)
+  if is_canceled { tab.press("escape") }
+  tab.pointer_up()
+  tab.reload()
+  expect tab.texts(css(".run .title"))[0]
+    == (if is_canceled { "Alder St at 2nd Ave" } else { "Cedar St at 3rd Ave" })
+}

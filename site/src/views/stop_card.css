@@ -1,0 +1,32 @@
+.stop { flex: 1; min-width: 0; }
+.heading { display: flex; align-items: center; gap: 0.25rem; }
+.title { flex: 1; font-size: 0.875rem; font-weight: 600; text-align: start; }
+
+.order {
+  flex: none;
+  width: 1.25rem;
+  margin-inline-end: 0.125rem;
+  border-radius: 50%;
+  color: var(--card);
+  background: var(--crew);
+  font-size: 0.75rem;
+  font-weight: 700;
+  line-height: 1.25rem;
+  text-align: center;
+}
+
+p { margin: 0; color: var(--muted-foreground); font-size: 0.8125rem; }
+b, .due { color: var(--foreground); font-weight: 600; }
+.late { color: var(--flag); font-weight: 600; }
+
+.flag {
+  display: flex;
+  align-items: center;
+  gap: 0.375rem;
+  margin-top: 0.25rem;
+  padding: 0.25rem 0.5rem;
+  border-radius: 6px;
+  color: var(--flag);
+  background: var(--flag-wash);
+  font-weight: 600;
+}
