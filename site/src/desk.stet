@@ -4,6 +4,7 @@ import storage
 import time { Date }
 import ./example { example_sheet }
 import ./rules/promises { review }
+import ./rules/refills { best_fit }
 import ./rules/sheet { Sheet }
 
 fn local_today() -> Date { locale.local_date(Clock.now()) else time.date(Clock.now()) }
@@ -15,6 +16,7 @@ live saved = storage.slot("sheet", example_sheet(@today))
 
 pub live sheet = @saved.value
 pub live runs = @sheet.runs_on(@day)
+pub live fits = @runs.map(run => best_fit(run, @sheet.city))
 pub live waiting = @sheet.waiting()
 pub live all_promises = review(@sheet, @today)
 

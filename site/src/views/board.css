@@ -21,5 +21,17 @@ header p, footer { margin: 0; color: var(--muted-foreground); font-size: 0.8125r
 footer { display: flex; align-items: center; justify-content: space-between; padding: 0.5rem 0.25rem 0; }
 
 .cards { min-height: 3.5rem; }
-.cards > :global(li) { align-items: start; gap: 0; padding: 0.375rem 0.375rem 0.375rem 0; background: var(--card); }
-.cards > :global(li:has(.flag)) { border-color: var(--flag); }
+
+/* A row has any offer of a refill, and then its card, with the drag handle over the card's edge. */
+.cards > :global(li) {
+  display: grid;
+  grid-template: "offer" "stop" / minmax(0, 1fr);
+  gap: 0;
+  padding: 0;
+  border: 0;
+  background: none;
+}
+
+.cards :global(.offer) { grid-area: offer; margin-bottom: 0.5rem; }
+.cards :global(.stop) { grid-area: stop; }
+.cards > :global(li > button) { grid-area: stop; place-self: start; z-index: 1; margin: 0.125rem 0; }

@@ -1,18 +1,25 @@
 // The waiting repairs and each crew's run, as columns to drag stops between.
+import icons { Icon }
 import extra/sortable
 import ../desk
 import ../rules/hours { clock }
+import ../rules/refills { Fit }
 import ../rules/runs { Run }
 import ../rules/stops { Slot }
+import ./refill_offer { Offer }
 import ./stop_card { Card, StopCard }
 import ./words
 
-fn cards_of(run: Run) -> List<Card> {
-  List.filled_by(run.visits.size, i => Card {
-    stop: run.visits[i].stop,
-    visit: run.visits[i],
-    number: i + 1,
-  })
+fn cards_of(run: Run, fit: Fit?) -> List<Card> {
+  var cards = List<Card>()
+  for i, visit in run.visits { cards.push(Card { stop: visit.stop, visit, number: i + 1 }) }
+  if fit is some(found) {
+    cards[found.index].offer = Offer(found, run)
+  } else if run.first_bad_mix() is some(bad) {
+    cards[bad].is_beyond_refill = true
+  }
+
+  cards
 }
 
 // The first column is for the repairs that are waiting, and the crews' follow it.
@@ -21,8 +28,14 @@ fn drop_card(move: sortable.Move<Int>) {
   desk.change(sheet => sheet.move_stop(move.id, slot, before: move.before))
 }
 
+fn add_refill(crew: Int) {
+  slot = Slot { crew, day: desk.day }
+  desk.change(sheet => sheet.add_refill(:fresh, slot))
+}
+
 pub view Board() {
-  live lists = [desk.waiting.map(stop => Card { stop })] + desk.runs.map(cards_of)
+  live lists = [desk.waiting.map(stop => Card { stop })]
+    + List.filled_by(desk.runs.size, i => cards_of(desk.runs[i], desk.fits[i]))
   live board = sortable.board(
     @lists,
     card => card.stop.id,
@@ -58,6 +71,13 @@ pub view Board() {
               "Back at {clock(run.returns)}"
             }
           </span>
+          <button
+            class="ghost small"
+            aria-label="Add a refill for {run.crew.name}"
+            on.click={add_refill(run.crew.id)}
+          >
+            <Icon name={icons.plus}/>"Refill"
+          </button>
         </footer>
       </section>
     }

@@ -1,5 +1,8 @@
 import test_tabs { css }
 import ../pages { busy_day, open_sheet }
+import ../rules/fixtures { ana_on, report, sheet_of }
+import ../rules/hours { Hours }
+import ../rules/lanes { KeepOpen }
 
 with test_tabs
 
@@ -38,4 +41,37 @@ test "a dragged repair lands where it's dropped, unless Escape comes first" {
   tab.reload()
   expect tab.texts(css(".run .title"))[0]
     == (if is_canceled { "Alder St at 2nd Ave" } else { "Cedar St at 3rd Ave" })
+}
+
+test "the refill goes where it was shown, and clears the flag" {
+  tab = open_sheet(busy_day())
+  expect tab.texts(css(".run li:nth-child(2) .offer p")) == ["Top-up fits here · +14 min"]
+  expect tab.attribute(css(".detour"), "d") == "M64 32L32 32L288 32"
+  tab.click("Add the refill before #2 Alder St at 9th Ave")
+  expect tab.texts(css(".run .title"))[1] == "Top-up at the plant"
+  expect tab.count(css(".flag, .offer, .detour")) == 0 and tab.is_visible("Back at 09:56")
+  expect tab.is_visible("Cooling clock runs on: too cold after 10:00")
+  tab.click("Options for Top-up at the plant")
+  tab.click("Make it a fresh load")
+  expect tab.is_visible("Cooling clock restarts: good until 11:06")
+}
+
+test "a hole that's larger than the truck gets no offer" {
+  var sheet = sheet_of([report(1, depth_cm: 21)])
+  sheet.move_stop(1, ana_on(1))
+  tab = open_sheet(sheet)
+  expect tab.is_visible("No refill can save this stop. Try another crew or time.")
+}
+
+test "waiting for a lane trades its flag for cold mix" {
+  var sheet = sheet_of([report(1, at: "A2")])
+  sheet.city.keep_open.push(KeepOpen { road: :street(1), hours: Hours { from: 463, to: 570 } })
+  sheet.move_stop(1, ana_on(1))
+  tab = open_sheet(sheet)
+  expect tab.texts(css(".flag")) == ["Alder St must stay open 07:43–09:30"]
+  tab.click("Wait 2 h 28 min, until 09:30")
+  expect tab.texts(css(".flag")) == ["Mix too cold after 10:00"]
+  expect tab.texts(css(".timing b")) == ["09:30–10:12"]
+  tab.click("Wait 2 h 28 min, until 09:30")
+  expect tab.texts(css(".timing b")) == ["07:02–07:44"]
 }

@@ -10,6 +10,7 @@ text { text-anchor: middle; dominant-baseline: central; font-size: 15px; font-we
 .road { stroke: var(--road); stroke-width: 9; stroke-linecap: round; }
 .road.busy { stroke: var(--busy-road); }
 .route { fill: none; stroke: var(--crew); stroke-width: 2.5; stroke-linejoin: round; }
+.detour { fill: none; stroke: var(--crew); stroke-width: 1.5; stroke-dasharray: 4 4; }
 
 .plant rect { fill: var(--asphalt); stroke: var(--road-paint); }
 .plant text { fill: var(--road-paint); }

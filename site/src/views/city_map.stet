@@ -2,6 +2,7 @@
 import extra/zoomable { Zoomable }
 import ../desk
 import ../rules/grid { Corner, Road, all_roads, avenue_count, street_count, street_letter }
+import ../rules/refills { Fit }
 import ../rules/runs { Run }
 import ../rules/stops { Stop }
 import ./words
@@ -35,6 +36,12 @@ fn route_path(run: Run, plant: Corner, index: Int) -> Text {
   corners = run.visits.map(visit => visit.arrival.corner) + [plant]
   legs = corners.map(corner => "H{x_of(corner) + nudge}V{y_of(corner) + nudge}")
   "M{x_of(plant) + nudge} {y_of(plant) + nudge}{legs.join("")}"
+}
+
+// The way to the plant and back, for a refill that's on offer.
+fn detour_path(fit: Fit) -> Text {
+  corners = fit.run.visits[fit.index - 1..fit.index + 2].map(visit => visit.arrival.corner)
+  "M{corners.map(corner => "{x_of(corner)} {y_of(corner)}").join("L")}"
 }
 
 fn pins_for(runs: [Run], waiting: [Stop]) -> List<Pin> {
@@ -85,6 +92,10 @@ pub view CityMap() {
             class="route crew-{words.color_number(run.crew)}"
             d={route_path(run, @city.plant, i)}
           />
+        }
+        for i, offered in desk.fits key i {
+          fit = offered else continue
+          <path class="detour crew-{words.color_number(fit.run.crew)}" d={detour_path(fit)}/>
         }
         <g class="plant" transform="translate({x_of(@city.plant)} {y_of(@city.plant)})">
           <rect x="-23" y="-11" width="46" height="22" rx="5"/>

@@ -1,4 +1,12 @@
-.stop { flex: 1; min-width: 0; }
+.stop {
+  padding: 0.25rem 0.375rem 0.5rem 1.875rem;
+  border: 1px solid var(--border);
+  border-radius: 8px;
+  background: var(--card);
+}
+
+.stop:has(.flag) { border-color: var(--flag); }
+
 .heading { display: flex; align-items: center; gap: 0.25rem; }
 .title { flex: 1; font-size: 0.875rem; font-weight: 600; text-align: start; }
 
@@ -30,3 +38,5 @@ b, .due { color: var(--foreground); font-weight: 600; }
   background: var(--flag-wash);
   font-weight: 600;
 }
+
+.advice, .wait { margin-top: 0.25rem; font-size: 0.8125rem; }

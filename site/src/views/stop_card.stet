@@ -2,13 +2,24 @@
 import icons { Icon }
 import widgets/menus { Menu, MenuItem }
 import ../desk
+import ../rules/hours { clock, length }
 import ../rules/jobs { Job }
+import ../rules/lanes { first_clear_start }
 import ../rules/runs { Visit }
 import ../rules/stops { Slot, Stop }
+import ../rules/trucks { Refill }
+import ./refill_offer { Offer, RefillOffer }
 import ./words { Trouble }
 
 // A repair that's waiting has no visit, and no number.
-pub data Card { stop: Stop, visit: Visit? = none, number: Int = 0 }
+pub data Card {
+  stop: Stop,
+  visit: Visit? = none,
+  number: Int = 0,
+  // A refill that fits just before this stop.
+  offer: Offer? = none,
+  is_beyond_refill: Bool = false,
+}
 
 fn icon_for(trouble: Trouble) -> icons.Drawing {
   match trouble {
@@ -20,6 +31,7 @@ fn icon_for(trouble: Trouble) -> icons.Drawing {
 }
 
 pub view StopCard(card: Card) {
+  if card.offer is some(offer) { <RefillOffer offer={offer} before={card.stop}/> }
   <div class="stop">
     <div class="heading">
       if card.visit is not none { <span class="order">"{card.number}"</span> }
@@ -31,6 +43,9 @@ pub view StopCard(card: Card) {
     </div>
     if card.stop.work is :repair(job) { <JobFacts job={job} card={card}/> }
     if card.visit is some(visit) { <VisitFacts visit={visit}/> }
+    if card.is_beyond_refill {
+      <p class="advice">"No refill can save this stop. Try another crew or time."</p>
+    }
   </div>
 }
 
@@ -49,16 +64,46 @@ view JobFacts(job: Job, card: Card) {
 
 view VisitFacts(visit: Visit) {
   <p class="timing"><b>{words.times(visit)}</b> " · {words.kg(visit.departure.load.kg)} left"</p>
+  if visit.stop.work is :refill(kind) { <p class="cooling">{words.cooling(kind, visit)}</p> }
   for flag in words.flags(visit) {
     <p class="flag"><Icon name={icon_for(flag.trouble)}/>{flag.text}</p>
   }
+  if visit.stop.work is :repair(job) { <LaneWait job={job} visit={visit}/> }
 }
+
+view LaneWait(job: Job, visit: Visit) {
+  (id, arrives) = (visit.stop.id, visit.arrival.time)
+  clear = first_clear_start(desk.sheet.city.keep_open, job, arrives) else return
+
+  if clear > arrives {
+    <label class="wait">
+      <input
+        type="checkbox"
+        checked={visit.stop.waits_for_lane}
+        on.change={set_waits(id, checked)}
+      />
+      "Wait {length(clear - arrives)}, until {clock(clear)}"
+    </label>
+  }
+}
+
+fn set_waits(id: Int, waits: Bool) { desk.change(sheet => sheet.set_waits_for_lane(id, waits)) }
+fn set_refill(id: Int, kind: Refill) { desk.change(sheet => sheet.set_refill(id, kind)) }
 
 fn move_to(id: Int, slot: Slot?) { desk.change(sheet => sheet.move_stop(id, slot)) }
 
 view StopMenu(stop: Stop) {
   <Menu class="ghost icon small" aria-label="Options for {words.stop_name(stop)}">
     view label() { <Icon name={icons.ellipsis}/> }
+    match stop.work {
+      :refill(:fresh) => <MenuItem on.click={set_refill(stop.id, :top_up)}>
+        "Make it a top-up"
+      </MenuItem>
+      :refill(:top_up) => <MenuItem on.click={set_refill(stop.id, :fresh)}>
+        "Make it a fresh load"
+      </MenuItem>
+      :repair(_) => {}
+    }
     for crew in desk.sheet.crews {
       slot = Slot { crew: crew.id, day: desk.day }
       if stop.slot != slot {

@@ -77,3 +77,11 @@ pub fn flags(visit: Visit) -> List<Flag> {
 pub fn run_summary(run: Run) -> Text {
   "{run.repair_count().with_noun("repair", "repairs")} · {kg(run.kg())} · {length(run.drive_minutes())} driving"
 }
+
+pub fn cooling(kind: Refill, visit: Visit) -> Text {
+  hot_until = clock(visit.departure.load.hot_until)
+  match kind {
+    :fresh => "Cooling clock restarts: good until {hot_until}"
+    :top_up => "Cooling clock runs on: too cold after {hot_until}"
+  }
+}
