@@ -15,4 +15,6 @@
 h1 { display: flex; align-items: center; gap: 0.5rem; margin: 0; font-size: 1.125rem; }
 h1 :global(svg) { color: var(--road-paint); }
 
+.tools { display: flex; align-items: center; gap: 0.25rem; margin-inline-start: auto; }
+
 main { padding: 1rem 1.25rem 3rem; }

@@ -1,13 +1,56 @@
 import icons { Icon }
+import widgets/shortcuts
+import widgets/toasts
 import widgets/tooltips
+import ./desk
 import ./views/dispatch { Dispatch }
 
+type Command = undo | redo
+
+const commands: List<shortcuts.Command<Command>> = [
+  shortcuts.Command { id: Command.undo, label: "Undo", keys: "mod+z" },
+  shortcuts.Command { id: Command.redo, label: "Redo", keys: "mod+shift+z" },
+]
+
+fn run_command(command: Command) {
+  match command {
+    :undo => desk.undo_change()
+    :redo => desk.redo_change()
+  }
+}
+
 view Page() {
-  <div class="app">
+  var keys = shortcuts.Listener()
+
+  <div
+    class="app"
+    on.keydown={if @keys.press(event, commands) is some(command) { run_command(command) }}
+  >
     <header class="top dark">
       <h1><Icon name={icons.traffic_cone}/>"Pothole Crew Runs"</h1>
+      <div class="tools">
+        <button
+          class="ghost icon"
+          aria-label="Undo"
+          data-tip="Undo"
+          disabled={not desk.can_undo}
+          on.click={desk.undo_change()}
+        >
+          <Icon name={icons.undo_2}/>
+        </button>
+        <button
+          class="ghost icon"
+          aria-label="Redo"
+          data-tip="Redo"
+          disabled={not desk.can_redo}
+          on.click={desk.redo_change()}
+        >
+          <Icon name={icons.redo_2}/>
+        </button>
+      </div>
     </header>
     <main><Dispatch/></main>
+    <toasts.ToastList/>
     <tooltips.Tooltips/>
   </div>
 }

@@ -1,4 +1,5 @@
 import test_tabs { css, open_tab }
+import ./pages { busy_day, open_sheet }
 
 with test_tabs
 
@@ -6,4 +7,22 @@ test "a first visit shows the example, with trouble in each run" {
   tab = open_tab("/")
   expect tab.count(css(".pin")) == 21
   expect tab.texts(css(".pin.flagged")) == ["4", "5", "4", "2"]
+}
+
+test "filling the runs is one step, to undo and redo" {
+  tab = open_tab("/")
+  tab.click("Fill the runs")
+  expect tab.is_visible("Slotted in 9 repairs, with 0 still waiting.")
+  tab.press("ctrl+z")
+  expect tab.count(css(".waiting .stop")) == 9 and tab.is_disabled("Undo")
+  tab.click("Redo")
+  expect tab.is_visible("Nothing is waiting.")
+}
+
+test "a change in another tab shows here, and can't be undone from here" {
+  tab = open_sheet(busy_day())
+  tab.click("Add a refill for Ana")
+  expect tab.is_enabled("Undo")
+  open_tab("/").click("Add a refill for Ana")
+  expect tab.count(css(".run .stop")) == 5 and tab.is_disabled("Undo")
 }

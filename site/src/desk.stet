@@ -2,6 +2,7 @@
 import locale
 import storage
 import time { Date }
+import extra/undo { History }
 import ./example { example_sheet }
 import ./rules/promises { review }
 import ./rules/refills { best_fit }
@@ -12,7 +13,10 @@ fn local_today() -> Date { locale.local_date(Clock.now()) else time.date(Clock.n
 pub var today = local_today()
 pub var day = local_today()
 
-live saved = storage.slot("sheet", example_sheet(@today))
+var history = History<Sheet>.new(max_steps: 100)
+
+// Once another tab has changed the sheet, an undo here would erase its work.
+live saved = storage.slot("sheet", example_sheet(@today), on.outside_change: @history.clear())
 
 pub live sheet = @saved.value
 pub live runs = @sheet.runs_on(@day)
@@ -20,7 +24,31 @@ pub live fits = @runs.map(run => best_fit(run, @sheet.city))
 pub live waiting = @sheet.waiting()
 pub live all_promises = review(@sheet, @today)
 
-pub fn change(make_change: pure fn(edit Sheet)) { @saved.change(make_change) }
+pub live can_undo = @history.can_undo()
+pub live can_redo = @history.can_redo()
+
+// Every edit goes through here, so that it's saved and can be undone.
+pub fn change<R: Owned>(make_change: pure fn(edit Sheet) -> R) -> R {
+  (before, answer) = @saved.change(latest => {
+    was = copy latest
+    (was, make_change(edit latest))
+  })
+
+  if before != @saved.value { @history.record(before) }
+  answer
+}
+
+pub fn undo_change() {
+  var version = copy @sheet
+  if @history.undo(edit version) { @saved.set(version) }
+}
+
+pub fn redo_change() {
+  var version = copy @sheet
+  if @history.redo(edit version) { @saved.set(version) }
+}
+
+pub fn show_day(chosen: Date) { @day = chosen }
 
 // A dispatcher may leave the page open overnight.
 task follow_the_date {

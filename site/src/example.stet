@@ -2,7 +2,7 @@
 import time { Date }
 import ./rules/city { City }
 import ./rules/grid { Along, Corner, Place, Road }
-import ./rules/hours { Hours }
+import ./rules/hours { Hours, days_after }
 import ./rules/jobs { Depth, Report, Width }
 import ./rules/lanes { KeepOpen }
 import ./rules/sheet { Sheet }
@@ -60,7 +60,7 @@ pub fn example_sheet(today: Date) -> Sheet {
   sheet.add_crew(Crew {
     id: 2,
     name: "Brennan",
-    capacity_kg: 1500,
+    capacity_kg: 750,
     hot_minutes: 165,
     shift: between(7, 15),
   })
@@ -75,7 +75,7 @@ pub fn example_sheet(today: Date) -> Sheet {
 
   for (code, along, width_cm, depth_cm, days, crew_id, note) in holes {
     place = Place { corner: Corner.parse(code) else panic("it's on the grid"), along }
-    promised = today.plus_days(days) else panic("the calendar has ended")
+    promised = days_after(today, days)
     id = sheet.add_report(Report { number: 0, place, width_cm, depth_cm, promised, note })
     if crew_id is some(crew) { sheet.move_stop(id, Slot { crew, day: today }) }
   }

@@ -1,6 +1,7 @@
 // Times are whole minutes since the midnight that begins a run's day. A night shift runs on past
 // 1440, into the next day.
 import json { Json }
+import time { Date }
 
 pub const minutes_per_day = 1440
 
@@ -31,6 +32,10 @@ pub fn Hours.overlaps(self, starts: Int, ends: Int) -> Bool {
 // The first time from `now` on that a clock shows `of_day`.
 pub fn next_time(of_day: MinuteOfDay, now: Int) -> Int {
   now + (of_day - now).floor_mod(minutes_per_day)
+}
+
+pub fn days_after(day: Date, count: Int) -> Date {
+  day.plus_days(count) else panic("runs are planned near today, far from the ends of the calendar")
 }
 
 pub fn clock(minute: Int) -> Text {

@@ -2,7 +2,7 @@
 import time { Date }
 import ./city { City }
 import ./grid { Corner }
-import ./hours { minutes_per_day }
+import ./hours { days_after, minutes_per_day }
 import ./jobs { Job }
 import ./lanes { KeepOpen, broken_rule, first_clear_start }
 import ./run_spec
@@ -33,7 +33,7 @@ pub fn Visit.is_flagged(self) -> Bool {
 
 // The date on which the work ends, which is after its run's day if that's past midnight.
 pub fn Visit.end_day(self, run_day: Date) -> Date {
-  run_day.plus_days((@ends() - 1).floor_div(minutes_per_day)) else panic("the calendar has ended")
+  days_after(run_day, (@ends() - 1).floor_div(minutes_per_day))
 }
 
 pub data Run { crew: Crew, visits: List<Visit>, returns: Int }

@@ -1,10 +1,38 @@
 // The screen on which a day is planned.
+import icons { Icon }
+import widgets/toasts
+import ../desk
+import ../rules/planner { fill_day }
 import ./board { Board }
 import ./city_map { CityMap }
 import ./day_chart { DayChart }
+import ./day_picker { DayPicker }
+
+fn fill_runs() {
+  day = desk.day
+  count = desk.change(sheet => fill_day(edit sheet, day))
+  if count == 0 {
+    toasts.show("No run can take a waiting repair and be free of flags.", kind: :warning)
+  } else {
+    toasts.show(
+      "Slotted in {count.with_noun("repair", "repairs")}, with {desk.waiting.size} still waiting."
+    )
+  }
+}
 
 pub view Dispatch() {
   <div class="dispatch">
+    <div class="row">
+      <DayPicker/>
+      <button
+        class="end"
+        data-tip="Slots in the waiting repairs that fit, earliest promise first"
+        disabled={desk.waiting.is_empty()}
+        on.click={fill_runs()}
+      >
+        <Icon name={icons.wand_sparkles}/>"Fill the runs"
+      </button>
+    </div>
     <div class="overview"><CityMap/><DayChart/></div>
     <Board/>
   </div>

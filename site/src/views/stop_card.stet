@@ -1,14 +1,13 @@
 // One stop on the board, with what's wrong with it and the ways to move it.
 import icons { Icon }
-import widgets/menus { Menu, MenuItem }
 import ../desk
 import ../rules/hours { clock, length }
 import ../rules/jobs { Job }
 import ../rules/lanes { first_clear_start }
 import ../rules/runs { Visit }
-import ../rules/stops { Slot, Stop }
-import ../rules/trucks { Refill }
+import ../rules/stops { Stop }
 import ./refill_offer { Offer, RefillOffer }
+import ./stop_menu { StopMenu }
 import ./words { Trouble }
 
 // A repair that's waiting has no visit, and no number.
@@ -88,30 +87,3 @@ view LaneWait(job: Job, visit: Visit) {
 }
 
 fn set_waits(id: Int, waits: Bool) { desk.change(sheet => sheet.set_waits_for_lane(id, waits)) }
-fn set_refill(id: Int, kind: Refill) { desk.change(sheet => sheet.set_refill(id, kind)) }
-
-fn move_to(id: Int, slot: Slot?) { desk.change(sheet => sheet.move_stop(id, slot)) }
-
-view StopMenu(stop: Stop) {
-  <Menu class="ghost icon small" aria-label="Options for {words.stop_name(stop)}">
-    view label() { <Icon name={icons.ellipsis}/> }
-    match stop.work {
-      :refill(:fresh) => <MenuItem on.click={set_refill(stop.id, :top_up)}>
-        "Make it a top-up"
-      </MenuItem>
-      :refill(:top_up) => <MenuItem on.click={set_refill(stop.id, :fresh)}>
-        "Make it a fresh load"
-      </MenuItem>
-      :repair(_) => {}
-    }
-    for crew in desk.sheet.crews {
-      slot = Slot { crew: crew.id, day: desk.day }
-      if stop.slot != slot {
-        <MenuItem on.click={move_to(stop.id, slot)}>"Give to {crew.name}"</MenuItem>
-      }
-    }
-    if stop.slot is not none {
-      <MenuItem on.click={move_to(stop.id, none)}>"Take out of the run"</MenuItem>
-    }
-  </Menu>
-}
