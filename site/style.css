@@ -53,3 +53,8 @@ html, body { background: var(--desk); }
   border-radius: 50%;
   background: var(--crew);
 }
+
+/* Two fields side by side. */
+.pair { display: grid; grid-template-columns: 1fr 1fr; align-items: end; gap: 0.75rem; }
+.pair :is(input, select) { width: 100%; min-width: 0; }
+footer > .start { align-self: center; margin-inline-end: auto; }

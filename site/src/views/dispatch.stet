@@ -7,6 +7,7 @@ import ./board { Board }
 import ./city_map { CityMap }
 import ./day_chart { DayChart }
 import ./day_picker { DayPicker }
+import ./new_report { NewReportButton }
 
 fn fill_runs() {
   day = desk.day
@@ -32,6 +33,7 @@ pub view Dispatch() {
       >
         <Icon name={icons.wand_sparkles}/>"Fill the runs"
       </button>
+      <NewReportButton/>
     </div>
     <div class="overview"><CityMap/><DayChart/></div>
     <Board/>
