@@ -58,3 +58,8 @@ html, body { background: var(--desk); }
 .pair { display: grid; grid-template-columns: 1fr 1fr; align-items: end; gap: 0.75rem; }
 .pair :is(input, select) { width: 100%; min-width: 0; }
 footer > .start { align-self: center; margin-inline-end: auto; }
+
+dialog.roomy { width: 38rem; }
+dialog h3 { margin-bottom: -0.75rem; color: var(--muted-foreground); font-size: 0.8125rem; }
+dialog .stats dd { font-size: 1.25rem; }
+.actions { display: flex; flex: none; gap: 0.25rem; }

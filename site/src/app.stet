@@ -4,6 +4,7 @@ import widgets/toasts
 import widgets/tooltips
 import ./desk
 import ./views/dispatch { Dispatch }
+import ./views/job_dialog { JobDialog }
 
 type Command = undo | redo
 
@@ -50,6 +51,7 @@ view Page() {
       </div>
     </header>
     <main><Dispatch/></main>
+    if desk.opened is some(promise) { <JobDialog promise={promise}/> }
     <toasts.ToastList/>
     <tooltips.Tooltips/>
   </div>

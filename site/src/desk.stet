@@ -12,6 +12,7 @@ fn local_today() -> Date { locale.local_date(Clock.now()) else time.date(Clock.n
 
 pub var today = local_today()
 pub var day = local_today()
+var opened_id: Int? = none
 
 var history = History<Sheet>.new(max_steps: 100)
 
@@ -23,6 +24,7 @@ pub live runs = @sheet.runs_on(@day)
 pub live fits = @runs.map(run => best_fit(run, @sheet.city))
 pub live waiting = @sheet.waiting()
 pub live all_promises = review(@sheet, @today)
+pub live opened = @all_promises.first_where(promise => promise.stop.id == @opened_id)
 
 pub live can_undo = @history.can_undo()
 pub live can_redo = @history.can_redo()
@@ -49,6 +51,7 @@ pub fn redo_change() {
 }
 
 pub fn show_day(chosen: Date) { @day = chosen }
+pub fn open_job(id: Int?) { @opened_id = id }
 
 // A dispatcher may leave the page open overnight.
 task follow_the_date {

@@ -9,7 +9,7 @@ pub type Outlook =
   | repaired(day: Date)
   | planned(day: Date)
   // It's in a run, but can't be made as planned.
-  | flagged(visit: Visit)
+  | flagged(day: Date, visit: Visit)
   // Its run's day has passed, and nobody has ticked it off.
   | unconfirmed(day: Date)
   | waiting
@@ -30,14 +30,14 @@ fn outlook_for(sheet: Sheet, stop: Stop, today: Date) -> Outlook {
   slot = stop.slot else return :waiting
   if slot.day < today { return :unconfirmed(slot.day) }
   visit = planned_visit(sheet, stop) else return :waiting
-  if visit.is_flagged() { :flagged(visit) } else { :planned(visit.end_day(slot.day)) }
+  if visit.is_flagged() { :flagged(slot.day, visit) } else { :planned(visit.end_day(slot.day)) }
 }
 
 fn verdict_on(outlook: Outlook, promised: Date, today: Date) -> Verdict {
   match outlook {
     :repaired(_) => :closed
     :planned(day) => if day <= promised { :kept } else { :missed }
-    :flagged(_) => :missed
+    :flagged(_, _) => :missed
     :unconfirmed(_) | :waiting => if promised <= today { :missed } else { :open }
   }
 }

@@ -2,6 +2,7 @@
 import icons { Icon }
 import extra/sortable
 import ../desk
+import ../edits
 import ../rules/hours { clock }
 import ../rules/refills { Fit }
 import ../rules/runs { Run }
@@ -25,12 +26,12 @@ fn cards_of(run: Run, fit: Fit?) -> List<Card> {
 // The first column is for the repairs that are waiting, and the crews' follow it.
 fn drop_card(move: sortable.Move<Int>) {
   slot = desk.sheet.crews.get(move.to.list - 1).map(crew => Slot { crew: crew.id, day: desk.day })
-  desk.change(sheet => sheet.move_stop(move.id, slot, before: move.before))
+  edits.move_stop(move.id, slot, before: move.before)
 }
 
 fn add_refill(crew: Int) {
   slot = Slot { crew, day: desk.day }
-  desk.change(sheet => sheet.add_refill(:fresh, slot))
+  edits.add_refill(:fresh, slot)
 }
 
 pub view Board() {

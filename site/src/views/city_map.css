@@ -15,6 +15,7 @@ text { text-anchor: middle; dominant-baseline: central; font-size: 15px; font-we
 .plant rect { fill: var(--asphalt); stroke: var(--road-paint); }
 .plant text { fill: var(--road-paint); }
 
+.pin { cursor: pointer; }
 .pin .dot { fill: var(--crew); stroke: var(--card); stroke-width: 2; }
 .pin .halo { fill: var(--card); stroke: var(--flag); stroke-width: 2.5; }
 .pin text { fill: var(--card); }

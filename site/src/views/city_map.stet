@@ -125,6 +125,7 @@ view MapPin(pin: Pin, pins_under: Int) {
     role="img"
     aria-label={pin.title}
     data-tip={pin.title}
+    on.click={desk.open_job(pin.id)}
   >
     if pin.is_flagged { <circle class="halo" r="17"/> }
     <circle class="dot" r={if pin.label.is_empty() { 8 } else { 13 }}/>

@@ -1,6 +1,6 @@
 // Shows, in a run, the place where a refill fits.
 import icons { Icon }
-import ../desk
+import ../edits
 import ../rules/hours { length }
 import ../rules/refills { Fit }
 import ../rules/runs { Run }
@@ -20,9 +20,8 @@ pub fn Offer.new(fit: Fit, run: Run) -> Offer {
 
 pub view RefillOffer(offer: Offer, before: Stop) {
   fn accept() {
-    (kind, id) = (offer.kind, before.id)
     slot = before.slot else return
-    desk.change(sheet => sheet.add_refill(kind, slot, before: id))
+    edits.add_refill(offer.kind, slot, before: before.id)
   }
 
   <div class="offer">

@@ -9,6 +9,7 @@
 
 .heading { display: flex; align-items: center; gap: 0.25rem; }
 .title { flex: 1; font-size: 0.875rem; font-weight: 600; text-align: start; }
+button.title:hover { text-decoration: underline; }
 
 .order {
   flex: none;

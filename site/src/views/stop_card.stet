@@ -1,6 +1,7 @@
 // One stop on the board, with what's wrong with it and the ways to move it.
 import icons { Icon }
 import ../desk
+import ../edits
 import ../rules/hours { clock, length }
 import ../rules/jobs { Job }
 import ../rules/lanes { first_clear_start }
@@ -35,7 +36,9 @@ pub view StopCard(card: Card) {
     <div class="heading">
       if card.visit is not none { <span class="order">"{card.number}"</span> }
       match card.stop.work {
-        :repair(job) => <span class="title">{job.place().title()}</span>
+        :repair(job) => <button class="plain title" on.click={desk.open_job(card.stop.id)}>
+          {job.place().title()}
+        </button>
         :refill(_) => <span class="title">{words.stop_name(card.stop)}</span>
       }
       <StopMenu stop={card.stop}/>
@@ -79,11 +82,9 @@ view LaneWait(job: Job, visit: Visit) {
       <input
         type="checkbox"
         checked={visit.stop.waits_for_lane}
-        on.change={set_waits(id, checked)}
+        on.change={edits.set_waits(id, checked)}
       />
       "Wait {length(clear - arrives)}, until {clock(clear)}"
     </label>
   }
 }
-
-fn set_waits(id: Int, waits: Bool) { desk.change(sheet => sheet.set_waits_for_lane(id, waits)) }

@@ -2,7 +2,9 @@
 import locale
 import time { Date }
 import ../rules/hours { clock, length }
-import ../rules/jobs { Job }
+import ../rules/jobs { Job, Report }
+import ../rules/promises { Promise }
+import ../rules/sheet { Sheet }
 import ../rules/runs { Run, Visit }
 import ../rules/stops { Stop }
 import ../rules/trucks { Crew, Refill }
@@ -86,4 +88,28 @@ pub fn cooling(kind: Refill, visit: Visit) -> Text {
     :fresh => "Cooling clock restarts: good until {hot_until}"
     :top_up => "Cooling clock runs on: too cold after {hot_until}"
   }
+}
+
+pub fn report_facts(report: Report, today: Date) -> Text {
+  facts =
+    "{report.width_cm} cm wide, {report.depth_cm} deep · due {day_name(report.promised, today)}"
+  if report.note.is_empty() { facts } else { "{facts} · {report.note}" }
+}
+
+// Who makes the repair and when, or what stands in the way.
+pub fn plan_for(promise: Promise, sheet: Sheet, today: Date) -> Text {
+  crew = sheet.crews.first_where(one => one.id == promise.stop.slot?.crew)?.name else "A crew"
+  match promise.outlook {
+    :waiting => "Not in a run"
+    :repaired(day) => "Repaired {day_name(day, today)}{lateness(promise.job, day)}"
+    :planned(day) => "{crew}, {day_name(day, today)}{lateness(promise.job, day)}"
+    :unconfirmed(day) => "{crew}, {day_name(day, today)}: Not ticked off"
+    :flagged(day, visit) =>
+      "{crew}, {day_name(day, today)}: {flags(visit).map(flag => flag.text).join(". ")}"
+  }
+}
+
+fn lateness(job: Job, day: Date) -> Text {
+  days = time.days_between(job.promised(), day)
+  if days > 0 { ": {days.with_noun("day", "days")} late" } else { "" }
 }

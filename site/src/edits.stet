@@ -1,0 +1,20 @@
+// The edits that views make to the saved sheet. Each is one step for Undo.
+import ./desk { change }
+import ./rules/jobs { Report }
+import ./rules/stops { Slot }
+import ./rules/trucks { Refill }
+
+pub fn correct_report(id: Int, report: Report) { change(sheet => sheet.correct_report(id, report)) }
+pub fn remove_report(id: Int, number: Int) { change(sheet => sheet.remove_report(id, number)) }
+pub fn merge(first: Int, second: Int) { change(sheet => sheet.merge(first, second)) }
+pub fn split_off(id: Int, number: Int) { change(sheet => sheet.split_off(id, number)) }
+pub fn set_waits(id: Int, waits: Bool) { change(sheet => sheet.set_waits_for_lane(id, waits)) }
+pub fn set_refill(id: Int, kind: Refill) { change(sheet => sheet.set_refill(id, kind)) }
+
+pub fn move_stop(id: Int, slot: Slot?, before: Int? = none) {
+  change(sheet => sheet.move_stop(id, slot, before: before))
+}
+
+pub fn add_refill(kind: Refill, slot: Slot, before: Int? = none) {
+  change(sheet => sheet.add_refill(kind, slot, before: before))
+}
