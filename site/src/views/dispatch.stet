@@ -7,6 +7,7 @@ import ./board { Board }
 import ./city_map { CityMap }
 import ./day_chart { DayChart }
 import ./day_picker { DayPicker }
+import ./duplicate_review { DuplicateReview }
 import ./new_report { NewReportButton }
 
 fn fill_runs() {
@@ -25,8 +26,8 @@ pub view Dispatch() {
   <div class="dispatch">
     <div class="row">
       <DayPicker/>
+      <div class="end"><DuplicateReview/></div>
       <button
-        class="end"
         data-tip="Slots in the waiting repairs that fit, earliest promise first"
         disabled={desk.waiting.is_empty()}
         on.click={fill_runs()}
