@@ -63,3 +63,12 @@ dialog.roomy { width: 38rem; }
 dialog h3 { margin-bottom: -0.75rem; color: var(--muted-foreground); font-size: 0.8125rem; }
 dialog .stats dd { font-size: 1.25rem; }
 .actions { display: flex; flex: none; gap: 0.25rem; }
+
+.page { display: grid; grid-template-columns: minmax(0, 1fr); gap: 1rem; max-width: 68rem; margin-inline: auto; }
+
+@media print {
+  html, body { background: none; }
+  .page { display: block; }
+  .panel { padding-inline: 0; border: 0; }
+  .screen-only { display: none !important; }
+}

@@ -18,3 +18,14 @@ h1 :global(svg) { color: var(--road-paint); }
 .tools { display: flex; align-items: center; gap: 0.25rem; margin-inline-start: auto; }
 
 main { padding: 1rem 1.25rem 3rem; }
+.screens { border: 0; box-shadow: none; }
+.screen { margin: 0; padding: 0; }
+
+@media (max-width: 56rem) {
+  .top, main { padding-inline: 0.75rem; }
+  .screens { flex-basis: 100%; order: 1; }
+}
+
+@media print {
+  main { padding: 0; }
+}

@@ -1,10 +1,17 @@
 import icons { Icon }
 import widgets/shortcuts
+import widgets/tabs
 import widgets/toasts
 import widgets/tooltips
 import ./desk
 import ./views/dispatch { Dispatch }
 import ./views/job_dialog { JobDialog }
+import ./views/promise_list { PromiseList, promises_that_are }
+
+table Screen | title: Str {
+  dispatch   | "Dispatch"
+  promises   | "Promises"
+}
 
 type Command = undo | redo
 
@@ -22,13 +29,30 @@ fn run_command(command: Command) {
 
 view Page() {
   var keys = shortcuts.Listener()
+  var screen = Screen.dispatch
+  live missed = promises_that_are(:missed).size
 
   <div
     class="app"
     on.keydown={if @keys.press(event, commands) is some(command) { run_command(command) }}
   >
-    <header class="top dark">
+    <header class="top dark screen-only">
       <h1><Icon name={icons.traffic_cone}/>"Pothole Crew Runs"</h1>
+      <tabs.Tabs
+        id="screens"
+        class="screens"
+        aria-label="Screens"
+        items={Screen.all}
+        selected={@screen}
+        on.select={@screen = value}
+      >
+        view label(choice) {
+          <span class="name">{choice.title}</span>
+          if choice == :promises and @missed > 0 {
+            <span class="badge danger">"{@missed} missed"</span>
+          }
+        }
+      </tabs.Tabs>
       <div class="tools">
         <button
           class="ghost icon"
@@ -50,7 +74,14 @@ view Page() {
         </button>
       </div>
     </header>
-    <main><Dispatch/></main>
+    <main>
+      <tabs.Panel id="screens" class="screen">
+        match @screen {
+          :dispatch => <Dispatch/>
+          :promises => <PromiseList/>
+        }
+      </tabs.Panel>
+    </main>
     if desk.opened is some(promise) { <JobDialog promise={promise}/> }
     <toasts.ToastList/>
     <tooltips.Tooltips/>

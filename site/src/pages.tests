@@ -1,6 +1,6 @@
 // Opens the page on a sheet that a test has made.
 import json
-import test_tabs { BrowserTab, open_blank_tab }
+import test_tabs { BrowserTab, css, open_blank_tab }
 import ./rules/fixtures { ana_on, report, sheet_of }
 import ./rules/sheet { Sheet }
 
@@ -24,3 +24,5 @@ pub fn busy_day() -> Sheet {
   for id in 1..=3 { sheet.move_stop(id, ana_on(1)) }
   sheet
 }
+
+pub fn go_to(tab: BrowserTab, screen: Str) { tab.click(css("[role=tab] .name", text: screen)) }

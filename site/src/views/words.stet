@@ -18,6 +18,8 @@ pub fn color_number(crew: Crew) -> Int { (crew.id - 1).floor_mod(crew_colors) + 
 
 pub fn job_name(job: Job) -> Text { "#{job.number()} {job.place().title()}" }
 
+pub fn report_numbers(job: Job) -> Text { job.reports.map(report => "#{report.number}").join(", ") }
+
 pub table refill_name(kind: Refill) -> Str {
   :fresh  => "Fresh load"
   :top_up => "Top-up"
