@@ -66,6 +66,13 @@ dialog .stats dd { font-size: 1.25rem; }
 
 .page { display: grid; grid-template-columns: minmax(0, 1fr); gap: 1rem; max-width: 68rem; margin-inline: auto; }
 
+.notice {
+  padding: 0.375rem 0.5rem 0.375rem 0.875rem;
+  border-radius: 10px;
+  background: color-mix(in srgb, var(--road-paint) 22%, var(--card));
+  font-size: 0.875rem;
+}
+
 @media print {
   html, body { background: none; }
   .page { display: block; }

@@ -6,10 +6,12 @@ import widgets/tooltips
 import ./desk
 import ./views/dispatch { Dispatch }
 import ./views/job_dialog { JobDialog }
+import ./views/job_sheets { JobSheets }
 import ./views/promise_list { PromiseList, promises_that_are }
 
 table Screen | title: Str {
   dispatch   | "Dispatch"
+  job_sheets | "Job sheets"
   promises   | "Promises"
 }
 
@@ -78,6 +80,7 @@ view Page() {
       <tabs.Panel id="screens" class="screen">
         match @screen {
           :dispatch => <Dispatch/>
+          :job_sheets => <JobSheets/>
           :promises => <PromiseList/>
         }
       </tabs.Panel>

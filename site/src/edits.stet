@@ -1,6 +1,7 @@
 // The edits that views make to the saved sheet. Each is one step for Undo.
 import ./desk { change }
 import ./rules/jobs { Report }
+import ./rules/promises { tick_off }
 import ./rules/stops { Slot }
 import ./rules/trucks { Refill }
 
@@ -17,4 +18,19 @@ pub fn move_stop(id: Int, slot: Slot?, before: Int? = none) {
 
 pub fn add_refill(kind: Refill, slot: Slot, before: Int? = none) {
   change(sheet => sheet.add_refill(kind, slot, before: before))
+}
+
+pub fn set_repaired(ids: [Int], is_repaired: Bool) {
+  today = desk.today
+  change(sheet => {
+    for id in ids {
+      if is_repaired { tick_off(edit sheet, id, today) } else { sheet.set_repaired(id, none) }
+    }
+  })
+}
+
+pub fn put_back(ids: [Int]) {
+  change(sheet => {
+    for id in ids { sheet.move_stop(id, none) }
+  })
 }

@@ -74,3 +74,12 @@ pub fn review(sheet: Sheet, today: Date) -> List<Promise> {
 
   promises.sorted_by(promise => (promise.job.promised(), promise.job.number()))
 }
+
+// Records that a repair was made when its run planned it. A run that's still to come has made none.
+pub fn tick_off(edit sheet: Sheet, id: Int, today: Date) {
+  stop = sheet.stop(id) else return
+  (some(slot), some(visit)) = (stop.slot, planned_visit(sheet, stop)) else return
+  if slot.day <= today {
+    sheet.set_repaired(id, [visit.end_day(slot.day), today].min())
+  }
+}

@@ -9,6 +9,7 @@ import ./day_chart { DayChart }
 import ./day_picker { DayPicker }
 import ./duplicate_review { DuplicateReview }
 import ./new_report { NewReportButton }
+import ./past_runs { PastRuns }
 
 fn fill_runs() {
   day = desk.day
@@ -24,12 +25,13 @@ fn fill_runs() {
 
 pub view Dispatch() {
   <div class="dispatch">
+    <PastRuns/>
     <div class="row">
       <DayPicker/>
       <div class="end"><DuplicateReview/></div>
       <button
         data-tip="Slots in the waiting repairs that fit, earliest promise first"
-        disabled={desk.waiting.is_empty()}
+        disabled={desk.waiting.is_empty() or desk.day < desk.today}
         on.click={fill_runs()}
       >
         <Icon name={icons.wand_sparkles}/>"Fill the runs"

@@ -41,7 +41,11 @@ pub view StopCard(card: Card) {
         </button>
         :refill(_) => <span class="title">{words.stop_name(card.stop)}</span>
       }
-      <StopMenu stop={card.stop}/>
+      if card.stop.is_repaired() {
+        <span class="badge success">"Repaired"</span>
+      } else {
+        <StopMenu stop={card.stop}/>
+      }
     </div>
     if card.stop.work is :repair(job) { <JobFacts job={job} card={card}/> }
     if card.visit is some(visit) { <VisitFacts visit={visit}/> }

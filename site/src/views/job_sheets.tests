@@ -1,0 +1,46 @@
+import test_tabs { css, wait }
+import ../pages { busy_day, go_to, open_sheet }
+import ../rules/fixtures { ana_on }
+
+with test_tabs
+
+test "a crew's sheet gives its stops in order, with what to lay and load" {
+  var sheet = busy_day()
+  sheet.add_refill(:top_up, ana_on(1), before: 2)
+  sheet.add_refill(:fresh, ana_on(1), before: 3)
+  tab = open_sheet(sheet)
+  go_to(tab, "Job sheets")
+  expect tab.texts(css("time")).join(" ")
+    == "07:00 07:02–07:44 07:46–07:56 08:12–08:54 09:10–09:30 09:48–10:30 10:48"
+  expect tab.texts(css(".instruction")) == [
+    "Leave the plant with 500 kg. Lay it by 10:00.",
+    "A2 · #1 · Lay 240 kg, leaving 260 kg.",
+    "Add 240 kg. It still has to be laid by 10:00.",
+    "A9 · #2 · Lay 240 kg, leaving 260 kg.",
+    "Tip out 260 kg and load 500 kg. Lay it by 12:30.",
+    "A10 · #3 · Lay 240 kg, leaving 260 kg.",
+  ]
+}
+
+test "a printed sheet keeps its flags, and loses the controls" {
+  tab = open_sheet(busy_day())
+  go_to(tab, "Job sheets")
+  expect tab.is_visible("Print")
+  tab.set_printing(true)
+  expect tab.is_visible("Check with dispatch: Mix runs out, 220 kg short.")
+  expect not tab.is_visible("Print")
+}
+
+test "the next morning, what wasn't ticked off is settled either way" {
+  (answer, counts) = each(("Back to waiting", "1 2 0 1"), ("All repaired", "1 0 0 3"))
+  tab = open_sheet(busy_day())
+  go_to(tab, "Job sheets")
+  tab.click("Repaired #1 Alder St at 2nd Ave")
+  go_to(tab, "Dispatch")
+  wait(16h)
+  expect tab.has_text(css(".notice"), "earlier days: 2 repairs.")
+  tab.click(answer)
+  expect tab.count(css(".notice")) == 0
+  go_to(tab, "Promises")
+  expect tab.texts(css(".stats dd")).join(" ") == counts
+}

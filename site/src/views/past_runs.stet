@@ -1,0 +1,18 @@
+// Asks what became of earlier days' repairs, which would otherwise be on no one's board.
+import ../desk
+import ../edits
+
+pub view PastRuns() {
+  live ids = desk.all_promises
+    .filter(promise => promise.outlook is :unconfirmed(_))
+    .map(promise => promise.stop.id)
+
+  if @ids.is_empty() { return }
+  <div class="notice row">
+    <span>
+      "Not ticked off from earlier days: {@ids.size.with_noun("repair", "repairs")}. Tick each on its job sheet, or settle them together."
+    </span>
+    <button class="small end" on.click={edits.set_repaired(@ids, true)}>"All repaired"</button>
+    <button class="small" on.click={edits.put_back(@ids)}>"Back to waiting"</button>
+  </div>
+}
