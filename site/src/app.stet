@@ -8,11 +8,13 @@ import ./views/dispatch { Dispatch }
 import ./views/job_dialog { JobDialog }
 import ./views/job_sheets { JobSheets }
 import ./views/promise_list { PromiseList, promises_that_are }
+import ./views/setup { Setup }
 
 table Screen | title: Str {
   dispatch   | "Dispatch"
   job_sheets | "Job sheets"
   promises   | "Promises"
+  setup      | "Setup"
 }
 
 type Command = undo | redo
@@ -82,6 +84,7 @@ view Page() {
           :dispatch => <Dispatch/>
           :job_sheets => <JobSheets/>
           :promises => <PromiseList/>
+          :setup => <Setup/>
         }
       </tabs.Panel>
     </main>

@@ -3,7 +3,7 @@ import ./desk { change }
 import ./rules/jobs { Report }
 import ./rules/promises { tick_off }
 import ./rules/stops { Slot }
-import ./rules/trucks { Refill }
+import ./rules/trucks { Crew, Refill }
 
 pub fn correct_report(id: Int, report: Report) { change(sheet => sheet.correct_report(id, report)) }
 pub fn remove_report(id: Int, number: Int) { change(sheet => sheet.remove_report(id, number)) }
@@ -11,6 +11,8 @@ pub fn merge(first: Int, second: Int) { change(sheet => sheet.merge(first, secon
 pub fn split_off(id: Int, number: Int) { change(sheet => sheet.split_off(id, number)) }
 pub fn set_waits(id: Int, waits: Bool) { change(sheet => sheet.set_waits_for_lane(id, waits)) }
 pub fn set_refill(id: Int, kind: Refill) { change(sheet => sheet.set_refill(id, kind)) }
+pub fn save_crew(crew: Crew) { change(sheet => sheet.save_crew(crew)) }
+pub fn remove_crew(id: Int) { change(sheet => sheet.remove_crew(id)) }
 
 pub fn move_stop(id: Int, slot: Slot?, before: Int? = none) {
   change(sheet => sheet.move_stop(id, slot, before: before))

@@ -166,3 +166,14 @@ pub fn Sheet.add_crew(edit self, crew: Crew) {
   @crews.push(Crew { ..crew, id: @next_crew })
   @next_crew += 1
 }
+
+// Replaces the crew that has this one's id, or adds it if none has.
+pub fn Sheet.save_crew(edit self, crew: Crew) {
+  at = @crews.find_where(other => other.id == crew.id) else return @add_crew(crew)
+  @crews[at] = crew
+}
+
+pub fn Sheet.remove_crew(edit self, id: Int) {
+  @crews.retain(crew => crew.id != id)
+  for stop in @stops.filter(stop => stop.slot?.crew == id) { @move_stop(stop.id, none) }
+}

@@ -1,0 +1,101 @@
+// The crews, and the form for adding or changing one.
+import widgets/dialog { AlertDialog }
+import ../desk
+import ../edits
+import ../rules/hours { Hours, length }
+import ../rules/trucks { Capacity, Crew, HotMinutes }
+import ./hours_fields { HoursFields, TypedHours }
+import ./words
+
+// No crew on a sheet has this id, so saving it adds one.
+const new_crew = Crew {
+  id: 0,
+  name: "",
+  capacity_kg: 1000,
+  hot_minutes: 180,
+  shift: Hours { from: 7 * 60, to: 15 * 60 },
+}
+
+pub view CrewList() {
+  var editing: Crew? = none
+
+  fn save(crew: Crew) {
+    @editing = none
+    edits.save_crew(crew)
+  }
+
+  <section class="panel stack crews">
+    <header class="row">
+      <hgroup>
+        <h2>"Crews"</h2><p>"Each leaves the plant with a full truck as its shift starts."</p>
+      </hgroup>
+      <button class="end" on.click={@editing = new_crew}>"Add a crew"</button>
+    </header>
+    <ul class="list">
+      for crew in desk.sheet.crews {
+        <li class="crew-{words.color_number(crew)}">
+          <i class="crew-dot"></i>
+          <div>
+            {crew.name}
+            <small>
+              "{crew.shift.label()} · {words.kg(crew.capacity_kg)} · hot for {length(crew.hot_minutes)}"
+            </small>
+          </div>
+          <span class="actions">
+            <button class="ghost small" aria-label="Change {crew.name}" on.click={@editing = crew}>
+              "Change"
+            </button>
+            <button
+              class="ghost small"
+              aria-label="Remove {crew.name}"
+              disabled={desk.sheet.crews.size == 1}
+              on.click={edits.remove_crew(crew.id)}
+            >
+              "Remove"
+            </button>
+          </span>
+        </li>
+      }
+    </ul>
+    if @editing is some(crew) {
+      <CrewForm key={crew.id} crew={crew} on.save={save(value)} on.close={@editing = none}/>
+    }
+  </section>
+}
+
+view CrewForm(crew: Crew, on.save: Crew, on.close) {
+  var name = crew.name
+  var capacity_kg: Capacity? = crew.capacity_kg
+  var hot_minutes: HotMinutes? = crew.hot_minutes
+  var shift = TypedHours(crew.shift)
+
+  fn filled_in() -> Crew? {
+    Crew {
+      id: crew.id,
+      name: @name.trim(),
+      capacity_kg: try @capacity_kg,
+      hot_minutes: try @hot_minutes,
+      shift: try @shift.hours(),
+    }
+  }
+
+  <AlertDialog aria-label="Crew" on.close={on.close()}>
+    <form on.submit={if filled_in() is some(changed) { on.save(changed) }}>
+      <h2>"Crew"</h2>
+      <label>"Name" <input required value={edit @name}/></label>
+      <div class="pair">
+        <label>
+          "Truck carries (kg)" <input required inputmode="numeric" value={edit @capacity_kg}/>
+        </label>
+        <label>
+          "Mix stays hot (min)" <input required inputmode="numeric" value={edit @hot_minutes}/>
+        </label>
+      </div>
+      <HoursFields typed={edit @shift} from_label="Shift starts" to_label="Shift ends"/>
+      <footer>
+        <button type="button" on.click={on.close()}>"Cancel"</button>
+        <button class="primary" disabled={@name.is_blank()}>"Save"</button>
+      </footer>
+    </form>
+  </AlertDialog>
+}

@@ -1,0 +1,1 @@
+.columns { --column-width: 12rem; --gap: 1rem; }

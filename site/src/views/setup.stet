@@ -1,0 +1,61 @@
+// The screen for the facts that change less often than the reports do.
+import widgets/toasts
+import ../desk
+import ../rules/city { City }
+import ../rules/grid { Corner }
+import ./crew_list { CrewList }
+import ./words
+
+fn set_city(city: City) { desk.change(sheet => sheet.city = city) }
+
+fn move_plant(typed: Str) {
+  plant = Corner.parse(typed) else return toasts.show(words.off_grid, kind: :error)
+  set_city(City { ..desk.sheet.city, plant })
+}
+
+pub view Setup() {
+  <div class="page">
+    <CrewList/>
+    <PlantAndTravel city={desk.sheet.city}/>
+  </div>
+}
+
+view PlantAndTravel(city: City) {
+  <section class="panel stack">
+    <hgroup>
+      <h2>"Plant and travel"</h2>
+      <p>
+        "A fresh load replaces the old mix and restarts the cooling clock. A top-up only adds to it."
+      </p>
+    </hgroup>
+    <div class="columns">
+      <label>
+        "Plant’s grid position" <input value={city.plant.code()} on.change={move_plant(value)}/>
+      </label>
+      <label>
+        "Minutes to drive a block"
+        <input
+          inputmode="numeric"
+          value={city.block_minutes}
+          on.change={set_city(City { ..city, block_minutes: value })}
+        />
+      </label>
+      <label>
+        "Minutes for a fresh load"
+        <input
+          inputmode="numeric"
+          value={city.fresh_minutes}
+          on.change={set_city(City { ..city, fresh_minutes: value })}
+        />
+      </label>
+      <label>
+        "Minutes for a top-up"
+        <input
+          inputmode="numeric"
+          value={city.top_up_minutes}
+          on.change={set_city(City { ..city, top_up_minutes: value })}
+        />
+      </label>
+    </div>
+  </section>
+}
