@@ -4,9 +4,13 @@ import test_tabs { BrowserTab, css, open_blank_tab }
 import ./rules/fixtures { ana_on, report, sheet_of }
 import ./rules/sheet { Sheet }
 
+// In this zone a test starts at 23:00, so the next day is only an hour away.
+pub const late_evening = "Pacific/Kiritimati"
+
 // A test's clock starts on Monday, March 1, 2027.
-pub fn open_sheet(sheet: Sheet) -> BrowserTab {
+pub fn open_sheet(sheet: Sheet, zone: Str = "UTC") -> BrowserTab {
   tab = open_blank_tab()
+  tab.set_time_zone(zone)
   tab.store(:local, "sheet", json.encode(sheet))
   tab.visit("/")
   tab

@@ -1,5 +1,5 @@
 import test_tabs { css, wait }
-import ../pages { busy_day, open_sheet }
+import ../pages { busy_day, late_evening, open_sheet }
 
 with test_tabs
 
@@ -24,8 +24,8 @@ test "the arrows go just past the days that are shown" {
 }
 
 test "a page that's left open moves on at midnight" {
-  tab = open_sheet(busy_day())
-  wait(16h)
+  tab = open_sheet(busy_day(), zone: late_evening)
+  wait(62m)
   expect tab.texts(css(".day[aria-pressed=true] small")) == ["Mar 2"]
   expect tab.texts(css(".waiting .due")) == ["due today"]
 }

@@ -1,5 +1,5 @@
 import test_tabs { css, wait }
-import ../pages { busy_day, go_to, open_sheet }
+import ../pages { busy_day, go_to, late_evening, open_sheet }
 import ../rules/fixtures { ana_on }
 
 with test_tabs
@@ -33,11 +33,11 @@ test "a printed sheet keeps its flags, and loses the controls" {
 
 test "the next morning, what wasn't ticked off is settled either way" {
   (answer, counts) = each(("Back to waiting", "1 2 0 1"), ("All repaired", "1 0 0 3"))
-  tab = open_sheet(busy_day())
+  tab = open_sheet(busy_day(), zone: late_evening)
   go_to(tab, "Job sheets")
   tab.click("Repaired #1 Alder St at 2nd Ave")
   go_to(tab, "Dispatch")
-  wait(16h)
+  wait(62m)
   expect tab.has_text(css(".notice"), "earlier days: 2 repairs.")
   tab.click(answer)
   expect tab.count(css(".notice")) == 0
