@@ -8,12 +8,14 @@ import ./views/dispatch { Dispatch }
 import ./views/job_dialog { JobDialog }
 import ./views/job_sheets { JobSheets }
 import ./views/promise_list { PromiseList, promises_that_are }
+import ./views/report_list { ReportList }
 import ./views/setup { Setup }
 
 table Screen | title: Str {
   dispatch   | "Dispatch"
   job_sheets | "Job sheets"
   promises   | "Promises"
+  reports    | "Reports"
   setup      | "Setup"
 }
 
@@ -84,6 +86,7 @@ view Page() {
           :dispatch => <Dispatch/>
           :job_sheets => <JobSheets/>
           :promises => <PromiseList/>
+          :reports => <ReportList/>
           :setup => <Setup/>
         }
       </tabs.Panel>

@@ -1,0 +1,76 @@
+// Reports as a CSV file, to bring in from a call center or take out to a spreadsheet.
+import csv
+import time { Date }
+import ./grid { Along, Corner, Place }
+import ./jobs { Depth, Report, Width }
+import ./sheet { Sheet }
+
+type Position = Text where Corner.parse(it) is not none, "must be from A1 to L16"
+
+data Row {
+  position: Position,
+  along: Along,
+  width_cm: Width,
+  depth_cm: Depth,
+  promised: Date,
+  note: Text = "",
+}
+
+Row is csv.Csv
+
+fn row_for(report: Report) -> Row {
+  Report { place, width_cm, depth_cm, promised, note, .. } = report
+  Row { position: place.corner.code(), along: place.along, width_cm, depth_cm, promised, note }
+}
+
+fn Row.report(self) -> Report {
+  place = Place {
+    corner: Corner.parse(@position) else panic("a Position is on the grid"),
+    along: @along,
+  }
+
+  Report {
+    number: 0,
+    place,
+    width_cm: @width_cm,
+    depth_cm: @depth_cm,
+    promised: @promised,
+    note: @note,
+  }
+}
+
+fn read_reports(text: Str) -> List<Report> {
+  options = csv.RecordOptions { allow_missing: ["note"], trim_cells: true, unescape_formulas: true }
+  var rows = csv.named_reader(text, csv.guess_separator(text)), reports = List<Report>()
+  rows.rename_columns(name => name.trim().lower_ascii())
+  while rows.next() { reports.push(rows.decode<Row>(options).report()) }
+  reports
+}
+
+pub data Imported { added: Int, skipped: Int }
+
+// One bad row fails the whole file. A row that the sheet already has is skipped, so that a file
+// which has grown can be imported again.
+pub fn add_to(edit sheet: Sheet, text: Str) -> Imported {
+  reports = read_reports(text)
+  known = sheet.stops
+    .filter_map(stop => stop.job())
+    .flat_map(job => job.reports.map(report => Report { ..report, number: 0 }))
+  unknown = reports.filter(report => not known.has(report))
+  for report in unknown { sheet.add_report(report) }
+  Imported { added: unknown.size, skipped: reports.size - unknown.size }
+}
+
+// The reports of the holes that haven't been repaired.
+pub fn write(sheet: Sheet) -> Text {
+  var file = csv.Writer.for_people(',')
+  file.write_header<Row>()
+  for job in sheet.stops.filter_map(stop => stop.open_job()) {
+    for report in job.reports {
+      file.write_record(row_for(report)) catch _ { panic("a Row fits its own header") }
+    }
+  }
+
+  // Excel needs this mark to read the file as UTF-8.
+  "\u{feff}{file.take_text()}"
+}
