@@ -1,4 +1,5 @@
 import icons { Icon }
+import widgets/dialog
 import widgets/shortcuts
 import widgets/tabs
 import widgets/toasts
@@ -60,6 +61,9 @@ view Page() {
         }
       </tabs.Tabs>
       <div class="tools">
+        if desk.is_example {
+          <small class="muted wide-only">"This is an example. Clear it under Setup."</small>
+        }
         <button
           class="ghost icon"
           aria-label="Undo"
@@ -81,6 +85,9 @@ view Page() {
       </div>
     </header>
     <main>
+      if desk.is_unreadable {
+        <p class="alert danger">"Your saved sheet couldn’t be read, so this is the example."</p>
+      }
       <tabs.Panel id="screens" class="screen">
         match @screen {
           :dispatch => <Dispatch/>
@@ -92,6 +99,7 @@ view Page() {
       </tabs.Panel>
     </main>
     if desk.opened is some(promise) { <JobDialog promise={promise}/> }
+    <dialog.ConfirmDialog/>
     <toasts.ToastList/>
     <tooltips.Tooltips/>
   </div>

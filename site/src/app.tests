@@ -26,3 +26,9 @@ test "a change in another tab shows here, and can't be undone from here" {
   open_tab("/").click("Add a refill for Ana")
   expect tab.count(css(".run .stop")) == 5 and tab.is_disabled("Undo")
 }
+
+test "a damaged sheet isn't passed off as the example" {
+  tab = open_tab("/")
+  tab.store(:local, "sheet", "[")
+  expect tab.is_visible("Your saved sheet couldn’t be read, so this is the example.")
+}

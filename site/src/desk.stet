@@ -26,6 +26,8 @@ pub live waiting = @sheet.waiting()
 pub live all_promises = review(@sheet, @today)
 pub live opened = @all_promises.first_where(promise => promise.stop.id == @opened_id)
 
+pub live is_example = @saved.found is none
+pub live is_unreadable = @saved.is_unreadable
 pub live can_undo = @history.can_undo()
 pub live can_redo = @history.can_redo()
 

@@ -177,3 +177,16 @@ pub fn Sheet.remove_crew(edit self, id: Int) {
   @crews.retain(crew => crew.id != id)
   for stop in @stops.filter(stop => stop.slot?.crew == id) { @move_stop(stop.id, none) }
 }
+
+// Drops the finished work of earlier days, and returns how many repairs that was.
+pub fn Sheet.forget_before(edit self, day: Date) -> Int {
+  repairs = @stops.count(stop => stop.is_repair())
+  @stops.retain(stop => stop.is_open() or (stop.slot is some(slot) and slot.day >= day))
+  repairs - @stops.count(stop => stop.is_repair())
+}
+
+pub fn Sheet.clear_reports(edit self) {
+  @stops.clear()
+  @kept_apart.clear()
+  @next_report = 1
+}

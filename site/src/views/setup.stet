@@ -4,6 +4,7 @@ import ../desk
 import ../rules/city { City }
 import ../rules/grid { Corner }
 import ./crew_list { CrewList }
+import ./housekeeping { Housekeeping }
 import ./lane_hours { LaneHours }
 import ./words
 
@@ -16,6 +17,7 @@ fn move_plant(typed: Str) {
 
 pub view Setup() {
   <div class="page">
+    <Housekeeping/>
     <CrewList/>
     <LaneHours/>
     <PlantAndTravel city={desk.sheet.city}/>

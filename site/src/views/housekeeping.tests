@@ -1,0 +1,38 @@
+import test_tabs { css, open_tab }
+import ../pages { busy_day, go_to, open_sheet }
+import ../rules/fixtures { march }
+import ../rules/hours { days_after }
+import ../rules/stops { Slot }
+
+with test_tabs
+
+test "the example is cleared only after a yes, and stays gone until it's asked for" {
+  tab = open_tab("/")
+  go_to(tab, "Setup")
+  tab.click("Clear all reports")
+  tab.click("Cancel")
+  expect tab.is_visible("5 missed")
+  tab.click("Clear all reports")
+  tab.click("Clear")
+  tab.reload()
+  expect tab.count(css(".stop")) == 0 and tab.count(css(".run")) == 3
+  go_to(tab, "Setup")
+  tab.click("Load the example")
+  tab.click("Replace")
+  expect tab.is_visible("5 missed")
+}
+
+test "forgetting the past keeps a repair that was never ticked off, and today's" {
+  var sheet = busy_day()
+  yesterday = days_after(march(1), -1)
+  for id in 1..=2 { sheet.move_stop(id, Slot { crew: 1, day: yesterday }) }
+  sheet.set_repaired(1, yesterday)
+  sheet.set_repaired(3, march(1))
+  tab = open_sheet(sheet)
+  go_to(tab, "Setup")
+  tab.click("Forget finished repairs")
+  expect tab.is_visible("Forgot 1 finished repair from before today.")
+  go_to(tab, "Reports")
+  expect tab.texts(css(".plan"))
+    == ["Not in a run", "Ana, yesterday: Not ticked off", "Repaired today"]
+}
