@@ -4,6 +4,7 @@
 
 :root {
   --radius: 8px;
+  --secondary: light-dark(#e4e0d9, #33312f);
   --asphalt: #23262b;
   --road-paint: #ffc933;
   --desk: light-dark(#f3f1ed, #141312);
@@ -30,6 +31,11 @@ html, body { background: var(--desk); }
   border-radius: 12px;
   background: var(--card);
 }
+
+/* Tables take their color from this. */
+.panel { --background: var(--card); }
+.panel.stats { margin: 0; }
+.panel.stats > div { padding-top: 0; border: 0; }
 
 .legend {
   display: flex;

@@ -26,6 +26,10 @@ main { padding: 1rem 1.25rem 3rem; }
   .screens { flex-basis: 100%; order: 1; }
 }
 
+@media (max-width: 30rem) {
+  .screens { justify-content: space-between; gap: 0.5rem; }
+}
+
 @media print {
   main { padding: 0; }
 }

@@ -56,7 +56,8 @@ view Page() {
         view label(choice) {
           <span class="name">{choice.title}</span>
           if choice == :promises and @missed > 0 {
-            <span class="badge danger">"{@missed} missed"</span>
+            <span class="badge danger wide-only">"{@missed} missed"</span>
+            <span class="badge danger narrow-only">"{@missed}"</span>
           }
         }
       </tabs.Tabs>

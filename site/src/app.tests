@@ -1,5 +1,5 @@
 import test_tabs { css, open_tab }
-import ./pages { busy_day, open_sheet }
+import ./pages { busy_day, go_to, open_sheet }
 
 with test_tabs
 
@@ -31,4 +31,15 @@ test "a damaged sheet isn't passed off as the example" {
   tab = open_tab("/")
   tab.store(:local, "sheet", "[")
   expect tab.is_visible("Your saved sheet couldn’t be read, so this is the example.")
+}
+
+test "every screen fits a phone" {
+  tab = open_tab("/")
+  tab.resize(390, 800)
+  for screen in Screen.all {
+    go_to(tab, screen.title)
+    expect not tab.overflows_horizontally(css("html"))
+  }
+
+  expect not tab.overflows_horizontally(css(".screens"))
 }

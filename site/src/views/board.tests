@@ -60,7 +60,7 @@ test "a hole that's larger than the truck gets no offer" {
   var sheet = sheet_of([report(1, depth_cm: 21)])
   sheet.move_stop(1, ana_on(1))
   tab = open_sheet(sheet)
-  expect tab.is_visible("No refill can save this stop. Try another crew or time.")
+  expect tab.is_visible("No refill fits for this stop. Try another crew or time.")
 }
 
 test "waiting for a lane trades its flag for cold mix" {

@@ -1,8 +1,8 @@
-section { position: relative; align-self: start; padding: 0.5rem 0.375rem 0.125rem; }
+section.panel { position: relative; align-self: start; padding: 0.625rem 0.25rem 0 0.625rem; }
 
 /* The legend and the zoom buttons share a strip below the last street. */
 svg { display: block; width: 100%; padding-bottom: 2.25rem; }
-.legend { position: absolute; bottom: 0.75rem; left: 0.75rem; padding: 0.25rem; background: var(--card); }
+ul.legend { position: absolute; gap: 0.625rem; bottom: 0.75rem; left: 0.75rem; background: var(--card); }
 
 text { text-anchor: middle; dominant-baseline: central; font-size: 15px; font-weight: 700; }
 .axis { fill: var(--muted-foreground); font-size: 14px; font-weight: 500; }

@@ -114,18 +114,20 @@ pub view CityMap() {
   </section>
 }
 
-// Pins at one corner fan out, up to a point.
+// Pins at one corner fan out, up to a point. Tab skips them, since each has a card on the board.
 view MapPin(pin: Pin, pins_under: Int) {
-  shift = min(pins_under, 2) * 8
+  shift = min(pins_under, 2) * 11
 
   <g
     class="pin crew-{pin.color}"
     class.flagged={pin.is_flagged}
     transform="translate({x_of(pin.corner) + shift} {y_of(pin.corner) - shift})"
-    role="img"
+    role="button"
+    tabindex="-1"
     aria-label={pin.title}
     data-tip={pin.title}
     on.click={desk.open_job(pin.id)}
+    on.keydown.enter.prevent={desk.open_job(pin.id)}
   >
     if pin.is_flagged { <circle class="halo" r="17"/> }
     <circle class="dot" r={if pin.label.is_empty() { 8 } else { 13 }}/>

@@ -34,9 +34,8 @@ pub view CrewList() {
     <ul class="list">
       for crew in desk.sheet.crews {
         <li class="crew-{words.color_number(crew)}">
-          <i class="crew-dot"></i>
           <div>
-            {crew.name}
+            <span><i class="crew-dot"></i>{crew.name}</span>
             <small>
               "{crew.shift.label()} · {words.kg(crew.capacity_kg)} · hot for {length(crew.hot_minutes)}"
             </small>

@@ -29,6 +29,7 @@
 }
 
 .cold {
+  container-type: inline-size;
   overflow: hidden;
   border-left: 1.5px dashed currentColor;
   color: light-dark(#1f6187, #9fd3f0);
@@ -39,12 +40,17 @@
 
 .cold :global(svg) { margin-inline: 0.25rem; }
 
+@container (max-width: 3.5rem) {
+  .cold span { display: none; }
+}
+
 .bar {
   bottom: 0;
   overflow: hidden;
   border-radius: 4px;
   color: var(--card);
   background: var(--crew);
+  outline: 1px solid var(--card);
   font-weight: 700;
   line-height: 1.125rem;
   text-align: center;

@@ -91,7 +91,7 @@ view CrewLine(run: Run, span: Span) {
           style.left="{span.left(cold.from)}%"
           style.width="{span.percent(cold.to - cold.from)}%"
         >
-          <Icon name={icons.snowflake}/>{clock(cold.from)}
+          <Icon name={icons.snowflake}/><span>{clock(cold.from)}</span>
         </div>
       }
       for i, visit in run.visits key visit.stop.id {

@@ -30,3 +30,9 @@
   font-size: 0.6875rem;
   font-weight: 700;
 }
+
+@media (max-width: 30rem) {
+  .days { gap: 0; }
+  .days > .icon { width: 1.5rem; min-width: 0; }
+  .day { font-size: 0.75rem; }
+}

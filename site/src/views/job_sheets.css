@@ -1,4 +1,4 @@
-article { border-top: 4px solid var(--crew); }
+article.panel { border-top: 4px solid var(--crew); }
 header { padding: 0.25rem 0.5rem 0.75rem; }
 ol { margin: 0; padding: 0; }
 h3, p { margin: 0; }

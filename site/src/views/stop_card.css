@@ -5,6 +5,7 @@
   background: var(--card);
 }
 
+.stop.refill { background: color-mix(in srgb, var(--road-paint) 16%, var(--card)); }
 .stop:has(.flag) { border-color: var(--flag); }
 
 .heading { display: flex; align-items: center; gap: 0.25rem; }

@@ -32,7 +32,7 @@ fn icon_for(trouble: Trouble) -> icons.Drawing {
 
 pub view StopCard(card: Card) {
   if card.offer is some(offer) { <RefillOffer offer={offer} before={card.stop}/> }
-  <div class="stop">
+  <div class="stop" class.refill={not card.stop.is_repair()}>
     <div class="heading">
       if card.visit is not none { <span class="order">"{card.number}"</span> }
       match card.stop.work {
@@ -50,7 +50,7 @@ pub view StopCard(card: Card) {
     if card.stop.work is :repair(job) { <JobFacts job={job} card={card}/> }
     if card.visit is some(visit) { <VisitFacts visit={visit}/> }
     if card.is_beyond_refill {
-      <p class="advice">"No refill can save this stop. Try another crew or time."</p>
+      <p class="advice">"No refill fits for this stop. Try another crew or time."</p>
     }
   </div>
 }
