@@ -43,3 +43,8 @@ test "every screen fits a phone" {
 
   expect not tab.overflows_horizontally(css(".screens"))
 }
+
+test "random use never breaks the page" {
+  set_time_limit(120s)
+  open_tab("/").run_random_steps(60)
+}

@@ -1,6 +1,7 @@
 // The waiting repairs and each crew's run, as columns to drag stops between.
 import icons { Icon }
 import extra/sortable
+import widgets/toasts
 import ../desk
 import ../edits
 import ../rules/hours { clock }
@@ -25,6 +26,11 @@ fn cards_of(run: Run, fit: Fit?) -> List<Card> {
 
 // The first column is for the repairs that are waiting, and the crews' follow it.
 fn drop_card(move: sortable.Move<Int>) {
+  if move.from.list == 0 and move.to.list == 0 { return }
+  if move.from.list != move.to.list and desk.sheet.stop(move.id)?.is_repaired() == true {
+    return toasts.show("A repair that’s been ticked off stays in its run.", kind: :warning)
+  }
+
   slot = desk.sheet.crews.get(move.to.list - 1).map(crew => Slot { crew: crew.id, day: desk.day })
   edits.move_stop(move.id, slot, before: move.before)
 }

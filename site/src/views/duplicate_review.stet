@@ -5,11 +5,11 @@ import ../desk
 import ../edits
 import ../rules/duplicates { Pair, keep_apart, likely_pairs }
 import ../rules/jobs { Job }
+import ./clicks { is_single }
 import ./words
 
 fn answer(pair: Pair, is_same: Bool, click: PointerEvent) {
-  // The second half of a double click would answer for a pair that she hasn't seen.
-  if click.click_count > 1 { return }
+  if not is_single(click) { return }
   if is_same {
     edits.merge(pair.first.id, pair.second.id)
   } else {

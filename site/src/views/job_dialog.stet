@@ -7,6 +7,7 @@ import ../rules/duplicates { nearby }
 import ../rules/hours { length }
 import ../rules/jobs { Report }
 import ../rules/promises { Promise }
+import ./clicks { is_single }
 import ./report_form { ReportForm }
 import ./words
 
@@ -70,12 +71,16 @@ view ReportRow(id: Int, report: Report, is_alone: Bool) {
         <button
           class="ghost small"
           aria-label="Split off #{report.number}"
-          on.click={edits.split_off(id, report.number)}
+          on.click={if is_single(event) { edits.split_off(id, report.number) }}
         >
           "Split off"
         </button>
       }
-      <button class="ghost small" aria-label="Delete #{report.number}" on.click={delete()}>
+      <button
+        class="ghost small"
+        aria-label="Delete #{report.number}"
+        on.click={if is_single(event) { delete() }}
+      >
         "Delete"
       </button>
     </span>
@@ -100,14 +105,15 @@ view Neighbors(id: Int) {
     for other in @others {
       <li>
         <div>
-          {words.job_name(other.job)} <small>
-            {words.report_facts(other.job.reports[0], desk.today)}
-          </small>
+          {words.job_name(other.job)}
+          for report in other.job.reports {
+            <small>{words.report_facts(report, desk.today)}</small>
+          }
         </div>
         <button
           class="small"
           aria-label="Merge with #{other.job.number()}"
-          on.click={merge_with(other.id)}
+          on.click={if is_single(event) { merge_with(other.id) }}
         >
           "Merge"
         </button>

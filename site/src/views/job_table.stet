@@ -32,6 +32,7 @@ pub fn row_for(promise: Promise) -> JobRow {
   }
 }
 
+// Only a table that's searched is split into pages, so that the others print whole.
 pub view JobTable(promises: [Promise], label: Str, empty: Str, has_search: Bool = false) {
   live columns = [
     column("place", "Pothole"),
@@ -41,8 +42,12 @@ pub view JobTable(promises: [Promise], label: Str, empty: Str, has_search: Bool 
     column("promised", "Promised by"),
     column("plan", "Plan"),
   ]
-  live table =
-    data_table.table(promises.map(promise => row_for(promise)), row => "{row.id}", @columns)
+  live table = data_table.table(
+    promises.map(promise => row_for(promise)),
+    row => "{row.id}",
+    @columns,
+    is_paged: has_search,
+  )
 
   if has_search { <data_table.Search table={@table} label="Search"/> }
   <data_table.Table table={@table} label={label} empty={empty}>
@@ -56,5 +61,5 @@ pub view JobTable(promises: [Promise], label: Str, empty: Str, has_search: Bool 
       }
     }
   </data_table.Table>
-  if promises.size > 25 { <data_table.Footer table={@table}/> }
+  if has_search { <data_table.Footer table={@table}/> }
 }

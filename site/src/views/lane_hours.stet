@@ -4,11 +4,11 @@ import ../desk
 import ../rules/grid { all_roads }
 import ../rules/hours { Hours }
 import ../rules/lanes { KeepOpen }
+import ./clicks { is_single }
 import ./hours_fields { HoursFields, TypedHours }
 
 fn remove(rule: KeepOpen, click: PointerEvent) {
-  // The second half of a double click lands on the row that has moved up.
-  if click.click_count > 1 { return }
+  if not is_single(click) { return }
   desk.change(sheet => sheet.city.keep_open.retain(other => other != rule))
 }
 

@@ -41,3 +41,10 @@ test "an empty sheet misses nothing" {
   go_to(tab, "Promises")
   expect tab.is_visible("None, as the plan stands.")
 }
+
+test "a long list of missed promises prints whole" {
+  tab = open_sheet(sheet_of(List.filled(60, report(0, due: 1))))
+  go_to(tab, "Promises")
+  tab.set_printing(true)
+  expect tab.count(css(".missed .plan")) == 60 and tab.is_visible("#60")
+}

@@ -1,4 +1,4 @@
-import test_tabs { css }
+import test_tabs { css, open_tab }
 import ../pages { busy_day, go_to, open_sheet }
 
 with test_tabs
@@ -40,4 +40,11 @@ test "the plant and the travel time can change, but not to nonsense" {
   expect tab.value("Plant’s grid position") == "C2"
   go_to(tab, "Dispatch")
   expect tab.texts(css(".timing b"))[0] == "07:10–07:52"
+}
+
+test "a double click removes only one crew" {
+  tab = open_tab("/")
+  go_to(tab, "Setup")
+  tab.double_click("Remove Alvarez")
+  expect tab.count(css(".crews li")) == 2
 }
