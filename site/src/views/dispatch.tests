@@ -1,0 +1,22 @@
+import test_tabs { css }
+import ../pages { open_sheet }
+import ../rules/fixtures { ana, report, sheet_of }
+import ../rules/grid { Corner }
+import ../rules/jobs { Report }
+import ../rules/trucks { Crew }
+
+test "six crews' runs are filled from a backlog of 400, with no flag" with test_tabs {
+  set_time_limit(120s)
+  var sheet = sheet_of(List.filled_by(400, i => {
+    corner = Corner { street: i * 5 % 12 + 1, avenue: i / 3 % 16 + 1 }
+    Report { ..report(0, at: corner.code(), due: i % 28 + 1), width_cm: 30 + i * 7 % 70 }
+  }))
+
+  for _ in 0..5 { sheet.add_crew(Crew { ..ana, capacity_kg: 1000 }) }
+  tab = open_sheet(sheet)
+  tab.click("Fill the runs")
+  expect tab.count(css(".run .stop")) > 60 and tab.count(css(".flag")) == 0
+  expect tab.count(css(".facts")) == 400
+  tab.click("Undo")
+  expect tab.count(css(".waiting .stop")) == 400
+}
