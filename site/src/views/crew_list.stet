@@ -4,7 +4,6 @@ import ../desk
 import ../edits
 import ../rules/hours { Hours, length }
 import ../rules/trucks { Capacity, Crew, HotMinutes }
-import ./clicks { is_single }
 import ./hours_fields { HoursFields, TypedHours }
 import ./words
 
@@ -49,7 +48,7 @@ pub view CrewList() {
               class="ghost small"
               aria-label="Remove {crew.name}"
               disabled={desk.sheet.crews.size == 1}
-              on.click={if is_single(event) { edits.remove_crew(crew.id) }}
+              on.click={edits.remove_crew(crew.id)}
             >
               "Remove"
             </button>

@@ -7,7 +7,6 @@ import ../rules/duplicates { nearby }
 import ../rules/hours { length }
 import ../rules/jobs { Report }
 import ../rules/promises { Promise }
-import ./clicks { is_single }
 import ./report_form { ReportForm }
 import ./words
 
@@ -71,16 +70,12 @@ view ReportRow(id: Int, report: Report, is_alone: Bool) {
         <button
           class="ghost small"
           aria-label="Split off #{report.number}"
-          on.click={if is_single(event) { edits.split_off(id, report.number) }}
+          on.click={edits.split_off(id, report.number)}
         >
           "Split off"
         </button>
       }
-      <button
-        class="ghost small"
-        aria-label="Delete #{report.number}"
-        on.click={if is_single(event) { delete() }}
-      >
+      <button class="ghost small" aria-label="Delete #{report.number}" on.click={delete()}>
         "Delete"
       </button>
     </span>
@@ -113,7 +108,7 @@ view Neighbors(id: Int) {
         <button
           class="small"
           aria-label="Merge with #{other.job.number()}"
-          on.click={if is_single(event) { merge_with(other.id) }}
+          on.click={merge_with(other.id)}
         >
           "Merge"
         </button>
