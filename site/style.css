@@ -32,8 +32,9 @@ html, body { background: var(--desk); }
   background: var(--card);
 }
 
-/* Tables take their color from this. */
-.panel { --background: var(--card); }
+.panel tr { --row-background: var(--card); }
+.panel th { background: var(--card); }
+.panel th, .panel th * { white-space: nowrap; }
 .panel.stats { margin: 0; }
 .panel.stats > div { padding-top: 0; border: 0; }
 

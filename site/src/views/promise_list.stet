@@ -1,5 +1,6 @@
 // The promises that the plan misses, and those that it hasn't got to yet.
 import icons { Icon }
+import locale
 import ../desk
 import ../rules/promises { Promise, Verdict }
 import ./job_table { JobTable }
@@ -13,7 +14,7 @@ pub view PromiseList() {
   live open = promises_that_are(:open)
 
   <div class="page">
-    <dl class="stats panel">
+    <dl class="stats panel screen-only">
       <div><dt>"Will be missed"</dt><dd class.danger={@missed.size > 0}>"{@missed.size}"</dd></div>
       <div><dt>"Still to plan"</dt><dd>"{@open.size}"</dd></div>
       <div><dt>"Planned in time"</dt><dd>"{promises_that_are(:kept).size}"</dd></div>
@@ -23,7 +24,9 @@ pub view PromiseList() {
       <header class="row">
         <hgroup>
           <h2>"Promises that will be missed"</h2>
-          <p>"Each is planned too late, is flagged in its run, or is due and has no run."</p>
+          <p>
+            "As of {locale.date(desk.today)}. " "Each is planned too late, is flagged in its run, or is due and has no run."
+          </p>
         </hgroup>
         <button class="end screen-only" on.click={Window.print()}>
           <Icon name={icons.printer}/>"Print"

@@ -8,4 +8,5 @@
   color: var(--crew);
 }
 
+button, button:hover { color: var(--card); background: var(--crew); }
 p { flex: 1; margin: 0; color: var(--foreground); font-size: 0.8125rem; }
