@@ -1,8 +1,9 @@
 import test_tabs { css }
 import ../pages { busy_day, open_sheet }
-import ../rules/fixtures { ana_on, report, sheet_of }
+import ../rules/fixtures { ana, ana_on, report, sheet_of }
 import ../rules/hours { Hours }
 import ../rules/lanes { KeepOpen }
+import ../rules/trucks { Crew }
 
 with test_tabs
 
@@ -74,4 +75,24 @@ test "waiting for a lane trades its flag for cold mix" {
   expect tab.texts(css(".timing b")) == ["09:30–10:12"]
   tab.click("Wait 2 h 28 min, until 09:30")
   expect tab.texts(css(".timing b")) == ["07:02–07:44"]
+}
+
+test "a repair that's dragged into a later day's run stays on that day, and is marked late" {
+  tab = open_sheet(busy_day())
+  tab.resize(1280, 1200)
+  tab.click("Wednesday, March 3, 2027")
+  tab.drag(css(".waiting .facts"), css(".run .cards"))
+  expect tab.texts(css(".run .late")) == ["late, due tomorrow"]
+}
+
+test "an offer warns of the stop that it would push past the shift" {
+  // As it stands, the run is back at 10:45, just as the shift ends.
+  var sheet = busy_day()
+  sheet.add_refill(:fresh, ana_on(1))
+  sheet.move_stop(4, ana_on(1))
+  sheet.save_crew(Crew { ..ana, shift: Hours { from: 420, to: 645 } })
+  tab = open_sheet(sheet)
+  expect tab.texts(css(".offer p")) == ["Top-up fits here · +14 min, which flags 1 later stop"]
+  tab.click("Add the refill before #2 Alder St at 9th Ave")
+  expect tab.texts(css(".flag")) == ["Runs past the shift"]
 }

@@ -1,5 +1,5 @@
 import test_tabs { css }
-import ../pages { open_sheet }
+import ../pages { busy_day, open_sheet }
 import ../rules/fixtures { ana, report, sheet_of }
 import ../rules/grid { Corner }
 import ../rules/jobs { Report }
@@ -19,4 +19,14 @@ test "six crews' runs are filled from a backlog of 400, with no flag" with test_
   expect tab.count(css(".facts")) == 400
   tab.click("Undo")
   expect tab.count(css(".waiting .stop")) == 400
+}
+
+test "the day that's filled is the one that's shown, and can't be in the past" with test_tabs {
+  tab = open_sheet(busy_day())
+  tab.click("Earlier days")
+  expect tab.is_disabled("Fill the runs")
+  tab.click("Later days")
+  tab.click("Tuesday, March 2, 2027")
+  tab.click("Fill the runs")
+  expect tab.texts(css(".run .title")) == ["Cedar St at 3rd Ave"]
 }

@@ -1,6 +1,8 @@
 import test_tabs { css, wait }
 import ../pages { busy_day, go_to, late_evening, open_sheet }
 import ../rules/fixtures { ana_on }
+import ../rules/hours { Hours }
+import ../rules/lanes { KeepOpen }
 
 with test_tabs
 
@@ -43,4 +45,16 @@ test "the next morning, what wasn't ticked off is settled either way" {
   expect tab.count(css(".notice")) == 0
   go_to(tab, "Promises")
   expect tab.texts(css(".stats dd")).join(" ") == counts
+}
+
+test "tomorrow's sheet tells the crew where to wait, and can't be ticked off yet" {
+  var sheet = busy_day()
+  sheet.city.keep_open.push(KeepOpen { road: :street(3), hours: Hours { from: 420, to: 480 } })
+  sheet.move_stop(4, ana_on(2))
+  sheet.set_waits_for_lane(4, true)
+  tab = open_sheet(sheet)
+  go_to(tab, "Job sheets")
+  tab.click("Tuesday, March 2, 2027")
+  expect tab.is_visible("Arrive at 07:08, and wait until 08:00 to close the lane.")
+  expect tab.is_disabled("Repaired #4 Cedar St at 3rd Ave")
 }
