@@ -4,7 +4,7 @@
 
 :root {
   --radius: 8px;
-  --secondary: light-dark(#e4e0d9, #33312f);
+  --secondary: light-dark(#e7e3dd, #33312f);
   --asphalt: #23262b;
   --road-paint: #ffc933;
   --desk: light-dark(#f3f1ed, #141312);

@@ -69,6 +69,7 @@ pub fn estimate(stops: [Stop], crew: Crew, city: City) -> Run {
 
   var truck = setting_out(crew, city), visits = List<Visit>()
   for stop in stops {
+    // Each visit carries on from the last, and `load_before` gets the flags from that by induction.
     invariant run_spec.is_chained(visits, crew, city)
     invariant truck == run_spec.truck_before(visits, visits.size, crew, city)
 

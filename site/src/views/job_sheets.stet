@@ -10,11 +10,16 @@ import ./words
 
 fn instruction(visit: Visit) -> Text {
   (before, after) = (visit.arrival.load, visit.departure.load)
+  deadline = clock(after.hot_until)
   match visit.stop.work {
-    :repair(job) => "{job.place().corner.code()} · {words.report_numbers(job)} · Lay {words.kg(job.kg())}, leaving {words.kg(after.kg)}."
-    :refill(:fresh) => "Tip out {words.kg(before.kg)} and load {words.kg(after.kg)}. Lay it by {clock(after.hot_until)}."
+    :repair(job) => {
+      hole = "{job.place().corner.code()} · {words.report_numbers(job)}"
+      "{hole} · Lay {words.kg(job.kg())}, leaving {words.kg(after.kg)}."
+    }
+    :refill(:fresh) =>
+      "Tip out {words.kg(before.kg)} and load {words.kg(after.kg)}. Lay it by {deadline}."
     :refill(:top_up) =>
-      "Add {words.kg(after.kg - before.kg)}. It still has to be laid by {clock(after.hot_until)}."
+      "Add {words.kg(after.kg - before.kg)}. It still has to be laid by {deadline}."
   }
 }
 
