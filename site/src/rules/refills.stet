@@ -14,7 +14,8 @@ pub fn best_fit(run: Run, city: City) -> Fit? {
     run.first_bad_mix() is some(bad)
       and fit.run.visits.size == run.visits.size + 1
       and (every i in 0..=bad + 1 {
-        not fit.run.visits[i].is_short and not fit.run.visits[i].is_cold
+        fit.run.visits[i].stop.is_repaired()
+          or not (fit.run.visits[i].is_short or fit.run.visits[i].is_cold)
       })
   }
 

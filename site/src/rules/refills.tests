@@ -1,4 +1,4 @@
-import ./fixtures { ana, repair_at, town }
+import ./fixtures { ana, march, repair_at, town }
 import ./hours { Hours }
 import ./lanes { KeepOpen }
 import ./trucks { Crew }
@@ -32,4 +32,9 @@ test "a longer detour is better than pushing a sound repair into the rush hour" 
   rule = KeepOpen { road: :street(2), hours: Hours { from: 525, to: 700 } }
   city = City { ..town, keep_open: [rule] }
   expect best_fit(estimate(stops, ana, city), city)?.index == 2
+}
+
+test "a crew that managed a flagged repair is offered a refill for the next" {
+  stops = three.map(stop => Stop { ..stop, repaired_on: march(1) }) + [repair_at(4, "A11")]
+  expect best_fit(estimate(stops, ana, town), town)?.index == 3
 }

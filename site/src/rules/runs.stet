@@ -57,8 +57,11 @@ pub fn Run.stops_behind(self) -> Size {
   }
 }
 
-// The stop where the mix would run out or get too cold.
-pub fn Run.first_bad_mix(self) -> Size? { @visits.find_where(visit => visit.has_bad_mix()) }
+// The stop where the mix would run out or get too cold. One that's been ticked off evidently
+// didn't.
+pub fn Run.first_bad_mix(self) -> Size? {
+  @visits.find_where(visit => visit.has_bad_mix() and not visit.stop.is_repaired())
+}
 
 pub fn estimate(stops: [Stop], crew: Crew, city: City) -> Run {
   claim result.crew == crew and result.visits.size == stops.size
