@@ -4,7 +4,6 @@
 
 :root {
   --radius: 8px;
-  --secondary: light-dark(#e7e3dd, #33312f);
   --asphalt: #23262b;
   --road-paint: #ffc933;
   --desk: light-dark(#f3f1ed, #141312);
@@ -15,6 +14,9 @@
 }
 
 html, body { background: var(--desk); }
+
+/* A plain button is nearly the color of the desk, so it needs an edge. */
+:is(.row, .row > .end) > button:not([class]) { box-shadow: inset 0 0 0 1px light-dark(#d3cec5, #45423f); }
 
 .crew-0 { --crew: var(--muted-foreground); }
 .crew-1 { --crew: light-dark(#1d62d1, #7db1ff); }

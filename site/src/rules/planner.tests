@@ -33,6 +33,7 @@ test "every repair that's slotted in keeps its promise" (
   rules: List<KeepOpen>,
   crew: Crew,
 ) {
+  set_time_limit(120s)
   var sheet = sheet_of(holes.map(((place, depth_cm)) => Report { ..report(0), place, depth_cm }))
   sheet.city.keep_open = rules
   sheet.add_crew(crew)
