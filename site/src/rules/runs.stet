@@ -129,5 +129,5 @@ fn repair(arrival: Truck, stop: Stop, job: Job, crew: Crew, city: City) -> Visit
 fn refill(arrival: Truck, stop: Stop, kind: Refill, crew: Crew, city: City) -> Visit {
   ends = arrival.time + city.refill_minutes(kind)
   departure = Truck { ..arrival, time: ends, load: arrival.load.refilled(kind, crew, ends) }
-  Visit { stop, arrival, starts: arrival.time, departure }
+  Visit { stop, arrival, starts: arrival.time, departure, is_overtime: ends > crew.shift.end() }
 }

@@ -58,3 +58,11 @@ test "the drive back counts toward the shift" {
   night = Crew { ..ana, shift: Hours { from: 1420, to: 60 } }
   expect not estimate([repair_at(1, "A6")], night, town).visits[0].is_overtime
 }
+
+test "a refill that keeps the crew past its shift is flagged, even as the last stop" {
+  // The crew is back at 08:02, and loads until 08:22.
+  (shift_ends, is_late) = each((502, false), (501, true))
+  crew = Crew { ..ana, shift: Hours { from: 420, to: shift_ends } }
+  run = estimate([repair_at(1, "A6"), plant_stop(:fresh)], crew, town)
+  expect run.visits.map(visit => visit.is_overtime) == [false, is_late]
+}
