@@ -68,7 +68,14 @@ pub fn Corner.road(self, along: Along) -> Road {
   }
 }
 
-pub fn Place.road(self) -> Road { @corner.road(@along) }
+pub fn Place.road(self) -> Road {
+  claim match result {
+    :street(street) => @along == :street and street == @corner.street
+    :avenue(avenue) => @along == :avenue and avenue == @corner.avenue
+  }
+
+  @corner.road(@along)
+}
 
 // The road that the pothole is in comes first, as in "7th Ave at Fir St".
 pub fn Place.title(self) -> Text {

@@ -11,21 +11,30 @@ pub type MinuteOfDay = Int where 0 <= it < minutes_per_day
 // smaller, and are the whole day if the two are equal.
 pub data Hours is Json { from: MinuteOfDay, to: MinuteOfDay }
 
+// A minute is in some hours if they last began less than their own length ago.
+pub spec fn is_in(minute: Int, hours: Hours) -> Bool {
+  (minute - hours.from).floor_mod(minutes_per_day) < hours.end() - hours.from
+}
+
 pub fn Hours.covers(self, minute: Int) -> Bool {
+  claim result == is_in(minute, self)
+
   of_day = minute.floor_mod(minutes_per_day)
   if @from < @to { @from <= of_day < @to } else { of_day >= @from or of_day < @to }
 }
 
 // When the hours that begin on a run's day are over.
 pub fn Hours.end(self) -> Int {
+  claim @from < result <= @from + minutes_per_day and result.floor_mod(minutes_per_day) == @to
+
   if @from < @to { @to } else { @to + minutes_per_day }
 }
 
 pub fn Hours.overlaps(self, starts: Int, ends: Int) -> Bool {
-  claim result == (any minute in starts..ends { @covers(minute) })
+  claim result == (any minute in starts..ends { is_in(minute, self) })
 
   first_covered = if @covers(starts) { starts } else { next_time(@from, starts) }
-  prove @covers(first_covered)
+  prove is_in(first_covered, self)
   first_covered < ends
 }
 

@@ -23,6 +23,9 @@ pub data Report is Json {
 pub fn asphalt_kg(width_cm: Width, depth_cm: Depth) -> Int {
   claim result >= 1
 
+  // It's enough to fill the hole, with less than a kilogram over. A cubic centimeter weighs 2.4 g.
+  claim (result - 1) * 10_000 < width_cm * width_cm * depth_cm * 24 <= result * 10_000
+
   (width_cm * width_cm * depth_cm * kg_per_cubic_meter).ceil_div(1_000_000)
 }
 
@@ -53,7 +56,12 @@ pub fn Job.promised(self) -> Date {
   @reports.map(report => report.promised).min() else panic("a job has a report")
 }
 
-pub fn Job.minutes(self) -> Int { repair_minutes(@kg()) }
+pub fn Job.minutes(self) -> Int {
+  // It takes 12 minutes, and one more for each 8 kg or part of that.
+  claim (result - 13) * 8 < @kg() <= (result - 12) * 8
+
+  repair_minutes(@kg())
+}
 
 pub fn Job.merged_with(self, other: Job) -> Job {
   claim result.reports == @reports + other.reports
