@@ -31,10 +31,8 @@ pub fn broken_rule(rules: [KeepOpen], job: Job, starts: Int, ends: Int) -> KeepO
 // The first time that the whole repair fits, for a crew that's willing to wait. It's none if the
 // road is never free for long enough.
 pub fn first_clear_start(rules: [KeepOpen], job: Job, arrives: Int) -> Int? {
-  claim match result {
-    some(starts) => is_first_clear(rules, job, arrives, starts)
-    none => is_never_clear(rules, job, arrives)
-  }
+  claim (result is none) == is_never_clear(rules, job, arrives)
+  claim if result is some(starts) { is_first_clear(rules, job, arrives, starts) }
 
   // A wait can only end as some rule's hours do.
   var times = rules.map(rule => next_time(rule.hours.to, arrives))

@@ -1,8 +1,23 @@
 // What `runs.estimate` is proved against. None of this is built into the page.
 import ./city { City }
-import ./lanes { blocks_a_lane }
-import ./runs { Truck, Visit, setting_out }
-import ./trucks { Crew }
+import ./grid { Corner }
+import ./lanes { blocks_a_lane, is_first_clear, is_never_clear }
+import ./runs { Run, Truck, Visit }
+import ./stops { Stop }
+import ./trucks { Crew, Load }
+
+// Every time, load and flag in the run is the one that its stops, its crew and the city call for.
+pub spec fn is_estimate(run: Run, city: City) -> Bool {
+  last = truck_before(run.visits, run.visits.size, run.crew, city)
+  is_chained(run.visits, run.crew, city)
+    and run.returns == last.time + driving(last.corner, city.plant, city)
+}
+
+pub spec fn stops_of(run: Run) -> [Stop] { run.visits.map(visit => visit.stop) }
+
+pub spec fn has_no_flag(visit: Visit) -> Bool {
+  not (visit.is_short or visit.is_cold or visit.is_overtime) and visit.broken_rule is none
+}
 
 // The asphalt that the first `count` visits call for, counting from the last refill among them.
 pub spec fn kg_since_refill(visits: [Visit], count: Int) -> Int {
@@ -24,35 +39,84 @@ pub spec fn last_fresh_load(visits: [Visit], count: Int, crew: Crew) -> Int {
 // left the plant too long ago, however often it has been topped up since.
 pub spec fn has_exact_mix_flags(visits: [Visit], i: Int, crew: Crew) -> Bool {
   visit = visits.get(i) else return false
-  :repair(job) = visit.stop.work else return not visit.has_bad_mix()
+  :repair(job) = visit.stop.work else return not (visit.is_short or visit.is_cold)
   visit.is_short == (kg_since_refill(visits, i) + job.kg() > crew.capacity_kg)
     and visit.is_cold == (visit.ends() - last_fresh_load(visits, i, crew) > crew.hot_minutes)
 }
 
+// The rule that a flag names is one that the repair breaks.
 pub spec fn has_exact_lane_flag(visit: Visit, city: City) -> Bool {
   :repair(job) = visit.stop.work else return visit.broken_rule is none
-  (visit.broken_rule is not none) == blocks_a_lane(city.keep_open, job, visit.starts, visit.ends())
+  match visit.broken_rule {
+    some(rule) =>
+      city.keep_open.has(rule) and blocks_a_lane([rule], job, visit.starts, visit.ends())
+    none => not blocks_a_lane(city.keep_open, job, visit.starts, visit.ends())
+  }
+}
+
+pub spec fn driving(from: Corner, to: Corner, city: City) -> Int {
+  ((from.street - to.street).abs() + (from.avenue - to.avenue).abs()) * city.block_minutes
+}
+
+spec fn destination(stop: Stop, city: City) -> Corner {
+  if stop.work is :repair(job) { job.reports[0].place.corner } else { city.plant }
+}
+
+// A crew starts as it arrives, unless it's told to wait for a lane that will come free.
+spec fn starts_on_time(visit: Visit, city: City) -> Bool {
+  arrives = visit.arrival.time
+  if visit.stop.work is :repair(job)
+      and visit.stop.waits_for_lane
+      and not is_never_clear(city.keep_open, job, arrives) {
+    is_first_clear(city.keep_open, job, arrives, visit.starts)
+  } else {
+    visit.starts == arrives
+  }
+}
+
+spec fn minutes_at(stop: Stop, city: City) -> Int {
+  match stop.work {
+    :repair(job) => job.minutes()
+    :refill(:fresh) => city.fresh_minutes
+    :refill(:top_up) => city.top_up_minutes
+  }
+}
+
+spec fn has_exact_times(truck: Truck, visit: Visit, crew: Crew, city: City) -> Bool {
+  corner = destination(visit.stop, city)
+  visit.arrival.corner == corner
+    and visit.departure.corner == corner
+    and visit.arrival.time == truck.time + driving(truck.corner, corner, city)
+    and starts_on_time(visit, city)
+    and visit.ends() == visit.starts + minutes_at(visit.stop, city)
+    and visit.is_overtime == (visit.ends() + driving(corner, city.plant, city) > crew.shift.end())
+}
+
+spec fn has_exact_load(before: Load, visit: Visit, crew: Crew) -> Bool {
+  after = visit.departure.load
+  visit.arrival.load == before and match visit.stop.work {
+    :repair(job) => after.kg == max(0, before.kg - job.kg())
+      and after.hot_until == before.hot_until
+      and visit.is_short == (job.kg() > before.kg)
+      and visit.is_cold == (visit.ends() > before.hot_until)
+    :refill(kind) => after.kg == crew.capacity_kg
+      and after.hot_until
+        == (if kind == :fresh { visit.ends() + crew.hot_minutes } else { before.hot_until })
+      and not (visit.is_short or visit.is_cold)
+  }
 }
 
 // A visit takes the truck as the one before left it.
 pub spec fn follows(truck: Truck, visit: Visit, crew: Crew, city: City) -> Bool {
-  (before, after) = (truck.load, visit.departure.load)
-  visit.starts >= truck.time and match visit.stop.work {
-    :repair(job) => visit.ends() == visit.starts + job.minutes()
-      and after.kg == max(0, before.kg - job.kg())
-      and after.hot_until == before.hot_until
-      and visit.is_short == (job.kg() > before.kg)
-      and visit.is_cold == (visit.ends() > before.hot_until)
-    :refill(kind) => visit.ends() == visit.starts + city.refill_minutes(kind)
-      and after.kg == crew.capacity_kg
-      and after.hot_until
-        == (if kind == :fresh { visit.ends() + crew.hot_minutes } else { before.hot_until })
-      and not visit.has_bad_mix()
-  }
+  has_exact_times(truck, visit, crew, city)
+    and has_exact_load(truck.load, visit, crew)
+    and has_exact_lane_flag(visit, city)
 }
 
 pub spec fn truck_before(visits: [Visit], i: Int, crew: Crew, city: City) -> Truck {
-  if 0 < i <= visits.size { visits[i - 1].departure } else { setting_out(crew, city) }
+  if 0 < i <= visits.size { return visits[i - 1].departure }
+  load = Load { kg: crew.capacity_kg, hot_until: crew.shift.from + crew.hot_minutes }
+  Truck { corner: city.plant, time: crew.shift.from, load }
 }
 
 pub spec fn is_chained(visits: [Visit], crew: Crew, city: City) -> Bool {

@@ -28,11 +28,17 @@ pub fn Visit.ends(self) -> Int { @departure.time }
 pub fn Visit.has_bad_mix(self) -> Bool { @is_short or @is_cold }
 
 pub fn Visit.is_flagged(self) -> Bool {
+  claim result == not run_spec.has_no_flag(self)
+
   @is_short or @is_cold or @broken_rule is not none or @is_overtime
 }
 
 // The date on which the work ends, which is after its run's day if that's past midnight.
 pub fn Visit.end_day(self, run_day: Date) -> Date {
+  // Work that ends on the stroke of midnight belongs to the day before.
+  spec days = result.day_number() - run_day.day_number()
+  claim days * minutes_per_day < @ends() <= (days + 1) * minutes_per_day
+
   days_after(run_day, (@ends() - 1).floor_div(minutes_per_day))
 }
 
@@ -66,9 +72,12 @@ pub fn Run.first_bad_mix(self) -> Size? {
 pub fn estimate(stops: [Stop], crew: Crew, city: City) -> Run {
   claim result.crew == crew and result.visits.size == stops.size
   claim every i in 0..stops.size { result.visits[i].stop == stops[i] }
-  claim run_spec.is_chained(result.visits, crew, city)
+  claim run_spec.stops_of(result) == stops and run_spec.is_estimate(result, city)
   claim every i in 0..stops.size { run_spec.has_exact_mix_flags(result.visits, i, crew) }
   claim every visit in result.visits { run_spec.has_exact_lane_flag(visit, city) }
+
+  // No crew is kept past its shift without a flag to say so.
+  claim result.returns <= crew.shift.end() or (any visit in result.visits { visit.is_overtime })
 
   var truck = setting_out(crew, city), visits = List<Visit>()
   for stop in stops {
@@ -89,7 +98,7 @@ pub fn estimate(stops: [Stop], crew: Crew, city: City) -> Run {
 }
 
 // A crew leaves the plant with a fresh load as its shift begins.
-pub fn setting_out(crew: Crew, city: City) -> Truck {
+fn setting_out(crew: Crew, city: City) -> Truck {
   Truck { corner: city.plant, time: crew.shift.from, load: crew.fresh_load(crew.shift.from) }
 }
 
@@ -99,7 +108,6 @@ fn Truck.driven_to(self, corner: Corner, city: City) -> Truck {
 
 fn make_visit(truck: Truck, stop: Stop, crew: Crew, city: City) -> Visit {
   claim result.stop == stop and run_spec.follows(truck, result, crew, city)
-  claim run_spec.has_exact_lane_flag(result, city)
 
   match stop.work {
     :repair(job) => repair(truck.driven_to(job.place().corner, city), stop, job, crew, city)
