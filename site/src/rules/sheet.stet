@@ -6,7 +6,9 @@ import json { Json }
 import time { Date }
 import ./city { City }
 import ./jobs { Job, Report }
+import ./run_spec { is_estimate, stops_of }
 import ./runs { Run, estimate }
+import ./sheet_spec { all_but, copies, in_run, lands_before }
 import ./stops { Slot, Stop, Work }
 import ./trucks { Crew, Refill }
 
@@ -30,27 +32,52 @@ pub Sheet is Json
 
 pub fn Sheet.new(city: City) -> Sheet { Sheet { city } }
 
-// How many times a report is on the sheet.
-spec fn copies(stops: [Stop], report: Report) -> Int {
-  stops.sum(stop => if stop.work is :repair(job) { job.reports.count_of(report) } else { 0 })
-}
-
 fn Sheet.position(self, id: Int) -> Size? { @stops.find_where(stop => stop.id == id) }
 
-pub fn Sheet.stop(self, id: Int) -> Stop? { @stops[try @position(id)] }
+pub fn Sheet.stop(self, id: Int) -> Stop? {
+  claim every stop in @stops { (result == stop) == (stop.id == id) }
+  claim if result is some(stop) { @stops.has(stop) }
+
+  @stops[try @position(id)]
+}
+
 pub fn Sheet.job(self, id: Int) -> Job? { @stops[try @position(id)].job() }
 fn Sheet.open_job(self, id: Int) -> Job? { @stops[try @position(id)].open_job() }
 pub fn Sheet.crew(self, id: Int) -> Crew? { @crews.first_where(crew => crew.id == id) }
 
 pub fn Sheet.run(self, crew: Crew, day: Date) -> Run {
+  claim result.crew == crew and stops_of(result) == in_run(@stops, Slot { crew: crew.id, day })
+  claim is_estimate(result, @city)
+
   slot = Slot { crew: crew.id, day }
   estimate(@stops.filter(stop => stop.slot == slot), crew, @city)
 }
 
-pub fn Sheet.runs_on(self, day: Date) -> List<Run> { @crews.map(crew => @run(crew, day)) }
+pub fn Sheet.runs_on(self, day: Date) -> List<Run> {
+  claim result.size == @crews.size
+  claim every i, run in result {
+    run.crew == @crews[i]
+      and stops_of(run) == in_run(@stops, Slot { crew: run.crew.id, day })
+      and is_estimate(run, @city)
+  }
+
+  @crews.map(crew => @run(crew, day))
+}
 
 // The repairs that are in no run, with the earliest promise first.
 pub fn Sheet.waiting(self) -> List<Stop> {
+  claim is_permutation(
+    result,
+    @stops.filter(
+      stop => stop.work is :repair(_) and stop.slot is none and stop.repaired_on is none
+    ),
+  )
+  claim every i in 1..result.size {
+    result[i - 1].work is :repair(first)
+      and result[i].work is :repair(next)
+      and first.promised() <= next.promised()
+  }
+
   @stops.filter(stop => stop.is_waiting()).sorted_by(stop => {
     job = stop.job() else panic("only repairs wait")
     (job.promised(), job.number())
@@ -130,6 +157,10 @@ pub fn Sheet.split_off(edit self, id: Int, number: Int) {
 }
 
 pub fn Sheet.add_refill(edit self, kind: Refill, slot: Slot, before: Int? = none) {
+  spec refill = Stop { id: old @next_stop, work: :refill(kind), slot }
+  claim lands_before(in_run(old @stops, slot), in_run(@stops, slot), refill, before)
+  claim all_but(@stops, refill.id) == old @stops
+
   id = @add_stop(:refill(kind))
   @move_stop(id, slot, before: before)
 }
@@ -138,13 +169,30 @@ pub fn Sheet.add_refill(edit self, kind: Refill, slot: Slot, before: Int? = none
 // wait, and a refill is dropped. A repair that's been made stays in the run that made it.
 pub fn Sheet.move_stop(edit self, id: Int, slot: Slot?, before: Int? = none) {
   claim every report: Report { copies(@stops, report) == copies(old @stops, report) }
+  claim all_but(@stops, id) == all_but(old @stops, id)
+  claim if old @stop(id) is some(stop) and not (stop.is_repaired() and stop.slot != slot) {
+    moved = Stop { ..stop, slot }
+    match slot {
+      some(run) => @stop(id) == moved
+        and lands_before(in_run(all_but(old @stops, id), run), in_run(@stops, run), moved, before)
+      none => @stop(id) == (if stop.is_repair() { some(moved) } else { none })
+    }
+  } else {
+    identical(self, old self)
+  }
 
   from = @position(id) else return
   if @stops[from].is_repaired() and @stops[from].slot != slot { return }
+  proof sheet_spec.removes_just_one(@stops, from)
   stop = @stops.remove(from)
   if slot is none and not stop.is_repair() { return }
   to = @stops.find_where(other => other.id == before) else @stops.size
+  if slot is some(run) {
+    proof sheet_spec.lands_in_run(@stops, to, Stop { ..stop, slot }, run, before)
+  }
+
   @stops.insert(to, Stop { ..stop, slot })
+  proof sheet_spec.removes_just_one(@stops, to)
 }
 
 pub fn Sheet.set_waits_for_lane(edit self, id: Int, waits: Bool) {

@@ -1,0 +1,63 @@
+// The words in which a sheet's edits are claimed. None of this is built into the page.
+import ./jobs { Report }
+import ./stops { Slot, Stop }
+
+// How many times a report is on the sheet.
+pub spec fn copies(stops: [Stop], report: Report) -> Int {
+  stops.sum(stop => if stop.work is :repair(job) { job.reports.count_of(report) } else { 0 })
+}
+
+// One crew's stops for one day, in order.
+pub spec fn in_run(stops: [Stop], slot: Slot) -> [Stop] { stops.filter(stop => stop.slot == slot) }
+
+pub spec fn all_but(stops: [Stop], id: Int) -> [Stop] { stops.filter(stop => stop.id != id) }
+
+pub spec fn inserted(stops: [Stop], index: Int, stop: Stop) -> [Stop] {
+  if 0 <= index <= stops.size { stops[..index] + [stop] + stops[index..] } else { stops }
+}
+
+// `stop` went in ahead of the stop `before`, or last if that's none, and the rest kept their order.
+pub spec fn lands_before(was: [Stop], now: [Stop], stop: Stop, before: Int?) -> Bool {
+  (if before is none { now == was + [stop] })
+    and (every i, next in was {
+      if before == next.id { now == inserted(was, i, stop) }
+    })
+}
+
+pub spec fn has_distinct_ids(stops: [Stop]) -> Bool {
+  every later in 0..stops.size {
+    every earlier in 0..later { stops[earlier].id != stops[later].id }
+  }
+}
+
+pub proof fn removes_just_one(stops: [Stop], at: Int) {
+  require has_distinct_ids(stops) and 0 <= at < stops.size
+  claim all_but(stops, stops[at].id) == stops.without(at)
+
+  spec id = stops[at].id
+  prove stops == stops[..at] + [stops[at]] + stops[at + 1..]
+  filter_all(stops[..at], stop => stop.id != id)
+  filter_all(stops[at + 1..], stop => stop.id != id)
+}
+
+// To go ahead of a stop in the sheet's list is to go ahead of it in its run.
+pub proof fn lands_in_run(stops: [Stop], at: Int, stop: Stop, slot: Slot, before: Int?) {
+  require has_distinct_ids(stops) and stop.slot == slot
+  require at == (stops.find_where(other => other.id == before) else stops.size)
+  claim lands_before(in_run(stops, slot), in_run(inserted(stops, at, stop), slot), stop, before)
+
+  spec ahead = in_run(stops[..at], slot)
+  spec behind = in_run(stops[at..], slot)
+  spec was = in_run(stops, slot)
+  prove was == ahead + behind
+  prove in_run(inserted(stops, at, stop), slot) == ahead + [stop] + behind
+  prove every other in ahead { other.id != before }
+  if at < stops.size {
+    spec rest = in_run(stops[at + 1..], slot)
+    prove every other in rest { other.id != before }
+    prove behind == in_run([stops[at]], slot) + rest
+    prove every i, next in was {
+      if before == next.id { i == ahead.size }
+    }
+  }
+}
