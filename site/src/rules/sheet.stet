@@ -8,7 +8,7 @@ import ./city { City }
 import ./jobs { Job, Report }
 import ./run_spec { is_estimate, stops_of }
 import ./runs { Run, estimate }
-import ./sheet_spec { all_but, copies, in_run, lands_before }
+import ./sheet_spec { all_but, copies, in_run, keeps_reports, keeps_reports_but, lands_before }
 import ./stops { Slot, Stop, Work }
 import ./trucks { Crew, Refill }
 
@@ -27,6 +27,15 @@ pub type Sheet {
     every earlier in 0..later { @stops[earlier].id != @stops[later].id }
   }
   claim every stop in @stops { stop.id < @next_stop }
+  // Only the edits that are meant to can add, change or drop a report.
+  claim every method except [
+    add_stop,
+    add_report,
+    correct_report,
+    remove_report,
+    forget_before,
+    clear_reports,
+  ] { keeps_reports(old @stops, @stops) }
 
 pub Sheet is Json
 
@@ -92,12 +101,26 @@ fn Sheet.add_stop(edit self, work: Work) -> ignorable Int {
 
 // Gives the report the next number, and returns the id of its stop.
 pub fn Sheet.add_report(edit self, report: Report) -> ignorable Int {
+  spec numbered = Report { ..report, number: old @next_report }
+  claim @stops == old @stops + [Stop { id: result, work: :repair(Job { reports: [numbered] }) }]
+
   @next_report += 1
   @add_stop(:repair(Job(Report { ..report, number: @next_report - 1 })))
 }
 
 // Replaces the job's report that has the same number.
 pub fn Sheet.correct_report(edit self, id: Int, report: Report) {
+  claim keeps_reports_but(report.number, old @stops, @stops)
+  claim all_but(@stops, id) == all_but(old @stops, id)
+  claim if old @stop(id) is some(stop) and stop.work is :repair(was) {
+    @job(id) is some(now)
+      and @stop(id) == Stop { ..stop, work: :repair(now) }
+      and now.reports.size == was.reports.size
+      and (every i, other in was.reports {
+        now.reports[i] == (if other.number == report.number { report } else { other })
+      })
+  }
+
   at = @position(id) else return
   job = @stops[at].job() else return
   reports = job.reports.map(other => if other.number == report.number { report } else { other })
@@ -106,6 +129,16 @@ pub fn Sheet.correct_report(edit self, id: Int, report: Report) {
 
 // The job goes too, if this was its only report.
 pub fn Sheet.remove_report(edit self, id: Int, number: Int) {
+  claim keeps_reports_but(number, old @stops, @stops)
+  claim all_but(@stops, id) == all_but(old @stops, id)
+  claim if @job(id) is some(job) {
+    every report in job.reports { report.number != number }
+  }
+
+  claim if @stop(id) is some(now) {
+    old @stop(id) is some(was) and now == Stop { ..was, work: now.work }
+  }
+
   at = @position(id) else return
   job = @stops[at].job() else return
   reports = job.reports.filter(report => report.number != number)
@@ -119,7 +152,9 @@ pub fn Sheet.remove_report(edit self, id: Int, number: Int) {
 // Makes two jobs one, which stays in whichever of their runs is sooner. A job that has been
 // repaired isn't merged, since a new report there may mean that the patch has failed.
 pub fn Sheet.merge(edit self, first: Int, second: Int) {
-  claim every report: Report { copies(@stops, report) == copies(old @stops, report) }
+  claim @stops.filter(stop => stop.id != first and stop.id != second)
+    == old @stops.filter(stop => stop.id != first and stop.id != second)
+  claim keeps_reports(old @stops, @stops)
   claim if first != second
       and old @open_job(first) is some(a)
       and old @open_job(second) is some(b) {
@@ -128,6 +163,15 @@ pub fn Sheet.merge(edit self, first: Int, second: Int) {
         stop.work is :repair(job)
           and (job.reports == a.reports + b.reports or job.reports == b.reports + a.reports)
       })
+  }
+
+  // Neither repair is put off, or taken out of the runs.
+  claim every was in old @stops {
+    if (was.id == first or was.id == second) and was.slot is some(planned) {
+      any now in @stops {
+        (now.id == first or now.id == second) and now.slot is some(slot) and slot.day <= planned.day
+      }
+    }
   }
 
   (some(one), some(other)) = (@position(first), @position(second)) else return
@@ -140,12 +184,16 @@ pub fn Sheet.merge(edit self, first: Int, second: Int) {
 
   (some(staying), some(going)) = (@stops[stays].open_job(), @stops[goes].open_job()) else return
   @stops[stays].work = :repair(staying.merged_with(going))
+  prove @stops.without(stays) == (old @stops).without(stays)
+  proof sheet_spec.filter_without(old @stops, stays, stop => stop.id != first and stop.id != second)
+  proof sheet_spec.filter_without(@stops, stays, stop => stop.id != first and stop.id != second)
+  proof sheet_spec.filter_without(@stops, goes, stop => stop.id != first and stop.id != second)
   _ = @stops.remove(goes)
 }
 
 // Takes a report out of a merged job, to wait as a job of its own.
 pub fn Sheet.split_off(edit self, id: Int, number: Int) {
-  claim every report: Report { copies(@stops, report) == copies(old @stops, report) }
+  claim keeps_reports(old @stops, @stops)
 
   at = @position(id) else return
   var reports = (@stops[at].job() else return).reports
@@ -168,8 +216,19 @@ pub fn Sheet.add_refill(edit self, kind: Refill, slot: Slot, before: Int? = none
 // Puts a stop in a run, ahead of the stop `before` or else last. With no run, a repair goes back to
 // wait, and a refill is dropped. A repair that's been made stays in the run that made it.
 pub fn Sheet.move_stop(edit self, id: Int, slot: Slot?, before: Int? = none) {
-  claim every report: Report { copies(@stops, report) == copies(old @stops, report) }
+  claim keeps_reports(old @stops, @stops)
   claim all_but(@stops, id) == all_but(old @stops, id)
+  claim every other: Slot {
+    other == slot
+      or other == old @stop(id)?.slot
+      or in_run(@stops, other) == in_run(old @stops, other)
+  } by {
+    if other != slot and other != old @stop(id)?.slot {
+      sheet_spec.run_without(old @stops, id, other)
+      sheet_spec.run_without(@stops, id, other)
+    }
+  }
+
   claim if old @stop(id) is some(stop) and not (stop.is_repaired() and stop.slot != slot) {
     moved = Stop { ..stop, slot }
     match slot {
@@ -196,6 +255,12 @@ pub fn Sheet.move_stop(edit self, id: Int, slot: Slot?, before: Int? = none) {
 }
 
 pub fn Sheet.set_waits_for_lane(edit self, id: Int, waits: Bool) {
+  claim @stops == old @stops.map(stop => if stop.id == id {
+    Stop { ..stop, waits_for_lane: waits }
+  } else {
+    stop
+  })
+
   at = @position(id) else return
   @stops[at].waits_for_lane = waits
 }
@@ -222,14 +287,68 @@ pub fn Sheet.save_crew(edit self, crew: Crew) {
 }
 
 pub fn Sheet.remove_crew(edit self, id: Int) {
+  claim @crews == old @crews.filter(crew => crew.id != id)
+
+  // No repair is left in a run that nobody will drive, and the other crews' runs stay as they were.
+  claim every stop in @stops { stop.slot?.crew != id or stop.is_repaired() }
+  claim every slot: Slot {
+    slot.crew == id or in_run(@stops, slot) == in_run(old @stops, slot)
+  }
+
   @crews.retain(crew => crew.id != id)
-  for stop in @stops.filter(stop => stop.slot?.crew == id) { @move_stop(stop.id, none) }
+  leaving = @stops.filter(stop => stop.slot?.crew == id)
+  for done, stop in leaving {
+    // Only the crew's own stops move, and each is settled in its turn.
+    invariant every left in @stops {
+      left.slot?.crew != id
+        or left.is_repaired()
+        or (any i in done..leaving.size { leaving[i].id == left.id })
+    }
+
+    invariant every left in @stops {
+      every gone in leaving {
+        left.id != gone.id or left.slot is none or left.slot?.crew == id
+      }
+    }
+
+    invariant every slot: Slot {
+      slot.crew == id or in_run(@stops, slot) == in_run(old @stops, slot)
+    }
+
+    invariant keeps_reports(old @stops, @stops)
+
+    @move_stop(stop.id, none)
+  }
 }
 
 // Drops the finished work of earlier days, and returns how many repairs that was.
 pub fn Sheet.forget_before(edit self, day: Date) -> Int {
+  claim @stops.filter(stop => stop.is_open()) == old @stops.filter(stop => stop.is_open())
+  claim every slot: Slot {
+    slot.day < day or in_run(@stops, slot) == in_run(old @stops, slot)
+  }
+
+  claim every stop in @stops {
+    old @stops.has(stop) and (stop.is_open() or (stop.slot is some(slot) and slot.day >= day))
+  }
+
   repairs = @stops.count(stop => stop.is_repair())
   @stops.retain(stop => stop.is_open() or (stop.slot is some(slot) and slot.day >= day))
+  proof sheet_spec.filter_within(
+    old @stops,
+    stop => stop.is_open() or (stop.slot is some(slot) and slot.day >= day),
+    stop => stop.is_open(),
+  )
+  prove every run: Slot {
+    if run.day >= day { in_run(@stops, run) == in_run(old @stops, run) }
+  } by {
+    sheet_spec.filter_within(
+      old @stops,
+      stop => stop.is_open() or (stop.slot is some(slot) and slot.day >= day),
+      stop => stop.slot == run,
+    )
+  }
+
   repairs - @stops.count(stop => stop.is_repair())
 }
 

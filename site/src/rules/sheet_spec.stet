@@ -7,6 +7,16 @@ pub spec fn copies(stops: [Stop], report: Report) -> Int {
   stops.sum(stop => if stop.work is :repair(job) { job.reports.count_of(report) } else { 0 })
 }
 
+pub spec fn keeps_reports(was: [Stop], now: [Stop]) -> Bool {
+  every report: Report { copies(now, report) == copies(was, report) }
+}
+
+pub spec fn keeps_reports_but(number: Int, was: [Stop], now: [Stop]) -> Bool {
+  every report: Report {
+    report.number == number or copies(now, report) == copies(was, report)
+  }
+}
+
 // One crew's stops for one day, in order.
 pub spec fn in_run(stops: [Stop], slot: Slot) -> [Stop] { stops.filter(stop => stop.slot == slot) }
 
@@ -60,4 +70,26 @@ pub proof fn lands_in_run(stops: [Stop], at: Int, stop: Stop, slot: Slot, before
       if before == next.id { i == ahead.size }
     }
   }
+}
+
+pub proof fn filter_within(stops: [Stop], wide: fn(Stop) -> Bool, narrow: fn(Stop) -> Bool) {
+  require every stop in stops { wide(stop) or not narrow(stop) }
+  claim stops.filter(wide).filter(narrow) == stops.filter(narrow)
+
+  if stops.size > 0 { filter_within(stops[1..], wide, narrow) }
+}
+
+pub proof fn filter_without(stops: [Stop], at: Int, keep: fn(Stop) -> Bool) {
+  require 0 <= at < stops.size and not keep(stops[at])
+  claim stops.without(at).filter(keep) == stops.filter(keep)
+
+  prove stops == stops[..at] + [stops[at]] + stops[at + 1..]
+}
+
+// A run doesn't notice the loss of a stop that isn't in it.
+pub proof fn run_without(stops: [Stop], id: Int, slot: Slot) {
+  require every stop in stops { stop.id != id or stop.slot != slot }
+  claim in_run(all_but(stops, id), slot) == in_run(stops, slot)
+
+  filter_within(stops, stop => stop.id != id, stop => stop.slot == slot)
 }
