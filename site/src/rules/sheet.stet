@@ -27,6 +27,18 @@ pub type Sheet {
     every earlier in 0..later { @stops[earlier].id != @stops[later].id }
   }
   claim every stop in @stops { stop.id < @next_stop }
+  // A number names one report, so correcting or deleting it can't touch another.
+  // allow(slow-guard): A sheet holds a few thousand stops at most.
+  claim every later in 0..@stops.size {
+    every earlier in 0..later { not share_a_number(@stops[earlier].work, @stops[later].work) }
+  }
+  claim every stop in @stops { is_well_numbered(stop.work, @next_report) }
+  // An id names one crew, so a repair is on one job sheet.
+  // allow(slow-guard): A city has a few dozen crews at most.
+  claim every later in 0..@crews.size {
+    every earlier in 0..later { @crews[earlier].id != @crews[later].id }
+  }
+  claim every crew in @crews { crew.id < @next_crew }
   // Only the edits that are meant to can add, change or drop a report.
   claim every method except [
     add_stop,
@@ -40,6 +52,30 @@ pub type Sheet {
 pub Sheet is Json
 
 pub fn Sheet.new(city: City) -> Sheet { Sheet { city } }
+
+fn share_a_number(first: Work, second: Work) -> Bool {
+  first is :repair(a)
+    and second is :repair(b)
+    and a.reports.any(one => b.reports.any(other => one.number == other.number))
+}
+
+fn is_well_numbered(work: Work, next_report: Int) -> Bool {
+  :repair(job) = work else return true
+  for later, report in job.reports {
+    if report.number >= next_report
+        or job.reports[..later].any(earlier => earlier.number == report.number) {
+      return false
+    }
+  }
+
+  true
+}
+
+proof fn stays_well_numbered(a: Job, b: Job, merged: Job, next_report: Int) {
+  require is_well_numbered(:repair(a), next_report) and is_well_numbered(:repair(b), next_report)
+  require not share_a_number(:repair(a), :repair(b)) and merged.reports == a.reports + b.reports
+  claim is_well_numbered(:repair(merged), next_report)
+}
 
 fn Sheet.position(self, id: Int) -> Size? { @stops.find_where(stop => stop.id == id) }
 
@@ -94,6 +130,9 @@ pub fn Sheet.waiting(self) -> List<Stop> {
 }
 
 fn Sheet.add_stop(edit self, work: Work) -> ignorable Int {
+  proved require is_well_numbered(work, @next_report)
+  proved require every stop in @stops { not share_a_number(stop.work, work) }
+
   @stops.push(Stop { id: @next_stop, work })
   @next_stop += 1
   @next_stop - 1
@@ -183,7 +222,9 @@ pub fn Sheet.merge(edit self, first: Int, second: Int) {
   }
 
   (some(staying), some(going)) = (@stops[stays].open_job(), @stops[goes].open_job()) else return
-  @stops[stays].work = :repair(staying.merged_with(going))
+  merged = staying.merged_with(going)
+  proof stays_well_numbered(staying, going, merged, @next_report)
+  @stops[stays].work = :repair(merged)
   prove @stops.without(stays) == (old @stops).without(stays)
   proof sheet_spec.filter_without(old @stops, stays, stop => stop.id != first and stop.id != second)
   proof sheet_spec.filter_without(@stops, stays, stop => stop.id != first and stop.id != second)

@@ -38,6 +38,22 @@ test "a sheet reads back, unless two of its stops share an id" {
   expect json.try_decode<Sheet>(text.replace(`"id":2`, `"id":1`)) is none
 }
 
+test "a sheet isn't read if two reports share a number, or two crews an id" {
+  var sheet = sheet_of([report(1), report(2), report(3)])
+  sheet.merge(1, 2)
+  sheet.add_crew(ana)
+  text = json.encode(sheet)
+  expect json.try_decode<Sheet>(text) == sheet
+  (sound, damaged) = each(
+    (`"number":2`, `"number":1`),
+    (`"number":3`, `"number":2`),
+    (`"next_report":4`, `"next_report":3`),
+    (`"id":2,"name"`, `"id":1,"name"`),
+    (`"next_crew":3`, `"next_crew":2`),
+  )
+  expect json.try_decode<Sheet>(text.replace(sound, damaged)) is none
+}
+
 test "merging two planned repairs keeps the sooner, whichever is named first" {
   var sheet = sheet_of([report(1, due: 3), report(2, depth_cm: 5)])
   sheet.move_stop(1, ana_on(5))
