@@ -1,6 +1,7 @@
 // Which promised dates the plan keeps, and which it misses.
 import time { Date }
 import ./jobs { Job }
+import ./run_spec { has_no_flag }
 import ./runs { Visit }
 import ./sheet { Sheet }
 import ./stops { Stop }
@@ -19,7 +20,32 @@ pub type Verdict = missed | open | kept | closed
 
 pub data Promise { stop: Stop, job: Job, outlook: Outlook, verdict: Verdict }
 
+// The verdict is the one that the stop's own run and its reports' dates call for. A run that's
+// still to be driven settles it, and without one only the date does.
+spec fn has_right_verdict(promise: Promise, sheet: Sheet, today: Date) -> Bool {
+  Promise { stop, job, verdict, .. } = promise
+  if stop.repaired_on is not none { return verdict == :closed }
+  if stop.slot is some(slot) and slot.day >= today and sheet.crew(slot.crew) is some(crew) {
+    return any visit in sheet.run(crew, slot.day).visits {
+      is_in_time = every report in job.reports { visit.end_day(slot.day) <= report.promised }
+      visit.stop == stop
+        and verdict == (if has_no_flag(visit) and is_in_time { :kept } else { :missed })
+    }
+  }
+
+  is_due = any report in job.reports { report.promised <= today }
+  verdict == (if is_due { :missed } else { :open })
+}
+
 fn planned_visit(sheet: Sheet, stop: Stop) -> Visit? {
+  claim if sheet.stops.has(stop)
+      and stop.slot is some(slot)
+      and sheet.crew(slot.crew) is some(crew) {
+    result is some(visit) and visit.stop == stop and sheet.run(crew, slot.day).visits.has(visit)
+  }
+
+  claim if result is some(visit) { visit.ends() > 0 }
+
   slot = try stop.slot
   sheet.run(try sheet.crew(slot.crew), slot.day).visits
     .first_where(visit => visit.stop.id == stop.id)
@@ -45,6 +71,7 @@ fn verdict_on(outlook: Outlook, promised: Date, today: Date) -> Verdict {
 fn judge(sheet: Sheet, stop: Stop, job: Job, today: Date) -> Promise {
   claim result.stop == stop and result.job == job
   claim (result.verdict == :closed) == stop.is_repaired()
+  claim if sheet.stops.has(stop) { has_right_verdict(result, sheet, today) }
 
   // No caller is told that all is well unless a crew can make the repair by that caller's date.
   claim (result.verdict == :kept)
@@ -59,6 +86,14 @@ fn judge(sheet: Sheet, stop: Stop, job: Job, today: Date) -> Promise {
     every report in job.reports { today < report.promised }
   }
 
+  claim if not stop.is_repaired() and (any report in job.reports { report.promised < today }) {
+    result.verdict == :missed
+  }
+
+  // The page asks what became of just these.
+  claim (result.outlook is :unconfirmed(_))
+    == (not stop.is_repaired() and stop.slot is some(slot) and slot.day < today)
+
   outlook = outlook_for(sheet, stop, today)
   Promise { stop, job, outlook, verdict: verdict_on(outlook, job.promised(), today) }
 }
@@ -66,6 +101,24 @@ fn judge(sheet: Sheet, stop: Stop, job: Job, today: Date) -> Promise {
 // A promise for each job, with the earliest first.
 pub fn review(sheet: Sheet, today: Date) -> List<Promise> {
   claim result.size == sheet.stops.count(stop => stop.is_repair())
+  claim is_permutation(
+    result.map(promise => promise.stop),
+    sheet.stops.filter(stop => stop.work is :repair(_)),
+  )
+  claim every promise in result {
+    promise.stop.work == :repair(promise.job) and has_right_verdict(promise, sheet, today)
+  }
+
+  claim every i in 1..result.size { result[i - 1].job.promised() <= result[i].job.promised() }
+
+  // Once a caller's date has gone by with the hole still there, it's on the list of missed
+  // promises.
+  claim every promise in result {
+    if not promise.stop.is_repaired()
+        and (any report in promise.job.reports { report.promised < today }) {
+      promise.verdict == :missed
+    }
+  }
 
   var promises = List<Promise>()
   for stop in sheet.stops {

@@ -75,6 +75,7 @@ pub fn estimate(stops: [Stop], crew: Crew, city: City) -> Run {
   claim run_spec.stops_of(result) == stops and run_spec.is_estimate(result, city)
   claim every i in 0..stops.size { run_spec.has_exact_mix_flags(result.visits, i, crew) }
   claim every visit in result.visits { run_spec.has_exact_lane_flag(visit, city) }
+  claim every visit in result.visits { visit.ends() > crew.shift.from }
 
   // No crew is kept past its shift without a flag to say so.
   claim result.returns <= crew.shift.end() or (any visit in result.visits { visit.is_overtime })
@@ -84,6 +85,8 @@ pub fn estimate(stops: [Stop], crew: Crew, city: City) -> Run {
     // Each visit carries on from the last, and `load_before` gets the flags from that by induction.
     invariant run_spec.is_chained(visits, crew, city)
     invariant truck == run_spec.truck_before(visits, visits.size, crew, city)
+    invariant truck.time >= crew.shift.from
+    invariant every visit in visits { visit.ends() > crew.shift.from }
 
     visit = make_visit(truck, stop, crew, city)
     truck = visit.departure

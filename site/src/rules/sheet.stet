@@ -88,7 +88,13 @@ pub fn Sheet.stop(self, id: Int) -> Stop? {
 
 pub fn Sheet.job(self, id: Int) -> Job? { @stops[try @position(id)].job() }
 fn Sheet.open_job(self, id: Int) -> Job? { @stops[try @position(id)].open_job() }
-pub fn Sheet.crew(self, id: Int) -> Crew? { @crews.first_where(crew => crew.id == id) }
+
+pub fn Sheet.crew(self, id: Int) -> Crew? {
+  claim every crew in @crews { (result == crew) == (crew.id == id) }
+  claim if result is some(crew) { @crews.has(crew) }
+
+  @crews.first_where(crew => crew.id == id)
+}
 
 pub fn Sheet.run(self, crew: Crew, day: Date) -> Run {
   claim result.crew == crew and stops_of(result) == in_run(@stops, Slot { crew: crew.id, day })
