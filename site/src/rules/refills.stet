@@ -1,6 +1,8 @@
 // Finds where a trip to the plant would save a run whose mix gives out.
 import ./city { City }
+import ./run_spec { has_good_mix, is_estimate, stops_of }
 import ./runs { Run, estimate }
+import ./sheet_spec { inserted }
 import ./stops { Stop }
 import ./trucks { Refill }
 
@@ -19,10 +21,38 @@ pub fn best_fit(run: Run, city: City) -> Fit? {
       })
   }
 
+  // What's offered is the same run with one refill more, after the work that's been done.
+  claim if result is some(fit) {
+    is_refilled(run, fit.index, fit.kind, fit.run, city)
+      and max(1, run.stops_behind()) <= fit.index < run.visits.size
+  }
+
+  // No refill is said not to fit if one does, anywhere between the first stop and the bad one.
+  claim if result is none and run.first_bad_mix() is some(bad) {
+    every index in max(1, run.stops_behind())..=bad {
+      is_no_help(run, bad, index, :fresh, city) and is_no_help(run, bad, index, :top_up, city)
+    }
+  }
+
   bad = try run.first_bad_mix()
   var fits = List<Fit>()
-  for index in max(1, run.stops_behind())..=bad {
-    for kind in Refill.all {
+  earliest = max(1, run.stops_behind())
+  for index in earliest..bad + 1 {
+    // Each refill that has been tried, and gets the crew through, has been kept.
+    invariant fits.size > 0
+      or (every tried in earliest..index {
+        is_no_help(run, bad, tried, :fresh, city) and is_no_help(run, bad, tried, :top_up, city)
+      })
+
+    for count, kind in Refill.all {
+      invariant fits.size > 0
+        or (every tried in earliest..index {
+          is_no_help(run, bad, tried, :fresh, city) and is_no_help(run, bad, tried, :top_up, city)
+        })
+
+      invariant fits.size > 0
+        or (every tried in Refill.all[..count] { is_no_help(run, bad, index, tried, city) })
+
       refilled = with_refill(run, index, kind, city)
       if refilled.first_bad_mix() is some(next) and next <= bad + 1 { continue }
       fits.push(Fit { index, kind, run: refilled })
@@ -32,8 +62,19 @@ pub fn best_fit(run: Run, city: City) -> Fit? {
   fits.min_by(fit => (fit.new_flags(run), fit.run.flag_count(), fit.run.returns))
 }
 
+spec fn is_no_help(run: Run, bad: Int, index: Size, kind: Refill, city: City) -> Bool {
+  if with_refill(run, index, kind, city) returns refilled { not has_good_mix(refilled, bad + 2) }
+}
+
+spec fn is_refilled(run: Run, index: Int, kind: Refill, refilled: Run, city: City) -> Bool {
+  refilled.crew == run.crew
+    and stops_of(refilled) == inserted(stops_of(run), index, Stop { id: 0, work: :refill(kind) })
+    and is_estimate(refilled, city)
+}
+
 fn with_refill(run: Run, index: Size, kind: Refill, city: City) -> Run {
   claim result.visits.size == run.visits.size + 1
+  claim is_refilled(run, index, kind, result, city)
 
   var stops = run.stops()
   stops.insert(index, Stop.proposed_refill(kind))

@@ -8,6 +8,8 @@ import ./trucks { Crew, Load }
 
 // Every time, load and flag in the run is the one that its stops, its crew and the city call for.
 pub spec fn is_estimate(run: Run, city: City) -> Bool {
+  opaque
+
   last = truck_before(run.visits, run.visits.size, run.crew, city)
   is_chained(run.visits, run.crew, city)
     and run.returns == last.time + driving(last.corner, city.plant, city)
@@ -17,6 +19,13 @@ pub spec fn stops_of(run: Run) -> [Stop] { run.visits.map(visit => visit.stop) }
 
 pub spec fn has_no_flag(visit: Visit) -> Bool {
   not (visit.is_short or visit.is_cold or visit.is_overtime) and visit.broken_rule is none
+}
+
+// Of the first `count` stops, none that's still to be made is short or cold.
+pub spec fn has_good_mix(run: Run, count: Int) -> Bool {
+  every i, visit in run.visits {
+    i >= count or visit.stop.repaired_on is not none or not (visit.is_short or visit.is_cold)
+  }
 }
 
 // The asphalt that the first `count` visits call for, counting from the last refill among them.

@@ -56,6 +56,9 @@ pub fn Run.drive_minutes(self) -> Int {
 
 // How many stops the crew has left behind it. Nothing can be added among those.
 pub fn Run.stops_behind(self) -> Size {
+  claim result <= @visits.size and (result == 0 or @visits[result - 1].stop.is_repaired())
+  claim every i in result..@visits.size { not @visits[i].stop.is_repaired() }
+
   if @visits.find_last_where(visit => visit.stop.is_repaired()) is some(last) {
     last + 1
   } else {
@@ -66,6 +69,11 @@ pub fn Run.stops_behind(self) -> Size {
 // The stop where the mix would run out or get too cold. One that's been ticked off evidently
 // didn't.
 pub fn Run.first_bad_mix(self) -> Size? {
+  claim run_spec.has_good_mix(self, result else @visits.size)
+  claim if result is some(bad) {
+    bad < @visits.size and not run_spec.has_good_mix(self, bad + 1)
+  }
+
   @visits.find_where(visit => visit.has_bad_mix() and not visit.stop.is_repaired())
 }
 
