@@ -1,30 +1,42 @@
 // Slots waiting repairs into a day's runs, one at a time. Its plans may not be the shortest.
 import time { Date }
 import ./city { City }
+import ./planner_spec { is_plan_for }
 import ./refills { best_fit }
 import ./runs { Run, estimate }
 import ./sheet { Sheet }
 import ./stops { Slot, Stop }
+import ./trucks { Refill }
 
-// The run with this repair added where it takes the least time, along with a refill or a wait if it
+// `run` is how the day would go with a repair inserted at `index`, and then any refill at its own.
+pub data Plan { index: Size, waits_for_lane: Bool, refill: (Size, Refill)? = none, run: Run }
+
+// Adds this repair to the run where it takes the least time, along with a refill or a wait if it
 // needs one. It's none unless the whole run is then free of flags.
-pub fn with_repair(run: Run, stop: Stop, day: Date, city: City) -> Run? {
-  claim if result is some(longer) {
-    every visit in longer.visits { not visit.is_flagged() }
+pub fn with_repair(run: Run, stop: Stop, day: Date, city: City) -> Plan? {
+  claim if result is some(plan) {
+    every visit in plan.run.visits { not visit.is_flagged() }
   }
 
-  var best: Run? = none
+  claim if result is some(plan) { is_plan_for(plan, run, stop, city) }
+
+  var best: Plan? = none
   for plain in insertions(run, stop, city) {
     // A refill only adds time, so none of the rest can do better.
-    if plain.returns > run.crew.shift.end()
-        or (best is some(found) and found.returns <= plain.returns) {
+    if plain.run.returns > run.crew.shift.end()
+        or (best is some(found) and found.run.returns <= plain.run.returns) {
       break
     }
 
-    tried = if best_fit(plain, city) is some(fit) { fit.run } else { plain }
-    if tried.visits.any(visit => visit.is_flagged()) { continue }
-    if others_late(tried, stop, day) > others_late(run, stop, day) { continue }
-    if best is some(found) and found.returns <= tried.returns { continue }
+    tried = if best_fit(plain.run, city) is some(fit) {
+      Plan { ..plain, refill: (fit.index, fit.kind), run: fit.run }
+    } else {
+      plain
+    }
+
+    if tried.run.visits.any(visit => visit.is_flagged()) { continue }
+    if others_late(tried.run, stop, day) > others_late(run, stop, day) { continue }
+    if best is some(found) and found.run.returns <= tried.run.returns { continue }
     best = tried
   }
 
@@ -32,22 +44,27 @@ pub fn with_repair(run: Run, stop: Stop, day: Date, city: City) -> Run? {
 }
 
 // The run with the repair at each place in turn, quickest first.
-fn insertions(run: Run, stop: Stop, city: City) -> List<Run> {
-  var runs = List<Run>()
-  for index in run.stops_behind()..=run.visits.size {
-    var stops = run.stops()
-    stops.insert(index, Stop { ..stop, waits_for_lane: false })
-    var tried = estimate(stops, run.crew, city)
-    if tried.visits[index].broken_rule is not none {
-      stops[index].waits_for_lane = true
-      tried = estimate(stops, run.crew, city)
-    }
+fn insertions(run: Run, stop: Stop, city: City) -> List<Plan> {
+  claim every plan in result { plan.refill is none and is_plan_for(plan, run, stop, city) }
 
-    runs.push(tried)
+  var plans = List<Plan>()
+  for index in run.stops_behind()..=run.visits.size {
+    plan = insertion(run, stop, index, false, city)
+    is_blocked = plan.run.visits[index].broken_rule is not none
+    plans.push(if is_blocked { insertion(run, stop, index, true, city) } else { plan })
   }
 
-  runs.sort_by(tried => tried.returns)
-  runs
+  plans.sort_by(plan => plan.run.returns)
+  plans
+}
+
+fn insertion(run: Run, stop: Stop, index: Size, waits_for_lane: Bool, city: City) -> Plan {
+  claim result.refill is none
+  claim if index >= run.stops_behind() { is_plan_for(result, run, stop, city) }
+
+  var stops = run.stops()
+  stops.insert(index, Stop { ..stop, waits_for_lane })
+  Plan { index, waits_for_lane, run: estimate(stops, run.crew, city) }
 }
 
 // On a night shift, a delay can push another repair past midnight, and so past its date.
@@ -64,25 +81,26 @@ pub fn slot_in(edit sheet: Sheet, id: Int, day: Date) -> Bool {
   stop = sheet.stop(id) else return false
   if not stop.is_waiting() { return false }
   offers = sheet.runs_on(day).filter_map(run => {
-    longer = try with_repair(run, stop, day, sheet.city)
-    (longer.returns - run.returns, longer)
+    plan = try with_repair(run, stop, day, sheet.city)
+    (plan.run.returns - run.returns, plan)
   })
 
   (_, best) = offers.min_by(offer => offer.0) else return false
-  adopt(edit sheet, best, day)
+  adopt(edit sheet, id, best, day)
   true
 }
 
-fn adopt(edit sheet: Sheet, run: Run, day: Date) {
-  slot = Slot { crew: run.crew.id, day }
-  for stop in run.stops() {
-    if stop.work is :refill(kind) and stop.slot is none {
-      sheet.add_refill(kind, slot)
-    } else {
-      sheet.move_stop(stop.id, slot)
-      sheet.set_waits_for_lane(stop.id, stop.waits_for_lane)
-    }
+fn adopt(edit sheet: Sheet, id: Int, plan: Plan, day: Date) {
+  slot = Slot { crew: plan.run.crew.id, day }
+  sheet.set_waits_for_lane(id, plan.waits_for_lane)
+  sheet.move_stop(id, slot, before: id_at(sheet, slot, plan.index))
+  if plan.refill is some((index, kind)) {
+    sheet.add_refill(kind, slot, before: id_at(sheet, slot, index))
   }
+}
+
+fn id_at(sheet: Sheet, slot: Slot, index: Size) -> Int? {
+  sheet.stops.filter(stop => stop.slot == slot).get(index)?.id
 }
 
 // Slots in all that fit, with the earliest promise first, and returns how many did.
