@@ -1,7 +1,9 @@
 // Slots waiting repairs into a day's runs, one at a time. Its plans may not be the shortest.
 import time { Date }
 import ./city { City }
-import ./planner_spec { is_plan_for }
+import ./planner_spec { adds_to, changes_one_run, is_plan_for, is_within, only_fills }
+import ./run_spec { has_no_flag, has_same_work, stops_of }
+import ./sheet_spec { in_run, inserted }
 import ./refills { best_fit }
 import ./runs { Run, estimate }
 import ./sheet { Sheet }
@@ -78,6 +80,14 @@ fn others_late(run: Run, added: Stop, day: Date) -> Int {
 
 // Gives a waiting repair to the crew that it costs the least time. Returns false if none has room.
 pub fn slot_in(edit sheet: Sheet, id: Int, day: Date) -> Bool {
+  claim if not result { identical(sheet, old sheet) }
+  claim if result {
+    old sheet.stop(id)?.is_waiting() == true
+      and (any crew in sheet.crews { sheet.stop(id)?.slot == Slot { crew: crew.id, day } })
+  }
+
+  claim only_fills(old sheet, sheet, day)
+
   stop = sheet.stop(id) else return false
   if not stop.is_waiting() { return false }
   offers = sheet.runs_on(day).filter_map(run => {
@@ -86,28 +96,78 @@ pub fn slot_in(edit sheet: Sheet, id: Int, day: Date) -> Bool {
   })
 
   (_, best) = offers.min_by(offer => offer.0) else return false
-  adopt(edit sheet, id, best, day)
+  slot = Slot { crew: best.run.crew.id, day }
+  adopt(edit sheet, stop, best, slot)
+  proof planner_spec.sound_as_checked(best.run, in_run(sheet.stops, slot), sheet.city)
   true
 }
 
-fn adopt(edit sheet: Sheet, id: Int, plan: Plan, day: Date) {
-  slot = Slot { crew: plan.run.crew.id, day }
-  sheet.set_waits_for_lane(id, plan.waits_for_lane)
-  sheet.move_stop(id, slot, before: id_at(sheet, slot, plan.index))
+fn adopt(edit sheet: Sheet, stop: Stop, plan: Plan, slot: Slot) {
+  proved require sheet.stops.has(stop) and stop.is_waiting()
+  proved require adds_to(plan, in_run(sheet.stops, slot), stop)
+  claim has_same_work(in_run(sheet.stops, slot), stops_of(plan.run))
+  claim is_within(in_run(old sheet.stops, slot), in_run(sheet.stops, slot))
+  claim changes_one_run(old sheet, sheet, slot)
+  claim sheet.stops.has(Stop { ..stop, slot, waits_for_lane: plan.waits_for_lane })
+
+  spec was = in_run(sheet.stops, slot)
+  spec added = Stop { ..stop, slot, waits_for_lane: plan.waits_for_lane }
+  add_repair(edit sheet, stop, plan, slot)
+  proof planner_spec.within_inserted(was, plan.index, added)
   if plan.refill is some((index, kind)) {
+    spec plain = in_run(sheet.stops, slot)
     sheet.add_refill(kind, slot, before: id_at(sheet, slot, index))
+    spec now = in_run(sheet.stops, slot)
+    prove now == inserted(plain, index, now[index])
+    proof planner_spec.within_inserted(plain, index, now[index])
+    proof planner_spec.within_both(was, plain, now)
   }
 }
 
+fn add_repair(edit sheet: Sheet, stop: Stop, plan: Plan, slot: Slot) {
+  proved require sheet.stops.has(stop) and stop.is_waiting()
+  proved require plan.index <= in_run(sheet.stops, slot).size
+  spec added = Stop { ..stop, slot, waits_for_lane: plan.waits_for_lane }
+  claim in_run(sheet.stops, slot) == inserted(in_run(old sheet.stops, slot), plan.index, added)
+  claim changes_one_run(old sheet, sheet, slot) and sheet.stops.has(added)
+
+  sheet.set_waits_for_lane(stop.id, plan.waits_for_lane)
+  prove sheet.stops.has(Stop { ..stop, waits_for_lane: plan.waits_for_lane })
+  prove every run: Slot { in_run(sheet.stops, run) == in_run(old sheet.stops, run) } by {
+    sheet_spec.run_without(old sheet.stops, stop.id, run)
+    sheet_spec.run_without(sheet.stops, stop.id, run)
+  }
+
+  proof sheet_spec.run_without(sheet.stops, stop.id, slot)
+  sheet.move_stop(stop.id, slot, before: id_at(sheet, slot, plan.index))
+}
+
 fn id_at(sheet: Sheet, slot: Slot, index: Size) -> Int? {
+  claim result == in_run(sheet.stops, slot).get(index)?.id
+
   sheet.stops.filter(stop => stop.slot == slot).get(index)?.id
 }
 
 // Slots in all that fit, with the earliest promise first, and returns how many did.
 pub fn fill_day(edit sheet: Sheet, day: Date) -> Int {
+  claim only_fills(old sheet, sheet, day)
+
+  // A crew that's given more work gets a job sheet with no flag on it.
+  claim every crew in sheet.crews {
+    slot = Slot { crew: crew.id, day }
+    if sheet.run(crew, day) returns run {
+      stops_of(run) == in_run(old sheet.stops, slot)
+        or (every visit in run.visits { has_no_flag(visit) })
+    }
+  }
+
   var count = 0
   for stop in sheet.waiting() {
+    invariant only_fills(old sheet, sheet, day)
+
+    spec before = sheet
     if slot_in(edit sheet, stop.id, day) { count += 1 }
+    proof planner_spec.fills_add_up(old sheet, before, sheet, day)
   }
 
   count

@@ -1,26 +1,131 @@
 // What the planner is proved against. None of this is built into the page.
+import time { Date }
 import ./city { City }
 import ./planner { Plan }
-import ./run_spec { is_estimate, stops_of }
+import ./run_spec { has_no_flag, has_same_work, is_estimate, stops_of }
 import ./runs { Run }
-import ./sheet_spec { inserted }
-import ./stops { Stop }
+import ./sheet { Sheet }
+import ./sheet_spec { in_run, inserted, keeps_reports }
+import ./stops { Slot, Stop }
+import ./trucks { Crew }
 
 // The plan's run is the estimate of the old stops, in their order, with just the repair and the
 // plan's refill added. Neither goes ahead of work that's been done.
 pub spec fn is_plan_for(plan: Plan, run: Run, stop: Stop, city: City) -> Bool {
-  was = stops_of(run)
+  plan.run.crew == run.crew and is_estimate(plan.run, city) and adds_to(plan, stops_of(run), stop)
+}
+
+pub spec fn adds_to(plan: Plan, was: [Stop], stop: Stop) -> Bool {
   plain = inserted(was, plan.index, Stop { ..stop, waits_for_lane: plan.waits_for_lane })
-  plan.run.crew == run.crew
-    and is_estimate(plan.run, city)
-    and is_ahead_of_no_work(was, plan.index)
-    and match plan.refill {
-      some((index, kind)) => is_ahead_of_no_work(plain, index)
-        and stops_of(plan.run) == inserted(plain, index, Stop { id: 0, work: :refill(kind) })
-      none => stops_of(plan.run) == plain
-    }
+  is_ahead_of_no_work(was, plan.index) and match plan.refill {
+    some((index, kind)) => is_ahead_of_no_work(plain, index)
+      and stops_of(plan.run) == inserted(plain, index, Stop { id: 0, work: :refill(kind) })
+    none => stops_of(plan.run) == plain
+  }
 }
 
 spec fn is_ahead_of_no_work(stops: [Stop], index: Int) -> Bool {
   0 <= index <= stops.size and (every i in index..stops.size { stops[i].repaired_on is none })
+}
+
+pub spec fn changes_one_run(was: Sheet, now: Sheet, slot: Slot) -> Bool {
+  now.city == was.city
+    and now.crews == was.crews
+    and keeps_reports(was.stops, now.stops)
+    and (every other: Slot {
+      other == slot or in_run(now.stops, other) == in_run(was.stops, other)
+    })
+}
+
+// No report is lost or repeated, other days are left alone, and this day's runs are only filled.
+pub spec fn only_fills(was: Sheet, now: Sheet, day: Date) -> Bool {
+  now.city == was.city
+    and now.crews == was.crews
+    and keeps_reports(was.stops, now.stops)
+    and (every slot: Slot {
+      slot.day == day or in_run(now.stops, slot) == in_run(was.stops, slot)
+    })
+    and (every crew in was.crews {
+      slot = Slot { crew: crew.id, day }
+      is_filled_from(in_run(was.stops, slot), in_run(now.stops, slot), crew, was.city)
+    })
+}
+
+pub proof fn fills_add_up(first: Sheet, second: Sheet, third: Sheet, day: Date) {
+  require only_fills(first, second, day) and only_fills(second, third, day)
+  claim only_fills(first, third, day)
+
+  prove every crew in first.crews {
+    slot = Slot { crew: crew.id, day }
+    is_filled_from(in_run(first.stops, slot), in_run(third.stops, slot), crew, first.city)
+  } by {
+    spec slot = Slot { crew: crew.id, day }
+    within_both(in_run(first.stops, slot), in_run(second.stops, slot), in_run(third.stops, slot))
+  }
+}
+
+// A run's stops are as they were, or else they have only been added to, and have no flag.
+pub spec fn is_filled_from(was: [Stop], now: [Stop], crew: Crew, city: City) -> Bool {
+  now == was or (is_within(was, now) and is_sound(now, crew, city))
+}
+
+pub spec fn is_sound(stops: [Stop], crew: Crew, city: City) -> Bool {
+  opaque
+
+  every run: Run {
+    if run.crew == crew and stops_of(run) == stops and is_estimate(run, city) {
+      every visit in run.visits { has_no_flag(visit) }
+    }
+  }
+}
+
+// All of `few` are in `many`, in the same order.
+pub spec fn is_within(few: [Stop], many: [Stop]) -> Bool {
+  if few.size == 0 { return true }
+  if many.size == 0 { return false }
+  (few[0] == many[0] and is_within(few[1..], many[1..])) or is_within(few, many[1..])
+}
+
+proof fn within_itself(stops: [Stop]) {
+  claim is_within(stops, stops)
+
+  if stops.size > 0 { within_itself(stops[1..]) }
+}
+
+pub proof fn within_inserted(stops: [Stop], index: Int, stop: Stop) {
+  require 0 <= index <= stops.size
+  claim is_within(stops, inserted(stops, index, stop))
+
+  if index == 0 {
+    within_itself(stops)
+    prove inserted(stops, index, stop)[1..] == stops
+  } else {
+    within_inserted(stops[1..], index - 1, stop)
+    prove inserted(stops, index, stop)[1..] == inserted(stops[1..], index - 1, stop)
+  }
+}
+
+pub proof fn within_both(few: [Stop], more: [Stop], many: [Stop]) {
+  claim if is_within(few, more) and is_within(more, many) { is_within(few, many) }
+
+  if few.size > 0 and more.size > 0 and many.size > 0 {
+    within_both(few, more, many[1..])
+    within_both(few, more[1..], many[1..])
+    within_both(few[1..], more[1..], many[1..])
+  }
+}
+
+// What was checked on the plan's run holds for any stops that call for the same work.
+pub proof fn sound_as_checked(checked: Run, stops: [Stop], city: City) {
+  require is_estimate(checked, city) and has_same_work(stops, stops_of(checked))
+  require every visit in checked.visits { has_no_flag(visit) }
+  claim is_sound(stops, checked.crew, city)
+
+  prove every run: Run {
+    if run.crew == checked.crew and stops_of(run) == stops and is_estimate(run, city) {
+      every visit in run.visits { has_no_flag(visit) }
+    }
+  } by {
+    run_spec.same_work_goes_alike(run, checked, city, stops.size)
+  }
 }

@@ -143,3 +143,38 @@ pub proof fn load_before(visits: [Visit], i: Int, crew: Crew, city: City) {
 
   if i > 0 { load_before(visits, i - 1, crew, city) }
 }
+
+// Stops may differ in their ids and their slots, and still ask the same of a crew.
+pub spec fn has_same_work(a: [Stop], b: [Stop]) -> Bool {
+  a.size == b.size
+    and (every i in 0..a.size {
+      a[i].work == b[i].work and a[i].waits_for_lane == b[i].waits_for_lane
+    })
+}
+
+// The spec leaves no choice: the same work has the same times, and is flagged at the same stops.
+pub proof fn same_work_goes_alike(a: Run, b: Run, city: City, count: Int) {
+  require is_estimate(a, city) and is_estimate(b, city) and a.crew == b.crew
+  require has_same_work(stops_of(a), stops_of(b)) and 0 <= count <= a.visits.size
+  claim every i in 0..count { goes_alike(a.visits[i], b.visits[i]) }
+
+  if count > 0 {
+    same_work_goes_alike(a, b, city, count - 1)
+    spec truck = truck_before(a.visits, count - 1, a.crew, city)
+    prove truck == truck_before(b.visits, count - 1, b.crew, city)
+    same_stop_goes_alike(truck, a.visits[count - 1], b.visits[count - 1], a.crew, city)
+  }
+}
+
+pub spec fn goes_alike(a: Visit, b: Visit) -> Bool {
+  a.starts == b.starts and a.departure == b.departure and has_no_flag(a) == has_no_flag(b)
+}
+
+proof fn same_stop_goes_alike(truck: Truck, a: Visit, b: Visit, crew: Crew, city: City) {
+  require follows(truck, a, crew, city) and follows(truck, b, crew, city)
+  require a.stop.work == b.stop.work and a.stop.waits_for_lane == b.stop.waits_for_lane
+  claim goes_alike(a, b)
+
+  prove a.arrival == b.arrival
+  prove a.starts == b.starts
+}

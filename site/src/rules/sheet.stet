@@ -255,6 +255,11 @@ pub fn Sheet.add_refill(edit self, kind: Refill, slot: Slot, before: Int? = none
   spec refill = Stop { id: old @next_stop, work: :refill(kind), slot }
   claim lands_before(in_run(old @stops, slot), in_run(@stops, slot), refill, before)
   claim all_but(@stops, refill.id) == old @stops
+  claim every other: Slot {
+    other == slot or in_run(@stops, other) == in_run(old @stops, other)
+  } by {
+    if other != slot { sheet_spec.run_without(@stops, refill.id, other) }
+  }
 
   id = @add_stop(:refill(kind))
   @move_stop(id, slot, before: before)
@@ -308,8 +313,12 @@ pub fn Sheet.set_waits_for_lane(edit self, id: Int, waits: Bool) {
     stop
   })
 
+  claim all_but(@stops, id) == all_but(old @stops, id)
+
   at = @position(id) else return
+  proof sheet_spec.removes_just_one(@stops, at)
   @stops[at].waits_for_lane = waits
+  proof sheet_spec.removes_just_one(@stops, at)
 }
 
 pub fn Sheet.set_repaired(edit self, id: Int, day: Date?) {
