@@ -1,11 +1,13 @@
 // Slots waiting repairs into a day's runs, one at a time. Its plans may not be the shortest.
 import time { Date }
 import ./city { City }
-import ./planner_spec { adds_to, changes_one_run, is_plan_for, is_within, only_fills }
+import ./planner_spec {
+  adds_to, changes_one_run, ends_late, is_plan_for, is_within, keeps_dates, only_fills,
+}
 import ./run_spec { has_no_flag, has_same_work, stops_of }
 import ./sheet_spec { in_run, inserted }
 import ./refills { best_fit }
-import ./runs { Run, estimate }
+import ./runs { Run, Visit, estimate }
 import ./sheet { Sheet }
 import ./stops { Slot, Stop }
 import ./trucks { Refill }
@@ -20,7 +22,9 @@ pub fn with_repair(run: Run, stop: Stop, day: Date, city: City) -> Plan? {
     every visit in plan.run.visits { not visit.is_flagged() }
   }
 
-  claim if result is some(plan) { is_plan_for(plan, run, stop, city) }
+  claim if result is some(plan) {
+    is_plan_for(plan, run, stop, city) and keeps_dates(run, plan.run, day)
+  }
 
   var best: Plan? = none
   for plain in insertions(run, stop, city) {
@@ -37,7 +41,7 @@ pub fn with_repair(run: Run, stop: Stop, day: Date, city: City) -> Plan? {
     }
 
     if tried.run.visits.any(visit => visit.is_flagged()) { continue }
-    if others_late(tried.run, stop, day) > others_late(run, stop, day) { continue }
+    if makes_one_late(run, tried.run, day) { continue }
     if best is some(found) and found.run.returns <= tried.run.returns { continue }
     best = tried
   }
@@ -70,12 +74,19 @@ fn insertion(run: Run, stop: Stop, index: Size, waits_for_lane: Bool, city: City
 }
 
 // On a night shift, a delay can push another repair past midnight, and so past its date.
-fn others_late(run: Run, added: Stop, day: Date) -> Int {
-  run.visits.count(visit => {
-    visit.stop.id != added.id
-      and visit.stop.work is :repair(job)
-      and visit.end_day(day) > job.promised()
-  })
+fn makes_one_late(run: Run, longer: Run, day: Date) -> Bool {
+  claim result == not keeps_dates(run, longer, day)
+
+  longer.visits.any(
+    now => is_late(now, day)
+      and run.visits.any(was => was.stop.work == now.stop.work and not is_late(was, day))
+  )
+}
+
+fn is_late(visit: Visit, day: Date) -> Bool {
+  claim result == ends_late(visit, day)
+
+  visit.stop.work is :repair(job) and visit.end_day(day) > job.promised()
 }
 
 // Gives a waiting repair to the crew that it costs the least time. Returns false if none has room.
@@ -90,14 +101,33 @@ pub fn slot_in(edit sheet: Sheet, id: Int, day: Date) -> Bool {
 
   stop = sheet.stop(id) else return false
   if not stop.is_waiting() { return false }
-  offers = sheet.runs_on(day).filter_map(run => {
+  runs = sheet.runs_on(day)
+  offers = runs.filter_map(run => {
     plan = try with_repair(run, stop, day, sheet.city)
     (plan.run.returns - run.returns, plan)
   })
 
   (_, best) = offers.min_by(offer => offer.0) else return false
   slot = Slot { crew: best.run.crew.id, day }
+  prove any run in runs {
+    run.crew == best.run.crew and keeps_dates(run, best.run, day)
+  }
+
   adopt(edit sheet, stop, best, slot)
+  prove every run in runs {
+    if run.crew == best.run.crew and keeps_dates(run, best.run, day) {
+      planner_spec.stays_in_time(
+        stops_of(run),
+        in_run(sheet.stops, slot),
+        run.crew,
+        sheet.city,
+        day,
+      )
+    }
+  } by {
+    planner_spec.in_time_as_checked(run, best.run, in_run(sheet.stops, slot), sheet.city, day)
+  }
+
   proof planner_spec.sound_as_checked(best.run, in_run(sheet.stops, slot), sheet.city)
   true
 }

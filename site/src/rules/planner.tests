@@ -28,6 +28,16 @@ test "nothing is slotted ahead of work that's been done" {
   expect sheet.run(ana, march(1)).stops().map(stop => stop.id) == [1, 2, 4, 3]
 }
 
+test "a repair isn't slotted in where it would push another past midnight and its date" {
+  // The first repair ends at 23:59. The second can only go ahead of it, before its road is needed.
+  (due, fits) = each((1, false), (2, true))
+  var sheet = sheet_of([report(1, due: due), report(2, along: :avenue)])
+  sheet.save_crew(Crew { ..ana, shift: Hours { from: 1397, to: 300 } })
+  sheet.city.keep_open.push(KeepOpen { road: :avenue(1), hours: Hours { from: 0, to: 600 } })
+  sheet.move_stop(1, ana_on(1))
+  expect slot_in(edit sheet, 2, march(1)) == fits
+}
+
 test "every repair that's slotted in keeps its promise" (
   holes: List<(Place, Depth)>,
   rules: List<KeepOpen>,

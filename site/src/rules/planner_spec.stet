@@ -1,12 +1,13 @@
 // What the planner is proved against. None of this is built into the page.
 import time { Date }
 import ./city { City }
+import ./hours { minutes_per_day }
 import ./planner { Plan }
 import ./run_spec { has_no_flag, has_same_work, is_estimate, stops_of }
-import ./runs { Run }
+import ./runs { Run, Visit }
 import ./sheet { Sheet }
 import ./sheet_spec { in_run, inserted, keeps_reports }
-import ./stops { Slot, Stop }
+import ./stops { Slot, Stop, Work }
 import ./trucks { Crew }
 
 // The plan's run is the estimate of the old stops, in their order, with just the repair and the
@@ -47,7 +48,7 @@ pub spec fn only_fills(was: Sheet, now: Sheet, day: Date) -> Bool {
     })
     and (every crew in was.crews {
       slot = Slot { crew: crew.id, day }
-      is_filled_from(in_run(was.stops, slot), in_run(now.stops, slot), crew, was.city)
+      is_filled_from(in_run(was.stops, slot), in_run(now.stops, slot), crew, was.city, day)
     })
 }
 
@@ -57,16 +58,50 @@ pub proof fn fills_add_up(first: Sheet, second: Sheet, third: Sheet, day: Date) 
 
   prove every crew in first.crews {
     slot = Slot { crew: crew.id, day }
-    is_filled_from(in_run(first.stops, slot), in_run(third.stops, slot), crew, first.city)
+    is_filled_from(in_run(first.stops, slot), in_run(third.stops, slot), crew, first.city, day)
   } by {
     spec slot = Slot { crew: crew.id, day }
+    within_has_all(in_run(first.stops, slot), in_run(second.stops, slot))
     within_both(in_run(first.stops, slot), in_run(second.stops, slot), in_run(third.stops, slot))
   }
 }
 
-// A run's stops are as they were, or else they have only been added to, and have no flag.
-pub spec fn is_filled_from(was: [Stop], now: [Stop], crew: Crew, city: City) -> Bool {
-  now == was or (is_within(was, now) and is_sound(now, crew, city))
+// A run's stops are as they were. Or else they have only been added to, have no flag, and keep
+// every date that they kept before.
+pub spec fn is_filled_from(was: [Stop], now: [Stop], crew: Crew, city: City, day: Date) -> Bool {
+  now == was
+    or (is_within(was, now)
+      and is_sound(now, crew, city)
+      and stays_in_time(was, now, crew, city, day))
+}
+
+pub spec fn ends_late(visit: Visit, day: Date) -> Bool {
+  visit.stop.work is :repair(job)
+    and visit.ends() > (job.promised().day_number() - day.day_number() + 1) * minutes_per_day
+}
+
+pub spec fn keeps_dates(run: Run, longer: Run, day: Date) -> Bool {
+  every was in run.visits {
+    every now in longer.visits {
+      now.stop.work != was.stop.work or ends_late(was, day) or not ends_late(now, day)
+    }
+  }
+}
+
+pub spec fn stays_in_time(was: [Stop], now: [Stop], crew: Crew, city: City, day: Date) -> Bool {
+  every stop in was {
+    if is_in_time(stop.work, was, crew, city, day) { is_in_time(stop.work, now, crew, city, day) }
+  }
+}
+
+spec fn is_in_time(work: Work, stops: [Stop], crew: Crew, city: City, day: Date) -> Bool {
+  opaque
+
+  every run: Run {
+    if run.crew == crew and stops_of(run) == stops and is_estimate(run, city) {
+      every visit in run.visits { visit.stop.work != work or not ends_late(visit, day) }
+    }
+  }
 }
 
 pub spec fn is_sound(stops: [Stop], crew: Crew, city: City) -> Bool {
@@ -127,5 +162,34 @@ pub proof fn sound_as_checked(checked: Run, stops: [Stop], city: City) {
     }
   } by {
     run_spec.same_work_goes_alike(run, checked, city, stops.size)
+  }
+}
+
+pub proof fn in_time_as_checked(run: Run, checked: Run, stops: [Stop], city: City, day: Date) {
+  require is_estimate(run, city) and is_estimate(checked, city) and run.crew == checked.crew
+  require keeps_dates(run, checked, day) and has_same_work(stops, stops_of(checked))
+  claim stays_in_time(stops_of(run), stops, run.crew, city, day)
+
+  prove every now: Run {
+    if now.crew == run.crew and stops_of(now) == stops and is_estimate(now, city) {
+      keeps_dates(run, now, day)
+    }
+  } by {
+    run_spec.same_work_goes_alike(now, checked, city, stops.size)
+    prove every i, visit in now.visits {
+      visit.stop.work == checked.visits[i].stop.work
+        and ends_late(visit, day) == ends_late(checked.visits[i], day)
+    }
+  }
+}
+
+proof fn within_has_all(few: [Stop], many: [Stop]) {
+  claim if is_within(few, many) {
+    every stop in few { many.has(stop) }
+  }
+
+  if few.size > 0 and many.size > 0 {
+    within_has_all(few, many[1..])
+    within_has_all(few[1..], many[1..])
   }
 }
