@@ -1,3 +1,4 @@
+import ./drawn { DrawnSheet }
 import ./fixtures { ana, ana_on, march, report, sheet_of }
 import ./grid { Place }
 import ./hours { Hours }
@@ -50,4 +51,74 @@ test "every repair that's slotted in keeps its promise" (
   count = fill_day(edit sheet, march(1))
   expect review(sheet, march(1)).count(promise => promise.verdict == :kept) == count
   expect sheet.waiting().size == holes.size - count
+}
+
+fn kept_ids(sheet: Sheet) -> List<Int> {
+  review(sheet, march(1))
+    .filter(promise => promise.verdict == :kept)
+    .map(promise => promise.stop.id)
+}
+
+test "filling a day that's under way adds to its runs, and harms nothing in them" (
+  drawn: DrawnSheet,
+) {
+  set_time_limit(120s)
+  before = drawn.sheet()
+  var sheet = copy before
+  count = fill_day(edit sheet, march(1))
+  expect sheet.waiting().size == before.waiting().size - count
+  expect sheet.runs_on(march(2)) == before.runs_on(march(2))
+  kept = kept_ids(sheet)
+  expect kept_ids(before).all(id => kept.has(id))
+  for crew in sheet.crews {
+    (was, now) = (before.run(crew, march(1)), sheet.run(crew, march(1)))
+    expect now.stops().filter(stop => before.stops.has(stop)) == was.stops()
+    expect now.visits[..was.stops_behind()] == was.visits[..was.stops_behind()]
+    expect now == was or (now.flag_count() == 0 and now.returns <= crew.shift.end())
+  }
+}
+
+// The fewest minutes that the repair adds to any run, found by making every move that a dispatcher
+// could, with or without a wait.
+fn least_delay_by_hand(sheet: Sheet, id: Int) -> Int? {
+  var delays = List<Int>()
+  for run in sheet.runs_on(march(1)) {
+    for index in run.stops_behind()..=run.visits.size {
+      for waits in [false, true] {
+        var tried = sheet
+        tried.set_waits_for_lane(id, waits)
+        tried.move_stop(
+          id,
+          Slot { crew: run.crew.id, day: march(1) },
+          before: run.visits.get(index)?.stop.id,
+        )
+        longer = tried.run(run.crew, march(1))
+        if longer.flag_count() == 0 and dates_met(longer, id) == dates_met(run, id) {
+          delays.push(longer.returns - run.returns)
+        }
+      }
+    }
+  }
+
+  delays.min()
+}
+
+fn dates_met(run: Run, except_id: Int) -> List<Int> {
+  run.visits
+    .filter(visit => visit.stop.job() is some(job) and visit.end_day(march(1)) <= job.promised())
+    .map(visit => visit.stop.id)
+    .filter(id => id != except_id)
+}
+
+fn total_minutes(sheet: Sheet) -> Int { sheet.runs_on(march(1)).sum(run => run.returns) }
+
+test "a repair that fits by hand is slotted in, and costs no more time" (drawn: DrawnSheet) {
+  set_time_limit(120s)
+  before = drawn.sheet()
+  for stop in before.waiting() {
+    by_hand = least_delay_by_hand(before, stop.id) else continue
+    var sheet = copy before
+    expect slot_in(edit sheet, stop.id, march(1))
+    expect total_minutes(sheet) - total_minutes(before) <= by_hand
+  }
 }

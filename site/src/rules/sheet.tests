@@ -1,4 +1,5 @@
 import json
+import ./drawn { DrawnSheet }
 import ./fixtures { ana, ana_on, march, report, sheet_of }
 
 fn run_ids(sheet: Sheet, day: Int) -> List<Int> {
@@ -36,6 +37,11 @@ test "a sheet reads back, unless two of its stops share an id" {
   text = json.encode(sheet)
   expect json.try_decode<Sheet>(text) == sheet
   expect json.try_decode<Sheet>(text.replace(`"id":2`, `"id":1`)) is none
+}
+
+test "whatever the edits, the sheet that's saved reads back" (drawn: DrawnSheet) {
+  sheet = drawn.sheet()
+  expect json.try_decode<Sheet>(json.encode(sheet)) == sheet
 }
 
 test "a sheet isn't read if two reports share a number, or two crews an id" {
