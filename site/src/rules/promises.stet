@@ -130,6 +130,17 @@ pub fn review(sheet: Sheet, today: Date) -> List<Promise> {
 
 // Records that a repair was made when its run planned it. A run that's still to come has made none.
 pub fn tick_off(edit sheet: Sheet, id: Int, today: Date) {
+  // No other repair is closed, nor one whose run is still to come, and none on a day still to come.
+  claim sheet.stops.size == old sheet.stops.size
+  claim every i, was in old sheet.stops {
+    sheet.stops[i] == was
+      or (was.id == id
+        and was.slot is some(slot)
+        and sheet.stops[i].repaired_on is some(day)
+        and slot.day <= day <= today
+        and sheet.stops[i] == Stop { ..was, repaired_on: day })
+  }
+
   stop = sheet.stop(id) else return
   (some(slot), some(visit)) = (stop.slot, planned_visit(sheet, stop)) else return
   if slot.day <= today {

@@ -241,6 +241,15 @@ pub fn Sheet.merge(edit self, first: Int, second: Int) {
 // Takes a report out of a merged job, to wait as a job of its own.
 pub fn Sheet.split_off(edit self, id: Int, number: Int) {
   claim keeps_reports(old @stops, @stops)
+  claim if old @job(id) is some(job) and job.reports.size > 1 {
+    every report in job.reports {
+      if report.number == number {
+        any stop in @stops {
+          stop.work == :repair(Job { reports: [report] }) and stop.is_waiting()
+        }
+      }
+    }
+  }
 
   at = @position(id) else return
   var reports = (@stops[at].job() else return).reports
@@ -322,6 +331,12 @@ pub fn Sheet.set_waits_for_lane(edit self, id: Int, waits: Bool) {
 }
 
 pub fn Sheet.set_repaired(edit self, id: Int, day: Date?) {
+  claim @stops == old @stops.map(stop => if stop.id == id and stop.is_repair() {
+    Stop { ..stop, repaired_on: day }
+  } else {
+    stop
+  })
+
   at = @position(id) else return
   if @stops[at].is_repair() { @stops[at].repaired_on = day }
 }
