@@ -1,8 +1,10 @@
 // Opens the page on a sheet that a test has made.
 import json
 import test_tabs { BrowserTab, css, open_blank_tab }
-import ./rules/fixtures { ana_on, report, sheet_of }
+import ./rules/fixtures { ana, ana_on, march, report, sheet_of }
 import ./rules/sheet { Sheet }
+import ./rules/stops { Slot }
+import ./rules/trucks { Crew }
 
 // In this zone a test starts at 23:00, so the next day is only an hour away.
 pub const late_evening = "Pacific/Kiritimati"
@@ -26,6 +28,19 @@ pub fn busy_day() -> Sheet {
     report(4, at: "C3", depth_cm: 5, due: 2),
   ])
   for id in 1..=3 { sheet.move_stop(id, ana_on(1)) }
+  sheet
+}
+
+pub const tuesday = "Tuesday, March 2, 2027"
+
+// The same three repairs are Bo's, tomorrow, and his mix is cold by 09:00. He's the second crew and
+// has the third id, so that a view can't pass by using Ana, today or a crew's position.
+pub fn bos_tuesday() -> Sheet {
+  var sheet = busy_day()
+  sheet.add_crew(ana)
+  sheet.add_crew(Crew { ..ana, name: "Bo", hot_minutes: 120 })
+  sheet.remove_crew(2)
+  for id in 1..=3 { sheet.move_stop(id, Slot { crew: 3, day: march(2) }) }
   sheet
 }
 

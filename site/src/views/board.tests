@@ -1,5 +1,5 @@
 import test_tabs { css }
-import ../pages { busy_day, open_sheet }
+import ../pages { bos_tuesday, busy_day, open_sheet, tuesday }
 import ../rules/fixtures { ana, ana_on, report, sheet_of }
 import ../rules/hours { Hours }
 import ../rules/lanes { KeepOpen }
@@ -95,4 +95,37 @@ test "an offer warns of the stop that it would push past the shift" {
   expect tab.texts(css(".offer p")) == ["Top-up fits here · +14 min, which flags 1 later stop"]
   tab.click("Add the refill before #2 Alder St at 9th Ave")
   expect tab.texts(css(".flag")) == ["Runs past the shift"]
+}
+
+test "a stop that's both short and cold says both, and gets the fresh load that it was offered" {
+  tab = open_sheet(bos_tuesday())
+  tab.click(tuesday)
+  expect tab.texts(css(".crew-3 .flag"))
+    == ["Mix runs out, 220 kg short", "Mix too cold after 09:00"]
+  expect tab.texts(css(".crew-3 .offer p")) == ["Fresh load fits here · +24 min"]
+  tab.click("Add the refill before #2 Alder St at 9th Ave")
+  expect tab.texts(css(".crew-3 .title"))[1] == "Fresh load at the plant"
+  expect tab.count(css(".flag")) == 0 and tab.is_visible("Back at 10:06")
+  tab.click("Options for Fresh load at the plant")
+  tab.click("Make it a top-up")
+  expect tab.texts(css(".crew-3 .flag")) == ["Mix too cold after 09:00"]
+}
+
+test "a repair and a refill go to the crew that's chosen, on the day that's shown" {
+  set_time_limit(120s)
+  is_dragged = each(false, true)
+  tab = open_sheet(bos_tuesday())
+  tab.resize(1280, 1600)
+  tab.click(tuesday)
+  if is_dragged {
+    tab.drag(css(".waiting .facts"), css(".crew-3 .cards"))
+  } else {
+    tab.click("Options for #4 Cedar St at 3rd Ave")
+    tab.click("Give to Bo")
+  }
+
+  tab.click("Add a refill for Bo")
+  titles = tab.texts(css(".crew-3 .title"))
+  expect titles.size == 5 and titles.has("Cedar St at 3rd Ave")
+  expect titles[4] == "Fresh load at the plant" and tab.count(css(".stop")) == 5
 }

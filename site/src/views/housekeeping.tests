@@ -1,5 +1,5 @@
 import test_tabs { css, open_tab }
-import ../pages { busy_day, go_to, open_sheet }
+import ../pages { busy_day, go_to, open_sheet, tuesday }
 import ../rules/fixtures { march }
 import ../rules/hours { days_after }
 import ../rules/stops { Slot }
@@ -23,12 +23,14 @@ test "the example is cleared only after a yes, and stays gone until it's asked f
 }
 
 test "forgetting the past keeps a repair that was never ticked off, and today's" {
+  shows_tomorrow = each(false, true)
   var sheet = busy_day()
   yesterday = days_after(march(1), -1)
   for id in 1..=2 { sheet.move_stop(id, Slot { crew: 1, day: yesterday }) }
   sheet.set_repaired(1, yesterday)
   sheet.set_repaired(3, march(1))
   tab = open_sheet(sheet)
+  if shows_tomorrow { tab.click(tuesday) }
   go_to(tab, "Setup")
   tab.click("Forget finished repairs")
   expect tab.is_visible("Forgot 1 finished repair from before today.")

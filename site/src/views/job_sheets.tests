@@ -1,8 +1,9 @@
 import test_tabs { css, wait }
-import ../pages { busy_day, go_to, late_evening, open_sheet }
-import ../rules/fixtures { ana_on }
-import ../rules/hours { Hours }
+import ../pages { bos_tuesday, busy_day, go_to, late_evening, open_sheet, tuesday }
+import ../rules/fixtures { ana_on, march }
+import ../rules/hours { Hours, days_after }
 import ../rules/lanes { KeepOpen }
+import ../rules/stops { Slot }
 
 with test_tabs
 
@@ -57,4 +58,40 @@ test "tomorrow's sheet tells the crew where to wait, and can't be ticked off yet
   tab.click("Tuesday, March 2, 2027")
   expect tab.is_visible("Arrive at 07:08, and wait until 08:00 to close the lane.")
   expect tab.is_disabled("Repaired #4 Cedar St at 3rd Ave")
+}
+
+test "each crew that has stops gets a sheet of its own" {
+  var sheet = bos_tuesday()
+  sheet.move_stop(4, ana_on(2))
+  tab = open_sheet(sheet)
+  go_to(tab, "Job sheets")
+  tab.click(tuesday)
+  expect tab.texts(css("article h2, article h3")) == [
+    "Ana’s run",
+    "1. Cedar St at 3rd Ave",
+    "Bo’s run",
+    "1. Alder St at 2nd Ave",
+    "2. Alder St at 9th Ave",
+    "3. Alder St at 10th Ave",
+  ]
+}
+
+test "a repair that's ticked off by mistake is a missed promise again once it's unticked" {
+  tab = open_sheet(busy_day())
+  go_to(tab, "Job sheets")
+  tab.click("Repaired #3 Alder St at 10th Ave")
+  expect not tab.is_visible("1 missed")
+  tab.click("Repaired #3 Alder St at 10th Ave")
+  expect tab.is_visible("1 missed")
+}
+
+test "a past run can be settled while a still earlier day is shown" {
+  var sheet = busy_day()
+  sheet.move_stop(1, Slot { crew: 1, day: days_after(march(1), -1) })
+  tab = open_sheet(sheet)
+  tab.click("Earlier days")
+  tab.click("Saturday, February 27, 2027")
+  tab.click("All repaired")
+  go_to(tab, "Reports")
+  expect tab.texts(css(".plan")).has("Repaired yesterday")
 }

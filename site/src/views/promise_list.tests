@@ -1,5 +1,5 @@
 import test_tabs { css }
-import ../pages { busy_day, go_to, open_sheet }
+import ../pages { bos_tuesday, busy_day, go_to, open_sheet }
 import ../rules/fixtures { ana_on, report, sheet_of }
 
 with test_tabs
@@ -34,6 +34,13 @@ test "each missed promise is listed with its reason, earliest first" {
     "Ana, today: Mix runs out, 220 kg short",
   ]
   expect tab.texts(css(".open .link")) == ["Kapok St at 9th Ave"]
+}
+
+test "a missed promise names its own crew, its day and all that's wrong" {
+  tab = open_sheet(bos_tuesday())
+  go_to(tab, "Promises")
+  expect tab.texts(css(".missed .plan"))
+    == ["Bo, tomorrow: Mix runs out, 220 kg short. Mix too cold after 09:00"]
 }
 
 test "an empty sheet misses nothing" {
