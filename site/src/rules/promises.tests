@@ -48,3 +48,12 @@ test "a repair that ends after midnight is made on the next day" {
   sheet.move_stop(1, Slot { crew: 2, day: march(10) })
   expect verdicts(sheet, 5) == [verdict]
 }
+
+test "a night repair is recorded on the date that it ends, or today if it's ticked off sooner" {
+  (today, repaired_on) = each((9, none), (10, some(10)), (11, some(11)), (20, some(11)))
+  var sheet = sheet_of([report(1, due: 10)])
+  sheet.save_crew(Crew { ..ana, shift: Hours { from: 1399, to: 300 } })
+  sheet.move_stop(1, ana_on(10))
+  tick_off(edit sheet, 1, march(today))
+  expect sheet.stop(1)?.repaired_on == repaired_on.map(day => march(day))
+}
