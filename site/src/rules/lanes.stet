@@ -39,6 +39,8 @@ pub fn first_clear_start(rules: [KeepOpen], job: Job, arrives: Int) -> Int? {
   times.push(arrives)
   minutes = job.minutes()
   clear = times.filter(starts => broken_rule(rules, job, starts, starts + minutes) is none)
+
+  // Wherever a repair could start, one of the times that were tried is as early.
   prove every starts in times { starts < arrives + minutes_per_day }
   prove every starts in times { clear.has(starts) == is_clear(rules, job, starts) }
   prove every starts in arrives..arrives + minutes_per_day {
@@ -82,10 +84,6 @@ proof fn clears_as_hours_end(rules: [KeepOpen], job: Job, arrives: Int, starts: 
     if is_clear(rules, job, starts - 1) {
       clears_as_hours_end(rules, job, arrives, starts - 1)
     } else {
-      prove any rule in rules {
-        is_in(starts - 1, rule.hours) and not is_in(starts, rule.hours)
-      }
-
       prove any rule in rules {
         starts == arrives + (rule.hours.to - arrives).floor_mod(minutes_per_day)
       }

@@ -4,11 +4,11 @@ import ./city { City }
 import ./planner_spec {
   adds_to, changes_one_run, ends_late, is_plan_for, is_within, keeps_dates, only_fills,
 }
-import ./run_spec { has_no_flag, has_same_work, stops_of }
-import ./sheet_spec { in_run, inserted }
 import ./refills { best_fit }
+import ./run_spec { has_no_flag, has_same_work, stops_of }
 import ./runs { Run, Visit, estimate }
 import ./sheet { Sheet }
+import ./sheet_spec { in_run, inserted }
 import ./stops { Slot, Stop }
 import ./trucks { Refill }
 
@@ -109,29 +109,16 @@ pub fn slot_in(edit sheet: Sheet, id: Int, day: Date) -> Bool {
 
   (_, best) = offers.min_by(offer => offer.0) else return false
   slot = Slot { crew: best.run.crew.id, day }
-  prove any run in runs {
-    run.crew == best.run.crew and keeps_dates(run, best.run, day)
-  }
-
   adopt(edit sheet, stop, best, slot)
-  prove every run in runs {
-    if run.crew == best.run.crew and keeps_dates(run, best.run, day) {
-      planner_spec.stays_in_time(
-        stops_of(run),
-        in_run(sheet.stops, slot),
-        run.crew,
-        sheet.city,
-        day,
-      )
-    }
-  } by {
-    planner_spec.in_time_as_checked(run, best.run, in_run(sheet.stops, slot), sheet.city, day)
-  }
 
-  proof planner_spec.sound_as_checked(best.run, in_run(sheet.stops, slot), sheet.city)
+  // The sheet's run has the plan's work, so what was checked on the plan holds for it.
+  spec now = in_run(sheet.stops, slot)
+  proof planner_spec.sound_as_checked(best.run, now, sheet.city)
+  proof planner_spec.in_time_as_checked(runs, best.run, now, sheet.city, day)
   true
 }
 
+// Makes the plan's additions on the sheet, where its refill gets an id.
 fn adopt(edit sheet: Sheet, stop: Stop, plan: Plan, slot: Slot) {
   proved require sheet.stops.has(stop) and stop.is_waiting()
   proved require adds_to(plan, in_run(sheet.stops, slot), stop)
@@ -163,10 +150,6 @@ fn add_repair(edit sheet: Sheet, stop: Stop, plan: Plan, slot: Slot) {
 
   sheet.set_waits_for_lane(stop.id, plan.waits_for_lane)
   prove sheet.stops.has(Stop { ..stop, waits_for_lane: plan.waits_for_lane })
-  prove every run: Slot { in_run(sheet.stops, run) == in_run(old sheet.stops, run) } by {
-    sheet_spec.run_without(old sheet.stops, stop.id, run)
-    sheet_spec.run_without(sheet.stops, stop.id, run)
-  }
 
   proof sheet_spec.run_without(sheet.stops, stop.id, slot)
   sheet.move_stop(stop.id, slot, before: id_at(sheet, slot, plan.index))
@@ -193,6 +176,7 @@ pub fn fill_day(edit sheet: Sheet, day: Date) -> Int {
 
   var count = 0
   for stop in sheet.waiting() {
+    // Each repair only fills the day, and so do any number of them.
     invariant only_fills(old sheet, sheet, day)
 
     spec before = sheet

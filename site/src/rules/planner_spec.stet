@@ -131,13 +131,7 @@ pub proof fn within_inserted(stops: [Stop], index: Int, stop: Stop) {
   require 0 <= index <= stops.size
   claim is_within(stops, inserted(stops, index, stop))
 
-  if index == 0 {
-    within_itself(stops)
-    prove inserted(stops, index, stop)[1..] == stops
-  } else {
-    within_inserted(stops[1..], index - 1, stop)
-    prove inserted(stops, index, stop)[1..] == inserted(stops[1..], index - 1, stop)
-  }
+  if index == 0 { within_itself(stops) } else { within_inserted(stops[1..], index - 1, stop) }
 }
 
 pub proof fn within_both(few: [Stop], more: [Stop], many: [Stop]) {
@@ -165,7 +159,19 @@ pub proof fn sound_as_checked(checked: Run, stops: [Stop], city: City) {
   }
 }
 
-pub proof fn in_time_as_checked(run: Run, checked: Run, stops: [Stop], city: City, day: Date) {
+pub proof fn in_time_as_checked(runs: [Run], checked: Run, stops: [Stop], city: City, day: Date) {
+  require every run in runs { is_estimate(run, city) }
+  require is_estimate(checked, city) and has_same_work(stops, stops_of(checked))
+  claim every run in runs {
+    if run.crew == checked.crew and keeps_dates(run, checked, day) {
+      stays_in_time(stops_of(run), stops, run.crew, city, day)
+    }
+  } by {
+    one_in_time_as_checked(run, checked, stops, city, day)
+  }
+}
+
+proof fn one_in_time_as_checked(run: Run, checked: Run, stops: [Stop], city: City, day: Date) {
   require is_estimate(run, city) and is_estimate(checked, city) and run.crew == checked.crew
   require keeps_dates(run, checked, day) and has_same_work(stops, stops_of(checked))
   claim stays_in_time(stops_of(run), stops, run.crew, city, day)
@@ -176,10 +182,6 @@ pub proof fn in_time_as_checked(run: Run, checked: Run, stops: [Stop], city: Cit
     }
   } by {
     run_spec.same_work_goes_alike(now, checked, city, stops.size)
-    prove every i, visit in now.visits {
-      visit.stop.work == checked.visits[i].stop.work
-        and ends_late(visit, day) == ends_late(checked.visits[i], day)
-    }
   }
 }
 

@@ -46,11 +46,6 @@ pub fn best_fit(run: Run, city: City) -> Fit? {
 
     for count, kind in Refill.all {
       invariant fits.size > 0
-        or (every tried in earliest..index {
-          is_no_help(run, bad, tried, :fresh, city) and is_no_help(run, bad, tried, :top_up, city)
-        })
-
-      invariant fits.size > 0
         or (every tried in Refill.all[..count] { is_no_help(run, bad, index, tried, city) })
 
       refilled = with_refill(run, index, kind, city)

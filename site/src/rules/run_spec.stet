@@ -161,7 +161,6 @@ pub proof fn same_work_goes_alike(a: Run, b: Run, city: City, count: Int) {
   if count > 0 {
     same_work_goes_alike(a, b, city, count - 1)
     spec truck = truck_before(a.visits, count - 1, a.crew, city)
-    prove truck == truck_before(b.visits, count - 1, b.crew, city)
     same_stop_goes_alike(truck, a.visits[count - 1], b.visits[count - 1], a.crew, city)
   }
 }
@@ -174,7 +173,4 @@ proof fn same_stop_goes_alike(truck: Truck, a: Visit, b: Visit, crew: Crew, city
   require follows(truck, a, crew, city) and follows(truck, b, crew, city)
   require a.stop.work == b.stop.work and a.stop.waits_for_lane == b.stop.waits_for_lane
   claim goes_alike(a, b)
-
-  prove a.arrival == b.arrival
-  prove a.starts == b.starts
 }

@@ -93,8 +93,6 @@ pub fn estimate(stops: [Stop], crew: Crew, city: City) -> Run {
     // Each visit carries on from the last, and `load_before` gets the flags from that by induction.
     invariant run_spec.is_chained(visits, crew, city)
     invariant truck == run_spec.truck_before(visits, visits.size, crew, city)
-    invariant truck.time >= crew.shift.from
-    invariant every visit in visits { visit.ends() > crew.shift.from }
 
     visit = make_visit(truck, stop, crew, city)
     truck = visit.departure

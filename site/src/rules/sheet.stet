@@ -8,7 +8,7 @@ import ./city { City }
 import ./jobs { Job, Report }
 import ./run_spec { is_estimate, stops_of }
 import ./runs { Run, estimate }
-import ./sheet_spec { all_but, copies, in_run, keeps_reports, keeps_reports_but, lands_before }
+import ./sheet_spec { all_but, in_run, is_unmade, keeps_reports, keeps_reports_but, lands_before }
 import ./stops { Slot, Stop, Work }
 import ./trucks { Crew, Refill }
 
@@ -117,12 +117,7 @@ pub fn Sheet.runs_on(self, day: Date) -> List<Run> {
 
 // The repairs that are in no run, with the earliest promise first.
 pub fn Sheet.waiting(self) -> List<Stop> {
-  claim is_permutation(
-    result,
-    @stops.filter(
-      stop => stop.work is :repair(_) and stop.slot is none and stop.repaired_on is none
-    ),
-  )
+  claim is_permutation(result, @stops.filter(stop => is_unmade(stop) and stop.slot is none))
   claim every i in 1..result.size {
     result[i - 1].work is :repair(first)
       and result[i].work is :repair(next)
@@ -231,9 +226,6 @@ pub fn Sheet.merge(edit self, first: Int, second: Int) {
   merged = staying.merged_with(going)
   proof stays_well_numbered(staying, going, merged, @next_report)
   @stops[stays].work = :repair(merged)
-  prove @stops.without(stays) == (old @stops).without(stays)
-  proof sheet_spec.filter_without(old @stops, stays, stop => stop.id != first and stop.id != second)
-  proof sheet_spec.filter_without(@stops, stays, stop => stop.id != first and stop.id != second)
   proof sheet_spec.filter_without(@stops, goes, stop => stop.id != first and stop.id != second)
   _ = @stops.remove(goes)
 }
@@ -325,9 +317,7 @@ pub fn Sheet.set_waits_for_lane(edit self, id: Int, waits: Bool) {
   claim all_but(@stops, id) == all_but(old @stops, id)
 
   at = @position(id) else return
-  proof sheet_spec.removes_just_one(@stops, at)
   @stops[at].waits_for_lane = waits
-  proof sheet_spec.removes_just_one(@stops, at)
 }
 
 pub fn Sheet.set_repaired(edit self, id: Int, day: Date?) {
@@ -394,30 +384,22 @@ pub fn Sheet.remove_crew(edit self, id: Int) {
 
 // Drops the finished work of earlier days, and returns how many repairs that was.
 pub fn Sheet.forget_before(edit self, day: Date) -> Int {
-  claim @stops.filter(stop => stop.is_open()) == old @stops.filter(stop => stop.is_open())
+  claim @stops.filter(is_unmade) == old @stops.filter(is_unmade)
   claim every slot: Slot {
     slot.day < day or in_run(@stops, slot) == in_run(old @stops, slot)
   }
 
   claim every stop in @stops {
-    old @stops.has(stop) and (stop.is_open() or (stop.slot is some(slot) and slot.day >= day))
+    old @stops.has(stop) and (is_unmade(stop) or (stop.slot is some(slot) and slot.day >= day))
   }
 
   repairs = @stops.count(stop => stop.is_repair())
-  @stops.retain(stop => stop.is_open() or (stop.slot is some(slot) and slot.day >= day))
-  proof sheet_spec.filter_within(
-    old @stops,
-    stop => stop.is_open() or (stop.slot is some(slot) and slot.day >= day),
-    stop => stop.is_open(),
-  )
+  @stops.retain(stop => stop.is_current_on(day))
+  proof sheet_spec.filter_within(old @stops, stop => stop.is_current_on(day), is_unmade)
   prove every run: Slot {
     if run.day >= day { in_run(@stops, run) == in_run(old @stops, run) }
   } by {
-    sheet_spec.filter_within(
-      old @stops,
-      stop => stop.is_open() or (stop.slot is some(slot) and slot.day >= day),
-      stop => stop.slot == run,
-    )
+    sheet_spec.filter_within(old @stops, stop => stop.is_current_on(day), stop => stop.slot == run)
   }
 
   repairs - @stops.count(stop => stop.is_repair())

@@ -17,6 +17,9 @@ pub spec fn keeps_reports_but(number: Int, was: [Stop], now: [Stop]) -> Bool {
   }
 }
 
+// A repair that's still to be made.
+pub spec fn is_unmade(stop: Stop) -> Bool { stop.work is :repair(_) and stop.repaired_on is none }
+
 // One crew's stops for one day, in order.
 pub spec fn in_run(stops: [Stop], slot: Slot) -> [Stop] { stops.filter(stop => stop.slot == slot) }
 
@@ -43,11 +46,6 @@ pub spec fn has_distinct_ids(stops: [Stop]) -> Bool {
 pub proof fn removes_just_one(stops: [Stop], at: Int) {
   require has_distinct_ids(stops) and 0 <= at < stops.size
   claim all_but(stops, stops[at].id) == stops.without(at)
-
-  spec id = stops[at].id
-  prove stops == stops[..at] + [stops[at]] + stops[at + 1..]
-  filter_all(stops[..at], stop => stop.id != id)
-  filter_all(stops[at + 1..], stop => stop.id != id)
 }
 
 // To go ahead of a stop in the sheet's list is to go ahead of it in its run.
@@ -57,18 +55,10 @@ pub proof fn lands_in_run(stops: [Stop], at: Int, stop: Stop, slot: Slot, before
   claim lands_before(in_run(stops, slot), in_run(inserted(stops, at, stop), slot), stop, before)
 
   spec ahead = in_run(stops[..at], slot)
-  spec behind = in_run(stops[at..], slot)
-  spec was = in_run(stops, slot)
-  prove was == ahead + behind
-  prove in_run(inserted(stops, at, stop), slot) == ahead + [stop] + behind
   prove every other in ahead { other.id != before }
   if at < stops.size {
     spec rest = in_run(stops[at + 1..], slot)
     prove every other in rest { other.id != before }
-    prove behind == in_run([stops[at]], slot) + rest
-    prove every i, next in was {
-      if before == next.id { i == ahead.size }
-    }
   }
 }
 
@@ -82,14 +72,10 @@ pub proof fn filter_within(stops: [Stop], wide: fn(Stop) -> Bool, narrow: fn(Sto
 pub proof fn filter_without(stops: [Stop], at: Int, keep: fn(Stop) -> Bool) {
   require 0 <= at < stops.size and not keep(stops[at])
   claim stops.without(at).filter(keep) == stops.filter(keep)
-
-  prove stops == stops[..at] + [stops[at]] + stops[at + 1..]
 }
 
 // A run doesn't notice the loss of a stop that isn't in it.
 pub proof fn run_without(stops: [Stop], id: Int, slot: Slot) {
   require every stop in stops { stop.id != id or stop.slot != slot }
   claim in_run(all_but(stops, id), slot) == in_run(stops, slot)
-
-  filter_within(stops, stop => stop.id != id, stop => stop.slot == slot)
 }
