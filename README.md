@@ -23,25 +23,33 @@ Any edit can be undone, with the button or Ctrl+Z, until you reload or another t
 - **Merged reports use asphalt once, and keep the earliest promised date.** The largest reported size counts. The job stays in the sooner of the two runs, and answers to the lane hours of every road that its reports name.
 - **A refill resets the cooling clock only for a fresh load,** which replaces what's in the truck. A top-up fills the truck and leaves the clock running, even if the estimate has the truck empty by then. Mix has to be hot until the repair ends.
 - **A repair is flagged if any part of it falls in hours when its road must stay open.** One minute is enough, but ending just as those hours begin is fine. They're the same every day, and may cross midnight. A crew can be told to wait for the lane, while its mix cools.
+- **A crew has to be back by the end of its shift.** A stop is flagged if it couldn't be from there, and that goes for a refill too.
+- **A refill is offered** between the first stop and the one where the mix gives out, and never ahead of a repair that's been ticked off. None is offered before the first stop, where the load is still untouched.
+- **Filling the runs only adds to them.** It leaves a run with no flag or else as it was, and never makes another repair late.
 - **A promise will be missed** if its repair ends on a later date, or is flagged, or is due by today and has no run. One that has no run and is due later is listed as still to plan. A past run counts only for what's been ticked off.
 
 The estimates are simple. The city is a grid from A1 to L16 with one plant, and each block takes the same time to drive. Trucks are always loaded full. A hole is cut square and filled at 2,400 kg a cubic meter, which takes 12 minutes and one more for each 8 kg. A run's times count from the start of its shift, whatever the time is now.
 
 ## What's proved, and what's only tested
 
-The rules are in site/src/rules. These are proved for every input, in calls that return.
+The rules are in site/src/rules, and the files there that end in `_spec` define the words that the claims use. These are proved for every input, in calls that return.
 
 | Proved | Only tested |
 |-|-|
-| A merged job takes the asphalt of its largest report, and has the earliest of their dates. Merging saves the whole of the smaller job's asphalt. | The kilograms and minutes for a size. Which run the job stays in. Spotting duplicates. |
-| Merging, splitting and moving never lose or repeat a report. | That a stop lands where it was put, and the other edits. |
-| A repair is flagged as short exactly when the asphalt called for since the last refill is more than a truckload, and as cold exactly when it ends too long after the last fresh load. | Driving and waiting times, and the flag for being back late. |
-| A repair has a lane flag exactly when one of its minutes is in the hours of one of its roads. | Which minutes a span such as 22:00–02:00 holds, and which road a report names. |
-| With a refill that's offered, no repair that's still to be made is short or cold, up to and including the first that was. | That one is found when it exists, and is the best. That the page adds it where it was found. |
-| A run that the planner proposes has no flags, since it checks each one and drops those that do. | That it finds one, and puts it on the sheet as proposed. |
-| A promise counts as planned in time exactly when its repair is still to be made, today or later, has no flag, and ends by the date of each of its reports. | Finding that repair in its run, the date on which it ends, and the lists. |
+| **Sizes.** A hole's kilograms and minutes are those given above, rounded up. | Nothing checks that those figures suit real roads. |
+| **Merging.** A merged job takes the asphalt of its largest report, and has the earliest of their dates. Merging saves the whole of the smaller job's asphalt, puts neither repair off to a later day, and leaves other stops alone. | Spotting duplicates. Which run the job stays in if both are on one day. |
+| **Reports.** No two share a number. Correcting or deleting one leaves all the others. Forgetting finished repairs keeps every unmade one, and every run from today on. Apart from those, and adding or clearing reports, no edit of a sheet can lose, repeat or change a report, even an edit that's written later. Nor can filling the runs. | CSV files. Undo and loading the example, which replace the whole sheet. |
+| **Runs.** A run holds just its crew's stops for its day, in order. A stop or a refill lands where it's put, and the rest keep their order. A ticked-off repair can't be moved out of its run. Removing a crew leaves no unmade repair with it, and other crews' runs alone. | Changing a crew, the city or a refill's kind. |
+| **Times.** Each arrival, start and end, and the return to the plant, is exactly what the driving, work and loading add up to. A wait is the shortest that clears the lane. A stop is flagged as late exactly when the crew couldn't be back from it in time, so a run with no flag ends within its shift. | The totals at the top of a run. |
+| **Mix.** A repair is flagged as short exactly when the asphalt called for since the last refill is more than a truckload, and as cold exactly when it ends too long after the last fresh load. | |
+| **Lanes.** A repair has a lane flag exactly when one of its minutes is in the hours of one of its roads, across midnight too. The flag names a rule that it breaks. | |
+| **Refills.** What's offered is the same run with one refill more. With it, no repair that's still to be made is short or cold, up to and including the first that was. One is offered whenever one would do that, in the places given above. | That it's the best one, and the count of stops that it would upset. |
+| **The planner.** It checks each plan on every call, and drops one that has a flag or makes another repair late. A plan is the old stops in their order, with the repair and at most one refill, neither ahead of ticked-off work. On the sheet afterward, each run is as it was, or else keeps its stops in order, has no flag, and meets every date that it met before. Other days are left alone. | That it finds a place when there is one, which is compared with trying every move by hand. That the earliest promise goes first, and the count that it reports. |
+| **Promises.** Each job is listed once, with the earliest date first. It's missed, still to plan, planned in time or repaired exactly as the rule above says, going by its own run and all its reports' dates. One that's overdue and not ticked off is always missed. Ticking off closes no other repair, and none in a run that's still to come. | The reason that's given for a miss. That ticking off closes the repair, and on which date. |
 
-All that the page shows and does is only tested, including dragging, saving, Undo, CSV files and printing.
+A saved sheet is checked as it's read, and is refused if two stops, reports or crews share a number.
+
+All that the page shows and does is only tested. That includes passing the right crew, day and stop to these rules, splitting the promises into lists by their verdicts, dragging, saving and printing.
 
 ## Stet's parts
 
