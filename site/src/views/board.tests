@@ -129,3 +129,17 @@ test "a repair and a refill go to the crew that's chosen, on the day that's show
   expect titles.size == 5 and titles.has("Cedar St at 3rd Ave")
   expect titles[4] == "Fresh load at the plant" and tab.count(css(".stop")) == 5
 }
+
+test "a crew that waits for its first lane is offered a fresh load before it sets out" {
+  var sheet = sheet_of([report(1, at: "A2")])
+  sheet.city.keep_open.push(KeepOpen { road: :street(1), hours: Hours { from: 420, to: 570 } })
+  sheet.move_stop(1, ana_on(1))
+  sheet.set_waits_for_lane(1, true)
+  tab = open_sheet(sheet)
+  expect tab.texts(css(".flag, .advice")) == ["Mix too cold after 10:00"]
+  expect tab.texts(css(".offer p")) == ["Fresh load fits here · +0 min"]
+  expect tab.attribute(css(".detour"), "d") == "M32 32L64 32"
+  tab.click("Add the refill before #1 Alder St at 2nd Ave")
+  expect tab.texts(css(".timing b")) == ["07:00–07:20", "09:30–10:12"]
+  expect tab.count(css(".flag")) == 0
+}
