@@ -27,9 +27,9 @@ pub fn best_fit(run: Run, city: City) -> Fit? {
       and max(1, run.stops_behind()) <= fit.index < run.visits.size
   }
 
-  // No refill is said not to fit if one does, anywhere between the first stop and the bad one.
+  // No refill is said not to fit if one does, anywhere that the crew hasn't left behind it.
   claim if result is none and run.first_bad_mix() is some(bad) {
-    every index in max(1, run.stops_behind())..=bad {
+    every index in run.stops_behind()..=bad {
       is_no_help(run, bad, index, :fresh, city) and is_no_help(run, bad, index, :top_up, city)
     }
   }
