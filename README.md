@@ -24,7 +24,7 @@ Any edit can be undone, with the button or Ctrl+Z, until you reload or another t
 - **A refill resets the cooling clock only for a fresh load,** which replaces what's in the truck. A top-up fills the truck and leaves the clock running, even if the estimate has the truck empty by then. Mix has to be hot until the repair ends.
 - **A repair is flagged if any part of it falls in hours when its road must stay open.** One minute is enough, but ending just as those hours begin is fine. They're the same every day, and may cross midnight. A crew can be told to wait for the lane, while its mix cools.
 - **A crew has to be back by the end of its shift.** A stop is flagged if it couldn't be from there, and that goes for a refill too.
-- **A refill is offered** between the first stop and the one where the mix gives out, and never ahead of a repair that's been ticked off. None is offered before the first stop, where the load is still untouched.
+- **A refill is offered** before the stop where the mix gives out, and never ahead of a repair that's been ticked off. A fresh load before the first stop can save a crew that then waits for a lane. It wastes a truckload, so it's offered only if no later place does as well.
 - **Filling the runs only adds to them.** It leaves a run with no flag or else as it was, and never makes another repair late.
 - **A promise will be missed** if its repair ends on a later date, or is flagged, or is due by today and has no run. One that has no run and is due later is listed as still to plan. A past run counts only for what's been ticked off.
 

@@ -10,7 +10,8 @@ import ./trucks { Refill }
 pub data Fit { index: Size, kind: Refill, run: Run }
 
 // Of the refills that get the crew through its first bad stop, this is the one that upsets the
-// fewest other stops, then leaves the fewest flags, and then ends the day soonest.
+// fewest other stops, then leaves the fewest flags, and then ends the day soonest. One before the
+// first stop tips out a whole truckload, so it loses a tie.
 pub fn best_fit(run: Run, city: City) -> Fit? {
   claim if result is some(fit) {
     run.first_bad_mix() is some(bad)
@@ -24,7 +25,7 @@ pub fn best_fit(run: Run, city: City) -> Fit? {
   // What's offered is the same run with one refill more, after the work that's been done.
   claim if result is some(fit) {
     is_refilled(run, fit.index, fit.kind, fit.run, city)
-      and max(1, run.stops_behind()) <= fit.index < run.visits.size
+      and run.stops_behind() <= fit.index < run.visits.size
   }
 
   // No refill is said not to fit if one does, anywhere that the crew hasn't left behind it.
@@ -36,7 +37,7 @@ pub fn best_fit(run: Run, city: City) -> Fit? {
 
   bad = try run.first_bad_mix()
   var fits = List<Fit>()
-  earliest = max(1, run.stops_behind())
+  earliest = run.stops_behind()
   for index in earliest..bad + 1 {
     // Each refill that has been tried, and gets the crew through, has been kept.
     invariant fits.size > 0
@@ -54,7 +55,7 @@ pub fn best_fit(run: Run, city: City) -> Fit? {
     }
   }
 
-  fits.min_by(fit => (fit.new_flags(run), fit.run.flag_count(), fit.run.returns))
+  fits.min_by(fit => (fit.new_flags(run), fit.run.flag_count(), fit.run.returns, fit.index == 0))
 }
 
 spec fn is_no_help(run: Run, bad: Int, index: Size, kind: Refill, city: City) -> Bool {

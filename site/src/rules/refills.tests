@@ -38,3 +38,10 @@ test "a crew that managed a flagged repair is offered a refill for the next" {
   stops = three.map(stop => Stop { ..stop, repaired_on: march(1) }) + [repair_at(4, "A11")]
   expect best_fit(estimate(stops, ana, town), town)?.index == 3
 }
+
+test "an untouched load isn't tipped out if a later refill does as well" {
+  stops = [repair_at(1, "A1"), Stop { ..repair_at(2, "B1"), waits_for_lane: true }]
+  rule = KeepOpen { road: :street(2), hours: Hours { from: 420, to: 570 } }
+  city = City { ..town, keep_open: [rule] }
+  expect best_fit(estimate(stops, ana, city), city)?.index == 1
+}

@@ -38,9 +38,10 @@ fn route_path(run: Run, plant: Corner, index: Int) -> Text {
   "M{x_of(plant) + nudge} {y_of(plant) + nudge}{legs.join("")}"
 }
 
-// The way to the plant and back, for a refill that's on offer.
+// The way to the plant and back, for a refill that's on offer. One that comes first has no way
+// there.
 fn detour_path(fit: Fit) -> Text {
-  corners = fit.run.visits[fit.index - 1..fit.index + 2].map(visit => visit.arrival.corner)
+  corners = fit.run.visits[max(0, fit.index - 1)..fit.index + 2].map(visit => visit.arrival.corner)
   "M{corners.map(corner => "{x_of(corner)} {y_of(corner)}").join("L")}"
 }
 
