@@ -143,3 +143,13 @@ test "a crew that waits for its first lane is offered a fresh load before it set
   expect tab.texts(css(".timing b")) == ["07:00–07:20", "09:30–10:12"]
   expect tab.count(css(".flag")) == 0
 }
+
+test "an offer warns that the stop it saves would then run past the shift" {
+  // As it stands, the run is back at 09:42, just as the shift ends.
+  var sheet = busy_day()
+  sheet.save_crew(Crew { ..ana, shift: Hours { from: 420, to: 582 } })
+  tab = open_sheet(sheet)
+  expect tab.texts(css(".offer p")) == ["Top-up fits here · +14 min, which flags 1 later stop"]
+  tab.click("Add the refill before #2 Alder St at 9th Ave")
+  expect tab.texts(css(".flag")) == ["Runs past the shift"]
+}
