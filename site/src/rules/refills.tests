@@ -1,6 +1,9 @@
+import ./drawn { DrawnSheet }
 import ./fixtures { ana, march, repair_at, town }
 import ./hours { Hours }
 import ./lanes { KeepOpen }
+import ./sheet { Sheet }
+import ./stops { Slot }
 import ./trucks { Crew }
 
 // Ana's 500 kg run out at the third stop.
@@ -44,4 +47,51 @@ test "an untouched load isn't tipped out if a later refill does as well" {
   rule = KeepOpen { road: :street(2), hours: Hours { from: 420, to: 570 } }
   city = City { ..town, keep_open: [rule] }
   expect best_fit(estimate(stops, ana, city), city)?.index == 1
+}
+
+// The run's flags, as pairs of its stop's id and a number for the kind of flag.
+fn flags_in(run: Run) -> List<(Int, Int)> {
+  var flags = List<(Int, Int)>()
+  for visit in run.visits {
+    kinds = [visit.is_short, visit.is_cold, visit.is_overtime, visit.broken_rule is not none]
+    for kind, is_raised in kinds {
+      if is_raised { flags.push((visit.stop.id, kind)) }
+    }
+  }
+
+  flags
+}
+
+// Adds the refill as a dispatcher would. It's none if the mix still gives out by the same stop.
+fn upset_by_hand(sheet: Sheet, run: Run, index: Size, kind: Refill) -> Int? {
+  var tried = sheet
+  tried.add_refill(
+    kind,
+    Slot { crew: run.crew.id, day: march(1) },
+    before: run.visits[index].stop.id,
+  )
+  refilled = tried.run(run.crew, march(1))
+  if refilled.first_bad_mix() is some(next) and next <= (try run.first_bad_mix()) + 1 {
+    return none
+  }
+
+  (was, now) = (flags_in(run), flags_in(refilled))
+  run.visits.count(visit => now.any(flag => flag.0 == visit.stop.id and not was.has(flag)))
+}
+
+test "an offer counts the stops that it would upset, and no refill upsets fewer" (
+  drawn: DrawnSheet,
+) {
+  set_time_limit(120s)
+  sheet = drawn.sheet()
+  for run in sheet.runs_on(march(1)) {
+    fit = best_fit(run, sheet.city) else continue
+    expect upset_by_hand(sheet, run, fit.index, fit.kind) == fit.new_flags(run)
+    for index in run.stops_behind()..run.visits.size {
+      for kind in Refill.all {
+        upset = upset_by_hand(sheet, run, index, kind) else continue
+        expect upset >= fit.new_flags(run)
+      }
+    }
+  }
 }
