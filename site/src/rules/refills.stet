@@ -1,7 +1,7 @@
 // Finds where a trip to the plant would save a run whose mix gives out.
 import ./city { City }
 import ./run_spec { has_good_mix, is_estimate, stops_of }
-import ./runs { Run, estimate }
+import ./runs { Run, Visit, estimate }
 import ./sheet_spec { inserted }
 import ./stops { Stop }
 import ./trucks { Refill }
@@ -10,7 +10,7 @@ import ./trucks { Refill }
 pub data Fit { index: Size, kind: Refill, run: Run }
 
 // Of the refills that get the crew through its first bad stop, this is the one that upsets the
-// fewest other stops, then leaves the fewest flags, and then ends the day soonest. One before the
+// fewest stops, then leaves the fewest flags, and then ends the day soonest. One before the
 // first stop tips out a whole truckload, so it loses a tie.
 pub fn best_fit(run: Run, city: City) -> Fit? {
   claim if result is some(fit) {
@@ -77,12 +77,19 @@ fn with_refill(run: Run, index: Size, kind: Refill, city: City) -> Run {
   estimate(stops, run.crew, city)
 }
 
-// How many sound stops the delay would push into trouble, such as a rush hour.
+// How many stops the delay would push into new trouble, such as a rush hour.
 pub fn Fit.new_flags(self, before: Run) -> Int {
   var count = 0
   for i in @index..before.visits.size {
-    if @run.visits[i + 1].is_flagged() and not before.visits[i].is_flagged() { count += 1 }
+    if gains_a_flag(before.visits[i], @run.visits[i + 1]) { count += 1 }
   }
 
   count
+}
+
+fn gains_a_flag(was: Visit, now: Visit) -> Bool {
+  (now.is_short and not was.is_short)
+    or (now.is_cold and not was.is_cold)
+    or (now.is_overtime and not was.is_overtime)
+    or (now.broken_rule is not none and was.broken_rule is none)
 }
