@@ -39,6 +39,24 @@ test "a repair isn't slotted in where it would push another past midnight and it
   expect slot_in(edit sheet, 2, march(1)) == fits
 }
 
+test "a repair is slotted in if its refill means that it has to wait for the lane" {
+  // It would end at 09:06, but after a refill it runs into its road's hours.
+  var sheet = sheet_of([report(1), report(2), report(3, along: :avenue)])
+  sheet.city.keep_open.push(KeepOpen { road: :avenue(1), hours: Hours { from: 550, to: 560 } })
+  for id in 1..=2 { sheet.move_stop(id, ana_on(1)) }
+  sheet.set_repaired(2, march(1))
+  expect slot_in(edit sheet, 3, march(1))
+  expect sheet.run(ana, march(1)).visits.map(visit => visit.starts) == [420, 462, 504, 560]
+}
+
+test "a repair is slotted in if its refill has to come after one that's due by midnight" {
+  var sheet = sheet_of([report(1, due: 1), report(2, due: 1), report(3)])
+  sheet.save_crew(Crew { ..ana, shift: Hours { from: 1356, to: 300 } })
+  for id in 1..=2 { sheet.move_stop(id, ana_on(1)) }
+  expect slot_in(edit sheet, 3, march(1))
+  expect sheet.run(ana, march(1)).stops().map(stop => stop.id) == [1, 2, 4, 3]
+}
+
 test "every repair that's slotted in keeps its promise" (
   holes: List<(Place, Depth)>,
   rules: List<KeepOpen>,
