@@ -2,7 +2,7 @@
 // roads, and modest holes, so that edits meet one another and most runs have room for more.
 import ./fixtures { ana, march, report, sheet_of }
 import ./grid { Along, Corner, Place }
-import ./hours { Hours }
+import ./hours { Hours, minutes_per_day }
 import ./jobs { Report }
 import ./lanes { KeepOpen }
 import ./promises { tick_off }
@@ -76,4 +76,26 @@ fn apply(edit sheet: Sheet, change: Edit) {
     :keep_open(street, hours) =>
       sheet.city.keep_open.push(KeepOpen { road: :street(street), hours })
   }
+}
+
+// How many tens of minutes after 22:00.
+pub type Tens = Int where 0 <= it <= 11
+
+// One small truck on a night shift, with little room to spare: a refill, a road's hours and midnight
+// all fall within a few stops of one another.
+pub data DrawnNight { leaves: Tens, holes: Holes, hours_begin: Tens }
+
+pub fn DrawnNight.sheet(self) -> Sheet {
+  var sheet = sheet_of([])
+  leaves = 1320 + @leaves * 10
+  sheet.save_crew(Crew { ..ana, capacity_kg: 300, shift: Hours { from: leaves, to: 300 } })
+  from = (leaves + 60 + @hours_begin * 10) % minutes_per_day
+  hours = Hours { from, to: (from + 20) % minutes_per_day }
+  sheet.city.keep_open.push(KeepOpen { road: :street(2), hours })
+  for crew in [some(1), some(1), none] {
+    add_hole(edit sheet, Hole { street: 1, avenue: 1, along: :street, size: 1, due: 1, crew })
+  }
+
+  for hole in @holes { add_hole(edit sheet, Hole { ..hole, crew: none }) }
+  sheet
 }

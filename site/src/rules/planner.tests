@@ -1,4 +1,4 @@
-import ./drawn { DrawnSheet }
+import ./drawn { DrawnNight, DrawnSheet }
 import ./fixtures { ana, ana_on, march, report, sheet_of }
 import ./grid { Place }
 import ./hours { Hours }
@@ -96,24 +96,39 @@ test "filling a day that's under way adds to its runs, and harms nothing in them
   }
 }
 
-// The fewest minutes that the repair adds to any run, found by making every move that a dispatcher
-// could, with or without a wait.
+// The run after each move that a dispatcher could make: the repair anywhere, with or without a
+// wait, and any refill if the mix then gives out.
+fn runs_by_hand(sheet: Sheet, run: Run, id: Int) -> List<Run> {
+  slot = Slot { crew: run.crew.id, day: march(1) }
+  var runs = List<Run>()
+  for index in run.stops_behind()..=run.visits.size {
+    for waits in [false, true] {
+      var tried = sheet
+      tried.set_waits_for_lane(id, waits)
+      tried.move_stop(id, slot, before: run.visits.get(index)?.stop.id)
+      longer = tried.run(run.crew, march(1))
+      runs.push(longer)
+      if not longer.visits.any(visit => visit.has_bad_mix()) { continue }
+      for next in longer.visits[run.stops_behind()..] {
+        for kind in Refill.all {
+          var refilled = copy tried
+          refilled.add_refill(kind, slot, before: next.stop.id)
+          runs.push(refilled.run(run.crew, march(1)))
+        }
+      }
+    }
+  }
+
+  runs
+}
+
+// The fewest minutes that the repair adds to any run, by a move that does no harm.
 fn least_delay_by_hand(sheet: Sheet, id: Int) -> Int? {
   var delays = List<Int>()
   for run in sheet.runs_on(march(1)) {
-    for index in run.stops_behind()..=run.visits.size {
-      for waits in [false, true] {
-        var tried = sheet
-        tried.set_waits_for_lane(id, waits)
-        tried.move_stop(
-          id,
-          Slot { crew: run.crew.id, day: march(1) },
-          before: run.visits.get(index)?.stop.id,
-        )
-        longer = tried.run(run.crew, march(1))
-        if longer.flag_count() == 0 and dates_met(longer, id) == dates_met(run, id) {
-          delays.push(longer.returns - run.returns)
-        }
+    for longer in runs_by_hand(sheet, run, id) {
+      if longer.flag_count() == 0 and dates_met(longer, id) == dates_met(run, id) {
+        delays.push(longer.returns - run.returns)
       }
     }
   }
@@ -130,9 +145,12 @@ fn dates_met(run: Run, except_id: Int) -> List<Int> {
 
 fn total_minutes(sheet: Sheet) -> Int { sheet.runs_on(march(1)).sum(run => run.returns) }
 
-test "a repair that fits by hand is slotted in, and costs no more time" (drawn: DrawnSheet) {
+test "a repair that fits by hand is slotted in, and costs no more time" (
+  drawn: DrawnSheet,
+  night: DrawnNight,
+) {
   set_time_limit(120s)
-  before = drawn.sheet()
+  before = if each(false, true) { night.sheet() } else { drawn.sheet() }
   for stop in before.waiting() {
     by_hand = least_delay_by_hand(before, stop.id) else continue
     var sheet = copy before
