@@ -81,8 +81,8 @@ fn apply(edit sheet: Sheet, change: Edit) {
 // How many tens of minutes after 22:00.
 pub type Tens = Int where 0 <= it <= 11
 
-// One small truck on a night shift, with little room to spare: a refill, a road's hours and midnight
-// all fall within a few stops of one another.
+// One small truck on a night shift, with little room to spare: a refill, a road's hours and
+// midnight all fall within a few stops of one another.
 pub data DrawnNight { leaves: Tens, holes: Holes, hours_begin: Tens }
 
 pub fn DrawnNight.sheet(self) -> Sheet {

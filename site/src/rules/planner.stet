@@ -4,7 +4,7 @@ import ./city { City }
 import ./planner_spec {
   adds_to, changes_one_run, ends_late, is_plan_for, is_within, keeps_dates, only_fills,
 }
-import ./refills { best_fit }
+import ./refills { all_fits }
 import ./run_spec { has_no_flag, has_same_work, stops_of }
 import ./runs { Run, Visit, estimate }
 import ./sheet { Sheet }
@@ -34,16 +34,14 @@ pub fn with_repair(run: Run, stop: Stop, day: Date, city: City) -> Plan? {
       break
     }
 
-    tried = if best_fit(plain.run, city) is some(fit) {
-      Plan { ..plain, refill: (fit.index, fit.kind), run: fit.run }
-    } else {
-      plain
+    refilled = all_fits(plain.run, city)
+      .map(fit => Plan { ..plain, refill: (fit.index, fit.kind), run: fit.run })
+    for tried in [plain] + refilled {
+      if tried.run.visits.any(visit => visit.is_flagged()) { continue }
+      if makes_one_late(run, tried.run, day) { continue }
+      if best is some(found) and found.run.returns <= tried.run.returns { continue }
+      best = tried
     }
-
-    if tried.run.visits.any(visit => visit.is_flagged()) { continue }
-    if makes_one_late(run, tried.run, day) { continue }
-    if best is some(found) and found.run.returns <= tried.run.returns { continue }
-    best = tried
   }
 
   best
@@ -53,11 +51,12 @@ pub fn with_repair(run: Run, stop: Stop, day: Date, city: City) -> Plan? {
 fn insertions(run: Run, stop: Stop, city: City) -> List<Plan> {
   claim every plan in result { plan.refill is none and is_plan_for(plan, run, stop, city) }
 
+  // A refill can delay the repair into its road's hours, so a wait is tried wherever it has any.
+  may_wait = stop.work is :repair(job) and city.keep_open.any(rule => rule.applies_to(job))
   var plans = List<Plan>()
   for index in run.stops_behind()..=run.visits.size {
-    plan = insertion(run, stop, index, false, city)
-    is_blocked = plan.run.visits[index].broken_rule is not none
-    plans.push(if is_blocked { insertion(run, stop, index, true, city) } else { plan })
+    plans.push(insertion(run, stop, index, false, city))
+    if may_wait { plans.push(insertion(run, stop, index, true, city)) }
   }
 
   plans.sort_by(plan => plan.run.returns)

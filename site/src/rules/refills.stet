@@ -9,9 +9,7 @@ import ./trucks { Refill }
 // `run` is how the day would go with this refill inserted at `index`.
 pub data Fit { index: Size, kind: Refill, run: Run }
 
-// Of the refills that get the crew through its first bad stop, this is the one that upsets the
-// fewest stops, then leaves the fewest flags, and then ends the day soonest. One before the
-// first stop tips out a whole truckload, so it loses a tie.
+// The refill to offer.
 pub fn best_fit(run: Run, city: City) -> Fit? {
   claim if result is some(fit) {
     run.first_bad_mix() is some(bad)
@@ -35,7 +33,28 @@ pub fn best_fit(run: Run, city: City) -> Fit? {
     }
   }
 
-  bad = try run.first_bad_mix()
+  all_fits(run, city).first()
+}
+
+// The refills that get the crew through its first bad stop. The first upsets the fewest stops, then
+// leaves the fewest flags, and then ends the day soonest. One before the first stop tips out a
+// whole truckload, so it loses a tie.
+pub fn all_fits(run: Run, city: City) -> List<Fit> {
+  claim every fit in result {
+    is_refilled(run, fit.index, fit.kind, fit.run, city)
+      and fit.run.visits.size == run.visits.size + 1
+      and run.first_bad_mix() is some(bad)
+      and run.stops_behind() <= fit.index <= bad
+      and has_good_mix(fit.run, bad + 2)
+  }
+
+  claim if result.is_empty() and run.first_bad_mix() is some(bad) {
+    every index in run.stops_behind()..=bad {
+      is_no_help(run, bad, index, :fresh, city) and is_no_help(run, bad, index, :top_up, city)
+    }
+  }
+
+  bad = run.first_bad_mix() else return []
   var fits = List<Fit>()
   earliest = run.stops_behind()
   for index in earliest..bad + 1 {
@@ -55,7 +74,7 @@ pub fn best_fit(run: Run, city: City) -> Fit? {
     }
   }
 
-  fits.min_by(fit => (fit.new_flags(run), fit.run.flag_count(), fit.run.returns, fit.index == 0))
+  fits.sorted_by(fit => (fit.new_flags(run), fit.run.flag_count(), fit.run.returns, fit.index == 0))
 }
 
 spec fn is_no_help(run: Run, bad: Int, index: Size, kind: Refill, city: City) -> Bool {
