@@ -57,6 +57,15 @@ test "a repair is slotted in if its refill has to come after one that's due by m
   expect sheet.run(ana, march(1)).stops().map(stop => stop.id) == [1, 2, 4, 3]
 }
 
+test "a repair goes to a crew that can make its date, before one that's passing after midnight" {
+  (due, crew) = each((1, 1), (2, 2))
+  var sheet = sheet_of([report(1, at: "L16"), report(2, at: "L16", due: due)])
+  sheet.add_crew(Crew { ..ana, shift: Hours { from: 1380, to: 300 } })
+  sheet.move_stop(1, Slot { crew: 2, day: march(1) })
+  expect fill_day(edit sheet, march(1)) == 1
+  expect sheet.stop(2)?.slot?.crew == crew and kept_ids(sheet) == [2, 1]
+}
+
 test "every repair that's slotted in keeps its promise" (
   holes: List<(Place, Depth)>,
   rules: List<KeepOpen>,
