@@ -131,39 +131,41 @@ fn runs_by_hand(sheet: Sheet, run: Run, id: Int) -> List<Run> {
   runs
 }
 
-// The fewest minutes that the repair adds to any run, by a move that does no harm.
-fn least_delay_by_hand(sheet: Sheet, id: Int) -> Int? {
-  var delays = List<Int>()
+// Of the moves that do no harm, the best: whether it misses the repair's own date, and then the
+// minutes that it adds.
+fn best_by_hand(sheet: Sheet, id: Int) -> (Bool, Int)? {
+  var outcomes = List<(Bool, Int)>()
   for run in sheet.runs_on(march(1)) {
     for longer in runs_by_hand(sheet, run, id) {
-      if longer.flag_count() == 0 and dates_met(longer, id) == dates_met(run, id) {
-        delays.push(longer.returns - run.returns)
+      met = dates_met(longer)
+      if longer.flag_count() == 0 and met.filter(other => other != id) == dates_met(run) {
+        outcomes.push((not met.has(id), longer.returns - run.returns))
       }
     }
   }
 
-  delays.min()
+  outcomes.min()
 }
 
-fn dates_met(run: Run, except_id: Int) -> List<Int> {
+fn dates_met(run: Run) -> List<Int> {
   run.visits
     .filter(visit => visit.stop.job() is some(job) and visit.end_day(march(1)) <= job.promised())
     .map(visit => visit.stop.id)
-    .filter(id => id != except_id)
 }
 
 fn total_minutes(sheet: Sheet) -> Int { sheet.runs_on(march(1)).sum(run => run.returns) }
 
-test "a repair that fits by hand is slotted in, and costs no more time" (
+test "a repair that fits by hand is slotted in, in time if it can be, and as cheaply" (
   drawn: DrawnSheet,
   night: DrawnNight,
 ) {
   set_time_limit(120s)
   before = if each(false, true) { night.sheet() } else { drawn.sheet() }
   for stop in before.waiting() {
-    by_hand = least_delay_by_hand(before, stop.id) else continue
+    by_hand = best_by_hand(before, stop.id) else continue
     var sheet = copy before
     expect slot_in(edit sheet, stop.id, march(1))
-    expect total_minutes(sheet) - total_minutes(before) <= by_hand
+    is_missed = not kept_ids(sheet).has(stop.id)
+    expect (is_missed, total_minutes(sheet) - total_minutes(before)) <= by_hand
   }
 }
