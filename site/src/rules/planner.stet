@@ -15,8 +15,15 @@ import ./trucks { Refill }
 // `run` is how the day would go with a repair inserted at `index`, and then any refill at its own.
 pub data Plan { index: Size, waits_for_lane: Bool, refill: (Size, Refill)? = none, run: Run }
 
-// Adds this repair to the run where it takes the least time, along with a refill or a wait if it
-// needs one. It's none unless the whole run is then free of flags.
+// Plans are compared by whether the repair would miss its date, and then by the minutes that it
+// adds.
+fn Plan.cost(self, before: Run, stop: Stop, day: Date) -> (Bool, Int) {
+  misses = @run.visits.any(visit => visit.stop.id == stop.id and is_late(visit, day))
+  (misses, @run.returns - before.returns)
+}
+
+// Adds this repair to the run where it costs the least, along with a refill or a wait if it needs
+// one. It's none unless the whole run is then free of flags.
 pub fn with_repair(run: Run, stop: Stop, day: Date, city: City) -> Plan? {
   claim if result is some(plan) {
     every visit in plan.run.visits { not visit.is_flagged() }
@@ -27,19 +34,20 @@ pub fn with_repair(run: Run, stop: Stop, day: Date, city: City) -> Plan? {
   }
 
   var best: Plan? = none
-  for plain in insertions(run, stop, city) {
-    // A refill only adds time, so none of the rest can do better.
-    if plain.run.returns > run.crew.shift.end()
-        or (best is some(found) and found.run.returns <= plain.run.returns) {
-      break
-    }
+  for plain in insertions(run, stop, city).sorted_by(plan => plan.cost(run, stop, day)) {
+    // A refill only adds time, so it can't shorten the day, or lower the cost of any of the rest.
+    if plain.run.returns > run.crew.shift.end() { continue }
+    if best is some(found) and found.cost(run, stop, day) <= plain.cost(run, stop, day) { break }
 
     refilled = all_fits(plain.run, city)
       .map(fit => Plan { ..plain, refill: (fit.index, fit.kind), run: fit.run })
     for tried in [plain] + refilled {
       if tried.run.visits.any(visit => visit.is_flagged()) { continue }
       if makes_one_late(run, tried.run, day) { continue }
-      if best is some(found) and found.run.returns <= tried.run.returns { continue }
+      if best is some(found) and found.cost(run, stop, day) <= tried.cost(run, stop, day) {
+        continue
+      }
+
       best = tried
     }
   }
@@ -47,7 +55,7 @@ pub fn with_repair(run: Run, stop: Stop, day: Date, city: City) -> Plan? {
   best
 }
 
-// The run with the repair at each place in turn, quickest first.
+// The run with the repair at each place in turn.
 fn insertions(run: Run, stop: Stop, city: City) -> List<Plan> {
   claim every plan in result { plan.refill is none and is_plan_for(plan, run, stop, city) }
 
@@ -59,7 +67,6 @@ fn insertions(run: Run, stop: Stop, city: City) -> List<Plan> {
     if may_wait { plans.push(insertion(run, stop, index, true, city)) }
   }
 
-  plans.sort_by(plan => plan.run.returns)
   plans
 }
 
@@ -88,7 +95,7 @@ fn is_late(visit: Visit, day: Date) -> Bool {
   visit.stop.work is :repair(job) and visit.end_day(day) > job.promised()
 }
 
-// Gives a waiting repair to the crew that it costs the least time. Returns false if none has room.
+// Gives a waiting repair to the crew that it costs the least. Returns false if none has room.
 pub fn slot_in(edit sheet: Sheet, id: Int, day: Date) -> Bool {
   claim if not result { identical(sheet, old sheet) }
   claim if result {
@@ -103,7 +110,7 @@ pub fn slot_in(edit sheet: Sheet, id: Int, day: Date) -> Bool {
   runs = sheet.runs_on(day)
   offers = runs.filter_map(run => {
     plan = try with_repair(run, stop, day, sheet.city)
-    (plan.run.returns - run.returns, plan)
+    (plan.cost(run, stop, day), plan)
   })
 
   (_, best) = offers.min_by(offer => offer.0) else return false
