@@ -30,3 +30,12 @@ test "the day that's filled is the one that's shown, and can't be in the past" w
   tab.click("Fill the runs")
   expect tab.texts(css(".run .title")) == ["Cedar St at 3rd Ave"]
 }
+
+test "a card's menu doesn't slot a repair into a day that has gone" with test_tabs {
+  is_past = each(false, true)
+  tab = open_sheet(busy_day())
+  if is_past { tab.click("Earlier days") }
+  tab.click("Options for #4 Cedar St at 3rd Ave")
+  expect tab.is_visible("Give to Ana")
+  expect tab.is_visible("Slot in where it fits best") == not is_past
+}
