@@ -26,6 +26,9 @@ pub live waiting = @sheet.waiting()
 pub live all_promises = review(@sheet, @today)
 pub live opened = @all_promises.first_where(promise => promise.stop.id == @opened_id)
 
+// No crew would be sent to a repair that's slotted into a day that has gone.
+pub live day_to_plan: Date? = if @day < @today { none } else { @day }
+
 pub live is_example = @saved.found is none
 pub live is_unreadable = @saved.is_unreadable
 pub live can_undo = @history.can_undo()

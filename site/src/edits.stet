@@ -1,6 +1,7 @@
 // The edits that views make to the saved sheet. Each is one step for Undo.
 import ./desk { change }
 import ./rules/jobs { Report }
+import ./rules/planner
 import ./rules/promises { tick_off }
 import ./rules/stops { Slot }
 import ./rules/trucks { Crew, Refill }
@@ -20,6 +21,17 @@ pub fn move_stop(id: Int, slot: Slot?, before: Int? = none) {
 
 pub fn add_refill(kind: Refill, slot: Slot, before: Int? = none) {
   change(sheet => sheet.add_refill(kind, slot, before: before))
+}
+
+// The planner works on the day that's shown.
+pub fn slot_in(id: Int) -> Bool {
+  day = desk.day_to_plan else return false
+  change(sheet => planner.slot_in(edit sheet, id, day))
+}
+
+pub fn fill_day() -> Int {
+  day = desk.day_to_plan else return 0
+  change(sheet => planner.fill_day(edit sheet, day))
 }
 
 pub fn set_repaired(ids: [Int], is_repaired: Bool) {

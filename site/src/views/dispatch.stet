@@ -2,7 +2,7 @@
 import icons { Icon }
 import widgets/toasts
 import ../desk
-import ../rules/planner { fill_day }
+import ../edits
 import ./board { Board }
 import ./city_map { CityMap }
 import ./day_chart { DayChart }
@@ -12,8 +12,7 @@ import ./new_report { NewReportButton }
 import ./past_runs { PastRuns }
 
 fn fill_runs() {
-  day = desk.day
-  count = desk.change(sheet => fill_day(edit sheet, day))
+  count = edits.fill_day()
   if count == 0 {
     toasts.show("No run can take a waiting repair and be free of flags.", kind: :warning)
   } else {
@@ -31,7 +30,7 @@ pub view Dispatch() {
       <div class="end"><DuplicateReview/></div>
       <button
         data-tip="Slots in the waiting repairs that fit, earliest promise first"
-        disabled={desk.waiting.is_empty() or desk.day < desk.today}
+        disabled={desk.waiting.is_empty() or desk.day_to_plan is none}
         on.click={fill_runs()}
       >
         <Icon name={icons.wand_sparkles}/>"Fill the runs"

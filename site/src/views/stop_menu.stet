@@ -5,13 +5,11 @@ import widgets/toasts
 import ../desk
 import ../edits
 import ../rules/hours { days_after }
-import ../rules/planner { slot_in }
 import ../rules/stops { Slot, Stop }
 import ./words
 
 fn find_slot(id: Int) {
-  day = desk.day
-  if not desk.change(sheet => slot_in(edit sheet, id, day)) {
+  if not edits.slot_in(id) {
     toasts.show("No run on this day can take it and be free of flags.", kind: :warning)
   }
 }
@@ -26,7 +24,7 @@ pub view StopMenu(stop: Stop) {
       :refill(:top_up) => <MenuItem on.click={edits.set_refill(stop.id, :fresh)}>
         "Make it a fresh load"
       </MenuItem>
-      :repair(_) => if stop.is_waiting() {
+      :repair(_) => if stop.is_waiting() and desk.day_to_plan is not none {
         <MenuItem on.click={find_slot(stop.id)}>"Slot in where it fits best"</MenuItem>
       }
     }
