@@ -57,3 +57,15 @@ test "a night repair is recorded on the date that it ends, or today if it's tick
   tick_off(edit sheet, 1, march(today))
   expect sheet.stop(1)?.repaired_on == repaired_on.map(day => march(day))
 }
+
+test "forgetting finished repairs doesn't change the date on which another is recorded" {
+  // The second repair ends at 00:44, and would end at 23:42 with nothing ahead of it.
+  var sheet = sheet_of([report(1), report(2, due: 1)])
+  sheet.save_crew(Crew { ..ana, shift: Hours { from: 1380, to: 300 } })
+  for id in 1..=2 { sheet.move_stop(id, ana_on(1)) }
+  sheet.add_refill(:fresh, ana_on(1), before: 2)
+  tick_off(edit sheet, 1, march(1))
+  _ = sheet.forget_before(march(2))
+  tick_off(edit sheet, 2, march(2))
+  expect sheet.stop(2)?.repaired_on == march(2)
+}
