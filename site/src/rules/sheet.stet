@@ -389,6 +389,13 @@ pub fn Sheet.forget_before(edit self, day: Date) -> Int {
     slot.day < day or in_run(@stops, slot) == in_run(old @stops, slot)
   }
 
+  // A repair's times come from the stops ahead of it, so one that's unmade keeps its whole run.
+  claim every stop in old @stops {
+    if is_unmade(stop) and stop.slot is some(slot) {
+      in_run(@stops, slot) == in_run(old @stops, slot)
+    }
+  }
+
   claim every stop in @stops {
     old @stops.has(stop) and (is_unmade(stop) or (stop.slot is some(slot) and slot.day >= day))
   }
