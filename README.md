@@ -38,7 +38,7 @@ The rules are in site/src/rules, and the files there that end in `_spec` define 
 |-|-|
 | **Sizes.** A hole's kilograms and minutes are those given above, rounded up. | Nothing checks that those figures suit real roads. |
 | **Merging.** A merged job takes the asphalt of its largest report, and has the earliest of their dates. Merging saves the whole of the smaller job's asphalt, puts neither repair off to a later day, and leaves other stops alone. | Spotting duplicates. Which run the job stays in if both are on one day. |
-| **Reports.** No two share a number. Correcting or deleting one leaves all the others. Forgetting finished repairs keeps every unmade one, and every run from today on. Apart from those, and adding or clearing reports, no edit of a sheet can lose, repeat or change a report, even an edit that's written later. Nor can filling the runs. | CSV files. Undo and loading the example, which replace the whole sheet. |
+| **Reports.** No two share a number. Correcting or deleting one leaves all the others. Forgetting finished repairs keeps every unmade one with its whole run, and every run from today on. Apart from those, and adding or clearing reports, no edit of a sheet can lose, repeat or change a report, even an edit that's written later. Nor can filling the runs. | CSV files. Undo and loading the example, which replace the whole sheet. |
 | **Runs.** A run holds just its crew's stops for its day, in order. A stop or a refill lands where it's put, and the rest keep their order. A ticked-off repair can't be moved out of its run. Removing a crew leaves no unmade repair with it, and other crews' runs alone. | Changing a crew, the city or a refill's kind. |
 | **Times.** Each arrival, start and end, and the return to the plant, is exactly what the driving, work and loading add up to. A wait is the shortest that clears the lane. A stop is flagged as late exactly when the crew couldn't be back from it in time, so a run with no flag ends within its shift. | The totals at the top of a run. |
 | **Mix.** A repair is flagged as short exactly when the asphalt called for since the last refill is more than a truckload, and as cold exactly when it ends too long after the last fresh load. | |

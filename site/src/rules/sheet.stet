@@ -382,7 +382,7 @@ pub fn Sheet.remove_crew(edit self, id: Int) {
   }
 }
 
-// Drops the finished work of earlier days, and returns how many repairs that was.
+// Drops the finished runs of earlier days, and returns how many repairs that was.
 pub fn Sheet.forget_before(edit self, day: Date) -> Int {
   claim @stops.filter(is_unmade) == old @stops.filter(is_unmade)
   claim every slot: Slot {
@@ -397,19 +397,32 @@ pub fn Sheet.forget_before(edit self, day: Date) -> Int {
   }
 
   claim every stop in @stops {
-    old @stops.has(stop) and (is_unmade(stop) or (stop.slot is some(slot) and slot.day >= day))
+    old @stops.has(stop)
+      and (is_unmade(stop)
+        or (stop.slot is some(slot)
+          and (slot.day >= day
+            or (any other in old @stops { is_unmade(other) and other.slot == slot }))))
   }
 
   repairs = @stops.count(stop => stop.is_repair())
-  @stops.retain(stop => stop.is_current_on(day))
-  proof sheet_spec.filter_within(old @stops, stop => stop.is_current_on(day), is_unmade)
+  unsettled = @stops.filter(stop => stop.is_open()).filter_map(stop => stop.slot)
+  @stops.retain(stop => is_needed(stop, day, unsettled))
+  proof sheet_spec.filter_within(old @stops, stop => is_needed(stop, day, unsettled), is_unmade)
   prove every run: Slot {
-    if run.day >= day { in_run(@stops, run) == in_run(old @stops, run) }
+    if run.day >= day or unsettled.has(run) { in_run(@stops, run) == in_run(old @stops, run) }
   } by {
-    sheet_spec.filter_within(old @stops, stop => stop.is_current_on(day), stop => stop.slot == run)
+    sheet_spec.filter_within(
+      old @stops,
+      stop => is_needed(stop, day, unsettled),
+      stop => stop.slot == run,
+    )
   }
 
   repairs - @stops.count(stop => stop.is_repair())
+}
+
+fn is_needed(stop: Stop, day: Date, unsettled: [Slot]) -> Bool {
+  stop.is_open() or (stop.slot is some(slot) and (slot.day >= day or unsettled.has(slot)))
 }
 
 pub fn Sheet.clear_reports(edit self) {

@@ -32,10 +32,6 @@ pub fn Stop.is_repaired(self) -> Bool { @repaired_on is not none }
 pub fn Stop.is_open(self) -> Bool { @is_repair() and not @is_repaired() }
 pub fn Stop.is_waiting(self) -> Bool { @is_open() and @slot is none }
 
-pub fn Stop.is_current_on(self, day: Date) -> Bool {
-  @is_open() or (@slot is some(slot) and slot.day >= day)
-}
-
 pub fn Stop.is_sooner_than(self, other: Stop) -> Bool {
   mine = @slot else return false
   theirs = other.slot else return true

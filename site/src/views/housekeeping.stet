@@ -46,7 +46,9 @@ pub view Housekeeping() {
     </hgroup>
     <div class="row">
       <button on.click={clear_reports()}>"Clear all reports"</button>
-      <button on.click={forget_past()}>"Forget finished repairs"</button>
+      <button data-tip="Keeps any run that has a repair still to tick off" on.click={forget_past()}>
+        "Forget finished repairs"
+      </button>
       <button on.click={load_example()}>"Load the example"</button>
     </div>
   </section>

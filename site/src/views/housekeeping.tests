@@ -26,8 +26,10 @@ test "forgetting the past keeps a repair that was never ticked off, and today's"
   shows_tomorrow = each(false, true)
   var sheet = busy_day()
   yesterday = days_after(march(1), -1)
-  for id in 1..=2 { sheet.move_stop(id, Slot { crew: 1, day: yesterday }) }
-  sheet.set_repaired(1, yesterday)
+  day_before = days_after(yesterday, -1)
+  sheet.move_stop(1, Slot { crew: 1, day: day_before })
+  sheet.move_stop(2, Slot { crew: 1, day: yesterday })
+  sheet.set_repaired(1, day_before)
   sheet.set_repaired(3, march(1))
   tab = open_sheet(sheet)
   if shows_tomorrow { tab.click(tuesday) }
