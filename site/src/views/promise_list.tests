@@ -1,6 +1,8 @@
-import test_tabs { css }
-import ../pages { bos_tuesday, busy_day, go_to, open_sheet }
-import ../rules/fixtures { ana_on, report, sheet_of }
+import test_tabs { css, wait }
+import ../pages { bos_tuesday, busy_day, go_to, late_evening, open_sheet }
+import ../rules/fixtures { ana, ana_on, report, sheet_of }
+import ../rules/hours { Hours }
+import ../rules/trucks { Crew }
 
 with test_tabs
 
@@ -54,4 +56,22 @@ test "a long list of missed promises prints whole" {
   go_to(tab, "Promises")
   tab.set_printing(true)
   expect tab.count(css(".missed .plan")) == 60 and tab.is_visible("#60")
+}
+
+test "a night run counts until its shift ends, and not just until midnight" {
+  // The repairs end at 23:42, 00:24 and 01:06, and the mix runs out at the third.
+  var sheet = sheet_of([report(1, due: 1), report(2, due: 2), report(3, due: 9)])
+  sheet.save_crew(Crew { ..ana, shift: Hours { from: 1380, to: 70 } })
+  for id in 1..=3 { sheet.move_stop(id, ana_on(1)) }
+  tab = open_sheet(sheet, zone: late_evening)
+  wait(62m)
+  go_to(tab, "Promises")
+  expect tab.texts(css(".missed .plan"))
+    == ["Ana, yesterday: Not ticked off", "Ana, yesterday: Mix runs out, 220 kg short"]
+  expect tab.texts(css(".stats dd")) == ["2", "0", "1", "0"]
+  go_to(tab, "Dispatch")
+  wait(66m)
+  expect not tab.is_visible("All repaired")
+  wait(4m)
+  expect tab.is_visible("All repaired") and tab.has_text(css(".notice"), "3 repairs.")
 }
