@@ -4,14 +4,20 @@ import storage
 import time { Date }
 import extra/undo { History }
 import ./example { example_sheet }
+import ./rules/hours { Now, minutes_per_day }
 import ./rules/promises { review }
 import ./rules/refills { best_fit }
 import ./rules/sheet { Sheet }
 
-fn local_today() -> Date { locale.local_date(Clock.now()) else time.date(Clock.now()) }
+fn local_now() -> Now {
+  moment = Clock.now()
+  local = moment + (locale.utc_offset(moment) else 0s)
+  Now { day: time.date(local), minute: local.ms().floor_div(1m.ms()).floor_mod(minutes_per_day) }
+}
 
-pub var today = local_today()
-pub var day = local_today()
+var now = local_now()
+pub live today = @now.day
+pub var day = local_now().day
 var opened_id: Int? = none
 
 var history = History<Sheet>.new(max_steps: 100)
@@ -23,7 +29,7 @@ pub live sheet = @saved.value
 pub live runs = @sheet.runs_on(@day)
 pub live fits = @runs.map(run => best_fit(run, @sheet.city))
 pub live waiting = @sheet.waiting()
-pub live all_promises = review(@sheet, @today)
+pub live all_promises = review(@sheet, @now)
 pub live opened = @all_promises.first_where(promise => promise.stop.id == @opened_id)
 
 // No crew would be sent to a repair that's slotted into a day that has gone.
@@ -59,11 +65,11 @@ pub fn show_day(chosen: Date) { @day = chosen }
 pub fn open_job(id: Int?) { @opened_id = id }
 
 // A dispatcher may leave the page open overnight.
-task follow_the_date {
+task follow_the_clock {
   loop {
     await sleep(1m)
-    now = local_today()
-    if @day == @today { @day = now }
-    @today = now
+    later = local_now()
+    if @day == @today { @day = later.day }
+    @now = later
   }
 }

@@ -2,7 +2,7 @@
 import time { Date }
 import ./city { City }
 import ./grid { Along, Corner, Place }
-import ./hours { Hours }
+import ./hours { Hours, Now }
 import ./jobs { Depth, Job, Report }
 import ./sheet { Sheet }
 import ./stops { Slot, Stop }
@@ -11,6 +11,8 @@ import ./trucks { Crew, Refill }
 pub fn corner(code: Str) -> Corner { Corner.parse(code) else panic("that's on the grid") }
 
 pub fn march(day: Int) -> Date { Date.of(2027, 3, day) else panic("that's a day in March") }
+
+pub fn noon(day: Int) -> Now { Now { day: march(day), minute: 720 } }
 
 // The hole is a meter across, so each centimeter of depth takes 24 kg and 3 minutes. At the usual
 // depth that's 240 kg, and 42 minutes with the setting up.

@@ -7,6 +7,9 @@ pub const minutes_per_day = 1440
 
 pub type MinuteOfDay = Int where 0 <= it < minutes_per_day
 
+// The date and the time on the dispatcher's clock.
+pub data Now { day: Date, minute: MinuteOfDay }
+
 // The same hours of every day, up to but not including `to`. They cross midnight if `to` is the
 // smaller, and are the whole day if the two are equal.
 pub data Hours is Json { from: MinuteOfDay, to: MinuteOfDay }

@@ -1,5 +1,5 @@
 import ./drawn { DrawnNight, DrawnSheet }
-import ./fixtures { ana, ana_on, march, report, sheet_of }
+import ./fixtures { ana, ana_on, march, noon, report, sheet_of }
 import ./grid { Place }
 import ./hours { Hours }
 import ./jobs { Depth, Report }
@@ -76,14 +76,12 @@ test "every repair that's slotted in keeps its promise" (
   sheet.city.keep_open = rules
   sheet.add_crew(crew)
   count = fill_day(edit sheet, march(1))
-  expect review(sheet, march(1)).count(promise => promise.verdict == :kept) == count
+  expect review(sheet, noon(1)).count(promise => promise.verdict == :kept) == count
   expect sheet.waiting().size == holes.size - count
 }
 
 fn kept_ids(sheet: Sheet) -> List<Int> {
-  review(sheet, march(1))
-    .filter(promise => promise.verdict == :kept)
-    .map(promise => promise.stop.id)
+  review(sheet, noon(1)).filter(promise => promise.verdict == :kept).map(promise => promise.stop.id)
 }
 
 test "filling a day that's under way adds to its runs, and harms nothing in them" (

@@ -1,17 +1,18 @@
 // Which promised dates the plan keeps, and which it misses.
 import time { Date }
+import ./hours { Now, minutes_per_day }
 import ./jobs { Job }
 import ./run_spec { has_no_flag }
 import ./runs { Visit }
 import ./sheet { Sheet }
-import ./stops { Stop }
+import ./stops { Slot, Stop }
 
 pub type Outlook =
   | repaired(day: Date)
   | planned(day: Date)
   // It's in a run, but can't be made as planned.
   | flagged(day: Date, visit: Visit)
-  // Its run's day has passed, and nobody has ticked it off.
+  // Its run is over, and nobody has ticked it off.
   | unconfirmed(day: Date)
   | waiting
 
@@ -20,20 +21,32 @@ pub type Verdict = missed | open | kept | closed
 
 pub data Promise { stop: Stop, job: Job, outlook: Outlook, verdict: Verdict }
 
+// A run is over once its day has gone and its crew's shift has ended, which may be after midnight.
+spec fn is_over(slot: Slot, sheet: Sheet, now: Now) -> Bool {
+  minute = (now.day.day_number() - slot.day.day_number()) * minutes_per_day + now.minute
+  minute >= minutes_per_day
+    and (every crew in sheet.crews { crew.id != slot.crew or minute >= crew.shift.end() })
+}
+
 // The verdict is the one that the stop's own run and its reports' dates call for. A run that's
 // still to be driven settles it, and without one only the date does.
-spec fn has_right_verdict(promise: Promise, sheet: Sheet, today: Date) -> Bool {
+spec fn has_right_verdict(promise: Promise, sheet: Sheet, now: Now) -> Bool {
   Promise { stop, job, verdict, .. } = promise
   if stop.repaired_on is not none { return verdict == :closed }
-  if stop.slot is some(slot) and slot.day >= today and sheet.crew(slot.crew) is some(crew) {
+  if stop.slot is some(slot)
+      and not is_over(slot, sheet, now)
+      and sheet.crew(slot.crew) is some(crew) {
     return any visit in sheet.run(crew, slot.day).visits {
-      is_in_time = every report in job.reports { visit.end_day(slot.day) <= report.promised }
+      is_in_time = every report in job.reports {
+        visit.end_day(slot.day) <= report.promised and now.day <= report.promised
+      }
+
       visit.stop == stop
         and verdict == (if has_no_flag(visit) and is_in_time { :kept } else { :missed })
     }
   }
 
-  is_due = any report in job.reports { report.promised <= today }
+  is_due = any report in job.reports { report.promised <= now.day }
   verdict == (if is_due { :missed } else { :open })
 }
 
@@ -51,10 +64,10 @@ fn planned_visit(sheet: Sheet, stop: Stop) -> Visit? {
     .first_where(visit => visit.stop.id == stop.id)
 }
 
-fn outlook_for(sheet: Sheet, stop: Stop, today: Date) -> Outlook {
+fn outlook_for(sheet: Sheet, stop: Stop, now: Now) -> Outlook {
   if stop.repaired_on is some(day) { return :repaired(day) }
   slot = stop.slot else return :waiting
-  if slot.day < today { return :unconfirmed(slot.day) }
+  if slot.day < now.day { return :unconfirmed(slot.day) }
   visit = planned_visit(sheet, stop) else return :waiting
   if visit.is_flagged() { :flagged(slot.day, visit) } else { :planned(visit.end_day(slot.day)) }
 }
@@ -68,45 +81,48 @@ fn verdict_on(outlook: Outlook, promised: Date, today: Date) -> Verdict {
   }
 }
 
-fn judge(sheet: Sheet, stop: Stop, job: Job, today: Date) -> Promise {
+fn judge(sheet: Sheet, stop: Stop, job: Job, now: Now) -> Promise {
   claim result.stop == stop and result.job == job
   claim (result.verdict == :closed) == stop.is_repaired()
-  claim if sheet.stops.has(stop) { has_right_verdict(result, sheet, today) }
+  claim if sheet.stops.has(stop) { has_right_verdict(result, sheet, now) }
 
   // No caller is told that all is well unless a crew can make the repair by that caller's date.
   claim (result.verdict == :kept)
     == (not stop.is_repaired()
       and stop.slot is some(slot)
-      and slot.day >= today
+      and not is_over(slot, sheet, now)
       and planned_visit(sheet, stop) is some(visit)
       and not (visit.is_short or visit.is_cold or visit.is_overtime)
       and visit.broken_rule is none
-      and (every report in job.reports { visit.end_day(slot.day) <= report.promised }))
+      and (every report in job.reports {
+        visit.end_day(slot.day) <= report.promised and now.day <= report.promised
+      }))
+
   claim if result.verdict == :open {
-    every report in job.reports { today < report.promised }
+    every report in job.reports { now.day < report.promised }
   }
 
-  claim if not stop.is_repaired() and (any report in job.reports { report.promised < today }) {
+  claim if not stop.is_repaired() and (any report in job.reports { report.promised < now.day }) {
     result.verdict == :missed
   }
 
   // The page asks what became of just these.
   claim (result.outlook is :unconfirmed(_))
-    == (not stop.is_repaired() and stop.slot is some(slot) and slot.day < today)
+    == (not stop.is_repaired() and stop.slot is some(slot) and is_over(slot, sheet, now))
 
-  outlook = outlook_for(sheet, stop, today)
-  Promise { stop, job, outlook, verdict: verdict_on(outlook, job.promised(), today) }
+  outlook = outlook_for(sheet, stop, now)
+  Promise { stop, job, outlook, verdict: verdict_on(outlook, job.promised(), now.day) }
 }
 
 // A promise for each job, with the earliest first.
-pub fn review(sheet: Sheet, today: Date) -> List<Promise> {
+pub fn review(sheet: Sheet, now: Now) -> List<Promise> {
   claim result.size == sheet.stops.count(stop => stop.is_repair())
   claim is_permutation(
     result.map(promise => promise.stop),
     sheet.stops.filter(stop => stop.work is :repair(_)),
   )
   claim every promise in result {
-    promise.stop.work == :repair(promise.job) and has_right_verdict(promise, sheet, today)
+    promise.stop.work == :repair(promise.job) and has_right_verdict(promise, sheet, now)
   }
 
   claim every i in 1..result.size { result[i - 1].job.promised() <= result[i].job.promised() }
@@ -115,14 +131,14 @@ pub fn review(sheet: Sheet, today: Date) -> List<Promise> {
   // promises.
   claim every promise in result {
     if not promise.stop.is_repaired()
-        and (any report in promise.job.reports { report.promised < today }) {
+        and (any report in promise.job.reports { report.promised < now.day }) {
       promise.verdict == :missed
     }
   }
 
   var promises = List<Promise>()
   for stop in sheet.stops {
-    if stop.work is :repair(job) { promises.push(judge(sheet, stop, job, today)) }
+    if stop.work is :repair(job) { promises.push(judge(sheet, stop, job, now)) }
   }
 
   promises.sorted_by(promise => (promise.job.promised(), promise.job.number()))

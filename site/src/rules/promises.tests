@@ -1,15 +1,15 @@
-import ./fixtures { ana, ana_on, march, report, sheet_of }
+import ./fixtures { ana, ana_on, march, noon, report, sheet_of }
 import ./hours { Hours }
 import ./stops { Slot }
 import ./trucks { Crew }
 
 fn verdicts(sheet: Sheet, today: Int) -> List<Verdict> {
-  review(sheet, march(today)).map(promise => promise.verdict)
+  review(sheet, noon(today)).map(promise => promise.verdict)
 }
 
 test "a repair with no run is missed from the day that it's due" {
   sheet = sheet_of([report(1, due: 6), report(2, due: 5), report(3, due: 4)])
-  expect review(sheet, march(5)).map(promise => promise.job.number()) == [3, 2, 1]
+  expect review(sheet, noon(5)).map(promise => promise.job.number()) == [3, 2, 1]
   expect verdicts(sheet, 5) == [:missed, :missed, :open]
 }
 
