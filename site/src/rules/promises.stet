@@ -64,10 +64,16 @@ fn planned_visit(sheet: Sheet, stop: Stop) -> Visit? {
     .first_where(visit => visit.stop.id == stop.id)
 }
 
+// A night shift that began on an earlier day may not have ended.
+fn is_crew_out(sheet: Sheet, slot: Slot, now: Now) -> Bool {
+  crew = sheet.crew(slot.crew) else return false
+  time.days_between(slot.day, now.day) * minutes_per_day + now.minute < crew.shift.end()
+}
+
 fn outlook_for(sheet: Sheet, stop: Stop, now: Now) -> Outlook {
   if stop.repaired_on is some(day) { return :repaired(day) }
   slot = stop.slot else return :waiting
-  if slot.day < now.day { return :unconfirmed(slot.day) }
+  if slot.day < now.day and not is_crew_out(sheet, slot, now) { return :unconfirmed(slot.day) }
   visit = planned_visit(sheet, stop) else return :waiting
   if visit.is_flagged() { :flagged(slot.day, visit) } else { :planned(visit.end_day(slot.day)) }
 }
@@ -75,7 +81,7 @@ fn outlook_for(sheet: Sheet, stop: Stop, now: Now) -> Outlook {
 fn verdict_on(outlook: Outlook, promised: Date, today: Date) -> Verdict {
   match outlook {
     :repaired(_) => :closed
-    :planned(day) => if day <= promised { :kept } else { :missed }
+    :planned(day) => if day <= promised and today <= promised { :kept } else { :missed }
     :flagged(_, _) => :missed
     :unconfirmed(_) | :waiting => if promised <= today { :missed } else { :open }
   }

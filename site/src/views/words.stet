@@ -104,8 +104,8 @@ pub fn plan_for(promise: Promise, sheet: Sheet, today: Date) -> Text {
   match promise.outlook {
     :waiting => "Not in a run"
     :repaired(day) => "Repaired {day_name(day, today)}{lateness(promise.job, day)}"
-    :planned(day) => "{crew}, {day_name(day, today)}{lateness(promise.job, day)}"
-    :unconfirmed(day) => "{crew}, {day_name(day, today)}: Not ticked off"
+    :planned(day) if day >= today => "{crew}, {day_name(day, today)}{lateness(promise.job, day)}"
+    :planned(day) | :unconfirmed(day) => "{crew}, {day_name(day, today)}: Not ticked off"
     :flagged(day, visit) =>
       "{crew}, {day_name(day, today)}: {flags(visit).map(flag => flag.text).join(". ")}"
   }
