@@ -69,3 +69,14 @@ test "forgetting finished repairs doesn't change the date on which another is re
   tick_off(edit sheet, 2, march(2))
   expect sheet.stop(2)?.repaired_on == march(2)
 }
+
+test "a merge of two repairs on one day keeps the run that gets there first" {
+  var sheet = sheet_of([report(1, due: 1), report(2, due: 1)])
+  sheet.add_crew(Crew { ..ana, shift: Hours { from: 1410, to: 300 } })
+  sheet.move_stop(1, Slot { crew: 2, day: march(1) })
+  sheet.move_stop(2, ana_on(1))
+  expect verdicts(sheet, 1) == [:missed, :kept]
+  (first, second) = each((1, 2), (2, 1))
+  sheet.merge(first, second)
+  expect verdicts(sheet, 1) == [:kept]
+}
