@@ -71,6 +71,31 @@ test "merging two planned repairs keeps the sooner, whichever is named first" {
   expect sheet.run(ana, march(2)).visits[0].departure.load.kg == 260
 }
 
+// The day and the minute for which each unmade repair is planned, by its stop's id.
+fn timetable(sheet: Sheet) -> Map<Int, (Int, Int)> {
+  var times = Map<Int, (Int, Int)>()
+  for day in 1..=2 {
+    for visit in sheet.runs_on(march(day)).flat_map(run => run.visits) {
+      if visit.stop.is_open() { times[visit.stop.id] = (day, visit.starts) }
+    }
+  }
+
+  times
+}
+
+test "a merged job stays in the place that was planned first" (drawn: DrawnSheet) {
+  before = drawn.sheet()
+  times = timetable(before)
+  for first, one in times {
+    for second, other in times {
+      var sheet = copy before
+      sheet.merge(first, second)
+      stays = if sheet.stop(first) is none { other } else { one }
+      expect stays <= one and stays <= other
+    }
+  }
+}
+
 test "a job can't be merged with itself, a refill or one that has gone" {
   var sheet = sheet_of([report(1)])
   sheet.add_refill(:fresh, ana_on(1))
