@@ -20,7 +20,7 @@ Any edit can be undone, with the button or Ctrl+Z, until you reload or another t
 
 ## The rules
 
-- **Merged reports use asphalt once, and keep the earliest promised date.** The largest reported size counts. The job stays in the sooner of the two runs, and answers to the lane hours of every road that its reports name.
+- **Merged reports use asphalt once, and keep the earliest promised date.** The largest reported size counts. The job stays in the sooner of the two runs, or on one day where it was to start first, and answers to the lane hours of every road that its reports name.
 - **A refill resets the cooling clock only for a fresh load,** which replaces what's in the truck. A top-up fills the truck and leaves the clock running, even if the estimate has the truck empty by then. Mix has to be hot until the repair ends.
 - **A repair is flagged if any part of it falls in hours when its road must stay open.** One minute is enough, but ending just as those hours begin is fine. They're the same every day, and may cross midnight. A crew can be told to wait for the lane, while its mix cools.
 - **A crew has to be back by the end of its shift.** A stop is flagged if it couldn't be from there, and that goes for a refill too.

@@ -50,20 +50,6 @@ spec fn has_right_verdict(promise: Promise, sheet: Sheet, now: Now) -> Bool {
   verdict == (if is_due { :missed } else { :open })
 }
 
-fn planned_visit(sheet: Sheet, stop: Stop) -> Visit? {
-  claim if sheet.stops.has(stop)
-      and stop.slot is some(slot)
-      and sheet.crew(slot.crew) is some(crew) {
-    result is some(visit) and visit.stop == stop and sheet.run(crew, slot.day).visits.has(visit)
-  }
-
-  claim if result is some(visit) { visit.ends() > 0 }
-
-  slot = try stop.slot
-  sheet.run(try sheet.crew(slot.crew), slot.day).visits
-    .first_where(visit => visit.stop.id == stop.id)
-}
-
 // A night shift that began on an earlier day may not have ended.
 fn is_crew_out(sheet: Sheet, slot: Slot, now: Now) -> Bool {
   crew = sheet.crew(slot.crew) else return false
@@ -74,7 +60,7 @@ fn outlook_for(sheet: Sheet, stop: Stop, now: Now) -> Outlook {
   if stop.repaired_on is some(day) { return :repaired(day) }
   slot = stop.slot else return :waiting
   if slot.day < now.day and not is_crew_out(sheet, slot, now) { return :unconfirmed(slot.day) }
-  visit = planned_visit(sheet, stop) else return :waiting
+  visit = sheet.planned_visit(stop) else return :waiting
   if visit.is_flagged() { :flagged(slot.day, visit) } else { :planned(visit.end_day(slot.day)) }
 }
 
@@ -97,7 +83,7 @@ fn judge(sheet: Sheet, stop: Stop, job: Job, now: Now) -> Promise {
     == (not stop.is_repaired()
       and stop.slot is some(slot)
       and not is_over(slot, sheet, now)
-      and planned_visit(sheet, stop) is some(visit)
+      and sheet.planned_visit(stop) is some(visit)
       and not (visit.is_short or visit.is_cold or visit.is_overtime)
       and visit.broken_rule is none
       and (every report in job.reports {
@@ -164,7 +150,7 @@ pub fn tick_off(edit sheet: Sheet, id: Int, today: Date) {
   }
 
   stop = sheet.stop(id) else return
-  (some(slot), some(visit)) = (stop.slot, planned_visit(sheet, stop)) else return
+  (some(slot), some(visit)) = (stop.slot, sheet.planned_visit(stop)) else return
   if slot.day <= today {
     sheet.set_repaired(id, [visit.end_day(slot.day), today].min())
   }

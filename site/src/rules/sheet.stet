@@ -7,7 +7,7 @@ import time { Date }
 import ./city { City }
 import ./jobs { Job, Report }
 import ./run_spec { is_estimate, stops_of }
-import ./runs { Run, estimate }
+import ./runs { Run, Visit, estimate }
 import ./sheet_spec { all_but, in_run, is_unmade, keeps_reports, keeps_reports_but, lands_before }
 import ./stops { Slot, Stop, Work }
 import ./trucks { Crew, Refill }
@@ -115,6 +115,27 @@ pub fn Sheet.runs_on(self, day: Date) -> List<Run> {
   @crews.map(crew => @run(crew, day))
 }
 
+pub fn Sheet.planned_visit(self, stop: Stop) -> Visit? {
+  claim if @stops.has(stop) and stop.slot is some(slot) and @crew(slot.crew) is some(crew) {
+    result is some(visit) and visit.stop == stop and @run(crew, slot.day).visits.has(visit)
+  }
+
+  claim if result is some(visit) { visit.ends() > 0 }
+
+  slot = try stop.slot
+  @run(try @crew(slot.crew), slot.day).visits.first_where(visit => visit.stop.id == stop.id)
+}
+
+// Whether a stop is in an earlier day's run than the other, or starts earlier on the same day.
+fn Sheet.is_sooner(self, stop: Stop, other: Stop) -> Bool {
+  mine = stop.slot else return false
+  theirs = other.slot else return true
+  if mine.day != theirs.day { return mine.day < theirs.day }
+  @planned_visit(stop) is some(one)
+    and @planned_visit(other) is some(two)
+    and one.starts < two.starts
+}
+
 // The repairs that are in no run, with the earliest promise first.
 pub fn Sheet.waiting(self) -> List<Stop> {
   claim is_permutation(result, @stops.filter(stop => is_unmade(stop) and stop.slot is none))
@@ -189,7 +210,7 @@ pub fn Sheet.remove_report(edit self, id: Int, number: Int) {
   }
 }
 
-// Makes two jobs one, which stays in whichever of their runs is sooner. A job that has been
+// Makes two jobs one, which stays in whichever of their places is sooner. A job that has been
 // repaired isn't merged, since a new report there may mean that the patch has failed.
 pub fn Sheet.merge(edit self, first: Int, second: Int) {
   claim @stops.filter(stop => stop.id != first and stop.id != second)
@@ -216,11 +237,7 @@ pub fn Sheet.merge(edit self, first: Int, second: Int) {
 
   (some(one), some(other)) = (@position(first), @position(second)) else return
   if one == other { return }
-  (stays, goes) = if @stops[other].is_sooner_than(@stops[one]) {
-    (other, one)
-  } else {
-    (one, other)
-  }
+  (stays, goes) = if @is_sooner(@stops[other], @stops[one]) { (other, one) } else { (one, other) }
 
   (some(staying), some(going)) = (@stops[stays].open_job(), @stops[goes].open_job()) else return
   merged = staying.merged_with(going)

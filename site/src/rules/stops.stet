@@ -32,12 +32,6 @@ pub fn Stop.is_repaired(self) -> Bool { @repaired_on is not none }
 pub fn Stop.is_open(self) -> Bool { @is_repair() and not @is_repaired() }
 pub fn Stop.is_waiting(self) -> Bool { @is_open() and @slot is none }
 
-pub fn Stop.is_sooner_than(self, other: Stop) -> Bool {
-  mine = @slot else return false
-  theirs = other.slot else return true
-  mine.day < theirs.day
-}
-
 pub fn Stop.kg(self) -> Int {
   if @work is :repair(job) { job.kg() } else { 0 }
 }
