@@ -39,9 +39,14 @@ pub fn with_repair(run: Run, stop: Stop, day: Date, city: City) -> Plan? {
     if plain.run.returns > run.crew.shift.end() { continue }
     if best is some(found) and found.cost(run, stop, day) <= plain.cost(run, stop, day) { break }
 
-    refilled = all_fits(plain.run, city)
-      .map(fit => Plan { ..plain, refill: (fit.index, fit.kind), run: fit.run })
-    for tried in [plain] + refilled {
+    var plans = with_refills(plain, city)
+
+    // A refill can delay the repair into its road's hours.
+    if not plain.waits_for_lane and plans.any(plan => plan.is_blocked(stop)) {
+      plans += with_refills(insertion(run, stop, plain.index, true, city), city)
+    }
+
+    for tried in plans {
       if tried.run.visits.any(visit => visit.is_flagged()) { continue }
       if makes_one_late(run, tried.run, day) { continue }
       if best is some(found) and found.cost(run, stop, day) <= tried.cost(run, stop, day) {
@@ -55,16 +60,32 @@ pub fn with_repair(run: Run, stop: Stop, day: Date, city: City) -> Plan? {
   best
 }
 
+fn Plan.is_blocked(self, stop: Stop) -> Bool {
+  @run.visits.any(visit => visit.stop.id == stop.id and visit.broken_rule is not none)
+}
+
+// The plan as it is, and with each refill that gets it past the stop where its mix gives out.
+fn with_refills(plain: Plan, city: City) -> List<Plan> {
+  claim every run: Run {
+    every stop: Stop {
+      if plain.refill is none and is_plan_for(plain, run, stop, city) {
+        every plan in result { is_plan_for(plan, run, stop, city) }
+      }
+    }
+  }
+
+  [plain] + all_fits(plain.run, city)
+    .map(fit => Plan { ..plain, refill: (fit.index, fit.kind), run: fit.run })
+}
+
 // The run with the repair at each place in turn.
 fn insertions(run: Run, stop: Stop, city: City) -> List<Plan> {
   claim every plan in result { plan.refill is none and is_plan_for(plan, run, stop, city) }
 
-  // A refill can delay the repair into its road's hours, so a wait is tried wherever it has any.
-  may_wait = stop.work is :repair(job) and city.keep_open.any(rule => rule.applies_to(job))
   var plans = List<Plan>()
   for index in run.stops_behind()..=run.visits.size {
-    plans.push(insertion(run, stop, index, false, city))
-    if may_wait { plans.push(insertion(run, stop, index, true, city)) }
+    plan = insertion(run, stop, index, false, city)
+    plans.push(if plan.is_blocked(stop) { insertion(run, stop, index, true, city) } else { plan })
   }
 
   plans
