@@ -16,3 +16,10 @@ test "every report of a merged job is exported, and none of them is imported aga
   expect write(merged) == write(unmerged)
   expect add_to(edit merged, write(unmerged)) == Imported { added: 0, skipped: 2 }
 }
+
+test "a quoted note may follow a space, as the cells do in the page's example" {
+  var sheet = sheet_of([])
+  header = "position, along, width_cm, depth_cm, promised, note"
+  _ = add_to(edit sheet, "{header}\nF7, street, 60, 8, 2027-03-05, \"By the curb, 6\"\" deep\"\n")
+  expect sheet.job(1)?.reports.first()?.note == "By the curb, 6\" deep"
+}
