@@ -41,7 +41,9 @@ fn Row.report(self) -> Report {
 
 fn read_reports(text: Str) -> List<Report> {
   options = csv.RecordOptions { allow_missing: ["note"], trim_cells: true, unescape_formulas: true }
-  var rows = csv.named_reader(text, csv.guess_separator(text)), reports = List<Report>()
+  separator = csv.guess_separator(text)
+  strict = csv.repair(text, separator, csv.Leniency { trim_around_quotes: true })
+  var rows = csv.named_reader(strict, separator), reports = List<Report>()
   rows.rename_columns(name => name.trim().lower_ascii())
   while rows.next() { reports.push(rows.decode<Row>(options).report()) }
   reports
