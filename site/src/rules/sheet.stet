@@ -8,7 +8,7 @@ import ./city { City }
 import ./jobs { Job, Report }
 import ./run_spec { is_estimate, stops_of }
 import ./runs { Run, Visit, estimate }
-import ./sheet_spec { all_but, in_run, is_unmade, keeps_reports, keeps_reports_but, lands_before }
+import ./sheet_spec { all_but, closes_none, in_run, is_unmade, keeps_reports, keeps_reports_but, lands_before }
 import ./stops { Slot, Stop, Work }
 import ./trucks { Crew, Refill }
 
@@ -48,6 +48,8 @@ pub type Sheet {
     forget_before,
     clear_reports,
   ] { keeps_reports(old @stops, @stops) }
+  // Only ticking off closes a report. No other edit makes a hole that's still there look repaired.
+  claim every method except [set_repaired] { closes_none(old @stops, @stops) }
 
 pub Sheet is Json
 

@@ -17,6 +17,19 @@ pub spec fn keeps_reports_but(number: Int, was: [Stop], now: [Stop]) -> Bool {
   }
 }
 
+// The report with this number is in a job that's been ticked off.
+spec fn is_closed(stops: [Stop], number: Int) -> Bool {
+  any stop in stops {
+    stop.repaired_on is not none
+      and stop.work is :repair(job)
+      and (any report in job.reports { report.number == number })
+  }
+}
+
+pub spec fn closes_none(was: [Stop], now: [Stop]) -> Bool {
+  every number: Int { is_closed(was, number) or not is_closed(now, number) }
+}
+
 // A repair that's still to be made.
 pub spec fn is_unmade(stop: Stop) -> Bool { stop.work is :repair(_) and stop.repaired_on is none }
 

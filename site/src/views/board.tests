@@ -153,3 +153,12 @@ test "an offer warns that the stop it saves would then run past the shift" {
   tab.click("Add the refill before #2 Alder St at 9th Ave")
   expect tab.texts(css(".flag")) == ["Runs past the shift"]
 }
+
+test "a run can be put in order by the keys alone" {
+  tab = open_sheet(busy_day())
+  tab.focus("Move #1 Alder St at 2nd Ave")
+  for key in ["space", "down", "space"] { tab.press(key) }
+  tab.reload()
+  expect tab.texts(css(".run .title"))
+    == ["Alder St at 9th Ave", "Alder St at 2nd Ave", "Alder St at 10th Ave"]
+}
