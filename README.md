@@ -7,6 +7,19 @@ A dispatch sheet that puts reported potholes into crews' runs, and checks the as
     stet prove          # proves the claims
     stet release        # writes the site to site/dist
 
+## Questions for the owner
+
+SPEC.md doesn't settle these. Each says what the page does today, and what it could do instead.
+
+1. **Should today's plan know the time?** A run is timed from the start of its shift. So at 20:00 a repair can be slotted into a shift that ended at 15:00, and counts as planned in time until midnight. Such a shift could be closed to the planner, and its unticked repairs asked about at once.
+2. **Should a merge keep the sooner run even if that's flagged, or is over and wasn't ticked off?** It does, so a repair can leave today's job sheet and its promise become missed. It could keep the run that will make the repair.
+3. **Is a repair that no crew could ever make a missed promise?** One that's larger than every truck, or in a road that's never free, is still to plan until it's due. It could be listed as missed at once.
+4. **Should the offered refill weigh promised dates?** It weighs only flags, so on a night shift it can push a repair past midnight and its date, where another refill wouldn't. The card then says "late". The offer could warn first.
+5. **Should the planner add to a run in which a flagged repair has been ticked off?** It doesn't, for the rest of that day. It could ignore the flags on finished work.
+6. **Should a past run keep its times?** It's estimated from today's crews and city, so changing a shift can change the date on which an unticked night repair is recorded. Its times could be saved as it ends.
+7. **How should an import know a report?** It skips a row only if the sheet has one just like it, so importing a file again brings back a report that was corrected, deleted or forgotten. It could go by the call center's own number. It also ignores any column that it doesn't know, such as "notes" for "note", and could name those.
+8. **Is one sheet in one browser enough?** A browser that's killed can lose a minute of edits, the later of two tabs' corrections to a report wins, and the export has no runs or merges. A sheet that can't be read is set aside under the storage key "sheet.unread", which the page can't restore. A backup file would cover most of that.
+
 ## Using it
 
 The page opens on an example day with something wrong in each run. To begin on your own, clear it under **Setup**, where the crews, the plant and the lane hours are too.
@@ -16,7 +29,7 @@ The page opens on an example day with something wrong in each run. To begin on y
 3. **Print the job sheets,** and tick repairs off as they're made.
 4. **Check Promises** for the dates that the plan will miss, and why.
 
-Any edit can be undone, with the button or Ctrl+Z, until you reload or another tab changes the sheet.
+The last 100 edits can be undone, with the button or Ctrl+Z, until you reload or another tab changes the sheet.
 
 ## The rules
 
@@ -25,8 +38,9 @@ Any edit can be undone, with the button or Ctrl+Z, until you reload or another t
 - **A repair is flagged if any part of it falls in hours when its road must stay open.** One minute is enough, but ending just as those hours begin is fine. They're the same every day, and may cross midnight. A crew can be told to wait for the lane, while its mix cools.
 - **A crew has to be back by the end of its shift.** A stop is flagged if it couldn't be from there, and that goes for a refill too.
 - **A refill is offered** before the stop where the mix gives out, and never ahead of a repair that's been ticked off. A fresh load before the first stop can save a crew that then waits for a lane. It wastes a truckload, so it's offered only if no later place does as well.
-- **Filling the runs only adds to them.** It leaves a run with no flag or else as it was, and never makes another repair late. Each repair goes where it meets its own date, if it can, and then where it adds the least time.
+- **Filling the runs only adds to them,** and not on a day that has gone. It leaves a run with no flag or else as it was, and never makes another repair late. Each repair goes where it meets its own date, if it can, and then where it adds the least time.
 - **A promise will be missed** if its repair ends on a later date, or is flagged, or is due by today and has no run. One that has no run and is due later is listed as still to plan. A past run counts only for what's been ticked off, and a night run isn't past until its shift ends.
+- **Forgetting finished repairs** drops a past run only once none of its repairs is left to tick off.
 
 The estimates are simple. The city is a grid from A1 to L16 with one plant, and each block takes the same time to drive. Trucks are always loaded full. A hole is cut square and filled at 2,400 kg a cubic meter, which takes 12 minutes and one more for each 8 kg. A run's times count from the start of its shift, whatever the time is now.
 
@@ -37,15 +51,15 @@ The rules are in site/src/rules, and the files there that end in `_spec` define 
 | Proved | Only tested |
 |-|-|
 | **Sizes.** A hole's kilograms and minutes are those given above, rounded up. | Nothing checks that those figures suit real roads. |
-| **Merging.** A merged job takes the asphalt of its largest report, and has the earliest of their dates. Merging saves the whole of the smaller job's asphalt, puts neither repair off to a later day, and leaves other stops alone. | Spotting duplicates. Which run the job stays in if both are on one day. |
-| **Reports.** No two share a number. Correcting or deleting one leaves all the others. Forgetting finished repairs keeps every unmade one with its whole run, and every run from today on. Apart from those, and adding or clearing reports, no edit of a sheet can lose, repeat or change a report, even an edit that's written later. Nor can filling the runs. | CSV files. Undo and loading the example, which replace the whole sheet. |
+| **Merging.** A merged job takes the asphalt of its largest report, and has the earliest of their dates. Merging saves the whole of the smaller job's asphalt, puts neither repair off to a later day's run, and leaves other stops alone. | Spotting duplicates. Which run the job stays in if both are on one day. |
+| **Reports.** No two share a number. Correcting or deleting one leaves all the others. Forgetting finished repairs keeps every unmade one with its whole run, and every run from today on. Apart from those, and adding or clearing reports, no edit of a sheet can lose, repeat or change a report, even an edit that's written later. Nor can filling the runs. No edit but ticking off marks a report as repaired. | CSV files. Undo and loading the example, which replace the whole sheet. |
 | **Runs.** A run holds just its crew's stops for its day, in order. A stop or a refill lands where it's put, and the rest keep their order. A ticked-off repair can't be moved out of its run. Removing a crew leaves no unmade repair with it, and other crews' runs alone. | Changing a crew, the city or a refill's kind. |
 | **Times.** Each arrival, start and end, and the return to the plant, is exactly what the driving, work and loading add up to. A wait is the shortest that clears the lane. A stop is flagged as late exactly when the crew couldn't be back from it in time, so a run with no flag ends within its shift. | The totals at the top of a run. |
 | **Mix.** A repair is flagged as short exactly when the asphalt called for since the last refill is more than a truckload, and as cold exactly when it ends too long after the last fresh load. | |
 | **Lanes.** A repair has a lane flag exactly when one of its minutes is in the hours of one of its roads, across midnight too. The flag names a rule that it breaks. | |
-| **Refills.** What's offered is the same run with one refill more. With it, no repair that's still to be made is short or cold, up to and including the first that was. One is offered whenever one would do that, in the places given above. | That it's the best one, and the count of stops that it would upset. |
-| **The planner.** It checks each plan on every call, and drops one that has a flag or makes another repair late. A plan is the old stops in their order, with the repair and at most one refill, neither ahead of ticked-off work. On the sheet afterward, each run is as it was, or else keeps its stops in order, has no flag, and meets every date that it met before. Other days are left alone. | That it finds a place when there is one, which is compared with trying every move by hand. That the earliest promise goes first, and the count that it reports. |
-| **Promises.** Each job is listed once, with the earliest date first. It's missed, still to plan, planned in time or repaired exactly as the rule above says, going by its own run and all its reports' dates. One that's overdue and not ticked off is always missed. Ticking off closes no other repair, and none in a run that's still to come. | The reason that's given for a miss. That ticking off closes the repair, and on which date. |
+| **Refills.** What's offered is the same run with one refill more. With it, no repair that's still to be made is short or cold, up to and including the first that was. One is offered whenever one would do that, in the places given above. | The count of stops that it would give a new flag, and that no other refill upsets fewer. How ties are settled. |
+| **The planner.** It checks each plan on every call, and drops one that has a flag or makes another repair late. A plan is the old stops in their order, with the repair and at most one refill, neither ahead of ticked-off work. On the sheet afterward, each run is as it was, or else keeps its stops in order, has no flag, and meets every date that it met before. Other days are left alone. | That it finds a place when there is one, and one that meets the repair's date if it can. Both are compared with trying every move by hand, with up to one refill. That it's never given a day that has gone, that the earliest promise goes first, and the count that it reports. |
+| **Promises.** Each job is listed once, with the earliest date first. It's missed, still to plan, planned in time or repaired exactly as the rule above says, going by its own run and all its reports' dates. One that's overdue and not ticked off is always missed. Ticking off closes no other repair, and none in a run that's still to come. | Reading the date and the time from the clock. The reason that's given for a miss. That ticking off closes the repair, and on which date. |
 
 A saved sheet is checked as it's read, and is refused if two stops, reports or crews share a number.
 
