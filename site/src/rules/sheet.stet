@@ -8,7 +8,9 @@ import ./city { City }
 import ./jobs { Job, Report }
 import ./run_spec { is_estimate, stops_of }
 import ./runs { Run, Visit, estimate }
-import ./sheet_spec { all_but, closes_none, in_run, is_unmade, keeps_reports, keeps_reports_but, lands_before }
+import ./sheet_spec {
+  all_but, closes_none, in_run, is_unmade, keeps_reports, keeps_reports_but, lands_before,
+}
 import ./stops { Slot, Stop, Work }
 import ./trucks { Crew, Refill }
 

@@ -1,4 +1,4 @@
-import test_tabs { css }
+import test_tabs { css, wait }
 import ../pages { busy_day, open_sheet }
 import ../rules/fixtures { report }
 
@@ -30,4 +30,14 @@ test "a pin opens its job, and a deleted job comes back with Undo" {
   expect tab.count(css(".run .stop")) == 2
   tab.click("Undo")
   expect tab.count(css(".run .stop")) == 3 and tab.count(css(".job")) == 0
+}
+
+test "a correction that's being typed outlasts the minute's new look at the promises" {
+  tab = open_sheet(busy_day())
+  tab.click("Alder St at 9th Ave")
+  tab.click("Correct #2")
+  tab.type("Depth (cm)", "11")
+  wait(2m)
+  tab.click("Save")
+  expect tab.texts(css(".job dd"))[0] == "264 kg"
 }
