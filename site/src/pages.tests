@@ -9,6 +9,12 @@ import ./rules/trucks { Crew }
 // In this zone a test starts at 23:00, so the next day is only an hour away.
 pub const late_evening = "Pacific/Kiritimati"
 
+// In this one it starts at 20:00, long after Ana's shift.
+pub const evening = "Pacific/Noumea"
+
+// In this one it starts at 14:45, with a quarter of an hour of her shift to go.
+pub const afternoon = "Asia/Kathmandu"
+
 // A test's clock starts on Monday, March 1, 2027.
 pub fn open_sheet(sheet: Sheet, zone: Str = "UTC") -> BrowserTab {
   tab = open_blank_tab()

@@ -1,5 +1,5 @@
 import test_tabs { css }
-import ../pages { busy_day, open_sheet }
+import ../pages { busy_day, evening, go_to, open_sheet }
 import ../rules/fixtures { ana, report, sheet_of }
 import ../rules/grid { Corner }
 import ../rules/jobs { Report }
@@ -38,4 +38,30 @@ test "a card's menu doesn't slot a repair into a day that has gone" with test_ta
   tab.click("Options for #4 Cedar St at 3rd Ave")
   expect tab.is_visible("Give to Ana")
   expect tab.is_visible("Slot in where it fits best") == not is_past
+}
+
+test "a shift that has ended takes no more work, but one that's still to come does" with test_tabs {
+  steps: List<Text> = if each(false, true) {
+    ["Options for #1 Alder St at 2nd Ave", "Slot in where it fits best"]
+  } else {
+    ["Fill the runs"]
+  }
+
+  tab = open_sheet(sheet_of([report(1, at: "A2", due: 1)]), zone: evening)
+  for step in steps { tab.click(step) }
+  expect tab.count(css(".run .stop")) == 0 and tab.is_visible("1 missed")
+  expect tab.is_visible("This day’s shifts have ended.")
+
+  go_to(tab, "Setup")
+  tab.click("Add a crew")
+  tab.type("Name", "Bo")
+  tab.type("Truck carries (kg)", "500")
+  tab.type("Shift starts", "21:00")
+  tab.type("Shift ends", "05:00")
+  tab.click("Save")
+  go_to(tab, "Dispatch")
+  for step in steps { tab.click(step) }
+  expect tab.texts(css(".crew-2 .timing b")) == ["21:02–21:44"]
+  go_to(tab, "Promises")
+  expect tab.texts(css(".stats dd")) == ["0", "0", "1", "0"]
 }

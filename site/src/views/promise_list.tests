@@ -1,5 +1,5 @@
 import test_tabs { css, wait }
-import ../pages { bos_tuesday, busy_day, go_to, late_evening, open_sheet }
+import ../pages { afternoon, bos_tuesday, busy_day, go_to, late_evening, open_sheet }
 import ../rules/fixtures { ana, ana_on, report, sheet_of }
 import ../rules/hours { Hours }
 import ../rules/trucks { Crew }
@@ -74,4 +74,28 @@ test "a night run counts until its shift ends, and not just until midnight" {
   expect not tab.is_visible("All repaired")
   wait(4m)
   expect tab.is_visible("All repaired") and tab.has_text(css(".notice"), "3 repairs.")
+}
+
+test "a run is over from the minute that its shift ends, without a reload" {
+  var sheet = sheet_of([report(1, at: "A2", due: 1), report(2, at: "A5", due: 3)])
+  for id in 1..=2 { sheet.move_stop(id, ana_on(1)) }
+
+  // The page is opened partway through a minute, and looked at just either side of 15:00.
+  wait(30s)
+  tab = open_sheet(sheet, zone: afternoon)
+  go_to(tab, "Promises")
+  wait(14m + 25s)
+  expect tab.texts(css(".stats dd")) == ["0", "0", "2", "0"]
+  wait(6s)
+  expect tab.texts(css(".stats dd")) == ["1", "1", "0", "0"]
+  expect tab.texts(css(".missed .link, .missed .plan"))
+    == ["Alder St at 2nd Ave", "Ana, today: Not ticked off"]
+  expect tab.texts(css(".open .link, .open .plan"))
+    == ["Alder St at 5th Ave", "Ana, today: Not ticked off"]
+
+  go_to(tab, "Dispatch")
+  expect tab.has_text(css(".notice"), ": 2 repairs.")
+  tab.click("All repaired")
+  go_to(tab, "Reports")
+  expect tab.texts(css(".plan")) == ["Repaired today", "Repaired today"]
 }
