@@ -26,12 +26,14 @@ pub fn add_refill(kind: Refill, slot: Slot, before: Int? = none) {
 // The planner works on the day that's shown.
 pub fn slot_in(id: Int) -> Bool {
   day = desk.day_to_plan else return false
-  change(sheet => planner.slot_in(edit sheet, id, day))
+  now = desk.now
+  change(sheet => planner.slot_in(edit sheet, id, day, now))
 }
 
 pub fn fill_day() -> Int {
   day = desk.day_to_plan else return 0
-  change(sheet => planner.fill_day(edit sheet, day))
+  now = desk.now
+  change(sheet => planner.fill_day(edit sheet, day, now))
 }
 
 pub fn set_repaired(ids: [Int], is_repaired: Bool) {

@@ -1,8 +1,10 @@
 // Slots waiting repairs into a day's runs, one at a time. Its plans may not be the shortest.
 import time { Date }
 import ./city { City }
+import ./hours { Now }
 import ./planner_spec {
   adds_to, changes_one_run, ends_late, is_plan_for, is_within, keeps_dates, only_fills,
+  spares_ended_runs,
 }
 import ./refills { all_fits }
 import ./run_spec { has_no_flag, has_same_work, stops_of }
@@ -117,7 +119,7 @@ fn is_late(visit: Visit, day: Date) -> Bool {
 }
 
 // Gives a waiting repair to the crew that it costs the least. Returns false if none has room.
-pub fn slot_in(edit sheet: Sheet, id: Int, day: Date) -> Bool {
+pub fn slot_in(edit sheet: Sheet, id: Int, day: Date, now: Now) -> Bool {
   claim if not result { identical(sheet, old sheet) }
   claim if result {
     old sheet.stop(id)?.is_waiting() == true
@@ -125,6 +127,7 @@ pub fn slot_in(edit sheet: Sheet, id: Int, day: Date) -> Bool {
   }
 
   claim only_fills(old sheet, sheet, day)
+  claim spares_ended_runs(old sheet, sheet, now)
 
   stop = sheet.stop(id) else return false
   if not stop.is_waiting() { return false }
@@ -139,9 +142,9 @@ pub fn slot_in(edit sheet: Sheet, id: Int, day: Date) -> Bool {
   adopt(edit sheet, stop, best, slot)
 
   // The sheet's run has the plan's work, so what was checked on the plan holds for it.
-  spec now = in_run(sheet.stops, slot)
-  proof planner_spec.sound_as_checked(best.run, now, sheet.city)
-  proof planner_spec.in_time_as_checked(runs, best.run, now, sheet.city, day)
+  spec filled = in_run(sheet.stops, slot)
+  proof planner_spec.sound_as_checked(best.run, filled, sheet.city)
+  proof planner_spec.in_time_as_checked(runs, best.run, filled, sheet.city, day)
   true
 }
 
@@ -189,8 +192,9 @@ fn id_at(sheet: Sheet, slot: Slot, index: Size) -> Int? {
 }
 
 // Slots in all that fit, with the earliest promise first, and returns how many did.
-pub fn fill_day(edit sheet: Sheet, day: Date) -> Int {
+pub fn fill_day(edit sheet: Sheet, day: Date, now: Now) -> Int {
   claim only_fills(old sheet, sheet, day)
+  claim spares_ended_runs(old sheet, sheet, now)
 
   // A crew that's given more work gets a job sheet with no flag on it.
   claim every crew in sheet.crews {
@@ -204,10 +208,10 @@ pub fn fill_day(edit sheet: Sheet, day: Date) -> Int {
   var count = 0
   for stop in sheet.waiting() {
     // Each repair only fills the day, and so do any number of them.
-    invariant only_fills(old sheet, sheet, day)
+    invariant only_fills(old sheet, sheet, day) and spares_ended_runs(old sheet, sheet, now)
 
     spec before = sheet
-    if slot_in(edit sheet, stop.id, day) { count += 1 }
+    if slot_in(edit sheet, stop.id, day, now) { count += 1 }
     proof planner_spec.fills_add_up(old sheet, before, sheet, day)
   }
 

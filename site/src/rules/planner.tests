@@ -1,7 +1,7 @@
 import ./drawn { DrawnNight, DrawnSheet }
 import ./fixtures { ana, ana_on, march, noon, report, sheet_of }
 import ./grid { Place }
-import ./hours { Hours }
+import ./hours { Hours, MinuteOfDay }
 import ./jobs { Depth, Report }
 import ./lanes { KeepOpen }
 import ./promises { review }
@@ -9,7 +9,7 @@ import ./trucks { Crew }
 
 test "filling a day adds the refill that it needs, and leaves a hole that's too large" {
   var sheet = sheet_of([report(1), report(2), report(3), report(4, depth_cm: 30)])
-  expect fill_day(edit sheet, march(1)) == 3
+  expect fill_day(edit sheet, march(1), noon(1)) == 3
   expect sheet.run(ana, march(1)).stops().count(stop => not stop.is_repair()) == 1
   expect sheet.waiting().map(stop => stop.id) == [4]
 }
@@ -17,7 +17,7 @@ test "filling a day adds the refill that it needs, and leaves a hole that's too 
 test "when there's room for only one, the earlier promise gets it, even if the crew has to wait" {
   var sheet = sheet_of([report(1, due: 9), report(2, due: 2)])
   sheet.city.keep_open.push(KeepOpen { road: :street(1), hours: Hours { from: 550, to: 500 } })
-  expect fill_day(edit sheet, march(1)) == 1
+  expect fill_day(edit sheet, march(1), noon(1)) == 1
   expect sheet.run(ana, march(1)).visits.map(visit => (visit.stop.id, visit.starts)) == [(2, 500)]
 }
 
@@ -25,7 +25,7 @@ test "nothing is slotted ahead of work that's been done" {
   var sheet = sheet_of([report(1, at: "A2"), report(2, at: "A9"), report(3, at: "A5")])
   for id in 1..=2 { sheet.move_stop(id, ana_on(1)) }
   sheet.set_repaired(2, march(1))
-  expect slot_in(edit sheet, 3, march(1))
+  expect slot_in(edit sheet, 3, march(1), noon(1))
   expect sheet.run(ana, march(1)).stops().map(stop => stop.id) == [1, 2, 4, 3]
 }
 
@@ -36,7 +36,7 @@ test "a repair isn't slotted in where it would push another past midnight and it
   sheet.save_crew(Crew { ..ana, shift: Hours { from: 1397, to: 300 } })
   sheet.city.keep_open.push(KeepOpen { road: :avenue(1), hours: Hours { from: 0, to: 600 } })
   sheet.move_stop(1, ana_on(1))
-  expect slot_in(edit sheet, 2, march(1)) == fits
+  expect slot_in(edit sheet, 2, march(1), noon(1)) == fits
 }
 
 test "a repair is slotted in if its refill means that it has to wait for the lane" {
@@ -45,7 +45,7 @@ test "a repair is slotted in if its refill means that it has to wait for the lan
   sheet.city.keep_open.push(KeepOpen { road: :avenue(1), hours: Hours { from: 550, to: 560 } })
   for id in 1..=2 { sheet.move_stop(id, ana_on(1)) }
   sheet.set_repaired(2, march(1))
-  expect slot_in(edit sheet, 3, march(1))
+  expect slot_in(edit sheet, 3, march(1), noon(1))
   expect sheet.run(ana, march(1)).visits.map(visit => visit.starts) == [420, 462, 504, 560]
 }
 
@@ -53,7 +53,7 @@ test "a repair is slotted in if its refill has to come after one that's due by m
   var sheet = sheet_of([report(1, due: 1), report(2, due: 1), report(3)])
   sheet.save_crew(Crew { ..ana, shift: Hours { from: 1356, to: 300 } })
   for id in 1..=2 { sheet.move_stop(id, ana_on(1)) }
-  expect slot_in(edit sheet, 3, march(1))
+  expect slot_in(edit sheet, 3, march(1), noon(1))
   expect sheet.run(ana, march(1)).stops().map(stop => stop.id) == [1, 2, 4, 3]
 }
 
@@ -62,7 +62,7 @@ test "a repair goes to a crew that can make its date, before one that's passing 
   var sheet = sheet_of([report(1, at: "L16"), report(2, at: "L16", due: due)])
   sheet.add_crew(Crew { ..ana, shift: Hours { from: 1380, to: 300 } })
   sheet.move_stop(1, Slot { crew: 2, day: march(1) })
-  expect fill_day(edit sheet, march(1)) == 1
+  expect fill_day(edit sheet, march(1), noon(1)) == 1
   expect sheet.stop(2)?.slot?.crew == crew and kept_ids(sheet) == [2, 1]
 }
 
@@ -70,13 +70,15 @@ test "every repair that's slotted in keeps its promise" (
   holes: List<(Place, Depth)>,
   rules: List<KeepOpen>,
   crew: Crew,
+  minute: MinuteOfDay,
 ) {
   set_time_limit(120s)
   var sheet = sheet_of(holes.map(((place, depth_cm)) => Report { ..report(0), place, depth_cm }))
   sheet.city.keep_open = rules
   sheet.add_crew(crew)
-  count = fill_day(edit sheet, march(1))
-  expect review(sheet, noon(1)).count(promise => promise.verdict == :kept) == count
+  now = Now { day: march(1), minute }
+  count = fill_day(edit sheet, march(1), now)
+  expect review(sheet, now).count(promise => promise.verdict == :kept) == count
   expect sheet.waiting().size == holes.size - count
 }
 
@@ -90,7 +92,7 @@ test "filling a day that's under way adds to its runs, and harms nothing in them
   set_time_limit(120s)
   before = drawn.sheet()
   var sheet = copy before
-  count = fill_day(edit sheet, march(1))
+  count = fill_day(edit sheet, march(1), noon(1))
   expect sheet.waiting().size == before.waiting().size - count
   expect sheet.runs_on(march(2)) == before.runs_on(march(2))
   kept = kept_ids(sheet)
@@ -162,7 +164,7 @@ test "a repair that fits by hand is slotted in, in time if it can be, and as che
   for stop in before.waiting() {
     by_hand = best_by_hand(before, stop.id) else continue
     var sheet = copy before
-    expect slot_in(edit sheet, stop.id, march(1))
+    expect slot_in(edit sheet, stop.id, march(1), noon(1))
     is_missed = not kept_ids(sheet).has(stop.id)
     expect (is_missed, total_minutes(sheet) - total_minutes(before)) <= by_hand
   }

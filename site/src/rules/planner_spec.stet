@@ -1,12 +1,12 @@
 // What the planner is proved against. None of this is built into the page.
 import time { Date }
 import ./city { City }
-import ./hours { minutes_per_day }
+import ./hours { Now, minutes_per_day }
 import ./planner { Plan }
 import ./run_spec { has_no_flag, has_same_work, is_estimate, stops_of }
 import ./runs { Run, Visit }
 import ./sheet { Sheet }
-import ./sheet_spec { in_run, inserted, keeps_reports }
+import ./sheet_spec { in_run, inserted, is_over, keeps_reports }
 import ./stops { Slot, Stop, Work }
 import ./trucks { Crew }
 
@@ -50,6 +50,13 @@ pub spec fn only_fills(was: Sheet, now: Sheet, day: Date) -> Bool {
       slot = Slot { crew: crew.id, day }
       is_filled_from(in_run(was.stops, slot), in_run(now.stops, slot), crew, was.city, day)
     })
+}
+
+// No work is given to a crew that has gone home.
+pub spec fn spares_ended_runs(before: Sheet, after: Sheet, now: Now) -> Bool {
+  every slot: Slot {
+    if is_over(slot, before.crews, now) { in_run(after.stops, slot) == in_run(before.stops, slot) }
+  }
 }
 
 pub proof fn fills_add_up(first: Sheet, second: Sheet, third: Sheet, day: Date) {

@@ -5,6 +5,7 @@ import ./jobs { Job }
 import ./run_spec { has_no_flag }
 import ./runs { Visit }
 import ./sheet { Sheet }
+import ./sheet_spec { is_over }
 import ./stops { Slot, Stop }
 
 pub type Outlook =
@@ -21,20 +22,13 @@ pub type Verdict = missed | open | kept | closed
 
 pub data Promise { stop: Stop, job: Job, outlook: Outlook, verdict: Verdict }
 
-// A run is over once its day has gone and its crew's shift has ended, which may be after midnight.
-spec fn is_over(slot: Slot, sheet: Sheet, now: Now) -> Bool {
-  minute = (now.day.day_number() - slot.day.day_number()) * minutes_per_day + now.minute
-  minute >= minutes_per_day
-    and (every crew in sheet.crews { crew.id != slot.crew or minute >= crew.shift.end() })
-}
-
 // The verdict is the one that the stop's own run and its reports' dates call for. A run that's
 // still to be driven settles it, and without one only the date does.
 spec fn has_right_verdict(promise: Promise, sheet: Sheet, now: Now) -> Bool {
   Promise { stop, job, verdict, .. } = promise
   if stop.repaired_on is not none { return verdict == :closed }
   if stop.slot is some(slot)
-      and not is_over(slot, sheet, now)
+      and not is_over(slot, sheet.crews, now)
       and sheet.crew(slot.crew) is some(crew) {
     return any visit in sheet.run(crew, slot.day).visits {
       is_in_time = every report in job.reports {
@@ -82,7 +76,7 @@ fn judge(sheet: Sheet, stop: Stop, job: Job, now: Now) -> Promise {
   claim (result.verdict == :kept)
     == (not stop.is_repaired()
       and stop.slot is some(slot)
-      and not is_over(slot, sheet, now)
+      and not is_over(slot, sheet.crews, now)
       and sheet.planned_visit(stop) is some(visit)
       and not (visit.is_short or visit.is_cold or visit.is_overtime)
       and visit.broken_rule is none
@@ -100,7 +94,7 @@ fn judge(sheet: Sheet, stop: Stop, job: Job, now: Now) -> Promise {
 
   // The page asks what became of just these.
   claim (result.outlook is :unconfirmed(_))
-    == (not stop.is_repaired() and stop.slot is some(slot) and is_over(slot, sheet, now))
+    == (not stop.is_repaired() and stop.slot is some(slot) and is_over(slot, sheet.crews, now))
 
   outlook = outlook_for(sheet, stop, now)
   Promise { stop, job, outlook, verdict: verdict_on(outlook, job.promised(), now.day) }
@@ -125,6 +119,16 @@ pub fn review(sheet: Sheet, now: Now) -> List<Promise> {
     if not promise.stop.is_repaired()
         and (any report in promise.job.reports { report.promised < now.day }) {
       promise.verdict == :missed
+    }
+  }
+
+  // No repair is planned in time in a run whose crew has gone home.
+  claim every promise in result {
+    every crew in sheet.crews {
+      if promise.verdict == :kept and promise.stop.slot is some(slot) and slot.crew == crew.id {
+        now.day.day_number() * minutes_per_day + now.minute
+          < slot.day.day_number() * minutes_per_day + crew.shift.end()
+      }
     }
   }
 

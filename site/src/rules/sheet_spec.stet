@@ -1,6 +1,8 @@
 // The words in which a sheet's edits are claimed. None of this is built into the page.
+import ./hours { Now, minutes_per_day }
 import ./jobs { Report }
 import ./stops { Slot, Stop }
+import ./trucks { Crew }
 
 // How many times a report is on the sheet.
 pub spec fn copies(stops: [Stop], report: Report) -> Int {
@@ -32,6 +34,14 @@ pub spec fn closes_none(was: [Stop], now: [Stop]) -> Bool {
 
 // A repair that's still to be made.
 pub spec fn is_unmade(stop: Stop) -> Bool { stop.work is :repair(_) and stop.repaired_on is none }
+
+// A run is over from the minute that its crew's shift ends, which may be after midnight. If its
+// crew has been removed, it's over once its day has gone.
+pub spec fn is_over(slot: Slot, crews: [Crew], now: Now) -> Bool {
+  minute = (now.day.day_number() - slot.day.day_number()) * minutes_per_day + now.minute
+  if crews.all(crew => crew.id != slot.crew) { return minute >= minutes_per_day }
+  any crew in crews { crew.id == slot.crew and minute >= crew.shift.end() }
+}
 
 // One crew's stops for one day, in order.
 pub spec fn in_run(stops: [Stop], slot: Slot) -> [Stop] { stops.filter(stop => stop.slot == slot) }
