@@ -11,7 +11,6 @@ A dispatch sheet that puts reported potholes into crews' runs, and checks the as
 
 SPEC.md doesn't settle these. Each says what the page does today, and what it could do instead.
 
-1. **Should today's plan know the time?** A run is timed from the start of its shift. So at 20:00 a repair can be slotted into a shift that ended at 15:00, and counts as planned in time until midnight. Such a shift could be closed to the planner, and its unticked repairs asked about at once.
 2. **Should a merge keep the sooner run even if that's flagged, or is over and wasn't ticked off?** It does, so a repair can leave today's job sheet and its promise become missed. It could keep the run that will make the repair.
 3. **Is a repair that no crew could ever make a missed promise?** One that's larger than every truck, or in a road that's never free, is still to plan until it's due. It could be listed as missed at once.
 4. **Should the offered refill weigh promised dates?** It weighs only flags, so on a night shift it can push a repair past midnight and its date, where another refill wouldn't. The card then says "late". The offer could warn first.
@@ -38,8 +37,9 @@ The last 100 edits can be undone, with the button or Ctrl+Z, until you reload or
 - **A repair is flagged if any part of it falls in hours when its road must stay open.** One minute is enough, but ending just as those hours begin is fine. They're the same every day, and may cross midnight. A crew can be told to wait for the lane, while its mix cools.
 - **A crew has to be back by the end of its shift.** A stop is flagged if it couldn't be from there, and that goes for a refill too.
 - **A refill is offered** before the stop where the mix gives out, and never ahead of a repair that's been ticked off. A fresh load before the first stop can save a crew that then waits for a lane. It wastes a truckload, so it's offered only if no later place does as well.
-- **Filling the runs only adds to them,** and not on a day that has gone. It leaves a run with no flag or else as it was, and never makes another repair late. Each repair goes where it meets its own date, if it can, and then where it adds the least time.
-- **A promise will be missed** if its repair ends on a later date, or is flagged, or is due by today and has no run. One that has no run and is due later is listed as still to plan. A past run counts only for what's been ticked off, and a night run isn't past until its shift ends.
+- **A run is over from the minute that its crew's shift ends,** even on its own day, and a night run goes on past midnight. From then on its repairs count only if they're ticked off, and the page asks about the others.
+- **Filling the runs only adds to them,** and never to a run that's over, or on a day that has gone. It leaves a run with no flag or else as it was, and never makes another repair late. Each repair goes where it meets its own date, if it can, and then where it adds the least time.
+- **A promise will be missed** if its repair ends on a later date, or is flagged, or is due by today and has no run. One that has no run and is due later is listed as still to plan. An unticked repair in a run that's over counts as having no run.
 - **Forgetting finished repairs** drops a past run only once none of its repairs is left to tick off.
 
 The estimates are simple. The city is a grid from A1 to L16 with one plant, and each block takes the same time to drive. Trucks are always loaded full. A hole is cut square and filled at 2,400 kg a cubic meter, which takes 12 minutes and one more for each 8 kg. A run's times count from the start of its shift, whatever the time is now.

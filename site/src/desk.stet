@@ -8,6 +8,7 @@ import ./rules/hours { Now, minutes_per_day }
 import ./rules/promises { review }
 import ./rules/refills { best_fit }
 import ./rules/sheet { Sheet }
+import ./rules/stops { Slot }
 
 fn local_now() -> Now {
   moment = Clock.now()
@@ -15,7 +16,7 @@ fn local_now() -> Now {
   Now { day: time.date(local), minute: local.ms().floor_div(1m.ms()).floor_mod(minutes_per_day) }
 }
 
-pub var now = local_now()
+var now = local_now()
 pub live today = @now.day
 pub var day = local_now().day
 var opened_id: Int? = none
@@ -34,6 +35,9 @@ pub live opened = @all_promises.first_where(promise => promise.stop.id == @opene
 
 // No crew would be sent to a repair that's slotted into a day that has gone.
 pub live day_to_plan: Date? = if @day < @today { none } else { @day }
+
+pub live have_shifts_ended = not @sheet.crews.is_empty()
+  and @sheet.crews.all(crew => @sheet.is_over(Slot { crew: crew.id, day: @day }, @now))
 
 pub live is_example = @saved.found is none
 pub live is_unreadable = @saved.is_unreadable
@@ -64,12 +68,18 @@ pub fn redo_change() {
 pub fn show_day(chosen: Date) { @day = chosen }
 pub fn open_job(id: Int?) { @opened_id = id }
 
-// A dispatcher may leave the page open overnight.
+// Timers stop while a computer sleeps, so an edit that depends on the time looks for itself.
+pub fn read_clock() -> Now {
+  later = local_now()
+  if @day == @today { @day = later.day }
+  @now = later
+  later
+}
+
+// A dispatcher may leave the page open overnight, and a shift ends as a minute begins.
 task follow_the_clock {
   loop {
-    await sleep(1m)
-    later = local_now()
-    if @day == @today { @day = later.day }
-    @now = later
+    await sleep(1m - Duration.from_ms(Clock.now().ms().floor_mod(1m.ms())))
+    _ = read_clock()
   }
 }

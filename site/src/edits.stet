@@ -25,14 +25,14 @@ pub fn add_refill(kind: Refill, slot: Slot, before: Int? = none) {
 
 // The planner works on the day that's shown.
 pub fn slot_in(id: Int) -> Bool {
+  now = desk.read_clock()
   day = desk.day_to_plan else return false
-  now = desk.now
   change(sheet => planner.slot_in(edit sheet, id, day, now))
 }
 
 pub fn fill_day() -> Int {
+  now = desk.read_clock()
   day = desk.day_to_plan else return 0
-  now = desk.now
   change(sheet => planner.fill_day(edit sheet, day, now))
 }
 

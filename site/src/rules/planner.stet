@@ -118,7 +118,8 @@ fn is_late(visit: Visit, day: Date) -> Bool {
   visit.stop.work is :repair(job) and visit.end_day(day) > job.promised()
 }
 
-// Gives a waiting repair to the crew that it costs the least. Returns false if none has room.
+// Gives a waiting repair to the crew that it costs the least, of those whose shifts haven't ended.
+// Returns false if none has room.
 pub fn slot_in(edit sheet: Sheet, id: Int, day: Date, now: Now) -> Bool {
   claim if not result { identical(sheet, old sheet) }
   claim if result {
@@ -133,6 +134,7 @@ pub fn slot_in(edit sheet: Sheet, id: Int, day: Date, now: Now) -> Bool {
   if not stop.is_waiting() { return false }
   runs = sheet.runs_on(day)
   offers = runs.filter_map(run => {
+    if sheet.is_over(Slot { crew: run.crew.id, day }, now) { return none }
     plan = try with_repair(run, stop, day, sheet.city)
     (plan.cost(run, stop, day), plan)
   })

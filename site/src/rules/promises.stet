@@ -44,16 +44,10 @@ spec fn has_right_verdict(promise: Promise, sheet: Sheet, now: Now) -> Bool {
   verdict == (if is_due { :missed } else { :open })
 }
 
-// A night shift that began on an earlier day may not have ended.
-fn is_crew_out(sheet: Sheet, slot: Slot, now: Now) -> Bool {
-  crew = sheet.crew(slot.crew) else return false
-  time.days_between(slot.day, now.day) * minutes_per_day + now.minute < crew.shift.end()
-}
-
 fn outlook_for(sheet: Sheet, stop: Stop, now: Now) -> Outlook {
   if stop.repaired_on is some(day) { return :repaired(day) }
   slot = stop.slot else return :waiting
-  if slot.day < now.day and not is_crew_out(sheet, slot, now) { return :unconfirmed(slot.day) }
+  if sheet.is_over(slot, now) { return :unconfirmed(slot.day) }
   visit = sheet.planned_visit(stop) else return :waiting
   if visit.is_flagged() { :flagged(slot.day, visit) } else { :planned(visit.end_day(slot.day)) }
 }

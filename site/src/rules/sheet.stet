@@ -5,6 +5,7 @@
 import json { Json }
 import time { Date }
 import ./city { City }
+import ./hours { Now, minutes_per_day }
 import ./jobs { Job, Report }
 import ./run_spec { is_estimate, stops_of }
 import ./runs { Run, Visit, estimate }
@@ -98,6 +99,13 @@ pub fn Sheet.crew(self, id: Int) -> Crew? {
   claim if result is some(crew) { @crews.has(crew) }
 
   @crews.first_where(crew => crew.id == id)
+}
+
+pub fn Sheet.is_over(self, slot: Slot, now: Now) -> Bool {
+  claim result == sheet_spec.is_over(slot, @crews, now)
+
+  ends = @crew(slot.crew)?.shift.end() else minutes_per_day
+  time.days_between(slot.day, now.day) * minutes_per_day + now.minute >= ends
 }
 
 pub fn Sheet.run(self, crew: Crew, day: Date) -> Run {

@@ -10,10 +10,13 @@ import ./day_picker { DayPicker }
 import ./duplicate_review { DuplicateReview }
 import ./new_report { NewReportButton }
 import ./past_runs { PastRuns }
+import ./words
 
 fn fill_runs() {
   count = edits.fill_day()
-  if count == 0 {
+  if count == 0 and desk.have_shifts_ended {
+    toasts.show(words.shifts_ended, kind: :warning)
+  } else if count == 0 {
     toasts.show("No run can take a waiting repair and be free of flags.", kind: :warning)
   } else {
     toasts.show(

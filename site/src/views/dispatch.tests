@@ -2,6 +2,7 @@ import test_tabs { css }
 import ../pages { busy_day, evening, go_to, open_sheet }
 import ../rules/fixtures { ana, report, sheet_of }
 import ../rules/grid { Corner }
+import ../rules/hours { Hours }
 import ../rules/jobs { Report }
 import ../rules/trucks { Crew }
 
@@ -64,4 +65,17 @@ test "a shift that has ended takes no more work, but one that's still to come do
   expect tab.texts(css(".crew-2 .timing b")) == ["21:02–21:44"]
   go_to(tab, "Promises")
   expect tab.texts(css(".stats dd")) == ["0", "0", "1", "0"]
+}
+
+test "the shifts aren't said to have ended while one hasn't, or if there are none" with test_tabs {
+  var sheet = sheet_of([report(1, depth_cm: 30)])
+  if each(false, true) {
+    sheet.remove_crew(1)
+  } else {
+    sheet.add_crew(Crew { ..ana, shift: Hours { from: 1260, to: 300 } })
+  }
+
+  tab = open_sheet(sheet, zone: evening)
+  tab.click("Fill the runs")
+  expect tab.is_visible("No run can take a waiting repair and be free of flags.")
 }

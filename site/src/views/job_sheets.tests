@@ -41,7 +41,7 @@ test "the next morning, what wasn't ticked off is settled either way" {
   tab.click("Repaired #1 Alder St at 2nd Ave")
   go_to(tab, "Dispatch")
   wait(62m)
-  expect tab.has_text(css(".notice"), "earlier days: 2 repairs.")
+  expect tab.has_text(css(".notice"), "shifts that have ended: 2 repairs.")
   tab.click(answer)
   expect tab.count(css(".notice")) == 0
   go_to(tab, "Promises")

@@ -1,4 +1,4 @@
-// Asks what became of earlier days' repairs, which would otherwise be on no one's board.
+// Asks what became of the repairs in runs that are over, since no crew will go to them now.
 import ../desk
 import ../edits
 
@@ -10,7 +10,7 @@ pub view PastRuns() {
   if @ids.is_empty() { return }
   <div class="notice row">
     <span>
-      "Not ticked off from earlier days: {@ids.size.with_noun("repair", "repairs")}. Tick each on its job sheet, or settle them together."
+      "Not ticked off from shifts that have ended: {@ids.size.with_noun("repair", "repairs")}. Tick each on its job sheet, or settle them together."
     </span>
     <button class="small end" on.click={edits.set_repaired(@ids, true)}>"All repaired"</button>
     <button class="small" on.click={edits.put_back(@ids)}>"Back to waiting"</button>

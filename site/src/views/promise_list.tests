@@ -80,9 +80,10 @@ test "a run is over from the minute that its shift ends, without a reload" {
   var sheet = sheet_of([report(1, at: "A2", due: 1), report(2, at: "A5", due: 3)])
   for id in 1..=2 { sheet.move_stop(id, ana_on(1)) }
 
-  // The page is opened partway through a minute, and looked at just either side of 15:00.
-  wait(30s)
+  // The page is loaded partway through a minute, and looked at just either side of 15:00.
   tab = open_sheet(sheet, zone: afternoon)
+  wait(30s)
+  tab.reload()
   go_to(tab, "Promises")
   wait(14m + 25s)
   expect tab.texts(css(".stats dd")) == ["0", "0", "2", "0"]

@@ -9,7 +9,10 @@ import ../rules/stops { Slot, Stop }
 import ./words
 
 fn find_slot(id: Int) {
-  if not edits.slot_in(id) {
+  if edits.slot_in(id) { return }
+  if desk.have_shifts_ended {
+    toasts.show(words.shifts_ended, kind: :warning)
+  } else {
     toasts.show("No run on this day can take it and be free of flags.", kind: :warning)
   }
 }
