@@ -1,6 +1,8 @@
-import test_tabs { css, wait }
-import ../pages { busy_day, open_sheet }
-import ../rules/fixtures { report }
+import test_tabs { BrowserTab, css, in_row, wait }
+import ../pages { busy_day, go_to, open_sheet, tuesday }
+import ../rules/fixtures { ana_on, march, report, sheet_of }
+import ../rules/hours { days_after }
+import ../rules/stops { Slot }
 
 with test_tabs
 
@@ -40,4 +42,48 @@ test "a correction that's being typed outlasts the minute's new look at the prom
   wait(2m)
   tab.click("Save")
   expect tab.texts(css(".job dd"))[0] == "264 kg"
+}
+
+fn merge_from(tab: BrowserTab, number: Int, other: Int) {
+  go_to(tab, "Reports")
+  tab.click(in_row("#{number}", css(".link")))
+  tab.click("Merge with #{other}")
+  tab.click("Close")
+}
+
+test "a merge leaves the job with the crew that's out, and not in a run that's over" {
+  var sheet = sheet_of([report(1, at: "A2", due: 1), report(2, at: "A2", due: 1)])
+  sheet.move_stop(1, Slot { crew: 1, day: days_after(march(1), -1) })
+  sheet.move_stop(2, ana_on(1))
+  tab = open_sheet(sheet)
+  (number, other) = each((1, 2), (2, 1))
+  merge_from(tab, number, other)
+  go_to(tab, "Promises")
+  expect tab.texts(css(".stats dd")) == ["0", "0", "1", "0"]
+  go_to(tab, "Dispatch")
+  expect tab.texts(css(".timing b")) == ["07:02–07:44"]
+}
+
+test "a merge leaves a flagged place for a later one, but only if that keeps the promise" {
+  (due, counts, on_tuesday) = each((2, "0 0 3 0", "07:14–07:56"), (1, "1 0 2 0", ""))
+  var sheet = sheet_of([
+    report(1, at: "A2", due: 2),
+    report(2, at: "A5", due: 2),
+    report(3, at: "A8", due: due),
+    report(4, at: "A8", due: 2),
+  ])
+  for id in 1..=3 { sheet.move_stop(id, ana_on(1)) }
+  sheet.move_stop(4, ana_on(2))
+  tab = open_sheet(sheet)
+  (number, other) = each((3, 4), (4, 3))
+  merge_from(tab, number, other)
+  go_to(tab, "Promises")
+  expect tab.texts(css(".stats dd")).join(" ") == counts
+  if due == 1 {
+    expect tab.texts(css(".missed .plan")) == ["Ana, today: Mix runs out, 220 kg short"]
+  }
+
+  go_to(tab, "Dispatch")
+  tab.click(tuesday)
+  expect tab.texts(css(".timing b")).join(" ") == on_tuesday
 }
