@@ -8,4 +8,7 @@ limits site
   only site/src/edits, site/src/rules/ may use site/src/rules/planner.slot_in
   only site/src/edits, site/src/rules/ may use site/src/rules/planner.fill_day
 
+  // A view can't choose a merged job's place for itself.
+  only site/src/rules/ may use site/src/rules/sheet.Sheet.merge_into
+
 ui site/

@@ -1,6 +1,7 @@
 // The edits that views make to the saved sheet. Each is one step for Undo.
 import ./desk { change }
 import ./rules/jobs { Report }
+import ./rules/merging
 import ./rules/planner
 import ./rules/promises { tick_off }
 import ./rules/stops { Slot }
@@ -8,12 +9,16 @@ import ./rules/trucks { Crew, Refill }
 
 pub fn correct_report(id: Int, report: Report) { change(sheet => sheet.correct_report(id, report)) }
 pub fn remove_report(id: Int, number: Int) { change(sheet => sheet.remove_report(id, number)) }
-pub fn merge(first: Int, second: Int) { change(sheet => sheet.merge(first, second)) }
 pub fn split_off(id: Int, number: Int) { change(sheet => sheet.split_off(id, number)) }
 pub fn set_waits(id: Int, waits: Bool) { change(sheet => sheet.set_waits_for_lane(id, waits)) }
 pub fn set_refill(id: Int, kind: Refill) { change(sheet => sheet.set_refill(id, kind)) }
 pub fn save_crew(crew: Crew) { change(sheet => sheet.save_crew(crew)) }
 pub fn remove_crew(id: Int) { change(sheet => sheet.remove_crew(id)) }
+
+pub fn merge(first: Int, second: Int) {
+  now = desk.read_clock()
+  change(sheet => merging.merge(edit sheet, first, second, now))
+}
 
 pub fn move_stop(id: Int, slot: Slot?, before: Int? = none) {
   change(sheet => sheet.move_stop(id, slot, before: before))

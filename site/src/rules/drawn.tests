@@ -1,10 +1,11 @@
 // A sheet as a dispatcher might leave it, built from generated edits. There are few crews, days and
 // roads, and modest holes, so that edits meet one another and most runs have room for more.
-import ./fixtures { ana, march, report, sheet_of }
+import ./fixtures { ana, march, noon, report, sheet_of }
 import ./grid { Along, Corner, Place }
 import ./hours { Hours, minutes_per_day }
 import ./jobs { Report }
 import ./lanes { KeepOpen }
+import ./merging { merge }
 import ./promises { tick_off }
 import ./sheet { Sheet }
 import ./stops { Slot }
@@ -60,7 +61,7 @@ fn id_of(sheet: Sheet, pick: Pick) -> Int { sheet.stops[pick % sheet.stops.size]
 
 fn apply(edit sheet: Sheet, change: Edit) {
   match change {
-    :merge(first, second) => sheet.merge(id_of(sheet, first), id_of(sheet, second))
+    :merge(first, second) => merge(edit sheet, id_of(sheet, first), id_of(sheet, second), noon(1))
     :split_off(pick) => if sheet.job(id_of(sheet, pick)) is some(job) {
       sheet.split_off(id_of(sheet, pick), job.number())
     }

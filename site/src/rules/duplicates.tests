@@ -14,7 +14,7 @@ test "a pair that's kept apart isn't offered again, even after one of them is me
   var sheet = sheet_of([report(1), report(2), report(3)])
   keep_apart(edit sheet, likely_pairs(sheet)[0])
   expect pair_ids(sheet) == [(1, 3), (2, 3)]
-  sheet.merge(3, 1)
+  sheet.merge_into(3, 1)
   expect pair_ids(sheet) == []
 }
 

@@ -94,6 +94,11 @@ fn judge(sheet: Sheet, stop: Stop, job: Job, now: Now) -> Promise {
   Promise { stop, job, outlook, verdict: verdict_on(outlook, job.promised(), now.day) }
 }
 
+pub fn is_planned_in_time(sheet: Sheet, id: Int, now: Now) -> Bool {
+  stop = sheet.stop(id) else return false
+  stop.work is :repair(job) and judge(sheet, stop, job, now).verdict == :kept
+}
+
 // A promise for each job, with the earliest first.
 pub fn review(sheet: Sheet, now: Now) -> List<Promise> {
   claim result.size == sheet.stops.count(stop => stop.is_repair())

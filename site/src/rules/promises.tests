@@ -1,5 +1,6 @@
 import ./fixtures { ana, ana_on, march, noon, report, sheet_of }
 import ./hours { Hours }
+import ./merging { merge }
 import ./stops { Slot }
 import ./trucks { Crew }
 
@@ -29,7 +30,7 @@ test "a flagged repair keeps no promise, however early its run is" {
 test "a merge can make a planned repair late" {
   var sheet = sheet_of([report(1, due: 10), report(2, due: 6)])
   sheet.move_stop(1, ana_on(8))
-  sheet.merge(1, 2)
+  merge(edit sheet, 1, 2, noon(5))
   expect verdicts(sheet, 5) == [:missed]
 }
 
@@ -77,6 +78,6 @@ test "a merge of two repairs on one day keeps the run that gets there first" {
   sheet.move_stop(2, ana_on(1))
   expect verdicts(sheet, 1) == [:missed, :kept]
   (first, second) = each((1, 2), (2, 1))
-  sheet.merge(first, second)
+  merge(edit sheet, first, second, noon(1))
   expect verdicts(sheet, 1) == [:kept]
 }

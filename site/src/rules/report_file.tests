@@ -12,7 +12,7 @@ test "a report reads back, and isn't added a second time" (any_report: Report) {
 test "every report of a merged job is exported, and none of them is imported again" {
   unmerged = sheet_of([report(1), report(2, due: 3)])
   var merged = copy unmerged
-  merged.merge(1, 2)
+  merged.merge_into(1, 2)
   expect write(merged) == write(unmerged)
   expect add_to(edit merged, write(unmerged)) == Imported { added: 0, skipped: 2 }
 }

@@ -138,16 +138,6 @@ pub fn Sheet.planned_visit(self, stop: Stop) -> Visit? {
   @run(try @crew(slot.crew), slot.day).visits.first_where(visit => visit.stop.id == stop.id)
 }
 
-// Whether a stop is in an earlier day's run than the other, or starts earlier on the same day.
-fn Sheet.is_sooner(self, stop: Stop, other: Stop) -> Bool {
-  mine = stop.slot else return false
-  theirs = other.slot else return true
-  if mine.day != theirs.day { return mine.day < theirs.day }
-  @planned_visit(stop) is some(one)
-    and @planned_visit(other) is some(two)
-    and one.starts < two.starts
-}
-
 // The repairs that are in no run, with the earliest promise first.
 pub fn Sheet.waiting(self) -> List<Stop> {
   claim is_permutation(result, @stops.filter(stop => is_unmade(stop) and stop.slot is none))
@@ -222,41 +212,31 @@ pub fn Sheet.remove_report(edit self, id: Int, number: Int) {
   }
 }
 
-// Makes two jobs one, which stays in whichever of their places is sooner. A job that has been
-// repaired isn't merged, since a new report there may mean that the patch has failed.
-pub fn Sheet.merge(edit self, first: Int, second: Int) {
-  claim @stops.filter(stop => stop.id != first and stop.id != second)
-    == old @stops.filter(stop => stop.id != first and stop.id != second)
+// Makes two jobs one, in the place of the stop that stays. A job that has been repaired isn't
+// merged, since a new report there may mean that the patch has failed.
+pub fn Sheet.merge_into(edit self, stays: Int, goes: Int) {
+  claim @stops.filter(stop => stop.id != stays and stop.id != goes)
+    == old @stops.filter(stop => stop.id != stays and stop.id != goes)
   claim keeps_reports(old @stops, @stops)
-  claim if first != second
-      and old @open_job(first) is some(a)
-      and old @open_job(second) is some(b) {
+  claim if stays != goes and old @open_job(stays) is some(a) and old @open_job(goes) is some(b) {
     @stops.sum(stop => stop.kg()) == old @stops.sum(stop => stop.kg()) - min(a.kg(), b.kg())
-      and (any stop in @stops {
-        stop.work is :repair(job)
-          and (job.reports == a.reports + b.reports or job.reports == b.reports + a.reports)
-      })
+      and @stop(goes) is none
+      and @stop(stays) is some(stop)
+      and stop.slot == old @stop(stays)?.slot
+      and stop.work is :repair(job)
+      and job.reports == a.reports + b.reports
+  } else {
+    identical(self, old self)
   }
 
-  // Neither repair is put off, or taken out of the runs.
-  claim every was in old @stops {
-    if (was.id == first or was.id == second) and was.slot is some(planned) {
-      any now in @stops {
-        (now.id == first or now.id == second) and now.slot is some(slot) and slot.day <= planned.day
-      }
-    }
-  }
-
-  (some(one), some(other)) = (@position(first), @position(second)) else return
-  if one == other { return }
-  (stays, goes) = if @is_sooner(@stops[other], @stops[one]) { (other, one) } else { (one, other) }
-
-  (some(staying), some(going)) = (@stops[stays].open_job(), @stops[goes].open_job()) else return
+  (some(at), some(from)) = (@position(stays), @position(goes)) else return
+  if at == from { return }
+  (some(staying), some(going)) = (@stops[at].open_job(), @stops[from].open_job()) else return
   merged = staying.merged_with(going)
   proof stays_well_numbered(staying, going, merged, @next_report)
-  @stops[stays].work = :repair(merged)
-  proof sheet_spec.filter_without(@stops, goes, stop => stop.id != first and stop.id != second)
-  _ = @stops.remove(goes)
+  @stops[at].work = :repair(merged)
+  proof sheet_spec.filter_without(@stops, from, stop => stop.id != stays and stop.id != goes)
+  _ = @stops.remove(from)
 }
 
 // Takes a report out of a merged job, to wait as a job of its own.

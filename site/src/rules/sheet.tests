@@ -1,6 +1,7 @@
 import json
 import ./drawn { DrawnSheet }
-import ./fixtures { ana, ana_on, march, report, sheet_of }
+import ./fixtures { ana, ana_on, march, noon, report, sheet_of }
+import ./merging { merge }
 
 fn run_ids(sheet: Sheet, day: Int) -> List<Int> {
   sheet.run(ana, march(day)).stops().map(stop => stop.id)
@@ -46,7 +47,7 @@ test "whatever the edits, the sheet that's saved reads back" (drawn: DrawnSheet)
 
 test "a sheet isn't read if two reports share a number, or two crews an id" {
   var sheet = sheet_of([report(1), report(2), report(3)])
-  sheet.merge(1, 2)
+  sheet.merge_into(1, 2)
   sheet.add_crew(ana)
   text = json.encode(sheet)
   expect json.try_decode<Sheet>(text) == sheet
@@ -60,54 +61,18 @@ test "a sheet isn't read if two reports share a number, or two crews an id" {
   expect json.try_decode<Sheet>(text.replace(sound, damaged)) is none
 }
 
-test "merging two planned repairs keeps the sooner, whichever is named first" {
-  var sheet = sheet_of([report(1, due: 3), report(2, depth_cm: 5)])
-  sheet.move_stop(1, ana_on(5))
-  sheet.move_stop(2, ana_on(2))
-  (first, second) = each((1, 2), (2, 1))
-  sheet.merge(first, second)
-  expect run_ids(sheet, 2) == [2] and run_ids(sheet, 5) == []
-  expect sheet.job(2)?.promised() == march(3)
-  expect sheet.run(ana, march(2)).visits[0].departure.load.kg == 260
-}
-
-// The day and the minute for which each unmade repair is planned, by its stop's id.
-fn timetable(sheet: Sheet) -> Map<Int, (Int, Int)> {
-  var times = Map<Int, (Int, Int)>()
-  for day in 1..=2 {
-    for visit in sheet.runs_on(march(day)).flat_map(run => run.visits) {
-      if visit.stop.is_open() { times[visit.stop.id] = (day, visit.starts) }
-    }
-  }
-
-  times
-}
-
-test "a merged job stays in the place that was planned first" (drawn: DrawnSheet) {
-  before = drawn.sheet()
-  times = timetable(before)
-  for first, one in times {
-    for second, other in times {
-      var sheet = copy before
-      sheet.merge(first, second)
-      stays = if sheet.stop(first) is none { other } else { one }
-      expect stays <= one and stays <= other
-    }
-  }
-}
-
 test "a job can't be merged with itself, a refill or one that has gone" {
   var sheet = sheet_of([report(1)])
   sheet.add_refill(:fresh, ana_on(1))
   before = sheet
-  sheet.merge(1, each(1, 2, 3))
+  merge(edit sheet, 1, each(1, 2, 3), noon(1))
   expect sheet == before
 }
 
 test "a report that's split off or deleted takes its size and its date with it" {
   var sheet = sheet_of([report(1, depth_cm: 5), report(2, due: 3)])
   sheet.move_stop(1, ana_on(1))
-  sheet.merge(2, 1)
+  merge(edit sheet, 2, 1, noon(1))
   is_split = each(true, false)
   if is_split { sheet.split_off(1, 2) } else { sheet.remove_report(1, 2) }
   expect sheet.job(1) == Job(report(1, depth_cm: 5)) and run_ids(sheet, 1) == [1]
@@ -119,7 +84,7 @@ test "a repair that's been made can't be merged, or leave its run" {
   sheet.move_stop(1, ana_on(1))
   sheet.set_repaired(1, march(1))
   before = sheet
-  sheet.merge(2, 1)
+  merge(edit sheet, 2, 1, noon(1))
   sheet.move_stop(1, none)
   sheet.move_stop(1, ana_on(2))
   expect sheet == before
