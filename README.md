@@ -11,7 +11,6 @@ A dispatch sheet that puts reported potholes into crews' runs, and checks the as
 
 SPEC.md doesn't settle these. Each says what the page does today, and what it could do instead.
 
-2. **Should a merge keep the sooner run even if that's flagged, or is over and wasn't ticked off?** It does, so a repair can leave today's job sheet and its promise become missed. It could keep the run that will make the repair.
 3. **Is a repair that no crew could ever make a missed promise?** One that's larger than every truck, or in a road that's never free, is still to plan until it's due. It could be listed as missed at once.
 4. **Should the offered refill weigh promised dates?** It weighs only flags, so on a night shift it can push a repair past midnight and its date, where another refill wouldn't. The card then says "late". The offer could warn first.
 5. **Should the planner add to a run in which a flagged repair has been ticked off?** It doesn't, for the rest of that day. It could ignore the flags on finished work.
@@ -32,7 +31,7 @@ The last 100 edits can be undone, with the button or Ctrl+Z, until you reload or
 
 ## The rules
 
-- **Merged reports use asphalt once, and keep the earliest promised date.** The largest reported size counts. The job stays in the sooner of the two runs, or on one day where it was to start first, and answers to the lane hours of every road that its reports name.
+- **Merged reports use asphalt once, and keep the earliest promised date.** The largest reported size counts. The job answers to the lane hours of every road that its reports name. If only one was in a run, the job stays there. If both were, it takes a run that isn't over, then a place where the merged job is planned in time, and then the sooner place.
 - **A refill resets the cooling clock only for a fresh load,** which replaces what's in the truck. A top-up fills the truck and leaves the clock running, even if the estimate has the truck empty by then. Mix has to be hot until the repair ends.
 - **A repair is flagged if any part of it falls in hours when its road must stay open.** One minute is enough, but ending just as those hours begin is fine. They're the same every day, and may cross midnight. A crew can be told to wait for the lane, while its mix cools.
 - **A crew has to be back by the end of its shift.** A stop is flagged if it couldn't be from there, and that goes for a refill too.

@@ -9,8 +9,10 @@ pub fn merge(edit sheet: Sheet, first: Int, second: Int, now: Now) {
   claim sheet == merged(old sheet, first, second) or sheet == merged(old sheet, second, first)
 
   // The promise is kept if either place would keep it.
-  claim if would_keep(old sheet, first, second, now) or would_keep(old sheet, second, first, now) {
-    is_planned_in_time(sheet, first, now) or is_planned_in_time(sheet, second, now)
+  claim if would_keep(old sheet, first, second, now) returns first_would {
+    if would_keep(old sheet, second, first, now) returns second_would {
+      if first_would or second_would { keeps_either(sheet, first, second, now) }
+    }
   }
 
   // Neither repair is taken out of the runs, or from a crew that's still to go to one that has gone
@@ -22,14 +24,18 @@ pub fn merge(edit sheet: Sheet, first: Int, second: Int, now: Now) {
           and (is_over(planned, sheet.crews, now) or not is_over(slot, sheet.crews, now))
           and (slot.day <= planned.day
             or (is_over(planned, sheet.crews, now) and not is_over(slot, sheet.crews, now))
-            or is_planned_in_time(sheet, stays, now))
+            or keeps_either(sheet, first, second, now))
       }
     }
   }
 
   (some(one), some(other)) = (sheet.stop(first), sheet.stop(second)) else return
-  (stays, goes) = if is_sooner(sheet, other, one) { (second, first) } else { (first, second) }
+  (stays, goes) = if is_better(sheet, other, one, now) { (second, first) } else { (first, second) }
   sheet.merge_into(stays, goes)
+}
+
+spec fn keeps_either(sheet: Sheet, first: Int, second: Int, now: Now) -> Bool {
+  any id in [first, second] { is_planned_in_time(sheet, id, now) }
 }
 
 fn merged(sheet: Sheet, stays: Int, goes: Int) -> Sheet {
@@ -43,10 +49,15 @@ fn would_keep(sheet: Sheet, stays: Int, goes: Int, now: Now) -> Bool {
   is_planned_in_time(merged(sheet, stays, goes), stays, now)
 }
 
-// Whether a stop is in an earlier day's run than the other, or starts earlier on the same day.
-fn is_sooner(sheet: Sheet, stop: Stop, other: Stop) -> Bool {
+// Of two runs, the better is the one that isn't over, then the one that would keep the promise, and
+// then the sooner.
+fn is_better(sheet: Sheet, stop: Stop, other: Stop, now: Now) -> Bool {
   mine = stop.slot else return false
   theirs = other.slot else return true
+  has_ended = sheet.is_over(mine, now)
+  if has_ended != sheet.is_over(theirs, now) { return not has_ended }
+  keeps = would_keep(sheet, stop.id, other.id, now)
+  if keeps != would_keep(sheet, other.id, stop.id, now) { return keeps }
   if mine.day != theirs.day { return mine.day < theirs.day }
   sheet.planned_visit(stop) is some(one)
     and sheet.planned_visit(other) is some(two)

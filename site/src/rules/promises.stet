@@ -95,6 +95,10 @@ fn judge(sheet: Sheet, stop: Stop, job: Job, now: Now) -> Promise {
 }
 
 pub fn is_planned_in_time(sheet: Sheet, id: Int, now: Now) -> Bool {
+  claim if result {
+    sheet.stop(id)?.slot is some(slot) and not is_over(slot, sheet.crews, now)
+  }
+
   stop = sheet.stop(id) else return false
   stop.work is :repair(job) and judge(sheet, stop, job, now).verdict == :kept
 }
