@@ -1,5 +1,5 @@
-import test_tabs { BrowserTab, css }
-import ../pages { busy_day, go_to, open_sheet }
+import test_tabs { BrowserTab, css, wait }
+import ../pages { busy_day, go_to, late_evening, open_sheet }
 import ../rules/fixtures { march, sheet_of }
 
 with test_tabs
@@ -38,4 +38,62 @@ test "the list can be searched, and the export leaves out what's repaired" {
   tab.click("Export open reports")
   expect tab.texts(css(".plan")) == ["Repaired today"]
   expect tab.downloads()[0].text().lines()[1..] == ["C3,street,100,5,2027-03-02,"]
+}
+
+const header = "position,along,width_cm,depth_cm,promised"
+
+// A file with a usual hole at each of these positions.
+fn file_of(positions: [Text]) -> Text {
+  "{header}\n{positions.map(position => "{position},street,100,10,2027-03-05").join("\n")}"
+}
+
+// Returns what the page then says.
+fn import_holes(tab: BrowserTab, positions: [Text]) -> Text {
+  go_to(tab, "Reports")
+  drop_file(tab, file_of(positions))
+  tab.texts(css(".notice")).join("")
+}
+
+test "a report that was corrected, deleted or forgotten isn't imported again" {
+  set_time_limit(120s)
+  tab = open_sheet(sheet_of([]), zone: late_evening)
+  expect import_holes(tab, ["A2", "C5", "E9"]) == "Added 3 reports."
+  tab.click("Alder St at 2nd Ave")
+  tab.click("Correct #1")
+  tab.type("Width (cm)", "80")
+  tab.click("Save")
+  tab.click("Close")
+  tab.click("Cedar St at 5th Ave")
+  tab.click("Delete #2")
+  tab.reload()
+  expect import_holes(tab, ["A2", "C5", "E9", "G12"])
+    == "Added 1 report, and skipped 3 already here or imported before."
+  expect tab.texts(css("tbody td:nth-child(3)")) == ["A2", "E9", "G12"]
+
+  go_to(tab, "Dispatch")
+  tab.click("Options for #3 Elm St at 9th Ave")
+  tab.click("Give to Ana")
+  go_to(tab, "Job sheets")
+  tab.click("Repaired #3 Elm St at 9th Ave")
+  wait(62m)
+  go_to(tab, "Setup")
+  tab.click("Forget finished repairs")
+  expect tab.is_visible("Forgot 1 finished repair from before today.")
+  expect import_holes(tab, ["A2", "C5", "E9", "G12"])
+    == "Added 0 reports, and skipped 4 already here or imported before."
+  expect tab.texts(css("tbody td:nth-child(3)")) == ["A2", "G12"]
+}
+
+test "a file is new again after the sheet is cleared or replaced, or its import is undone" {
+  (button, answer) = each(("Clear all reports", "Clear"), ("Load the example", "Replace"))
+  tab = open_sheet(sheet_of([]))
+  expect import_holes(tab, ["A2", "C5", "E9"]) == "Added 3 reports."
+  go_to(tab, "Setup")
+  tab.click(button)
+  tab.click(answer)
+  expect import_holes(tab, ["A2", "C5", "E9", "G12"]) == "Added 4 reports."
+  tab.click("Undo")
+  expect tab.count(css("tbody td", text: "G12")) == 0
+  expect import_holes(tab, ["A2", "C5", "E9", "G12"]) == "Added 4 reports."
+  expect tab.count(css("tbody td", text: "G12")) == 1
 }
