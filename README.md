@@ -15,7 +15,6 @@ SPEC.md doesn't settle these. Each says what the page does today, and what it co
 4. **Should the offered refill weigh promised dates?** It weighs only flags, so on a night shift it can push a repair past midnight and its date, where another refill wouldn't. The card then says "late". The offer could warn first.
 5. **Should the planner add to a run in which a flagged repair has been ticked off?** It doesn't, for the rest of that day. It could ignore the flags on finished work.
 6. **Should a past run keep its times?** It's estimated from today's crews and city, so changing a shift can change the date on which an unticked night repair is recorded. Its times could be saved as it ends.
-7. **How should an import know a report?** It skips a row only if the sheet has one just like it, so importing a file again brings back a report that was corrected, deleted or forgotten. It could go by the call center's own number. It also ignores any column that it doesn't know, such as "notes" for "note", and could name those.
 8. **Is one sheet in one browser enough?** A browser that's killed can lose a minute of edits, the later of two tabs' corrections to a report wins, and the export has no runs or merges. A sheet that can't be read is set aside under the storage key "sheet.unread", which the page can't restore. A backup file would cover most of that.
 
 ## Using it
@@ -39,6 +38,7 @@ The last 100 edits can be undone, with the button or Ctrl+Z, until you reload or
 - **A run is over from the minute that its crew's shift ends,** even on its own day, and a night run goes on past midnight. From then on its repairs count only if they're ticked off, and the page asks about the others.
 - **Filling the runs only adds to them,** and never to a run that's over, or on a day that has gone. It leaves a run with no flag or else as it was, and never makes another repair late. Each repair goes where it meets its own date, if it can, and then where it adds the least time.
 - **A promise will be missed** if its repair ends on a later date, or is flagged, or is due by today and has no run. One that has no run and is due later is listed as still to plan. An unticked repair in a run that's over counts as having no run.
+- **An import skips a row that an earlier import has read, or that the sheet has now.** So a growing file can be imported again, whatever was corrected, deleted or forgotten in between. A row with any changed value is a new row. That memory is saved with the sheet, and undoing an import undoes it. Clear all reports and Load the example empty it. A sheet that was saved without one begins it at its next import.
 - **Forgetting finished repairs** drops a past run only once none of its repairs is left to tick off.
 
 The estimates are simple. The city is a grid from A1 to L16 with one plant, and each block takes the same time to drive. Trucks are always loaded full. A hole is cut square and filled at 2,400 kg a cubic meter, which takes 12 minutes and one more for each 8 kg. A run's times count from the start of its shift, whatever the time is now.

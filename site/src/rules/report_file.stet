@@ -51,16 +51,33 @@ fn read_reports(text: Str) -> List<Report> {
 
 pub data Imported { added: Int, skipped: Int }
 
-// One bad row fails the whole file. A row that the sheet already has is skipped, so that a file
-// which has grown can be imported again.
+// One bad row fails the whole file.
 pub fn add_to(edit sheet: Sheet, text: Str) -> Imported {
   reports = read_reports(text)
-  known = sheet.stops
-    .filter_map(stop => stop.job())
-    .flat_map(job => job.reports.map(report => Report { ..report, number: 0 }))
-  unknown = reports.filter(report => not known.has(report))
+  added = add_unknown(edit sheet, reports)
+  Imported { added, skipped: reports.size - added }
+}
+
+// A row is skipped if an earlier import read it or the sheet has it, so that a file which has grown
+// can be imported again. Returns how many were added.
+fn add_unknown(edit sheet: Sheet, rows: [Report]) -> Int {
+  claim every row in rows { sheet.imported.has(row) }
+  claim every row in old sheet.imported { sheet.imported.has(row) }
+  claim sheet.stops.size == old sheet.stops.size + result
+  claim result <= rows.count(row => not (old sheet.imported).has(row))
+
+  // Importing a file again adds nothing.
+  claim if rows.all(row => (old sheet.imported).has(row)) { sheet.stops == old sheet.stops }
+
+  present = Set.of(
+    sheet.stops
+      .filter_map(stop => stop.job())
+      .flat_map(job => job.reports.map(report => Report { ..report, number: 0 }))
+  )
+  unknown = rows.filter(row => not sheet.imported.has(row) and not present.has(row))
   for report in unknown { sheet.add_report(report) }
-  Imported { added: unknown.size, skipped: reports.size - unknown.size }
+  sheet.remember_imported(rows)
+  unknown.size
 }
 
 // The reports of the holes that haven't been repaired.

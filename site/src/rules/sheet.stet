@@ -21,6 +21,8 @@ pub type Sheet {
   pub readonly stops: List<Stop> = [],
   // Pairs of report numbers that look like duplicates, and that the dispatcher says aren't.
   pub kept_apart: List<(Int, Int)> = [],
+  // Every row that an import has read, as a report numbered 0, whatever has become of it since.
+  pub readonly imported: Set<Report> = Set(),
   next_stop: Int = 1,
   next_report: Int = 1,
   next_crew: Int = 1,
@@ -53,6 +55,10 @@ pub type Sheet {
   ] { keeps_reports(old @stops, @stops) }
   // Only ticking off closes a report. No other edit makes a hole that's still there look repaired.
   claim every method except [set_repaired] { closes_none(old @stops, @stops) }
+  // Only starting afresh lets a row be imported again.
+  claim every method except [clear_reports] {
+    every row in old @imported { @imported.has(row) }
+  }
 
 pub Sheet is Json
 
@@ -170,6 +176,8 @@ pub fn Sheet.add_report(edit self, report: Report) -> ignorable Int {
   @next_report += 1
   @add_stop(:repair(Job(Report { ..report, number: @next_report - 1 })))
 }
+
+pub fn Sheet.remember_imported(edit self, rows: [Report]) { @imported.extend(rows) }
 
 // Replaces the job's report that has the same number.
 pub fn Sheet.correct_report(edit self, id: Int, report: Report) {
@@ -435,7 +443,10 @@ fn is_needed(stop: Stop, day: Date, unsettled: [Slot]) -> Bool {
 }
 
 pub fn Sheet.clear_reports(edit self) {
+  claim @stops.is_empty() and @imported.is_empty()
+
   @stops.clear()
   @kept_apart.clear()
+  @imported.clear()
   @next_report = 1
 }

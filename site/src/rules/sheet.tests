@@ -40,6 +40,19 @@ test "a sheet reads back, unless two of its stops share an id" {
   expect json.try_decode<Sheet>(text.replace(`"id":2`, `"id":1`)) is none
 }
 
+test "a sheet that was saved before imports were remembered still opens" {
+  saved = `{"city":{"plant":{"street":1,"avenue":1},"block_minutes":2,"fresh_minutes":20,`
+    + `"top_up_minutes":10,"keep_open":[]},"crews":[{"id":1,"name":"Ana","capacity_kg":500,`
+    + `"hot_minutes":180,"shift":{"from":420,"to":900}}],"stops":[{"id":1,"work":{"repair":`
+    + `{"reports":[{"number":1,"place":{"corner":{"street":1,"avenue":2},"along":"street"},`
+    + `"width_cm":100,"depth_cm":10,"promised":"2027-03-05","note":""}]}},"slot":{"crew":1,`
+    + `"day":"2027-03-01"},"waits_for_lane":false}],"kept_apart":[],"next_stop":2,`
+    + `"next_report":2,"next_crew":2}`
+  var sheet = sheet_of([report(1, at: "A2", due: 5)])
+  sheet.move_stop(1, ana_on(1))
+  expect json.try_decode<Sheet>(saved) == sheet
+}
+
 test "whatever the edits, the sheet that's saved reads back" (drawn: DrawnSheet) {
   sheet = drawn.sheet()
   expect json.try_decode<Sheet>(json.encode(sheet)) == sheet

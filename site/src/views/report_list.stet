@@ -16,7 +16,7 @@ fn import_text(text: Str) -> Text {
     if imported.skipped == 0 {
       "{added}."
     } else {
-      "{added}, and skipped {imported.skipped} already here."
+      "{added}, and skipped {imported.skipped} already here or imported before."
     }
   })
 }

@@ -16,7 +16,7 @@ test "the page's own example of a file can be imported, and only counts once" {
   drop_file(tab, text)
   expect tab.is_visible("Added 1 report.")
   drop_file(tab, text)
-  expect tab.is_visible("Added 0 reports, and skipped 1 already here.")
+  expect tab.is_visible("Added 0 reports, and skipped 1 already here or imported before.")
   expect tab.texts(css("tbody td")).join("|")
     == "Fir St at 7th Ave|#1|F7|70 kg|Mar 1, 2027|Not in a run"
 }
