@@ -97,3 +97,12 @@ test "a file is new again after the sheet is cleared or replaced, or its import 
   expect import_holes(tab, ["A2", "C5", "E9", "G12"]) == "Added 4 reports."
   expect tab.count(css("tbody td", text: "G12")) == 1
 }
+
+test "an import names the columns that it ignored" {
+  tab = open_sheet(sheet_of([]))
+  go_to(tab, "Reports")
+  drop_file(tab, "{header},notes,ward\nA2,street,100,10,2027-03-05,By the curb,4")
+  expect tab.texts(css(".notice")) == ["Added 1 report. Ignored 2 columns: “notes”, “ward”."]
+  tab.click("Alder St at 2nd Ave")
+  expect tab.texts(css(".job small")) == ["100 cm wide, 10 deep · due Mar 5"]
+}
