@@ -49,7 +49,8 @@ fn read_reports(text: Str) -> List<Report> {
   reports
 }
 
-pub data Imported { added: Int, skipped: Int }
+// `ignored` has the headings of the columns that weren't read.
+pub data Imported { added: Int, skipped: Int, ignored: List<Text> = [] }
 
 // One bad row fails the whole file.
 pub fn add_to(edit sheet: Sheet, text: Str) -> Imported {

@@ -105,3 +105,27 @@ test "an import adds just the rows that no import has read, and that the sheet d
     }
   }
 }
+
+type Heading = Int where 0 <= it <= 5
+type Column = Int where 0 <= it <= 5
+
+test "each column is either read or named as ignored, wherever it stands" (
+  extras: List<(Heading, Column)>,
+) {
+  needed: List<Text> = ["Position", " along", "width_cm ", "DEPTH_CM", "promised"]
+  var header = copy needed
+  var row: List<Text> = ["A1", "street", "100", "10", "2027-03-10"]
+  for (choice, column) in extras {
+    heading = [" Note", "notes", "Ward", " width", "número", ""][choice]
+    if header.has(heading) { continue }
+    header.insert(column, heading)
+    row.insert(column, "extra")
+  }
+
+  var sheet = sheet_of([])
+  imported = add_to(edit sheet, "{header.join(",")}\n{row.join(",")}")
+  unread = header.filter(heading => not needed.has(heading) and heading != " Note")
+  expect imported.ignored == unread.map(heading => copy heading.trim())
+  note = if header.has(" Note") { "extra" } else { "" }
+  expect sheet.job(1)?.reports.first() == Report { ..report(1), note }
+}
