@@ -39,6 +39,7 @@ The last 100 edits can be undone, with the button or Ctrl+Z, until you reload or
 - **Filling the runs only adds to them,** and never to a run that's over, or on a day that has gone. It leaves a run with no flag or else as it was, and never makes another repair late. Each repair goes where it meets its own date, if it can, and then where it adds the least time.
 - **A promise will be missed** if its repair ends on a later date, or is flagged, or is due by today and has no run. One that has no run and is due later is listed as still to plan. An unticked repair in a run that's over counts as having no run.
 - **An import skips a row that an earlier import has read, or that the sheet has now.** So a growing file can be imported again, whatever was corrected, deleted or forgotten in between. A row with any changed value is a new row. That memory is saved with the sheet, and undoing an import undoes it. Clear all reports and Load the example empty it. A sheet that was saved without one begins it at its next import.
+- **An import names each column that it ignores,** and goes ahead. Such a column's values don't make a row new.
 - **Forgetting finished repairs** drops a past run only once none of its repairs is left to tick off.
 
 The estimates are simple. The city is a grid from A1 to L16 with one plant, and each block takes the same time to drive. Trucks are always loaded full. A hole is cut square and filled at 2,400 kg a cubic meter, which takes 12 minutes and one more for each 8 kg. A run's times count from the start of its shift, whatever the time is now.

@@ -39,14 +39,20 @@ fn Row.report(self) -> Report {
   }
 }
 
-fn read_reports(text: Str) -> List<Report> {
+fn column_name(heading: Str) -> Text { heading.trim().lower_ascii() }
+
+// The file's reports, and the headings of the columns that a report has no use for.
+fn read_reports(text: Str) -> (List<Report>, List<Text>) {
   options = csv.RecordOptions { allow_missing: ["note"], trim_cells: true, unescape_formulas: true }
   separator = csv.guess_separator(text)
   strict = csv.repair(text, separator, csv.Leniency { trim_around_quotes: true })
   var rows = csv.named_reader(strict, separator), reports = List<Report>()
-  rows.rename_columns(name => name.trim().lower_ascii())
+  ignored = rows.names
+    .filter(heading => not csv.column_names<Row>().has(column_name(heading)))
+    .map(heading => copy heading.trim())
+  rows.rename_columns(column_name)
   while rows.next() { reports.push(rows.decode<Row>(options).report()) }
-  reports
+  (reports, ignored)
 }
 
 // `ignored` has the headings of the columns that weren't read.
@@ -54,9 +60,9 @@ pub data Imported { added: Int, skipped: Int, ignored: List<Text> = [] }
 
 // One bad row fails the whole file.
 pub fn add_to(edit sheet: Sheet, text: Str) -> Imported {
-  reports = read_reports(text)
+  (reports, ignored) = read_reports(text)
   added = add_unknown(edit sheet, reports)
-  Imported { added, skipped: reports.size - added }
+  Imported { added, skipped: reports.size - added, ignored }
 }
 
 // A row is skipped if an earlier import read it or the sheet has it, so that a file which has grown

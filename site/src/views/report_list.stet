@@ -3,21 +3,31 @@ import browser
 import icons { Icon }
 import uploads { DropZone, FileButton }
 import ../desk
-import ../rules/report_file
+import ../rules/report_file { Imported }
 import ./duplicate_review { DuplicateReview }
 import ./job_table { JobTable }
 import ./new_report { NewReportButton }
+
+fn summary(imported: Imported) -> Text {
+  var text = "Added {imported.added.with_noun("report", "reports")}"
+  if imported.skipped > 0 {
+    text.add(", and skipped {imported.skipped} already here or imported before")
+  }
+
+  if not imported.ignored.is_empty() {
+    names =
+      imported.ignored.map(name => if name.is_empty() { "one with no heading" } else { "“{name}”" })
+    text.add(". Ignored {names.size.with_noun("column", "columns")}: {names.join(", ")}")
+  }
+
+  "{text}."
+}
 
 // Returns what to tell the dispatcher.
 fn import_text(text: Str) -> Text {
   desk.change(sheet => {
     imported = report_file.add_to(edit sheet, text) catch e { return "Nothing was imported: {e}" }
-    added = "Added {imported.added.with_noun("report", "reports")}"
-    if imported.skipped == 0 {
-      "{added}."
-    } else {
-      "{added}, and skipped {imported.skipped} already here or imported before."
-    }
+    summary(imported)
   })
 }
 

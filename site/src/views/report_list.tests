@@ -106,3 +106,15 @@ test "an import names the columns that it ignored" {
   tab.click("Alder St at 2nd Ave")
   expect tab.texts(css(".job small")) == ["100 cm wide, 10 deep · due Mar 5"]
 }
+
+test "a change in an ignored column doesn't make a new row" {
+  tab = open_sheet(sheet_of([]))
+  go_to(tab, "Reports")
+  drop_file(tab, "{header},\nA2,street,100,10,2027-03-05,open")
+  tab.click("Alder St at 2nd Ave")
+  tab.click("Delete #1")
+  drop_file(tab, "{header},\nA2,street,100,10,2027-03-05,closed")
+  expect tab.texts(css(".notice")) == [
+    "Added 0 reports, and skipped 1 already here or imported before. Ignored 1 column: one with no heading.",
+  ]
+}
