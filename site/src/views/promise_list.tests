@@ -1,7 +1,10 @@
 import test_tabs { css, wait }
 import ../pages { afternoon, bos_tuesday, busy_day, go_to, late_evening, open_sheet }
-import ../rules/fixtures { ana, ana_on, report, sheet_of }
-import ../rules/hours { Hours }
+import ../rules/fixtures { ana, ana_on, march, report, sheet_of }
+import ../rules/hours { Hours, days_after }
+import ../rules/jobs { Report }
+import ../rules/lanes { KeepOpen }
+import ../rules/stops { Slot }
 import ../rules/trucks { Crew }
 
 with test_tabs
@@ -99,4 +102,60 @@ test "a run is over from the minute that its shift ends, without a reload" {
   tab.click("All repaired")
   go_to(tab, "Reports")
   expect tab.texts(css(".plan")) == ["Repaired today", "Repaired today"]
+}
+
+// It takes 540 kg.
+fn wide_hole() -> Report { Report { ..report(1, at: "A2", due: 5), width_cm: 150 } }
+
+// Alder St is free from 08:00 until this minute of the day.
+fn alder_free_until(minute: Int) -> KeepOpen {
+  KeepOpen { road: :street(1), hours: Hours { from: minute, to: 480 } }
+}
+
+test "a hole that's too large for any truck is a missed promise at once" {
+  tab = open_sheet(sheet_of([wide_hole()]))
+  expect tab.texts(css(".waiting .flag")) == ["Too large for any truck"]
+  go_to(tab, "Promises")
+  expect tab.texts(css(".missed .plan")) == ["Not in a run: Too large for any truck"]
+
+  go_to(tab, "Setup")
+  tab.click("Change Ana")
+  tab.type("Truck carries (kg)", "540")
+  tab.click("Save")
+  go_to(tab, "Promises")
+  expect tab.texts(css(".stats dd")) == ["0", "1", "0", "0"]
+  go_to(tab, "Dispatch")
+  expect tab.count(css(".flag")) == 0
+}
+
+test "a hole whose road is never free for long enough is a missed promise at once" {
+  var sheet = sheet_of([report(1, at: "A2", due: 5)])
+  sheet.city.keep_open.push(alder_free_until(521))
+  tab = open_sheet(sheet)
+  expect tab.texts(css(".waiting .flag")) == ["Road never free for long enough"]
+  go_to(tab, "Promises")
+  expect tab.texts(css(".missed .plan")) == ["Not in a run: Road never free for long enough"]
+}
+
+test "a hole whose road is free for just long enough is still to plan, and fits" {
+  var sheet = sheet_of([report(1, at: "A2", due: 5)])
+  sheet.city.keep_open.push(alder_free_until(522))
+  tab = open_sheet(sheet)
+  go_to(tab, "Promises")
+  expect tab.texts(css(".open .plan")) == ["Not in a run"]
+  go_to(tab, "Dispatch")
+  expect tab.count(css(".flag")) == 0
+  tab.click("Fill the runs")
+  expect tab.texts(css(".timing b")) == ["08:00–08:42"]
+}
+
+test "a hopeless hole in a run that's over gives each reason, and is still asked about" {
+  var sheet = sheet_of([wide_hole()])
+  sheet.city.keep_open.push(alder_free_until(521))
+  sheet.move_stop(1, Slot { crew: 1, day: days_after(march(1), -1) })
+  tab = open_sheet(sheet)
+  expect tab.is_visible("All repaired")
+  go_to(tab, "Promises")
+  expect tab.texts(css(".missed .plan"))
+    == ["Ana, yesterday: Not ticked off. Too large for any truck. Road never free for long enough"]
 }
