@@ -2,6 +2,7 @@
 import time { Date }
 import ./hours { Now, minutes_per_day }
 import ./jobs { Job }
+import ./lanes { is_clear, is_never_clear }
 import ./run_spec { has_no_flag }
 import ./runs { Visit }
 import ./sheet { Sheet }
@@ -22,8 +23,17 @@ pub type Verdict = missed | open | kept | closed
 
 pub data Promise { stop: Stop, job: Job, outlook: Outlook, verdict: Verdict }
 
+spec fn is_too_large(job: Job, sheet: Sheet) -> Bool {
+  sheet.crews.size > 0 and (every crew in sheet.crews { job.kg() > crew.capacity_kg })
+}
+
+// There's no minute of the day at which the repair could start, even if it ran past midnight.
+spec fn has_no_free_stretch(job: Job, sheet: Sheet) -> Bool {
+  is_never_clear(sheet.city.keep_open, job, 0)
+}
+
 // The verdict is the one that the stop's own run and its reports' dates call for. A run that's
-// still to be driven settles it, and without one only the date does.
+// still to be driven settles it. Without one, it's missed if it's due or could never be made.
 spec fn has_right_verdict(promise: Promise, sheet: Sheet, now: Now) -> Bool {
   Promise { stop, job, verdict, .. } = promise
   if stop.repaired_on is not none { return verdict == :closed }
@@ -41,7 +51,8 @@ spec fn has_right_verdict(promise: Promise, sheet: Sheet, now: Now) -> Bool {
   }
 
   is_due = any report in job.reports { report.promised <= now.day }
-  verdict == (if is_due { :missed } else { :open })
+  is_hopeless = is_too_large(job, sheet) or has_no_free_stretch(job, sheet)
+  verdict == (if is_due or is_hopeless { :missed } else { :open })
 }
 
 fn outlook_for(sheet: Sheet, stop: Stop, now: Now) -> Outlook {
@@ -80,6 +91,12 @@ fn judge(sheet: Sheet, stop: Stop, job: Job, now: Now) -> Promise {
 
   claim if result.verdict == :open {
     every report in job.reports { now.day < report.promised }
+  }
+
+  // A promise is left to plan only if some truck could carry its mix, and its roads come free.
+  claim if result.verdict == :open {
+    (sheet.crews.is_empty() or (any crew in sheet.crews { job.kg() <= crew.capacity_kg }))
+      and (any starts in 0..minutes_per_day { is_clear(sheet.city.keep_open, job, starts) })
   }
 
   claim if not stop.is_repaired() and (any report in job.reports { report.promised < now.day }) {
