@@ -2,7 +2,7 @@
 import time { Date }
 import ./hours { Now, minutes_per_day }
 import ./jobs { Job }
-import ./lanes { is_clear, is_never_clear }
+import ./lanes { first_clear_start, is_clear, is_never_clear }
 import ./run_spec { has_no_flag }
 import ./runs { Visit }
 import ./sheet { Sheet }
@@ -21,7 +21,17 @@ pub type Outlook =
 // An open promise has no plan yet, and there's still time to make one.
 pub type Verdict = missed | open | kept | closed
 
-pub data Promise { stop: Stop, job: Job, outlook: Outlook, verdict: Verdict }
+// Why no run could make a repair, on any day.
+pub type Obstacle = too_large | no_free_stretch
+
+// Only a repair that's waiting or unconfirmed has obstacles. In a run, its flags say as much.
+pub data Promise {
+  stop: Stop,
+  job: Job,
+  outlook: Outlook,
+  obstacles: List<Obstacle>,
+  verdict: Verdict,
+}
 
 spec fn is_too_large(job: Job, sheet: Sheet) -> Bool {
   sheet.crews.size > 0 and (every crew in sheet.crews { job.kg() > crew.capacity_kg })
@@ -53,6 +63,20 @@ spec fn has_right_verdict(promise: Promise, sheet: Sheet, now: Now) -> Bool {
   is_due = any report in job.reports { report.promised <= now.day }
   is_hopeless = is_too_large(job, sheet) or has_no_free_stretch(job, sheet)
   verdict == (if is_due or is_hopeless { :missed } else { :open })
+}
+
+pub fn obstacles_to(job: Job, sheet: Sheet) -> List<Obstacle> {
+  claim result.has(:too_large) == is_too_large(job, sheet)
+  claim result.has(:no_free_stretch) == has_no_free_stretch(job, sheet)
+  claim result.is_empty() == not (is_too_large(job, sheet) or has_no_free_stretch(job, sheet))
+
+  var found = List<Obstacle>()
+  if sheet.crews.map(crew => crew.capacity_kg).max() is some(largest) and job.kg() > largest {
+    found.push(:too_large)
+  }
+
+  if first_clear_start(sheet.city.keep_open, job, 0) is none { found.push(:no_free_stretch) }
+  found
 }
 
 fn outlook_for(sheet: Sheet, stop: Stop, now: Now) -> Outlook {
@@ -108,7 +132,14 @@ fn judge(sheet: Sheet, stop: Stop, job: Job, now: Now) -> Promise {
     == (not stop.is_repaired() and stop.slot is some(slot) and is_over(slot, sheet.crews, now))
 
   outlook = outlook_for(sheet, stop, now)
-  Promise { stop, job, outlook, verdict: verdict_on(outlook, job.promised(), now.day) }
+  obstacles = if outlook is :waiting | :unconfirmed(_) { obstacles_to(job, sheet) } else { [] }
+  verdict = if obstacles.is_empty() {
+    verdict_on(outlook, job.promised(), now.day)
+  } else {
+    :missed
+  }
+
+  Promise { stop, job, outlook, obstacles, verdict }
 }
 
 pub fn is_planned_in_time(sheet: Sheet, id: Int, now: Now) -> Bool {

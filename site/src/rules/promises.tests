@@ -1,5 +1,6 @@
 import ./fixtures { ana, ana_on, march, noon, report, sheet_of }
 import ./hours { Hours }
+import ./lanes { KeepOpen }
 import ./merging { merge }
 import ./stops { Slot }
 import ./trucks { Crew }
@@ -80,4 +81,35 @@ test "a merge of two repairs on one day keeps the run that gets there first" {
   (first, second) = each((1, 2), (2, 1))
   merge(edit sheet, first, second, noon(1))
   expect verdicts(sheet, 1) == [:kept]
+}
+
+fn only_obstacles(sheet: Sheet) -> List<Obstacle> { review(sheet, noon(1))[0].obstacles }
+
+test "it's the largest truck that counts, and with no crews none does" {
+  var sheet = sheet_of([report(1, depth_cm: 25)])
+  expect only_obstacles(sheet) == [:too_large] and verdicts(sheet, 1) == [:missed]
+  sheet.add_crew(Crew { ..ana, capacity_kg: 600 })
+  expect verdicts(sheet, 1) == [:open]
+  for id in 1..=2 { sheet.remove_crew(id) }
+  expect verdicts(sheet, 1) == [:open]
+  sheet.city.keep_open.push(KeepOpen { road: :street(1), hours: Hours { from: 0, to: 0 } })
+  expect only_obstacles(sheet) == [:no_free_stretch] and verdicts(sheet, 1) == [:missed]
+}
+
+test "a free stretch may cross midnight, and has to suit each of a merged job's roads" {
+  // The street is free from 23:39, and the avenue until 00:20 or 00:21.
+  (until, verdict) = each((20, Verdict.missed), (21, Verdict.open))
+  var sheet = sheet_of([report(1), report(2, along: :avenue)])
+  sheet.city.keep_open.push(KeepOpen { road: :street(1), hours: Hours { from: 600, to: 1419 } })
+  sheet.city.keep_open.push(KeepOpen { road: :avenue(1), hours: Hours { from: until, to: 600 } })
+  expect verdicts(sheet, 1) == [:open, :open]
+  merge(edit sheet, 1, 2, noon(1))
+  expect verdicts(sheet, 1) == [verdict]
+}
+
+test "a hole that was too large is repaired all the same, once it's ticked off" {
+  var sheet = sheet_of([report(1, depth_cm: 25)])
+  sheet.move_stop(1, ana_on(1))
+  tick_off(edit sheet, 1, march(1))
+  expect verdicts(sheet, 2) == [:closed]
 }

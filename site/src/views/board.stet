@@ -5,12 +5,19 @@ import widgets/toasts
 import ../desk
 import ../edits
 import ../rules/hours { clock }
+import ../rules/promises { obstacles_to }
 import ../rules/refills { Fit }
 import ../rules/runs { Run }
-import ../rules/stops { Slot }
+import ../rules/sheet { Sheet }
+import ../rules/stops { Slot, Stop }
 import ./refill_offer { Offer }
 import ./stop_card { Card, StopCard }
 import ./words
+
+fn waiting_card(stop: Stop, sheet: Sheet) -> Card {
+  job = stop.job() else panic("only repairs wait")
+  Card { stop, obstacles: obstacles_to(job, sheet) }
+}
 
 fn cards_of(run: Run, fit: Fit?) -> List<Card> {
   var cards = List<Card>()
@@ -41,7 +48,7 @@ fn add_refill(crew: Int) {
 }
 
 pub view Board() {
-  live lists = [desk.waiting.map(stop => Card { stop })]
+  live lists = [desk.waiting.map(stop => waiting_card(stop, desk.sheet))]
     + List.filled_by(desk.runs.size, i => cards_of(desk.runs[i], desk.fits[i]))
   live board = sortable.board(
     @lists,

@@ -116,7 +116,7 @@ test "a hole that's too large for any truck is a missed promise at once" {
   tab = open_sheet(sheet_of([wide_hole()]))
   expect tab.texts(css(".waiting .flag")) == ["Too large for any truck"]
   go_to(tab, "Promises")
-  expect tab.texts(css(".missed .plan")) == ["Not in a run: Too large for any truck"]
+  expect tab.texts(css(".missed .plan")) == ["Not in a run. Too large for any truck"]
 
   go_to(tab, "Setup")
   tab.click("Change Ana")
@@ -134,7 +134,7 @@ test "a hole whose road is never free for long enough is a missed promise at onc
   tab = open_sheet(sheet)
   expect tab.texts(css(".waiting .flag")) == ["Road never free for long enough"]
   go_to(tab, "Promises")
-  expect tab.texts(css(".missed .plan")) == ["Not in a run: Road never free for long enough"]
+  expect tab.texts(css(".missed .plan")) == ["Not in a run. Road never free for long enough"]
 }
 
 test "a hole whose road is free for just long enough is still to plan, and fits" {

@@ -5,6 +5,7 @@ import ../edits
 import ../rules/hours { clock, length }
 import ../rules/jobs { Job }
 import ../rules/lanes { first_clear_start }
+import ../rules/promises { Obstacle }
 import ../rules/runs { Visit }
 import ../rules/stops { Stop }
 import ./refill_offer { Offer, RefillOffer }
@@ -19,6 +20,7 @@ pub data Card {
   // A refill that fits just before this stop.
   offer: Offer? = none,
   is_beyond_refill: Bool = false,
+  obstacles: List<Obstacle> = [],
 }
 
 fn icon_for(trouble: Trouble) -> icons.Drawing {
@@ -49,6 +51,9 @@ pub view StopCard(card: Card) {
     </div>
     if card.stop.work is :repair(job) { <JobFacts job={job} card={card}/> }
     if card.visit is some(visit) { <VisitFacts visit={visit}/> }
+    for obstacle in card.obstacles {
+      <p class="flag"><Icon name={icons.ban}/>{words.obstacle_name(obstacle)}</p>
+    }
     if card.is_beyond_refill {
       <p class="advice">"No refill fits for this stop. Try another crew or time."</p>
     }

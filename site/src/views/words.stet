@@ -3,7 +3,7 @@ import locale
 import time { Date }
 import ../rules/hours { clock, length }
 import ../rules/jobs { Job, Report }
-import ../rules/promises { Promise }
+import ../rules/promises { Obstacle, Promise }
 import ../rules/sheet { Sheet }
 import ../rules/runs { Run, Visit }
 import ../rules/stops { Stop }
@@ -99,14 +99,20 @@ pub fn report_facts(report: Report, today: Date) -> Text {
   if report.note.is_empty() { facts } else { "{facts} · {report.note}" }
 }
 
+pub table obstacle_name(obstacle: Obstacle) -> Str {
+  :too_large       => "Too large for any truck"
+  :no_free_stretch => "Road never free for long enough"
+}
+
 // Who makes the repair and when, or what stands in the way.
 pub fn plan_for(promise: Promise, sheet: Sheet, today: Date) -> Text {
   crew = sheet.crews.first_where(one => one.id == promise.stop.slot?.crew)?.name else "A crew"
+  reasons = promise.obstacles.map(obstacle => ". {obstacle_name(obstacle)}").join("")
   match promise.outlook {
-    :waiting => "Not in a run"
+    :waiting => "Not in a run{reasons}"
     :repaired(day) => "Repaired {day_name(day, today)}{lateness(promise.job, day)}"
     :planned(day) if day >= today => "{crew}, {day_name(day, today)}{lateness(promise.job, day)}"
-    :planned(day) | :unconfirmed(day) => "{crew}, {day_name(day, today)}: Not ticked off"
+    :planned(day) | :unconfirmed(day) => "{crew}, {day_name(day, today)}: Not ticked off{reasons}"
     :flagged(day, visit) =>
       "{crew}, {day_name(day, today)}: {flags(visit).map(flag => flag.text).join(". ")}"
   }
