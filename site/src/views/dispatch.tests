@@ -1,9 +1,11 @@
 import test_tabs { css }
 import ../pages { busy_day, evening, go_to, open_sheet }
-import ../rules/fixtures { ana, report, sheet_of }
+import ../rules/fixtures { ana, ana_on, report, sheet_of }
 import ../rules/grid { Corner }
 import ../rules/hours { Hours }
 import ../rules/jobs { Report }
+import ../rules/lanes { KeepOpen }
+import ../rules/sheet { Sheet }
 import ../rules/trucks { Crew }
 
 test "six crews' runs are filled from a backlog of 400, with no flag" with test_tabs {
@@ -78,4 +80,34 @@ test "the shifts aren't said to have ended while one hasn't, or if there are non
   tab = open_sheet(sheet, zone: evening)
   tab.click("Fill the runs")
   expect tab.is_visible("No run can take a waiting repair and be free of flags.")
+}
+
+// Ana's repair at A2 is flagged, since Alder St must stay open from 07:00. One at B2 is waiting.
+fn flagged_morning(open_until: Int) -> Sheet {
+  var sheet = sheet_of([report(1, at: "A2", due: 5), report(2, at: "B2", due: 5)])
+  sheet.city.keep_open.push(KeepOpen {
+    road: :street(1),
+    hours: Hours { from: 420, to: open_until },
+  })
+
+  sheet.move_stop(1, ana_on(1))
+  sheet
+}
+
+test "a flag on a repair that's been ticked off doesn't close its run" with test_tabs {
+  tab = open_sheet(flagged_morning(450))
+  go_to(tab, "Job sheets")
+  tab.click("Repaired #1 Alder St at 2nd Ave")
+  go_to(tab, "Dispatch")
+  tab.click("Fill the runs")
+  expect tab.texts(css(".timing")) == ["07:02–07:44 · 260 kg left", "07:46–08:28 · 20 kg left"]
+  expect tab.texts(css(".flag")) == ["Alder St must stay open 07:00–07:30"]
+}
+
+test "a flag on an unmade repair closes its run, unless the new repair clears it" with test_tabs {
+  // With B2 ahead of it, A2 starts at 07:48.
+  (open_until, times) = each((469, "07:02–07:44"), (450, "07:04–07:46 07:48–08:30"))
+  tab = open_sheet(flagged_morning(open_until))
+  tab.click("Fill the runs")
+  expect tab.texts(css(".timing b")).join(" ") == times
 }
