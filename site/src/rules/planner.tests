@@ -82,6 +82,11 @@ test "every repair that's slotted in keeps its promise" (
   expect sheet.waiting().size == holes.size - count
 }
 
+// The flags on all but the repairs that have been ticked off.
+fn open_flags(run: Run) -> Int {
+  run.visits.count(visit => visit.is_flagged() and visit.stop.repaired_on is none)
+}
+
 fn kept_ids(sheet: Sheet) -> List<Int> {
   review(sheet, noon(1)).filter(promise => promise.verdict == :kept).map(promise => promise.stop.id)
 }
@@ -101,7 +106,7 @@ test "filling a day that's under way adds to its runs, and harms nothing in them
     (was, now) = (before.run(crew, march(1)), sheet.run(crew, march(1)))
     expect now.stops().filter(stop => before.stops.has(stop)) == was.stops()
     expect now.visits[..was.stops_behind()] == was.visits[..was.stops_behind()]
-    expect now == was or (now.flag_count() == 0 and now.returns <= crew.shift.end())
+    expect now == was or (open_flags(now) == 0 and now.returns <= crew.shift.end())
   }
 }
 
@@ -117,7 +122,7 @@ fn runs_by_hand(sheet: Sheet, run: Run, id: Int) -> List<Run> {
       tried.move_stop(id, slot, before: run.visits.get(index)?.stop.id)
       longer = tried.run(run.crew, march(1))
       runs.push(longer)
-      if not longer.visits.any(visit => visit.has_bad_mix()) { continue }
+      if not longer.visits.any(visit => visit.has_bad_mix() and visit.stop.is_open()) { continue }
       for next in longer.visits[run.stops_behind()..] {
         for kind in Refill.all {
           var refilled = copy tried
@@ -138,7 +143,7 @@ fn best_by_hand(sheet: Sheet, id: Int) -> (Bool, Int)? {
   for run in sheet.runs_on(march(1)) {
     for longer in runs_by_hand(sheet, run, id) {
       met = dates_met(longer)
-      if longer.flag_count() == 0 and met.filter(other => other != id) == dates_met(run) {
+      if open_flags(longer) == 0 and met.filter(other => other != id) == dates_met(run) {
         outcomes.push((not met.has(id), longer.returns - run.returns))
       }
     }
@@ -153,6 +158,12 @@ fn dates_met(run: Run) -> List<Int> {
     .map(visit => visit.stop.id)
 }
 
+fn tick_off_flagged(edit sheet: Sheet) {
+  for visit in sheet.runs_on(march(1)).flat_map(run => run.visits) {
+    if visit.is_flagged() { sheet.set_repaired(visit.stop.id, march(1)) }
+  }
+}
+
 fn total_minutes(sheet: Sheet) -> Int { sheet.runs_on(march(1)).sum(run => run.returns) }
 
 test "a repair that fits by hand is slotted in, in time if it can be, and as cheaply" (
@@ -160,7 +171,8 @@ test "a repair that fits by hand is slotted in, in time if it can be, and as che
   night: DrawnNight,
 ) {
   set_time_limit(120s)
-  before = if each(false, true) { night.sheet() } else { drawn.sheet() }
+  var before = if each(false, true) { night.sheet() } else { drawn.sheet() }
+  if each(false, true) { tick_off_flagged(edit before) }
   for stop in before.waiting() {
     by_hand = best_by_hand(before, stop.id) else continue
     var sheet = copy before
