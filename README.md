@@ -12,7 +12,6 @@ A dispatch sheet that puts reported potholes into crews' runs, and checks the as
 SPEC.md doesn't settle these. Each says what the page does today, and what it could do instead.
 
 4. **Should the offered refill weigh promised dates?** It weighs only flags, so on a night shift it can push a repair past midnight and its date, where another refill wouldn't. The card then says "late". The offer could warn first.
-5. **Should the planner add to a run in which a flagged repair has been ticked off?** It doesn't, for the rest of that day. It could ignore the flags on finished work.
 6. **Should a past run keep its times?** It's estimated from today's crews and city, so changing a shift can change the date on which an unticked night repair is recorded. Its times could be saved as it ends.
 8. **Is one sheet in one browser enough?** A browser that's killed can lose a minute of edits, the later of two tabs' corrections to a report wins, and the export has no runs or merges. A sheet that can't be read is set aside under the storage key "sheet.unread", which the page can't restore. A backup file would cover most of that.
 
@@ -35,7 +34,7 @@ The last 100 edits can be undone, with the button or Ctrl+Z, until you reload or
 - **A crew has to be back by the end of its shift.** A stop is flagged if it couldn't be from there, and that goes for a refill too.
 - **A refill is offered** before the stop where the mix gives out, and never ahead of a repair that's been ticked off. A fresh load before the first stop can save a crew that then waits for a lane. It wastes a truckload, so it's offered only if no later place does as well.
 - **A run is over from the minute that its crew's shift ends,** even on its own day, and a night run goes on past midnight. From then on its repairs count only if they're ticked off, and the page asks about the others.
-- **Filling the runs only adds to them,** and never to a run that's over, or on a day that has gone. It leaves a run with no flag or else as it was, and never makes another repair late. Each repair goes where it meets its own date, if it can, and then where it adds the least time.
+- **Filling the runs only adds to them,** and never to a run that's over, or on a day that has gone. It leaves a run with no flag or else as it was, and never makes another repair late. A flag on a ticked-off repair doesn't count, though the repair still takes its time and mix. Each repair goes where it meets its own date, if it can, and then where it adds the least time.
 - **A promise will be missed** if its repair ends on a later date, or is flagged, or is due by today and has no run. Any other that has no run is listed as still to plan. An unticked repair in a run that's over counts as having no run.
 - **A repair that can't be made is missed at once,** if it has no run or its run is over. That's one that needs more mix than the largest truck holds, or whose roads' lane hours leave no free stretch as long as the repair. The stretch may cross midnight. With no crews, only lane hours count. Promises and its waiting card give the reason, or both.
 - **An import skips a row that an earlier import has read, or that the sheet has now.** So a growing file can be imported again, whatever was corrected, deleted or forgotten in between. A row with any changed value is a new row. That memory is saved with the sheet, and undoing an import undoes it. Clear all reports and Load the example empty it. A sheet that was saved without one begins it at its next import.

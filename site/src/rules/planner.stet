@@ -7,7 +7,7 @@ import ./planner_spec {
   spares_ended_runs,
 }
 import ./refills { all_fits }
-import ./run_spec { has_no_flag, has_same_work, stops_of }
+import ./run_spec { is_done_or_unflagged, has_same_work, stops_of }
 import ./runs { Run, Visit, estimate }
 import ./sheet { Sheet }
 import ./sheet_spec { in_run, inserted }
@@ -25,10 +25,10 @@ fn Plan.cost(self, before: Run, stop: Stop, day: Date) -> (Bool, Int) {
 }
 
 // Adds this repair to the run where it costs the least, along with a refill or a wait if it needs
-// one. It's none unless the whole run is then free of flags.
+// one. It's none unless the whole run is then free of flags, apart from its ticked-off repairs.
 pub fn with_repair(run: Run, stop: Stop, day: Date, city: City) -> Plan? {
   claim if result is some(plan) {
-    every visit in plan.run.visits { not visit.is_flagged() }
+    every visit in plan.run.visits { visit.stop.is_repaired() or not visit.is_flagged() }
   }
 
   claim if result is some(plan) {
@@ -49,7 +49,10 @@ pub fn with_repair(run: Run, stop: Stop, day: Date, city: City) -> Plan? {
     }
 
     for tried in plans {
-      if tried.run.visits.any(visit => visit.is_flagged()) { continue }
+      if tried.run.visits.any(visit => visit.is_flagged() and not visit.stop.is_repaired()) {
+        continue
+      }
+
       if makes_one_late(run, tried.run, day) { continue }
       if best is some(found) and found.cost(run, stop, day) <= tried.cost(run, stop, day) {
         continue
@@ -198,12 +201,12 @@ pub fn fill_day(edit sheet: Sheet, day: Date, now: Now) -> Int {
   claim only_fills(old sheet, sheet, day)
   claim spares_ended_runs(old sheet, sheet, now)
 
-  // A crew that's given more work gets a job sheet with no flag on it.
+  // A crew that's given more work gets a job sheet with no flag on what's left to do.
   claim every crew in sheet.crews {
     slot = Slot { crew: crew.id, day }
     if sheet.run(crew, day) returns run {
       stops_of(run) == in_run(old sheet.stops, slot)
-        or (every visit in run.visits { has_no_flag(visit) })
+        or (every visit in run.visits { is_done_or_unflagged(visit) })
     }
   }
 

@@ -29,6 +29,17 @@ test "nothing is slotted ahead of work that's been done" {
   expect sheet.run(ana, march(1)).stops().map(stop => stop.id) == [1, 2, 4, 3]
 }
 
+test "a ticked-off repair that was flagged still takes its time and its mix" {
+  // The first repair takes 90 minutes, and more than the truck holds.
+  var sheet = sheet_of([report(1, depth_cm: 26), report(2)])
+  sheet.move_stop(1, ana_on(1))
+  sheet.set_repaired(1, march(1))
+  expect fill_day(edit sheet, march(1), noon(1)) == 1
+  visits = sheet.run(ana, march(1)).visits
+  expect visits.map(visit => (visit.stop.id, visit.starts)) == [(1, 420), (3, 510), (2, 520)]
+  expect visits.map(visit => visit.is_flagged()) == [true, false, false]
+}
+
 test "a repair isn't slotted in where it would push another past midnight and its date" {
   // The first repair ends at 23:59. The second can only go ahead of it, before its road is needed.
   (due, fits) = each((1, false), (2, true))

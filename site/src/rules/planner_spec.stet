@@ -3,7 +3,7 @@ import time { Date }
 import ./city { City }
 import ./hours { Now, minutes_per_day }
 import ./planner { Plan }
-import ./run_spec { has_no_flag, has_same_work, is_estimate, stops_of }
+import ./run_spec { is_done_or_unflagged, has_same_work, is_estimate, stops_of }
 import ./runs { Run, Visit }
 import ./sheet { Sheet }
 import ./sheet_spec { in_run, inserted, is_over, keeps_reports }
@@ -73,8 +73,8 @@ pub proof fn fills_add_up(first: Sheet, second: Sheet, third: Sheet, day: Date) 
   }
 }
 
-// A run's stops are as they were. Or else they have only been added to, have no flag, and keep
-// every date that they kept before.
+// A run's stops are as they were. Or else they have only been added to, have no flag on what's
+// left to do, and keep every date that they kept before.
 pub spec fn is_filled_from(was: [Stop], now: [Stop], crew: Crew, city: City, day: Date) -> Bool {
   now == was
     or (is_within(was, now)
@@ -116,7 +116,7 @@ pub spec fn is_sound(stops: [Stop], crew: Crew, city: City) -> Bool {
 
   every run: Run {
     if run.crew == crew and stops_of(run) == stops and is_estimate(run, city) {
-      every visit in run.visits { has_no_flag(visit) }
+      every visit in run.visits { is_done_or_unflagged(visit) }
     }
   }
 }
@@ -154,12 +154,12 @@ pub proof fn within_both(few: [Stop], more: [Stop], many: [Stop]) {
 // What was checked on the plan's run holds for any stops that call for the same work.
 pub proof fn sound_as_checked(checked: Run, stops: [Stop], city: City) {
   require is_estimate(checked, city) and has_same_work(stops, stops_of(checked))
-  require every visit in checked.visits { has_no_flag(visit) }
+  require every visit in checked.visits { is_done_or_unflagged(visit) }
   claim is_sound(stops, checked.crew, city)
 
   prove every run: Run {
     if run.crew == checked.crew and stops_of(run) == stops and is_estimate(run, city) {
-      every visit in run.visits { has_no_flag(visit) }
+      every visit in run.visits { is_done_or_unflagged(visit) }
     }
   } by {
     run_spec.same_work_goes_alike(run, checked, city, stops.size)

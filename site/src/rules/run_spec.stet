@@ -21,6 +21,10 @@ pub spec fn has_no_flag(visit: Visit) -> Bool {
   not (visit.is_short or visit.is_cold or visit.is_overtime) and visit.broken_rule is none
 }
 
+pub spec fn is_done_or_unflagged(visit: Visit) -> Bool {
+  visit.stop.repaired_on is not none or has_no_flag(visit)
+}
+
 // Of the first `count` stops, none that's still to be made is short or cold.
 pub spec fn has_good_mix(run: Run, count: Int) -> Bool {
   every i, visit in run.visits {
@@ -148,7 +152,7 @@ pub proof fn load_before(visits: [Visit], i: Int, crew: Crew, city: City) {
 pub spec fn has_same_work(a: [Stop], b: [Stop]) -> Bool {
   a.size == b.size
     and (every i in 0..a.size {
-      a[i].work == b[i].work and a[i].waits_for_lane == b[i].waits_for_lane
+      a[i].work == b[i].work and a[i].waits_for_lane == b[i].waits_for_lane and a[i].repaired_on == b[i].repaired_on
     })
 }
 
