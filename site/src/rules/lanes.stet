@@ -34,8 +34,9 @@ pub fn first_clear_start(rules: [KeepOpen], job: Job, arrives: Int) -> Int? {
   claim (result is none) == is_never_clear(rules, job, arrives)
   claim if result is some(starts) { is_first_clear(rules, job, arrives, starts) }
 
-  // A wait can only end as some rule's hours do.
-  var times = rules.map(rule => next_time(rule.hours.to, arrives))
+  // A wait can only end as the hours of one of the job's roads do.
+  var times =
+    rules.filter(rule => rule.applies_to(job)).map(rule => next_time(rule.hours.to, arrives))
   times.push(arrives)
   minutes = job.minutes()
   clear = times.filter(starts => broken_rule(rules, job, starts, starts + minutes) is none)
@@ -75,7 +76,7 @@ proof fn clears_as_hours_end(rules: [KeepOpen], job: Job, arrives: Int, starts: 
   claim is_clear(rules, job, arrives)
     or (any rule in rules {
       time = arrives + (rule.hours.to - arrives).floor_mod(minutes_per_day)
-      time <= starts and is_clear(rules, job, time)
+      rule.applies_to(job) and time <= starts and is_clear(rules, job, time)
     })
 
   decreases starts - arrives
@@ -85,7 +86,8 @@ proof fn clears_as_hours_end(rules: [KeepOpen], job: Job, arrives: Int, starts: 
       clears_as_hours_end(rules, job, arrives, starts - 1)
     } else {
       prove any rule in rules {
-        starts == arrives + (rule.hours.to - arrives).floor_mod(minutes_per_day)
+        rule.applies_to(job)
+          and starts == arrives + (rule.hours.to - arrives).floor_mod(minutes_per_day)
       }
     }
   }

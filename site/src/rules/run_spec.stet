@@ -152,7 +152,9 @@ pub proof fn load_before(visits: [Visit], i: Int, crew: Crew, city: City) {
 pub spec fn has_same_work(a: [Stop], b: [Stop]) -> Bool {
   a.size == b.size
     and (every i in 0..a.size {
-      a[i].work == b[i].work and a[i].waits_for_lane == b[i].waits_for_lane and a[i].repaired_on == b[i].repaired_on
+      a[i].work == b[i].work
+        and a[i].waits_for_lane == b[i].waits_for_lane
+        and a[i].repaired_on == b[i].repaired_on
     })
 }
 
