@@ -159,3 +159,15 @@ test "a hopeless hole in a run that's over gives each reason, and is still asked
   expect tab.texts(css(".missed .plan"))
     == ["Ana, yesterday: Not ticked off. Too large for any truck. Road never free for long enough"]
 }
+
+test "a long reason isn't cut off" {
+  var sheet = sheet_of([wide_hole()])
+  sheet.city.keep_open.push(alder_free_until(521))
+  tab = open_sheet(sheet)
+  go_to(tab, "Promises")
+  for width in [1280, 800, 390] {
+    tab.resize(width, 800)
+    (reason, cell) = (tab.bounding_box(css(".plan")), tab.bounding_box(css("td:has(.plan)")))
+    expect reason.x + reason.width <= cell.x + cell.width
+  }
+}
