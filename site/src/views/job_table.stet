@@ -40,7 +40,7 @@ pub view JobTable(promises: [Promise], label: Str, empty: Str, has_search: Bool 
     column("position", "Grid"),
     column("kg", "Asphalt", numeric: true),
     column("promised", "Promised by"),
-    column("plan", "Plan"),
+    column("plan", "Plan", cell_class: "wrap"),
   ]
   live table = data_table.table(
     promises.map(promise => row_for(promise)),
