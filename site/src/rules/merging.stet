@@ -9,8 +9,8 @@ pub fn merge(edit sheet: Sheet, first: Int, second: Int, now: Now) {
   claim sheet == merged(old sheet, first, second) or sheet == merged(old sheet, second, first)
 
   // The promise is kept if either place would keep it.
-  claim if would_keep(old sheet, first, second, now) returns first_would {
-    if would_keep(old sheet, second, first, now) returns second_would {
+  claim if is_planned_in_time(merged(old sheet, first, second), first, now) returns first_would {
+    if is_planned_in_time(merged(old sheet, second, first), second, now) returns second_would {
       if first_would or second_would { keeps_either(sheet, first, second, now) }
     }
   }

@@ -65,6 +65,18 @@ spec fn has_right_verdict(promise: Promise, sheet: Sheet, now: Now) -> Bool {
   verdict == (if is_due or is_hopeless { :missed } else { :open })
 }
 
+spec fn is_kept(stop: Stop, job: Job, sheet: Sheet, now: Now) -> Bool {
+  not stop.is_repaired()
+    and stop.slot is some(slot)
+    and not is_over(slot, sheet.crews, now)
+    and sheet.planned_visit(stop) is some(visit)
+    and not (visit.is_short or visit.is_cold or visit.is_overtime)
+    and visit.broken_rule is none
+    and (every report in job.reports {
+      visit.end_day(slot.day) <= report.promised and now.day <= report.promised
+    })
+}
+
 pub fn obstacles_to(job: Job, sheet: Sheet) -> List<Obstacle> {
   claim result.has(:too_large) == is_too_large(job, sheet)
   claim result.has(:no_free_stretch) == has_no_free_stretch(job, sheet)
@@ -102,16 +114,7 @@ fn judge(sheet: Sheet, stop: Stop, job: Job, now: Now) -> Promise {
   claim if sheet.stops.has(stop) { has_right_verdict(result, sheet, now) }
 
   // No caller is told that all is well unless a crew can make the repair by that caller's date.
-  claim (result.verdict == :kept)
-    == (not stop.is_repaired()
-      and stop.slot is some(slot)
-      and not is_over(slot, sheet.crews, now)
-      and sheet.planned_visit(stop) is some(visit)
-      and not (visit.is_short or visit.is_cold or visit.is_overtime)
-      and visit.broken_rule is none
-      and (every report in job.reports {
-        visit.end_day(slot.day) <= report.promised and now.day <= report.promised
-      }))
+  claim (result.verdict == :kept) == is_kept(stop, job, sheet, now)
 
   claim if result.verdict == :open {
     every report in job.reports { now.day < report.promised }
@@ -143,9 +146,10 @@ fn judge(sheet: Sheet, stop: Stop, job: Job, now: Now) -> Promise {
 }
 
 pub fn is_planned_in_time(sheet: Sheet, id: Int, now: Now) -> Bool {
-  claim if result {
-    sheet.stop(id)?.slot is some(slot) and not is_over(slot, sheet.crews, now)
-  }
+  claim result
+    == (sheet.stop(id) is some(stop)
+      and stop.work is :repair(job)
+      and is_kept(stop, job, sheet, now))
 
   stop = sheet.stop(id) else return false
   stop.work is :repair(job) and judge(sheet, stop, job, now).verdict == :kept
