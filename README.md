@@ -7,13 +7,16 @@ A dispatch sheet that puts reported potholes into crews' runs, and checks the as
     stet prove          # proves the claims
     stet release        # writes the site to site/dist
 
-## Questions for the owner
+## A question for the owner
 
-SPEC.md doesn't settle these. Each says what the page does today, and what it could do instead.
+**May Fill the runs add a repair that clears another's flag?** It does. If Alder St must stay open from 07:00 to 07:30, and an unticked repair at A2 is flagged at 07:02, a hole at B2 is put ahead of it. A2 then starts at 07:48, and the run has no flag. Case 8 of the ticket on ended shifts expects nothing to be added there, "as today". But the page already did this, and that ticket keeps unticked flags as they were, so it stays. The planner could instead leave alone any run that has a flag on unmade work.
 
-4. **Should the offered refill weigh promised dates?** It weighs only flags, so on a night shift it can push a repair past midnight and its date, where another refill wouldn't. The card then says "late". The offer could warn first.
-6. **Should a past run keep its times?** It's estimated from today's crews and city, so changing a shift can change the date on which an unticked night repair is recorded. Its times could be saved as it ends.
-8. **Is one sheet in one browser enough?** A browser that's killed can lose a minute of edits, the later of two tabs' corrections to a report wins, and the export has no runs or merges. A sheet that can't be read is set aside under the storage key "sheet.unread", which the page can't restore. A backup file would cover most of that.
+## Limits
+
+- A shift that's under way is timed from its start.
+- A refill offer weighs flags, and not promised dates.
+- Past runs are estimated from today's crews and city.
+- The sheet is kept in one browser, with no backup.
 
 ## Using it
 
@@ -37,11 +40,11 @@ The last 100 edits can be undone, with the button or Ctrl+Z, until you reload or
 - **Filling the runs only adds to them,** and never to a run that's over, or on a day that has gone. It leaves a run with no flag or else as it was, and never makes another repair late. A flag on a ticked-off repair doesn't count, though the repair still takes its time and mix. Each repair goes where it meets its own date, if it can, and then where it adds the least time.
 - **A promise will be missed** if its repair ends on a later date, or is flagged, or is due by today and has no run. Any other that has no run is listed as still to plan. An unticked repair in a run that's over counts as having no run.
 - **A repair that can't be made is missed at once,** if it has no run or its run is over. That's one that needs more mix than the largest truck holds, or whose roads' lane hours leave no free stretch as long as the repair. The stretch may cross midnight. With no crews, only lane hours count. Promises and its waiting card give the reason, or both.
-- **An import skips a row that an earlier import has read, or that the sheet has now.** So a growing file can be imported again, whatever was corrected, deleted or forgotten in between. A row with any changed value is a new row. That memory is saved with the sheet, and undoing an import undoes it. Clear all reports and Load the example empty it. A sheet that was saved without one begins it at its next import.
+- **An import skips a row that an earlier import has read, or that the sheet has now.** So a growing file can be imported again, whatever was corrected, deleted or forgotten in between. A row with any changed value is a new row. That memory is saved with the sheet, and undoing an import undoes it. Clear all reports and Load the example empty it. A sheet that was saved without one begins it at its next import. It only grows, and about 35,000 rows fill what a browser will store.
 - **An import names each column that it ignores,** and goes ahead. Such a column's values don't make a row new.
 - **Forgetting finished repairs** drops a past run only once none of its repairs is left to tick off.
 
-The estimates are simple. The city is a grid from A1 to L16 with one plant, and each block takes the same time to drive. Trucks are always loaded full. A hole is cut square and filled at 2,400 kg a cubic meter, which takes 12 minutes and one more for each 8 kg. A run's times count from the start of its shift, whatever the time is now.
+The estimates are simple. The city is a grid from A1 to L16 with one plant, and each block takes the same time to drive. Trucks are always loaded full. A hole is cut square and filled at 2,400 kg a cubic meter, which takes 12 minutes and one more for each 8 kg.
 
 ## What's proved, and what's only tested
 
@@ -50,15 +53,16 @@ The rules are in site/src/rules, and the files there that end in `_spec` define 
 | Proved | Only tested |
 |-|-|
 | **Sizes.** A hole's kilograms and minutes are those given above, rounded up. | Nothing checks that those figures suit real roads. |
-| **Merging.** A merged job takes the asphalt of its largest report, and has the earliest of their dates. Merging saves the whole of the smaller job's asphalt, puts neither repair off to a later day's run, and leaves other stops alone. | Spotting duplicates. Which run the job stays in if both are on one day. |
-| **Reports.** No two share a number. Correcting or deleting one leaves all the others. Forgetting finished repairs keeps every unmade one with its whole run, and every run from today on. Apart from those, and adding or clearing reports, no edit of a sheet can lose, repeat or change a report, even an edit that's written later. Nor can filling the runs. No edit but ticking off marks a report as repaired. | CSV files. Undo and loading the example, which replace the whole sheet. |
+| **Merging.** A merged job takes the asphalt of its largest report, and has the earliest of their dates. Merging saves the whole of the smaller job's asphalt, and leaves other stops alone. It keeps the promise if either place would. It takes no repair out of the runs, or from a run that isn't over to one that is. It puts one off to a later day only from a run that's over, or to a place that keeps the promise. | Spotting duplicates. That the sooner place wins where the two are otherwise alike. |
+| **Reports.** No two share a number. Correcting or deleting one leaves all the others. Forgetting finished repairs keeps every unmade one with its whole run, and every run from today on. Apart from those, and adding or clearing reports, no edit of a sheet can lose, repeat or change a report, even an edit that's written later. Nor can filling the runs. No edit but ticking off marks a report as repaired. | Undo and loading the example, which replace the whole sheet. |
+| **Imports.** Every row that's read is remembered, and no edit but clearing the reports forgets one. An import adds no more reports than it has rows that aren't remembered, so importing the same rows again adds nothing. | Reading and writing CSV, and naming the ignored columns. That each new row is added, and that one which the sheet has is skipped. That the memory outlasts a reload. |
 | **Runs.** A run holds just its crew's stops for its day, in order. A stop or a refill lands where it's put, and the rest keep their order. A ticked-off repair can't be moved out of its run. Removing a crew leaves no unmade repair with it, and other crews' runs alone. | Changing a crew, the city or a refill's kind. |
 | **Times.** Each arrival, start and end, and the return to the plant, is exactly what the driving, work and loading add up to. A wait is the shortest that clears the lane. A stop is flagged as late exactly when the crew couldn't be back from it in time, so a run with no flag ends within its shift. | The totals at the top of a run. |
 | **Mix.** A repair is flagged as short exactly when the asphalt called for since the last refill is more than a truckload, and as cold exactly when it ends too long after the last fresh load. | |
 | **Lanes.** A repair has a lane flag exactly when one of its minutes is in the hours of one of its roads, across midnight too. The flag names a rule that it breaks. | |
 | **Refills.** What's offered is the same run with one refill more. With it, no repair that's still to be made is short or cold, up to and including the first that was. One is offered whenever one would do that, in the places given above. | The count of stops that it would give a new flag, and that no other refill upsets fewer. How ties are settled. |
-| **The planner.** It checks each plan on every call, and drops one that has a flag or makes another repair late. A plan is the old stops in their order, with the repair and at most one refill, neither ahead of ticked-off work. On the sheet afterward, each run is as it was, or else keeps its stops in order, has no flag, and meets every date that it met before. Other days are left alone. | That it finds a place when there is one, and one that meets the repair's date if it can. Both are compared with trying every move by hand, with up to one refill. That it's never given a day that has gone, that the earliest promise goes first, and the count that it reports. |
-| **Promises.** Each job is listed once, with the earliest date first. It's missed, still to plan, planned in time or repaired exactly as the rule above says, going by its own run and all its reports' dates. One that's overdue and not ticked off is always missed. Ticking off closes no other repair, and none in a run that's still to come. | Reading the date and the time from the clock. The reason that's given for a miss. That ticking off closes the repair, and on which date. |
+| **The planner.** It checks each plan on every call, and drops one that has a flag or makes another repair late. In this row, a flag on a ticked-off repair doesn't count. A plan is the old stops in their order, with the repair and at most one refill, neither ahead of ticked-off work. On the sheet afterward, each run is as it was, or else keeps its stops in order, has no flag, and meets every date that it met before. Other days are left alone, and so is any run that's over. | That it finds a place when there is one, and one that meets the repair's date if it can. Both are compared with trying every move by hand, with up to one refill. That it's never given a day that has gone, that the earliest promise goes first, the count that it reports, and saying that the shifts have ended. |
+| **Promises.** Each job is listed once, with the earliest date first. It's missed, still to plan, planned in time or repaired exactly as the rules above say, going by its own run, all its reports' dates, the trucks and the lane hours. None is planned in time in a run whose shift has ended. One that's overdue and not ticked off is always missed. Ticking off closes no other repair, and none in a run that's still to come. | Reading the date and the time from the clock. The reason that's given for a miss. That ticking off closes the repair, and on which date. |
 
 A saved sheet is checked as it's read, and is refused if two stops, reports or crews share a number.
 
