@@ -7,10 +7,6 @@ A dispatch sheet that puts reported potholes into crews' runs, and checks the as
     stet prove          # proves the claims
     stet release        # writes the site to site/dist
 
-## A question for the owner
-
-**May Fill the runs add a repair that clears another's flag?** It does. If Alder St must stay open from 07:00 to 07:30, and an unticked repair at A2 is flagged at 07:02, a hole at B2 is put ahead of it. A2 then starts at 07:48, and the run has no flag. Case 8 of the ticket on ended shifts expects nothing to be added there, "as today". But the page already did this, and that ticket keeps unticked flags as they were, so it stays. The planner could instead leave alone any run that has a flag on unmade work.
-
 ## Limits
 
 - A shift that's under way is timed from its start.
@@ -37,9 +33,18 @@ The last 100 edits can be undone, with the button or Ctrl+Z, until you reload or
 - **A crew has to be back by the end of its shift.** A stop is flagged if it couldn't be from there, and that goes for a refill too.
 - **A refill is offered** before the stop where the mix gives out, and never ahead of a repair that's been ticked off. A fresh load before the first stop can save a crew that then waits for a lane. It wastes a truckload, so it's offered only if no later place does as well.
 - **A run is over from the minute that its crew's shift ends,** even on its own day, and a night run goes on past midnight. From then on its repairs count only if they're ticked off, and the page asks about the others.
-- **Filling the runs only adds to them,** and never to a run that's over, or on a day that has gone. It leaves a run with no flag or else as it was, and never makes another repair late. A flag on a ticked-off repair doesn't count, though the repair still takes its time and mix. Each repair goes where it meets its own date, if it can, and then where it adds the least time.
+- **A crew works on its weekdays,** of which it has at least one. New crews, and those on older saved sheets, work all seven. One date, from today on, can be switched to off or working. That wins over the weekdays, even if they change later. A night shift belongs to the day on which it starts.
+- **Nothing can be added to a run on a day off,** by hand or by the planner, and no unmade repair is ever in one unless it's over. Put off by a day goes to the crew's next working day.
+- **When a day becomes a day off,** its run's unmade repairs go back to waiting, and the page says how many. Its refills go, except those ahead of a ticked-off repair. Ticked-off repairs stay, and go back to waiting if they're unticked. A run that's over is left alone, so a repair that's unticked there stays, and the page asks about it. If a longer shift means that such a run is no longer over, it's emptied then.
+- **Filling the runs only adds to them,** and never to a run that's over, on a crew's day off, or on a day that has gone. It leaves a run with no flag or else as it was, and never makes another repair late. It may add a repair that clears another's flag. A flag on a ticked-off repair doesn't count, though the repair still takes its time and mix. Each repair goes where it meets its own date, if it can, and then where it adds the least time.
+- **Plan the week** covers today and the next six days, and leaves alone any run whose shift has begun. It only adds, flags no stop, and breaks no promise that was planned in time, before it or by its own first round. It takes the waiting repairs in three rounds, each by earliest promise and then lowest report number. Within a day, it chooses as Fill the runs does. It then says how many it planned in time, how many late, and how many still wait.
+  1. Those due within the week. Each goes on the earliest day where it's planned in time, if there is one.
+  2. Those overdue, or left by round 1. Each goes on the earliest day with room.
+  3. Those due after the week, likewise.
+- **Clear the week** sends unmade repairs back to waiting and drops every refill, in the week's runs whose shifts haven't begun. Each of the two buttons, and each change of working days, is one step to undo. None of them loses a report or undoes a finished repair.
 - **A promise will be missed** if its repair ends on a later date, or is flagged, or is due by today and has no run. Any other that has no run is listed as still to plan. An unticked repair in a run that's over counts as having no run.
 - **A repair that can't be made is missed at once,** if it has no run or its run is over. That's one that needs more mix than the largest truck holds, or whose roads' lane hours leave no free stretch as long as the repair. The stretch may cross midnight. With no crews, only lane hours count. Promises and its waiting card give the reason, or both.
+- **A repair that no crew is working in time for is missed at once too,** if it would otherwise be still to plan. That's when no crew whose truck could carry it has a working shift that isn't over and starts on or before its promised date. Promises and its waiting card say so. With no crews, this doesn't apply.
 - **An import skips a row that an earlier import has read, or that the sheet has now.** So a growing file can be imported again, whatever was corrected, deleted or forgotten in between. A row with any changed value is a new row. That memory is saved with the sheet, and undoing an import undoes it. Clear all reports and Load the example empty it. A sheet that was saved without one begins it at its next import. It only grows, and about 35,000 rows fill what a browser will store.
 - **An import names each column that it ignores,** and goes ahead. Such a column's values don't make a row new.
 - **Forgetting finished repairs** drops a past run only once none of its repairs is left to tick off.
