@@ -1,5 +1,6 @@
 // Short ways to build the values that the tests use.
 import time { Date }
+import ./calendar { Calendar }
 import ./city { City }
 import ./grid { Along, Corner, Place }
 import ./hours { Hours, Now }
@@ -39,6 +40,9 @@ pub const ana = Crew {
   shift: Hours { from: 420, to: 900 },
 }
 
+// The same crew, from Monday to Friday. March 1 is a Monday.
+pub fn weekday_ana() -> Crew { Crew { ..ana, calendar: Calendar { weekdays: [1, 2, 3, 4, 5] } } }
+
 pub fn repair_at(id: Int, at: Str, depth_cm: Depth = 10) -> Stop {
   Stop { id, work: :repair(Job(report(id, at: at, depth_cm: depth_cm))) }
 }
@@ -50,6 +54,13 @@ pub fn sheet_of(reports: [Report]) -> Sheet {
   var sheet = Sheet(town)
   sheet.add_crew(ana)
   for each_report in reports { sheet.add_report(each_report) }
+  sheet
+}
+
+// The same, but Ana has the weekends off.
+pub fn weekday_sheet(reports: [Report]) -> Sheet {
+  var sheet = sheet_of(reports)
+  sheet.save_crew(weekday_ana())
   sheet
 }
 

@@ -4,7 +4,7 @@ import ./city { City }
 import ./hours { Now }
 import ./planner_spec {
   adds_to, changes_one_run, ends_late, is_plan_for, is_within, keeps_dates, only_fills,
-  spares_ended_runs,
+  spares_closed_runs,
 }
 import ./refills { all_fits }
 import ./run_spec { is_done_or_unflagged, has_same_work, stops_of }
@@ -121,8 +121,8 @@ fn is_late(visit: Visit, day: Date) -> Bool {
   visit.stop.work is :repair(job) and visit.end_day(day) > job.promised()
 }
 
-// Gives a waiting repair to the crew that it costs the least, of those whose shifts haven't ended.
-// Returns false if none has room.
+// Gives a waiting repair to the crew that it costs the least, of those that are working and whose
+// shifts haven't ended. Returns false if none has room.
 pub fn slot_in(edit sheet: Sheet, id: Int, day: Date, now: Now) -> Bool {
   claim if not result { identical(sheet, old sheet) }
   claim if result {
@@ -131,13 +131,14 @@ pub fn slot_in(edit sheet: Sheet, id: Int, day: Date, now: Now) -> Bool {
   }
 
   claim only_fills(old sheet, sheet, day)
-  claim spares_ended_runs(old sheet, sheet, now)
+  claim spares_closed_runs(old sheet, sheet, now)
 
   stop = sheet.stop(id) else return false
   if not stop.is_waiting() { return false }
   runs = sheet.runs_on(day)
   offers = runs.filter_map(run => {
-    if sheet.is_over(Slot { crew: run.crew.id, day }, now) { return none }
+    offered = Slot { crew: run.crew.id, day }
+    if sheet.is_off(offered) or sheet.is_over(offered, now) { return none }
     plan = try with_repair(run, stop, day, sheet.city)
     (plan.cost(run, stop, day), plan)
   })
@@ -156,6 +157,7 @@ pub fn slot_in(edit sheet: Sheet, id: Int, day: Date, now: Now) -> Bool {
 // Makes the plan's additions on the sheet, where its refill gets an id.
 fn adopt(edit sheet: Sheet, stop: Stop, plan: Plan, slot: Slot) {
   proved require sheet.stops.has(stop) and stop.is_waiting()
+  proved require not sheet.is_off(slot)
   proved require adds_to(plan, in_run(sheet.stops, slot), stop)
   claim has_same_work(in_run(sheet.stops, slot), stops_of(plan.run))
   claim is_within(in_run(old sheet.stops, slot), in_run(sheet.stops, slot))
@@ -178,6 +180,7 @@ fn adopt(edit sheet: Sheet, stop: Stop, plan: Plan, slot: Slot) {
 
 fn add_repair(edit sheet: Sheet, stop: Stop, plan: Plan, slot: Slot) {
   proved require sheet.stops.has(stop) and stop.is_waiting()
+  proved require not sheet.is_off(slot)
   proved require plan.index <= in_run(sheet.stops, slot).size
   spec added = Stop { ..stop, slot, waits_for_lane: plan.waits_for_lane }
   claim in_run(sheet.stops, slot) == inserted(in_run(old sheet.stops, slot), plan.index, added)
@@ -199,7 +202,7 @@ fn id_at(sheet: Sheet, slot: Slot, index: Size) -> Int? {
 // Slots in all that fit, with the earliest promise first, and returns how many did.
 pub fn fill_day(edit sheet: Sheet, day: Date, now: Now) -> Int {
   claim only_fills(old sheet, sheet, day)
-  claim spares_ended_runs(old sheet, sheet, now)
+  claim spares_closed_runs(old sheet, sheet, now)
 
   // A crew that's given more work gets a job sheet with no flag on what's left to do.
   claim every crew in sheet.crews {
@@ -213,7 +216,7 @@ pub fn fill_day(edit sheet: Sheet, day: Date, now: Now) -> Int {
   var count = 0
   for stop in sheet.waiting() {
     // Each repair only fills the day, and so do any number of them.
-    invariant only_fills(old sheet, sheet, day) and spares_ended_runs(old sheet, sheet, now)
+    invariant only_fills(old sheet, sheet, day) and spares_closed_runs(old sheet, sheet, now)
 
     spec before = sheet
     if slot_in(edit sheet, stop.id, day, now) { count += 1 }

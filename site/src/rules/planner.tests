@@ -1,5 +1,5 @@
 import ./drawn { DrawnNight, DrawnSheet }
-import ./fixtures { ana, ana_on, march, noon, report, sheet_of }
+import ./fixtures { ana, ana_on, march, noon, report, sheet_of, weekday_sheet }
 import ./grid { Place }
 import ./hours { Hours, MinuteOfDay }
 import ./jobs { Depth, Report }
@@ -75,6 +75,14 @@ test "a repair goes to a crew that can make its date, before one that's passing 
   sheet.move_stop(1, Slot { crew: 2, day: march(1) })
   expect fill_day(edit sheet, march(1), noon(1)) == 1
   expect sheet.stop(2)?.slot?.crew == crew and kept_ids(sheet) == [2, 1]
+}
+
+test "a crew that's off gets nothing, and one that's working does" {
+  var sheet = weekday_sheet([report(1, at: "A2")])
+  expect fill_day(edit sheet, march(6), noon(1)) == 0
+  sheet.add_crew(ana)
+  expect fill_day(edit sheet, march(6), noon(1)) == 1
+  expect sheet.stop(1)?.slot == Slot { crew: 2, day: march(6) }
 }
 
 test "every repair that's slotted in keeps its promise" (

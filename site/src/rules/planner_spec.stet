@@ -6,7 +6,7 @@ import ./planner { Plan }
 import ./run_spec { is_done_or_unflagged, has_same_work, is_estimate, stops_of }
 import ./runs { Run, Visit }
 import ./sheet { Sheet }
-import ./sheet_spec { in_run, inserted, is_over, keeps_reports }
+import ./sheet_spec { in_run, inserted, is_off, is_over, keeps_reports }
 import ./stops { Slot, Stop, Work }
 import ./trucks { Crew }
 
@@ -52,10 +52,10 @@ pub spec fn only_fills(was: Sheet, now: Sheet, day: Date) -> Bool {
     })
 }
 
-// No work is given to a crew that has gone home.
-pub spec fn spares_ended_runs(before: Sheet, after: Sheet, now: Now) -> Bool {
+// No work is given to a crew that's off, or has gone home.
+pub spec fn spares_closed_runs(before: Sheet, after: Sheet, now: Now) -> Bool {
   every slot: Slot {
-    if is_over(slot, before.crews, now) { in_run(after.stops, slot) == in_run(before.stops, slot) }
+    if is_off(slot, before.crews) or is_over(slot, before.crews, now) { in_run(after.stops, slot) == in_run(before.stops, slot) }
   }
 }
 

@@ -11,6 +11,7 @@ import ./run_spec { is_estimate, stops_of }
 import ./runs { Run, Visit, estimate }
 import ./sheet_spec {
   all_but, closes_none, in_run, is_unmade, keeps_reports, keeps_reports_but, lands_before,
+  respects_days_off,
 }
 import ./stops { Slot, Stop, Work }
 import ./trucks { Crew, Refill }
@@ -55,6 +56,13 @@ pub type Sheet {
   ] { keeps_reports(old @stops, @stops) }
   // Only ticking off closes a report. No other edit makes a hole that's still there look repaired.
   claim every method except [set_repaired] { closes_none(old @stops, @stops) }
+  // Only a change of crew, or unticking, can leave work where nobody will come for it. The page
+  // makes those edits through days_off.stet, which sends that work back.
+  claim every method except [add_crew, save_crew, set_repaired] {
+    every now: Now {
+      if respects_days_off(old @stops, old @crews, now) { respects_days_off(@stops, @crews, now) }
+    }
+  }
   // Only starting afresh lets a row be imported again.
   claim every method except [clear_reports] {
     every row in old @imported { @imported.has(row) }
@@ -112,6 +120,12 @@ pub fn Sheet.is_over(self, slot: Slot, now: Now) -> Bool {
 
   ends = @crew(slot.crew)?.shift.end() else minutes_per_day
   time.days_between(slot.day, now.day) * minutes_per_day + now.minute >= ends
+}
+
+pub fn Sheet.is_off(self, slot: Slot) -> Bool {
+  claim result == sheet_spec.is_off(slot, @crews)
+
+  @crews.any(crew => crew.id == slot.crew and not crew.calendar.works_on(slot.day))
 }
 
 pub fn Sheet.run(self, crew: Crew, day: Date) -> Run {
@@ -271,7 +285,12 @@ pub fn Sheet.split_off(edit self, id: Int, number: Int) {
 
 pub fn Sheet.add_refill(edit self, kind: Refill, slot: Slot, before: Int? = none) {
   spec refill = Stop { id: old @next_stop, work: :refill(kind), slot }
-  claim lands_before(in_run(old @stops, slot), in_run(@stops, slot), refill, before)
+  claim if @is_off(slot) {
+    identical(self, old self)
+  } else {
+    lands_before(in_run(old @stops, slot), in_run(@stops, slot), refill, before)
+  }
+
   claim all_but(@stops, refill.id) == old @stops
   claim every other: Slot {
     other == slot or in_run(@stops, other) == in_run(old @stops, other)
@@ -279,12 +298,18 @@ pub fn Sheet.add_refill(edit self, kind: Refill, slot: Slot, before: Int? = none
     if other != slot { sheet_spec.run_without(@stops, refill.id, other) }
   }
 
+  if @is_off(slot) { return }
   id = @add_stop(:refill(kind))
   @move_stop(id, slot, before: before)
 }
 
+// A repair that's been made stays in the run that made it, and no stop joins a run on a day off.
+fn Sheet.may_move(self, stop: Stop, to: Slot?) -> Bool {
+  stop.slot == to or not (stop.is_repaired() or (to is some(slot) and @is_off(slot)))
+}
+
 // Puts a stop in a run, ahead of the stop `before` or else last. With no run, a repair goes back to
-// wait, and a refill is dropped. A repair that's been made stays in the run that made it.
+// wait, and a refill is dropped.
 pub fn Sheet.move_stop(edit self, id: Int, slot: Slot?, before: Int? = none) {
   claim keeps_reports(old @stops, @stops)
   claim all_but(@stops, id) == all_but(old @stops, id)
@@ -299,7 +324,9 @@ pub fn Sheet.move_stop(edit self, id: Int, slot: Slot?, before: Int? = none) {
     }
   }
 
-  claim if old @stop(id) is some(stop) and not (stop.is_repaired() and stop.slot != slot) {
+  spec is_day_off = slot is some(to) and sheet_spec.is_off(to, old @crews)
+  claim if old @stop(id) is some(stop)
+      and not ((stop.is_repaired() or is_day_off) and stop.slot != slot) {
     moved = Stop { ..stop, slot }
     match slot {
       some(run) => @stop(id) == moved
@@ -311,7 +338,7 @@ pub fn Sheet.move_stop(edit self, id: Int, slot: Slot?, before: Int? = none) {
   }
 
   from = @position(id) else return
-  if @stops[from].is_repaired() and @stops[from].slot != slot { return }
+  if not @may_move(@stops[from], slot) { return }
   proof sheet_spec.removes_just_one(@stops, from)
   stop = @stops.remove(from)
   if slot is none and not stop.is_repair() { return }

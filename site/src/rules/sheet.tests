@@ -1,6 +1,6 @@
 import json
 import ./drawn { DrawnSheet }
-import ./fixtures { ana, ana_on, march, noon, report, sheet_of }
+import ./fixtures { ana, ana_on, march, noon, report, sheet_of, weekday_ana, weekday_sheet }
 import ./merging { merge }
 
 fn run_ids(sheet: Sheet, day: Int) -> List<Int> {
@@ -51,6 +51,7 @@ test "a sheet that was saved before imports were remembered still opens" {
   var sheet = sheet_of([report(1, at: "A2", due: 5)])
   sheet.move_stop(1, ana_on(1))
   expect json.try_decode<Sheet>(saved) == sheet
+  expect json.decode<Sheet>(saved).crews[0].calendar.weekdays == [1, 2, 3, 4, 5, 6, 7]
 }
 
 test "whatever the edits, the sheet that's saved reads back" (drawn: DrawnSheet) {
@@ -101,4 +102,23 @@ test "a repair that's been made can't be merged, or leave its run" {
   sheet.move_stop(1, none)
   sheet.move_stop(1, ana_on(2))
   expect sheet == before
+}
+
+test "neither a repair nor a refill joins a run on a day off" {
+  var sheet = weekday_sheet([report(1), report(2)])
+  sheet.move_stop(2, ana_on(5))
+  sheet.add_refill(:fresh, ana_on(5))
+  before = sheet
+  for id in 1..=3 { sheet.move_stop(id, ana_on(6)) }
+  sheet.add_refill(:top_up, ana_on(6))
+  expect sheet == before and run_ids(sheet, 5) == [2, 3]
+}
+
+test "a crew's days read back, unless it has no weekday" {
+  var crew = weekday_ana(), sheet = sheet_of([])
+  crew.calendar.switched[march(6)] = true
+  sheet.save_crew(crew)
+  text = json.encode(sheet)
+  expect json.try_decode<Sheet>(text) == sheet
+  expect json.try_decode<Sheet>(text.replace("[1,2,3,4,5]", "[]")) is none
 }

@@ -43,6 +43,19 @@ pub spec fn is_over(slot: Slot, crews: [Crew], now: Now) -> Bool {
   any crew in crews { crew.id == slot.crew and minute >= crew.shift.end() }
 }
 
+pub spec fn is_off(slot: Slot, crews: [Crew]) -> Bool {
+  any crew in crews { crew.id == slot.crew and not crew.calendar.works_on(slot.day) }
+}
+
+// No unmade repair is in a run on its crew's day off, unless that run is over.
+pub spec fn respects_days_off(stops: [Stop], crews: [Crew], now: Now) -> Bool {
+  every stop in stops {
+    if is_unmade(stop) and stop.slot is some(slot) and is_off(slot, crews) {
+      is_over(slot, crews, now)
+    }
+  }
+}
+
 // One crew's stops for one day, in order.
 pub spec fn in_run(stops: [Stop], slot: Slot) -> [Stop] { stops.filter(stop => stop.slot == slot) }
 

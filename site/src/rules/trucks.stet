@@ -1,5 +1,6 @@
 // What a crew's truck carries, and what a visit to the plant does to that.
 import json { Json }
+import ./calendar { Calendar }
 import ./hours { Hours }
 
 pub type Capacity = Int where 50 <= it <= 20_000, "A truck carries from 50 to 20,000 kg."
@@ -11,6 +12,7 @@ pub data Crew is Json {
   capacity_kg: Capacity,
   hot_minutes: HotMinutes,
   shift: Hours,
+  calendar: Calendar = Calendar {},
 }
 
 // A fresh load replaces whatever is left in the truck. A top-up goes on top of it.
