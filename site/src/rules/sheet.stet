@@ -10,7 +10,7 @@ import ./jobs { Job, Report }
 import ./run_spec { is_estimate, stops_of }
 import ./runs { Run, Visit, estimate }
 import ./sheet_spec {
-  all_but, closes_none, in_run, is_unmade, keeps_reports, keeps_reports_but, lands_before,
+  all_but, closes_none, in_run, is_unmade, keeps_finished, keeps_reports, keeps_reports_but, lands_before,
   respects_days_off,
 }
 import ./stops { Slot, Stop, Work }
@@ -349,6 +349,28 @@ pub fn Sheet.move_stop(edit self, id: Int, slot: Slot?, before: Int? = none) {
 
   @stops.insert(to, Stop { ..stop, slot })
   proof sheet_spec.removes_just_one(@stops, to)
+}
+
+// Sends the unmade repairs among these stops back to wait, and returns how many that was. The
+// refills among them are dropped.
+pub fn Sheet.take_out(edit self, leaving: [Stop]) -> Int {
+  claim result == old @stops.count(stop => is_unmade(stop) and leaving.has(stop))
+  claim keeps_reports(old @stops, @stops) and keeps_finished(old @stops, @stops)
+  claim every stop in old @stops {
+    if is_unmade(stop) and leaving.has(stop) { @stops.has(Stop { ..stop, slot: none }) }
+  }
+
+  claim every slot: Slot {
+    in_run(@stops, slot) == in_run(old @stops, slot).filter(stop => stop.is_repaired() or not leaving.has(stop))
+  }
+
+  count = @stops.count(stop => stop.is_open() and leaving.has(stop))
+  @stops.retain(stop => stop.is_repair() or stop.is_repaired() or not leaving.has(stop))
+  for edit stop in @stops {
+    if stop.is_open() and leaving.has(stop) { stop.slot = none }
+  }
+
+  count
 }
 
 pub fn Sheet.set_waits_for_lane(edit self, id: Int, waits: Bool) {

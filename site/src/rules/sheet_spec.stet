@@ -32,6 +32,11 @@ pub spec fn closes_none(was: [Stop], now: [Stop]) -> Bool {
   every number: Int { is_closed(was, number) or not is_closed(now, number) }
 }
 
+// Each ticked-off repair is still there as it was, with its run and its date.
+pub spec fn keeps_finished(was: [Stop], now: [Stop]) -> Bool {
+  every stop in was { stop.repaired_on is none or now.has(stop) }
+}
+
 // A repair that's still to be made.
 pub spec fn is_unmade(stop: Stop) -> Bool { stop.work is :repair(_) and stop.repaired_on is none }
 
