@@ -1,5 +1,6 @@
 // The edits that views make to the saved sheet. Each is one step for Undo.
 import ./desk { change }
+import ./rules/days_off
 import ./rules/jobs { Report }
 import ./rules/merging
 import ./rules/planner
@@ -12,8 +13,13 @@ pub fn remove_report(id: Int, number: Int) { change(sheet => sheet.remove_report
 pub fn split_off(id: Int, number: Int) { change(sheet => sheet.split_off(id, number)) }
 pub fn set_waits(id: Int, waits: Bool) { change(sheet => sheet.set_waits_for_lane(id, waits)) }
 pub fn set_refill(id: Int, kind: Refill) { change(sheet => sheet.set_refill(id, kind)) }
-pub fn save_crew(crew: Crew) { change(sheet => sheet.save_crew(crew)) }
 pub fn remove_crew(id: Int) { change(sheet => sheet.remove_crew(id)) }
+
+// Returns how many repairs went back to waiting.
+pub fn save_crew(crew: Crew) -> Int {
+  now = desk.read_clock()
+  change(sheet => days_off.save_crew(edit sheet, crew, now))
+}
 
 pub fn merge(first: Int, second: Int) {
   now = desk.read_clock()

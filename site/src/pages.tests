@@ -1,7 +1,7 @@
 // Opens the page on a sheet that a test has made.
 import json
 import test_tabs { BrowserTab, css, open_blank_tab }
-import ./rules/fixtures { ana, ana_on, march, report, sheet_of }
+import ./rules/fixtures { ana, ana_on, march, report, sheet_of, weekday_sheet }
 import ./rules/sheet { Sheet }
 import ./rules/stops { Slot }
 import ./rules/trucks { Crew }
@@ -47,6 +47,14 @@ pub fn bos_tuesday() -> Sheet {
   sheet.add_crew(Crew { ..ana, name: "Bo", hot_minutes: 120 })
   sheet.remove_crew(2)
   for id in 1..=3 { sheet.move_stop(id, Slot { crew: 3, day: march(2) }) }
+  sheet
+}
+
+// Ana has the weekends off. Her run tomorrow has A2, A5, a top-up and A8.
+pub fn anas_tuesday() -> Sheet {
+  var sheet = weekday_sheet([report(1, at: "A2", due: 12), report(2, at: "A5", due: 12), report(3, at: "A8", due: 12)])
+  for id in 1..=3 { sheet.move_stop(id, ana_on(2)) }
+  sheet.add_refill(:top_up, ana_on(2), before: 3)
   sheet
 }
 

@@ -1,7 +1,10 @@
 // The crews, and the form for adding or changing one.
+import locale
 import widgets/dialog { AlertDialog }
+import widgets/toasts
 import ../desk
 import ../edits
+import ../rules/calendar { Calendar, Weekday, Weekdays }
 import ../rules/hours { Hours, length }
 import ../rules/trucks { Capacity, Crew, HotMinutes }
 import ./hours_fields { HoursFields, TypedHours }
@@ -21,7 +24,8 @@ pub view CrewList() {
 
   fn save(crew: Crew) {
     @editing = none
-    edits.save_crew(crew)
+    count = edits.save_crew(crew)
+    if count > 0 { toasts.show(words.sent_back(count)) }
   }
 
   <section class="panel stack crews">
@@ -39,6 +43,7 @@ pub view CrewList() {
             <small>
               "{crew.shift.label()} · {words.kg(crew.capacity_kg)} · hot for {length(crew.hot_minutes)}"
             </small>
+            <small class="working-days">{words.weekday_names(crew.calendar.weekdays)}</small>
           </div>
           <span class="actions">
             <button class="ghost small" aria-label="Change {crew.name}" on.click={@editing = crew}>
@@ -67,14 +72,18 @@ view CrewForm(crew: Crew, on.save: Crew, on.close) {
   var capacity_kg: Capacity? = crew.capacity_kg
   var hot_minutes: HotMinutes? = crew.hot_minutes
   var shift = TypedHours(crew.shift)
+  var weekdays: List<Weekday> = crew.calendar.weekdays
 
   fn filled_in() -> Crew? {
+    // Another tab may have switched a date since the form was opened.
+    latest = desk.sheet.crew(crew.id) else crew
     Crew {
       id: crew.id,
       name: @name.trim(),
       capacity_kg: try @capacity_kg,
       hot_minutes: try @hot_minutes,
       shift: try @shift.hours(),
+      calendar: Calendar { ..latest.calendar, weekdays: try Weekdays.of(@weekdays.sorted()) },
     }
   }
 
@@ -91,10 +100,36 @@ view CrewForm(crew: Crew, on.save: Crew, on.close) {
         </label>
       </div>
       <HoursFields typed={edit @shift} from_label="Shift starts" to_label="Shift ends"/>
+      <WeekdayFields weekdays={edit @weekdays}/>
       <footer>
         <button type="button" on.click={on.close()}>"Cancel"</button>
-        <button class="primary" disabled={@name.is_blank()}>"Save"</button>
+        <button class="primary" disabled={@name.is_blank() or @weekdays.is_empty()}>"Save"</button>
       </footer>
     </form>
   </AlertDialog>
+}
+
+view WeekdayFields(edit weekdays: List<Weekday>) {
+  fn set(weekday: Weekday, is_working: Bool) {
+    @weekdays.retain(other => other != weekday)
+    if is_working { @weekdays.push(weekday) }
+  }
+
+  <fieldset>
+    <legend>"Working days"</legend>
+    <div class="row">
+      for weekday in 1..=7 {
+        <label>
+          <input
+            type="checkbox"
+            aria-label={locale.weekday_name(weekday)}
+            checked={@weekdays.has(weekday)}
+            on.change={set(weekday, checked)}
+          />
+          {locale.weekday_name(weekday, short: true)}
+        </label>
+      }
+    </div>
+    if @weekdays.is_empty() { <small class="danger">"A crew works on at least one weekday."</small> }
+  </fieldset>
 }

@@ -1,5 +1,8 @@
 import test_tabs { css, open_tab }
-import ../pages { busy_day, go_to, open_sheet }
+import ../pages { anas_tuesday, busy_day, go_to, open_sheet, tuesday }
+import ../rules/fixtures { march, report }
+import ../rules/hours { days_after }
+import ../rules/stops { Slot }
 
 with test_tabs
 
@@ -23,7 +26,7 @@ test "removing a crew sends its repairs back to wait, but the last crew stays" {
   tab.type("Name", "Bo")
   tab.click("Save")
   tab.click("Remove Ana")
-  expect tab.texts(css(".crews small")) == ["07:00–15:00 · 1,000 kg · hot for 3 h"]
+  expect tab.texts(css(".crews small")) == ["07:00–15:00 · 1,000 kg · hot for 3 h", "Every day"]
   go_to(tab, "Dispatch")
   expect tab.count(css(".waiting .stop")) == 4 and tab.texts(css(".run h2")) == ["Bo"]
 }
@@ -47,4 +50,39 @@ test "a double click removes only one crew" {
   go_to(tab, "Setup")
   tab.double_click("Remove Alvarez")
   expect tab.count(css(".crews li")) == 2
+}
+
+test "taking a weekday away empties its runs in one step, apart from one that's over" {
+  var sheet = anas_tuesday()
+  id = sheet.add_report(report(4, at: "C3", due: 12))
+  sheet.move_stop(id, Slot { crew: 1, day: days_after(march(2), -7) })
+  tab = open_sheet(sheet)
+  tab.click(tuesday)
+  go_to(tab, "Setup")
+  tab.click("Change Ana")
+  tab.click("Tuesday")
+  tab.click("Save")
+  expect tab.is_visible("3 repairs went back to waiting.")
+  expect tab.texts(css(".working-days")) == ["Mon, Wed, Thu, Fri"]
+
+  go_to(tab, "Dispatch")
+  expect tab.count(css(".waiting .stop")) == 3 and tab.count(css(".run .stop")) == 0
+  expect tab.has_text(css(".notice"), "shifts that have ended: 1 repair.")
+  tab.click("Undo")
+  expect tab.count(css(".run .stop")) == 4 and tab.is_disabled("Undo")
+  go_to(tab, "Setup")
+  expect tab.texts(css(".working-days")) == ["Mon, Tue, Wed, Thu, Fri"]
+}
+
+test "a crew can't be saved without a weekday" {
+  tab = open_sheet(anas_tuesday())
+  go_to(tab, "Setup")
+  tab.click("Change Ana")
+  for weekday in ["Monday", "Tuesday", "Wednesday", "Thursday", "Friday"] { tab.click(weekday) }
+  expect tab.is_disabled("Save") and tab.is_visible("A crew works on at least one weekday.")
+  tab.click("Sunday")
+  tab.click("Save")
+  tab.reload()
+  go_to(tab, "Setup")
+  expect tab.texts(css(".working-days")) == ["Sun"]
 }

@@ -1,6 +1,7 @@
 // How the page names things, so that every view says it the same way.
 import locale
 import time { Date }
+import ../rules/calendar { Weekdays }
 import ../rules/hours { clock, length }
 import ../rules/jobs { Job, Report }
 import ../rules/promises { Obstacle, Promise }
@@ -44,6 +45,15 @@ pub fn day_name(day: Date, today: Date) -> Text {
     1 => "tomorrow"
     else => locale.date(day, if day.year == today.year { :month_and_day } else { :medium })
   }
+}
+
+pub fn weekday_names(weekdays: Weekdays) -> Text {
+  if weekdays.size == 7 { return "Every day" }
+  weekdays.sorted().map(weekday => locale.weekday_name(weekday, short: true)).join(", ")
+}
+
+pub fn sent_back(count: Int) -> Text {
+  "{count.with_noun("repair", "repairs")} went back to waiting."
 }
 
 pub type Trouble = short | cold | lane | overtime
