@@ -9,6 +9,7 @@ import ./rules/promises { review }
 import ./rules/refills { best_fit }
 import ./rules/sheet { Sheet }
 import ./rules/stops { Slot }
+import ./rules/trucks { Crew }
 
 fn local_now() -> Now {
   moment = Clock.now()
@@ -28,7 +29,7 @@ live saved = storage.slot("sheet", example_sheet(@today), on.outside_change: @hi
 
 pub live sheet = @saved.value
 pub live runs = @sheet.runs_on(@day)
-pub live fits = @runs.map(run => best_fit(run, @sheet.city))
+pub live fits = @runs.map(run => if is_off(run.crew) { none } else { best_fit(run, @sheet.city) })
 pub live waiting = @sheet.waiting()
 pub live all_promises = review(@sheet, @now)
 pub live opened = @all_promises.first_where(promise => promise.stop.id == @opened_id)
@@ -36,8 +37,12 @@ pub live opened = @all_promises.first_where(promise => promise.stop.id == @opene
 // No crew would be sent to a repair that's slotted into a day that has gone.
 pub live day_to_plan: Date? = if @day < @today { none } else { @day }
 
-pub live have_shifts_ended = not @sheet.crews.is_empty()
-  and @sheet.crews.all(crew => @sheet.is_over(Slot { crew: crew.id, day: @day }, @now))
+// These are about the day that's shown.
+pub fn is_off(crew: Crew) -> Bool { not crew.calendar.works_on(@day) }
+pub live working_crews = @sheet.crews.filter(crew => not is_off(crew))
+pub live are_all_off = not @sheet.crews.is_empty() and @working_crews.is_empty()
+pub live have_shifts_ended = not @working_crews.is_empty()
+  and @working_crews.all(crew => @sheet.is_over(Slot { crew: crew.id, day: @day }, @now))
 
 pub live is_example = @saved.found is none
 pub live is_unreadable = @saved.is_unreadable

@@ -39,6 +39,9 @@ pub fn busy_day() -> Sheet {
 
 pub const tuesday = "Tuesday, March 2, 2027"
 
+pub const friday = "Friday, March 5, 2027"
+pub const saturday = "Saturday, March 6, 2027"
+
 // The same three repairs are Bo's, tomorrow, and his mix is cold by 09:00. He's the second crew and
 // has the third id, so that a view can't pass by using Ana, today or a crew's position.
 pub fn bos_tuesday() -> Sheet {

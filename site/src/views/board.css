@@ -12,6 +12,8 @@
   background: color-mix(in srgb, var(--crew) 8%, var(--desk));
 }
 
+.column.off { border-top-style: dashed; background: color-mix(in srgb, var(--muted-foreground) 6%, var(--desk)); }
+
 .waiting { --crew: var(--muted-foreground); }
 .waiting .cards { max-height: 34rem; overflow-y: auto; }
 

@@ -10,6 +10,7 @@ import ../rules/refills { Fit }
 import ../rules/runs { Run }
 import ../rules/sheet { Sheet }
 import ../rules/stops { Slot, Stop }
+import ../rules/trucks { Crew }
 import ./refill_offer { Offer }
 import ./stop_card { Card, StopCard }
 import ./words
@@ -38,7 +39,12 @@ fn drop_card(move: sortable.Move<Int>) {
     return toasts.show("A repair that’s been ticked off stays in its run.", kind: :warning)
   }
 
-  slot = desk.sheet.crews.get(move.to.list - 1).map(crew => Slot { crew: crew.id, day: desk.day })
+  driver: read Crew? = desk.sheet.crews.get(move.to.list - 1)
+  if move.from.list != move.to.list and driver is some(crew) and desk.is_off(crew) {
+    return toasts.show(words.day_off(crew), kind: :warning)
+  }
+
+  slot = driver.map(crew => Slot { crew: crew.id, day: desk.day })
   edits.move_stop(move.id, slot, before: move.before)
 }
 
@@ -69,9 +75,13 @@ pub view Board() {
       if desk.waiting.is_empty() { <footer>"Nothing is waiting."</footer> }
     </section>
     for i, run in desk.runs key run.crew.id {
-      <section class="column run crew-{words.color_number(run.crew)}">
+      is_off = desk.is_off(run.crew)
+      <section class="column run crew-{words.color_number(run.crew)}" class.off={is_off}>
         <header>
-          <h2><i class="crew-dot"></i>{run.crew.name}</h2>
+          <h2>
+            <i class="crew-dot"></i>
+            {run.crew.name} if is_off { " " <span class="badge">"Off"</span> }
+          </h2>
           <p>{words.run_summary(run)}</p>
         </header>
         <sortable.Column board={@board} index={i + 1} label="{run.crew.name}’s run" class="cards">
@@ -79,7 +89,9 @@ pub view Board() {
         </sortable.Column>
         <footer>
           <span>
-            if run.visits.is_empty() {
+            if is_off and run.visits.is_empty() {
+              "Nothing can be added on a day off."
+            } else if run.visits.is_empty() {
               "Drag a repair here."
             } else {
               "Back at {clock(run.returns)}"
@@ -88,6 +100,7 @@ pub view Board() {
           <button
             class="ghost small"
             aria-label="Add a refill for {run.crew.name}"
+            disabled={is_off}
             on.click={add_refill(run.crew.id)}
           >
             <Icon name={icons.plus}/>"Refill"

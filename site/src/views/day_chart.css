@@ -11,6 +11,7 @@
 .hours span { position: absolute; padding-left: 0.1875rem; border-left: 1px solid var(--input); }
 
 .line { display: grid; flex: 1; grid-template-columns: var(--names) 1fr; }
+p.line { flex: none; align-items: baseline; margin: 0; overflow-wrap: anywhere; }
 .line p { align-self: center; margin: 0; padding-right: 0.5rem; overflow-wrap: anywhere; }
 .line b { display: block; color: var(--crew); font-size: 0.875rem; }
 .line small { color: var(--muted-foreground); font-size: inherit; }

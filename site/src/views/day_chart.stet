@@ -57,7 +57,15 @@ pub view DayChart() {
         <span style.left="{@span.left(minute)}%">{clock(minute)}</span>
       }
     </div>
-    for run in desk.runs key run.crew.id { <CrewLine run={run} span={@span}/> }
+    for run in desk.runs key run.crew.id {
+      if desk.is_off(run.crew) and run.visits.is_empty() {
+        <p class="line crew-{words.color_number(run.crew)}">
+          <b>{run.crew.name}</b><small>"Off"</small>
+        </p>
+      } else {
+        <CrewLine run={run} span={@span}/>
+      }
+    }
     <ul class="legend">
       <li><i class="key-load"></i>"Mix on the truck"</li>
       <li><i class="key-cold"></i>"Too cold to lay"</li>

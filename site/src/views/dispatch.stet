@@ -14,7 +14,9 @@ import ./words
 
 fn fill_runs() {
   count = edits.fill_day()
-  if count == 0 and desk.have_shifts_ended {
+  if count == 0 and desk.are_all_off {
+    toasts.show(words.all_off, kind: :warning)
+  } else if count == 0 and desk.have_shifts_ended {
     toasts.show(words.shifts_ended, kind: :warning)
   } else if count == 0 {
     toasts.show("No run can take a waiting repair and be free of flags.", kind: :warning)

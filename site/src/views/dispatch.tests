@@ -1,6 +1,7 @@
 import test_tabs { css }
-import ../pages { busy_day, evening, go_to, open_sheet }
-import ../rules/fixtures { ana, ana_on, report, sheet_of }
+import ../pages { busy_day, evening, friday, go_to, open_sheet, saturday }
+import ../rules/calendar { Calendar }
+import ../rules/fixtures { ana, ana_on, report, sheet_of, weekday_sheet }
 import ../rules/grid { Corner }
 import ../rules/hours { Hours }
 import ../rules/jobs { Report }
@@ -110,4 +111,68 @@ test "a flag on an unmade repair closes its run, unless the new repair clears it
   tab = open_sheet(flagged_morning(open_until))
   tab.click("Fill the runs")
   expect tab.texts(css(".timing b")).join(" ") == times
+}
+
+test "a crew that's off is shown as off, and can't be given a repair in any way" with test_tabs {
+  tab = open_sheet(weekday_sheet([report(1, at: "A2", due: 12)]))
+  tab.resize(1280, 1200)
+  expect tab.texts(css(".run h2")) == ["Ana"]
+  tab.click(saturday)
+  expect tab.texts(css(".run h2")) == ["Ana Off"] and tab.texts(css(".line small")) == ["Off"]
+  expect tab.is_disabled("Add a refill for Ana")
+  tab.drag(css(".waiting .facts"), css(".run .cards"))
+  expect tab.is_visible("Ana is off on this day.")
+  tab.click("Options for #1 Alder St at 2nd Ave")
+  expect not tab.is_visible("Give to Ana")
+  tab.press("escape")
+  expect tab.count(css(".waiting .stop")) == 1 and tab.is_disabled("Undo")
+}
+
+test "the planner says that no crew is working, or that the others have gone home" with test_tabs {
+  steps: List<Text> = if each(false, true) {
+    ["Options for #1 Alder St at 2nd Ave", "Slot in where it fits best"]
+  } else {
+    ["Fill the runs"]
+  }
+
+  // The second crew's night shift would still be to come, if it worked on Mondays.
+  var sheet = weekday_sheet([report(1, at: "A2", due: 12)])
+  sheet.add_crew(Crew {
+    ..ana,
+    shift: Hours { from: 1260, to: 300 },
+    calendar: Calendar { weekdays: [2] },
+  })
+
+  tab = open_sheet(sheet, zone: evening)
+  for step in steps { tab.click(step) }
+  expect tab.is_visible("This day’s shifts have ended.")
+  expect not tab.is_visible("No crew is working on this day.")
+  tab.click(saturday)
+  for step in steps { tab.click(step) }
+  expect tab.is_visible("No crew is working on this day.")
+  expect tab.count(css(".waiting .stop")) == 1 and tab.is_disabled("Undo")
+}
+
+test "a repair that's put off on Friday goes to Monday" with test_tabs {
+  tab = open_sheet(weekday_sheet([report(1, at: "A2", due: 12)]))
+  tab.click(friday)
+  for choice in ["Give to Ana", "Put off by a day"] {
+    tab.click("Options for #1 Alder St at 2nd Ave")
+    tab.click(choice)
+  }
+
+  go_to(tab, "Reports")
+  expect tab.texts(css(".plan")) == ["Ana, Mar 8"]
+}
+
+test "a run that's over keeps its stops on a day off, but is offered no refill" with test_tabs {
+  var sheet = busy_day()
+  is_off = each(false, true)
+  if is_off {
+    sheet.save_crew(Crew { ..ana, calendar: Calendar { weekdays: [2] } })
+  }
+
+  tab = open_sheet(sheet, zone: evening)
+  expect tab.count(css(".run .stop")) == 3 and tab.count(css(".bar")) == 3
+  expect tab.count(css(".offer")) == (if is_off { 0 } else { 1 })
 }

@@ -33,6 +33,9 @@ pub view JobSheets() {
         <Icon name={icons.printer}/>"Print"
       </button>
     </div>
+    for crew in desk.sheet.crews {
+      if desk.is_off(crew) { <p class="notice screen-only">{words.day_off(crew)}</p> }
+    }
     for run in @runs key run.crew.id { <JobSheet run={run}/> }
     if @runs.is_empty() {
       <p class="empty">"No crew has a stop on this day. Plan the runs under Dispatch."</p>

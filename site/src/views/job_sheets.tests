@@ -1,6 +1,6 @@
 import test_tabs { css, wait }
-import ../pages { bos_tuesday, busy_day, go_to, late_evening, open_sheet, tuesday }
-import ../rules/fixtures { ana_on, march }
+import ../pages { bos_tuesday, busy_day, go_to, late_evening, open_sheet, saturday, tuesday }
+import ../rules/fixtures { ana_on, march, weekday_ana }
 import ../rules/hours { Hours, days_after }
 import ../rules/lanes { KeepOpen }
 import ../rules/stops { Slot }
@@ -94,4 +94,14 @@ test "a past run can be settled while a still earlier day is shown" {
   tab.click("All repaired")
   go_to(tab, "Reports")
   expect tab.texts(css(".plan")).has("Repaired yesterday")
+}
+
+test "the job sheets say who's off" {
+  var sheet = bos_tuesday()
+  sheet.save_crew(weekday_ana())
+  tab = open_sheet(sheet)
+  go_to(tab, "Job sheets")
+  expect tab.count(css(".notice")) == 0
+  tab.click(saturday)
+  expect tab.texts(css(".notice")) == ["Ana is off on this day."]
 }

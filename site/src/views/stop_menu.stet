@@ -4,17 +4,23 @@ import widgets/menus { Menu, MenuItem }
 import widgets/toasts
 import ../desk
 import ../edits
-import ../rules/hours { days_after }
 import ../rules/stops { Slot, Stop }
 import ./words
 
 fn find_slot(id: Int) {
   if edits.slot_in(id) { return }
-  if desk.have_shifts_ended {
+  if desk.are_all_off {
+    toasts.show(words.all_off, kind: :warning)
+  } else if desk.have_shifts_ended {
     toasts.show(words.shifts_ended, kind: :warning)
   } else {
     toasts.show("No run on this day can take it and be free of flags.", kind: :warning)
   }
+}
+
+fn put_off(id: Int, slot: Slot) {
+  crew = desk.sheet.crew(slot.crew) else return
+  edits.move_stop(id, Slot { ..slot, day: crew.calendar.next_working_day(slot.day) })
 }
 
 pub view StopMenu(stop: Stop) {
@@ -31,14 +37,14 @@ pub view StopMenu(stop: Stop) {
         <MenuItem on.click={find_slot(stop.id)}>"Slot in where it fits best"</MenuItem>
       }
     }
-    for crew in desk.sheet.crews {
+    for crew in desk.working_crews {
       slot = Slot { crew: crew.id, day: desk.day }
       if stop.slot != slot {
         <MenuItem on.click={edits.move_stop(stop.id, slot)}>"Give to {crew.name}"</MenuItem>
       }
     }
     if stop.slot is some(slot) {
-      <MenuItem on.click={edits.move_stop(stop.id, Slot { ..slot, day: days_after(slot.day, 1) })}>
+      <MenuItem on.click={put_off(stop.id, slot)}>
         "Put off by a day"
       </MenuItem>
       <MenuItem on.click={edits.move_stop(stop.id, none)}>"Take out of the run"</MenuItem>

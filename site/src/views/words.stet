@@ -13,6 +13,7 @@ import ../rules/trucks { Crew, Refill }
 const crew_colors = 6
 
 pub const off_grid = "A position is a letter and a number, from A1 to L16."
+pub const all_off = "No crew is working on this day."
 pub const shifts_ended = "This day’s shifts have ended."
 
 // Which of the style sheet's crew colors a crew has.
@@ -51,6 +52,8 @@ pub fn weekday_names(weekdays: Weekdays) -> Text {
   if weekdays.size == 7 { return "Every day" }
   weekdays.sorted().map(weekday => locale.weekday_name(weekday, short: true)).join(", ")
 }
+
+pub fn day_off(crew: Crew) -> Text { "{crew.name} is off on this day." }
 
 pub fn sent_back(count: Int) -> Text {
   "{count.with_noun("repair", "repairs")} went back to waiting."
