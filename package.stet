@@ -11,4 +11,9 @@ limits site
   // A view can't choose a merged job's place for itself.
   only site/src/rules/ may use site/src/rules/sheet.Sheet.merge_into
 
+  // Nor can it change a crew or untick a repair, without sending back the work on a day off.
+  only site/src/rules/ may use site/src/rules/sheet.Sheet.save_crew
+  only site/src/rules/ may use site/src/rules/sheet.Sheet.set_repaired
+  only site/src/example, site/src/rules/ may use site/src/rules/sheet.Sheet.add_crew
+
 ui site/

@@ -15,10 +15,20 @@ pub fn set_waits(id: Int, waits: Bool) { change(sheet => sheet.set_waits_for_lan
 pub fn set_refill(id: Int, kind: Refill) { change(sheet => sheet.set_refill(id, kind)) }
 pub fn remove_crew(id: Int) { change(sheet => sheet.remove_crew(id)) }
 
-// Returns how many repairs went back to waiting.
+// These three return how many repairs went back to waiting.
 pub fn save_crew(crew: Crew) -> Int {
   now = desk.read_clock()
   change(sheet => days_off.save_crew(edit sheet, crew, now))
+}
+
+pub fn switch_day(slot: Slot, is_working: Bool) -> Int {
+  now = desk.read_clock()
+  change(sheet => days_off.switch_day(edit sheet, slot, is_working, now))
+}
+
+pub fn untick(id: Int) -> Int {
+  now = desk.read_clock()
+  change(sheet => days_off.untick(edit sheet, id, now))
 }
 
 pub fn merge(first: Int, second: Int) {
@@ -47,12 +57,10 @@ pub fn fill_day() -> Int {
   change(sheet => planner.fill_day(edit sheet, day, now))
 }
 
-pub fn set_repaired(ids: [Int], is_repaired: Bool) {
+pub fn set_repaired(ids: [Int]) {
   today = desk.today
   change(sheet => {
-    for id in ids {
-      if is_repaired { tick_off(edit sheet, id, today) } else { sheet.set_repaired(id, none) }
-    }
+    for id in ids { tick_off(edit sheet, id, today) }
   })
 }
 

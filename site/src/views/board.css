@@ -17,7 +17,9 @@
 .waiting { --crew: var(--muted-foreground); }
 .waiting .cards { max-height: 34rem; overflow-y: auto; }
 
-header { padding: 0 0.25rem 0.5rem; }
+header { display: grid; grid-template-columns: minmax(0, 1fr) auto; padding: 0 0.25rem 0.5rem; }
+header p { grid-column: 1 / -1; }
+header label { align-self: start; font-size: 0.8125rem; }
 h2 { margin: 0; font-size: 1rem; overflow-wrap: anywhere; }
 header p, footer { margin: 0; color: var(--muted-foreground); font-size: 0.8125rem; }
 footer { display: flex; align-items: center; justify-content: space-between; padding: 0.5rem 0.25rem 0; }

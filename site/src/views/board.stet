@@ -53,6 +53,11 @@ fn add_refill(crew: Int) {
   edits.add_refill(:fresh, slot)
 }
 
+fn switch_day(crew: Int, is_working: Bool) {
+  count = edits.switch_day(Slot { crew, day: desk.day }, is_working)
+  if not is_working { toasts.show(words.sent_back(count)) }
+}
+
 pub view Board() {
   live lists = [desk.waiting.map(stop => waiting_card(stop, desk.sheet))]
     + List.filled_by(desk.runs.size, i => cards_of(desk.runs[i], desk.fits[i]))
@@ -82,6 +87,18 @@ pub view Board() {
             <i class="crew-dot"></i>
             {run.crew.name} if is_off { " " <span class="badge">"Off"</span> }
           </h2>
+          if desk.day >= desk.today {
+            <label>
+              <input
+                type="checkbox"
+                role="switch"
+                aria-label="{run.crew.name} is working"
+                checked={not is_off}
+                on.change={switch_day(run.crew.id, checked)}
+              />
+              "Working"
+            </label>
+          }
           <p>{words.run_summary(run)}</p>
         </header>
         <sortable.Column board={@board} index={i + 1} label="{run.crew.name}’s run" class="cards">

@@ -1,6 +1,8 @@
 import test_tabs { css }
-import ../pages { bos_tuesday, busy_day, open_sheet, tuesday }
-import ../rules/fixtures { ana, ana_on, report, sheet_of }
+import ../pages {
+  anas_tuesday, bos_tuesday, busy_day, friday, go_to, open_sheet, saturday, tuesday,
+}
+import ../rules/fixtures { ana, ana_on, report, sheet_of, weekday_sheet }
 import ../rules/hours { Hours }
 import ../rules/lanes { KeepOpen }
 import ../rules/trucks { Crew }
@@ -161,4 +163,43 @@ test "a run can be put in order by the keys alone" {
   tab.reload()
   expect tab.texts(css(".run .title"))
     == ["Alder St at 9th Ave", "Alder St at 2nd Ave", "Alder St at 10th Ave"]
+}
+
+test "a Saturday that's switched to working takes Friday's repair, and outlasts a reload" {
+  tab = open_sheet(weekday_sheet([report(1, at: "A2", due: 12)]))
+  tab.click(saturday)
+  tab.click("Ana is working")
+  tab.reload()
+  tab.click(friday)
+  for choice in ["Give to Ana", "Put off by a day"] {
+    tab.click("Options for #1 Alder St at 2nd Ave")
+    tab.click(choice)
+  }
+
+  tab.click(saturday)
+  expect tab.is_checked("Ana is working") and tab.texts(css(".timing b")) == ["07:02–07:44"]
+}
+
+test "switching a day off sends its repairs back and drops its refill, in one step" {
+  tab = open_sheet(anas_tuesday())
+  tab.click(tuesday)
+  tab.click("Ana is working")
+  expect tab.is_visible("3 repairs went back to waiting.")
+  expect tab.count(css(".waiting .stop")) == 3 and tab.count(css(".stop")) == 3
+  expect tab.texts(css(".run h2")) == ["Ana Off"]
+  tab.click("Undo")
+  expect tab.is_checked("Ana is working") and tab.is_disabled("Undo")
+  expect tab.texts(css(".run .title"))
+    == ["Alder St at 2nd Ave", "Alder St at 5th Ave", "Top-up at the plant", "Alder St at 8th Ave"]
+}
+
+test "the switch is for its own crew and the day that's shown, from today on" {
+  tab = open_sheet(bos_tuesday())
+  tab.click(tuesday)
+  tab.click("Bo is working")
+  expect tab.texts(css(".run h2")) == ["Ana", "Bo Off"]
+  tab.click("Earlier days")
+  expect not tab.is_visible("Bo is working")
+  tab.click("Later days")
+  expect tab.is_visible("Bo is working") and tab.texts(css(".run h2")) == ["Ana", "Bo"]
 }

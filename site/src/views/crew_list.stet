@@ -31,7 +31,10 @@ pub view CrewList() {
   <section class="panel stack crews">
     <header class="row">
       <hgroup>
-        <h2>"Crews"</h2><p>"Each leaves the plant with a full truck as its shift starts."</p>
+        <h2>"Crews"</h2>
+        <p>
+          "Each leaves the plant with a full truck as its shift starts. " "To switch one date to off or working, open it under Dispatch."
+        </p>
       </hgroup>
       <button class="end" on.click={@editing = new_crew}>"Add a crew"</button>
     </header>
@@ -43,7 +46,7 @@ pub view CrewList() {
             <small>
               "{crew.shift.label()} · {words.kg(crew.capacity_kg)} · hot for {length(crew.hot_minutes)}"
             </small>
-            <small class="working-days">{words.weekday_names(crew.calendar.weekdays)}</small>
+            <small class="working-days">{words.working_days(crew.calendar, desk.today)}</small>
           </div>
           <span class="actions">
             <button class="ghost small" aria-label="Change {crew.name}" on.click={@editing = crew}>

@@ -1,6 +1,7 @@
 // The sheets that the crews take with them, one to a printed page.
 import icons { Icon }
 import locale
+import widgets/toasts
 import ../desk
 import ../edits
 import ../rules/hours { clock }
@@ -21,6 +22,12 @@ fn instruction(visit: Visit) -> Text {
     :refill(:top_up) =>
       "Add {words.kg(after.kg - before.kg)}. It still has to be laid by {deadline}."
   }
+}
+
+fn set_repaired(id: Int, is_repaired: Bool) {
+  if is_repaired { return edits.set_repaired([id]) }
+  count = edits.untick(id)
+  if count > 0 { toasts.show(words.sent_back(count)) }
 }
 
 pub view JobSheets() {
@@ -82,7 +89,7 @@ view Step(visit: Visit, number: Int) {
           aria-label="Repaired {words.stop_name(stop)}"
           disabled={desk.day > desk.today}
           checked={stop.is_repaired()}
-          on.change={edits.set_repaired([stop.id], checked)}
+          on.change={set_repaired(stop.id, checked)}
         />
         "Repaired"
       </label>

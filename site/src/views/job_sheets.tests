@@ -1,6 +1,6 @@
 import test_tabs { css, wait }
 import ../pages { bos_tuesday, busy_day, go_to, late_evening, open_sheet, saturday, tuesday }
-import ../rules/fixtures { ana_on, march, weekday_ana }
+import ../rules/fixtures { ana_on, march, report, weekday_ana, weekday_sheet }
 import ../rules/hours { Hours, days_after }
 import ../rules/lanes { KeepOpen }
 import ../rules/stops { Slot }
@@ -104,4 +104,19 @@ test "the job sheets say who's off" {
   expect tab.count(css(".notice")) == 0
   tab.click(saturday)
   expect tab.texts(css(".notice")) == ["Ana is off on this day."]
+}
+
+test "a ticked-off repair stays on a day off, until it's unticked" {
+  var sheet = weekday_sheet([report(1, at: "A2", due: 12), report(2, at: "A5", due: 12)])
+  for id in 1..=2 { sheet.move_stop(id, ana_on(1)) }
+  sheet.set_repaired(1, march(1))
+  tab = open_sheet(sheet)
+  tab.click("Ana is working")
+  expect tab.is_visible("1 repair went back to waiting.")
+  go_to(tab, "Reports")
+  expect tab.texts(css(".plan")) == ["Repaired today", "Not in a run"]
+  go_to(tab, "Job sheets")
+  tab.click("Repaired #1 Alder St at 2nd Ave")
+  go_to(tab, "Dispatch")
+  expect tab.texts(css(".waiting .title")) == ["Alder St at 2nd Ave", "Alder St at 5th Ave"]
 }

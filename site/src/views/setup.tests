@@ -1,5 +1,5 @@
 import test_tabs { css, open_tab }
-import ../pages { anas_tuesday, busy_day, go_to, open_sheet, tuesday }
+import ../pages { anas_tuesday, busy_day, go_to, open_sheet, saturday, tuesday }
 import ../rules/fixtures { march, report }
 import ../rules/hours { days_after }
 import ../rules/stops { Slot }
@@ -85,4 +85,16 @@ test "a crew can't be saved without a weekday" {
   tab.reload()
   go_to(tab, "Setup")
   expect tab.texts(css(".working-days")) == ["Sun"]
+}
+
+test "saving a crew keeps its switched dates, even one from another tab meanwhile" {
+  tab = open_sheet(anas_tuesday())
+  tab.click(saturday)
+  tab.click("Ana is working")
+  go_to(tab, "Setup")
+  tab.click("Change Ana")
+  open_tab("/").click("Ana is working")
+  tab.click("Friday")
+  tab.click("Save")
+  expect tab.texts(css(".working-days")) == ["Mon, Tue, Wed, Thu · off today · working Mar 6"]
 }

@@ -1,7 +1,7 @@
 // How the page names things, so that every view says it the same way.
 import locale
 import time { Date }
-import ../rules/calendar { Weekdays }
+import ../rules/calendar { Calendar }
 import ../rules/hours { clock, length }
 import ../rules/jobs { Job, Report }
 import ../rules/promises { Obstacle, Promise }
@@ -48,9 +48,15 @@ pub fn day_name(day: Date, today: Date) -> Text {
   }
 }
 
-pub fn weekday_names(weekdays: Weekdays) -> Text {
-  if weekdays.size == 7 { return "Every day" }
-  weekdays.sorted().map(weekday => locale.weekday_name(weekday, short: true)).join(", ")
+// The weekdays, and then each date from today on that has been switched.
+pub fn working_days(calendar: Calendar, today: Date) -> Text {
+  names = calendar.weekdays.map(weekday => locale.weekday_name(weekday, short: true))
+  var text = if names.size == 7 { "Every day" } else { names.join(", ") }
+  for day in calendar.switched.keys().filter(day => day >= today).sorted() {
+    text.add(" · {if calendar.works_on(day) { "working" } else { "off" }} {day_name(day, today)}")
+  }
+
+  text
 }
 
 pub fn day_off(crew: Crew) -> Text { "{crew.name} is off on this day." }
