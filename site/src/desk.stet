@@ -17,7 +17,7 @@ fn local_now() -> Now {
   Now { day: time.date(local), minute: local.ms().floor_div(1m.ms()).floor_mod(minutes_per_day) }
 }
 
-var now = local_now()
+pub var now = local_now()
 pub live today = @now.day
 pub var day = local_now().day
 var opened_id: Int? = none

@@ -43,6 +43,16 @@ pub const ana = Crew {
 // The same crew, from Monday to Friday. March 1 is a Monday.
 pub fn weekday_ana() -> Crew { Crew { ..ana, calendar: Calendar { weekdays: [1, 2, 3, 4, 5] } } }
 
+// Bo works only on Fridays, from 23:30 to 05:00.
+pub fn friday_night_bo() -> Crew {
+  Crew { ..ana, name: "Bo", shift: Hours { from: 1410, to: 300 }, calendar: Calendar { weekdays: [5] } }
+}
+
+// Cy carries 600 kg, and works only on Thursdays.
+pub fn thursday_cy() -> Crew {
+  Crew { ..ana, name: "Cy", capacity_kg: 600, calendar: Calendar { weekdays: [4] } }
+}
+
 pub fn repair_at(id: Int, at: Str, depth_cm: Depth = 10) -> Stop {
   Stop { id, work: :repair(Job(report(id, at: at, depth_cm: depth_cm))) }
 }

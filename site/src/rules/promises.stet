@@ -1,6 +1,6 @@
 // Which promised dates the plan keeps, and which it misses.
 import time { Date }
-import ./hours { Now, minutes_per_day }
+import ./hours { Now, days_after, minutes_per_day }
 import ./jobs { Job }
 import ./lanes { first_clear_start, is_clear, is_never_clear }
 import ./run_spec { has_no_flag }
@@ -8,6 +8,7 @@ import ./runs { Visit }
 import ./sheet { Sheet }
 import ./sheet_spec { is_over }
 import ./stops { Slot, Stop }
+import ./trucks { Crew }
 
 pub type Outlook =
   | repaired(day: Date)
@@ -21,8 +22,8 @@ pub type Outlook =
 // An open promise has no plan yet, and there's still time to make one.
 pub type Verdict = missed | open | kept | closed
 
-// Why no run could make a repair, on any day.
-pub type Obstacle = too_large | no_free_stretch
+// Why no run could make a repair on any day, or else on any day that's soon enough.
+pub type Obstacle = too_large | no_free_stretch | no_crew_in_time
 
 // Only a repair that's waiting or unconfirmed has obstacles. In a run, its flags say as much.
 pub data Promise {
@@ -42,8 +43,24 @@ spec fn has_no_free_stretch(job: Job, sheet: Sheet) -> Bool {
   is_never_clear(sheet.city.keep_open, job, 0)
 }
 
+// The crew has a working shift that isn't over, and that starts on or before the date.
+spec fn works_by(crew: Crew, promised: Date, sheet: Sheet, now: Now) -> Bool {
+  any day: Date {
+    day <= promised
+      and crew.calendar.works_on(day)
+      and not is_over(Slot { crew: crew.id, day }, sheet.crews, now)
+  }
+}
+
+spec fn has_no_crew_in_time(job: Job, sheet: Sheet, now: Now) -> Bool {
+  sheet.crews.size > 0
+    and (every crew in sheet.crews {
+      job.kg() > crew.capacity_kg or not works_by(crew, job.promised(), sheet, now)
+    })
+}
+
 // The verdict is the one that the stop's own run and its reports' dates call for. A run that's
-// still to be driven settles it. Without one, it's missed if it's due or could never be made.
+// still to be driven settles it. Without one, it's missed if it's due or can't be made in time.
 spec fn has_right_verdict(promise: Promise, sheet: Sheet, now: Now) -> Bool {
   Promise { stop, job, verdict, .. } = promise
   if stop.repaired_on is not none { return verdict == :closed }
@@ -61,7 +78,9 @@ spec fn has_right_verdict(promise: Promise, sheet: Sheet, now: Now) -> Bool {
   }
 
   is_due = any report in job.reports { report.promised <= now.day }
-  is_hopeless = is_too_large(job, sheet) or has_no_free_stretch(job, sheet)
+  is_hopeless = is_too_large(job, sheet)
+    or has_no_free_stretch(job, sheet)
+    or has_no_crew_in_time(job, sheet, now)
   verdict == (if is_due or is_hopeless { :missed } else { :open })
 }
 
@@ -77,10 +96,34 @@ spec fn is_kept(stop: Stop, job: Job, sheet: Sheet, now: Now) -> Bool {
     })
 }
 
-pub fn obstacles_to(job: Job, sheet: Sheet) -> List<Obstacle> {
+fn has_shift_by(crew: Crew, promised: Date, sheet: Sheet, now: Now) -> Bool {
+  claim result == works_by(crew, promised, sheet, now)
+
+  // A night shift from yesterday may still be out, but none from before that.
+  var day = crew.calendar.next_working_day(days_after(now.day, -2))
+  while sheet.is_over(Slot { crew: crew.id, day }, now) {
+    invariant crew.calendar.works_on(day)
+    invariant every earlier: Date {
+      if earlier < day and crew.calendar.works_on(earlier) {
+        is_over(Slot { crew: crew.id, day: earlier }, sheet.crews, now)
+      }
+    }
+
+    day = crew.calendar.next_working_day(day)
+  }
+
+  day <= promised
+}
+
+pub fn obstacles_to(job: Job, sheet: Sheet, now: Now) -> List<Obstacle> {
   claim result.has(:too_large) == is_too_large(job, sheet)
   claim result.has(:no_free_stretch) == has_no_free_stretch(job, sheet)
-  claim result.is_empty() == not (is_too_large(job, sheet) or has_no_free_stretch(job, sheet))
+
+  // The crews' days are a reason only for a repair that would otherwise be still to plan.
+  spec is_impossible = is_too_large(job, sheet) or has_no_free_stretch(job, sheet)
+  claim result.has(:no_crew_in_time)
+    == (not is_impossible and now.day < job.promised() and has_no_crew_in_time(job, sheet, now))
+  claim result.is_empty() == not (is_impossible or result.has(:no_crew_in_time))
 
   var found = List<Obstacle>()
   if sheet.crews.map(crew => crew.capacity_kg).max() is some(largest) and job.kg() > largest {
@@ -88,7 +131,12 @@ pub fn obstacles_to(job: Job, sheet: Sheet) -> List<Obstacle> {
   }
 
   if first_clear_start(sheet.city.keep_open, job, 0) is none { found.push(:no_free_stretch) }
-  found
+  if not found.is_empty() or job.promised() <= now.day or sheet.crews.is_empty() { return found }
+  has_crew = sheet.crews.any(
+    crew => job.kg() <= crew.capacity_kg and has_shift_by(crew, job.promised(), sheet, now)
+  )
+
+  if has_crew { [] } else { [:no_crew_in_time] }
 }
 
 fn outlook_for(sheet: Sheet, stop: Stop, now: Now) -> Outlook {
@@ -126,6 +174,18 @@ fn judge(sheet: Sheet, stop: Stop, job: Job, now: Now) -> Promise {
       and (any starts in 0..minutes_per_day { is_clear(sheet.city.keep_open, job, starts) })
   }
 
+  // Nor is it left to plan if every crew that could carry it is off until after a caller's date.
+  claim if result.verdict == :open and not sheet.crews.is_empty() {
+    any crew in sheet.crews {
+      job.kg() <= crew.capacity_kg
+        and (any day: Date {
+          crew.calendar.works_on(day)
+            and day.day_number() >= now.day.day_number() - 1
+            and (every report in job.reports { day <= report.promised })
+        })
+    }
+  }
+
   claim if not stop.is_repaired() and (any report in job.reports { report.promised < now.day }) {
     result.verdict == :missed
   }
@@ -135,7 +195,7 @@ fn judge(sheet: Sheet, stop: Stop, job: Job, now: Now) -> Promise {
     == (not stop.is_repaired() and stop.slot is some(slot) and is_over(slot, sheet.crews, now))
 
   outlook = outlook_for(sheet, stop, now)
-  obstacles = if outlook is :waiting | :unconfirmed(_) { obstacles_to(job, sheet) } else { [] }
+  obstacles = if outlook is :waiting | :unconfirmed(_) { obstacles_to(job, sheet, now) } else { [] }
   verdict = if obstacles.is_empty() {
     verdict_on(outlook, job.promised(), now.day)
   } else {

@@ -1,5 +1,6 @@
-import ./fixtures { ana, ana_on, march, noon, report, sheet_of }
+import ./fixtures { ana, ana_on, friday_night_bo, march, noon, report, sheet_of, weekday_sheet }
 import ./hours { Hours }
+import ./jobs { Report }
 import ./lanes { KeepOpen }
 import ./merging { merge }
 import ./stops { Slot }
@@ -112,4 +113,30 @@ test "a hole that was too large is repaired all the same, once it's ticked off" 
   sheet.move_stop(1, ana_on(1))
   tick_off(edit sheet, 1, march(1))
   expect verdicts(sheet, 2) == [:closed]
+}
+
+test "a working shift counts until it's over, even one that began yesterday" {
+  (minute, verdict) = each((299, Verdict.open), (300, Verdict.missed))
+  var sheet = sheet_of([report(1, due: 11)])
+  sheet.save_crew(friday_night_bo())
+  expect review(sheet, Now { day: march(6), minute })[0].verdict == verdict
+}
+
+test "a repair from a run that's over is missed if its crew isn't back in time" {
+  (due, verdict) = each((7, Verdict.missed), (8, Verdict.open))
+  var sheet = weekday_sheet([report(1, due: due)])
+  sheet.move_stop(1, ana_on(5))
+  expect verdicts(sheet, 5) == [:kept] and verdicts(sheet, 6) == [verdict]
+}
+
+test "the crews' days aren't the reason for a repair that's missed anyway" {
+  var sheet = sheet_of([report(1, due: 1), report(2, depth_cm: 25, due: 2), report(3, due: 3)])
+  sheet.save_crew(friday_night_bo())
+  reasons: List<List<Obstacle>> = [[], [:too_large], [:no_crew_in_time]]
+  expect review(sheet, noon(1)).map(promise => promise.obstacles) == reasons
+}
+
+test "a promise at the end of the calendar is still to plan" {
+  promised = Date.of(9999, 12, 31) else panic("that's a date")
+  expect verdicts(weekday_sheet([Report { ..report(1), promised }]), 6) == [:open]
 }

@@ -4,7 +4,7 @@ import extra/sortable
 import widgets/toasts
 import ../desk
 import ../edits
-import ../rules/hours { clock }
+import ../rules/hours { Now, clock }
 import ../rules/promises { obstacles_to }
 import ../rules/refills { Fit }
 import ../rules/runs { Run }
@@ -15,9 +15,9 @@ import ./refill_offer { Offer }
 import ./stop_card { Card, StopCard }
 import ./words
 
-fn waiting_card(stop: Stop, sheet: Sheet) -> Card {
+fn waiting_card(stop: Stop, sheet: Sheet, now: Now) -> Card {
   job = stop.job() else panic("only repairs wait")
-  Card { stop, obstacles: obstacles_to(job, sheet) }
+  Card { stop, obstacles: obstacles_to(job, sheet, now) }
 }
 
 fn cards_of(run: Run, fit: Fit?) -> List<Card> {
@@ -59,7 +59,7 @@ fn switch_day(crew: Int, is_working: Bool) {
 }
 
 pub view Board() {
-  live lists = [desk.waiting.map(stop => waiting_card(stop, desk.sheet))]
+  live lists = [desk.waiting.map(stop => waiting_card(stop, desk.sheet, desk.now))]
     + List.filled_by(desk.runs.size, i => cards_of(desk.runs[i], desk.fits[i]))
   live board = sortable.board(
     @lists,

@@ -25,7 +25,7 @@ pub view PromiseList() {
         <hgroup>
           <h2>"Promises that will be missed"</h2>
           <p>
-            "As of {locale.date(desk.today)}. " "Each is planned too late, is flagged in its run, is due and has no run, or can’t be repaired."
+            "As of {locale.date(desk.today)}. " "Each is planned too late, is flagged in its run, is due and has no run, or can’t be repaired in time."
           </p>
         </hgroup>
         <button class="end screen-only" on.click={Window.print()}>

@@ -1,6 +1,8 @@
 import test_tabs { css, wait }
 import ../pages { afternoon, bos_tuesday, busy_day, go_to, late_evening, open_sheet }
-import ../rules/fixtures { ana, ana_on, march, report, sheet_of }
+import ../rules/fixtures {
+  ana, ana_on, friday_night_bo, march, report, sheet_of, thursday_cy, weekday_sheet,
+}
 import ../rules/hours { Hours, days_after }
 import ../rules/jobs { Report }
 import ../rules/lanes { KeepOpen }
@@ -170,4 +172,24 @@ test "a long reason isn't cut off" {
     (reason, cell) = (tab.bounding_box(css(".plan")), tab.bounding_box(css("td:has(.plan)")))
     expect reason.x + reason.width <= cell.x + cell.width
   }
+}
+
+test "a hole that's due before its crew's next shift is a missed promise at once" {
+  var sheet = sheet_of([report(1, at: "A2", due: 4), report(2, at: "A5", due: 5)])
+  sheet.save_crew(friday_night_bo())
+  tab = open_sheet(sheet)
+  expect tab.texts(css(".waiting .flag")) == ["No crew is working in time"]
+  go_to(tab, "Promises")
+  expect tab.texts(css(".missed .link, .missed .plan"))
+    == ["Alder St at 2nd Ave", "Not in a run. No crew is working in time"]
+  expect tab.texts(css(".open .link, .open .plan")) == ["Alder St at 5th Ave", "Not in a run"]
+}
+
+test "only a crew whose truck could carry a repair counts as working in time" {
+  var sheet = weekday_sheet([3, 4].map(due => Report { ..wide_hole(), promised: march(due) }))
+  sheet.add_crew(thursday_cy())
+  tab = open_sheet(sheet)
+  go_to(tab, "Promises")
+  expect tab.texts(css(".missed .plan")) == ["Not in a run. No crew is working in time"]
+  expect tab.has_text(css(".open tbody"), "Mar 4, 2027")
 }

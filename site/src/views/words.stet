@@ -121,6 +121,7 @@ pub fn report_facts(report: Report, today: Date) -> Text {
 pub table obstacle_name(obstacle: Obstacle) -> Str {
   :too_large       => "Too large for any truck"
   :no_free_stretch => "Road never free for long enough"
+  :no_crew_in_time => "No crew is working in time"
 }
 
 // Who makes the repair and when, or what stands in the way.
