@@ -1,8 +1,10 @@
 // A sheet as a dispatcher might leave it, built from generated edits. There are few crews, days and
 // roads, and modest holes, so that edits meet one another and most runs have room for more.
+import ./calendar { Calendar, Weekday }
+import ./days_off
 import ./fixtures { ana, march, noon, report, sheet_of }
 import ./grid { Along, Corner, Place }
-import ./hours { Hours, minutes_per_day }
+import ./hours { Hours, MinuteOfDay, Now, days_after, minutes_per_day }
 import ./jobs { Report }
 import ./lanes { KeepOpen }
 import ./merging { merge }
@@ -98,5 +100,33 @@ pub fn DrawnNight.sheet(self) -> Sheet {
   }
 
   for hole in @holes { add_hole(edit sheet, Hole { ..hole, crew: none }) }
+  sheet
+}
+
+// Days after today. A promise may be overdue, or after the week.
+pub type DaysAway = Int where -1 <= it <= 8
+
+pub type Backlog = List<(Hole, DaysAway)> where it.size <= 12
+
+// The crews of a DrawnSheet, on two weekdays each and with short shifts, so that a week fills up.
+pub data DrawnWeek { sheet: DrawnSheet, weekdays: [(Weekday, Weekday); 3], backlog: Backlog, minute: MinuteOfDay }
+
+pub fn DrawnWeek.now(self) -> Now { Now { day: march(1), minute: @minute } }
+
+pub fn DrawnWeek.week(self) -> Sheet {
+  var sheet = @sheet.sheet()
+  for i, crew in copy sheet.crews {
+    shift = Hours { ..crew.shift, to: (crew.shift.from + 140) % minutes_per_day }
+    calendar = Calendar { weekdays: [@weekdays[i].0, @weekdays[i].1] }
+    _ = days_off.save_crew(edit sheet, Crew { ..crew, shift, calendar }, @now())
+  }
+
+  for (hole, away) in @backlog {
+    add_hole(edit sheet, Hole { ..hole, crew: none })
+    stop = sheet.stops.last() else panic("it was just added")
+    job = stop.job() else panic("it's a repair")
+    sheet.correct_report(stop.id, Report { ..job.reports[0], promised: days_after(march(1), away) })
+  }
+
   sheet
 }

@@ -3,7 +3,7 @@ import time { Date }
 import ./calendar { Calendar }
 import ./city { City }
 import ./grid { Along, Corner, Place }
-import ./hours { Hours, Now }
+import ./hours { Hours, Now, days_after }
 import ./jobs { Depth, Job, Report }
 import ./sheet { Sheet }
 import ./stops { Slot, Stop }
@@ -71,6 +71,19 @@ pub fn sheet_of(reports: [Report]) -> Sheet {
 pub fn weekday_sheet(reports: [Report]) -> Sheet {
   var sheet = sheet_of(reports)
   sheet.save_crew(weekday_ana())
+  sheet
+}
+
+// Ana has time for one hole each weekday. Five are waiting, of which the first is overdue.
+pub fn one_a_day() -> Sheet {
+  var sheet = sheet_of([
+    Report { ..report(1, at: "A2"), promised: days_after(march(1), -3) },
+    report(2, at: "A5", due: 2),
+    report(3, at: "C1", due: 2),
+    report(4, at: "E1", due: 3),
+    report(5, at: "C3", due: 20),
+  ])
+  sheet.save_crew(Crew { ..weekday_ana(), shift: Hours { from: 420, to: 480 } })
   sheet
 }
 

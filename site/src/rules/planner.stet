@@ -4,7 +4,7 @@ import ./city { City }
 import ./hours { Now }
 import ./planner_spec {
   adds_to, changes_one_run, ends_late, is_plan_for, is_within, keeps_dates, only_fills,
-  spares_closed_runs,
+  spares_begun_runs, spares_closed_runs,
 }
 import ./refills { all_fits }
 import ./run_spec { is_done_or_unflagged, has_same_work, stops_of }
@@ -121,9 +121,12 @@ fn is_late(visit: Visit, day: Date) -> Bool {
   visit.stop.work is :repair(job) and visit.end_day(day) > job.promised()
 }
 
+// Planning the week asks more of a place than filling a day does.
+pub data Terms { spares_begun_runs: Bool = false, must_meet_date: Bool = false }
+
 // Gives a waiting repair to the crew that it costs the least, of those that are working and whose
 // shifts haven't ended. Returns false if none has room.
-pub fn slot_in(edit sheet: Sheet, id: Int, day: Date, now: Now) -> Bool {
+pub fn slot_in(edit sheet: Sheet, id: Int, day: Date, now: Now, terms: Terms = Terms {}) -> Bool {
   claim if not result { identical(sheet, old sheet) }
   claim if result {
     old sheet.stop(id)?.is_waiting() == true
@@ -132,6 +135,7 @@ pub fn slot_in(edit sheet: Sheet, id: Int, day: Date, now: Now) -> Bool {
 
   claim only_fills(old sheet, sheet, day)
   claim spares_closed_runs(old sheet, sheet, now)
+  claim if terms.spares_begun_runs { spares_begun_runs(old sheet, sheet, now) }
 
   stop = sheet.stop(id) else return false
   if not stop.is_waiting() { return false }
@@ -139,11 +143,13 @@ pub fn slot_in(edit sheet: Sheet, id: Int, day: Date, now: Now) -> Bool {
   offers = runs.filter_map(run => {
     offered = Slot { crew: run.crew.id, day }
     if sheet.is_off(offered) or sheet.is_over(offered, now) { return none }
+    if terms.spares_begun_runs and sheet.has_begun(offered, now) { return none }
     plan = try with_repair(run, stop, day, sheet.city)
     (plan.cost(run, stop, day), plan)
   })
 
-  (_, best) = offers.min_by(offer => offer.0) else return false
+  ((misses_date, _), best) = offers.min_by(offer => offer.0) else return false
+  if misses_date and terms.must_meet_date { return false }
   slot = Slot { crew: best.run.crew.id, day }
   adopt(edit sheet, stop, best, slot)
 

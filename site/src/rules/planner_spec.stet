@@ -6,7 +6,7 @@ import ./planner { Plan }
 import ./run_spec { is_done_or_unflagged, has_same_work, is_estimate, stops_of }
 import ./runs { Run, Visit }
 import ./sheet { Sheet }
-import ./sheet_spec { in_run, inserted, is_off, is_over, keeps_reports }
+import ./sheet_spec { has_begun, in_run, inserted, is_off, is_over, keeps_finished, keeps_reports }
 import ./stops { Slot, Stop, Work }
 import ./trucks { Crew }
 
@@ -33,6 +33,7 @@ pub spec fn changes_one_run(was: Sheet, now: Sheet, slot: Slot) -> Bool {
   now.city == was.city
     and now.crews == was.crews
     and keeps_reports(was.stops, now.stops)
+    and keeps_finished(was.stops, now.stops)
     and (every other: Slot {
       other == slot or in_run(now.stops, other) == in_run(was.stops, other)
     })
@@ -43,6 +44,7 @@ pub spec fn only_fills(was: Sheet, now: Sheet, day: Date) -> Bool {
   now.city == was.city
     and now.crews == was.crews
     and keeps_reports(was.stops, now.stops)
+    and keeps_finished(was.stops, now.stops)
     and (every slot: Slot {
       slot.day == day or in_run(now.stops, slot) == in_run(was.stops, slot)
     })
@@ -56,6 +58,12 @@ pub spec fn only_fills(was: Sheet, now: Sheet, day: Date) -> Bool {
 pub spec fn spares_closed_runs(before: Sheet, after: Sheet, now: Now) -> Bool {
   every slot: Slot {
     if is_off(slot, before.crews) or is_over(slot, before.crews, now) { in_run(after.stops, slot) == in_run(before.stops, slot) }
+  }
+}
+
+pub spec fn spares_begun_runs(before: Sheet, after: Sheet, now: Now) -> Bool {
+  every slot: Slot {
+    if has_begun(slot, before.crews, now) { in_run(after.stops, slot) == in_run(before.stops, slot) }
   }
 }
 

@@ -122,6 +122,13 @@ pub fn Sheet.is_over(self, slot: Slot, now: Now) -> Bool {
   time.days_between(slot.day, now.day) * minutes_per_day + now.minute >= ends
 }
 
+pub fn Sheet.has_begun(self, slot: Slot, now: Now) -> Bool {
+  claim result == sheet_spec.has_begun(slot, @crews, now)
+
+  begins = @crew(slot.crew)?.shift.from else 0
+  time.days_between(slot.day, now.day) * minutes_per_day + now.minute >= begins
+}
+
 pub fn Sheet.is_off(self, slot: Slot) -> Bool {
   claim result == sheet_spec.is_off(slot, @crews)
 

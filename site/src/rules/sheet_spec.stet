@@ -48,6 +48,13 @@ pub spec fn is_over(slot: Slot, crews: [Crew], now: Now) -> Bool {
   any crew in crews { crew.id == slot.crew and minute >= crew.shift.end() }
 }
 
+// From the minute that its crew's shift starts, or else its day does if the crew has been removed.
+pub spec fn has_begun(slot: Slot, crews: [Crew], now: Now) -> Bool {
+  minute = (now.day.day_number() - slot.day.day_number()) * minutes_per_day + now.minute
+  if crews.all(crew => crew.id != slot.crew) { return minute >= 0 }
+  any crew in crews { crew.id == slot.crew and minute >= crew.shift.from }
+}
+
 pub spec fn is_off(slot: Slot, crews: [Crew]) -> Bool {
   any crew in crews { crew.id == slot.crew and not crew.calendar.works_on(slot.day) }
 }

@@ -1,0 +1,58 @@
+// Plans today and the next six days together, in the runs whose shifts haven't begun.
+import time { Date }
+import ./hours { Now, days_after }
+import ./planner { Terms, slot_in }
+import ./promises { is_planned_in_time }
+import ./sheet { Sheet }
+import ./stops { Stop }
+import ./week_spec { keeps_promises, only_fills_week }
+
+pub fn days_of_week(today: Date) -> List<Date> {
+  claim every day: Date { result.has(day) == week_spec.is_in_week(day, today) }
+
+  today.through(days_after(today, 6))
+}
+
+// What became of the repairs that were waiting.
+pub data Tally { in_time: Int, late: Int, waiting: Int }
+
+pub fn plan_week(edit sheet: Sheet, now: Now) -> Tally {
+  claim only_fills_week(old sheet, sheet, now)
+
+  // Nobody who was told that their repair is planned in time loses that, to make room for another.
+  claim keeps_promises(old sheet, sheet, now)
+  claim if after_first_round(old sheet, now) returns first { keeps_promises(first, sheet, now) }
+
+  given = sheet.waiting()
+  sheet = after_first_round(sheet, now)
+
+  // These come earliest promise first, so they're the second round and then the third.
+  plan_round(edit sheet, sheet.waiting(), Terms { spares_begun_runs: true }, now)
+
+  in_time = given.count(stop => is_planned_in_time(sheet, stop.id, now))
+  waiting = sheet.waiting().size
+  Tally { in_time, late: given.size - in_time - waiting, waiting }
+}
+
+// The repairs that are due within the week go first, and only where they're in time.
+fn after_first_round(take sheet: Sheet, now: Now) -> Sheet {
+  claim only_fills_week(old sheet, result, now)
+
+  week = days_of_week(now.day)
+  due = sheet.waiting().filter(stop => stop.work is :repair(job) and week.has(job.promised()))
+  plan_round(edit sheet, due, Terms { spares_begun_runs: true, must_meet_date: true }, now)
+  sheet
+}
+
+// Puts each repair in turn on the earliest day that takes it.
+fn plan_round(edit sheet: Sheet, stops: [Stop], terms: Terms, now: Now) {
+  proved require terms.spares_begun_runs
+  claim only_fills_week(old sheet, sheet, now)
+
+  week = days_of_week(now.day)
+  for stop in stops {
+    for day in week {
+      if slot_in(edit sheet, stop.id, day, now, terms: terms) { break }
+    }
+  }
+}
