@@ -1,6 +1,11 @@
-import ./calendar { Calendar }
+import ./calendar { Calendar, Weekday }
+import ./drawn { DrawnWeek, Few, Pick }
 import ./fixtures { ana, ana_on, march, noon, report, weekday_sheet }
-import ./hours { Hours }
+import ./hours { Hours, MinuteOfDay, days_after, minutes_per_day }
+import ./merging { merge }
+import ./planner { fill_day }
+import ./promises { tick_off }
+import ./week { clear_week, plan_week }
 
 fn run_ids(sheet: Sheet, day: Int) -> List<Int> {
   sheet.run(ana, march(day)).stops().map(stop => stop.id)
@@ -81,4 +86,74 @@ test "a date that has gone can't be switched" {
   var sheet = monday()
   expect switch_day(edit sheet, ana_on(1), false, noon(2)) == 0
   expect sheet == monday()
+}
+
+// A day is counted from March 1, which is 1.
+type Step =
+  | switch_day(crew: Few, day: Few, is_working: Bool)
+  | change_crew(crew: Few, Weekday, ends: MinuteOfDay)
+  | move_to(Pick, crew: Few, day: Few)
+  | merge(Pick, Pick)
+  | tick_off(Pick)
+  | untick(Pick)
+  | fill_day(Few)
+  | plan_week
+  | clear_week
+  | wait(MinuteOfDay)
+
+type Steps = List<Step> where it.size <= 20
+
+fn take_step(edit sheet: Sheet, edit now: Now, step: Step) {
+  ids = List.filled_by(12, pick => sheet.stops[pick % sheet.stops.size].id)
+  match step {
+    :switch_day(crew, day, is_working) =>
+      _ = switch_day(edit sheet, Slot { crew, day: march(day) }, is_working, now)
+    :change_crew(id, weekday, ends) => {
+      var crew = copy sheet.crews[id - 1]
+      crew.shift.to = ends
+      crew.calendar.weekdays = [weekday]
+      _ = save_crew(edit sheet, crew, now)
+    }
+    :move_to(pick, crew, day) => sheet.move_stop(ids[pick], Slot { crew, day: march(day) })
+    :merge(first, second) => merge(edit sheet, ids[first], ids[second], now)
+    :tick_off(pick) => tick_off(edit sheet, ids[pick], now.day)
+    :untick(pick) => _ = untick(edit sheet, ids[pick], now)
+    :fill_day(day) => _ = fill_day(edit sheet, march(day), now)
+    :plan_week => _ = plan_week(edit sheet, now)
+    :clear_week => _ = clear_week(edit sheet, now)
+    :wait(minutes) => {
+      later = Int(now.minute) + minutes
+      now = Now {
+        day: days_after(now.day, later / minutes_per_day),
+        minute: later % minutes_per_day,
+      }
+    }
+  }
+}
+
+fn report_numbers(sheet: Sheet) -> List<Int> {
+  jobs = sheet.stops.filter_map(stop => stop.job())
+  jobs.flat_map(job => job.reports.map(each_report => each_report.number)).sorted()
+}
+
+test "whatever is done and whenever, no work is stranded on a day off, lost or undone" (
+  drawn: DrawnWeek,
+  steps: Steps,
+) {
+  set_time_limit(120s)
+  var sheet = drawn.week(), now = drawn.now()
+  for step in steps {
+    before = copy sheet
+    take_step(edit sheet, edit now, step)
+    expect report_numbers(sheet) == report_numbers(before)
+    if step is not :untick(_) and step is not :tick_off(_) {
+      expect before.stops.all(stop => not stop.is_repaired() or sheet.stops.has(stop))
+    }
+
+    for stop in sheet.stops {
+      if stop.is_open() and stop.slot is some(slot) {
+        expect sheet.crews[slot.crew - 1].calendar.works_on(slot.day) or sheet.is_over(slot, now)
+      }
+    }
+  }
 }

@@ -1,11 +1,12 @@
-// Plans today and the next six days together, in the runs whose shifts haven't begun.
+// Plans or clears today and the next six days together, in the runs whose shifts haven't begun.
 import time { Date }
 import ./hours { Now, days_after }
 import ./planner { Terms, slot_in }
 import ./promises { is_planned_in_time }
 import ./sheet { Sheet }
-import ./stops { Stop }
-import ./week_spec { keeps_promises, only_fills_week }
+import ./sheet_spec { in_run, is_unmade, keeps_finished, keeps_reports }
+import ./stops { Slot, Stop }
+import ./week_spec { is_ahead, keeps_promises, only_fills_week }
 
 pub fn days_of_week(today: Date) -> List<Date> {
   claim every day: Date { result.has(day) == week_spec.is_in_week(day, today) }
@@ -55,4 +56,29 @@ fn plan_round(edit sheet: Sheet, stops: [Stop], terms: Terms, now: Now) {
       if slot_in(edit sheet, stop.id, day, now, terms: terms) { break }
     }
   }
+}
+
+// Returns how many repairs went back to waiting.
+pub fn clear_week(edit sheet: Sheet, now: Now) -> Int {
+  claim keeps_reports(old sheet.stops, sheet.stops) and keeps_finished(old sheet.stops, sheet.stops)
+  claim every slot: Slot {
+    if is_ahead(slot, old sheet, now) {
+      every stop in in_run(sheet.stops, slot) { stop.is_repaired() }
+    } else {
+      in_run(sheet.stops, slot) == in_run(old sheet.stops, slot)
+    }
+  }
+
+  claim every stop in old sheet.stops {
+    if is_unmade(stop) and stop.slot is some(slot) and is_ahead(slot, old sheet, now) {
+      sheet.stops.has(Stop { ..stop, slot: none })
+    }
+  }
+
+  week = days_of_week(now.day)
+  leaving = sheet.stops.filter(
+    stop => stop.slot is some(slot) and week.has(slot.day) and not sheet.has_begun(slot, now)
+  )
+
+  sheet.take_out(leaving)
 }
