@@ -27,7 +27,8 @@ main { padding: 1rem 1.25rem 3rem; }
 }
 
 @media (max-width: 30rem) {
-  .screens { justify-content: space-between; gap: 0.5rem; }
+  .screens { justify-content: space-between; gap: 0.125rem; }
+  .screens :global([role=tab]) { gap: 0.25rem; padding-inline: 0; font-size: 0.8125rem; }
 }
 
 @media print {

@@ -1,4 +1,5 @@
 import icons { Icon }
+import time { Date }
 import widgets/dialog
 import widgets/shortcuts
 import widgets/tabs
@@ -11,9 +12,11 @@ import ./views/job_sheets { JobSheets }
 import ./views/promise_list { PromiseList, promises_that_are }
 import ./views/report_list { ReportList }
 import ./views/setup { Setup }
+import ./views/week_plan { WeekPlan }
 
 table Screen | title: Str {
   dispatch   | "Dispatch"
+  week       | "Week"
   job_sheets | "Job sheets"
   promises   | "Promises"
   reports    | "Reports"
@@ -38,6 +41,11 @@ view Page() {
   var keys = shortcuts.Listener()
   var screen = Screen.dispatch
   live missed = promises_that_are(:missed).size
+
+  fn open_day(day: Date) {
+    desk.show_day(day)
+    @screen = :dispatch
+  }
 
   <div
     class="app"
@@ -70,6 +78,7 @@ view Page() {
       <tabs.Panel id="screens" class="screen">
         match @screen {
           :dispatch => <Dispatch/>
+          :week => <WeekPlan on.open={open_day(value)}/>
           :job_sheets => <JobSheets/>
           :promises => <PromiseList/>
           :reports => <ReportList/>

@@ -41,6 +41,7 @@ pub live day_to_plan: Date? = if @day < @today { none } else { @day }
 pub fn is_off(crew: Crew) -> Bool { not crew.calendar.works_on(@day) }
 pub live working_crews = @sheet.crews.filter(crew => not is_off(crew))
 pub live are_all_off = not @sheet.crews.is_empty() and @working_crews.is_empty()
+
 pub live have_shifts_ended = not @working_crews.is_empty()
   and @working_crews.all(crew => @sheet.is_over(Slot { crew: crew.id, day: @day }, @now))
 

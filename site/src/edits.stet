@@ -7,6 +7,7 @@ import ./rules/planner
 import ./rules/promises { tick_off }
 import ./rules/stops { Slot }
 import ./rules/trucks { Crew, Refill }
+import ./rules/week { Tally }
 
 pub fn correct_report(id: Int, report: Report) { change(sheet => sheet.correct_report(id, report)) }
 pub fn remove_report(id: Int, number: Int) { change(sheet => sheet.remove_report(id, number)) }
@@ -55,6 +56,16 @@ pub fn fill_day() -> Int {
   now = desk.read_clock()
   day = desk.day_to_plan else return 0
   change(sheet => planner.fill_day(edit sheet, day, now))
+}
+
+pub fn plan_week() -> Tally {
+  now = desk.read_clock()
+  change(sheet => week.plan_week(edit sheet, now))
+}
+
+pub fn clear_week() -> Int {
+  now = desk.read_clock()
+  change(sheet => week.clear_week(edit sheet, now))
 }
 
 pub fn set_repaired(ids: [Int]) {

@@ -55,7 +55,11 @@ pub fn bos_tuesday() -> Sheet {
 
 // Ana has the weekends off. Her run tomorrow has A2, A5, a top-up and A8.
 pub fn anas_tuesday() -> Sheet {
-  var sheet = weekday_sheet([report(1, at: "A2", due: 12), report(2, at: "A5", due: 12), report(3, at: "A8", due: 12)])
+  var sheet = weekday_sheet([
+    report(1, at: "A2", due: 12),
+    report(2, at: "A5", due: 12),
+    report(3, at: "A8", due: 12),
+  ])
   for id in 1..=3 { sheet.move_stop(id, ana_on(2)) }
   sheet.add_refill(:top_up, ana_on(2), before: 3)
   sheet

@@ -109,7 +109,12 @@ pub type DaysAway = Int where -1 <= it <= 8
 pub type Backlog = List<(Hole, DaysAway)> where it.size <= 12
 
 // The crews of a DrawnSheet, on two weekdays each and with short shifts, so that a week fills up.
-pub data DrawnWeek { sheet: DrawnSheet, weekdays: [(Weekday, Weekday); 3], backlog: Backlog, minute: MinuteOfDay }
+pub data DrawnWeek {
+  sheet: DrawnSheet,
+  weekdays: [(Weekday, Weekday); 3],
+  backlog: Backlog,
+  minute: MinuteOfDay,
+}
 
 pub fn DrawnWeek.now(self) -> Now { Now { day: march(1), minute: @minute } }
 

@@ -41,11 +41,18 @@ pub const ana = Crew {
 }
 
 // The same crew, from Monday to Friday. March 1 is a Monday.
-pub fn weekday_ana() -> Crew { Crew { ..ana, calendar: Calendar { weekdays: [1, 2, 3, 4, 5] } } }
+pub fn weekday_ana() -> Crew {
+  Crew { ..ana, calendar: Calendar { weekdays: [1, 2, 3, 4, 5] } }
+}
 
 // Bo works only on Fridays, from 23:30 to 05:00.
 pub fn friday_night_bo() -> Crew {
-  Crew { ..ana, name: "Bo", shift: Hours { from: 1410, to: 300 }, calendar: Calendar { weekdays: [5] } }
+  Crew {
+    ..ana,
+    name: "Bo",
+    shift: Hours { from: 1410, to: 300 },
+    calendar: Calendar { weekdays: [5] },
+  }
 }
 
 // Cy carries 600 kg, and works only on Thursdays.

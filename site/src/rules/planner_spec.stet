@@ -57,13 +57,17 @@ pub spec fn only_fills(was: Sheet, now: Sheet, day: Date) -> Bool {
 // No work is given to a crew that's off, or has gone home.
 pub spec fn spares_closed_runs(before: Sheet, after: Sheet, now: Now) -> Bool {
   every slot: Slot {
-    if is_off(slot, before.crews) or is_over(slot, before.crews, now) { in_run(after.stops, slot) == in_run(before.stops, slot) }
+    if is_off(slot, before.crews) or is_over(slot, before.crews, now) {
+      in_run(after.stops, slot) == in_run(before.stops, slot)
+    }
   }
 }
 
 pub spec fn spares_begun_runs(before: Sheet, after: Sheet, now: Now) -> Bool {
   every slot: Slot {
-    if has_begun(slot, before.crews, now) { in_run(after.stops, slot) == in_run(before.stops, slot) }
+    if has_begun(slot, before.crews, now) {
+      in_run(after.stops, slot) == in_run(before.stops, slot)
+    }
   }
 }
 

@@ -10,8 +10,8 @@ import ./jobs { Job, Report }
 import ./run_spec { is_estimate, stops_of }
 import ./runs { Run, Visit, estimate }
 import ./sheet_spec {
-  all_but, closes_none, in_run, is_unmade, keeps_finished, keeps_reports, keeps_reports_but, lands_before,
-  respects_days_off,
+  all_but, closes_none, in_run, is_unmade, keeps_finished, keeps_reports, keeps_reports_but,
+  lands_before, respects_days_off,
 }
 import ./stops { Slot, Stop, Work }
 import ./trucks { Crew, Refill }
@@ -368,7 +368,8 @@ pub fn Sheet.take_out(edit self, leaving: [Stop]) -> Int {
   }
 
   claim every slot: Slot {
-    in_run(@stops, slot) == in_run(old @stops, slot).filter(stop => stop.is_repaired() or not leaving.has(stop))
+    in_run(@stops, slot)
+      == in_run(old @stops, slot).filter(stop => stop.is_repaired() or not leaving.has(stop))
   }
 
   count = @stops.count(stop => stop.is_open() and leaving.has(stop))

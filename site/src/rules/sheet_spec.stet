@@ -56,7 +56,9 @@ pub spec fn has_begun(slot: Slot, crews: [Crew], now: Now) -> Bool {
 }
 
 pub spec fn is_off(slot: Slot, crews: [Crew]) -> Bool {
-  any crew in crews { crew.id == slot.crew and not crew.calendar.works_on(slot.day) }
+  any crew in crews {
+    crew.id == slot.crew and not crew.calendar.works_on(slot.day)
+  }
 }
 
 // No unmade repair is in a run on its crew's day off, unless that run is over.

@@ -30,7 +30,13 @@ pub spec fn only_fills_week(before: Sheet, after: Sheet, now: Now) -> Bool {
     and (every crew in before.crews {
       every day: Date {
         slot = Slot { crew: crew.id, day }
-        is_filled_from(in_run(before.stops, slot), in_run(after.stops, slot), crew, before.city, day)
+        is_filled_from(
+          in_run(before.stops, slot),
+          in_run(after.stops, slot),
+          crew,
+          before.city,
+          day,
+        )
       }
     })
 }

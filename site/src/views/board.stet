@@ -85,7 +85,7 @@ pub view Board() {
         <header>
           <h2>
             <i class="crew-dot"></i>
-            {run.crew.name} if is_off { " " <span class="badge">"Off"</span> }
+            {run.crew.name} if is_off { " " <span class="badge warning">"Off"</span> }
           </h2>
           if desk.day >= desk.today {
             <label>

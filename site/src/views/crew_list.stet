@@ -133,6 +133,8 @@ view WeekdayFields(edit weekdays: List<Weekday>) {
         </label>
       }
     </div>
-    if @weekdays.is_empty() { <small class="danger">"A crew works on at least one weekday."</small> }
+    if @weekdays.is_empty() {
+      <small class="danger">"A crew works on at least one weekday."</small>
+    }
   </fieldset>
 }

@@ -44,9 +44,7 @@ pub view StopMenu(stop: Stop) {
       }
     }
     if stop.slot is some(slot) {
-      <MenuItem on.click={put_off(stop.id, slot)}>
-        "Put off by a day"
-      </MenuItem>
+      <MenuItem on.click={put_off(stop.id, slot)}>"Put off by a day"</MenuItem>
       <MenuItem on.click={edits.move_stop(stop.id, none)}>"Take out of the run"</MenuItem>
     }
   </Menu>

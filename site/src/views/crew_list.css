@@ -1,0 +1,2 @@
+.working-days { white-space: normal; }
+fieldset > .row { gap: 0.5rem 1.25rem; }

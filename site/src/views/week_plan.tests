@@ -1,0 +1,87 @@
+import test_tabs { BrowserTab, css, wait }
+import ../pages { bos_tuesday, go_to, late_evening, open_sheet }
+import ../rules/fixtures { ana_on, one_a_day, report, sheet_of, weekday_sheet }
+
+with test_tabs
+
+// What a crew's cell says on a day in March.
+fn cell(tab: BrowserTab, day: Int, crew: Int = 1) -> Text {
+  tab.texts(css("td:nth-child({day + 1}) .crew-{crew} .fact")).join(", ")
+}
+
+test "planning the week says how it went, shows where promises are missed, and is one step" {
+  tab = open_sheet(one_a_day())
+  go_to(tab, "Week")
+  tab.click("Plan the week")
+  expect tab.is_visible("Planned 2 in time and 2 late, with 1 still waiting.")
+  expect List.filled_by(7, i => cell(tab, i + 1)) == [
+    "No repairs",
+    "1 repair, 240 kg, Back at 07:58",
+    "1 repair, 240 kg, Back at 07:58",
+    "1 repair, 240 kg, Back at 07:46, 1 missed",
+    "1 repair, 240 kg, Back at 07:50, 1 missed",
+    "Off",
+    "Off",
+  ]
+
+  go_to(tab, "Promises")
+  expect tab.texts(css(".missed .plan")) == ["Ana, Mar 4: 6 days late", "Ana, Mar 5: 3 days late"]
+  expect tab.texts(css(".open .link")) == ["Cedar St at 3rd Ave"]
+  tab.click("Undo")
+  go_to(tab, "Dispatch")
+  expect tab.count(css(".waiting .stop")) == 5 and tab.is_disabled("Undo")
+}
+
+test "clearing the week leaves today's run and next week's, and is one step" {
+  var sheet = weekday_sheet(["A2", "A5", "A8"].map(at => report(0, at: at, due: 12)))
+  for i, day in [1, 2, 8] { sheet.move_stop(i + 1, ana_on(day)) }
+  sheet.add_refill(:top_up, ana_on(2))
+  tab = open_sheet(sheet)
+  go_to(tab, "Week")
+  expect cell(tab, 1) == "1 repair, 240 kg, Back at 07:46"
+  expect cell(tab, 6) == "Off" and cell(tab, 7) == "Off" and tab.is_disabled("Plan the week")
+  tab.click("Clear the week")
+  expect tab.is_visible("1 repair went back to waiting.") and cell(tab, 2) == "No repairs"
+  go_to(tab, "Reports")
+  expect tab.texts(css(".plan")) == ["Ana, today", "Not in a run", "Ana, Mar 8"]
+  tab.click("Undo")
+  go_to(tab, "Week")
+  expect cell(tab, 2) == "1 repair, 240 kg, Back at 08:08" and tab.is_disabled("Undo")
+}
+
+test "a cell is its own crew's, and opens its day in Dispatch" {
+  tab = open_sheet(bos_tuesday())
+  go_to(tab, "Week")
+  expect cell(tab, 2) == "No repairs"
+  expect cell(tab, 2, crew: 3) == "3 repairs, 720 kg, Back at 09:42, 1 missed"
+  tab.click(css("td:nth-child(3) .crew-3"))
+  expect tab.texts(css(".day[aria-pressed=true] small")) == ["Mar 2"]
+  expect tab.count(css(".crew-3 .stop")) == 3
+}
+
+test "the week moves on at midnight" {
+  tab = open_sheet(one_a_day(), zone: late_evening)
+  go_to(tab, "Week")
+  wait(62m)
+  expect tab.texts(css("th")).join(" | ")
+    == "Crew | Today, Mar 2 | Wed, Mar 3 | Thu, Mar 4 | Fri, Mar 5 | Sat, Mar 6 | Sun, Mar 7 | Mon, Mar 8"
+  expect cell(tab, 5) == "Off" and cell(tab, 7) == "No repairs"
+}
+
+test "a week with no crews says what to do" {
+  var sheet = sheet_of([])
+  sheet.remove_crew(1)
+  tab = open_sheet(sheet)
+  go_to(tab, "Week")
+  expect tab.is_visible("Add a crew under Setup.")
+}
+
+test "on a phone each cell is whole, and leaves room for its day's name" {
+  tab = open_sheet(bos_tuesday())
+  tab.resize(360, 800)
+  go_to(tab, "Week")
+  (line, run) =
+    (tab.bounding_box(css("td:has(.danger)")), tab.bounding_box(css(".cell:has(.danger)")))
+  expect run.x >= line.x + 80.0 and run.x + run.width <= 360.0
+  expect not tab.overflows_horizontally(css(".cell:has(.danger)"))
+}
