@@ -7,20 +7,34 @@ import ./hours { days_after }
 pub type Weekday = Int where 1 <= it <= 7
 pub type Weekdays = List<Weekday> where it.size >= 1, "A crew works on at least one weekday."
 
+// One date that's off or working, whatever its weekday.
+pub data Switch is Json { day: Date, is_working: Bool }
+
 pub data Calendar is Json {
   weekdays: Weekdays = [1, 2, 3, 4, 5, 6, 7],
-  // The dates that have been switched, and whether each is worked.
-  switched: Map<Date, Bool> = Map(),
+  switches: List<Switch> = [],
 }
 
 pub fn Calendar.works_on(self, day: Date) -> Bool {
-  claim if @switched.get(day) is some(is_working) {
-    result == is_working
+  claim if (any switch in @switches { switch.day == day }) {
+    @switches.has(Switch { day, is_working: result })
   } else {
     result == (any weekday in @weekdays { weekday == day.weekday() })
   }
 
-  @switched.get(day) else @weekdays.has(day.weekday())
+  @switches.first_where(switch => switch.day == day)?.is_working else @weekdays.has(day.weekday())
+}
+
+pub fn Calendar.switch_day(edit self, day: Date, is_working: Bool) {
+  claim every other: Date {
+    @works_on(other) == (if other == day { is_working } else { old @works_on(other) })
+  }
+
+  if @switches.find_where(switch => switch.day == day) is some(at) {
+    @switches[at].is_working = is_working
+  } else {
+    @switches.push(Switch { day, is_working })
+  }
 }
 
 // There always is one, since some weekday is worked and only so many dates have been switched.

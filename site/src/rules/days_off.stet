@@ -37,7 +37,7 @@ pub fn switch_day(edit sheet: Sheet, slot: Slot, is_working: Bool, now: Now) -> 
 
   if slot.day < now.day { return 0 }
   var crew = sheet.crew(slot.crew) else return 0
-  crew.calendar.switched[slot.day] = is_working
+  crew.calendar.switch_day(slot.day, is_working)
   save_crew(edit sheet, crew, now)
 }
 

@@ -3,14 +3,14 @@ import time { Date }
 import ./city { City }
 import ./hours { Now }
 import ./planner_spec {
-  adds_to, changes_one_run, ends_late, is_plan_for, is_within, keeps_dates, only_fills,
-  spares_begun_runs, spares_closed_runs,
+  adds_to, changes_one_run, ends_late, is_filled_from, is_plan_for, is_within, keeps_dates,
+  only_fills, spares_begun_runs, spares_closed_runs,
 }
 import ./refills { all_fits }
 import ./run_spec { is_done_or_unflagged, has_same_work, stops_of }
 import ./runs { Run, Visit, estimate }
 import ./sheet { Sheet }
-import ./sheet_spec { in_run, inserted }
+import ./sheet_spec { has_begun, in_run, inserted, is_off, is_over }
 import ./stops { Slot, Stop }
 import ./trucks { Refill }
 
@@ -140,16 +140,7 @@ pub fn slot_in(edit sheet: Sheet, id: Int, day: Date, now: Now, terms: Terms = T
   stop = sheet.stop(id) else return false
   if not stop.is_waiting() { return false }
   runs = sheet.runs_on(day)
-  offers = runs.filter_map(run => {
-    offered = Slot { crew: run.crew.id, day }
-    if sheet.is_off(offered) or sheet.is_over(offered, now) { return none }
-    if terms.spares_begun_runs and sheet.has_begun(offered, now) { return none }
-    plan = try with_repair(run, stop, day, sheet.city)
-    (plan.cost(run, stop, day), plan)
-  })
-
-  ((misses_date, _), best) = offers.min_by(offer => offer.0) else return false
-  if misses_date and terms.must_meet_date { return false }
+  best = best_plan(runs, stop, day, sheet, now, terms) else return false
   slot = Slot { crew: best.run.crew.id, day }
   adopt(edit sheet, stop, best, slot)
 
@@ -157,7 +148,35 @@ pub fn slot_in(edit sheet: Sheet, id: Int, day: Date, now: Now, terms: Terms = T
   spec filled = in_run(sheet.stops, slot)
   proof planner_spec.sound_as_checked(best.run, filled, sheet.city)
   proof planner_spec.in_time_as_checked(runs, best.run, filled, sheet.city, day)
+  prove is_filled_from(in_run(old sheet.stops, slot), filled, best.run.crew, sheet.city, day)
+  proof planner_spec.fills_one_run(old sheet, sheet, best.run.crew, day)
   true
+}
+
+fn best_plan(runs: [Run], stop: Stop, day: Date, sheet: Sheet, now: Now, terms: Terms) -> Plan? {
+  claim if result is some(plan) {
+    (every visit in plan.run.visits { is_done_or_unflagged(visit) })
+      and (any run in runs {
+        is_plan_for(plan, run, stop, sheet.city) and keeps_dates(run, plan.run, day)
+      })
+  }
+
+  claim if result is some(plan) {
+    slot = Slot { crew: plan.run.crew.id, day }
+    not (is_off(slot, sheet.crews) or is_over(slot, sheet.crews, now))
+      and not (terms.spares_begun_runs and has_begun(slot, sheet.crews, now))
+  }
+
+  offers = runs.filter_map(run => {
+    slot = Slot { crew: run.crew.id, day }
+    if sheet.is_off(slot) or sheet.is_over(slot, now) { return none }
+    if terms.spares_begun_runs and sheet.has_begun(slot, now) { return none }
+    plan = try with_repair(run, stop, day, sheet.city)
+    (plan.cost(run, stop, day), plan)
+  })
+
+  ((misses_date, _), best) = try offers.min_by(offer => offer.0)
+  if misses_date and terms.must_meet_date { none } else { best }
 }
 
 // Makes the plan's additions on the sheet, where its refill gets an id.

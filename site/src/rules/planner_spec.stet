@@ -3,10 +3,12 @@ import time { Date }
 import ./city { City }
 import ./hours { Now, minutes_per_day }
 import ./planner { Plan }
-import ./run_spec { is_done_or_unflagged, has_same_work, is_estimate, stops_of }
+import ./run_spec { is_done_or_unflagged, has_no_flag, has_same_work, is_estimate, stops_of }
 import ./runs { Run, Visit }
 import ./sheet { Sheet }
-import ./sheet_spec { has_begun, in_run, inserted, is_off, is_over, keeps_finished, keeps_reports }
+import ./sheet_spec {
+  has_begun, in_run, inserted, is_off, is_over, is_unmade, keeps_finished, keeps_reports,
+}
 import ./stops { Slot, Stop, Work }
 import ./trucks { Crew }
 
@@ -80,9 +82,40 @@ pub proof fn fills_add_up(first: Sheet, second: Sheet, third: Sheet, day: Date) 
     is_filled_from(in_run(first.stops, slot), in_run(third.stops, slot), crew, first.city, day)
   } by {
     spec slot = Slot { crew: crew.id, day }
-    within_has_all(in_run(first.stops, slot), in_run(second.stops, slot))
-    within_both(in_run(first.stops, slot), in_run(second.stops, slot), in_run(third.stops, slot))
+    filled_twice(
+      in_run(first.stops, slot),
+      in_run(second.stops, slot),
+      in_run(third.stops, slot),
+      crew,
+      first.city,
+      day,
+    )
   }
+}
+
+pub proof fn filled_twice(
+  first: [Stop],
+  second: [Stop],
+  third: [Stop],
+  crew: Crew,
+  city: City,
+  day: Date,
+) {
+  require is_filled_from(first, second, crew, city, day)
+    and is_filled_from(second, third, crew, city, day)
+  claim is_filled_from(first, third, crew, city, day)
+
+  within_has_all(first, second)
+  within_both(first, second, third)
+}
+
+pub proof fn fills_one_run(was: Sheet, now: Sheet, crew: Crew, day: Date) {
+  spec slot = Slot { crew: crew.id, day }
+
+  require was.crews.has(crew) and changes_one_run(was, now, slot)
+  require is_filled_from(in_run(was.stops, slot), in_run(now.stops, slot), crew, was.city, day)
+
+  claim only_fills(was, now, day)
 }
 
 // A run's stops are as they were. Or else they have only been added to, have no flag on what's
@@ -120,6 +153,41 @@ spec fn is_in_time(work: Work, stops: [Stop], crew: Crew, city: City, day: Date)
     if run.crew == crew and stops_of(run) == stops and is_estimate(run, city) {
       every visit in run.visits { visit.stop.work != work or not ends_late(visit, day) }
     }
+  }
+}
+
+// A repair that had no flag and met its date still does, once its run has been filled.
+pub proof fn stays_kept(was: Run, now: Run, kept: Visit, city: City, day: Date) {
+  require is_estimate(was, city) and is_estimate(now, city) and was.crew == now.crew
+  require is_filled_from(stops_of(was), stops_of(now), was.crew, city, day)
+  require was.visits.has(kept)
+    and is_unmade(kept.stop)
+    and has_no_flag(kept)
+    and not ends_late(kept, day)
+  require every visit in was.visits { visit == kept or visit.stop.work != kept.stop.work }
+  claim every visit in now.visits {
+    if visit.stop == kept.stop { has_no_flag(visit) and not ends_late(visit, day) }
+  }
+
+  if stops_of(now) == stops_of(was) {
+    run_spec.same_work_goes_alike(now, was, city, was.visits.size)
+  } else {
+    in_time_as_estimated(was, kept.stop.work, city, day)
+    prove is_in_time(kept.stop.work, stops_of(now), was.crew, city, day)
+  }
+}
+
+proof fn in_time_as_estimated(known: Run, work: Work, city: City, day: Date) {
+  require is_estimate(known, city)
+  require every visit in known.visits { visit.stop.work != work or not ends_late(visit, day) }
+  claim is_in_time(work, stops_of(known), known.crew, city, day)
+
+  prove every run: Run {
+    if run.crew == known.crew and stops_of(run) == stops_of(known) and is_estimate(run, city) {
+      every visit in run.visits { visit.stop.work != work or not ends_late(visit, day) }
+    }
+  } by {
+    run_spec.same_work_goes_alike(run, known, city, known.visits.size)
   }
 }
 
@@ -204,7 +272,7 @@ proof fn one_in_time_as_checked(run: Run, checked: Run, stops: [Stop], city: Cit
   }
 }
 
-proof fn within_has_all(few: [Stop], many: [Stop]) {
+pub proof fn within_has_all(few: [Stop], many: [Stop]) {
   claim if is_within(few, many) {
     every stop in few { many.has(stop) }
   }

@@ -6,7 +6,7 @@ import ./lanes { first_clear_start, is_clear, is_never_clear }
 import ./run_spec { has_no_flag }
 import ./runs { Visit }
 import ./sheet { Sheet }
-import ./sheet_spec { is_over }
+import ./sheet_spec { is_over, respects_days_off }
 import ./stops { Slot, Stop }
 import ./trucks { Crew }
 
@@ -266,6 +266,12 @@ pub fn tick_off(edit sheet: Sheet, id: Int, today: Date) {
         and sheet.stops[i].repaired_on is some(day)
         and slot.day <= day <= today
         and sheet.stops[i] == Stop { ..was, repaired_on: day })
+  }
+
+  claim every now: Now {
+    if respects_days_off(old sheet.stops, old sheet.crews, now) {
+      respects_days_off(sheet.stops, sheet.crews, now)
+    }
   }
 
   stop = sheet.stop(id) else return

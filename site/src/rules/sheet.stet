@@ -367,9 +367,17 @@ pub fn Sheet.take_out(edit self, leaving: [Stop]) -> Int {
     if is_unmade(stop) and leaving.has(stop) { @stops.has(Stop { ..stop, slot: none }) }
   }
 
+  claim every stop in @stops {
+    stop.slot is none or stop.is_repaired() or not leaving.has(stop)
+  }
+
+  claim every stop in @stops { stop.slot is none or old @stops.has(stop) }
+
   claim every slot: Slot {
     in_run(@stops, slot)
       == in_run(old @stops, slot).filter(stop => stop.is_repaired() or not leaving.has(stop))
+  } by {
+    sheet_spec.run_taken_out(old @stops, leaving, slot)
   }
 
   count = @stops.count(stop => stop.is_open() and leaving.has(stop))
@@ -378,6 +386,7 @@ pub fn Sheet.take_out(edit self, leaving: [Stop]) -> Int {
     if stop.is_open() and leaving.has(stop) { stop.slot = none }
   }
 
+  prove @stops == sheet_spec.taken_out(old @stops, leaving)
   count
 }
 

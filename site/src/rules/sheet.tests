@@ -116,7 +116,7 @@ test "neither a repair nor a refill joins a run on a day off" {
 
 test "a crew's days read back, unless it has no weekday" {
   var crew = weekday_ana(), sheet = sheet_of([])
-  crew.calendar.switched[march(6)] = true
+  crew.calendar.switch_day(march(6), true)
   sheet.save_crew(crew)
   text = json.encode(sheet)
   expect json.try_decode<Sheet>(text) == sheet

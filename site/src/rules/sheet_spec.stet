@@ -129,3 +129,20 @@ pub proof fn run_without(stops: [Stop], id: Int, slot: Slot) {
   require every stop in stops { stop.id != id or stop.slot != slot }
   claim in_run(all_but(stops, id), slot) == in_run(stops, slot)
 }
+
+pub spec fn taken_out(stops: [Stop], leaving: [Stop]) -> [Stop] {
+  stops
+    .filter(stop => stop.is_repair() or stop.is_repaired() or not leaving.has(stop))
+    .map(stop => if stop.is_open() and leaving.has(stop) {
+      Stop { ..stop, slot: none }
+    } else {
+      stop
+    })
+}
+
+pub proof fn run_taken_out(stops: [Stop], leaving: [Stop], slot: Slot) {
+  claim in_run(taken_out(stops, leaving), slot)
+    == in_run(stops, slot).filter(stop => stop.is_repaired() or not leaving.has(stop))
+
+  if stops.size > 0 { run_taken_out(stops[1..], leaving, slot) }
+}

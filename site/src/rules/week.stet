@@ -22,13 +22,17 @@ pub fn plan_week(edit sheet: Sheet, now: Now) -> Tally {
 
   // Nobody who was told that their repair is planned in time loses that, to make room for another.
   claim keeps_promises(old sheet, sheet, now)
-  claim if after_first_round(old sheet, now) returns first { keeps_promises(first, sheet, now) }
+  claim if after_first_round(old sheet, now) returns early { keeps_promises(early, sheet, now) }
 
   given = sheet.waiting()
   sheet = after_first_round(sheet, now)
+  spec first = sheet
 
   // These come earliest promise first, so they're the second round and then the third.
   plan_round(edit sheet, sheet.waiting(), Terms { spares_begun_runs: true }, now)
+  proof week_spec.fills_add_up(old sheet, first, sheet, now)
+  proof week_spec.filling_keeps_promises(old sheet, sheet, now)
+  proof week_spec.filling_keeps_promises(first, sheet, now)
 
   in_time = given.count(stop => is_planned_in_time(sheet, stop.id, now))
   waiting = sheet.waiting().size
@@ -52,8 +56,17 @@ fn plan_round(edit sheet: Sheet, stops: [Stop], terms: Terms, now: Now) {
 
   week = days_of_week(now.day)
   for stop in stops {
+    invariant only_fills_week(old sheet, sheet, now)
+
     for day in week {
-      if slot_in(edit sheet, stop.id, day, now, terms: terms) { break }
+      // Each repair only fills the week, and so do any number of them.
+      invariant only_fills_week(old sheet, sheet, now)
+
+      spec before = sheet
+      is_placed = slot_in(edit sheet, stop.id, day, now, terms: terms)
+      proof week_spec.day_fills_week(before, sheet, day, now)
+      proof week_spec.fills_add_up(old sheet, before, sheet, now)
+      if is_placed { break }
     }
   }
 }

@@ -1,11 +1,14 @@
 // What planning and clearing the week are proved against. None of this is built into the page.
 import time { Date }
 import ./hours { Now }
-import ./planner_spec { is_filled_from }
+import ./planner_spec { is_filled_from, only_fills, spares_begun_runs, spares_closed_runs }
 import ./promises { is_planned_in_time }
+import ./run_spec { stops_of }
+import ./runs { Run, Visit }
 import ./sheet { Sheet }
 import ./sheet_spec { has_begun, in_run, is_off, keeps_finished, keeps_reports }
-import ./stops { Slot }
+import ./stops { Slot, Stop }
+import ./trucks { Crew }
 
 pub spec fn is_in_week(day: Date, today: Date) -> Bool {
   0 <= day.day_number() - today.day_number() <= 6
@@ -47,4 +50,95 @@ pub spec fn keeps_promises(before: Sheet, after: Sheet, now: Now) -> Bool {
       if is_planned_in_time(after, id, now) returns is_kept { is_kept or not was_kept }
     }
   }
+}
+
+pub proof fn day_fills_week(before: Sheet, after: Sheet, day: Date, now: Now) {
+  require is_in_week(day, now.day) and only_fills(before, after, day)
+  require spares_closed_runs(before, after, now) and spares_begun_runs(before, after, now)
+  claim only_fills_week(before, after, now)
+}
+
+pub proof fn fills_add_up(first: Sheet, second: Sheet, third: Sheet, now: Now) {
+  require only_fills_week(first, second, now) and only_fills_week(second, third, now)
+  claim only_fills_week(first, third, now)
+
+  prove every crew in first.crews {
+    every day: Date {
+      slot = Slot { crew: crew.id, day }
+      is_filled_from(in_run(first.stops, slot), in_run(third.stops, slot), crew, first.city, day)
+    }
+  } by {
+    spec slot = Slot { crew: crew.id, day }
+    planner_spec.filled_twice(
+      in_run(first.stops, slot),
+      in_run(second.stops, slot),
+      in_run(third.stops, slot),
+      crew,
+      first.city,
+      day,
+    )
+  }
+}
+
+pub proof fn filling_keeps_promises(before: Sheet, after: Sheet, now: Now) {
+  require only_fills_week(before, after, now)
+  claim keeps_promises(before, after, now)
+
+  prove every id: Int {
+    if is_planned_in_time(before, id, now) returns was_kept {
+      if is_planned_in_time(after, id, now) returns is_kept { is_kept or not was_kept }
+    }
+  } by {
+    if is_planned_in_time(before, id, now) returns true {
+      filling_keeps_one(before, after, id, now)
+    }
+  }
+}
+
+proof fn filling_keeps_one(before: Sheet, after: Sheet, id: Int, now: Now) {
+  require only_fills_week(before, after, now)
+  require is_planned_in_time(before, id, now) returns _ and is_planned_in_time(before, id, now)
+  claim if is_planned_in_time(after, id, now) returns is_kept { is_kept }
+
+  if before.stop(id) is some(stop)
+      and stop.slot is some(slot)
+      and before.crew(slot.crew) is some(crew)
+      and before.planned_visit(stop) is some(kept) {
+    stays_on_sheet(before, after, stop, crew, slot.day, now)
+    if before.run(crew, slot.day) returns was {
+      if after.run(crew, slot.day) returns filled {
+        visited_once(before, slot, was, kept)
+        planner_spec.stays_kept(was, filled, kept, before.city, slot.day)
+      }
+    }
+  }
+}
+
+proof fn stays_on_sheet(before: Sheet, after: Sheet, stop: Stop, crew: Crew, day: Date, now: Now) {
+  spec slot = Slot { crew: crew.id, day }
+
+  require only_fills_week(before, after, now)
+  require before.stops.has(stop) and before.crews.has(crew) and stop.slot == slot
+
+  claim after.stops.has(stop) and after.stop(stop.id) == stop
+
+  planner_spec.within_has_all(in_run(before.stops, slot), in_run(after.stops, slot))
+  prove in_run(before.stops, slot).has(stop)
+  prove in_run(after.stops, slot).has(stop)
+}
+
+// No two stops share a report, so a job is met only once in its run.
+proof fn visited_once(sheet: Sheet, slot: Slot, run: Run, known: Visit) {
+  spec stops = in_run(sheet.stops, slot)
+
+  require stops_of(run) == stops and run.visits.has(known) and known.stop.is_repair()
+
+  claim every visit in run.visits { visit == known or visit.stop.work != known.stop.work }
+
+  prove sheet_spec.has_distinct_ids(stops)
+  prove every a in sheet.stops {
+    every b in sheet.stops { a == b or not a.is_repair() or a.work != b.work }
+  }
+
+  prove every visit in run.visits { sheet.stops.has(visit.stop) }
 }

@@ -52,8 +52,8 @@ pub fn day_name(day: Date, today: Date) -> Text {
 pub fn working_days(calendar: Calendar, today: Date) -> Text {
   names = calendar.weekdays.map(weekday => locale.weekday_name(weekday, short: true))
   var text = if names.size == 7 { "Every day" } else { names.join(", ") }
-  for day in calendar.switched.keys().filter(day => day >= today).sorted() {
-    text.add(" · {if calendar.works_on(day) { "working" } else { "off" }} {day_name(day, today)}")
+  for switch in calendar.switches.filter(one => one.day >= today).sorted_by(one => one.day) {
+    text.add(" · {if switch.is_working { "working" } else { "off" }} {day_name(switch.day, today)}")
   }
 
   text
