@@ -3,8 +3,8 @@ import time { Date }
 import ./city { City }
 import ./hours { Now }
 import ./planner_spec {
-  adds_to, changes_one_run, ends_late, is_filled_from, is_plan_for, is_within, keeps_dates,
-  only_fills, spares_begun_runs, spares_closed_runs,
+  adds_to, changes_one_run, ends_late, is_plan_for, is_within, keeps_dates, only_fills,
+  spares_begun_runs, spares_closed_runs,
 }
 import ./refills { all_fits }
 import ./run_spec { is_done_or_unflagged, has_same_work, stops_of }
@@ -148,8 +148,6 @@ pub fn slot_in(edit sheet: Sheet, id: Int, day: Date, now: Now, terms: Terms = T
   spec filled = in_run(sheet.stops, slot)
   proof planner_spec.sound_as_checked(best.run, filled, sheet.city)
   proof planner_spec.in_time_as_checked(runs, best.run, filled, sheet.city, day)
-  prove is_filled_from(in_run(old sheet.stops, slot), filled, best.run.crew, sheet.city, day)
-  proof planner_spec.fills_one_run(old sheet, sheet, best.run.crew, day)
   true
 }
 

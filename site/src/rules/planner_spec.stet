@@ -109,15 +109,6 @@ pub proof fn filled_twice(
   within_both(first, second, third)
 }
 
-pub proof fn fills_one_run(was: Sheet, now: Sheet, crew: Crew, day: Date) {
-  spec slot = Slot { crew: crew.id, day }
-
-  require was.crews.has(crew) and changes_one_run(was, now, slot)
-  require is_filled_from(in_run(was.stops, slot), in_run(now.stops, slot), crew, was.city, day)
-
-  claim only_fills(was, now, day)
-}
-
 // A run's stops are as they were. Or else they have only been added to, have no flag on what's
 // left to do, and keep every date that they kept before.
 pub spec fn is_filled_from(was: [Stop], now: [Stop], crew: Crew, city: City, day: Date) -> Bool {
@@ -173,7 +164,6 @@ pub proof fn stays_kept(was: Run, now: Run, kept: Visit, city: City, day: Date) 
     run_spec.same_work_goes_alike(now, was, city, was.visits.size)
   } else {
     in_time_as_estimated(was, kept.stop.work, city, day)
-    prove is_in_time(kept.stop.work, stops_of(now), was.crew, city, day)
   }
 }
 

@@ -30,6 +30,8 @@ pub fn plan_week(edit sheet: Sheet, now: Now) -> Tally {
 
   // These come earliest promise first, so they're the second round and then the third.
   plan_round(edit sheet, sheet.waiting(), Terms { spares_begun_runs: true }, now)
+
+  // The later rounds only add to what the first left, so its promises last as the older ones do.
   proof week_spec.fills_add_up(old sheet, first, sheet, now)
   proof week_spec.filling_keeps_promises(old sheet, sheet, now)
   proof week_spec.filling_keeps_promises(first, sheet, now)
@@ -56,15 +58,12 @@ fn plan_round(edit sheet: Sheet, stops: [Stop], terms: Terms, now: Now) {
 
   week = days_of_week(now.day)
   for stop in stops {
-    invariant only_fills_week(old sheet, sheet, now)
-
     for day in week {
       // Each repair only fills the week, and so do any number of them.
       invariant only_fills_week(old sheet, sheet, now)
 
       spec before = sheet
       is_placed = slot_in(edit sheet, stop.id, day, now, terms: terms)
-      proof week_spec.day_fills_week(before, sheet, day, now)
       proof week_spec.fills_add_up(old sheet, before, sheet, now)
       if is_placed { break }
     }

@@ -1,7 +1,7 @@
 // What planning and clearing the week are proved against. None of this is built into the page.
 import time { Date }
 import ./hours { Now }
-import ./planner_spec { is_filled_from, only_fills, spares_begun_runs, spares_closed_runs }
+import ./planner_spec { is_filled_from }
 import ./promises { is_planned_in_time }
 import ./run_spec { stops_of }
 import ./runs { Run, Visit }
@@ -50,12 +50,6 @@ pub spec fn keeps_promises(before: Sheet, after: Sheet, now: Now) -> Bool {
       if is_planned_in_time(after, id, now) returns is_kept { is_kept or not was_kept }
     }
   }
-}
-
-pub proof fn day_fills_week(before: Sheet, after: Sheet, day: Date, now: Now) {
-  require is_in_week(day, now.day) and only_fills(before, after, day)
-  require spares_closed_runs(before, after, now) and spares_begun_runs(before, after, now)
-  claim only_fills_week(before, after, now)
 }
 
 pub proof fn fills_add_up(first: Sheet, second: Sheet, third: Sheet, now: Now) {
@@ -123,8 +117,6 @@ proof fn stays_on_sheet(before: Sheet, after: Sheet, stop: Stop, crew: Crew, day
   claim after.stops.has(stop) and after.stop(stop.id) == stop
 
   planner_spec.within_has_all(in_run(before.stops, slot), in_run(after.stops, slot))
-  prove in_run(before.stops, slot).has(stop)
-  prove in_run(after.stops, slot).has(stop)
 }
 
 // No two stops share a report, so a job is met only once in its run.
@@ -135,10 +127,7 @@ proof fn visited_once(sheet: Sheet, slot: Slot, run: Run, known: Visit) {
 
   claim every visit in run.visits { visit == known or visit.stop.work != known.stop.work }
 
-  prove sheet_spec.has_distinct_ids(stops)
   prove every a in sheet.stops {
     every b in sheet.stops { a == b or not a.is_repair() or a.work != b.work }
   }
-
-  prove every visit in run.visits { sheet.stops.has(visit.stop) }
 }
