@@ -12,6 +12,9 @@ pub const late_evening = "Pacific/Kiritimati"
 // In this one it starts at 20:00, long after Ana's shift.
 pub const evening = "Pacific/Noumea"
 
+// In this one it starts at 06:00, an hour before she sets out.
+pub const dawn = "America/Sao_Paulo"
+
 // In this one it starts at 14:45, with a quarter of an hour of her shift to go.
 pub const afternoon = "Asia/Kathmandu"
 

@@ -1,6 +1,8 @@
 import test_tabs { BrowserTab, css, wait }
-import ../pages { bos_tuesday, go_to, late_evening, open_sheet }
-import ../rules/fixtures { ana_on, one_a_day, report, sheet_of, weekday_sheet }
+import ../pages { bos_tuesday, dawn, go_to, late_evening, open_sheet }
+import ../rules/fixtures { ana_on, one_a_day, report, sheet_of, weekday_ana, weekday_sheet }
+import ../rules/grid { Corner }
+import ../rules/jobs { Report }
 
 with test_tabs
 
@@ -84,4 +86,29 @@ test "on a phone each cell is whole, and leaves room for its day's name" {
     (tab.bounding_box(css("td:has(.danger)")), tab.bounding_box(css(".cell:has(.danger)")))
   expect run.x >= line.x + 80.0 and run.x + run.width <= 360.0
   expect not tab.overflows_horizontally(css(".cell:has(.danger)"))
+}
+
+test "today's run is planned at 06:59, but not at 07:00" {
+  (waited, day) = each((59m, 1), (60m, 2))
+  tab = open_sheet(weekday_sheet([report(1, at: "A2", due: 12)]), zone: dawn)
+  go_to(tab, "Week")
+  wait(waited)
+  tab.click("Plan the week")
+  expect cell(tab, day) == "1 repair, 240 kg, Back at 07:46"
+}
+
+test "three crews' week is planned from a backlog of 500, and cleared again" {
+  set_time_limit(120s)
+  var sheet = weekday_sheet(List.filled_by(500, i => {
+    corner = Corner { street: i * 5 % 12 + 1, avenue: i / 3 % 16 + 1 }
+    Report { ..report(0, at: corner.code(), due: i % 28 + 1), width_cm: 30 + i * 7 % 70 }
+  }))
+
+  for _ in 0..2 { sheet.add_crew(weekday_ana()) }
+  tab = open_sheet(sheet)
+  go_to(tab, "Week")
+  tab.click("Plan the week")
+  expect tab.count(css(".cell:has(b)")) == 12 and tab.count(css(".cell.off")) == 6
+  tab.click("Clear the week")
+  expect tab.has_text(css("hgroup p"), "500 repairs are waiting.")
 }
