@@ -13,7 +13,7 @@ A dispatch sheet that puts reported potholes into crews' runs, and checks the as
 - A refill offer weighs flags, and not promised dates.
 - Past runs are estimated from today's crews and city, and shown as off by today's weekdays.
 - A run that's over is taken to stay over, so setting the clock back can reopen one on a day off.
-- Plan the week holds the page while it works. With 500 reports and three crews that's 1 to 2 seconds, or up to 12 if every road has lane hours twice a day.
+- Plan the week holds the page while it works. With 500 reports and three crews that's 1 to 2 seconds, or up to 13 if every road has lane hours twice a day.
 - The sheet is kept in one browser, with no backup.
 
 ## Using it
@@ -65,7 +65,7 @@ The rules are in site/src/rules, and the files there that end in `_spec` define 
 | **Reports.** No two share a number. Correcting or deleting one leaves all the others. Forgetting finished repairs keeps every unmade one with its whole run, and every run from today on. Apart from those, and adding or clearing reports, no edit of a sheet can lose, repeat or change a report, even an edit that's written later. Nor can filling the runs. No edit but ticking off marks a report as repaired. | Undo and loading the example, which replace the whole sheet. |
 | **Imports.** Every row that's read is remembered, and no edit but clearing the reports forgets one. An import adds no more reports than it has rows that aren't remembered, so importing the same rows again adds nothing. | Reading and writing CSV, and naming the ignored columns. That each new row is added, and that one which the sheet has is skipped. That the memory outlasts a reload. |
 | **Runs.** A run holds just its crew's stops for its day, in order. A stop or a refill lands where it's put, and the rest keep their order. A ticked-off repair can't be moved out of its run. Removing a crew leaves no unmade repair with it, and other crews' runs alone. | Changing the city or a refill's kind. |
-| **Days off.** A switched date wins over the weekdays, and switching one changes no other. The next working day is the first that's worked. No stop can be moved or added to a run on a day off. No edit of a sheet leaves an unmade repair in such a run unless it's over, and that stays true as time passes. After a change of crew or a switch, just those repairs are waiting again, their count is right, and every other run is as it was. Neither loses a report or changes a ticked-off repair. | Which refills stay on a day off. That an unticked repair there ends up waiting, and not in another run. That Put off by a day uses the next working day. That older sheets work all seven days, and that the days outlast a reload. |
+| **Days off.** A switched date wins over the weekdays, and switching one changes no other. The next working day is the first that's worked. No stop can be moved or added to a run on a day off. No edit that the page may call leaves an unmade repair in such a run unless it's over, and that stays true as time passes. After a change of crew or a switch, just those repairs are waiting again, their count is right, and every other run is as it was. Neither loses a report or changes a ticked-off repair. | Which refills stay on a day off. That an unticked repair there ends up waiting, and not in another run. That Put off by a day uses the next working day. That older sheets work all seven days, and that Undo and a reload keep the days and the runs together. |
 | **Times.** Each arrival, start and end, and the return to the plant, is exactly what the driving, work and loading add up to. A wait is the shortest that clears the lane. A stop is flagged as late exactly when the crew couldn't be back from it in time, so a run with no flag ends within its shift. | The totals at the top of a run. |
 | **Mix.** A repair is flagged as short exactly when the asphalt called for since the last refill is more than a truckload, and as cold exactly when it ends too long after the last fresh load. | |
 | **Lanes.** A repair has a lane flag exactly when one of its minutes is in the hours of one of its roads, across midnight too. The flag names a rule that it breaks. | |
