@@ -7,6 +7,10 @@ A dispatch sheet that puts reported potholes into crews' runs, and checks the as
     stet prove          # proves the claims
     stet release        # writes the site to site/dist
 
+## A question for the owner
+
+**Should a hold-up move the start of a repair that waits for its lane?** It does, since the wait is for a stretch that holds the whole repair. Say that a road is free from 09:00 to 10:00 and again from 11:00, and a repair waits there for 09:00–09:42. Held up by 30, it's at 11:00–12:12. That suits a car that's still to be towed. For a saw that jammed at 09:20, you may want 09:00–10:12 with a lane flag.
+
 ## Limits
 
 - A shift that's under way is timed from its start.
@@ -35,7 +39,10 @@ The last 100 edits can be undone, with the button or Ctrl+Z, until you reload or
 - **A repair is flagged if any part of it falls in hours when its road must stay open.** One minute is enough, but ending just as those hours begin is fine. They're the same every day, and may cross midnight. A crew can be told to wait for the lane, while its mix cools.
 - **A crew has to be back by the end of its shift.** A stop is flagged if it couldn't be from there, and that goes for a refill too.
 - **A refill is offered** before the stop where the mix gives out, and never ahead of a repair that's been ticked off. A fresh load before the first stop can save a crew that then waits for a lane. It wastes a truckload, so it's offered only if no later place does as well.
-- **A run is over from the minute that its crew's shift ends,** even on its own day, and a night run goes on past midnight. From then on its repairs count only if they're ticked off, and the page asks about the others.
+- **An unmade repair in a run can be held up** by whole minutes from 0 to 240. A new number replaces the old one, 0 removes it, and anything else is refused. The repair takes that much longer, and the stops after it, the return and the flags follow on. The minutes aren't driving. A hold-up changes no repair's asphalt or promised date, no earlier stop's times, and no other run's times. Each change is one step to undo. Older saved sheets have none.
+- **A hold-up belongs to that repair in that run.** It stays when the run is reordered or added to, when a report is corrected, and when the repair is ticked off or unticked. It's dropped when the repair leaves the run, by any route. A merged job has the hold-up of the place that it keeps, and a report that's split off has none.
+- **A crew that waits for a lane waits until the repair fits with its hold-up.** If the road is never free for that long, it waits as it would without the hold-up, and the repair is flagged. A hold-up doesn't count toward whether a repair can be made at all.
+- **A run is over from the minute that its crew's shift ends,** even on its own day, and a night run goes on past midnight. From then on its repairs count only if they're ticked off, and Dispatch and Week both ask about the others.
 - **A crew works on its weekdays,** of which it has at least one. New crews, and those on older saved sheets, work all seven. One date, from today on, can be switched to off or working. That wins over the weekdays, even if they change later. A night shift belongs to the day on which it starts.
 - **Nothing can be added to a run on a day off,** by hand or by the planner, and no unmade repair is ever in one unless it's over. Put off by a day goes to the crew's next working day.
 - **When a day becomes a day off,** its run's unmade repairs go back to waiting, and the page says how many. Its refills go, except those ahead of a ticked-off repair. Ticked-off repairs stay, and go back to waiting if they're unticked. A run that's over is left alone, so a repair that's unticked there stays, and the page asks about it. If a longer shift means that such a run is no longer over, it's emptied then.
