@@ -11,6 +11,7 @@ import ../rules/hours { clock }
 import ../rules/stops { Slot }
 import ../rules/trucks { Crew }
 import ../rules/week { days_of_week }
+import ./past_runs { PastRuns }
 import ./words
 
 data CrewRow is Fields { id: Int, name: Text }
@@ -41,6 +42,7 @@ pub view WeekPlan(on.open: Date) {
   )
 
   <div class="page">
+    <PastRuns/>
     <section class="panel stack week">
       <header class="row">
         <hgroup>

@@ -1,5 +1,5 @@
 import test_tabs { BrowserTab, css, wait }
-import ../pages { bos_tuesday, dawn, go_to, late_evening, open_sheet }
+import ../pages { afternoon, bos_tuesday, busy_day, dawn, go_to, late_evening, open_sheet }
 import ../rules/fixtures { ana_on, one_a_day, report, sheet_of, weekday_ana, weekday_sheet }
 import ../rules/grid { Corner }
 import ../rules/jobs { Report }
@@ -95,6 +95,17 @@ test "today's run is planned at 06:59, but not at 07:00" {
   wait(waited)
   tab.click("Plan the week")
   expect cell(tab, day) == "1 repair, 240 kg, Back at 07:46"
+}
+
+test "the week asks about unticked repairs once their shift has ended, and settles them either way" {
+  (answer, waiting) = each(("Back to waiting", "4 repairs are"), ("All repaired", "1 repair is"))
+  tab = open_sheet(busy_day(), zone: afternoon)
+  go_to(tab, "Week")
+  expect tab.count(css(".notice")) == 0
+  wait(15m)
+  expect tab.has_text(css(".notice"), "shifts that have ended: 3 repairs.")
+  tab.click(answer)
+  expect tab.count(css(".notice")) == 0 and tab.has_text(css("hgroup p"), "{waiting} waiting.")
 }
 
 test "three crews' week is planned from a backlog of 500, and cleared again" {
