@@ -40,7 +40,7 @@ spec fn is_too_large(job: Job, sheet: Sheet) -> Bool {
 
 // There's no minute of the day at which the repair could start, even if it ran past midnight.
 spec fn has_no_free_stretch(job: Job, sheet: Sheet) -> Bool {
-  is_never_clear(sheet.city.keep_open, job, 0)
+  is_never_clear(sheet.city.keep_open, job, job.minutes(), 0)
 }
 
 // The crew has a working shift that isn't over, and that starts on or before the date.
@@ -130,7 +130,10 @@ pub fn obstacles_to(job: Job, sheet: Sheet, now: Now) -> List<Obstacle> {
     found.push(:too_large)
   }
 
-  if first_clear_start(sheet.city.keep_open, job, 0) is none { found.push(:no_free_stretch) }
+  if first_clear_start(sheet.city.keep_open, job, job.minutes(), 0) is none {
+    found.push(:no_free_stretch)
+  }
+
   if not found.is_empty() or job.promised() <= now.day or sheet.crews.is_empty() { return found }
   has_crew = sheet.crews.any(
     crew => job.kg() <= crew.capacity_kg and has_shift_by(crew, job.promised(), sheet, now)
@@ -171,7 +174,9 @@ fn judge(sheet: Sheet, stop: Stop, job: Job, now: Now) -> Promise {
   // A promise is left to plan only if some truck could carry its mix, and its roads come free.
   claim if result.verdict == :open {
     (sheet.crews.is_empty() or (any crew in sheet.crews { job.kg() <= crew.capacity_kg }))
-      and (any starts in 0..minutes_per_day { is_clear(sheet.city.keep_open, job, starts) })
+      and (any starts in 0..minutes_per_day {
+        is_clear(sheet.city.keep_open, job, job.minutes(), starts)
+      })
   }
 
   // Nor is it left to plan if every crew that could carry it is off until after a caller's date.

@@ -75,21 +75,29 @@ spec fn destination(stop: Stop, city: City) -> Corner {
   if stop.work is :repair(job) { job.reports[0].place.corner } else { city.plant }
 }
 
-// A crew starts as it arrives, unless it's told to wait for a lane that will come free.
+// A crew starts as it arrives, unless it's told to wait for a lane that will come free. It waits
+// for the whole repair to fit, or for all but the hold-up if that never could.
 spec fn starts_on_time(visit: Visit, city: City) -> Bool {
   arrives = visit.arrival.time
-  if visit.stop.work is :repair(job)
-      and visit.stop.waits_for_lane
-      and not is_never_clear(city.keep_open, job, arrives) {
-    is_first_clear(city.keep_open, job, arrives, visit.starts)
-  } else {
-    visit.starts == arrives
+  if visit.stop.work is :repair(job) and visit.stop.waits_for_lane {
+    whole = minutes_at(visit.stop, city)
+    minutes = if is_never_clear(city.keep_open, job, whole, arrives) {
+      job.minutes()
+    } else {
+      whole
+    }
+
+    if not is_never_clear(city.keep_open, job, minutes, arrives) {
+      return is_first_clear(city.keep_open, job, minutes, arrives, visit.starts)
+    }
   }
+
+  visit.starts == arrives
 }
 
 spec fn minutes_at(stop: Stop, city: City) -> Int {
   match stop.work {
-    :repair(job) => job.minutes()
+    :repair(job) => job.minutes() + stop.held_minutes
     :refill(:fresh) => city.fresh_minutes
     :refill(:top_up) => city.top_up_minutes
   }
@@ -155,6 +163,7 @@ pub spec fn has_same_work(a: [Stop], b: [Stop]) -> Bool {
       a[i].work == b[i].work
         and a[i].waits_for_lane == b[i].waits_for_lane
         and a[i].repaired_on == b[i].repaired_on
+        and a[i].held_minutes == b[i].held_minutes
     })
 }
 
@@ -178,5 +187,6 @@ pub spec fn goes_alike(a: Visit, b: Visit) -> Bool {
 proof fn same_stop_goes_alike(truck: Truck, a: Visit, b: Visit, crew: Crew, city: City) {
   require follows(truck, a, crew, city) and follows(truck, b, crew, city)
   require a.stop.work == b.stop.work and a.stop.waits_for_lane == b.stop.waits_for_lane
+  require a.stop.held_minutes == b.stop.held_minutes
   claim goes_alike(a, b)
 }

@@ -66,3 +66,33 @@ test "a refill that keeps the crew past its shift is flagged, even as the last s
   run = estimate([repair_at(1, "A6"), plant_stop(:fresh)], crew, town)
   expect run.visits.map(visit => visit.is_overtime) == [false, is_late]
 }
+
+test "a hold-up puts back its own end and all that follows, and isn't driving" {
+  held = Stop { ..repair_at(2, "A5"), held_minutes: 30 }
+  run = estimate([repair_at(1, "A2"), held, plant_stop(:top_up)], ana, town)
+  expect run.visits.map(visit => (visit.starts, visit.ends()))
+    == [(422, 464), (470, 542), (550, 560)]
+  expect run.visits.map(visit => visit.departure.load.kg) == [260, 20, 500]
+  expect run.returns == 560 and run.drive_minutes() == 16
+}
+
+test "one more minute of hold-up can leave a repair cold, in its road's hours and past the shift" {
+  (held_minutes, flag_count) = each((1, 0), (2, 3))
+  crew = Crew { ..ana, hot_minutes: 51, shift: Hours { from: 420, to: 479 } }
+  stop = Stop { ..repair_at(1, "A5"), held_minutes }
+  visit = estimate([stop], crew, rush_hour).visits[0]
+  flags = [visit.is_cold, visit.broken_rule is not none, visit.is_overtime]
+  expect flags.count(is_raised => is_raised) == flag_count
+}
+
+test "a crew waits until the repair fits with its hold-up, or else without it" {
+  // The road is free from 09:00 to 10:00, and from 11:00 to 13:00.
+  hours = [Hours { from: 780, to: 540 }, Hours { from: 600, to: 660 }]
+  city = City { ..town, keep_open: hours.map(span => KeepOpen { road: :street(1), hours: span }) }
+  (held_minutes, starts, is_blocked) =
+    each((18, 540, false), (19, 660, false), (78, 660, false), (79, 540, true))
+  stop = Stop { ..repair_at(1, "A2"), waits_for_lane: true, held_minutes }
+  visit = estimate([stop], ana, city).visits[0]
+  expect (visit.starts, visit.ends()) == (starts, starts + 42 + held_minutes)
+  expect (visit.broken_rule is not none) == is_blocked
+}

@@ -10,6 +10,8 @@ pub Work is Json
 // One crew's run on one day.
 pub data Slot is Json { crew: Int, day: Date }
 
+pub type HeldMinutes = Int where 0 <= it <= 240
+
 pub data Stop is Json {
   key id: Int,
   work: Work,
@@ -17,6 +19,8 @@ pub data Stop is Json {
   // The crew parks until the lane may be closed, while its mix goes on cooling.
   waits_for_lane: Bool = false,
   repaired_on: Date? = none,
+  // How much longer a repair takes in this run, as when a parked car has to be towed.
+  held_minutes: HeldMinutes = 0,
 }
 
 pub fn Stop.job(self) -> Job? {

@@ -84,7 +84,10 @@ view VisitFacts(visit: Visit) {
 
 view LaneWait(job: Job, visit: Visit) {
   (id, arrives) = (visit.stop.id, visit.arrival.time)
-  clear = first_clear_start(desk.sheet.city.keep_open, job, arrives) else return
+  minutes = visit.ends() - visit.starts
+
+  // A wait that a hold-up has outgrown is still shown, so that it can be called off.
+  clear = first_clear_start(desk.sheet.city.keep_open, job, minutes, arrives) else visit.starts
 
   if clear > arrives {
     <label class="wait">
