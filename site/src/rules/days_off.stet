@@ -4,6 +4,7 @@ import ./hours { Now }
 import ./sheet { Sheet }
 import ./sheet_spec {
   all_but, in_run, is_off, is_over, is_unmade, keeps_finished, keeps_reports, respects_days_off,
+  sent_back,
 }
 import ./stops { Slot, Stop }
 import ./trucks { Crew }
@@ -60,7 +61,7 @@ spec fn is_sent_back(was: [Stop], sheet: Sheet, now: Now, count: Int) -> Bool {
   count == was.count(stop => is_unmade(stop) and is_called_off(stop.slot, sheet.crews, now))
     and (every stop in was {
       if is_unmade(stop) and is_called_off(stop.slot, sheet.crews, now) {
-        sheet.stops.has(Stop { ..stop, slot: none })
+        sheet.stops.has(sent_back(stop))
       }
     })
     and (every slot: Slot {

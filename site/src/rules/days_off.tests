@@ -5,6 +5,7 @@ import ./hours { Hours, MinuteOfDay, days_after, minutes_per_day }
 import ./merging { merge }
 import ./planner { fill_day }
 import ./promises { tick_off }
+import ./stops { HeldMinutes }
 import ./week { clear_week, plan_week }
 
 fn run_ids(sheet: Sheet, day: Int) -> List<Int> {
@@ -94,6 +95,7 @@ type Step =
   | change_crew(crew: Few, Weekday, ends: MinuteOfDay)
   | move_to(Pick, crew: Few, day: Few)
   | merge(Pick, Pick)
+  | hold_up(Pick, HeldMinutes)
   | tick_off(Pick)
   | untick(Pick)
   | fill_day(Few)
@@ -116,6 +118,7 @@ fn take_step(edit sheet: Sheet, edit now: Now, step: Step) {
     }
     :move_to(pick, crew, day) => sheet.move_stop(ids[pick], Slot { crew, day: march(day) })
     :merge(first, second) => merge(edit sheet, ids[first], ids[second], now)
+    :hold_up(pick, minutes) => sheet.set_hold_up(ids[pick], minutes)
     :tick_off(pick) => tick_off(edit sheet, ids[pick], now.day)
     :untick(pick) => _ = untick(edit sheet, ids[pick], now)
     :fill_day(day) => _ = fill_day(edit sheet, march(day), now)
@@ -154,6 +157,24 @@ test "whatever is done and whenever, no work is stranded on a day off, lost or u
       if stop.is_open() and stop.slot is some(slot) {
         expect sheet.crews[slot.crew - 1].calendar.works_on(slot.day) or sheet.is_over(slot, now)
       }
+    }
+  }
+}
+
+test "whatever is done and whenever, a hold-up lasts just while its repair stays in its run" (
+  drawn: DrawnWeek,
+  steps: Steps,
+) {
+  set_time_limit(120s)
+  var sheet = drawn.week(), now = drawn.now()
+  for stop in copy sheet.stops { sheet.set_hold_up(stop.id, stop.id % 20 + 1) }
+  for step in steps {
+    before = copy sheet
+    take_step(edit sheet, edit now, step)
+    if step is :hold_up(_, _) { continue }
+    for stop in sheet.stops {
+      was = before.stops.first_where(other => other.id == stop.id and other.slot == stop.slot)
+      expect stop.held_minutes == (was?.held_minutes else 0)
     }
   }
 }

@@ -10,7 +10,7 @@ import ./lanes { KeepOpen }
 import ./merging { merge }
 import ./promises { tick_off }
 import ./sheet { Sheet }
-import ./stops { Slot }
+import ./stops { HeldMinutes, Slot }
 import ./trucks { Crew, Refill }
 
 pub type Few = Int where 1 <= it <= 3
@@ -26,6 +26,7 @@ pub type Edit =
   | move_to(Pick, crew: Few, is_tomorrow: Bool)
   | refill_before(Pick, Refill)
   | wait_for_lane(Pick)
+  | hold_up(Pick, HeldMinutes)
   | tick_off(Pick)
   | keep_open(street: Few, Hours)
 
@@ -75,6 +76,7 @@ fn apply(edit sheet: Sheet, change: Edit) {
       sheet.add_refill(kind, slot, before: id_of(sheet, pick))
     }
     :wait_for_lane(pick) => sheet.set_waits_for_lane(id_of(sheet, pick), true)
+    :hold_up(pick, minutes) => sheet.set_hold_up(id_of(sheet, pick), minutes)
     :tick_off(pick) => tick_off(edit sheet, id_of(sheet, pick), march(1))
     :keep_open(street, hours) =>
       sheet.city.keep_open.push(KeepOpen { road: :street(street), hours })

@@ -32,6 +32,18 @@ test "a job that's in just one run stays there, even if that's over" {
   expect sheet.stops.map(stop => (stop.id, stop.slot)) == [(1, some(ana_on(1)))]
 }
 
+test "a merged job has the hold-up of the place that it keeps, and a long one can cost it that place" {
+  // Held up by 240, today's repair would have cold mix.
+  (minutes, kept) = each((30, (1, 30)), (240, (2, 10)))
+  var sheet = sheet_of([report(1), report(2)])
+  for day in 1..=2 { sheet.move_stop(day, ana_on(day)) }
+  sheet.set_hold_up(1, minutes)
+  sheet.set_hold_up(2, 10)
+  (first, second) = each((1, 2), (2, 1))
+  merge(edit sheet, first, second, noon(1))
+  expect sheet.stops.map(stop => (stop.id, Int(stop.held_minutes))) == [kept]
+}
+
 data Planned { has_ended: Bool, day: Int, starts: Int }
 
 // The place of each unmade repair that has one, by its stop's id.

@@ -85,6 +85,17 @@ test "a crew that's off gets nothing, and one that's working does" {
   expect sheet.stop(1)?.slot == Slot { crew: 2, day: march(6) }
 }
 
+test "a hold-up takes up room in the shift, and stays when a repair is slotted in" {
+  // Without it, the two repairs would leave 16 minutes to spare.
+  (minutes, fits) = each((16, true), (17, false))
+  var sheet = sheet_of([report(1), report(2)])
+  sheet.save_crew(Crew { ..ana, shift: Hours { from: 420, to: 520 } })
+  sheet.move_stop(1, ana_on(1))
+  sheet.set_hold_up(1, minutes)
+  expect slot_in(edit sheet, 2, march(1), Now { day: march(1), minute: 420 }) == fits
+  expect sheet.stop(1)?.held_minutes == minutes
+}
+
 test "every repair that's slotted in keeps its promise" (
   holes: List<(Place, Depth)>,
   rules: List<KeepOpen>,

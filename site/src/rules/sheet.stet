@@ -10,10 +10,10 @@ import ./jobs { Job, Report }
 import ./run_spec { is_estimate, stops_of }
 import ./runs { Run, Visit, estimate }
 import ./sheet_spec {
-  all_but, closes_none, in_run, is_unmade, keeps_finished, keeps_reports, keeps_reports_but,
-  lands_before, respects_days_off,
+  all_but, closes_none, in_run, is_unmade, keeps_finished, keeps_hold_ups, keeps_reports,
+  keeps_reports_but, lands_before, respects_days_off, sent_back,
 }
-import ./stops { Slot, Stop, Work }
+import ./stops { HeldMinutes, Slot, Stop, Work }
 import ./trucks { Crew, Refill }
 
 pub type Sheet {
@@ -45,6 +45,12 @@ pub type Sheet {
     every earlier in 0..later { @crews[earlier].id != @crews[later].id }
   }
   claim every crew in @crews { crew.id < @next_crew }
+  // Only a repair that's in a run is held up, so none can bring a hold-up with it from waiting.
+  claim every stop in @stops {
+    stop.held_minutes == 0 or (stop.is_repair() and stop.slot is not none)
+  }
+  // A hold-up lasts for just as long as its repair stays in the run where it was given.
+  claim every method except [set_hold_up] { keeps_hold_ups(old @stops, @stops) }
   // Only the edits that are meant to can add, change or drop a report.
   claim every method except [
     add_stop,
@@ -334,7 +340,12 @@ pub fn Sheet.move_stop(edit self, id: Int, slot: Slot?, before: Int? = none) {
   spec is_day_off = slot is some(to) and sheet_spec.is_off(to, old @crews)
   claim if old @stop(id) is some(stop)
       and not ((stop.is_repaired() or is_day_off) and stop.slot != slot) {
-    moved = Stop { ..stop, slot }
+    moved = Stop {
+      ..stop,
+      slot,
+      held_minutes: if slot == stop.slot { stop.held_minutes } else { 0 },
+    }
+
     match slot {
       some(run) => @stop(id) == moved
         and lands_before(in_run(all_but(old @stops, id), run), in_run(@stops, run), moved, before)
@@ -347,14 +358,15 @@ pub fn Sheet.move_stop(edit self, id: Int, slot: Slot?, before: Int? = none) {
   from = @position(id) else return
   if not @may_move(@stops[from], slot) { return }
   proof sheet_spec.removes_just_one(@stops, from)
-  stop = @stops.remove(from)
+  var stop = @stops.remove(from)
   if slot is none and not stop.is_repair() { return }
+  stop.move_to(slot)
   to = @stops.find_where(other => other.id == before) else @stops.size
   if slot is some(run) {
-    proof sheet_spec.lands_in_run(@stops, to, Stop { ..stop, slot }, run, before)
+    proof sheet_spec.lands_in_run(@stops, to, stop, run, before)
   }
 
-  @stops.insert(to, Stop { ..stop, slot })
+  @stops.insert(to, stop)
   proof sheet_spec.removes_just_one(@stops, to)
 }
 
@@ -364,7 +376,7 @@ pub fn Sheet.take_out(edit self, leaving: [Stop]) -> Int {
   claim result == old @stops.count(stop => is_unmade(stop) and leaving.has(stop))
   claim keeps_reports(old @stops, @stops) and keeps_finished(old @stops, @stops)
   claim every stop in old @stops {
-    if is_unmade(stop) and leaving.has(stop) { @stops.has(Stop { ..stop, slot: none }) }
+    if is_unmade(stop) and leaving.has(stop) { @stops.has(sent_back(stop)) }
   }
 
   claim every stop in @stops {
@@ -383,7 +395,7 @@ pub fn Sheet.take_out(edit self, leaving: [Stop]) -> Int {
   count = @stops.count(stop => stop.is_open() and leaving.has(stop))
   @stops.retain(stop => stop.is_repair() or stop.is_repaired() or not leaving.has(stop))
   for edit stop in @stops {
-    if stop.is_open() and leaving.has(stop) { stop.slot = none }
+    if stop.is_open() and leaving.has(stop) { stop.move_to(none) }
   }
 
   prove @stops == sheet_spec.taken_out(old @stops, leaving)
@@ -401,6 +413,20 @@ pub fn Sheet.set_waits_for_lane(edit self, id: Int, waits: Bool) {
 
   at = @position(id) else return
   @stops[at].waits_for_lane = waits
+}
+
+// Only an unmade repair that's in a run can be held up.
+pub fn Sheet.set_hold_up(edit self, id: Int, minutes: HeldMinutes) {
+  claim identical(self, Sheet { ..old self, stops: @stops })
+  claim @stops
+    == old @stops.map(stop => if stop.id == id and is_unmade(stop) and stop.slot is not none {
+      Stop { ..stop, held_minutes: minutes }
+    } else {
+      stop
+    })
+
+  at = @position(id) else return
+  if @stops[at].can_be_held_up() { @stops[at].held_minutes = minutes }
 }
 
 pub fn Sheet.set_repaired(edit self, id: Int, day: Date?) {

@@ -37,6 +37,19 @@ pub spec fn keeps_finished(was: [Stop], now: [Stop]) -> Bool {
   every stop in was { stop.repaired_on is none or now.has(stop) }
 }
 
+// A stop that's in the same run as before has the same hold-up, and any other has none.
+pub spec fn keeps_hold_ups(was: [Stop], now: [Stop]) -> Bool {
+  every stop in now {
+    (every before in was {
+      if before.id == stop.id and before.slot == stop.slot { stop.held_minutes == before.held_minutes }
+    })
+      and (stop.held_minutes == 0 or (any before in was { before.id == stop.id and before.slot == stop.slot }))
+  }
+}
+
+// The repair as it is once it's waiting again.
+pub spec fn sent_back(stop: Stop) -> Stop { Stop { ..stop, slot: none, held_minutes: 0 } }
+
 // A repair that's still to be made.
 pub spec fn is_unmade(stop: Stop) -> Bool { stop.work is :repair(_) and stop.repaired_on is none }
 
@@ -133,11 +146,7 @@ pub proof fn run_without(stops: [Stop], id: Int, slot: Slot) {
 pub spec fn taken_out(stops: [Stop], leaving: [Stop]) -> [Stop] {
   stops
     .filter(stop => stop.is_repair() or stop.is_repaired() or not leaving.has(stop))
-    .map(stop => if stop.is_open() and leaving.has(stop) {
-      Stop { ..stop, slot: none }
-    } else {
-      stop
-    })
+    .map(stop => if stop.is_open() and leaving.has(stop) { sent_back(stop) } else { stop })
 }
 
 pub proof fn run_taken_out(stops: [Stop], leaving: [Stop], slot: Slot) {

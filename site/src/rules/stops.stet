@@ -35,6 +35,13 @@ pub fn Stop.is_repair(self) -> Bool { @work is :repair(_) }
 pub fn Stop.is_repaired(self) -> Bool { @repaired_on is not none }
 pub fn Stop.is_open(self) -> Bool { @is_repair() and not @is_repaired() }
 pub fn Stop.is_waiting(self) -> Bool { @is_open() and @slot is none }
+pub fn Stop.can_be_held_up(self) -> Bool { @is_open() and @slot is not none }
+
+// A hold-up belongs to the run where it was given.
+pub fn Stop.move_to(edit self, slot: Slot?) {
+  if slot != @slot { @held_minutes = 0 }
+  @slot = slot
+}
 
 pub fn Stop.kg(self) -> Int {
   if @work is :repair(job) { job.kg() } else { 0 }

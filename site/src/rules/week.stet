@@ -4,7 +4,7 @@ import ./hours { Now, days_after }
 import ./planner { Terms, slot_in }
 import ./promises { is_planned_in_time }
 import ./sheet { Sheet }
-import ./sheet_spec { in_run, is_unmade, keeps_finished, keeps_reports }
+import ./sheet_spec { in_run, is_unmade, keeps_finished, keeps_reports, sent_back }
 import ./stops { Slot, Stop }
 import ./week_spec { is_ahead, keeps_promises, only_fills_week }
 
@@ -83,7 +83,7 @@ pub fn clear_week(edit sheet: Sheet, now: Now) -> Int {
 
   claim every stop in old sheet.stops {
     if is_unmade(stop) and stop.slot is some(slot) and is_ahead(slot, old sheet, now) {
-      sheet.stops.has(Stop { ..stop, slot: none })
+      sheet.stops.has(sent_back(stop))
     }
   }
 
