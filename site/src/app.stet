@@ -7,6 +7,7 @@ import widgets/toasts
 import widgets/tooltips
 import ./desk
 import ./views/dispatch { Dispatch }
+import ./views/hold_up { HoldUpDialog }
 import ./views/job_dialog { JobDialog }
 import ./views/job_sheets { JobSheets }
 import ./views/promise_list { PromiseList, promises_that_are }
@@ -87,6 +88,7 @@ view Page() {
       </tabs.Panel>
     </main>
     if desk.opened is some(promise) { <JobDialog promise={promise}/> }
+    <HoldUpDialog/>
     <dialog.ConfirmDialog/>
     <toasts.ToastList/>
     <tooltips.Tooltips/>

@@ -5,7 +5,7 @@ import ./rules/jobs { Report }
 import ./rules/merging
 import ./rules/planner
 import ./rules/promises { tick_off }
-import ./rules/stops { Slot }
+import ./rules/stops { HeldMinutes, Slot }
 import ./rules/trucks { Crew, Refill }
 import ./rules/week { Tally }
 
@@ -40,6 +40,8 @@ pub fn merge(first: Int, second: Int) {
 pub fn move_stop(id: Int, slot: Slot?, before: Int? = none) {
   change(sheet => sheet.move_stop(id, slot, before: before))
 }
+
+pub fn set_hold_up(id: Int, minutes: HeldMinutes) { change(sheet => sheet.set_hold_up(id, minutes)) }
 
 pub fn add_refill(kind: Refill, slot: Slot, before: Int? = none) {
   change(sheet => sheet.add_refill(kind, slot, before: before))

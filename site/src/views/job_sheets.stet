@@ -114,6 +114,7 @@ view Cautions(visit: Visit) {
       "Arrive at {clock(visit.arrival.time)}, and wait until {clock(visit.starts)} to close the lane."
     </p>
   }
+  if visit.stop.held_minutes > 0 { <p class="caution">{words.held_up(visit.stop)}</p> }
   for flag in words.flags(visit) {
     <p class="caution danger">"Check with dispatch: {flag.text}."</p>
   }

@@ -5,6 +5,7 @@ import widgets/toasts
 import ../desk
 import ../edits
 import ../rules/stops { Slot, Stop }
+import ./hold_up { ask_hold_up }
 import ./words
 
 fn find_slot(id: Int) {
@@ -37,6 +38,7 @@ pub view StopMenu(stop: Stop) {
         <MenuItem on.click={find_slot(stop.id)}>"Slot in where it fits best"</MenuItem>
       }
     }
+    if stop.can_be_held_up() { <MenuItem on.click={ask_hold_up(stop)}>"Held up"</MenuItem> }
     for crew in desk.working_crews {
       slot = Slot { crew: crew.id, day: desk.day }
       if stop.slot != slot {

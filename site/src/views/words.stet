@@ -39,6 +39,8 @@ pub fn kg(amount: Int) -> Text { "{amount.with_commas()} kg" }
 
 pub fn times(visit: Visit) -> Text { "{clock(visit.starts)}–{clock(visit.ends())}" }
 
+pub fn held_up(stop: Stop) -> Text { "Held up {stop.held_minutes} min" }
+
 pub fn day_name(day: Date, today: Date) -> Text {
   match time.days_between(today, day) {
     -1 => "yesterday"
