@@ -41,7 +41,9 @@ pub fn move_stop(id: Int, slot: Slot?, before: Int? = none) {
   change(sheet => sheet.move_stop(id, slot, before: before))
 }
 
-pub fn set_hold_up(id: Int, minutes: HeldMinutes) { change(sheet => sheet.set_hold_up(id, minutes)) }
+pub fn set_hold_up(id: Int, minutes: HeldMinutes) {
+  change(sheet => sheet.set_hold_up(id, minutes))
+}
 
 pub fn add_refill(kind: Refill, slot: Slot, before: Int? = none) {
   change(sheet => sheet.add_refill(kind, slot, before: before))

@@ -184,7 +184,7 @@ pub spec fn goes_alike(a: Visit, b: Visit) -> Bool {
   a.starts == b.starts and a.departure == b.departure and has_no_flag(a) == has_no_flag(b)
 }
 
-proof fn same_stop_goes_alike(truck: Truck, a: Visit, b: Visit, crew: Crew, city: City) {
+pub proof fn same_stop_goes_alike(truck: Truck, a: Visit, b: Visit, crew: Crew, city: City) {
   require follows(truck, a, crew, city) and follows(truck, b, crew, city)
   require a.stop.work == b.stop.work and a.stop.waits_for_lane == b.stop.waits_for_lane
   require a.stop.held_minutes == b.stop.held_minutes

@@ -5,6 +5,7 @@
 import json { Json }
 import time { Date }
 import ./city { City }
+import ./hold_up_spec { changes_only_times_from }
 import ./hours { Now, minutes_per_day }
 import ./jobs { Job, Report }
 import ./run_spec { is_estimate, stops_of }
@@ -424,6 +425,24 @@ pub fn Sheet.set_hold_up(edit self, id: Int, minutes: HeldMinutes) {
     } else {
       stop
     })
+
+  // No repair's asphalt or date changes, nor the times of an earlier stop or of another run.
+  claim every crew in @crews {
+    every day: Date {
+      if (old self).run(crew, day) returns was {
+        if @run(crew, day) returns now {
+          changes_only_times_from(id, was, now, was.visits.size)
+            and (old @stop(id)?.slot == Slot { crew: crew.id, day } or now.returns == was.returns)
+        }
+      }
+    }
+  } by {
+    if (old self).run(crew, day) returns was {
+      if @run(crew, day) returns now {
+        hold_up_spec.spares_what_came_first(id, was, now, @city, was.visits.size)
+      }
+    }
+  }
 
   at = @position(id) else return
   if @stops[at].can_be_held_up() { @stops[at].held_minutes = minutes }

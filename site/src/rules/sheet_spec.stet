@@ -41,9 +41,12 @@ pub spec fn keeps_finished(was: [Stop], now: [Stop]) -> Bool {
 pub spec fn keeps_hold_ups(was: [Stop], now: [Stop]) -> Bool {
   every stop in now {
     (every before in was {
-      if before.id == stop.id and before.slot == stop.slot { stop.held_minutes == before.held_minutes }
+      if before.id == stop.id and before.slot == stop.slot {
+        stop.held_minutes == before.held_minutes
+      }
     })
-      and (stop.held_minutes == 0 or (any before in was { before.id == stop.id and before.slot == stop.slot }))
+      and (stop.held_minutes == 0
+        or (any before in was { before.id == stop.id and before.slot == stop.slot }))
   }
 }
 

@@ -38,7 +38,9 @@ pub view StopMenu(stop: Stop) {
         <MenuItem on.click={find_slot(stop.id)}>"Slot in where it fits best"</MenuItem>
       }
     }
-    if stop.can_be_held_up() { <MenuItem on.click={ask_hold_up(stop)}>"Held up"</MenuItem> }
+    if stop.can_be_held_up() {
+      <MenuItem on.click={ask_hold_up(stop)}>"Held up"</MenuItem>
+    }
     for crew in desk.working_crews {
       slot = Slot { crew: crew.id, day: desk.day }
       if stop.slot != slot {
