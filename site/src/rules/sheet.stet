@@ -308,8 +308,6 @@ pub fn Sheet.add_refill(edit self, kind: Refill, slot: Slot, before: Int? = none
   claim all_but(@stops, refill.id) == old @stops
   claim every other: Slot {
     other == slot or in_run(@stops, other) == in_run(old @stops, other)
-  } by {
-    if other != slot { sheet_spec.run_without(@stops, refill.id, other) }
   }
 
   if @is_off(slot) { return }

@@ -34,6 +34,8 @@ pub fn plan_week(edit sheet: Sheet, now: Now) -> Tally {
   // The later rounds only add to what the first left, so its promises last as the older ones do.
   proof week_spec.fills_add_up(old sheet, first, sheet, now)
   proof week_spec.filling_keeps_promises(old sheet, sheet, now)
+
+  // This is the same argument, from the sheet that the first round left.
   proof week_spec.filling_keeps_promises(first, sheet, now)
 
   in_time = given.count(stop => is_planned_in_time(sheet, stop.id, now))
