@@ -13,7 +13,7 @@ A dispatch sheet that puts reported potholes into crews' runs, and checks the as
 
 ## Limits
 
-- A shift that's under way is timed from its start.
+- A shift that's under way is timed from its start, and from the hold-ups that have been typed in.
 - A refill offer weighs flags, and not promised dates.
 - Past runs are estimated from today's crews and city, and shown as off by today's weekdays.
 - A run that's over is taken to stay over, so setting the clock back can reopen one on a day off.
@@ -25,7 +25,7 @@ A dispatch sheet that puts reported potholes into crews' runs, and checks the as
 The page opens on an example day with something wrong in each run. To begin on your own, clear it under **Setup**, where the crews, their weekdays, the plant and the lane hours are too.
 
 1. **Add reports** by hand, or import a CSV file under **Reports**. The page points out possible duplicates to merge. Click a pothole anywhere to correct, merge, split or delete its reports.
-2. **Drag repairs into runs** under **Dispatch**, or use a card's menu, or press **Fill the runs**. A stop is flagged if the mix runs out or goes cold, if its road must stay open, or if the crew would be back late. A dashed row shows where a refill fits. The **Working** switch above a crew's run makes the day that's shown a day off, or a working day.
+2. **Drag repairs into runs** under **Dispatch**, or use a card's menu, or press **Fill the runs**. A stop is flagged if the mix runs out or goes cold, if its road must stay open, or if the crew would be back late. A dashed row shows where a refill fits. If a crew loses time at a repair, type the minutes under **Held up** in its menu. The **Working** switch above a crew's run makes the day that's shown a day off, or a working day.
 3. **Plan the week,** or clear it, under **Week**. Click a cell there to open its day.
 4. **Print the job sheets,** and tick repairs off as they're made.
 5. **Check Promises** for the dates that the plan will miss, and why.
@@ -73,7 +73,8 @@ The rules are in site/src/rules, and the files there that end in `_spec` define 
 | **Imports.** Every row that's read is remembered, and no edit but clearing the reports forgets one. An import adds no more reports than it has rows that aren't remembered, so importing the same rows again adds nothing. | Reading and writing CSV, and naming the ignored columns. That each new row is added, and that one which the sheet has is skipped. That the memory outlasts a reload. |
 | **Runs.** A run holds just its crew's stops for its day, in order. A stop or a refill lands where it's put, and the rest keep their order. A ticked-off repair can't be moved out of its run. Removing a crew leaves no unmade repair with it, and other crews' runs alone. | Changing the city or a refill's kind. |
 | **Days off.** A switched date wins over the weekdays, and switching one changes no other. The next working day is the first that's worked. No stop can be moved or added to a run on a day off. No edit that the page may call leaves an unmade repair in such a run unless it's over, and that stays true as time passes. After a change of crew or a switch, just those repairs are waiting again, their count is right, and every other run is as it was. Neither loses a report or changes a ticked-off repair. | Which refills stay on a day off. That an unticked repair there ends up waiting, and not in another run. That Put off by a day uses the next working day. That older sheets work all seven days, and that Undo and a reload keep the days and the runs together. |
-| **Times.** Each arrival, start and end, and the return to the plant, is exactly what the driving, work and loading add up to. A wait is the shortest that clears the lane. A stop is flagged as late exactly when the crew couldn't be back from it in time, so a run with no flag ends within its shift. | The totals at the top of a run. |
+| **Times.** Each arrival, start and end, and the return to the plant, is exactly what the driving, work, hold-ups and loading add up to. A wait is the shortest that clears the lane for the repair with its hold-up, or else without it. A stop is flagged as late exactly when the crew couldn't be back from it in time, so a run with no flag ends within its shift. | The totals at the top of a run. |
+| **Hold-ups.** Setting one changes just that number, and only on an unmade repair in a run. It changes no repair's asphalt or reports, no earlier stop's times, and no other run's times. A repair starts no sooner than it would with no hold-up, and ends at least that much later. After any other edit, even one that's written later, a stop that's in the same run has the same hold-up, and any other has none. | Reading and refusing what's typed. That the minutes aren't counted as driving. That Undo and a reload keep a hold-up, and that older sheets have none. |
 | **Mix.** A repair is flagged as short exactly when the asphalt called for since the last refill is more than a truckload, and as cold exactly when it ends too long after the last fresh load. | |
 | **Lanes.** A repair has a lane flag exactly when one of its minutes is in the hours of one of its roads, across midnight too. The flag names a rule that it breaks. | |
 | **Refills.** What's offered is the same run with one refill more. With it, no repair that's still to be made is short or cold, up to and including the first that was. One is offered whenever one would do that, in the places given above. | The count of stops that it would give a new flag, and that no other refill upsets fewer. How ties are settled. |
@@ -81,7 +82,7 @@ The rules are in site/src/rules, and the files there that end in `_spec` define 
 | **The week.** Plan the week leaves each run as the planner's row says. It changes no run that has begun, is on a day off or is outside the week. Whatever was planned in time, before it or by its first round, still is. Clear the week leaves only ticked-off repairs in the week's runs that haven't begun, has their other repairs waiting, and leaves the other runs alone. Neither loses a report or changes a ticked-off repair. | That it plans anything, the order of the rounds, the earliest day, and the three counts. Those are compared with three rounds worked out from the rule above, on generated sheets. That a ticked-off repair gains no flag. The count that Clear the week gives. |
 | **Promises.** Each job is listed once, with the earliest date first. It's missed, still to plan, planned in time or repaired exactly as the rules above say, going by its own run, all its reports' dates, the trucks, the crews' working days and the lane hours. None is planned in time in a run whose shift has ended. One that's overdue and not ticked off is always missed. Ticking off closes no other repair, and none in a run that's still to come. | Reading the date and the time from the clock. The reason that's given for a miss. That ticking off closes the repair, and on which date. |
 
-A saved sheet is checked as it's read, and is refused if two stops, reports or crews share a number, or if a crew has no weekday.
+A saved sheet is checked as it's read, and is refused if two stops, reports or crews share a number, if a crew has no weekday, or if a hold-up is out of range or on anything but a repair in a run.
 
 All that the page shows and does is only tested. That includes passing the right crew, day and stop to these rules, splitting the promises into lists by their verdicts, dragging, saving and printing.
 
