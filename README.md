@@ -63,28 +63,30 @@ The estimates are simple. The city is a grid from A1 to L16 with one plant, and 
 
 ## What's proved, and what's only tested
 
-The rules are in site/src/rules, and the files there that end in `_spec` define the words that the claims use. These are proved for every input, in calls that return.
+The left column is proved for every input, though the proofs don't rule out a crash or a hang. The rules are in site/src/rules, and the files there that end in `_spec` define the words that the claims use. Three gaps apply to every row:
+
+- **All that the page shows and does is only tested.** That includes passing the right crew, day, time and stop to these rules, splitting the promises into lists, dragging, saving, reloading and printing.
+- **Undo and Load the example are only tested.** They replace the whole sheet, so "no edit" below leaves them out.
+- **Times are the plan's, counted from the start of the shift.** Nothing proves that a crew still has time for its run. A repair that's slotted in at 14:45 can be timed at 07:18, and count as planned in time.
 
 | Proved | Only tested |
 |-|-|
 | **Sizes.** A hole's kilograms and minutes are those given above, rounded up. | Nothing checks that those figures suit real roads. |
-| **Merging.** A merged job takes the asphalt of its largest report, and has the earliest of their dates. Merging saves the whole of the smaller job's asphalt, and leaves other stops alone. It keeps the promise if either place would. It takes no repair out of the runs, or from a run that isn't over to one that is. It puts one off to a later day only from a run that's over, or to a place that keeps the promise. | Spotting duplicates. That the sooner place wins where the two are otherwise alike. |
-| **Reports.** No two share a number. Correcting or deleting one leaves all the others. Forgetting finished repairs keeps every unmade one with its whole run, and every run from today on. Apart from those, and adding or clearing reports, no edit of a sheet can lose, repeat or change a report, even an edit that's written later. Nor can filling the runs. No edit but ticking off marks a report as repaired. | Undo and loading the example, which replace the whole sheet. |
-| **Imports.** Every row that's read is remembered, and no edit but clearing the reports forgets one. An import adds no more reports than it has rows that aren't remembered, so importing the same rows again adds nothing. | Reading and writing CSV, and naming the ignored columns. That each new row is added, and that one which the sheet has is skipped. That the memory outlasts a reload. |
-| **Runs.** A run holds just its crew's stops for its day, in order. A stop or a refill lands where it's put, and the rest keep their order. A ticked-off repair can't be moved out of its run. Removing a crew leaves no unmade repair with it, and other crews' runs alone. | Changing the city or a refill's kind. |
-| **Days off.** A switched date wins over the weekdays, and switching one changes no other. The next working day is the first that's worked. No stop can be moved or added to a run on a day off. No edit that the page may call leaves an unmade repair in such a run unless it's over, and that stays true as time passes. After a change of crew or a switch, just those repairs are waiting again, their count is right, and every other run is as it was. Neither loses a report or changes a ticked-off repair. | Which refills stay on a day off. That an unticked repair there ends up waiting, and not in another run. That Put off by a day uses the next working day. That older sheets work all seven days, and that Undo and a reload keep the days and the runs together. |
-| **Times.** Each arrival, start and end, and the return to the plant, is exactly what the driving, work, hold-ups and loading add up to. A wait is the shortest that clears the lane for the repair with its hold-up, or else without it. A stop is flagged as late exactly when the crew couldn't be back from it in time, so a run with no flag ends within its shift. | The totals at the top of a run. |
-| **Hold-ups.** Setting one changes just that number, and only on an unmade repair in a run. It changes no repair's asphalt or reports, no earlier stop's times, and no other run's times. A repair starts no sooner than it would with no hold-up, and ends at least that much later. After any other edit, even one that's written later, a stop that's in the same run has the same hold-up, and any other has none. | Reading and refusing what's typed. That the minutes aren't counted as driving. That Undo and a reload keep a hold-up, and that older sheets have none. |
-| **Mix.** A repair is flagged as short exactly when the asphalt called for since the last refill is more than a truckload, and as cold exactly when it ends too long after the last fresh load. | |
-| **Lanes.** A repair has a lane flag exactly when one of its minutes is in the hours of one of its roads, across midnight too. The flag names a rule that it breaks. | |
-| **Refills.** What's offered is the same run with one refill more. With it, no repair that's still to be made is short or cold, up to and including the first that was. One is offered whenever one would do that, in the places given above. | The count of stops that it would give a new flag, and that no other refill upsets fewer. How ties are settled. |
-| **The planner.** It checks each plan on every call, and drops one that has a flag or makes another repair late. In this row, a flag on a ticked-off repair doesn't count. A plan is the old stops in their order, with the repair and at most one refill, neither ahead of ticked-off work. On the sheet afterward, each run is as it was, or else keeps its stops in order, has no flag, and meets every date that it met before. Other days are left alone, and so is any run that's over or on a day off. | That it finds a place when there is one, and one that meets the repair's date if it can. Both are compared with trying every move by hand, with up to one refill. That it's never given a day that has gone, that the earliest promise goes first, the count that it reports, and saying that the shifts have ended or that no crew is working. |
-| **The week.** Plan the week leaves each run as the planner's row says. It changes no run that has begun, is on a day off or is outside the week. Whatever was planned in time, before it or by its first round, still is. Clear the week leaves only ticked-off repairs in the week's runs that haven't begun, has their other repairs waiting, and leaves the other runs alone. Neither loses a report or changes a ticked-off repair. | That it plans anything, the order of the rounds, the earliest day, and the three counts. Those are compared with three rounds worked out from the rule above, on generated sheets. That a ticked-off repair gains no flag. The count that Clear the week gives. |
-| **Promises.** Each job is listed once, with the earliest date first. It's missed, still to plan, planned in time or repaired exactly as the rules above say, going by its own run, all its reports' dates, the trucks, the crews' working days and the lane hours. None is planned in time in a run whose shift has ended. One that's overdue and not ticked off is always missed. Ticking off closes no other repair, and none in a run that's still to come. | Reading the date and the time from the clock. The reason that's given for a miss. That ticking off closes the repair, and on which date. |
+| **Merging.** A merged job takes just the asphalt of its largest report, and has the earliest of their dates. Other stops keep their places, though their times and flags may change. The job is planned in time if it would be in either of the two places. A planned repair stays in a run, and doesn't move from one that isn't over to one that is. It moves to a later day only from a run that's over, or to a place where it's in time. | Spotting duplicates. That the sooner place wins where the two are otherwise alike. |
+| **Reports.** No two share a number. Correcting or deleting one leaves all the others. Forgetting finished repairs keeps every unmade one with its whole run, and every run from today on. Apart from those, and adding or clearing reports, no edit loses, repeats or changes a report. No edit but ticking off marks one as repaired. | |
+| **Imports.** Every row that's imported is remembered, and no edit but Clear all reports forgets one. An import adds at most as many reports as it has new rows, so importing the same rows again adds nothing. | Reading and writing CSV, and naming the ignored columns. That each new row is added, and that one which the sheet has is skipped. |
+| **Runs.** A run holds just its crew's stops for its day, in order. A repair or a refill lands where it's put, and the rest keep their order. A ticked-off repair can't be moved out of its run. Removing a crew leaves no unmade repair with it, and leaves other crews' runs alone. | Changing the city or a refill's kind. |
+| **Days off.** A switched date wins over the weekdays, and switching one changes no other. The next working day is the first that's worked. Nothing can be added to a run on a day off. No edit leaves an unmade repair in such a run unless it's over, and that stays true as time passes. When a day becomes a day off, just those repairs go back to waiting, and their count is right. Working days' runs, runs that are over and ticked-off repairs stay as they were. | Which refills stay on a day off. That a repair which is unticked there ends up waiting, and not in another run. That Put off by a day uses the next working day. That older sheets work all seven days. |
+| **Times.** Each arrival, start and end, and the return to the plant, is exactly what the driving, work, waits, hold-ups and loading add up to. A wait for the lane is the shortest after which the repair fits with its hold-up, or without it if that never fits. A stop is flagged as past the shift exactly when the crew couldn't be back from it in time, so a run with no flag ends within its shift. | The totals at the top of a run. |
+| **Hold-ups.** Only an unmade repair in a run can be given one. Setting it changes no repair's asphalt or promised date, no earlier stop's times, and no other run's times. The repair starts no sooner than it would with no hold-up, and ends at least that much later. If it waits for a lane, that can be many hours later. Other edits keep a hold-up while its repair stays in that run, and drop it when the repair leaves. | Reading and refusing what's typed. That the minutes aren't counted as driving. That older sheets have none. |
+| **Mix.** A repair is flagged as short exactly when it and the others since the last refill call for more than a truckload. It's flagged as cold exactly when it ends too long after the last fresh load. | |
+| **Lanes.** A repair has a lane flag exactly when one of its minutes falls while one of its roads must stay open, across midnight too. The flag names hours that it breaks. | |
+| **Refills.** An offer is for the first unmade repair in a run that's short or cold. It adds one refill, never ahead of ticked-off work, after which no unmade repair up to and including that one is short or cold. There's an offer whenever one refill would do that. It may still flag other stops, or make them miss their dates. | The count of stops that it would give a new flag, and that no other refill flags fewer. How ties are settled. |
+| **Fill the runs, and Slot in.** A repair is added with at most one refill, and neither goes ahead of ticked-off work. A run that's added to keeps its stops in order, has no flag except on ticked-off repairs, and meets every date that it met before. The flags and dates hold because each plan is checked on every call, and dropped if it fails. Other days are left alone, and so is any run that's over or on a day off. | That it finds a place when there is one, and one that meets the repair's date if it can. That it never fills a day that has gone, and takes the earliest promise first. Its count, and its messages. |
+| **The week.** Plan the week adds to runs as safely as Fill the runs does. It changes no run that has begun, is on a day off or is outside the week. Whatever was planned in time, before it or by its first round, still is. Clear the week sends unmade repairs back to waiting and drops the refills, in just the week's runs that haven't begun. Neither changes a ticked-off repair. | That it plans anything, the order of the rounds, and the choice of the earliest day. That a ticked-off repair gains no flag. The counts that both buttons give. |
+| **Promises.** Each job is listed once, with the earliest date first. It's missed, still to plan, planned in time or repaired exactly as the rules above say. None is planned in time in a run whose shift has ended. One that's overdue and not ticked off is always missed. Ticking off closes no other repair, and none in a later day's run. It can close one in today's run before the shift begins. | Reading the date and the time from the clock. The reason that's given for a miss. That ticking off closes the repair, and on which date. |
 
 A saved sheet is checked as it's read, and is refused if two stops, reports or crews share a number, if a crew has no weekday, or if a hold-up is out of range or on anything but a repair in a run.
-
-All that the page shows and does is only tested. That includes passing the right crew, day and stop to these rules, splitting the promises into lists by their verdicts, dragging, saving and printing.
 
 ## Stet's parts
 
