@@ -191,6 +191,34 @@ test "a hold-up that runs into the road's hours is flagged, and the wait that's 
   expect times(tab) == ["09:00–10:12", "Held up 30 min"] and tab.count(css(".flag")) == 0
 }
 
+// Ana has only A2, which is told to wait. Alder St must stay open in these hours.
+fn told_to_wait(hours: [Hours]) -> Sheet {
+  var sheet = monday()
+  sheet.move_stop(2, none)
+  sheet.city.keep_open = hours.map(span => KeepOpen { road: :street(1), hours: span })
+  sheet.set_waits_for_lane(1, true)
+  sheet
+}
+
+test "a repair that has waited for its lane keeps its start, and is flagged if it's held too long" {
+  tab = open_sheet(told_to_wait([Hours { from: 420, to: 540 }, Hours { from: 600, to: 660 }]))
+  expect times(tab) == ["09:00–09:42"]
+  hold_up(tab, "18")
+  expect times(tab) == ["09:00–10:00", "Held up 18 min"] and tab.count(css(".flag")) == 0
+  hold_up(tab, "30")
+  expect times(tab) == ["09:00–10:12", "Held up 30 min"]
+  expect tab.texts(css(".flag")) == ["Alder St must stay open 10:00–11:00"]
+  expect tab.is_visible("1 missed") and tab.is_checked("Wait 1 h 58 min, until 09:00")
+}
+
+test "a hold-up doesn't bring on a wait, or the offer of one" {
+  tab = open_sheet(told_to_wait([Hours { from: 480, to: 660 }]))
+  expect times(tab) == ["07:02–07:44"]
+  hold_up(tab, "30")
+  expect times(tab) == ["07:02–08:14", "Held up 30 min"] and tab.count(css(".wait")) == 0
+  expect tab.texts(css(".flag")) == ["Alder St must stay open 08:00–11:00"]
+}
+
 test "a wait that its hold-up has outgrown is flagged, and can still be called off" {
   var sheet = monday()
   sheet.move_stop(2, none)
