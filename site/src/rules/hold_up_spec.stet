@@ -6,7 +6,7 @@ import ./stops { Stop }
 import ./trucks { Crew }
 
 // Of the first `count` stops, each has the same reports and the same asphalt as before. Each has
-// the same times too, until the run reaches the stop `id`.
+// the same times too, up to and including the start of the stop `id`.
 pub spec fn changes_only_times_from(id: Int, was: Run, now: Run, count: Int) -> Bool {
   count <= was.visits.size
     and now.visits.size == was.visits.size
@@ -15,8 +15,10 @@ pub spec fn changes_only_times_from(id: Int, was: Run, now: Run, count: Int) -> 
       after.stop.work == before.stop.work
         and after.departure.load.kg == before.departure.load.kg
         and after.is_short == before.is_short
-        and ((any at in 0..=i { was.visits[at].stop.id == id })
-          or (after.arrival == before.arrival and run_spec.goes_alike(before, after)))
+        and ((any at in 0..i { was.visits[at].stop.id == id })
+          or (after.arrival == before.arrival
+            and after.starts == before.starts
+            and (before.stop.id == id or run_spec.goes_alike(before, after))))
     })
 }
 
@@ -49,10 +51,10 @@ pub proof fn spares_what_came_first(id: Int, was: Run, now: Run, city: City, cou
   }
 }
 
-// Lost time is never hidden, even by a wait for the lane: a repair starts no sooner than it would
-// with no hold-up, and ends at least that much later.
-pub proof fn never_saves_time(truck: Truck, plain: Visit, held: Visit, crew: Crew, city: City) {
+// Lost time is never hidden, even by a wait for the lane: a repair starts just when it would with
+// no hold-up, and ends that much later.
+pub proof fn only_moves_the_end(truck: Truck, plain: Visit, held: Visit, crew: Crew, city: City) {
   require follows(truck, plain, crew, city) and follows(truck, held, crew, city)
   require held.stop.is_repair() and plain.stop == Stop { ..held.stop, held_minutes: 0 }
-  claim held.starts >= plain.starts and held.ends() >= plain.ends() + held.stop.held_minutes
+  claim held.starts == plain.starts and held.ends() == plain.ends() + held.stop.held_minutes
 }

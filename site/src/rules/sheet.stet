@@ -424,7 +424,8 @@ pub fn Sheet.set_hold_up(edit self, id: Int, minutes: HeldMinutes) {
       stop
     })
 
-  // No repair's asphalt or date changes, nor the times of an earlier stop or of another run.
+  // No repair's asphalt or date changes, nor this one's start, nor the times of an earlier stop or
+  // of another run.
   claim every crew in @crews {
     every day: Date {
       if (old self).run(crew, day) returns was {
