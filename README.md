@@ -7,10 +7,6 @@ A dispatch sheet that puts reported potholes into crews' runs, and checks the as
     stet prove          # proves the claims
     stet release        # writes the site to site/dist
 
-## A question for the owner
-
-**Should a hold-up move the start of a repair that waits for its lane?** It does, since the wait is for a stretch that holds the whole repair. Say that a road is free from 09:00 to 10:00 and again from 11:00, and a repair waits there for 09:00–09:42. Held up by 30, it's at 11:00–12:12. That suits a car that's still to be towed. For a saw that jammed at 09:20, you may want 09:00–10:12 with a lane flag.
-
 ## Limits
 
 - A shift that's under way is timed from its start, and from the hold-ups that have been typed in.
@@ -41,7 +37,7 @@ The last 100 edits can be undone, with the button or Ctrl+Z, until you reload or
 - **A refill is offered** before the stop where the mix gives out, and never ahead of a repair that's been ticked off. A fresh load before the first stop can save a crew that then waits for a lane. It wastes a truckload, so it's offered only if no later place does as well.
 - **An unmade repair in a run can be held up** by whole minutes from 0 to 240. A new number replaces the old one, 0 removes it, and anything else is refused. The repair takes that much longer, and the stops after it, the return and the flags follow on. The minutes aren't driving. A hold-up changes no repair's asphalt or promised date, no earlier stop's times, and no other run's times. Each change is one step to undo. Older saved sheets have none.
 - **A hold-up belongs to that repair in that run.** It stays when the run is reordered or added to, when a report is corrected, and when the repair is ticked off or unticked. It's dropped when the repair leaves the run, by any route. A merged job has the hold-up of the place that it keeps, and a report that's split off has none.
-- **A crew that waits for a lane waits until the repair fits with its hold-up.** If the road is never free for that long, it waits as it would without the hold-up, and the repair is flagged. A hold-up doesn't count toward whether a repair can be made at all.
+- **A hold-up never moves its own repair's start.** The wait for a lane, and the wait that a card offers, leave that repair's hold-up out. If it then runs into its road's hours, it's flagged. A hold-up doesn't count toward whether a repair can be made at all.
 - **A run is over from the minute that its crew's shift ends,** even on its own day, and a night run goes on past midnight. From then on its repairs count only if they're ticked off, and Dispatch and Week both ask about the others.
 - **A crew works on its weekdays,** of which it has at least one. New crews, and those on older saved sheets, work all seven. One date, from today on, can be switched to off or working. That wins over the weekdays, even if they change later. A night shift belongs to the day on which it starts.
 - **Nothing can be added to a run on a day off,** by hand or by the planner, and no unmade repair is ever in one unless it's over. Put off by a day goes to the crew's next working day.
@@ -77,8 +73,8 @@ The left column is proved for every input, though the proofs don't rule out a cr
 | **Imports.** Every row that's imported is remembered, and no edit but Clear all reports forgets one. An import adds at most as many reports as it has new rows, so importing the same rows again adds nothing. | Reading and writing CSV, and naming the ignored columns. That each new row is added, and that one which the sheet has is skipped. |
 | **Runs.** A run holds just its crew's stops for its day, in order. A repair or a refill lands where it's put, and the rest keep their order. A ticked-off repair can't be moved out of its run. Removing a crew leaves no unmade repair with it, and leaves other crews' runs alone. | Changing the city or a refill's kind. |
 | **Days off.** A switched date wins over the weekdays, and switching one changes no other. The next working day is the first that's worked. Nothing can be added to a run on a day off. No edit leaves an unmade repair in such a run unless it's over, and that stays true as time passes. When a day becomes a day off, just those repairs go back to waiting, and their count is right. Working days' runs, runs that are over and ticked-off repairs stay as they were. | Which refills stay on a day off. That a repair which is unticked there ends up waiting, and not in another run. That Put off by a day uses the next working day. That older sheets work all seven days. |
-| **Times.** Each arrival, start and end, and the return to the plant, is exactly what the driving, work, waits, hold-ups and loading add up to. A wait for the lane is the shortest after which the repair fits with its hold-up, or without it if that never fits. A stop is flagged as past the shift exactly when the crew couldn't be back from it in time, so a run with no flag ends within its shift. | The totals at the top of a run. |
-| **Hold-ups.** Only an unmade repair in a run can be given one. Setting it changes no repair's asphalt or promised date, no earlier stop's times, and no other run's times. The repair starts no sooner than it would with no hold-up, and ends at least that much later. If it waits for a lane, that can be many hours later. Other edits keep a hold-up while its repair stays in that run, and drop it when the repair leaves. | Reading and refusing what's typed. That the minutes aren't counted as driving. That older sheets have none. |
+| **Times.** Each arrival, start and end, and the return to the plant, is exactly what the driving, work, waits, hold-ups and loading add up to. A wait for the lane is the shortest after which the repair fits without its hold-up. A stop is flagged as past the shift exactly when the crew couldn't be back from it in time, so a run with no flag ends within its shift. | The totals at the top of a run. |
+| **Hold-ups.** Only an unmade repair in a run can be given one. Setting it changes no repair's asphalt or promised date, no earlier stop's times, and no other run's times. The repair starts just when it would with no hold-up, and ends that much later. Other edits keep a hold-up while its repair stays in that run, and drop it when the repair leaves. | Reading and refusing what's typed. That the minutes aren't counted as driving. That older sheets have none. |
 | **Mix.** A repair is flagged as short exactly when it and the others since the last refill call for more than a truckload. It's flagged as cold exactly when it ends too long after the last fresh load. | |
 | **Lanes.** A repair has a lane flag exactly when one of its minutes falls while one of its roads must stay open, across midnight too. The flag names hours that it breaks. | |
 | **Refills.** An offer is for the first unmade repair in a run that's short or cold. It adds one refill, never ahead of ticked-off work, after which no unmade repair up to and including that one is short or cold. There's an offer whenever one refill would do that. It may still flag other stops, or make them miss their dates. | The count of stops that it would give a new flag, and that no other refill flags fewer. How ties are settled. |

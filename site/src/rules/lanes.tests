@@ -19,9 +19,9 @@ test "a merged job answers to the roads of all its reports" {
 
 test "a crew waits past a gap that's too short for the repair" {
   job = Job(report(1))
-  expect first_clear_start([alder_street(420, 540), alder_street(581, 600)], job, 42, 400) == 600
-  expect first_clear_start([alder_street(420, 540), alder_street(582, 600)], job, 42, 400) == 540
-  expect first_clear_start([alder_street(0, 0)], job, 42, 400) is none
+  expect first_clear_start([alder_street(420, 540), alder_street(581, 600)], job, 400) == 600
+  expect first_clear_start([alder_street(420, 540), alder_street(582, 600)], job, 400) == 540
+  expect first_clear_start([alder_street(0, 0)], job, 400) is none
 }
 
 test "the wait is the shortest there is" (first: Hours, second: Hours, arrives: MinuteOfDay) {
@@ -32,5 +32,5 @@ test "the wait is the shortest there is" (first: Hours, second: Hours, arrives: 
     if free_for == 42 and expected is none { expected = minute - 41 }
   }
 
-  expect first_clear_start(rules, Job(report(1)), 42, arrives) == expected
+  expect first_clear_start(rules, Job(report(1)), arrives) == expected
 }

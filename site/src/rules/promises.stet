@@ -40,7 +40,7 @@ spec fn is_too_large(job: Job, sheet: Sheet) -> Bool {
 
 // There's no minute of the day at which the repair could start, even if it ran past midnight.
 spec fn has_no_free_stretch(job: Job, sheet: Sheet) -> Bool {
-  is_never_clear(sheet.city.keep_open, job, job.minutes(), 0)
+  is_never_clear(sheet.city.keep_open, job, 0)
 }
 
 // The crew has a working shift that isn't over, and that starts on or before the date.
@@ -130,7 +130,7 @@ pub fn obstacles_to(job: Job, sheet: Sheet, now: Now) -> List<Obstacle> {
     found.push(:too_large)
   }
 
-  if first_clear_start(sheet.city.keep_open, job, job.minutes(), 0) is none {
+  if first_clear_start(sheet.city.keep_open, job, 0) is none {
     found.push(:no_free_stretch)
   }
 
@@ -175,7 +175,7 @@ fn judge(sheet: Sheet, stop: Stop, job: Job, now: Now) -> Promise {
   claim if result.verdict == :open {
     (sheet.crews.is_empty() or (any crew in sheet.crews { job.kg() <= crew.capacity_kg }))
       and (any starts in 0..minutes_per_day {
-        is_clear(sheet.city.keep_open, job, job.minutes(), starts)
+        is_clear(sheet.city.keep_open, job, starts)
       })
   }
 

@@ -75,21 +75,13 @@ spec fn destination(stop: Stop, city: City) -> Corner {
   if stop.work is :repair(job) { job.reports[0].place.corner } else { city.plant }
 }
 
-// A crew starts as it arrives, unless it's told to wait for a lane that will come free. It waits
-// for the whole repair to fit, or for all but the hold-up if that never could.
+// A crew starts as it arrives, unless it's told to wait for a lane that will come free.
 spec fn starts_on_time(visit: Visit, city: City) -> Bool {
   arrives = visit.arrival.time
-  if visit.stop.work is :repair(job) and visit.stop.waits_for_lane {
-    whole = minutes_at(visit.stop, city)
-    minutes = if is_never_clear(city.keep_open, job, whole, arrives) {
-      job.minutes()
-    } else {
-      whole
-    }
-
-    if not is_never_clear(city.keep_open, job, minutes, arrives) {
-      return is_first_clear(city.keep_open, job, minutes, arrives, visit.starts)
-    }
+  if visit.stop.work is :repair(job)
+      and visit.stop.waits_for_lane
+      and not is_never_clear(city.keep_open, job, arrives) {
+    return is_first_clear(city.keep_open, job, arrives, visit.starts)
   }
 
   visit.starts == arrives

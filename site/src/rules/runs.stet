@@ -125,16 +125,12 @@ fn make_visit(truck: Truck, stop: Stop, crew: Crew, city: City) -> Visit {
 }
 
 fn repair(arrival: Truck, stop: Stop, job: Job, crew: Crew, city: City) -> Visit {
-  minutes = job.minutes() + stop.held_minutes
   var starts = arrival.time
   if stop.waits_for_lane {
-    // A hold-up that's too long for any free stretch doesn't call the wait off.
-    starts = first_clear_start(city.keep_open, job, minutes, starts)
-      else first_clear_start(city.keep_open, job, job.minutes(), starts)
-      else starts
+    starts = first_clear_start(city.keep_open, job, starts) else starts
   }
 
-  ends = starts + minutes
+  ends = starts + job.minutes() + stop.held_minutes
   Visit {
     stop,
     arrival,

@@ -85,14 +85,13 @@ test "one more minute of hold-up can leave a repair cold, in its road's hours an
   expect flags.count(is_raised => is_raised) == flag_count
 }
 
-test "a crew waits until the repair fits with its hold-up, or else without it" {
+test "a crew waits until the repair fits without its hold-up" {
   // The road is free from 09:00 to 10:00, and from 11:00 to 13:00.
   hours = [Hours { from: 780, to: 540 }, Hours { from: 600, to: 660 }]
   city = City { ..town, keep_open: hours.map(span => KeepOpen { road: :street(1), hours: span }) }
-  (held_minutes, starts, is_blocked) =
-    each((18, 540, false), (19, 660, false), (78, 660, false), (79, 540, true))
+  (held_minutes, is_blocked) = each((18, false), (19, true), (78, true), (79, true))
   stop = Stop { ..repair_at(1, "A2"), waits_for_lane: true, held_minutes }
   visit = estimate([stop], ana, city).visits[0]
-  expect (visit.starts, visit.ends()) == (starts, starts + 42 + held_minutes)
+  expect (visit.starts, visit.ends()) == (540, 582 + held_minutes)
   expect (visit.broken_rule is not none) == is_blocked
 }

@@ -180,15 +180,14 @@ test "in the evening, unticked repairs go back to waiting from Week, and are pla
   expect tab.count(css(".run .stop")) == 2 and tab.count(css(".held")) == 0
 }
 
-test "a hold-up that runs into the road's hours is flagged, and the wait that's offered clears it" {
+test "a hold-up that runs into the road's hours is flagged, and no wait is offered" {
   var sheet = monday()
   sheet.move_stop(2, none)
   sheet.city.keep_open.push(KeepOpen { road: :street(1), hours: Hours { from: 480, to: 540 } })
   tab = held_up(sheet)
   expect tab.texts(css(".flag")) == ["Alder St must stay open 08:00–09:00"]
     and tab.is_visible("1 missed")
-  tab.click("Wait 1 h 58 min, until 09:00")
-  expect times(tab) == ["09:00–10:12", "Held up 30 min"] and tab.count(css(".flag")) == 0
+  expect times(tab) == ["07:02–08:14", "Held up 30 min"] and tab.count(css(".wait")) == 0
 }
 
 // Ana has only A2, which is told to wait. Alder St must stay open in these hours.
@@ -220,14 +219,11 @@ test "a hold-up doesn't bring on a wait, or the offer of one" {
 }
 
 test "a wait that its hold-up has outgrown is flagged, and can still be called off" {
-  var sheet = monday()
-  sheet.move_stop(2, none)
-  sheet.city.keep_open.push(KeepOpen { road: :street(1), hours: Hours { from: 600, to: 540 } })
-  sheet.set_waits_for_lane(1, true)
-  tab = held_up(sheet)
+  tab = held_up(told_to_wait([Hours { from: 600, to: 540 }]))
   expect times(tab) == ["09:00–10:12", "Held up 30 min"] and tab.count(css(".flag")) == 1
   tab.click("Wait 1 h 58 min, until 09:00")
-  expect times(tab) == ["07:02–08:14", "Held up 30 min"] and tab.count(css(".wait")) == 0
+  expect times(tab) == ["07:02–08:14", "Held up 30 min"]
+  expect not tab.is_checked("Wait 1 h 58 min, until 09:00")
 }
 
 test "minutes that are being typed aren't given to a repair that another tab has moved" {

@@ -85,10 +85,7 @@ view VisitFacts(visit: Visit) {
 
 view LaneWait(job: Job, visit: Visit) {
   (id, arrives) = (visit.stop.id, visit.arrival.time)
-  minutes = visit.ends() - visit.starts
-
-  // A wait that a hold-up has outgrown is still shown, so that it can be called off.
-  clear = first_clear_start(desk.sheet.city.keep_open, job, minutes, arrives) else visit.starts
+  clear = first_clear_start(desk.sheet.city.keep_open, job, arrives) else return
 
   if clear > arrives {
     <label class="wait">
