@@ -1,5 +1,5 @@
-import test_tabs { css }
-import ../pages { busy_day, evening, friday, go_to, open_sheet, saturday }
+import test_tabs { BrowserTab, css, wait }
+import ../pages { busy_day, evening, friday, go_to, open_sheet, saturday, tuesday }
 import ../rules/calendar { Calendar }
 import ../rules/fixtures { ana, ana_on, report, sheet_of, weekday_sheet }
 import ../rules/grid { Corner }
@@ -175,4 +175,78 @@ test "a run that's over keeps its stops on a day off, but is offered no refill" 
   tab = open_sheet(sheet, zone: evening)
   expect tab.count(css(".run .stop")) == 3 and tab.count(css(".bar")) == 3
   expect tab.count(css(".offer")) == (if is_off { 0 } else { 1 })
+}
+
+// These are read from the cards, with any time that a stop is delayed to after its own.
+fn times(tab: BrowserTab) -> List<Text> { tab.texts(css(".timing b, .not-before")) }
+
+fn choose(tab: BrowserTab, stop: Str, item: Str) {
+  tab.click("Options for {stop}")
+  tab.click(item)
+}
+
+fn four_due_today() -> Sheet {
+  sheet_of(["A2", "C2", "E2", "G2"].map(at => report(0, at: at, due: 1)))
+}
+
+test "with an hour of the shift left, repairs that don't fit in it stay missed" with test_tabs {
+  tab = open_sheet(four_due_today())
+  wait(5h)
+  tab.click("Fill the runs")
+  expect tab.count(css(".run .stop")) == 0 and tab.is_visible("4 missed")
+}
+
+test "with two hours left, the crew loads afresh and makes two of the four" with test_tabs {
+  tab = open_sheet(four_due_today())
+  wait(4h)
+  tab.click("Fill the runs")
+  expect times(tab)[..2] == ["13:00–13:20", "Not before 13:00"] and times(tab).size == 4
+  titles = tab.texts(css(".run .title"))
+  expect titles[0] == "Fresh load at the plant"
+  expect titles[1..].sorted() == ["Alder St at 2nd Ave", "Cedar St at 2nd Ave"]
+  expect tab.is_visible("Back at 14:56") and tab.is_visible("2 missed")
+  expect tab.texts(css(".waiting .title")) == ["Elm St at 2nd Ave", "Grove St at 2nd Ave"]
+}
+
+test "a repair that's slotted in at 11:00 follows the morning's, from 11:00" with test_tabs {
+  set_time_limit(120s)
+  var sheet = sheet_of([report(1, at: "A2", due: 12), report(2, at: "A5", due: 12)])
+  sheet.move_stop(1, ana_on(1))
+  tab = open_sheet(sheet)
+  wait(2h)
+  choose(tab, "#2 Alder St at 5th Ave", "Slot in where it fits best")
+  planned = times(tab)
+  expect planned == ["07:02–07:44", "11:02–11:22", "Not before 11:00", "11:30–12:12"]
+  expect tab.is_visible("Back at 12:20") and tab.is_visible("2 repairs · 480 kg · 20 min driving")
+  go_to(tab, "Job sheets")
+  expect tab.texts(css("time, .caution")) == ["07:00"] + planned + ["12:20"]
+
+  wait(1h)
+  tab.reload()
+  expect times(tab) == planned
+  choose(tab, "#2 Alder St at 5th Ave", "Put off by a day")
+  tab.click(tuesday)
+  expect times(tab) == ["07:08–07:50"]
+}
+
+test "a stop keeps the time when it was added, until it leaves its run" with test_tabs {
+  set_time_limit(120s)
+  var sheet = sheet_of([report(1, at: "A5", due: 12), report(2, at: "A2", due: 12)])
+  sheet.save_crew(Crew { ..ana, hot_minutes: 480 })
+  sheet.move_stop(1, ana_on(1))
+  sheet.set_hold_up(1, 100)
+  tab = open_sheet(sheet)
+  tab.click("Fill the runs")
+  expect times(tab) == ["07:08–09:30", "09:36–10:18"] and tab.is_visible("Back at 10:20")
+
+  choose(tab, "#1 Alder St at 5th Ave", "Held up")
+  tab.type("Minutes lost", "0")
+  tab.click("Save")
+  expect times(tab) == ["07:08–07:50", "09:06–09:48", "Not before 09:00"]
+  go_to(tab, "Job sheets")
+  expect tab.texts(css(".caution")) == ["Not before 09:00"]
+
+  go_to(tab, "Dispatch")
+  for item in ["Take out of the run", "Give to Ana"] { choose(tab, "#2 Alder St at 2nd Ave", item) }
+  expect times(tab) == ["07:08–07:50", "07:56–08:38"]
 }
