@@ -2,6 +2,7 @@
 import time { Date }
 import ./city { City }
 import ./hours { Now }
+import ./past_spec { spares_the_past }
 import ./planner_spec {
   adds_to, changes_one_run, ends_late, is_plan_for, is_within, keeps_dates, only_fills,
   spares_begun_runs, spares_closed_runs,
@@ -135,6 +136,7 @@ pub fn slot_in(edit sheet: Sheet, id: Int, day: Date, now: Now, terms: Terms = T
 
   claim only_fills(old sheet, sheet, day)
   claim spares_closed_runs(old sheet, sheet, now)
+  claim spares_the_past(old sheet, sheet, day, now)
   claim if terms.spares_begun_runs { spares_begun_runs(old sheet, sheet, now) }
 
   stop = sheet.stop(id) else return false
@@ -226,6 +228,7 @@ fn id_at(sheet: Sheet, slot: Slot, index: Size) -> Int? {
 pub fn fill_day(edit sheet: Sheet, day: Date, now: Now) -> Int {
   claim only_fills(old sheet, sheet, day)
   claim spares_closed_runs(old sheet, sheet, now)
+  claim spares_the_past(old sheet, sheet, day, now)
 
   // A crew that's given more work gets a job sheet with no flag on what's left to do.
   claim every crew in sheet.crews {

@@ -140,6 +140,45 @@ test "filling a day that's under way adds to its runs, and harms nothing in them
   }
 }
 
+// The visits that the crew has set out for by this minute, going by when it arrives at each.
+fn past_of(run: Run, minute: Int, city: City) -> List<Visit> {
+  var past = List<Visit>(), from = city.plant
+  for visit in run.visits {
+    if visit.arrival.time - city.drive_minutes(from, visit.arrival.corner) < minute {
+      past.push(visit)
+    }
+
+    from = visit.departure.corner
+  }
+
+  past
+}
+
+// Minutes from the midnight that begins March 1, until the night shifts are over.
+type Later = Int where 0 <= it <= 1740
+
+fn time_at(minute: Later) -> Now { Now { day: march(1 + minute / 1440), minute: minute % 1440 } }
+
+test "whenever the planner is used, each crew's day up to then stays as it was" (
+  drawn: DrawnSheet,
+  minutes: [Later; 2],
+) {
+  set_time_limit(120s)
+  var sheet = drawn.sheet()
+  for press, minute in minutes {
+    before = sheet.runs_on(march(1))
+    if press == 0 and sheet.waiting().first() is some(stop) {
+      _ = slot_in(edit sheet, stop.id, march(1), time_at(minute))
+    } else {
+      _ = fill_day(edit sheet, march(1), time_at(minute))
+    }
+
+    for i, run in sheet.runs_on(march(1)) {
+      expect past_of(run, minute, sheet.city) == past_of(before[i], minute, sheet.city)
+    }
+  }
+}
+
 // The run after each move that a dispatcher could make: the repair anywhere, with or without a
 // wait, and any refill if the mix then gives out.
 fn runs_by_hand(sheet: Sheet, run: Run, id: Int) -> List<Run> {
