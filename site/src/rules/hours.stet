@@ -7,6 +7,9 @@ pub const minutes_per_day = 1440
 
 pub type MinuteOfDay = Int where 0 <= it < minutes_per_day
 
+// A time in a run's shift, which is over by the end of the next day.
+pub type RunMinute = Int where 0 <= it < 2 * minutes_per_day
+
 // The date and the time on the dispatcher's clock.
 pub data Now { day: Date, minute: MinuteOfDay }
 

@@ -130,9 +130,7 @@ pub fn obstacles_to(job: Job, sheet: Sheet, now: Now) -> List<Obstacle> {
     found.push(:too_large)
   }
 
-  if first_clear_start(sheet.city.keep_open, job, 0) is none {
-    found.push(:no_free_stretch)
-  }
+  if first_clear_start(sheet.city.keep_open, job, 0) is none { found.push(:no_free_stretch) }
 
   if not found.is_empty() or job.promised() <= now.day or sheet.crews.is_empty() { return found }
   has_crew = sheet.crews.any(
@@ -174,9 +172,7 @@ fn judge(sheet: Sheet, stop: Stop, job: Job, now: Now) -> Promise {
   // A promise is left to plan only if some truck could carry its mix, and its roads come free.
   claim if result.verdict == :open {
     (sheet.crews.is_empty() or (any crew in sheet.crews { job.kg() <= crew.capacity_kg }))
-      and (any starts in 0..minutes_per_day {
-        is_clear(sheet.city.keep_open, job, starts)
-      })
+      and (any starts in 0..minutes_per_day { is_clear(sheet.city.keep_open, job, starts) })
   }
 
   // Nor is it left to plan if every crew that could carry it is off until after a caller's date.

@@ -97,9 +97,11 @@ spec fn minutes_at(stop: Stop, city: City) -> Int {
 
 spec fn has_exact_times(truck: Truck, visit: Visit, crew: Crew, city: City) -> Bool {
   corner = destination(visit.stop, city)
-  visit.arrival.corner == corner
+  sets_out = max(truck.time, visit.stop.not_before)
+  visit.free_from == truck.time
+    and visit.arrival.corner == corner
     and visit.departure.corner == corner
-    and visit.arrival.time == truck.time + driving(truck.corner, corner, city)
+    and visit.arrival.time == sets_out + driving(truck.corner, corner, city)
     and starts_on_time(visit, city)
     and visit.ends() == visit.starts + minutes_at(visit.stop, city)
     and visit.is_overtime == (visit.ends() + driving(corner, city.plant, city) > crew.shift.end())
@@ -156,6 +158,7 @@ pub spec fn has_same_work(a: [Stop], b: [Stop]) -> Bool {
         and a[i].waits_for_lane == b[i].waits_for_lane
         and a[i].repaired_on == b[i].repaired_on
         and a[i].held_minutes == b[i].held_minutes
+        and a[i].not_before == b[i].not_before
     })
 }
 
@@ -179,6 +182,6 @@ pub spec fn goes_alike(a: Visit, b: Visit) -> Bool {
 pub proof fn same_stop_goes_alike(truck: Truck, a: Visit, b: Visit, crew: Crew, city: City) {
   require follows(truck, a, crew, city) and follows(truck, b, crew, city)
   require a.stop.work == b.stop.work and a.stop.waits_for_lane == b.stop.waits_for_lane
-  require a.stop.held_minutes == b.stop.held_minutes
+  require a.stop.held_minutes == b.stop.held_minutes and a.stop.not_before == b.stop.not_before
   claim goes_alike(a, b)
 }

@@ -14,6 +14,8 @@ pub data Truck { corner: Corner, time: Int, load: Load }
 
 pub data Visit {
   stop: Stop,
+  // When the crew is done with the stop before, or else begins its shift.
+  free_from: Int,
   arrival: Truck,
   starts: Int,
   departure: Truck,
@@ -23,6 +25,11 @@ pub data Visit {
   // From here the crew couldn't be back at the plant by the end of its shift.
   is_overtime: Bool = false,
 }
+
+pub fn Visit.sets_out(self) -> Int { max(@free_from, @stop.not_before) }
+
+// How long the crew waits where it is, before it sets out for this stop.
+pub fn Visit.idle_minutes(self) -> Int { @sets_out() - @free_from }
 
 pub fn Visit.ends(self) -> Int { @departure.time }
 pub fn Visit.has_bad_mix(self) -> Bool { @is_short or @is_cold }
@@ -50,8 +57,13 @@ pub fn Run.flag_count(self) -> Int { @visits.count(visit => visit.is_flagged()) 
 pub fn Run.repair_count(self) -> Int { @visits.count(visit => visit.stop.is_repair()) }
 pub fn Run.kg(self) -> Int { @visits.sum(visit => visit.stop.kg()) }
 
+// The run's length, without the waits before the crew sets out for a stop.
+pub fn Run.busy_minutes(self) -> Int {
+  @returns - @crew.shift.from - @visits.sum(visit => visit.idle_minutes())
+}
+
 pub fn Run.drive_minutes(self) -> Int {
-  @returns - @crew.shift.from - @visits.sum(visit => visit.ends() - visit.arrival.time)
+  @busy_minutes() - @visits.sum(visit => visit.ends() - visit.arrival.time)
 }
 
 // How many stops the crew has left behind it. Nothing can be added among those.
@@ -111,20 +123,21 @@ fn setting_out(crew: Crew, city: City) -> Truck {
   Truck { corner: city.plant, time: crew.shift.from, load: crew.fresh_load(crew.shift.from) }
 }
 
-fn Truck.driven_to(self, corner: Corner, city: City) -> Truck {
-  Truck { corner, time: @time + city.drive_minutes(@corner, corner), load: @load }
+fn Truck.driven_to(self, corner: Corner, city: City, not_before: Int = 0) -> Truck {
+  Truck { corner, time: max(@time, not_before) + city.drive_minutes(@corner, corner), load: @load }
 }
 
 fn make_visit(truck: Truck, stop: Stop, crew: Crew, city: City) -> Visit {
   claim result.stop == stop and run_spec.follows(truck, result, crew, city)
 
   match stop.work {
-    :repair(job) => repair(truck.driven_to(job.place().corner, city), stop, job, crew, city)
-    :refill(kind) => refill(truck.driven_to(city.plant, city), stop, kind, crew, city)
+    :repair(job) => repair(truck, stop, job, crew, city)
+    :refill(kind) => refill(truck, stop, kind, crew, city)
   }
 }
 
-fn repair(arrival: Truck, stop: Stop, job: Job, crew: Crew, city: City) -> Visit {
+fn repair(truck: Truck, stop: Stop, job: Job, crew: Crew, city: City) -> Visit {
+  arrival = truck.driven_to(job.place().corner, city, not_before: stop.not_before)
   var starts = arrival.time
   if stop.waits_for_lane {
     starts = first_clear_start(city.keep_open, job, starts) else starts
@@ -133,6 +146,7 @@ fn repair(arrival: Truck, stop: Stop, job: Job, crew: Crew, city: City) -> Visit
   ends = starts + job.minutes() + stop.held_minutes
   Visit {
     stop,
+    free_from: truck.time,
     arrival,
     starts,
     departure: Truck { ..arrival, time: ends, load: arrival.load.after_laying(job.kg()) },
@@ -143,8 +157,15 @@ fn repair(arrival: Truck, stop: Stop, job: Job, crew: Crew, city: City) -> Visit
   }
 }
 
-fn refill(arrival: Truck, stop: Stop, kind: Refill, crew: Crew, city: City) -> Visit {
+fn refill(truck: Truck, stop: Stop, kind: Refill, crew: Crew, city: City) -> Visit {
+  arrival = truck.driven_to(city.plant, city, not_before: stop.not_before)
   ends = arrival.time + city.refill_minutes(kind)
-  departure = Truck { ..arrival, time: ends, load: arrival.load.refilled(kind, crew, ends) }
-  Visit { stop, arrival, starts: arrival.time, departure, is_overtime: ends > crew.shift.end() }
+  Visit {
+    stop,
+    free_from: truck.time,
+    arrival,
+    starts: arrival.time,
+    departure: Truck { ..arrival, time: ends, load: arrival.load.refilled(kind, crew, ends) },
+    is_overtime: ends > crew.shift.end(),
+  }
 }

@@ -95,3 +95,18 @@ test "a crew waits until the repair fits without its hold-up" {
   expect (visit.starts, visit.ends()) == (540, 582 + held_minutes)
   expect (visit.broken_rule is not none) == is_blocked
 }
+
+test "a crew waits where it is for a stop's not-before time, as its mix cools, and isn't driving" {
+  (not_before, idle, starts, is_cold) =
+    each((0, 0, 470, false), (464, 0, 470, false), (552, 88, 558, false), (553, 89, 559, true))
+  run = estimate([repair_at(1, "A2"), Stop { ..repair_at(2, "A5"), not_before }], ana, town)
+  expect run.visits.map(visit => (visit.idle_minutes(), visit.starts)) == [(0, 422), (idle, starts)]
+  expect run.visits[1].is_cold == is_cold
+  expect run.returns == starts + 50 and run.drive_minutes() == 16
+}
+
+test "a wait for the lane is counted from the arrival that a not-before time leads to" {
+  stop = Stop { ..repair_at(1, "A2"), waits_for_lane: true, not_before: 480 }
+  visit = estimate([stop], ana, rush_hour).visits[0]
+  expect (visit.arrival.time, visit.starts) == (482, 600)
+}

@@ -6,13 +6,13 @@ import json { Json }
 import time { Date }
 import ./city { City }
 import ./hold_up_spec { changes_only_times_from }
-import ./hours { Now, minutes_per_day }
+import ./hours { Now, RunMinute, minutes_per_day }
 import ./jobs { Job, Report }
 import ./run_spec { is_estimate, stops_of }
 import ./runs { Run, Visit, estimate }
 import ./sheet_spec {
-  all_but, closes_none, in_run, is_unmade, keeps_finished, keeps_hold_ups, keeps_reports,
-  keeps_reports_but, lands_before, respects_days_off, sent_back,
+  all_but, closes_none, in_run, is_unmade, keeps_finished, keeps_hold_ups, keeps_not_before,
+  keeps_reports, keeps_reports_but, lands_before, respects_days_off, sent_back,
 }
 import ./stops { HeldMinutes, Slot, Stop, Work }
 import ./trucks { Crew, Refill }
@@ -52,6 +52,9 @@ pub type Sheet {
   }
   // A hold-up lasts for just as long as its repair stays in the run where it was given.
   claim every method except [set_hold_up] { keeps_hold_ups(old @stops, @stops) }
+  // So does a not-before time, which a stop can be given only as it joins a run.
+  claim every stop in @stops { stop.not_before == 0 or stop.slot is not none }
+  claim every method except [move_stop, add_refill] { keeps_not_before(old @stops, @stops) }
   // Only the edits that are meant to can add, change or drop a report.
   claim every method except [
     add_stop,
@@ -297,8 +300,14 @@ pub fn Sheet.split_off(edit self, id: Int, number: Int) {
   @add_stop(:repair(Job(leaving)))
 }
 
-pub fn Sheet.add_refill(edit self, kind: Refill, slot: Slot, before: Int? = none) {
-  spec refill = Stop { id: old @next_stop, work: :refill(kind), slot }
+pub fn Sheet.add_refill(
+  edit self,
+  kind: Refill,
+  slot: Slot,
+  before: Int? = none,
+  not_before: RunMinute = 0,
+) {
+  spec refill = Stop { id: old @next_stop, work: :refill(kind), slot, not_before }
   claim if @is_off(slot) {
     identical(self, old self)
   } else {
@@ -312,7 +321,7 @@ pub fn Sheet.add_refill(edit self, kind: Refill, slot: Slot, before: Int? = none
 
   if @is_off(slot) { return }
   id = @add_stop(:refill(kind))
-  @move_stop(id, slot, before: before)
+  @move_stop(id, slot, before: before, not_before: not_before)
 }
 
 // A repair that's been made stays in the run that made it, and no stop joins a run on a day off.
@@ -321,8 +330,15 @@ fn Sheet.may_move(self, stop: Stop, to: Slot?) -> Bool {
 }
 
 // Puts a stop in a run, ahead of the stop `before` or else last. With no run, a repair goes back to
-// wait, and a refill is dropped.
-pub fn Sheet.move_stop(edit self, id: Int, slot: Slot?, before: Int? = none) {
+// wait, and a refill is dropped. `not_before` is for a stop that's new to the run.
+pub fn Sheet.move_stop(
+  edit self,
+  id: Int,
+  slot: Slot?,
+  before: Int? = none,
+  not_before: RunMinute = 0,
+) {
+  require slot is not none or not_before == 0
   claim keeps_reports(old @stops, @stops)
   claim all_but(@stops, id) == all_but(old @stops, id)
   claim every other: Slot {
@@ -343,6 +359,7 @@ pub fn Sheet.move_stop(edit self, id: Int, slot: Slot?, before: Int? = none) {
       ..stop,
       slot,
       held_minutes: if slot == stop.slot { stop.held_minutes } else { 0 },
+      not_before: if slot == stop.slot { stop.not_before } else { not_before },
     }
 
     match slot {
@@ -359,7 +376,7 @@ pub fn Sheet.move_stop(edit self, id: Int, slot: Slot?, before: Int? = none) {
   proof sheet_spec.removes_just_one(@stops, from)
   var stop = @stops.remove(from)
   if slot is none and not stop.is_repair() { return }
-  stop.move_to(slot)
+  stop.move_to(slot, not_before: not_before)
   to = @stops.find_where(other => other.id == before) else @stops.size
   if slot is some(run) {
     proof sheet_spec.lands_in_run(@stops, to, stop, run, before)

@@ -53,6 +53,7 @@ test "a sheet that was saved before imports were remembered still opens" {
   expect json.try_decode<Sheet>(saved) == sheet
   expect json.decode<Sheet>(saved).crews[0].calendar.weekdays == [1, 2, 3, 4, 5, 6, 7]
   expect hold_ups(json.decode<Sheet>(saved)) == [0]
+    and not_befores(json.decode<Sheet>(saved)) == [0]
 }
 
 test "whatever the edits, the sheet that's saved reads back" (drawn: DrawnSheet) {
@@ -183,4 +184,47 @@ test "a hold-up changes no asphalt or promised date, no earlier stop and no othe
       }
     }
   }
+}
+
+fn not_befores(sheet: Sheet) -> List<Int> {
+  sheet.stops.sorted_by(stop => stop.id).map(stop => Int(stop.not_before))
+}
+
+// Two repairs and a refill were added to today's run at 10:00, 11:00 and 12:00. A third repair
+// waits.
+fn added_late() -> Sheet {
+  var sheet = sheet_of([report(1), report(2), report(3)])
+  sheet.move_stop(1, ana_on(1), not_before: 600)
+  sheet.move_stop(2, ana_on(1), not_before: 660)
+  sheet.add_refill(:fresh, ana_on(1), not_before: 720)
+  sheet
+}
+
+test "a not-before time stays for just as long as its stop is in that run" {
+  var sheet = added_late()
+  sheet.move_stop(4, ana_on(1), before: 1)
+  sheet.set_refill(4, :top_up)
+  sheet.correct_report(1, report(1, at: "C3"))
+  sheet.set_repaired(2, march(1))
+  expect not_befores(sheet) == [600, 660, 0, 720]
+  sheet.move_stop(4, ana_on(2))
+  expect not_befores(sheet) == [600, 660, 0, 0]
+  sheet.remove_crew(1)
+  expect not_befores(sheet) == [0, 660, 0]
+}
+
+test "a merged job has the not-before time of its place, and a report that's split off has none" {
+  var sheet = added_late()
+  sheet.merge_into(2, 1)
+  expect not_befores(sheet) == [660, 0, 720]
+  sheet.split_off(2, 2)
+  expect not_befores(sheet) == [660, 0, 720, 0]
+}
+
+test "a sheet isn't read if a not-before time is out of range, or on a repair that's waiting" {
+  text = json.encode(added_late())
+  expect json.try_decode<Sheet>(text) == added_late()
+  (sound, damaged) = each((600, 2880), (600, -1), (0, 600))
+  changed = text.replace(`"not_before":` + "{sound}", `"not_before":` + "{damaged}")
+  expect json.try_decode<Sheet>(changed) is none
 }

@@ -50,8 +50,21 @@ pub spec fn keeps_hold_ups(was: [Stop], now: [Stop]) -> Bool {
   }
 }
 
+// A stop that's in the same run as before has the same not-before time, and any other has none.
+pub spec fn keeps_not_before(was: [Stop], now: [Stop]) -> Bool {
+  every stop in now {
+    (every before in was {
+      if before.id == stop.id and before.slot == stop.slot { stop.not_before == before.not_before }
+    })
+      and (stop.not_before == 0
+        or (any before in was { before.id == stop.id and before.slot == stop.slot }))
+  }
+}
+
 // The repair as it is once it's waiting again.
-pub spec fn sent_back(stop: Stop) -> Stop { Stop { ..stop, slot: none, held_minutes: 0 } }
+pub spec fn sent_back(stop: Stop) -> Stop {
+  Stop { ..stop, slot: none, held_minutes: 0, not_before: 0 }
+}
 
 // A repair that's still to be made.
 pub spec fn is_unmade(stop: Stop) -> Bool { stop.work is :repair(_) and stop.repaired_on is none }

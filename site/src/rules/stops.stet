@@ -1,6 +1,7 @@
 // A stop is something for a crew to drive to.
 import json { Json }
 import time { Date }
+import ./hours { RunMinute }
 import ./jobs { Job }
 import ./trucks { Refill }
 
@@ -21,6 +22,9 @@ pub data Stop is Json {
   repaired_on: Date? = none,
   // How much longer a repair takes in this run, as when a parked car has to be towed.
   held_minutes: HeldMinutes = 0,
+  // The crew sets out for it no sooner than this, which is when the planner added it to a shift
+  // that was under way. It's 0 for any other stop.
+  not_before: RunMinute = 0,
 }
 
 pub fn Stop.job(self) -> Job? {
@@ -37,9 +41,9 @@ pub fn Stop.is_open(self) -> Bool { @is_repair() and not @is_repaired() }
 pub fn Stop.is_waiting(self) -> Bool { @is_open() and @slot is none }
 pub fn Stop.can_be_held_up(self) -> Bool { @is_open() and @slot is not none }
 
-// A hold-up belongs to the run where it was given.
-pub fn Stop.move_to(edit self, slot: Slot?) {
-  if slot != @slot { @held_minutes = 0 }
+// A hold-up and a not-before time belong to the run where they were given.
+pub fn Stop.move_to(edit self, slot: Slot?, not_before: RunMinute = 0) {
+  if slot != @slot { (@held_minutes, @not_before) = (0, not_before) }
   @slot = slot
 }
 

@@ -80,6 +80,7 @@ view Step(visit: Visit, number: Int) {
     <div>
       <h3>"{number}. {stop.job().map(job => job.place().title()) else words.stop_name(stop)}"</h3>
       <p class="instruction">{instruction(visit)}</p>
+      if words.not_before(visit) is some(text) { <p class="caution">{text}</p> }
       <Cautions visit={visit}/>
     </div>
     if stop.is_repair() {

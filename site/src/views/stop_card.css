@@ -26,7 +26,7 @@ button.title:hover { text-decoration: underline; }
 }
 
 p { margin: 0; color: var(--muted-foreground); font-size: 0.8125rem; }
-b, .due, .held { color: var(--foreground); font-weight: 600; }
+b, .due, .held, .not-before { color: var(--foreground); font-weight: 600; }
 .late { color: var(--flag); font-weight: 600; }
 
 .flag {

@@ -75,6 +75,7 @@ view JobFacts(job: Job, card: Card) {
 
 view VisitFacts(visit: Visit) {
   <p class="timing"><b>{words.times(visit)}</b> " · {words.kg(visit.departure.load.kg)} left"</p>
+  if words.not_before(visit) is some(text) { <p class="not-before">{text}</p> }
   if visit.stop.held_minutes > 0 { <p class="held">{words.held_up(visit.stop)}</p> }
   if visit.stop.work is :refill(kind) { <p class="cooling">{words.cooling(kind, visit)}</p> }
   for flag in words.flags(visit) {

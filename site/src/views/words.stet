@@ -41,6 +41,11 @@ pub fn times(visit: Visit) -> Text { "{clock(visit.starts)}–{clock(visit.ends(
 
 pub fn held_up(stop: Stop) -> Text { "Held up {stop.held_minutes} min" }
 
+// A stop's not-before time is given only if the crew has to wait for it.
+pub fn not_before(visit: Visit) -> Text? {
+  if visit.idle_minutes() > 0 { "Not before {clock(visit.sets_out())}" } else { none }
+}
+
 pub fn day_name(day: Date, today: Date) -> Text {
   match time.days_between(today, day) {
     -1 => "yesterday"
