@@ -9,7 +9,8 @@ A dispatch sheet that puts reported potholes into crews' runs, and checks the as
 
 ## Limits
 
-- A shift that's under way is timed from its start, and from the hold-ups that have been typed in.
+- A shift that's under way is timed from its start, from the hold-ups that have been typed in, and from when the planner added its stops.
+- A stop that you place by hand takes no account of the clock, so it can be timed in hours that have gone, and count as planned in time. That goes for dragging, Give to, Put off by a day, and refills, offered ones included.
 - A refill offer weighs flags, and not promised dates.
 - Past runs are estimated from today's crews and city, and shown as off by today's weekdays.
 - A run that's over is taken to stay over, so setting the clock back can reopen one on a day off.
@@ -43,6 +44,8 @@ The last 100 edits can be undone, with the button or Ctrl+Z, until you reload or
 - **Nothing can be added to a run on a day off,** by hand or by the planner, and no unmade repair is ever in one unless it's over. Put off by a day goes to the crew's next working day.
 - **When a day becomes a day off,** its run's unmade repairs go back to waiting, and the page says how many. Its refills go, except those ahead of a ticked-off repair. Ticked-off repairs stay, and go back to waiting if they're unticked. A run that's over is left alone, so a repair that's unticked there stays, and the page asks about it. If a longer shift means that such a run is no longer over, it's emptied then.
 - **Filling the runs only adds to them,** and never to a run that's over, on a crew's day off, or on a day that has gone. It leaves a run with no flag or else as it was, and never makes another repair late. It may add a repair that clears another's flag. A flag on a ticked-off repair doesn't count, though the repair still takes its time and mix. Each repair goes where it meets its own date, if it can, and then where it adds the least time.
+- **The planner uses no time that has gone.** When Fill the runs or Slot in adds a repair or a refill to a shift that's under way, the crew sets out for it no sooner than the minute when it was added. Until then it waits where it is, and its mix cools. That wait isn't driving, and doesn't count when places are compared. A stop that it delays says "Not before 11:00" on its card and the job sheet. That time is saved, kept and dropped as a hold-up is, and older saved sheets have none.
+- **Neither of those buttons puts anything ahead of a stop that the crew has set out for,** by the plan, before now. So if such a stop is flagged and isn't ticked off, its run takes no more from them.
 - **Plan the week** covers today and the next six days, and leaves alone any run whose shift has begun. It only adds, flags no stop, and breaks no promise that was planned in time, before it or by its own first round. It takes the waiting repairs in three rounds, each by earliest promise and then lowest report number. Within a day, it chooses as Fill the runs does. It then says how many it planned in time, how many late, and how many still wait.
   1. Those due within the week. Each goes on the earliest day where it's planned in time, if there is one.
   2. Those overdue, or left by round 1. Each goes on the earliest day with room.
@@ -82,7 +85,7 @@ The left column is proved for every input, though the proofs don't rule out a cr
 | **The week.** Plan the week adds to runs as safely as Fill the runs does. It changes no run that has begun, is on a day off or is outside the week. Whatever was planned in time, before it or by its first round, still is. Clear the week sends unmade repairs back to waiting and drops the refills, in just the week's runs that haven't begun. Neither changes a ticked-off repair. | That it plans anything, the order of the rounds, and the choice of the earliest day. That a ticked-off repair gains no flag. The counts that both buttons give. |
 | **Promises.** Each job is listed once, with the earliest date first. It's missed, still to plan, planned in time or repaired exactly as the rules above say. None is planned in time in a run whose shift has ended. One that's overdue and not ticked off is always missed. Ticking off closes no other repair, and none in a later day's run. It can close one in today's run before the shift begins. | Reading the date and the time from the clock. The reason that's given for a miss. That ticking off closes the repair, and on which date. |
 
-A saved sheet is checked as it's read, and is refused if two stops, reports or crews share a number, if a crew has no weekday, or if a hold-up is out of range or on anything but a repair in a run.
+A saved sheet is checked as it's read, and is refused if two stops, reports or crews share a number, if a crew has no weekday, if a hold-up is out of range or on anything but a repair in a run, or if a not-before time is out of range or on a stop that's in no run.
 
 ## Stet's parts
 

@@ -1,5 +1,5 @@
-import test_tabs { css, open_tab }
-import ./pages { busy_day, go_to, open_sheet }
+import test_tabs { css, open_blank_tab, open_tab }
+import ./pages { busy_day, dawn, go_to, open_sheet }
 
 with test_tabs
 
@@ -10,7 +10,9 @@ test "a first visit shows the example, with trouble in each run" {
 }
 
 test "filling the runs is one step, to undo and redo" {
-  tab = open_tab("/")
+  tab = open_blank_tab()
+  tab.set_time_zone(dawn)
+  tab.visit("/")
   tab.click("Fill the runs")
   expect tab.is_visible("Slotted in 9 repairs, with 0 still waiting.")
   tab.press("ctrl+z")

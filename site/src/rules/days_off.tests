@@ -178,3 +178,30 @@ test "whatever is done and whenever, a hold-up lasts just while its repair stays
     }
   }
 }
+
+test "whatever is done and whenever, a not-before time lasts just while its stop stays in its run" (
+  drawn: DrawnWeek,
+  steps: Steps,
+) {
+  set_time_limit(120s)
+  var sheet = drawn.week(), now = drawn.now()
+  for crew in 1..=3 {
+    stop = sheet.waiting().first() else break
+    sheet.move_stop(stop.id, Slot { crew, day: march(crew) }, not_before: 450)
+  }
+
+  for step in steps {
+    before = copy sheet
+    take_step(edit sheet, edit now, step)
+    for stop in sheet.stops {
+      was = before.stops.first_where(other => other.id == stop.id and other.slot == stop.slot)
+      given = if step is :fill_day(_) and stop.slot is some(slot) and sheet.has_begun(slot, now) {
+        now.minute_of(slot.day)
+      } else {
+        0
+      }
+
+      expect stop.not_before == (was.map(one => Int(one.not_before)) else given)
+    }
+  }
+}

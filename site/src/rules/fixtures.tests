@@ -13,6 +13,9 @@ pub fn corner(code: Str) -> Corner { Corner.parse(code) else panic("that's on th
 
 pub fn march(day: Int) -> Date { Date.of(2027, 3, day) else panic("that's a day in March") }
 
+// It's 06:00, an hour before Ana sets out.
+pub fn early(day: Int) -> Now { Now { day: march(day), minute: 360 } }
+
 pub fn noon(day: Int) -> Now { Now { day: march(day), minute: 720 } }
 
 // The hole is a meter across, so each centimeter of depth takes 24 kg and 3 minutes. At the usual

@@ -13,6 +13,11 @@ pub type RunMinute = Int where 0 <= it < 2 * minutes_per_day
 // The date and the time on the dispatcher's clock.
 pub data Now { day: Date, minute: MinuteOfDay }
 
+// The time as a run on this day counts it.
+pub fn Now.minute_of(self, day: Date) -> Int {
+  time.days_between(day, @day) * minutes_per_day + @minute
+}
+
 // The same hours of every day, up to but not including `to`. They cross midnight if `to` is the
 // smaller, and are the whole day if the two are equal.
 pub data Hours is Json { from: MinuteOfDay, to: MinuteOfDay }

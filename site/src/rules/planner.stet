@@ -1,7 +1,7 @@
 // Slots waiting repairs into a day's runs, one at a time. Its plans may not be the shortest.
 import time { Date }
 import ./city { City }
-import ./hours { Now }
+import ./hours { Now, RunMinute }
 import ./past_spec { spares_the_past }
 import ./planner_spec {
   adds_to, changes_one_run, ends_late, is_plan_for, is_within, keeps_dates, only_fills,
@@ -16,18 +16,25 @@ import ./stops { Slot, Stop }
 import ./trucks { Refill }
 
 // `run` is how the day would go with a repair inserted at `index`, and then any refill at its own.
-pub data Plan { index: Size, waits_for_lane: Bool, refill: (Size, Refill)? = none, run: Run }
+// The crew sets out for neither of them sooner than `not_before`.
+pub data Plan {
+  index: Size,
+  waits_for_lane: Bool,
+  not_before: RunMinute,
+  refill: (Size, Refill)? = none,
+  run: Run,
+}
 
 // Plans are compared by whether the repair would miss its date, and then by the minutes that it
-// adds.
+// adds. A crew that has been idle until now is no worse a choice for that.
 fn Plan.cost(self, before: Run, stop: Stop, day: Date) -> (Bool, Int) {
   misses = @run.visits.any(visit => visit.stop.id == stop.id and is_late(visit, day))
-  (misses, @run.returns - before.returns)
+  (misses, @run.busy_minutes() - before.busy_minutes())
 }
 
 // Adds this repair to the run where it costs the least, along with a refill or a wait if it needs
 // one. It's none unless the whole run is then free of flags, apart from its ticked-off repairs.
-pub fn with_repair(run: Run, stop: Stop, day: Date, city: City) -> Plan? {
+pub fn with_repair(run: Run, stop: Stop, not_before: RunMinute, day: Date, city: City) -> Plan? {
   claim if result is some(plan) {
     every visit in plan.run.visits { visit.stop.is_repaired() or not visit.is_flagged() }
   }
@@ -37,7 +44,8 @@ pub fn with_repair(run: Run, stop: Stop, day: Date, city: City) -> Plan? {
   }
 
   var best: Plan? = none
-  for plain in insertions(run, stop, city).sorted_by(plan => plan.cost(run, stop, day)) {
+  for plain in insertions(run, stop, not_before, city)
+      .sorted_by(plan => plan.cost(run, stop, day)) {
     // A refill only adds time, so it can't shorten the day, or lower the cost of any of the rest.
     if plain.run.returns > run.crew.shift.end() { continue }
     if best is some(found) and found.cost(run, stop, day) <= plain.cost(run, stop, day) { break }
@@ -46,7 +54,7 @@ pub fn with_repair(run: Run, stop: Stop, day: Date, city: City) -> Plan? {
 
     // A refill can delay the repair into its road's hours.
     if not plain.waits_for_lane and plans.any(plan => plan.is_blocked(stop)) {
-      plans += with_refills(insertion(run, stop, plain.index, true, city), city)
+      plans += with_refills(insertion(run, stop, plain.index, true, not_before, city), city)
     }
 
     for tried in plans {
@@ -80,30 +88,39 @@ fn with_refills(plain: Plan, city: City) -> List<Plan> {
     }
   }
 
-  [plain] + all_fits(plain.run, city)
+  [plain] + all_fits(plain.run, plain.not_before, city)
     .map(fit => Plan { ..plain, refill: (fit.index, fit.kind), run: fit.run })
 }
 
 // The run with the repair at each place in turn.
-fn insertions(run: Run, stop: Stop, city: City) -> List<Plan> {
+fn insertions(run: Run, stop: Stop, not_before: RunMinute, city: City) -> List<Plan> {
   claim every plan in result { plan.refill is none and is_plan_for(plan, run, stop, city) }
 
   var plans = List<Plan>()
-  for index in run.stops_behind()..=run.visits.size {
-    plan = insertion(run, stop, index, false, city)
-    plans.push(if plan.is_blocked(stop) { insertion(run, stop, index, true, city) } else { plan })
+  for index in run.stops_behind(minute: not_before)..=run.visits.size {
+    plan = insertion(run, stop, index, false, not_before, city)
+    plans.push(
+      if plan.is_blocked(stop) { insertion(run, stop, index, true, not_before, city) } else { plan }
+    )
   }
 
   plans
 }
 
-fn insertion(run: Run, stop: Stop, index: Size, waits_for_lane: Bool, city: City) -> Plan {
+fn insertion(
+  run: Run,
+  stop: Stop,
+  index: Size,
+  waits_for_lane: Bool,
+  not_before: RunMinute,
+  city: City,
+) -> Plan {
   claim result.refill is none
-  claim if index >= run.stops_behind() { is_plan_for(result, run, stop, city) }
+  claim if index >= run.stops_behind(minute: not_before) { is_plan_for(result, run, stop, city) }
 
   var stops = run.stops()
-  stops.insert(index, Stop { ..stop, waits_for_lane })
-  Plan { index, waits_for_lane, run: estimate(stops, run.crew, city) }
+  stops.insert(index, Stop { ..stop, waits_for_lane, not_before })
+  Plan { index, waits_for_lane, not_before, run: estimate(stops, run.crew, city) }
 }
 
 // On a night shift, a delay can push another repair past midnight, and so past its date.
@@ -170,8 +187,10 @@ fn best_plan(runs: [Run], stop: Stop, day: Date, sheet: Sheet, now: Now, terms: 
   offers = runs.filter_map(run => {
     slot = Slot { crew: run.crew.id, day }
     if sheet.is_off(slot) or sheet.is_over(slot, now) { return none }
-    if terms.spares_begun_runs and sheet.has_begun(slot, now) { return none }
-    plan = try with_repair(run, stop, day, sheet.city)
+    is_under_way = sheet.has_begun(slot, now)
+    if terms.spares_begun_runs and is_under_way { return none }
+    not_before = if is_under_way { now.minute_of(day) } else { 0 }
+    plan = try with_repair(run, stop, not_before, day, sheet.city)
     (plan.cost(run, stop, day), plan)
   })
 
@@ -187,15 +206,26 @@ fn adopt(edit sheet: Sheet, stop: Stop, plan: Plan, slot: Slot) {
   claim has_same_work(in_run(sheet.stops, slot), stops_of(plan.run))
   claim is_within(in_run(old sheet.stops, slot), in_run(sheet.stops, slot))
   claim changes_one_run(old sheet, sheet, slot)
-  claim sheet.stops.has(Stop { ..stop, slot, waits_for_lane: plan.waits_for_lane })
+  claim sheet.stops.has(Stop {
+    ..stop,
+    slot,
+    waits_for_lane: plan.waits_for_lane,
+    not_before: plan.not_before,
+  })
 
   spec was = in_run(sheet.stops, slot)
-  spec added = Stop { ..stop, slot, waits_for_lane: plan.waits_for_lane }
+  spec added = Stop {
+    ..stop,
+    slot,
+    waits_for_lane: plan.waits_for_lane,
+    not_before: plan.not_before,
+  }
+
   add_repair(edit sheet, stop, plan, slot)
   proof planner_spec.within_inserted(was, plan.index, added)
   if plan.refill is some((index, kind)) {
     spec plain = in_run(sheet.stops, slot)
-    sheet.add_refill(kind, slot, before: id_at(sheet, slot, index))
+    sheet.add_refill(kind, slot, before: id_at(sheet, slot, index), not_before: plan.not_before)
     spec now = in_run(sheet.stops, slot)
     prove now == inserted(plain, index, now[index])
     proof planner_spec.within_inserted(plain, index, now[index])
@@ -207,7 +237,13 @@ fn add_repair(edit sheet: Sheet, stop: Stop, plan: Plan, slot: Slot) {
   proved require sheet.stops.has(stop) and stop.is_waiting()
   proved require not sheet.is_off(slot)
   proved require plan.index <= in_run(sheet.stops, slot).size
-  spec added = Stop { ..stop, slot, waits_for_lane: plan.waits_for_lane }
+  spec added = Stop {
+    ..stop,
+    slot,
+    waits_for_lane: plan.waits_for_lane,
+    not_before: plan.not_before,
+  }
+
   claim in_run(sheet.stops, slot) == inserted(in_run(old sheet.stops, slot), plan.index, added)
   claim changes_one_run(old sheet, sheet, slot) and sheet.stops.has(added)
 
@@ -215,7 +251,12 @@ fn add_repair(edit sheet: Sheet, stop: Stop, plan: Plan, slot: Slot) {
   prove sheet.stops.has(Stop { ..stop, waits_for_lane: plan.waits_for_lane })
 
   proof sheet_spec.run_without(sheet.stops, stop.id, slot)
-  sheet.move_stop(stop.id, slot, before: id_at(sheet, slot, plan.index))
+  sheet.move_stop(
+    stop.id,
+    slot,
+    before: id_at(sheet, slot, plan.index),
+    not_before: plan.not_before,
+  )
 }
 
 fn id_at(sheet: Sheet, slot: Slot, index: Size) -> Int? {

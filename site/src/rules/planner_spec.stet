@@ -19,10 +19,12 @@ pub spec fn is_plan_for(plan: Plan, run: Run, stop: Stop, city: City) -> Bool {
 }
 
 pub spec fn adds_to(plan: Plan, was: [Stop], stop: Stop) -> Bool {
-  plain = inserted(was, plan.index, Stop { ..stop, waits_for_lane: plan.waits_for_lane })
+  (waits_for_lane, not_before) = (plan.waits_for_lane, plan.not_before)
+  plain = inserted(was, plan.index, Stop { ..stop, waits_for_lane, not_before })
   is_ahead_of_no_work(was, plan.index) and match plan.refill {
     some((index, kind)) => is_ahead_of_no_work(plain, index)
-      and stops_of(plan.run) == inserted(plain, index, Stop { id: 0, work: :refill(kind) })
+      and stops_of(plan.run)
+        == inserted(plain, index, Stop { id: 0, work: :refill(kind), not_before })
     none => stops_of(plan.run) == plain
   }
 }

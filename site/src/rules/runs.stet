@@ -2,7 +2,7 @@
 import time { Date }
 import ./city { City }
 import ./grid { Corner }
-import ./hours { days_after, minutes_per_day }
+import ./hours { RunMinute, days_after, minutes_per_day }
 import ./jobs { Job }
 import ./lanes { KeepOpen, broken_rule, first_clear_start }
 import ./run_spec
@@ -66,16 +66,17 @@ pub fn Run.drive_minutes(self) -> Int {
   @busy_minutes() - @visits.sum(visit => visit.ends() - visit.arrival.time)
 }
 
-// How many stops the crew has left behind it. Nothing can be added among those.
-pub fn Run.stops_behind(self) -> Size {
-  claim result <= @visits.size and (result == 0 or @visits[result - 1].stop.is_repaired())
-  claim every i in result..@visits.size { not @visits[i].stop.is_repaired() }
+fn Visit.is_behind(self, minute: Int) -> Bool { @stop.is_repaired() or @sets_out() < minute }
 
-  if @visits.find_last_where(visit => visit.stop.is_repaired()) is some(last) {
-    last + 1
-  } else {
-    0
+// How many stops the crew has left behind it, going by what's ticked off and what it has set out
+// for before this minute. Nothing can be added among those.
+pub fn Run.stops_behind(self, minute: RunMinute = 0) -> Size {
+  claim result <= @visits.size and (result == 0 or @visits[result - 1].is_behind(minute))
+  claim every i in result..@visits.size {
+    not @visits[i].stop.is_repaired() and @visits[i].sets_out() >= minute
   }
+
+  if @visits.find_last_where(visit => visit.is_behind(minute)) is some(last) { last + 1 } else { 0 }
 }
 
 // The stop where the mix would run out or get too cold. One that's been ticked off evidently

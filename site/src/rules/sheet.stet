@@ -129,14 +129,14 @@ pub fn Sheet.is_over(self, slot: Slot, now: Now) -> Bool {
   claim result == sheet_spec.is_over(slot, @crews, now)
 
   ends = @crew(slot.crew)?.shift.end() else minutes_per_day
-  time.days_between(slot.day, now.day) * minutes_per_day + now.minute >= ends
+  now.minute_of(slot.day) >= ends
 }
 
 pub fn Sheet.has_begun(self, slot: Slot, now: Now) -> Bool {
   claim result == sheet_spec.has_begun(slot, @crews, now)
 
   begins = @crew(slot.crew)?.shift.from else 0
-  time.days_between(slot.day, now.day) * minutes_per_day + now.minute >= begins
+  now.minute_of(slot.day) >= begins
 }
 
 pub fn Sheet.is_off(self, slot: Slot) -> Bool {

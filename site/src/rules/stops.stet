@@ -52,4 +52,6 @@ pub fn Stop.kg(self) -> Int {
 }
 
 // A refill that's only being tried out has no id yet. A sheet's ids begin at 1.
-pub fn Stop.proposed_refill(kind: Refill) -> Stop { Stop { id: 0, work: :refill(kind) } }
+pub fn Stop.proposed_refill(kind: Refill, not_before: RunMinute) -> Stop {
+  Stop { id: 0, work: :refill(kind), not_before }
+}

@@ -1,5 +1,5 @@
 import test_tabs { BrowserTab, css, wait }
-import ../pages { busy_day, evening, friday, go_to, open_sheet, saturday, tuesday }
+import ../pages { busy_day, dawn, evening, friday, go_to, open_sheet, saturday, tuesday }
 import ../rules/calendar { Calendar }
 import ../rules/fixtures { ana, ana_on, report, sheet_of, weekday_sheet }
 import ../rules/grid { Corner }
@@ -17,7 +17,7 @@ test "six crews' runs are filled from a backlog of 400, with no flag" with test_
   }))
 
   for _ in 0..5 { sheet.add_crew(Crew { ..ana, capacity_kg: 1000 }) }
-  tab = open_sheet(sheet)
+  tab = open_sheet(sheet, zone: dawn)
   tab.click("Fill the runs")
   expect tab.count(css(".run .stop")) > 60 and tab.count(css(".flag")) == 0
   expect tab.count(css(".facts")) == 400
@@ -96,7 +96,7 @@ fn flagged_morning(open_until: Int) -> Sheet {
 }
 
 test "a flag on a repair that's been ticked off doesn't close its run" with test_tabs {
-  tab = open_sheet(flagged_morning(450))
+  tab = open_sheet(flagged_morning(450), zone: dawn)
   go_to(tab, "Job sheets")
   tab.click("Repaired #1 Alder St at 2nd Ave")
   go_to(tab, "Dispatch")
@@ -108,7 +108,7 @@ test "a flag on a repair that's been ticked off doesn't close its run" with test
 test "a flag on an unmade repair closes its run, unless the new repair clears it" with test_tabs {
   // With B2 ahead of it, A2 starts at 07:48.
   (open_until, times) = each((469, "07:02–07:44"), (450, "07:04–07:46 07:48–08:30"))
-  tab = open_sheet(flagged_morning(open_until))
+  tab = open_sheet(flagged_morning(open_until), zone: dawn)
   tab.click("Fill the runs")
   expect tab.texts(css(".timing b")).join(" ") == times
 }

@@ -1,5 +1,5 @@
 import test_tabs { css, wait }
-import ../pages { afternoon, bos_tuesday, busy_day, go_to, late_evening, open_sheet }
+import ../pages { afternoon, bos_tuesday, busy_day, dawn, go_to, late_evening, open_sheet }
 import ../rules/fixtures {
   ana, ana_on, friday_night_bo, march, report, sheet_of, thursday_cy, weekday_sheet,
 }
@@ -142,7 +142,7 @@ test "a hole whose road is never free for long enough is a missed promise at onc
 test "a hole whose road is free for just long enough is still to plan, and fits" {
   var sheet = sheet_of([report(1, at: "A2", due: 5)])
   sheet.city.keep_open.push(alder_free_until(522))
-  tab = open_sheet(sheet)
+  tab = open_sheet(sheet, zone: dawn)
   go_to(tab, "Promises")
   expect tab.texts(css(".open .plan")) == ["Not in a run"]
   go_to(tab, "Dispatch")
