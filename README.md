@@ -66,7 +66,7 @@ The left column is proved for every input, though the proofs don't rule out a cr
 
 - **All that the page shows and does is only tested.** That includes passing the right crew, day, time and stop to these rules, splitting the promises into lists, dragging, saving, reloading and printing.
 - **Undo and Load the example are only tested.** They replace the whole sheet, so "no edit" below leaves them out.
-- **Times are the plan's, counted from the start of the shift.** Nothing proves that a crew still has time for its run. A repair that's slotted in at 14:45 can be timed at 07:18, and count as planned in time.
+- **Times are the plan's.** Nothing proves that a crew keeps to them, or that it still has time for a stop that's placed by hand. A repair that's dragged in at 14:45 can be timed at 07:18, and count as planned in time.
 
 | Proved | Only tested |
 |-|-|
@@ -76,12 +76,13 @@ The left column is proved for every input, though the proofs don't rule out a cr
 | **Imports.** Every row that's imported is remembered, and no edit but Clear all reports forgets one. An import adds at most as many reports as it has new rows, so importing the same rows again adds nothing. | Reading and writing CSV, and naming the ignored columns. That each new row is added, and that one which the sheet has is skipped. |
 | **Runs.** A run holds just its crew's stops for its day, in order. A repair or a refill lands where it's put, and the rest keep their order. A ticked-off repair can't be moved out of its run. Removing a crew leaves no unmade repair with it, and leaves other crews' runs alone. | Changing the city or a refill's kind. |
 | **Days off.** A switched date wins over the weekdays, and switching one changes no other. The next working day is the first that's worked. Nothing can be added to a run on a day off. No edit leaves an unmade repair in such a run unless it's over, and that stays true as time passes. When a day becomes a day off, just those repairs go back to waiting, and their count is right. Working days' runs, runs that are over and ticked-off repairs stay as they were. | Which refills stay on a day off. That a repair which is unticked there ends up waiting, and not in another run. That Put off by a day uses the next working day. That older sheets work all seven days. |
-| **Times.** Each arrival, start and end, and the return to the plant, is exactly what the driving, work, waits, hold-ups and loading add up to. A wait for the lane is the shortest after which the repair fits without its hold-up. A stop is flagged as past the shift exactly when the crew couldn't be back from it in time, so a run with no flag ends within its shift. | The totals at the top of a run. |
+| **Times.** Each arrival, start and end, and the return to the plant, is exactly what the driving, work, waits, hold-ups, not-before times and loading add up to. A wait for the lane is the shortest after which the repair fits without its hold-up. A stop is flagged as past the shift exactly when the crew couldn't be back from it in time, so a run with no flag ends within its shift. | The totals at the top of a run. |
 | **Hold-ups.** Only an unmade repair in a run can be given one. Setting it changes no repair's asphalt or promised date, no earlier stop's times, and no other run's times. The repair starts just when it would with no hold-up, and ends that much later. Other edits keep a hold-up while its repair stays in that run, and drop it when the repair leaves. | Reading and refusing what's typed. That the minutes aren't counted as driving. That older sheets have none. |
+| **Not-before times.** A stop gets one only as it joins a run. Every edit keeps it while the stop stays in that run, and drops it when the stop leaves. | That only the planner gives one. That the wait isn't counted as driving, or when places are compared. That older sheets have none. |
 | **Mix.** A repair is flagged as short exactly when it and the others since the last refill call for more than a truckload. It's flagged as cold exactly when it ends too long after the last fresh load. | |
 | **Lanes.** A repair has a lane flag exactly when one of its minutes falls while one of its roads must stay open, across midnight too. The flag names hours that it breaks. | |
 | **Refills.** An offer is for the first unmade repair in a run that's short or cold. It adds one refill, never ahead of ticked-off work, after which no unmade repair up to and including that one is short or cold. There's an offer whenever one refill would do that. It may still flag other stops, or make them miss their dates. | The count of stops that it would give a new flag, and that no other refill flags fewer. How ties are settled. |
-| **Fill the runs, and Slot in.** A repair is added with at most one refill, and neither goes ahead of ticked-off work. A run that's added to keeps its stops in order, has no flag except on ticked-off repairs, and meets every date that it met before. The flags and dates hold because each plan is checked on every call, and dropped if it fails. Other days are left alone, and so is any run that's over or on a day off. | That it finds a place when there is one, and one that meets the repair's date if it can. That it never fills a day that has gone, and takes the earliest promise first. Its count, and its messages. |
+| **Fill the runs, and Slot in.** A repair is added with at most one refill, and neither goes ahead of ticked-off work. The crew sets out for neither before now, and each stop that it has set out for keeps its place and its times. A run that's added to keeps its stops in order, has no flag except on ticked-off repairs, and meets every date that it met before. The flags and dates hold because each plan is checked on every call, and dropped if it fails. Other days are left alone, and so is any run that's over or on a day off. | That it finds a place when there is one, and one that meets the repair's date if it can. That it never fills a day that has gone, and takes the earliest promise first. Its count, and its messages. |
 | **The week.** Plan the week adds to runs as safely as Fill the runs does. It changes no run that has begun, is on a day off or is outside the week. Whatever was planned in time, before it or by its first round, still is. Clear the week sends unmade repairs back to waiting and drops the refills, in just the week's runs that haven't begun. Neither changes a ticked-off repair. | That it plans anything, the order of the rounds, and the choice of the earliest day. That a ticked-off repair gains no flag. The counts that both buttons give. |
 | **Promises.** Each job is listed once, with the earliest date first. It's missed, still to plan, planned in time or repaired exactly as the rules above say. None is planned in time in a run whose shift has ended. One that's overdue and not ticked off is always missed. Ticking off closes no other repair, and none in a later day's run. It can close one in today's run before the shift begins. | Reading the date and the time from the clock. The reason that's given for a miss. That ticking off closes the repair, and on which date. |
 

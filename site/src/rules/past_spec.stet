@@ -3,9 +3,12 @@
 import time { Date }
 import ./city { City }
 import ./hours { Now, minutes_per_day }
-import ./run_spec { driving, truck_before }
+import ./planner_spec { changes_one_run }
+import ./run_spec { driving, has_same_work, is_estimate, stops_of, truck_before }
 import ./runs { Run }
 import ./sheet { Sheet }
+import ./sheet_spec { in_run, inserted }
+import ./stops { Slot, Stop }
 
 // When the crew has to set out for its stop `i`, to arrive when the plan says that it does.
 spec fn sets_out(run: Run, i: Int, city: City) -> Int {
@@ -29,15 +32,124 @@ spec fn keeps_past(run: Run, other: Run, minute: Int, city: City) -> Bool {
 
 // No stop that the crew has set out for is moved, and it has set out for no new one.
 pub spec fn has_same_past(was: Run, now: Run, minute: Int, city: City) -> Bool {
+  opaque
+
   keeps_past(was, now, minute, city) and keeps_past(now, was, minute, city)
+}
+
+pub spec fn minute_of(day: Date, now: Now) -> Int {
+  (now.day.day_number() - day.day_number()) * minutes_per_day + now.minute
 }
 
 // Up to now, each crew's day is just what it was.
 pub spec fn spares_the_past(before: Sheet, after: Sheet, day: Date, now: Now) -> Bool {
-  minute = (now.day.day_number() - day.day_number()) * minutes_per_day + now.minute
+  minute = minute_of(day, now)
   every crew in before.crews {
     if before.run(crew, day) returns was {
       if after.run(crew, day) returns filled { has_same_past(was, filled, minute, before.city) }
     }
   }
+}
+
+pub proof fn pasts_add_up(first: Run, second: Run, third: Run, minute: Int, city: City) {
+  require has_same_past(first, second, minute, city) and has_same_past(second, third, minute, city)
+  claim has_same_past(first, third, minute, city)
+}
+
+// A crew sets out when its visits say, in their order, and never before its shift.
+proof fn sets_out_in_order(run: Run, count: Int, city: City) {
+  require is_estimate(run, city) and 0 <= count <= run.visits.size
+  claim every i in 0..count {
+    sets_out(run, i, city) == run.visits[i].sets_out()
+      and run.crew.shift.from <= run.visits[i].sets_out() <= run.visits[i].ends()
+  }
+
+  claim every later in 0..count {
+    every i in 0..later { run.visits[i].sets_out() <= run.visits[later].sets_out() }
+  }
+
+  if count > 0 { sets_out_in_order(run, count - 1, city) }
+}
+
+proof fn has_no_past_yet(was: Run, now: Run, minute: Int, city: City) {
+  require is_estimate(was, city) and is_estimate(now, city) and was.crew == now.crew
+  require minute <= was.crew.shift.from
+  claim has_same_past(was, now, minute, city)
+
+  sets_out_in_order(was, was.visits.size, city)
+  sets_out_in_order(now, now.visits.size, city)
+}
+
+proof fn same_work_has_same_past(was: Run, now: Run, minute: Int, city: City) {
+  require is_estimate(was, city) and is_estimate(now, city) and was.crew == now.crew
+  require has_same_work(stops_of(was), stops_of(now))
+  claim has_same_past(was, now, minute, city)
+
+  run_spec.same_work_goes_alike(was, now, city, was.visits.size)
+  sets_out_in_order(was, was.visits.size, city)
+  sets_out_in_order(now, now.visits.size, city)
+}
+
+// The stops ahead of a new one are timed as they were. It and the rest are all from its time on.
+pub proof fn insertion_keeps_past(was: Run, now: Run, index: Int, stop: Stop, city: City) {
+  require is_estimate(was, city) and is_estimate(now, city) and was.crew == now.crew
+  require 0 <= index <= was.visits.size and stops_of(now) == inserted(stops_of(was), index, stop)
+  require every i in index..was.visits.size { was.visits[i].sets_out() >= stop.not_before }
+  claim has_same_past(was, now, stop.not_before, city)
+
+  run_spec.same_work_goes_alike(was, now, city, index)
+  sets_out_in_order(was, was.visits.size, city)
+  sets_out_in_order(now, now.visits.size, city)
+  prove now.visits[index].stop == stop
+}
+
+// What was checked on one crew's plan holds for the sheet that takes it on.
+pub proof fn spared_as_checked(
+  before: Sheet,
+  after: Sheet,
+  known: Run,
+  checked: Run,
+  day: Date,
+  now: Now,
+) {
+  spec slot = Slot { crew: known.crew.id, day }
+  spec minute = minute_of(day, now)
+
+  require changes_one_run(before, after, slot)
+    and before.crews.has(known.crew)
+    and checked.crew == known.crew
+  require is_estimate(known, before.city) and stops_of(known) == in_run(before.stops, slot)
+  require is_estimate(checked, before.city)
+    and has_same_work(in_run(after.stops, slot), stops_of(checked))
+  require minute <= known.crew.shift.from or has_same_past(known, checked, minute, before.city)
+
+  claim spares_the_past(before, after, day, now)
+
+  prove every crew in before.crews {
+    if before.run(crew, day) returns was {
+      if after.run(crew, day) returns filled { has_same_past(was, filled, minute, before.city) }
+    }
+  } by {
+    if before.run(crew, day) returns was {
+      if after.run(crew, day) returns filled {
+        if crew != known.crew {
+          same_work_has_same_past(was, filled, minute, before.city)
+        } else if minute <= crew.shift.from {
+          has_no_past_yet(was, filled, minute, before.city)
+        } else {
+          same_work_has_same_past(was, known, minute, before.city)
+          same_work_has_same_past(checked, filled, minute, before.city)
+          pasts_add_up(was, known, checked, minute, before.city)
+          pasts_add_up(was, checked, filled, minute, before.city)
+        }
+      }
+    }
+  }
+}
+
+pub proof fn spares_add_up(first: Sheet, second: Sheet, third: Sheet, day: Date, now: Now) {
+  require second.crews == first.crews and second.city == first.city
+  require every crew in second.crews { second.run(crew, day) returns _ }
+  require spares_the_past(first, second, day, now) and spares_the_past(second, third, day, now)
+  claim spares_the_past(first, third, day, now)
 }

@@ -2,13 +2,13 @@
 import time { Date }
 import ./city { City }
 import ./hours { Now, RunMinute }
-import ./past_spec { spares_the_past }
+import ./past_spec { has_same_past, minute_of, spares_the_past }
 import ./planner_spec {
   adds_to, changes_one_run, ends_late, is_plan_for, is_within, keeps_dates, only_fills,
   spares_begun_runs, spares_closed_runs,
 }
 import ./refills { all_fits }
-import ./run_spec { is_done_or_unflagged, has_same_work, stops_of }
+import ./run_spec { is_done_or_unflagged, has_same_work, is_estimate, stops_of }
 import ./runs { Run, Visit, estimate }
 import ./sheet { Sheet }
 import ./sheet_spec { has_begun, in_run, inserted, is_off, is_over }
@@ -40,7 +40,9 @@ pub fn with_repair(run: Run, stop: Stop, not_before: RunMinute, day: Date, city:
   }
 
   claim if result is some(plan) {
-    is_plan_for(plan, run, stop, city) and keeps_dates(run, plan.run, day)
+    is_plan_for(plan, run, stop, city)
+      and plan.not_before == not_before
+      and keeps_dates(run, plan.run, day)
   }
 
   var best: Plan? = none
@@ -57,7 +59,15 @@ pub fn with_repair(run: Run, stop: Stop, not_before: RunMinute, day: Date, city:
       plans += with_refills(insertion(run, stop, plain.index, true, not_before, city), city)
     }
 
+    prove every plan in plans {
+      is_plan_for(plan, run, stop, city) and plan.not_before == not_before
+    }
+
     for tried in plans {
+      invariant if best is some(plan) {
+        is_plan_for(plan, run, stop, city) and plan.not_before == not_before
+      }
+
       if tried.run.visits.any(visit => visit.is_flagged() and not visit.stop.is_repaired()) {
         continue
       }
@@ -80,6 +90,7 @@ fn Plan.is_blocked(self, stop: Stop) -> Bool {
 
 // The plan as it is, and with each refill that gets it past the stop where its mix gives out.
 fn with_refills(plain: Plan, city: City) -> List<Plan> {
+  claim every plan in result { plan.not_before == plain.not_before }
   claim every run: Run {
     every stop: Stop {
       if plain.refill is none and is_plan_for(plain, run, stop, city) {
@@ -88,13 +99,26 @@ fn with_refills(plain: Plan, city: City) -> List<Plan> {
     }
   }
 
-  [plain] + all_fits(plain.run, plain.not_before, city)
-    .map(fit => Plan { ..plain, refill: (fit.index, fit.kind), run: fit.run })
+  fits = all_fits(plain.run, plain.not_before, city)
+  prove every fit in fits {
+    if is_estimate(plain.run, city) { has_same_past(plain.run, fit.run, plain.not_before, city) }
+  } by {
+    if is_estimate(plain.run, city) {
+      spec refill = Stop.proposed_refill(fit.kind, plain.not_before)
+      past_spec.insertion_keeps_past(plain.run, fit.run, fit.index, refill, city)
+    }
+  }
+
+  [plain] + fits.map(fit => Plan { ..plain, refill: (fit.index, fit.kind), run: fit.run })
 }
 
 // The run with the repair at each place in turn.
 fn insertions(run: Run, stop: Stop, not_before: RunMinute, city: City) -> List<Plan> {
-  claim every plan in result { plan.refill is none and is_plan_for(plan, run, stop, city) }
+  claim every plan in result {
+    plan.refill is none and plan.not_before == not_before and is_plan_for(plan, run, stop, city)
+  }
+
+  claim every plan in result { plan.index >= run.stops_behind(minute: not_before) }
 
   var plans = List<Plan>()
   for index in run.stops_behind(minute: not_before)..=run.visits.size {
@@ -115,12 +139,17 @@ fn insertion(
   not_before: RunMinute,
   city: City,
 ) -> Plan {
-  claim result.refill is none
+  claim result.refill is none and result.index == index and result.not_before == not_before
   claim if index >= run.stops_behind(minute: not_before) { is_plan_for(result, run, stop, city) }
 
   var stops = run.stops()
   stops.insert(index, Stop { ..stop, waits_for_lane, not_before })
-  Plan { index, waits_for_lane, not_before, run: estimate(stops, run.crew, city) }
+  longer = estimate(stops, run.crew, city)
+  proof if is_estimate(run, city) and index >= run.stops_behind(minute: not_before) {
+    past_spec.insertion_keeps_past(run, longer, index, stops[index], city)
+  }
+
+  Plan { index, waits_for_lane, not_before, run: longer }
 }
 
 // On a night shift, a delay can push another repair past midnight, and so past its date.
@@ -154,6 +183,10 @@ pub fn slot_in(edit sheet: Sheet, id: Int, day: Date, now: Now, terms: Terms = T
   claim only_fills(old sheet, sheet, day)
   claim spares_closed_runs(old sheet, sheet, now)
   claim spares_the_past(old sheet, sheet, day, now)
+  claim if result {
+    every crew in sheet.crews { (old sheet).run(crew, day) returns _ }
+  }
+
   claim if terms.spares_begun_runs { spares_begun_runs(old sheet, sheet, now) }
 
   stop = sheet.stop(id) else return false
@@ -167,6 +200,10 @@ pub fn slot_in(edit sheet: Sheet, id: Int, day: Date, now: Now, terms: Terms = T
   spec filled = in_run(sheet.stops, slot)
   proof planner_spec.sound_as_checked(best.run, filled, sheet.city)
   proof planner_spec.in_time_as_checked(runs, best.run, filled, sheet.city, day)
+  proof if (old sheet).run(best.run.crew, day) returns known {
+    past_spec.spared_as_checked(old sheet, sheet, known, best.run, day, now)
+  }
+
   true
 }
 
@@ -182,6 +219,8 @@ fn best_plan(runs: [Run], stop: Stop, day: Date, sheet: Sheet, now: Now, terms: 
     slot = Slot { crew: plan.run.crew.id, day }
     not (is_off(slot, sheet.crews) or is_over(slot, sheet.crews, now))
       and not (terms.spares_begun_runs and has_begun(slot, sheet.crews, now))
+      and plan.not_before
+        == (if has_begun(slot, sheet.crews, now) { minute_of(day, now) } else { 0 })
   }
 
   offers = runs.filter_map(run => {
@@ -284,10 +323,14 @@ pub fn fill_day(edit sheet: Sheet, day: Date, now: Now) -> Int {
   for stop in sheet.waiting() {
     // Each repair only fills the day, and so do any number of them.
     invariant only_fills(old sheet, sheet, day) and spares_closed_runs(old sheet, sheet, now)
+    invariant spares_the_past(old sheet, sheet, day, now)
 
     spec before = sheet
     if slot_in(edit sheet, stop.id, day, now) { count += 1 }
     proof planner_spec.fills_add_up(old sheet, before, sheet, day)
+    proof if not identical(sheet, before) {
+      past_spec.spares_add_up(old sheet, before, sheet, day, now)
+    }
   }
 
   count

@@ -2,6 +2,7 @@
 import time { Date }
 import ./city { City }
 import ./hours { Now, minutes_per_day }
+import ./past_spec { has_same_past }
 import ./planner { Plan }
 import ./run_spec { is_done_or_unflagged, has_no_flag, has_same_work, is_estimate, stops_of }
 import ./runs { Run, Visit }
@@ -13,9 +14,13 @@ import ./stops { Slot, Stop, Work }
 import ./trucks { Crew }
 
 // The plan's run is the estimate of the old stops, in their order, with just the repair and the
-// plan's refill added. Neither goes ahead of work that's been done.
+// plan's refill added. Neither goes ahead of work that's been done, or changes the day up to the
+// plan's own time.
 pub spec fn is_plan_for(plan: Plan, run: Run, stop: Stop, city: City) -> Bool {
-  plan.run.crew == run.crew and is_estimate(plan.run, city) and adds_to(plan, stops_of(run), stop)
+  plan.run.crew == run.crew
+    and is_estimate(plan.run, city)
+    and adds_to(plan, stops_of(run), stop)
+    and (if is_estimate(run, city) { has_same_past(run, plan.run, plan.not_before, city) })
 }
 
 pub spec fn adds_to(plan: Plan, was: [Stop], stop: Stop) -> Bool {

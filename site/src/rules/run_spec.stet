@@ -151,21 +151,23 @@ pub proof fn load_before(visits: [Visit], i: Int, crew: Crew, city: City) {
 }
 
 // Stops may differ in their ids and their slots, and still ask the same of a crew.
+pub spec fn is_same_work(a: Stop, b: Stop) -> Bool {
+  a.work == b.work
+    and a.waits_for_lane == b.waits_for_lane
+    and a.repaired_on == b.repaired_on
+    and a.held_minutes == b.held_minutes
+    and a.not_before == b.not_before
+}
+
 pub spec fn has_same_work(a: [Stop], b: [Stop]) -> Bool {
-  a.size == b.size
-    and (every i in 0..a.size {
-      a[i].work == b[i].work
-        and a[i].waits_for_lane == b[i].waits_for_lane
-        and a[i].repaired_on == b[i].repaired_on
-        and a[i].held_minutes == b[i].held_minutes
-        and a[i].not_before == b[i].not_before
-    })
+  a.size == b.size and (every i in 0..a.size { is_same_work(a[i], b[i]) })
 }
 
 // The spec leaves no choice: the same work has the same times, and is flagged at the same stops.
 pub proof fn same_work_goes_alike(a: Run, b: Run, city: City, count: Int) {
   require is_estimate(a, city) and is_estimate(b, city) and a.crew == b.crew
-  require has_same_work(stops_of(a), stops_of(b)) and 0 <= count <= a.visits.size
+  require 0 <= count <= min(a.visits.size, b.visits.size)
+  require every i in 0..count { is_same_work(a.visits[i].stop, b.visits[i].stop) }
   claim every i in 0..count { goes_alike(a.visits[i], b.visits[i]) }
 
   if count > 0 {
@@ -176,7 +178,10 @@ pub proof fn same_work_goes_alike(a: Run, b: Run, city: City, count: Int) {
 }
 
 pub spec fn goes_alike(a: Visit, b: Visit) -> Bool {
-  a.starts == b.starts and a.departure == b.departure and has_no_flag(a) == has_no_flag(b)
+  a.free_from == b.free_from
+    and a.starts == b.starts
+    and a.departure == b.departure
+    and has_no_flag(a) == has_no_flag(b)
 }
 
 pub proof fn same_stop_goes_alike(truck: Truck, a: Visit, b: Visit, crew: Crew, city: City) {
