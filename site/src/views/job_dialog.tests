@@ -2,6 +2,8 @@ import test_tabs { BrowserTab, css, in_row, wait }
 import ../pages { busy_day, go_to, open_sheet, tuesday }
 import ../rules/fixtures { ana_on, march, report, sheet_of }
 import ../rules/hours { days_after }
+import ../rules/jobs { Report }
+import ../rules/sheet { Sheet }
 import ../rules/stops { Slot }
 
 with test_tabs
@@ -86,4 +88,64 @@ test "a merge leaves a flagged place for a later one, but only if that keeps the
   go_to(tab, "Dispatch")
   tab.click(tuesday)
   expect tab.texts(css(".timing b")).join(" ") == on_tuesday
+}
+
+// Two reports at A2 are one job in Ana's run. The second is the larger, and is due sooner.
+fn merged_job() -> Sheet {
+  var sheet = sheet_of([
+    report(1, at: "A2", due: 12),
+    Report { ..report(2, at: "A2", due: 2), width_cm: 140 },
+  ])
+  sheet.move_stop(1, ana_on(1))
+  sheet.merge_into(1, 2)
+  sheet
+}
+
+fn move_report(tab: BrowserTab, number: Int, position: Str) {
+  tab.click(css(".run .title"))
+  tab.click("Correct #{number}")
+  tab.type("Grid position", position)
+  tab.click("Save")
+  tab.click("Close")
+}
+
+fn run_facts(tab: BrowserTab) -> List<Text> { tab.texts(css(".run .facts, .timing b")) }
+
+fn split_notice(number: Int) -> Text {
+  "#{number} was split off and is waiting, since it’s now too far from the rest of its job."
+}
+
+test "a merged report that's corrected to three blocks away is split off, in one step" {
+  set_time_limit(120s)
+  tab = open_sheet(merged_job())
+  merged = run_facts(tab)
+  expect merged == ["#1 · A2 · 471 kg · due tomorrow · 2 reports", "07:02–08:13"]
+  move_report(tab, 2, "A4")
+  expect run_facts(tab) == merged and not tab.is_visible(split_notice(2))
+  move_report(tab, 2, "A5")
+  expect tab.texts(css(".waiting .facts")) == ["#2 · A5 · 471 kg · due tomorrow"]
+  expect run_facts(tab) == ["#1 · A2 · 240 kg · due Mar 12", "07:02–07:44"]
+  expect tab.is_visible(split_notice(2))
+  tab.click("Undo")
+  expect run_facts(tab) == merged and tab.count(css(".waiting .stop")) == 0
+  tab.click(css(".run .title"))
+  expect tab.has_text(css(".job"), "#2 Alder St at 4th Ave")
+}
+
+test "when a job's first report is corrected to a far corner, the rest stays in the run" {
+  tab = open_sheet(merged_job())
+  move_report(tab, 1, "K12")
+  expect tab.texts(css(".waiting .facts")) == ["#1 · K12 · 240 kg · due Mar 12"]
+  expect run_facts(tab) == ["#2 · A2 · 471 kg · due tomorrow", "07:02–08:13"]
+  expect tab.is_visible(split_notice(1))
+}
+
+test "a report that's corrected away from a ticked-off job isn't repaired" {
+  var sheet = merged_job()
+  sheet.set_repaired(1, march(1))
+  tab = open_sheet(sheet)
+  move_report(tab, 2, "K12")
+  go_to(tab, "Reports")
+  expect tab.texts(css("tbody td:nth-child(3), .plan"))
+    == ["K12", "Not in a run", "A2", "Repaired today"]
 }
