@@ -11,8 +11,9 @@ import ./jobs { Job, Report }
 import ./run_spec { is_estimate, stops_of }
 import ./runs { Run, Visit, estimate }
 import ./sheet_spec {
-  all_but, closes_none, in_run, is_unmade, keeps_finished, keeps_hold_ups, keeps_not_before,
-  keeps_reports, keeps_reports_but, lands_before, respects_days_off, sent_back,
+  all_but, closes_none, in_run, is_far_from_the_rest, is_moved, is_unmade, keeps_finished,
+  keeps_hold_ups, keeps_not_before, keeps_reports, keeps_reports_but, lands_before,
+  respects_days_off, sent_back,
 }
 import ./stops { HeldMinutes, Slot, Stop, Work }
 import ./trucks { Crew, Refill }
@@ -221,6 +222,15 @@ pub fn Sheet.correct_report(edit self, id: Int, report: Report) {
       and (every i, other in was.reports {
         now.reports[i] == (if other.number == report.number { report } else { other })
       })
+  }
+
+  // A hole that's been moved isn't left to be ticked off with others that are all somewhere else.
+  claim if old @job(id) is some(was) and is_moved(report, was) {
+    every stop in @stops {
+      if stop.work is :repair(job) and job.reports.has(report) {
+        not is_far_from_the_rest(report, job)
+      }
+    }
   }
 
   at = @position(id) else return

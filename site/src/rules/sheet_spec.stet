@@ -1,6 +1,6 @@
 // The words in which a sheet's edits are claimed. None of this is built into the page.
 import ./hours { Now, minutes_per_day }
-import ./jobs { Report }
+import ./jobs { Job, Report }
 import ./stops { Slot, Stop }
 import ./trucks { Crew }
 
@@ -17,6 +17,24 @@ pub spec fn keeps_reports_but(number: Int, was: [Stop], now: [Stop]) -> Bool {
   every report: Report {
     report.number == number or copies(now, report) == copies(was, report)
   }
+}
+
+// The correction gives one of the job's reports a new corner.
+pub spec fn is_moved(report: Report, job: Job) -> Bool {
+  any was in job.reports {
+    was.number == report.number and was.place.corner != report.place.corner
+  }
+}
+
+// The job has reports with other numbers, and they're all more than two blocks from this one.
+pub spec fn is_far_from_the_rest(report: Report, job: Job) -> Bool {
+  here = report.place.corner
+  (any other in job.reports { other.number != report.number })
+    and (every other in job.reports {
+      there = other.place.corner
+      other.number == report.number
+        or (here.street - there.street).abs() + (here.avenue - there.avenue).abs() > 2
+    })
 }
 
 // The report with this number is in a job that's been ticked off.
