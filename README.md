@@ -32,6 +32,7 @@ The last 100 edits can be undone, with the button or Ctrl+Z, until you reload or
 ## The rules
 
 - **Merged reports use asphalt once, and keep the earliest promised date.** The largest reported size counts. The job answers to the lane hours of every road that its reports name. If only one was in a run, the job stays there. If both were, it takes a run that isn't over, then a place where the merged job is planned in time, and then the sooner place.
+- **A correction splits a merged report off** if it moves it to a corner that's more than two blocks from every other report in its job. That report waits, the rest of the job stays where it is, ticked off or not, and the page says so. One Undo reverses both changes. A correction that leaves the corner as it was splits nothing off.
 - **A refill resets the cooling clock only for a fresh load,** which replaces what's in the truck. A top-up fills the truck and leaves the clock running, even if the estimate has the truck empty by then. Mix has to be hot until the repair ends.
 - **A repair is flagged if any part of it falls in hours when its road must stay open.** One minute is enough, but ending just as those hours begin is fine. They're the same every day, and may cross midnight. A crew can be told to wait for the lane, while its mix cools.
 - **A crew has to be back by the end of its shift.** A stop is flagged if it couldn't be from there, and that goes for a refill too.
@@ -72,7 +73,7 @@ The left column is proved for every input, though the proofs don't rule out a cr
 |-|-|
 | **Sizes.** A hole's kilograms and minutes are those given above, rounded up. | Nothing checks that those figures suit real roads. |
 | **Merging.** A merged job takes just the asphalt of its largest report, and has the earliest of their dates. Other stops keep their places, though their times and flags may change. The job is planned in time if it would be in either of the two places. A planned repair stays in a run, and doesn't move from one that isn't over to one that is. It moves to a later day only from a run that's over, or to a place where it's in time. | Spotting duplicates. That the sooner place wins where the two are otherwise alike. |
-| **Reports.** No two share a number. Correcting or deleting one leaves all the others. Forgetting finished repairs keeps every unmade one with its whole run, and every run from today on. Apart from those, and adding or clearing reports, no edit loses, repeats or changes a report. No edit but ticking off marks one as repaired. | |
+| **Reports.** No two share a number. Correcting or deleting one leaves all the others. A correction splits a report off exactly when it moves it more than two blocks from all the rest of its job. That report is then waiting, and the rest keep their place, and stay ticked off if they were. Forgetting finished repairs keeps every unmade one with its whole run, and every run from today on. Apart from those, and adding or clearing reports, no edit loses, repeats or changes a report. No edit but ticking off marks one as repaired. | |
 | **Imports.** Every row that's imported is remembered, and no edit but Clear all reports forgets one. An import adds at most as many reports as it has new rows, so importing the same rows again adds nothing. | Reading and writing CSV, and naming the ignored columns. That each new row is added, and that one which the sheet has is skipped. |
 | **Runs.** A run holds just its crew's stops for its day, in order. A repair or a refill lands where it's put, and the rest keep their order. A ticked-off repair can't be moved out of its run. Removing a crew leaves no unmade repair with it, and leaves other crews' runs alone. | Changing the city or a refill's kind. |
 | **Days off.** A switched date wins over the weekdays, and switching one changes no other. The next working day is the first that's worked. Nothing can be added to a run on a day off. No edit leaves an unmade repair in such a run unless it's over, and that stays true as time passes. When a day becomes a day off, just those repairs go back to waiting, and their count is right. Working days' runs, runs that are over and ticked-off repairs stay as they were. | Which refills stay on a day off. That a repair which is unticked there ends up waiting, and not in another run. That Put off by a day uses the next working day. That older sheets work all seven days. |

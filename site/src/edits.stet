@@ -9,12 +9,16 @@ import ./rules/stops { HeldMinutes, Slot }
 import ./rules/trucks { Crew, Refill }
 import ./rules/week { Tally }
 
-pub fn correct_report(id: Int, report: Report) { change(sheet => sheet.correct_report(id, report)) }
 pub fn remove_report(id: Int, number: Int) { change(sheet => sheet.remove_report(id, number)) }
 pub fn split_off(id: Int, number: Int) { change(sheet => sheet.split_off(id, number)) }
 pub fn set_waits(id: Int, waits: Bool) { change(sheet => sheet.set_waits_for_lane(id, waits)) }
 pub fn set_refill(id: Int, kind: Refill) { change(sheet => sheet.set_refill(id, kind)) }
 pub fn remove_crew(id: Int) { change(sheet => sheet.remove_crew(id)) }
+
+// Returns true if the report was split off.
+pub fn correct_report(id: Int, report: Report) -> Bool {
+  change(sheet => sheet.correct_report(id, report))
+}
 
 // These three return how many repairs went back to waiting.
 pub fn save_crew(crew: Crew) -> Int {

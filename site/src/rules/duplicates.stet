@@ -1,8 +1,6 @@
 // Points out reports that may be of the same hole. Only the dispatcher merges them.
-import ./jobs { Job }
+import ./jobs { Job, nearby_blocks }
 import ./sheet { Sheet }
-
-const nearby_blocks = 2
 
 // A job, with the id of its stop.
 pub data Listed { key id: Int, job: Job }

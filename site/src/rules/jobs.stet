@@ -6,6 +6,9 @@ import ./grid { Place }
 pub type Width = Int where 10 <= it <= 300, "A pothole is from 10 to 300 cm across."
 pub type Depth = Int where 1 <= it <= 40, "A pothole is from 1 to 40 cm deep."
 
+// Reports that are further apart than this aren't of the same hole.
+pub const nearby_blocks = 2
+
 const kg_per_cubic_meter = 2400
 const setup_minutes = 12
 const kg_laid_per_minute = 8
@@ -72,4 +75,13 @@ pub fn Job.merged_with(self, other: Job) -> Job {
   claim every report in @reports + other.reports { result.promised() <= report.promised }
 
   Job { reports: @reports + other.reports }
+}
+
+// Whether this correction moves a merged report to a corner that's near none of the others.
+pub fn Job.is_left_by(self, corrected: Report) -> Bool {
+  corner = corrected.place.corner
+  others = @reports.filter(report => report.number != corrected.number)
+  @reports.any(report => report.number == corrected.number and report.place.corner != corner)
+    and not others.is_empty()
+    and others.all(other => other.place.corner.blocks_to(corner) > nearby_blocks)
 }

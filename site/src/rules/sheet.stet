@@ -11,9 +11,9 @@ import ./jobs { Job, Report }
 import ./run_spec { is_estimate, stops_of }
 import ./runs { Run, Visit, estimate }
 import ./sheet_spec {
-  all_but, closes_none, in_run, is_far_from_the_rest, is_moved, is_unmade, keeps_finished,
-  keeps_hold_ups, keeps_not_before, keeps_reports, keeps_reports_but, lands_before,
-  respects_days_off, sent_back,
+  all_but, closes_none, in_run, is_far_from_the_rest, is_moved, is_replaced, is_split_off,
+  is_unmade, keeps_finished, keeps_hold_ups, keeps_not_before, keeps_reports, keeps_reports_but,
+  lands_before, respects_days_off, sent_back,
 }
 import ./stops { HeldMinutes, Slot, Stop, Work }
 import ./trucks { Crew, Refill }
@@ -61,6 +61,7 @@ pub type Sheet {
     add_stop,
     add_report,
     correct_report,
+    replace_report,
     remove_report,
     forget_before,
     clear_reports,
@@ -211,17 +212,16 @@ pub fn Sheet.add_report(edit self, report: Report) -> ignorable Int {
 
 pub fn Sheet.remember_imported(edit self, rows: [Report]) { @imported.extend(rows) }
 
-// Replaces the job's report that has the same number.
-pub fn Sheet.correct_report(edit self, id: Int, report: Report) {
+// Replaces the job's report that has the same number. Returns true if that took it so far from the
+// job's other reports that it was split off.
+pub fn Sheet.correct_report(edit self, id: Int, report: Report) -> ignorable Bool {
   claim keeps_reports_but(report.number, old @stops, @stops)
-  claim all_but(@stops, id) == all_but(old @stops, id)
-  claim if old @stop(id) is some(stop) and stop.work is :repair(was) {
-    @job(id) is some(now)
-      and @stop(id) == Stop { ..stop, work: :repair(now) }
-      and now.reports.size == was.reports.size
-      and (every i, other in was.reports {
-        now.reports[i] == (if other.number == report.number { report } else { other })
-      })
+  claim result
+    == (old @job(id) is some(was) and is_moved(report, was) and is_far_from_the_rest(report, was))
+  claim if result {
+    is_split_off(old @stops, @stops, id, report)
+  } else {
+    is_replaced(old @stops, @stops, id, report)
   }
 
   // A hole that's been moved isn't left to be ticked off with others that are all somewhere else.
@@ -233,9 +233,20 @@ pub fn Sheet.correct_report(edit self, id: Int, report: Report) {
     }
   }
 
+  is_leaving = @job(id) is some(job) and job.is_left_by(report)
+  @replace_report(id, report)
+  if is_leaving { @split_off(id, report.number) }
+  is_leaving
+}
+
+fn Sheet.replace_report(edit self, id: Int, report: Report) {
+  claim keeps_reports_but(report.number, old @stops, @stops)
+  claim is_replaced(old @stops, @stops, id, report)
+
   at = @position(id) else return
-  job = @stops[at].job() else return
-  reports = job.reports.map(other => if other.number == report.number { report } else { other })
+  var reports = (@stops[at].job() else return).reports
+  index = reports.find_where(other => other.number == report.number) else return
+  reports[index] = report
   @stops[at].work = :repair(Job { reports })
 }
 
@@ -293,11 +304,7 @@ pub fn Sheet.split_off(edit self, id: Int, number: Int) {
   claim keeps_reports(old @stops, @stops)
   claim if old @job(id) is some(job) and job.reports.size > 1 {
     every report in job.reports {
-      if report.number == number {
-        any stop in @stops {
-          stop.work == :repair(Job { reports: [report] }) and stop.is_waiting()
-        }
-      }
+      if report.number == number { is_split_off(old @stops, @stops, id, report) }
     }
   }
 

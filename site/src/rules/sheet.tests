@@ -95,6 +95,24 @@ test "a report that's split off or deleted takes its size and its date with it" 
   expect sheet.waiting().size == (if is_split { 1 } else { 0 })
 }
 
+test "a corrected report stays merged if any of the others is within two blocks of its new corner" {
+  (at, is_split) = each(("A8", false), ("B7", false), ("A9", true), ("C3", true), ("C2", false))
+  var sheet = sheet_of([report(1, at: "A2"), report(2, at: "A4"), report(3, at: "A6")])
+  for goes in 2..=3 { sheet.merge_into(1, goes) }
+  expect sheet.correct_report(1, report(2, at: at)) == is_split
+  expect sheet.job(1)?.reports.map(one => one.number) == (if is_split { [1, 3] } else { [1, 2, 3] })
+}
+
+test "a correction splits off no report that it doesn't move, nor one that's alone" {
+  // An older sheet can have a job like this one.
+  var sheet = sheet_of([report(1, at: "A2"), report(2, at: "K12"), report(3)])
+  sheet.merge_into(1, 2)
+  sheet.move_stop(3, ana_on(1))
+  expect not sheet.correct_report(1, report(2, at: "K12", depth_cm: 5, along: :avenue))
+  expect not sheet.correct_report(3, report(3, at: "K12"))
+  expect sheet.stops.size == 2 and run_ids(sheet, 1) == [3]
+}
+
 test "a repair that's been made can't be merged, or leave its run" {
   var sheet = sheet_of([report(1), report(2)])
   sheet.move_stop(1, ana_on(1))

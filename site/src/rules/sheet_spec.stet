@@ -19,6 +19,41 @@ pub spec fn keeps_reports_but(number: Int, was: [Stop], now: [Stop]) -> Bool {
   }
 }
 
+// The job `id` has this report in place of the one with its number, and nothing else has changed.
+pub spec fn is_replaced(was: [Stop], now: [Stop], id: Int, report: Report) -> Bool {
+  now.size == was.size
+    and (every at, stop in was {
+      if stop.id == id and stop.work is :repair(job) {
+        now[at].work is :repair(corrected)
+          and now[at] == Stop { ..stop, work: :repair(corrected) }
+          and corrected.reports.size == job.reports.size
+          and (every i, other in job.reports {
+            corrected.reports[i] == (if other.number == report.number { report } else { other })
+          })
+      } else {
+        now[at] == stop
+      }
+    })
+}
+
+// This report is waiting by itself. The job `id` has lost the one with its number, and nothing else
+// has changed.
+pub spec fn is_split_off(was: [Stop], now: [Stop], id: Int, report: Report) -> Bool {
+  now.size == was.size + 1
+    and now[was.size] == Stop { id: now[was.size].id, work: :repair(Job { reports: [report] }) }
+    and (every at, stop in was {
+      if stop.id == id and stop.work is :repair(job) {
+        now[at].work is :repair(rest)
+          and now[at] == Stop { ..stop, work: :repair(rest) }
+          and (any i, other in job.reports {
+            other.number == report.number and rest.reports == job.reports.without(i)
+          })
+      } else {
+        now[at] == stop
+      }
+    })
+}
+
 // The correction gives one of the job's reports a new corner.
 pub spec fn is_moved(report: Report, job: Job) -> Bool {
   any was in job.reports {

@@ -1,6 +1,7 @@
 // Everything about one pothole: its plan, its reports, and the others that it could be merged with.
 import locale
 import widgets/dialog { Dialog }
+import widgets/toasts
 import ../desk
 import ../edits
 import ../rules/duplicates { nearby }
@@ -45,7 +46,11 @@ view ReportRow(id: Int, report: Report, is_alone: Bool) {
 
   fn correct(corrected: Report) {
     @is_correcting = false
-    edits.correct_report(id, corrected)
+    if edits.correct_report(id, corrected) {
+      toasts.show(
+        "#{corrected.number} was split off and is waiting, since it’s now too far from the rest of its job."
+      )
+    }
   }
 
   fn delete() {
