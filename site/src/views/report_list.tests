@@ -118,3 +118,43 @@ test "a change in an ignored column doesn't make a new row" {
     "Added 0 reports, and skipped 1 already here or imported before. Ignored 1 column: one with no heading.",
   ]
 }
+
+// A file's name, and what it holds.
+type Dropped = (Text, List<u8>)
+
+fn drop_together(tab: BrowserTab, files: [Dropped]) {
+  for (name, bytes) in files { tab.add_file(name, "text/csv", bytes) }
+  tab.drop_files(css(".page"), files.map(file => file.0))
+}
+
+test "files that are dropped together each get their own result, until the next import" {
+  set_time_limit(120s)
+  files: List<Dropped> = [
+    ("north.csv", file_of(["A2", "M3"]).into_bytes()),
+    ("east.csv", concat(["{header},notes\nC2,street,100,10,2027-03-05,Deep"])),
+    ("south.csv", file_of(["K2"]).into_bytes()),
+  ]
+  results: List<Text> = [
+    "north.csv · Refused for “position” on line 3: must be from A1 to L16.",
+    "east.csv · Added 1 report. Ignored 1 column: “notes”.",
+    "south.csv · Added 1 report.",
+  ]
+  order = each([0, 1, 2], [0, 2, 1], [1, 0, 2], [1, 2, 0], [2, 0, 1], [2, 1, 0])
+  tab = open_sheet(sheet_of([]))
+  go_to(tab, "Reports")
+  drop_together(tab, order.map(i => files[i]))
+  expect tab.texts(css(".notice")) == order.map(i => results[i])
+  expect tab.texts(css("tbody td:nth-child(3)")).sorted() == ["C2", "K2"]
+  for screen in ["Dispatch", "Reports"] { go_to(tab, screen) }
+  expect tab.texts(css(".notice")) == order.map(i => results[i])
+  drop_file(tab, file_of(["E2"]))
+  expect tab.texts(css(".notice")) == ["calls.csv · Added 1 report."]
+}
+
+test "a hole that's too wide is refused in a sentence that reads cleanly" {
+  tab = open_sheet(sheet_of([]))
+  go_to(tab, "Reports")
+  drop_file(tab, "{header}\nA2,street,400,10,2027-03-05")
+  expect tab.texts(css(".notice"))
+    == ["calls.csv · Refused for “width_cm” on line 2: A pothole is from 10 to 300 cm across."]
+}
