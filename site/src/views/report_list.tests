@@ -1,3 +1,4 @@
+import json
 import test_tabs { BrowserTab, css, wait }
 import ../pages { busy_day, go_to, late_evening, open_sheet }
 import ../rules/fixtures { march, sheet_of }
@@ -157,4 +158,56 @@ test "a hole that's too wide is refused in a sentence that reads cleanly" {
   drop_file(tab, "{header}\nA2,street,400,10,2027-03-05")
   expect tab.texts(css(".notice"))
     == ["calls.csv · Refused for “width_cm” on line 2: A pothole is from 10 to 300 cm across."]
+}
+
+// Files that add, overlap, are empty, and are refused in each way that the page words differently.
+fn sample_files() -> List<List<u8>> {
+  texts: List<Text> = [
+    file_of(["A2"]),
+    file_of(["A2", "C2"]),
+    "{header},ward\nE2,street,100,10,2027-03-05,4",
+    "",
+    file_of(["G2", "M3"]),
+    "{header}\nG2,road,100,10,2027-03-05",
+    "{header}\nG2,street,100,99,2027-03-05",
+    "{header}\nG2,street,100,10",
+    "position,street\nG2,Grove",
+  ]
+  texts.map(text => concat([text])) + [[0xff, 0xfe, 0x41]]
+}
+
+type Sample = Int where 0 <= it <= 9
+type Samples = List<Sample> where 2 <= it.size <= 4
+
+test "any files that are dropped together say and do just what they would one by one" (
+  samples: Samples,
+) {
+  set_time_limit(120s)
+  files = List.filled_by(samples.size, i => ("{i}.csv", sample_files()[samples[i]]))
+  tab = open_sheet(sheet_of([]))
+  go_to(tab, "Reports")
+  var alone = List<Text>()
+  for file in files {
+    drop_together(tab, [file])
+    alone += tab.texts(css(".notice"))
+  }
+
+  rows = tab.texts(css("tbody td"))
+  tab.store(:local, "sheet", json.encode(sheet_of([])))
+  tab.reload()
+  go_to(tab, "Reports")
+  drop_together(tab, files)
+  expect tab.texts(css(".notice")) == alone and tab.texts(css("tbody td")) == rows
+}
+
+test "every result names its file, and is punctuated as sentences are" {
+  set_time_limit(120s)
+  tab = open_sheet(sheet_of([]))
+  go_to(tab, "Reports")
+  for i, bytes in sample_files() {
+    drop_together(tab, [("{i}.csv", bytes)])
+    said = tab.texts(css(".notice")).join("")
+    expect said.starts_with("{i}.csv · ") and said.ends_with(".")
+    expect [".,", "..", ".)", ". (", "()"].all(slip => not said.contains(slip))
+  }
 }
