@@ -21,7 +21,7 @@ A dispatch sheet that puts reported potholes into crews' runs, and checks the as
 
 The page opens on an example day with something wrong in each run. To begin on your own, clear it under **Setup**, where the crews, their weekdays, the plant and the lane hours are too.
 
-1. **Add reports** by hand, or import a CSV file under **Reports**. The page points out possible duplicates to merge. Click a pothole anywhere to correct, merge, split or delete its reports.
+1. **Add reports** by hand, or import CSV files under **Reports**. The page points out possible duplicates to merge. Click a pothole anywhere to correct, merge, split or delete its reports.
 2. **Drag repairs into runs** under **Dispatch**, or use a card's menu, or press **Fill the runs**. A stop is flagged if the mix runs out or goes cold, if its road must stay open, or if the crew would be back late. A dashed row shows where a refill fits. If a crew loses time at a repair, type the minutes under **Held up** in its menu. The **Working** switch above a crew's run makes the day that's shown a day off, or a working day.
 3. **Plan the week,** or clear it, under **Week**. Click a cell there to open its day.
 4. **Print the job sheets,** and tick repairs off as they're made.
@@ -56,7 +56,8 @@ The last 100 edits can be undone, with the button or Ctrl+Z, until you reload or
 - **A repair that can't be made is missed at once,** if it has no run or its run is over. That's one that needs more mix than the largest truck holds, or whose roads' lane hours leave no free stretch as long as the repair. The stretch may cross midnight. With no crews, only lane hours count. Promises and its waiting card give the reason, or both.
 - **A repair that no crew is working in time for is missed at once too,** if it would otherwise be still to plan. That's when no crew whose truck could carry it has a working shift that isn't over and starts on or before its promised date. Promises and its waiting card say so. With no crews, this doesn't apply.
 - **An import skips a row that an earlier import has read, or that the sheet has now.** So a growing file can be imported again, whatever was corrected, deleted or forgotten in between. A row with any changed value is a new row. That memory is saved with the sheet, and undoing an import undoes it. Clear all reports and Load the example empty it. A sheet that was saved without one begins it at its next import. It only grows, and about 35,000 rows fill what a browser will store.
-- **An import names each column that it ignores,** and goes ahead. Such a column's values don't make a row new.
+- **An import names each column that it ignores,** and goes ahead. Such a column's values don't make a row new. A file with the same heading twice is refused, though, even if both columns would be ignored.
+- **Files that are dropped together are imported one by one,** in order, and each is one step to undo. One bad row refuses its whole file, and doesn't stop the others. The page shows each file's name with its own result, until the next import or a reload.
 - **Forgetting finished repairs** drops a past run only once none of its repairs is left to tick off.
 
 The estimates are simple. The city is a grid from A1 to L16 with one plant, and each block takes the same time to drive. Trucks are always loaded full. A hole is cut square and filled at 2,400 kg a cubic meter, which takes 12 minutes and one more for each 8 kg.
@@ -74,7 +75,7 @@ The left column is proved for every input, though the proofs don't rule out a cr
 | **Sizes.** A hole's kilograms and minutes are those given above, rounded up. | Nothing checks that those figures suit real roads. |
 | **Merging.** A merged job takes just the asphalt of its largest report, and has the earliest of their dates. Other stops keep their places, though their times and flags may change. The job is planned in time if it would be in either of the two places. A planned repair stays in a run, and doesn't move from one that isn't over to one that is. It moves to a later day only from a run that's over, or to a place where it's in time. | Spotting duplicates. That the sooner place wins where the two are otherwise alike. |
 | **Reports.** No two share a number. Correcting or deleting one leaves all the others. A correction splits a report off exactly when it moves it more than two blocks from all the rest of its job. That report is then waiting, and the rest keep their place, and stay ticked off if they were. Forgetting finished repairs keeps every unmade one with its whole run, and every run from today on. Apart from those, and adding or clearing reports, no edit loses, repeats or changes a report. No edit but ticking off marks one as repaired. | |
-| **Imports.** Every row that's imported is remembered, and no edit but Clear all reports forgets one. An import adds at most as many reports as it has new rows, so importing the same rows again adds nothing. | Reading and writing CSV, and naming the ignored columns. That each new row is added, and that one which the sheet has is skipped. |
+| **Imports.** Every row that's imported is remembered, and no edit but Clear all reports forgets one. An import adds at most as many reports as it has new rows, so importing the same rows again adds nothing. | Reading and writing CSV, naming the ignored columns, and giving each file's result. That each new row is added, and that one which the sheet has is skipped. |
 | **Runs.** A run holds just its crew's stops for its day, in order. A repair or a refill lands where it's put, and the rest keep their order. A ticked-off repair can't be moved out of its run. Removing a crew leaves no unmade repair with it, and leaves other crews' runs alone. | Changing the city or a refill's kind. |
 | **Days off.** A switched date wins over the weekdays, and switching one changes no other. The next working day is the first that's worked. Nothing can be added to a run on a day off. No edit leaves an unmade repair in such a run unless it's over, and that stays true as time passes. When a day becomes a day off, just those repairs go back to waiting, and their count is right. Working days' runs, runs that are over and ticked-off repairs stay as they were. | Which refills stay on a day off. That a repair which is unticked there ends up waiting, and not in another run. That Put off by a day uses the next working day. That older sheets work all seven days. |
 | **Times.** Each arrival, start and end, and the return to the plant, is exactly what the driving, work, waits, hold-ups, not-before times and loading add up to. A wait for the lane is the shortest after which the repair fits without its hold-up. A stop is flagged as past the shift exactly when the crew couldn't be back from it in time, so a run with no flag ends within its shift. | The totals at the top of a run. |

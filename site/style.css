@@ -82,6 +82,9 @@ dialog .stats dd { font-size: 1.25rem; }
   font-size: 0.875rem;
 }
 
+/* A file's name can be one long word. */
+.notice b { overflow-wrap: anywhere; }
+
 @media print {
   html, body { background: none; }
   .page { display: block; }

@@ -1,5 +1,6 @@
 // Every job on the sheet, with the way in and out for a file of reports.
 import browser
+import csv
 import icons { Icon }
 import uploads { DropZone, FileButton }
 import ../desk
@@ -23,35 +24,51 @@ fn summary(imported: Imported) -> Text {
   "{text}."
 }
 
+// Some of the messages are whole sentences, and some aren't.
+fn refusal(error: csv.RecordError) -> Text {
+  message = "{error.message}"
+  hint = if error.hint.is_empty() { "" } else { " ({error.hint})" }
+  "Refused for “{error.column}” on line {error.line}: {message.strip_suffix(".") else message}{hint}."
+}
+
 // Returns what to tell the dispatcher.
 fn import_text(text: Str) -> Text {
   desk.change(sheet => {
-    imported = report_file.add_to(edit sheet, text) catch e { return "Nothing was imported: {e}" }
+    imported = report_file.add_to(edit sheet, text) catch e {
+      return match e {
+        csv.RecordError(error) => refusal(error)
+        csv.ParseError(error) => "Refused: {error}."
+      }
+    }
+
     summary(imported)
   })
 }
 
-pub view ReportList() {
-  var outcome = ""
+data Outcome { file_name: Text, text: Text }
 
-  action import_file(file: File) {
-    queue if running
+// What became of each file in the latest import. It outlasts a visit to another screen.
+var outcomes = List<Outcome>()
 
-    text = await Files.read_text(file)
-    @outcome = if text is some(found) {
+action import_files(files: List<File>) {
+  queue if running
+
+  @outcomes.clear()
+  for file in files {
+    text = if await Files.read_text(file) is some(found) {
       import_text(found)
     } else {
-      "Nothing was imported: save the file as CSV in UTF-8."
+      "Refused: save the file as CSV in UTF-8."
     }
-  }
 
-  <DropZone class="page" on.files={for file in value { import_file(file) }}>
+    @outcomes.push(Outcome { file_name: Files.name(file), text })
+  }
+}
+
+pub view ReportList() {
+  <DropZone class="page" on.files={import_files(value)}>
     <div class="row">
-      <FileButton
-        accept=".csv,text/csv"
-        multiple={false}
-        on.files={for file in value { import_file(file) }}
-      >
+      <FileButton accept=".csv,text/csv" multiple={false} on.files={import_files(value)}>
         <Icon name={icons.upload}/>"Import CSV"
       </FileButton>
       <button on.click={Files.download(File([report_file.write(desk.sheet)], "open-reports.csv"))}>
@@ -60,7 +77,11 @@ pub view ReportList() {
       <div class="end"><DuplicateReview/></div>
       <NewReportButton/>
     </div>
-    if not @outcome.is_empty() { <p class="notice" role="alert">{@outcome}</p> }
+    for i, outcome in @outcomes key i {
+      <p class="notice" role="alert">
+        <b>{outcome.file_name}</b> " · " <span>{outcome.text}</span>
+      </p>
+    }
     <section class="panel stack">
       <JobTable
         promises={desk.all_promises}

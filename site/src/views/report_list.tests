@@ -52,7 +52,7 @@ fn file_of(positions: [Text]) -> Text {
 fn import_holes(tab: BrowserTab, positions: [Text]) -> Text {
   go_to(tab, "Reports")
   drop_file(tab, file_of(positions))
-  tab.texts(css(".notice")).join("")
+  tab.texts(css(".notice span")).join("")
 }
 
 test "a report that was corrected, deleted or forgotten isn't imported again" {
@@ -103,7 +103,7 @@ test "an import names the columns that it ignored" {
   tab = open_sheet(sheet_of([]))
   go_to(tab, "Reports")
   drop_file(tab, "{header},notes,ward\nA2,street,100,10,2027-03-05,By the curb,4")
-  expect tab.texts(css(".notice")) == ["Added 1 report. Ignored 2 columns: “notes”, “ward”."]
+  expect tab.texts(css(".notice span")) == ["Added 1 report. Ignored 2 columns: “notes”, “ward”."]
   tab.click("Alder St at 2nd Ave")
   expect tab.texts(css(".job small")) == ["100 cm wide, 10 deep · due Mar 5"]
 }
@@ -115,7 +115,7 @@ test "a change in an ignored column doesn't make a new row" {
   tab.click("Alder St at 2nd Ave")
   tab.click("Delete #1")
   drop_file(tab, "{header},\nA2,street,100,10,2027-03-05,closed")
-  expect tab.texts(css(".notice")) == [
+  expect tab.texts(css(".notice span")) == [
     "Added 0 reports, and skipped 1 already here or imported before. Ignored 1 column: one with no heading.",
   ]
 }
@@ -176,14 +176,12 @@ fn sample_files() -> List<List<u8>> {
   texts.map(text => concat([text])) + [[0xff, 0xfe, 0x41]]
 }
 
-type Sample = Int where 0 <= it <= 9
-type Samples = List<Sample> where 2 <= it.size <= 4
-
-test "any files that are dropped together say and do just what they would one by one" (
-  samples: Samples,
-) {
+test "any files that are dropped together say and do just what they would one by one" {
   set_time_limit(120s)
-  files = List.filled_by(samples.size, i => ("{i}.csv", sample_files()[samples[i]]))
+
+  // Each stride takes every sample in another order, and ends with the first one again.
+  (samples, stride) = (sample_files(), each(1, 3, 7, 9))
+  files = List.filled_by(samples.size + 1, i => ("{i}.csv", samples[i * stride % samples.size]))
   tab = open_sheet(sheet_of([]))
   go_to(tab, "Reports")
   var alone = List<Text>()
@@ -210,4 +208,12 @@ test "every result names its file, and is punctuated as sentences are" {
     expect said.starts_with("{i}.csv · ") and said.ends_with(".")
     expect [".,", "..", ".)", ". (", "()"].all(slip => not said.contains(slip))
   }
+}
+
+test "a long file name fits a phone" {
+  tab = open_sheet(sheet_of([]))
+  tab.resize(390, 800)
+  go_to(tab, "Reports")
+  drop_together(tab, [("{"calls_".repeat(15)}.csv", concat([file_of(["A2"])]))])
+  expect tab.is_visible("Added 1 report.") and not tab.overflows_horizontally(css("html"))
 }
