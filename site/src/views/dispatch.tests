@@ -1,12 +1,13 @@
 import test_tabs { BrowserTab, css, wait }
 import ../pages { busy_day, dawn, evening, friday, go_to, open_sheet, saturday, tuesday }
 import ../rules/calendar { Calendar }
-import ../rules/fixtures { ana, ana_on, report, sheet_of, weekday_sheet }
+import ../rules/fixtures { ana, ana_on, march, report, sheet_of, weekday_sheet }
 import ../rules/grid { Corner }
-import ../rules/hours { Hours }
+import ../rules/hours { Hours, days_after }
 import ../rules/jobs { Report }
 import ../rules/lanes { KeepOpen }
 import ../rules/sheet { Sheet }
+import ../rules/stops { Slot }
 import ../rules/trucks { Crew }
 
 test "six crews' runs are filled from a backlog of 400, with no flag" with test_tabs {
@@ -163,6 +164,27 @@ test "a repair that's put off on Friday goes to Monday" with test_tabs {
 
   go_to(tab, "Reports")
   expect tab.texts(css(".plan")) == ["Ana, Mar 8"]
+}
+
+test "a repair that's put off goes to a run that isn't over" with test_tabs {
+  set_time_limit(120s)
+  (is_ahead, later, works_tuesday, plan) = each(
+    (false, 0h, true, "Ana, today"),
+    (false, 6h, true, "Ana, tomorrow"),
+    (false, 6h, false, "Ana, Mar 3"),
+    (true, 0h, true, "Ana, Mar 5"),
+  )
+  var sheet = sheet_of([report(1, at: "A2", due: 12)]), crew = ana
+  crew.calendar.switch_day(march(2), works_tuesday)
+  sheet.save_crew(crew)
+  sheet.move_stop(1, Slot { crew: 1, day: days_after(march(1), if is_ahead { 3 } else { -4 }) })
+  tab = open_sheet(sheet)
+  wait(later)
+  if not is_ahead { tab.click("Earlier days") }
+  tab.click(if is_ahead { "Thursday, March 4, 2027" } else { "Thursday, February 25, 2027" })
+  choose(tab, "#1 Alder St at 2nd Ave", "Put off by a day")
+  go_to(tab, "Reports")
+  expect tab.texts(css(".plan")) == [plan]
 }
 
 test "a run that's over keeps its stops on a day off, but is offered no refill" with test_tabs {
