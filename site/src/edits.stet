@@ -45,6 +45,11 @@ pub fn move_stop(id: Int, slot: Slot?, before: Int? = none) {
   change(sheet => sheet.move_stop(id, slot, before: before))
 }
 
+pub fn put_off(id: Int) {
+  now = desk.read_clock()
+  change(sheet => sheet.put_off(id, now))
+}
+
 pub fn set_hold_up(id: Int, minutes: HeldMinutes) {
   change(sheet => sheet.set_hold_up(id, minutes))
 }

@@ -12,8 +12,8 @@ import ./run_spec { is_estimate, stops_of }
 import ./runs { Run, Visit, estimate }
 import ./sheet_spec {
   all_but, closes_none, in_run, is_far_from_the_rest, is_moved, is_replaced, is_split_off,
-  is_unmade, keeps_finished, keeps_hold_ups, keeps_not_before, keeps_reports, keeps_reports_but,
-  lands_before, respects_days_off, sent_back,
+  is_to_be_driven, is_unmade, keeps_finished, keeps_hold_ups, keeps_not_before, keeps_reports,
+  keeps_reports_but, lands_before, respects_days_off, sent_back,
 }
 import ./stops { HeldMinutes, Slot, Stop, Work }
 import ./trucks { Crew, Refill }
@@ -401,6 +401,29 @@ pub fn Sheet.move_stop(
 
   @stops.insert(to, stop)
   proof sheet_spec.removes_just_one(@stops, to)
+}
+
+// Moves a stop to the end of a later run of its crew's.
+pub fn Sheet.put_off(edit self, id: Int, now: Now) {
+  claim all_but(@stops, id) == all_but(old @stops, id)
+
+  // It goes to a run that the crew will drive, and passes over no such run.
+  claim if old @stop(id) is some(stop)
+      and not stop.is_repaired()
+      and stop.slot is some(from)
+      and @crew(from.crew) is not none {
+    @stop(id)?.slot is some(to)
+      and to.crew == from.crew
+      and from.day < to.day
+      and is_to_be_driven(to, @crews, now)
+      and (every day: Date {
+        not (from.day < day < to.day and is_to_be_driven(Slot { ..from, day }, @crews, now))
+      })
+  }
+
+  slot = @stop(id)?.slot else return
+  crew = @crew(slot.crew) else return
+  @move_stop(id, Slot { ..slot, day: crew.calendar.next_working_day(slot.day) })
 }
 
 // Sends the unmade repairs among these stops back to wait, and returns how many that was. The

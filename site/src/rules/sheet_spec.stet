@@ -143,6 +143,10 @@ pub spec fn is_off(slot: Slot, crews: [Crew]) -> Bool {
   }
 }
 
+pub spec fn is_to_be_driven(slot: Slot, crews: [Crew], now: Now) -> Bool {
+  not (is_off(slot, crews) or is_over(slot, crews, now))
+}
+
 // No unmade repair is in a run on its crew's day off, unless that run is over.
 pub spec fn respects_days_off(stops: [Stop], crews: [Crew], now: Now) -> Bool {
   every stop in stops {

@@ -19,11 +19,6 @@ fn find_slot(id: Int) {
   }
 }
 
-fn put_off(id: Int, slot: Slot) {
-  crew = desk.sheet.crew(slot.crew) else return
-  edits.move_stop(id, Slot { ..slot, day: crew.calendar.next_working_day(slot.day) })
-}
-
 pub view StopMenu(stop: Stop) {
   <Menu class="ghost icon small" aria-label="Options for {words.stop_name(stop)}">
     view label() { <Icon name={icons.ellipsis}/> }
@@ -47,8 +42,8 @@ pub view StopMenu(stop: Stop) {
         <MenuItem on.click={edits.move_stop(stop.id, slot)}>"Give to {crew.name}"</MenuItem>
       }
     }
-    if stop.slot is some(slot) {
-      <MenuItem on.click={put_off(stop.id, slot)}>"Put off by a day"</MenuItem>
+    if stop.slot is not none {
+      <MenuItem on.click={edits.put_off(stop.id)}>"Put off by a day"</MenuItem>
       <MenuItem on.click={edits.move_stop(stop.id, none)}>"Take out of the run"</MenuItem>
     }
   </Menu>
