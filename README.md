@@ -42,7 +42,7 @@ The last 100 edits can be undone, with the button or Ctrl+Z, until you reload or
 - **A hold-up never moves its own repair's start.** The wait for a lane, and the wait that a card offers, leave that repair's hold-up out. If it then runs into its road's hours, it's flagged. A hold-up doesn't count toward whether a repair can be made at all.
 - **A run is over from the minute that its crew's shift ends,** even on its own day, and a night run goes on past midnight. From then on its repairs count only if they're ticked off, and Dispatch and Week both ask about the others.
 - **A crew works on its weekdays,** of which it has at least one. New crews, and those on older saved sheets, work all seven. One date, from today on, can be switched to off or working. That wins over the weekdays, even if they change later. A night shift belongs to the day on which it starts.
-- **Nothing can be added to a run on a day off,** by hand or by the planner, and no unmade repair is ever in one unless it's over. Put off by a day goes to the crew's next working day.
+- **Nothing can be added to a run on a day off,** by hand or by the planner, and no unmade repair is ever in one unless it's over. Put off by a day goes to the crew's first later working day whose run isn't over.
 - **When a day becomes a day off,** its run's unmade repairs go back to waiting, and the page says how many. Its refills go, except those ahead of a ticked-off repair. Ticked-off repairs stay, and go back to waiting if they're unticked. A run that's over is left alone, so a repair that's unticked there stays, and the page asks about it. If a longer shift means that such a run is no longer over, it's emptied then.
 - **Filling the runs only adds to them,** and never to a run that's over, on a crew's day off, or on a day that has gone. It leaves a run with no flag or else as it was, and never makes another repair late. It may add a repair that clears another's flag. A flag on a ticked-off repair doesn't count, though the repair still takes its time and mix. Each repair goes where it meets its own date, if it can, and then where it adds the least time.
 - **The planner uses no time that has gone.** When Fill the runs or Slot in adds a repair or a refill to a shift that's under way, the crew sets out for it no sooner than the minute when it was added. Until then it waits where it is, and its mix cools. That wait isn't driving, and doesn't count when places are compared. A stop that it delays says "Not before 11:00" on its card and the job sheet. That time is saved, kept and dropped as a hold-up is, and older saved sheets have none.
@@ -77,7 +77,7 @@ The left column is proved for every input, though the proofs don't rule out a cr
 | **Reports.** No two share a number. Correcting or deleting one leaves all the others. A correction splits a report off exactly when it moves it more than two blocks from all the rest of its job. That report is then waiting, and the rest keep their place, and stay ticked off if they were. Forgetting finished repairs keeps every unmade one with its whole run, and every run from today on. Apart from those, and adding or clearing reports, no edit loses, repeats or changes a report. No edit but ticking off marks one as repaired. | |
 | **Imports.** Every row that's imported is remembered, and no edit but Clear all reports forgets one. An import adds at most as many reports as it has new rows, so importing the same rows again adds nothing. | Reading and writing CSV, naming the ignored columns, and giving each file's result. That each new row is added, and that one which the sheet has is skipped. |
 | **Runs.** A run holds just its crew's stops for its day, in order. A repair or a refill lands where it's put, and the rest keep their order. A ticked-off repair can't be moved out of its run. Removing a crew leaves no unmade repair with it, and leaves other crews' runs alone. | Changing the city or a refill's kind. |
-| **Days off.** A switched date wins over the weekdays, and switching one changes no other. The next working day is the first that's worked. Nothing can be added to a run on a day off. No edit leaves an unmade repair in such a run unless it's over, and that stays true as time passes. When a day becomes a day off, just those repairs go back to waiting, and their count is right. Working days' runs, runs that are over and ticked-off repairs stay as they were. | Which refills stay on a day off. That a repair which is unticked there ends up waiting, and not in another run. That Put off by a day uses the next working day. That older sheets work all seven days. |
+| **Days off.** A switched date wins over the weekdays, and switching one changes no other. Put off by a day takes a stop to its crew's first later working day whose run isn't over. Nothing can be added to a run on a day off. No edit leaves an unmade repair in such a run unless it's over, and that stays true as time passes. When a day becomes a day off, just those repairs go back to waiting, and their count is right. Working days' runs, runs that are over and ticked-off repairs stay as they were. | Which refills stay on a day off. That a repair which is unticked there ends up waiting, and not in another run. That older sheets work all seven days. |
 | **Times.** Each arrival, start and end, and the return to the plant, is exactly what the driving, work, waits, hold-ups, not-before times and loading add up to. A wait for the lane is the shortest after which the repair fits without its hold-up. A stop is flagged as past the shift exactly when the crew couldn't be back from it in time, so a run with no flag ends within its shift. | The totals at the top of a run. |
 | **Hold-ups.** Only an unmade repair in a run can be given one. Setting it changes no repair's asphalt or promised date, no earlier stop's times, and no other run's times. The repair starts just when it would with no hold-up, and ends that much later. Other edits keep a hold-up while its repair stays in that run, and drop it when the repair leaves. | Reading and refusing what's typed. That the minutes aren't counted as driving. That older sheets have none. |
 | **Not-before times.** A stop gets one only as it joins a run. Every edit keeps it while the stop stays in that run, and drops it when the stop leaves. | That only the planner gives one. That the wait isn't counted as driving, or when places are compared. That older sheets have none. |

@@ -100,19 +100,7 @@ fn has_shift_by(crew: Crew, promised: Date, sheet: Sheet, now: Now) -> Bool {
   claim result == works_by(crew, promised, sheet, now)
 
   // A night shift from yesterday may still be out, but none from before that.
-  var day = crew.calendar.next_working_day(days_after(now.day, -2))
-  while sheet.is_over(Slot { crew: crew.id, day }, now) {
-    invariant crew.calendar.works_on(day)
-    invariant every earlier: Date {
-      if earlier < day and crew.calendar.works_on(earlier) {
-        is_over(Slot { crew: crew.id, day: earlier }, sheet.crews, now)
-      }
-    }
-
-    day = crew.calendar.next_working_day(day)
-  }
-
-  day <= promised
+  sheet.next_shift(crew, days_after(now.day, -2), now) <= promised
 }
 
 pub fn obstacles_to(job: Job, sheet: Sheet, now: Now) -> List<Obstacle> {

@@ -147,6 +147,31 @@ pub fn Sheet.is_off(self, slot: Slot) -> Bool {
   @crews.any(crew => crew.id == slot.crew and not crew.calendar.works_on(slot.day))
 }
 
+// The crew's first working day after this one whose run isn't over.
+pub fn Sheet.next_shift(self, crew: Crew, after: Date, now: Now) -> Date {
+  claim after < result and crew.calendar.works_on(result)
+  claim not sheet_spec.is_over(Slot { crew: crew.id, day: result }, @crews, now)
+  claim every day: Date {
+    if after < day < result and crew.calendar.works_on(day) {
+      sheet_spec.is_over(Slot { crew: crew.id, day }, @crews, now)
+    }
+  }
+
+  var next = crew.calendar.next_working_day(after)
+  while @is_over(Slot { crew: crew.id, day: next }, now) {
+    invariant after < next and crew.calendar.works_on(next)
+    invariant every day: Date {
+      if after < day < next and crew.calendar.works_on(day) {
+        sheet_spec.is_over(Slot { crew: crew.id, day }, @crews, now)
+      }
+    }
+
+    next = crew.calendar.next_working_day(next)
+  }
+
+  next
+}
+
 pub fn Sheet.run(self, crew: Crew, day: Date) -> Run {
   claim result.crew == crew and stops_of(result) == in_run(@stops, Slot { crew: crew.id, day })
   claim is_estimate(result, @city)
@@ -423,7 +448,7 @@ pub fn Sheet.put_off(edit self, id: Int, now: Now) {
 
   slot = @stop(id)?.slot else return
   crew = @crew(slot.crew) else return
-  @move_stop(id, Slot { ..slot, day: crew.calendar.next_working_day(slot.day) })
+  @move_stop(id, Slot { ..slot, day: @next_shift(crew, slot.day, now) })
 }
 
 // Sends the unmade repairs among these stops back to wait, and returns how many that was. The

@@ -1,6 +1,7 @@
 import json
 import ./drawn { DrawnSheet }
 import ./fixtures { ana, ana_on, march, noon, report, sheet_of, weekday_ana, weekday_sheet }
+import ./hours { Hours }
 import ./merging { merge }
 
 fn run_ids(sheet: Sheet, day: Int) -> List<Int> {
@@ -132,6 +133,15 @@ test "neither a repair nor a refill joins a run on a day off" {
   for id in 1..=3 { sheet.move_stop(id, ana_on(6)) }
   sheet.add_refill(:top_up, ana_on(6))
   expect sheet == before and run_ids(sheet, 5) == [2, 3]
+}
+
+test "a repair that's put off can join last night's run, until that shift ends" {
+  (minute, day) = each((299, 4), (300, 5))
+  var sheet = sheet_of([report(1)])
+  sheet.save_crew(Crew { ..ana, shift: Hours { from: 1380, to: 300 } })
+  sheet.move_stop(1, ana_on(1))
+  sheet.put_off(1, Now { day: march(5), minute })
+  expect sheet.stop(1)?.slot == ana_on(day)
 }
 
 test "a crew's days read back, unless it has no weekday" {
