@@ -133,13 +133,17 @@ pub proof fn spared_as_checked(
     if before.run(crew, day) returns was {
       if after.run(crew, day) returns filled {
         if crew != known.crew {
+          // The other crews' runs haven't changed.
           same_work_has_same_past(was, filled, minute, before.city)
         } else if minute <= crew.shift.from {
           has_no_past_yet(was, filled, minute, before.city)
         } else {
+          // The plan's two runs have the same work as the sheet's, before and after.
           same_work_has_same_past(was, known, minute, before.city)
           same_work_has_same_past(checked, filled, minute, before.city)
           pasts_add_up(was, known, checked, minute, before.city)
+
+          // So the past is handed on from the first of the four to the last.
           pasts_add_up(was, checked, filled, minute, before.city)
         }
       }

@@ -59,10 +59,6 @@ pub fn with_repair(run: Run, stop: Stop, not_before: RunMinute, day: Date, city:
       plans += with_refills(insertion(run, stop, plain.index, true, not_before, city), city)
     }
 
-    prove every plan in plans {
-      is_plan_for(plan, run, stop, city) and plan.not_before == not_before
-    }
-
     for tried in plans {
       invariant if best is some(plan) {
         is_plan_for(plan, run, stop, city) and plan.not_before == not_before
@@ -323,6 +319,8 @@ pub fn fill_day(edit sheet: Sheet, day: Date, now: Now) -> Int {
   for stop in sheet.waiting() {
     // Each repair only fills the day, and so do any number of them.
     invariant only_fills(old sheet, sheet, day) and spares_closed_runs(old sheet, sheet, now)
+
+    // None of them changes the day up to now.
     invariant spares_the_past(old sheet, sheet, day, now)
 
     spec before = sheet

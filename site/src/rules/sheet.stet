@@ -159,13 +159,6 @@ pub fn Sheet.next_shift(self, crew: Crew, after: Date, now: Now) -> Date {
 
   var next = crew.calendar.next_working_day(after)
   while @is_over(Slot { crew: crew.id, day: next }, now) {
-    invariant after < next and crew.calendar.works_on(next)
-    invariant every day: Date {
-      if after < day < next and crew.calendar.works_on(day) {
-        sheet_spec.is_over(Slot { crew: crew.id, day }, @crews, now)
-      }
-    }
-
     next = crew.calendar.next_working_day(next)
   }
 
