@@ -49,7 +49,8 @@ pub fn Visit.end_day(self, run_day: Date) -> Date {
   days_after(run_day, (@ends() - 1).floor_div(minutes_per_day))
 }
 
-pub data Run { crew: Crew, visits: List<Visit>, returns: Int }
+// `idle_minutes` adds up its visits', since the planner asks for that many times.
+pub data Run { crew: Crew, visits: List<Visit>, returns: Int, idle_minutes: Int }
 
 pub fn Run.stops(self) -> List<Stop> { @visits.map(visit => visit.stop) }
 pub fn Run.flag_count(self) -> Int { @visits.count(visit => visit.is_flagged()) }
@@ -58,9 +59,7 @@ pub fn Run.repair_count(self) -> Int { @visits.count(visit => visit.stop.is_repa
 pub fn Run.kg(self) -> Int { @visits.sum(visit => visit.stop.kg()) }
 
 // The run's length, without the waits before the crew sets out for a stop.
-pub fn Run.busy_minutes(self) -> Int {
-  @returns - @crew.shift.from - @visits.sum(visit => visit.idle_minutes())
-}
+pub fn Run.busy_minutes(self) -> Int { @returns - @crew.shift.from - @idle_minutes }
 
 pub fn Run.drive_minutes(self) -> Int {
   @busy_minutes() - @visits.sum(visit => visit.ends() - visit.arrival.time)
@@ -116,7 +115,8 @@ pub fn estimate(stops: [Stop], crew: Crew, city: City) -> Run {
     run_spec.load_before(visits, i, crew, city)
   }
 
-  Run { crew, visits, returns: truck.driven_to(city.plant, city).time }
+  idle_minutes = visits.sum(visit => visit.idle_minutes())
+  Run { crew, visits, returns: truck.driven_to(city.plant, city).time, idle_minutes }
 }
 
 // A crew leaves the plant with a fresh load as its shift begins.
