@@ -11,6 +11,7 @@ A dispatch sheet that puts reported potholes into crews' runs, and checks the as
 
 - A shift that's under way is timed from its start, from the hold-ups that have been typed in, and from when the planner added its stops.
 - A stop that you place by hand takes no account of the clock, so it can be timed in hours that have gone, and count as planned in time. That goes for dragging, Give to, Put off by a day, and refills, offered ones included.
+- Only the report that a correction moves is checked against its job. Others that are far apart, as on an older saved sheet, stay merged until you split them.
 - A refill offer weighs flags, and not promised dates.
 - Past runs are estimated from today's crews and city, and shown as off by today's weekdays.
 - A run that's over is taken to stay over, so setting the clock back can reopen one on a day off.

@@ -179,6 +179,8 @@ pub fn slot_in(edit sheet: Sheet, id: Int, day: Date, now: Now, terms: Terms = T
   claim only_fills(old sheet, sheet, day)
   claim spares_closed_runs(old sheet, sheet, now)
   claim spares_the_past(old sheet, sheet, day, now)
+
+  // The runs could be timed as they were, which `fill_day` needs to chain the claim above.
   claim if result {
     every crew in sheet.crews { (old sheet).run(crew, day) returns _ }
   }

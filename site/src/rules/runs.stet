@@ -49,7 +49,7 @@ pub fn Visit.end_day(self, run_day: Date) -> Date {
   days_after(run_day, (@ends() - 1).floor_div(minutes_per_day))
 }
 
-// `idle_minutes` adds up its visits', since the planner asks for that many times.
+// `idle_minutes` is the total for all the visits. It's stored, since the planner often asks for it.
 pub data Run { crew: Crew, visits: List<Visit>, returns: Int, idle_minutes: Int }
 
 pub fn Run.stops(self) -> List<Stop> { @visits.map(visit => visit.stop) }
