@@ -69,3 +69,9 @@ pub fn anas_tuesday() -> Sheet {
 }
 
 pub fn go_to(tab: BrowserTab, screen: Str) { tab.click(css("[role=tab] .name", text: screen)) }
+
+// Picks an item from a stop's menu.
+pub fn choose(tab: BrowserTab, stop: Str, item: Str) {
+  tab.click("Options for {stop}")
+  tab.click(item)
+}

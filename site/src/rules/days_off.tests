@@ -1,18 +1,12 @@
 import ./calendar { Calendar, Weekday }
 import ./drawn { DrawnWeek, Few, Pick }
-import ./fixtures { ana, ana_on, march, noon, report, weekday_sheet }
+import ./fixtures { ana, ana_on, march, noon, report, run_ids, waiting_ids, weekday_sheet }
 import ./hours { Hours, MinuteOfDay, days_after, minutes_per_day }
 import ./merging { merge }
 import ./planner { fill_day }
 import ./promises { tick_off }
 import ./stops { HeldMinutes }
 import ./week { clear_week, plan_week }
-
-fn run_ids(sheet: Sheet, day: Int) -> List<Int> {
-  sheet.run(ana, march(day)).stops().map(stop => stop.id)
-}
-
-fn waiting_ids(sheet: Sheet) -> List<Int> { sheet.waiting().map(stop => stop.id) }
 
 // On March 1, Ana has the repairs 1, 2 and 3, with the refills 4, 5 and 6 ahead of each in turn.
 fn monday() -> Sheet {

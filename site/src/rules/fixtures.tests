@@ -5,6 +5,7 @@ import ./city { City }
 import ./grid { Along, Corner, Place }
 import ./hours { Hours, Now, days_after }
 import ./jobs { Depth, Job, Report }
+import ./promises { review }
 import ./sheet { Sheet }
 import ./stops { Slot, Stop }
 import ./trucks { Crew, Refill }
@@ -98,3 +99,15 @@ pub fn one_a_day() -> Sheet {
 }
 
 pub fn ana_on(day: Int) -> Slot { Slot { crew: 1, day: march(day) } }
+
+// The ids of Ana's stops on a day in March.
+pub fn run_ids(sheet: Sheet, day: Int) -> List<Int> {
+  sheet.run(ana, march(day)).stops().map(stop => stop.id)
+}
+
+pub fn waiting_ids(sheet: Sheet) -> List<Int> { sheet.waiting().map(stop => stop.id) }
+
+// The ids of the repairs that are planned in time.
+pub fn kept_ids(sheet: Sheet, now: Now) -> List<Int> {
+  review(sheet, now).filter(promise => promise.verdict == :kept).map(promise => promise.stop.id)
+}

@@ -1,5 +1,7 @@
 import ./drawn { DrawnNight, DrawnSheet }
-import ./fixtures { ana, ana_on, early, march, noon, report, sheet_of, weekday_sheet }
+import ./fixtures {
+  ana, ana_on, early, kept_ids, march, noon, report, run_ids, sheet_of, waiting_ids, weekday_sheet,
+}
 import ./grid { Place }
 import ./hours { Hours, MinuteOfDay }
 import ./jobs { Depth, Report }
@@ -11,7 +13,7 @@ test "filling a day adds the refill that it needs, and leaves a hole that's too 
   var sheet = sheet_of([report(1), report(2), report(3), report(4, depth_cm: 30)])
   expect fill_day(edit sheet, march(1), early(1)) == 3
   expect sheet.run(ana, march(1)).stops().count(stop => not stop.is_repair()) == 1
-  expect sheet.waiting().map(stop => stop.id) == [4]
+  expect waiting_ids(sheet) == [4]
 }
 
 test "when there's room for only one, the earlier promise gets it, even if the crew has to wait" {
@@ -26,7 +28,7 @@ test "nothing is slotted ahead of work that's been done" {
   for id in 1..=2 { sheet.move_stop(id, ana_on(1)) }
   sheet.set_repaired(2, march(1))
   expect slot_in(edit sheet, 3, march(1), early(1))
-  expect sheet.run(ana, march(1)).stops().map(stop => stop.id) == [1, 2, 4, 3]
+  expect run_ids(sheet, 1) == [1, 2, 4, 3]
 }
 
 test "a ticked-off repair that was flagged still takes its time and its mix" {
@@ -65,7 +67,7 @@ test "a repair is slotted in if its refill has to come after one that's due by m
   sheet.save_crew(Crew { ..ana, shift: Hours { from: 1356, to: 300 } })
   for id in 1..=2 { sheet.move_stop(id, ana_on(1)) }
   expect slot_in(edit sheet, 3, march(1), early(1))
-  expect sheet.run(ana, march(1)).stops().map(stop => stop.id) == [1, 2, 4, 3]
+  expect run_ids(sheet, 1) == [1, 2, 4, 3]
 }
 
 test "a repair goes to a crew that can make its date, before one that's passing after midnight" {
@@ -74,7 +76,7 @@ test "a repair goes to a crew that can make its date, before one that's passing 
   sheet.add_crew(Crew { ..ana, shift: Hours { from: 1380, to: 300 } })
   sheet.move_stop(1, Slot { crew: 2, day: march(1) })
   expect fill_day(edit sheet, march(1), early(1)) == 1
-  expect sheet.stop(2)?.slot?.crew == crew and kept_ids(sheet) == [2, 1]
+  expect sheet.stop(2)?.slot?.crew == crew and kept_ids(sheet, noon(1)) == [2, 1]
 }
 
 test "a crew that's off gets nothing, and one that's working does" {
@@ -103,7 +105,7 @@ test "a repair goes ahead of a stop only until the minute when the crew sets out
   sheet.save_crew(Crew { ..ana, capacity_kg: 600 })
   for id in 1..=2 { sheet.move_stop(id, ana_on(1)) }
   expect slot_in(edit sheet, 3, march(1), time_at(minute))
-  expect sheet.run(ana, march(1)).stops().map(stop => stop.id) == order
+  expect run_ids(sheet, 1) == order
 }
 
 test "a refill doesn't go ahead of a stop that the crew has set out for, though that's shorter" {
@@ -113,7 +115,7 @@ test "a refill doesn't go ahead of a stop that the crew has set out for, though 
   sheet.save_crew(Crew { ..ana, hot_minutes: 480 })
   for id in 1..=2 { sheet.move_stop(id, ana_on(1)) }
   expect slot_in(edit sheet, 3, march(1), time_at(minute))
-  expect sheet.run(ana, march(1)).stops().map(stop => stop.id) == order
+  expect run_ids(sheet, 1) == order
 }
 
 test "the time that a crew has been idle doesn't count against it" {
@@ -156,10 +158,6 @@ fn open_flags(run: Run) -> Int {
   run.visits.count(visit => visit.is_flagged() and visit.stop.repaired_on is none)
 }
 
-fn kept_ids(sheet: Sheet) -> List<Int> {
-  review(sheet, noon(1)).filter(promise => promise.verdict == :kept).map(promise => promise.stop.id)
-}
-
 test "filling a day that's under way adds to its runs, and harms nothing in them" (
   drawn: DrawnSheet,
 ) {
@@ -169,8 +167,8 @@ test "filling a day that's under way adds to its runs, and harms nothing in them
   count = fill_day(edit sheet, march(1), each(early(1), time_at(450), noon(1)))
   expect sheet.waiting().size == before.waiting().size - count
   expect sheet.runs_on(march(2)) == before.runs_on(march(2))
-  kept = kept_ids(sheet)
-  expect kept_ids(before).all(id => kept.has(id))
+  kept = kept_ids(sheet, noon(1))
+  expect kept_ids(before, noon(1)).all(id => kept.has(id))
   for crew in sheet.crews {
     (was, now) = (before.run(crew, march(1)), sheet.run(crew, march(1)))
     expect now.stops().filter(stop => before.stops.has(stop)) == was.stops()
@@ -306,7 +304,7 @@ test "a repair that fits by hand is slotted in, in time if it can be, and as che
     by_hand = best_by_hand(before, stop.id, minute) else continue
     var sheet = copy before
     expect slot_in(edit sheet, stop.id, march(1), time_at(minute))
-    is_missed = not kept_ids(sheet).has(stop.id)
+    is_missed = not kept_ids(sheet, noon(1)).has(stop.id)
     expect (is_missed, total_minutes(sheet) - total_minutes(before)) <= by_hand
   }
 }

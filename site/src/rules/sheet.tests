@@ -1,14 +1,10 @@
 import json
 import ./drawn { DrawnSheet }
-import ./fixtures { ana, ana_on, march, noon, report, sheet_of, weekday_ana, weekday_sheet }
+import ./fixtures {
+  ana, ana_on, march, noon, report, run_ids, sheet_of, waiting_ids, weekday_ana, weekday_sheet,
+}
 import ./hours { Hours }
 import ./merging { merge }
-
-fn run_ids(sheet: Sheet, day: Int) -> List<Int> {
-  sheet.run(ana, march(day)).stops().map(stop => stop.id)
-}
-
-fn waiting_ids(sheet: Sheet) -> List<Int> { sheet.waiting().map(stop => stop.id) }
 
 test "the earliest promise waits first" {
   sheet = sheet_of([report(1, due: 9), report(2, due: 3), report(3, due: 9)])

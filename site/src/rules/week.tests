@@ -1,12 +1,11 @@
 import ./calendar { Calendar }
 import ./drawn { DrawnWeek }
 import ./fixtures {
-  ana, ana_on, friday_night_bo, march, noon, one_a_day, report, sheet_of, thursday_cy,
+  ana, ana_on, friday_night_bo, kept_ids, march, noon, one_a_day, report, sheet_of, thursday_cy,
   weekday_sheet,
 }
 import ./hours { Hours, clock }
 import ./jobs { Report }
-import ./promises { review }
 import ./stops { Slot }
 import ./trucks { Crew }
 
@@ -72,10 +71,6 @@ test "with no crews, or nothing waiting, nothing changes" {
   sheet.add_report(report(1))
   sheet.remove_crew(1)
   expect plan_week(edit sheet, noon(1)) == Tally { in_time: 0, late: 0, waiting: 1 }
-}
-
-fn kept_ids(sheet: Sheet, now: Now) -> List<Int> {
-  review(sheet, now).filter(promise => promise.verdict == :kept).map(promise => promise.stop.id)
 }
 
 // The sheet once the repair has gone on the earliest day that suits. Each day is tried as Fill the

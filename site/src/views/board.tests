@@ -1,6 +1,6 @@
 import test_tabs { css }
 import ../pages {
-  anas_tuesday, bos_tuesday, busy_day, friday, go_to, open_sheet, saturday, tuesday,
+  anas_tuesday, bos_tuesday, busy_day, choose, friday, go_to, open_sheet, saturday, tuesday,
 }
 import ../rules/fixtures { ana, ana_on, report, sheet_of, weekday_sheet }
 import ../rules/hours { Hours }
@@ -21,10 +21,8 @@ test "a run shows its times, its asphalt and the stop where that runs out" {
 
 test "repairs move by their menus, and stay there after a reload" {
   tab = open_sheet(busy_day())
-  tab.click("Options for #4 Cedar St at 3rd Ave")
-  tab.click("Give to Ana")
-  tab.click("Options for #2 Alder St at 9th Ave")
-  tab.click("Take out of the run")
+  choose(tab, "#4 Cedar St at 3rd Ave", "Give to Ana")
+  choose(tab, "#2 Alder St at 9th Ave", "Take out of the run")
   tab.reload()
   expect tab.texts(css(".run .title"))
     == ["Alder St at 2nd Ave", "Alder St at 10th Ave", "Cedar St at 3rd Ave"]
@@ -54,8 +52,7 @@ test "the refill goes where it was shown, and clears the flag" {
   expect tab.texts(css(".run .title"))[1] == "Top-up at the plant"
   expect tab.count(css(".flag, .offer, .detour")) == 0 and tab.is_visible("Back at 09:56")
   expect tab.is_visible("Cooling clock runs on: too cold after 10:00")
-  tab.click("Options for Top-up at the plant")
-  tab.click("Make it a fresh load")
+  choose(tab, "Top-up at the plant", "Make it a fresh load")
   expect tab.is_visible("Cooling clock restarts: good until 11:06")
 }
 
@@ -108,8 +105,7 @@ test "a stop that's both short and cold says both, and gets the fresh load that 
   tab.click("Add the refill before #2 Alder St at 9th Ave")
   expect tab.texts(css(".crew-3 .title"))[1] == "Fresh load at the plant"
   expect tab.count(css(".flag")) == 0 and tab.is_visible("Back at 10:06")
-  tab.click("Options for Fresh load at the plant")
-  tab.click("Make it a top-up")
+  choose(tab, "Fresh load at the plant", "Make it a top-up")
   expect tab.texts(css(".crew-3 .flag")) == ["Mix too cold after 09:00"]
 }
 
@@ -122,8 +118,7 @@ test "a repair and a refill go to the crew that's chosen, on the day that's show
   if is_dragged {
     tab.drag(css(".waiting .facts"), css(".crew-3 .cards"))
   } else {
-    tab.click("Options for #4 Cedar St at 3rd Ave")
-    tab.click("Give to Bo")
+    choose(tab, "#4 Cedar St at 3rd Ave", "Give to Bo")
   }
 
   tab.click("Add a refill for Bo")
@@ -172,8 +167,7 @@ test "a Saturday that's switched to working takes Friday's repair, and outlasts 
   tab.reload()
   tab.click(friday)
   for choice in ["Give to Ana", "Put off by a day"] {
-    tab.click("Options for #1 Alder St at 2nd Ave")
-    tab.click(choice)
+    choose(tab, "#1 Alder St at 2nd Ave", choice)
   }
 
   tab.click(saturday)

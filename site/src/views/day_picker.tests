@@ -1,17 +1,15 @@
 import test_tabs { css, wait }
-import ../pages { busy_day, late_evening, open_sheet }
+import ../pages { busy_day, choose, late_evening, open_sheet }
 
 with test_tabs
 
 test "a repair that's put off is in the next day's run" {
   tab = open_sheet(busy_day())
-  tab.click("Options for #3 Alder St at 10th Ave")
-  tab.click("Put off by a day")
+  choose(tab, "#3 Alder St at 10th Ave", "Put off by a day")
   expect tab.texts(css(".day .count")) == ["2", "1"]
   tab.click("Tuesday, March 2, 2027")
   expect tab.texts(css(".timing b")) == ["07:18–08:00"]
-  tab.click("Options for #4 Cedar St at 3rd Ave")
-  tab.click("Slot in where it fits best")
+  choose(tab, "#4 Cedar St at 3rd Ave", "Slot in where it fits best")
   expect tab.texts(css(".day .count")) == ["2", "2"]
 }
 

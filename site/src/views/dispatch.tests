@@ -1,5 +1,5 @@
 import test_tabs { BrowserTab, css, wait }
-import ../pages { busy_day, dawn, evening, friday, go_to, open_sheet, saturday, tuesday }
+import ../pages { busy_day, choose, dawn, evening, friday, go_to, open_sheet, saturday, tuesday }
 import ../rules/calendar { Calendar }
 import ../rules/fixtures { ana, ana_on, march, report, sheet_of, weekday_sheet }
 import ../rules/grid { Corner }
@@ -158,8 +158,7 @@ test "a repair that's put off on Friday goes to Monday" with test_tabs {
   tab = open_sheet(weekday_sheet([report(1, at: "A2", due: 12)]))
   tab.click(friday)
   for choice in ["Give to Ana", "Put off by a day"] {
-    tab.click("Options for #1 Alder St at 2nd Ave")
-    tab.click(choice)
+    choose(tab, "#1 Alder St at 2nd Ave", choice)
   }
 
   go_to(tab, "Reports")
@@ -201,11 +200,6 @@ test "a run that's over keeps its stops on a day off, but is offered no refill" 
 
 // These are read from the cards, with any time that a stop is delayed to after its own.
 fn times(tab: BrowserTab) -> List<Text> { tab.texts(css(".timing b, .not-before")) }
-
-fn choose(tab: BrowserTab, stop: Str, item: Str) {
-  tab.click("Options for {stop}")
-  tab.click(item)
-}
 
 fn four_due_today() -> Sheet {
   sheet_of(["A2", "C2", "E2", "G2"].map(at => report(0, at: at, due: 1)))

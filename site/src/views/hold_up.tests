@@ -1,5 +1,5 @@
 import test_tabs { BrowserTab, css, open_tab, wait }
-import ../pages { go_to, late_evening, open_sheet, tuesday }
+import ../pages { choose, go_to, late_evening, open_sheet, tuesday }
 import ../rules/fixtures { ana, ana_on, report, sheet_of }
 import ../rules/hours { Hours }
 import ../rules/jobs { Report }
@@ -18,11 +18,6 @@ fn monday() -> Sheet {
   sheet.save_crew(Crew { ..ana, hot_minutes: 480 })
   for id in 1..=2 { sheet.move_stop(id, ana_on(1)) }
   sheet
-}
-
-fn choose(tab: BrowserTab, stop: Str, item: Str) {
-  tab.click("Options for {stop}")
-  tab.click(item)
 }
 
 fn hold_up(tab: BrowserTab, typed: Str) {

@@ -1,14 +1,19 @@
 import json
 import test_tabs { BrowserTab, css, wait }
-import ../pages { busy_day, go_to, late_evening, open_sheet }
+import ../pages { busy_day, choose, go_to, late_evening, open_sheet }
 import ../rules/fixtures { march, sheet_of }
 
 with test_tabs
 
-fn drop_file(tab: BrowserTab, text: Str) {
-  tab.add_file("calls.csv", "text/csv", text.bytes)
-  tab.drop_files(css(".page"), ["calls.csv"])
+// A file's name, and what it holds.
+type Dropped = (Text, List<u8>)
+
+fn drop_together(tab: BrowserTab, files: [Dropped]) {
+  for (name, bytes) in files { tab.add_file(name, "text/csv", bytes) }
+  tab.drop_files(css(".page"), files.map(file => file.0))
 }
+
+fn drop_file(tab: BrowserTab, text: Str) { drop_together(tab, [("calls.csv", concat([text]))]) }
 
 test "the page's own example of a file can be imported, and only counts once" {
   tab = open_sheet(sheet_of([]))
@@ -72,8 +77,7 @@ test "a report that was corrected, deleted or forgotten isn't imported again" {
   expect tab.texts(css("tbody td:nth-child(3)")) == ["A2", "E9", "G12"]
 
   go_to(tab, "Dispatch")
-  tab.click("Options for #3 Elm St at 9th Ave")
-  tab.click("Give to Ana")
+  choose(tab, "#3 Elm St at 9th Ave", "Give to Ana")
   go_to(tab, "Job sheets")
   tab.click("Repaired #3 Elm St at 9th Ave")
   wait(62m)
@@ -118,14 +122,6 @@ test "a change in an ignored column doesn't make a new row" {
   expect tab.texts(css(".notice span")) == [
     "Added 0 reports, and skipped 1 already here or imported before. Ignored 1 column: one with no heading.",
   ]
-}
-
-// A file's name, and what it holds.
-type Dropped = (Text, List<u8>)
-
-fn drop_together(tab: BrowserTab, files: [Dropped]) {
-  for (name, bytes) in files { tab.add_file(name, "text/csv", bytes) }
-  tab.drop_files(css(".page"), files.map(file => file.0))
 }
 
 test "files that are dropped together each get their own result, until the next import" {
