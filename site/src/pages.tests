@@ -1,27 +1,43 @@
-// Opens the page on a sheet that a test has made.
+// What the page tests share: opening the page at a chosen time, some sheets, and some steps.
 import json
-import test_tabs { BrowserTab, css, open_blank_tab }
+import test_tabs { BrowserTab, css, open_blank_tab, wait }
 import ./rules/fixtures { ana, ana_on, march, report, sheet_of, weekday_sheet }
+import ./rules/hours { clock, minutes_per_day }
 import ./rules/sheet { Sheet }
 import ./rules/stops { Slot }
 import ./rules/trucks { Crew }
 
-// In this zone a test starts at 23:00, so the next day is only an hour away.
-pub const late_evening = "Pacific/Kiritimati"
+// A test's clock starts at 09:00 UTC on Monday, March 1, 2027, and only goes forward. This zone is
+// nine hours behind, so the whole of that Monday is still to come there.
+const zone = "Etc/GMT+9"
+const hours_behind = 9h
 
-// In this one it starts at 20:00, long after Ana's shift.
-pub const evening = "Pacific/Noumea"
+// Lets time pass until the page's clock shows a time such as "14:45".
+pub fn wait_until(time: Str) {
+  local = (Clock.now() - hours_behind).ms()
+  now = local / 1m.ms()
+  minutes = List.filled_by(minutes_per_day, later => clock(now + later)).find(time)
+    else panic("that's a time")
+  if minutes > 0 { wait(Duration.from_ms((now + minutes) * 1m.ms() - local)) }
+}
 
-// In this one it starts at 06:00, an hour before she sets out.
-pub const dawn = "America/Sao_Paulo"
-
-// In this one it starts at 14:45, with a quarter of an hour of her shift to go.
-pub const afternoon = "Asia/Kathmandu"
-
-// A test's clock starts on Monday, March 1, 2027.
-pub fn open_sheet(sheet: Sheet, zone: Str = "UTC") -> BrowserTab {
+fn blank_tab_at(time: Str) -> BrowserTab {
   tab = open_blank_tab()
   tab.set_time_zone(zone)
+  wait_until(time)
+  tab
+}
+
+// A first visit, at this time on March 1.
+pub fn open_example(at: Str = "09:00") -> BrowserTab {
+  tab = blank_tab_at(at)
+  tab.visit("/")
+  tab
+}
+
+// Opens the page on this sheet, at this time on March 1.
+pub fn open_sheet(sheet: Sheet, at: Str = "09:00") -> BrowserTab {
+  tab = blank_tab_at(at)
   tab.store(:local, "sheet", json.encode(sheet))
   tab.visit("/")
   tab

@@ -1,5 +1,5 @@
 import test_tabs { css, wait }
-import ../pages { busy_day, choose, late_evening, open_sheet }
+import ../pages { busy_day, choose, open_sheet, wait_until }
 
 with test_tabs
 
@@ -22,8 +22,8 @@ test "the arrows go just past the days that are shown" {
 }
 
 test "a page that's left open moves on at midnight" {
-  tab = open_sheet(busy_day(), zone: late_evening)
-  wait(62m)
+  tab = open_sheet(busy_day(), at: "23:00")
+  wait_until("00:02")
   expect tab.texts(css(".day[aria-pressed=true] small")) == ["Mar 2"]
   expect tab.texts(css(".waiting .due")) == ["due today"]
 }

@@ -1,5 +1,5 @@
 import test_tabs { BrowserTab, css, wait }
-import ../pages { busy_day, choose, dawn, evening, friday, go_to, open_sheet, saturday, tuesday }
+import ../pages { busy_day, choose, friday, go_to, open_sheet, saturday, tuesday, wait_until }
 import ../rules/calendar { Calendar }
 import ../rules/fixtures { ana, ana_on, march, report, sheet_of, weekday_sheet }
 import ../rules/grid { Corner }
@@ -18,7 +18,7 @@ test "six crews' runs are filled from a backlog of 400, with no flag" with test_
   }))
 
   for _ in 0..5 { sheet.add_crew(Crew { ..ana, capacity_kg: 1000 }) }
-  tab = open_sheet(sheet, zone: dawn)
+  tab = open_sheet(sheet, at: "06:00")
   tab.click("Fill the runs")
   expect tab.count(css(".run .stop")) > 60 and tab.count(css(".flag")) == 0
   expect tab.count(css(".facts")) == 400
@@ -52,7 +52,7 @@ test "a shift that has ended takes no more work, but one that's still to come do
     ["Fill the runs"]
   }
 
-  tab = open_sheet(sheet_of([report(1, at: "A2", due: 1)]), zone: evening)
+  tab = open_sheet(sheet_of([report(1, at: "A2", due: 1)]), at: "20:00")
   for step in steps { tab.click(step) }
   expect tab.count(css(".run .stop")) == 0 and tab.is_visible("1 missed")
   expect tab.is_visible("This day’s shifts have ended.")
@@ -79,7 +79,7 @@ test "the shifts aren't said to have ended while one hasn't, or if there are non
     sheet.add_crew(Crew { ..ana, shift: Hours { from: 1260, to: 300 } })
   }
 
-  tab = open_sheet(sheet, zone: evening)
+  tab = open_sheet(sheet, at: "20:00")
   tab.click("Fill the runs")
   expect tab.is_visible("No run can take a waiting repair and be free of flags.")
 }
@@ -97,7 +97,7 @@ fn flagged_morning(open_until: Int) -> Sheet {
 }
 
 test "a flag on a repair that's been ticked off doesn't close its run" with test_tabs {
-  tab = open_sheet(flagged_morning(450), zone: dawn)
+  tab = open_sheet(flagged_morning(450), at: "06:00")
   go_to(tab, "Job sheets")
   tab.click("Repaired #1 Alder St at 2nd Ave")
   go_to(tab, "Dispatch")
@@ -109,7 +109,7 @@ test "a flag on a repair that's been ticked off doesn't close its run" with test
 test "a flag on an unmade repair closes its run, unless the new repair clears it" with test_tabs {
   // With B2 ahead of it, A2 starts at 07:48.
   (open_until, times) = each((469, "07:02–07:44"), (450, "07:04–07:46 07:48–08:30"))
-  tab = open_sheet(flagged_morning(open_until), zone: dawn)
+  tab = open_sheet(flagged_morning(open_until), at: "06:00")
   tab.click("Fill the runs")
   expect tab.texts(css(".timing b")).join(" ") == times
 }
@@ -144,7 +144,7 @@ test "the planner says that no crew is working, or that the others have gone hom
     calendar: Calendar { weekdays: [2] },
   })
 
-  tab = open_sheet(sheet, zone: evening)
+  tab = open_sheet(sheet, at: "20:00")
   for step in steps { tab.click(step) }
   expect tab.is_visible("This day’s shifts have ended.")
   expect not tab.is_visible("No crew is working on this day.")
@@ -167,18 +167,18 @@ test "a repair that's put off on Friday goes to Monday" with test_tabs {
 
 test "a repair that's put off goes to a run that isn't over" with test_tabs {
   set_time_limit(120s)
-  (is_ahead, later, works_tuesday, plan) = each(
-    (false, 0h, true, "Ana, today"),
-    (false, 6h, true, "Ana, tomorrow"),
-    (false, 6h, false, "Ana, Mar 3"),
-    (true, 0h, true, "Ana, Mar 5"),
+  (is_ahead, time, works_tuesday, plan) = each(
+    (false, "09:00", true, "Ana, today"),
+    (false, "15:00", true, "Ana, tomorrow"),
+    (false, "15:00", false, "Ana, Mar 3"),
+    (true, "09:00", true, "Ana, Mar 5"),
   )
   var sheet = sheet_of([report(1, at: "A2", due: 12)]), crew = ana
   crew.calendar.switch_day(march(2), works_tuesday)
   sheet.save_crew(crew)
   sheet.move_stop(1, Slot { crew: 1, day: days_after(march(1), if is_ahead { 3 } else { -4 }) })
   tab = open_sheet(sheet)
-  wait(later)
+  wait_until(time)
   if not is_ahead { tab.click("Earlier days") }
   tab.click(if is_ahead { "Thursday, March 4, 2027" } else { "Thursday, February 25, 2027" })
   choose(tab, "#1 Alder St at 2nd Ave", "Put off by a day")
@@ -193,7 +193,7 @@ test "a run that's over keeps its stops on a day off, but is offered no refill" 
     sheet.save_crew(Crew { ..ana, calendar: Calendar { weekdays: [2] } })
   }
 
-  tab = open_sheet(sheet, zone: evening)
+  tab = open_sheet(sheet, at: "20:00")
   expect tab.count(css(".run .stop")) == 3 and tab.count(css(".bar")) == 3
   expect tab.count(css(".offer")) == (if is_off { 0 } else { 1 })
 }
@@ -207,14 +207,14 @@ fn four_due_today() -> Sheet {
 
 test "with an hour of the shift left, repairs that don't fit in it stay missed" with test_tabs {
   tab = open_sheet(four_due_today())
-  wait(5h)
+  wait_until("14:00")
   tab.click("Fill the runs")
   expect tab.count(css(".run .stop")) == 0 and tab.is_visible("4 missed")
 }
 
 test "with two hours left, the crew loads afresh and makes two of the four" with test_tabs {
   tab = open_sheet(four_due_today())
-  wait(4h)
+  wait_until("13:00")
   tab.click("Fill the runs")
   expect times(tab)[..2] == ["13:00–13:20", "Not before 13:00"] and times(tab).size == 4
   titles = tab.texts(css(".run .title"))
@@ -229,7 +229,7 @@ test "a repair that's slotted in at 11:00 follows the morning's, from 11:00" wit
   var sheet = sheet_of([report(1, at: "A2", due: 12), report(2, at: "A5", due: 12)])
   sheet.move_stop(1, ana_on(1))
   tab = open_sheet(sheet)
-  wait(2h)
+  wait_until("11:00")
   choose(tab, "#2 Alder St at 5th Ave", "Slot in where it fits best")
   planned = times(tab)
   expect planned == ["07:02–07:44", "11:02–11:22", "Not before 11:00", "11:30–12:12"]
@@ -237,7 +237,7 @@ test "a repair that's slotted in at 11:00 follows the morning's, from 11:00" wit
   go_to(tab, "Job sheets")
   expect tab.texts(css("time, .caution")) == ["07:00"] + planned + ["12:20"]
 
-  wait(1h)
+  wait_until("12:00")
   tab.reload()
   expect times(tab) == planned
   choose(tab, "#2 Alder St at 5th Ave", "Put off by a day")
@@ -251,7 +251,7 @@ test "a stop keeps the time when it was added, until it leaves its run" with tes
   sheet.save_crew(Crew { ..ana, hot_minutes: 480 })
   sheet.move_stop(1, ana_on(1))
   sheet.set_hold_up(1, 100)
-  tab = open_sheet(sheet)
+  tab = open_sheet(sheet, at: "09:00")
   tab.click("Fill the runs")
   expect times(tab) == ["07:08–09:30", "09:36–10:18"] and tab.is_visible("Back at 10:20")
 

@@ -1,9 +1,10 @@
 import test_tabs { css, open_tab }
+import ../pages { open_example }
 
 with test_tabs
 
 test "one pair is merged and one is kept, and neither is asked about again" {
-  tab = open_tab("/")
+  tab = open_example()
   tab.click("2 possible duplicates")
   expect tab.texts(css("dialog b")) == ["#2 Cedar St at 3rd Ave", "#15 Cedar St at 4th Ave"]
   tab.click("Keep both")
@@ -15,7 +16,7 @@ test "one pair is merged and one is kept, and neither is asked about again" {
 }
 
 test "a double click doesn't answer for the next pair too" {
-  tab = open_tab("/")
+  tab = open_example()
   tab.click("2 possible duplicates")
   tab.double_click("Merge")
   expect tab.is_visible("1 left to check")

@@ -1,5 +1,5 @@
 import test_tabs { BrowserTab, css, open_tab, wait }
-import ../pages { choose, go_to, late_evening, open_sheet, tuesday }
+import ../pages { choose, go_to, open_sheet, tuesday, wait_until }
 import ../rules/fixtures { ana, ana_on, report, sheet_of }
 import ../rules/hours { Hours }
 import ../rules/jobs { Report }
@@ -166,7 +166,7 @@ test "in the evening, unticked repairs go back to waiting from Week, and are pla
   set_time_limit(120s)
   tab = held_up(monday())
   go_to(tab, "Week")
-  wait(7h)
+  wait_until("16:00")
   expect tab.has_text(css(".notice"), "shifts that have ended: 2 repairs.")
   tab.click("Back to waiting")
   tab.click("Plan the week")
@@ -234,10 +234,10 @@ test "minutes that are being typed aren't given to a repair that another tab has
 }
 
 test "minutes that are being typed at midnight still go to their run" {
-  tab = open_sheet(monday(), zone: late_evening)
+  tab = open_sheet(monday(), at: "23:00")
   choose(tab, a2, "Held up")
   tab.type("Minutes lost", "30")
-  wait(62m)
+  wait_until("00:02")
   tab.click("Save")
   tab.click("Earlier days")
   tab.click("Monday, March 1, 2027")

@@ -1,5 +1,5 @@
 import test_tabs { css, open_tab }
-import ../pages { busy_day, go_to, open_sheet, tuesday }
+import ../pages { busy_day, go_to, open_example, open_sheet, tuesday }
 import ../rules/fixtures { march }
 import ../rules/hours { days_after }
 import ../rules/stops { Slot }
@@ -7,7 +7,7 @@ import ../rules/stops { Slot }
 with test_tabs
 
 test "the example is cleared only after a yes, and stays gone until it's asked for" {
-  tab = open_tab("/")
+  tab = open_example()
   go_to(tab, "Setup")
   tab.click("Clear all reports")
   tab.click("Cancel")

@@ -1,5 +1,5 @@
 import test_tabs { css, wait }
-import ../pages { bos_tuesday, busy_day, go_to, late_evening, open_sheet, saturday, tuesday }
+import ../pages { bos_tuesday, busy_day, go_to, open_sheet, saturday, tuesday, wait_until }
 import ../rules/fixtures { ana_on, march, report, weekday_ana, weekday_sheet }
 import ../rules/hours { Hours, days_after }
 import ../rules/lanes { KeepOpen }
@@ -36,11 +36,11 @@ test "a printed sheet keeps its flags, and loses the controls" {
 
 test "the next morning, what wasn't ticked off is settled either way" {
   (answer, counts) = each(("Back to waiting", "1 2 0 1"), ("All repaired", "1 0 0 3"))
-  tab = open_sheet(busy_day(), zone: late_evening)
+  tab = open_sheet(busy_day(), at: "23:00")
   go_to(tab, "Job sheets")
   tab.click("Repaired #1 Alder St at 2nd Ave")
   go_to(tab, "Dispatch")
-  wait(62m)
+  wait_until("00:02")
   expect tab.has_text(css(".notice"), "shifts that have ended: 2 repairs.")
   tab.click(answer)
   expect tab.count(css(".notice")) == 0

@@ -1,5 +1,5 @@
 import test_tabs { css, wait }
-import ../pages { afternoon, bos_tuesday, busy_day, dawn, go_to, late_evening, open_sheet }
+import ../pages { bos_tuesday, busy_day, go_to, open_sheet, wait_until }
 import ../rules/fixtures {
   ana, ana_on, friday_night_bo, march, report, sheet_of, thursday_cy, weekday_sheet,
 }
@@ -68,16 +68,16 @@ test "a night run counts until its shift ends, and not just until midnight" {
   var sheet = sheet_of([report(1, due: 1), report(2, due: 2), report(3, due: 9)])
   sheet.save_crew(Crew { ..ana, shift: Hours { from: 1380, to: 70 } })
   for id in 1..=3 { sheet.move_stop(id, ana_on(1)) }
-  tab = open_sheet(sheet, zone: late_evening)
-  wait(62m)
+  tab = open_sheet(sheet, at: "23:00")
+  wait_until("00:02")
   go_to(tab, "Promises")
   expect tab.texts(css(".missed .plan"))
     == ["Ana, yesterday: Not ticked off", "Ana, yesterday: Mix runs out, 220 kg short"]
   expect tab.texts(css(".stats dd")) == ["2", "0", "1", "0"]
   go_to(tab, "Dispatch")
-  wait(66m)
+  wait_until("01:08")
   expect not tab.is_visible("All repaired")
-  wait(4m)
+  wait_until("01:12")
   expect tab.is_visible("All repaired") and tab.has_text(css(".notice"), "3 repairs.")
 }
 
@@ -86,7 +86,7 @@ test "a run is over from the minute that its shift ends, without a reload" {
   for id in 1..=2 { sheet.move_stop(id, ana_on(1)) }
 
   // The page is loaded partway through a minute, and looked at just either side of 15:00.
-  tab = open_sheet(sheet, zone: afternoon)
+  tab = open_sheet(sheet, at: "14:45")
   wait(30s)
   tab.reload()
   go_to(tab, "Promises")
@@ -142,7 +142,7 @@ test "a hole whose road is never free for long enough is a missed promise at onc
 test "a hole whose road is free for just long enough is still to plan, and fits" {
   var sheet = sheet_of([report(1, at: "A2", due: 5)])
   sheet.city.keep_open.push(alder_free_until(522))
-  tab = open_sheet(sheet, zone: dawn)
+  tab = open_sheet(sheet, at: "06:00")
   go_to(tab, "Promises")
   expect tab.texts(css(".open .plan")) == ["Not in a run"]
   go_to(tab, "Dispatch")

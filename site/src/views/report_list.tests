@@ -1,6 +1,6 @@
 import json
 import test_tabs { BrowserTab, css, wait }
-import ../pages { busy_day, choose, go_to, late_evening, open_sheet }
+import ../pages { busy_day, choose, go_to, open_sheet, wait_until }
 import ../rules/fixtures { march, sheet_of }
 
 with test_tabs
@@ -62,7 +62,7 @@ fn import_holes(tab: BrowserTab, positions: [Text]) -> Text {
 
 test "a report that was corrected, deleted or forgotten isn't imported again" {
   set_time_limit(120s)
-  tab = open_sheet(sheet_of([]), zone: late_evening)
+  tab = open_sheet(sheet_of([]), at: "23:00")
   expect import_holes(tab, ["A2", "C5", "E9"]) == "Added 3 reports."
   tab.click("Alder St at 2nd Ave")
   tab.click("Correct #1")
@@ -80,7 +80,7 @@ test "a report that was corrected, deleted or forgotten isn't imported again" {
   choose(tab, "#3 Elm St at 9th Ave", "Give to Ana")
   go_to(tab, "Job sheets")
   tab.click("Repaired #3 Elm St at 9th Ave")
-  wait(62m)
+  wait_until("00:02")
   go_to(tab, "Setup")
   tab.click("Forget finished repairs")
   expect tab.is_visible("Forgot 1 finished repair from before today.")

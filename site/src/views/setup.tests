@@ -1,5 +1,5 @@
 import test_tabs { css, open_tab }
-import ../pages { anas_tuesday, busy_day, go_to, open_sheet, saturday, tuesday }
+import ../pages { anas_tuesday, busy_day, go_to, open_example, open_sheet, saturday, tuesday }
 import ../rules/fixtures { march, report }
 import ../rules/hours { days_after }
 import ../rules/stops { Slot }
@@ -46,7 +46,7 @@ test "the plant and the travel time can change, but not to nonsense" {
 }
 
 test "a double click removes only one crew" {
-  tab = open_tab("/")
+  tab = open_example()
   go_to(tab, "Setup")
   tab.double_click("Remove Alvarez")
   expect tab.count(css(".crews li")) == 2

@@ -1,5 +1,5 @@
 import test_tabs { BrowserTab, css, wait }
-import ../pages { afternoon, bos_tuesday, busy_day, dawn, go_to, late_evening, open_sheet }
+import ../pages { bos_tuesday, busy_day, go_to, open_sheet, wait_until }
 import ../rules/fixtures { ana_on, one_a_day, report, sheet_of, weekday_ana, weekday_sheet }
 import ../rules/grid { Corner }
 import ../rules/jobs { Report }
@@ -62,9 +62,9 @@ test "a cell is its own crew's, and opens its day in Dispatch" {
 }
 
 test "the week moves on at midnight" {
-  tab = open_sheet(one_a_day(), zone: late_evening)
+  tab = open_sheet(one_a_day(), at: "23:00")
   go_to(tab, "Week")
-  wait(62m)
+  wait_until("00:02")
   expect tab.texts(css("th")).join(" | ")
     == "Crew | Today, Mar 2 | Wed, Mar 3 | Thu, Mar 4 | Fri, Mar 5 | Sat, Mar 6 | Sun, Mar 7 | Mon, Mar 8"
   expect cell(tab, 5) == "Off" and cell(tab, 7) == "No repairs"
@@ -89,20 +89,20 @@ test "on a phone each cell is whole, and leaves room for its day's name" {
 }
 
 test "today's run is planned at 06:59, but not at 07:00" {
-  (waited, day) = each((59m, 1), (60m, 2))
-  tab = open_sheet(weekday_sheet([report(1, at: "A2", due: 12)]), zone: dawn)
+  (time, day) = each(("06:59", 1), ("07:00", 2))
+  tab = open_sheet(weekday_sheet([report(1, at: "A2", due: 12)]), at: "06:00")
   go_to(tab, "Week")
-  wait(waited)
+  wait_until(time)
   tab.click("Plan the week")
   expect cell(tab, day) == "1 repair, 240 kg, Back at 07:46"
 }
 
 test "the week asks about unticked repairs once their shift has ended, and settles them either way" {
   (answer, waiting) = each(("Back to waiting", "4 repairs are"), ("All repaired", "1 repair is"))
-  tab = open_sheet(busy_day(), zone: afternoon)
+  tab = open_sheet(busy_day(), at: "14:45")
   go_to(tab, "Week")
   expect tab.count(css(".notice")) == 0
-  wait(15m)
+  wait_until("15:00")
   expect tab.has_text(css(".notice"), "shifts that have ended: 3 repairs.")
   tab.click(answer)
   expect tab.count(css(".notice")) == 0 and tab.has_text(css("hgroup p"), "{waiting} waiting.")
