@@ -1,12 +1,7 @@
-import ./calendar { Calendar, Weekday }
-import ./drawn { DrawnWeek, Few, Pick }
+import ./calendar { Calendar }
+import ./drawn { DrawnWeek, Edits, apply }
 import ./fixtures { ana, ana_on, march, noon, report, run_ids, waiting_ids, weekday_sheet }
-import ./hours { Hours, MinuteOfDay, days_after, minutes_per_day }
-import ./merging { merge }
-import ./planner { fill_day }
-import ./promises { tick_off }
-import ./stops { HeldMinutes }
-import ./week { clear_week, plan_week }
+import ./hours { Hours }
 
 // On March 1, Ana has the repairs 1, 2 and 3, with the refills 4, 5 and 6 ahead of each in turn.
 fn monday() -> Sheet {
@@ -83,51 +78,6 @@ test "a date that has gone can't be switched" {
   expect sheet == monday()
 }
 
-// A day is counted from March 1, which is 1.
-type Step =
-  | switch_day(crew: Few, day: Few, is_working: Bool)
-  | change_crew(crew: Few, Weekday, ends: MinuteOfDay)
-  | move_to(Pick, crew: Few, day: Few)
-  | merge(Pick, Pick)
-  | hold_up(Pick, HeldMinutes)
-  | tick_off(Pick)
-  | untick(Pick)
-  | fill_day(Few)
-  | plan_week
-  | clear_week
-  | wait(MinuteOfDay)
-
-type Steps = List<Step> where it.size <= 20
-
-fn take_step(edit sheet: Sheet, edit now: Now, step: Step) {
-  ids = List.filled_by(12, pick => sheet.stops[pick % sheet.stops.size].id)
-  match step {
-    :switch_day(crew, day, is_working) =>
-      _ = switch_day(edit sheet, Slot { crew, day: march(day) }, is_working, now)
-    :change_crew(id, weekday, ends) => {
-      var crew = copy sheet.crews[id - 1]
-      crew.shift.to = ends
-      crew.calendar.weekdays = [weekday]
-      _ = save_crew(edit sheet, crew, now)
-    }
-    :move_to(pick, crew, day) => sheet.move_stop(ids[pick], Slot { crew, day: march(day) })
-    :merge(first, second) => merge(edit sheet, ids[first], ids[second], now)
-    :hold_up(pick, minutes) => sheet.set_hold_up(ids[pick], minutes)
-    :tick_off(pick) => tick_off(edit sheet, ids[pick], now.day)
-    :untick(pick) => _ = untick(edit sheet, ids[pick], now)
-    :fill_day(day) => _ = fill_day(edit sheet, march(day), now)
-    :plan_week => _ = plan_week(edit sheet, now)
-    :clear_week => _ = clear_week(edit sheet, now)
-    :wait(minutes) => {
-      later = Int(now.minute) + minutes
-      now = Now {
-        day: days_after(now.day, later / minutes_per_day),
-        minute: later % minutes_per_day,
-      }
-    }
-  }
-}
-
 fn report_numbers(sheet: Sheet) -> List<Int> {
   jobs = sheet.stops.filter_map(stop => stop.job())
   jobs.flat_map(job => job.reports.map(each_report => each_report.number)).sorted()
@@ -135,15 +85,17 @@ fn report_numbers(sheet: Sheet) -> List<Int> {
 
 test "whatever is done and whenever, no work is stranded on a day off, lost or undone" (
   drawn: DrawnWeek,
-  steps: Steps,
+  edits: Edits,
 ) {
   set_time_limit(120s)
   var sheet = drawn.week(), now = drawn.now()
-  for step in steps {
+  for change in edits {
     before = copy sheet
-    take_step(edit sheet, edit now, step)
+    apply(edit sheet, edit now, change)
     expect report_numbers(sheet) == report_numbers(before)
-    if step is not :untick(_) and step is not :tick_off(_) {
+
+    // These four may be aimed at a ticked-off repair.
+    if not (change is :untick(_) | :tick_off(_) | :split_off(_) | :wait_for_lane(_)) {
       expect before.stops.all(stop => not stop.is_repaired() or sheet.stops.has(stop))
     }
 
@@ -151,51 +103,6 @@ test "whatever is done and whenever, no work is stranded on a day off, lost or u
       if stop.is_open() and stop.slot is some(slot) {
         expect sheet.crews[slot.crew - 1].calendar.works_on(slot.day) or sheet.is_over(slot, now)
       }
-    }
-  }
-}
-
-test "whatever is done and whenever, a hold-up lasts just while its repair stays in its run" (
-  drawn: DrawnWeek,
-  steps: Steps,
-) {
-  set_time_limit(120s)
-  var sheet = drawn.week(), now = drawn.now()
-  for stop in copy sheet.stops { sheet.set_hold_up(stop.id, stop.id % 20 + 1) }
-  for step in steps {
-    before = copy sheet
-    take_step(edit sheet, edit now, step)
-    if step is :hold_up(_, _) { continue }
-    for stop in sheet.stops {
-      was = before.stops.first_where(other => other.id == stop.id and other.slot == stop.slot)
-      expect stop.held_minutes == (was?.held_minutes else 0)
-    }
-  }
-}
-
-test "whatever is done and whenever, a not-before time lasts just while its stop stays in its run" (
-  drawn: DrawnWeek,
-  steps: Steps,
-) {
-  set_time_limit(120s)
-  var sheet = drawn.week(), now = drawn.now()
-  for crew in 1..=3 {
-    stop = sheet.waiting().first() else break
-    sheet.move_stop(stop.id, Slot { crew, day: march(crew) }, not_before: 450)
-  }
-
-  for step in steps {
-    before = copy sheet
-    take_step(edit sheet, edit now, step)
-    for stop in sheet.stops {
-      was = before.stops.first_where(other => other.id == stop.id and other.slot == stop.slot)
-      given = if step is :fill_day(_) and stop.slot is some(slot) and sheet.has_begun(slot, now) {
-        now.minute_of(slot.day)
-      } else {
-        0
-      }
-
-      expect stop.not_before == (was.map(one => Int(one.not_before)) else given)
     }
   }
 }

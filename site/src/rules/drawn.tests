@@ -8,10 +8,12 @@ import ./hours { Hours, MinuteOfDay, Now, days_after, minutes_per_day }
 import ./jobs { Report }
 import ./lanes { KeepOpen }
 import ./merging { merge }
+import ./planner { fill_day }
 import ./promises { tick_off }
 import ./sheet { Sheet }
 import ./stops { HeldMinutes, Slot }
 import ./trucks { Crew, Refill }
+import ./week { clear_week, plan_week }
 
 pub type Few = Int where 1 <= it <= 3
 
@@ -20,19 +22,40 @@ pub type Pick = Int where 0 <= it <= 11
 
 pub data Hole { street: Few, avenue: Few, along: Along, size: Few, due: Few, crew: Few? }
 
+// Something that a dispatcher does. A day is counted from March 1, which is 1.
 pub type Edit =
   | merge(Pick, Pick)
   | split_off(Pick)
-  | move_to(Pick, crew: Few, is_tomorrow: Bool)
+  | move_to(Pick, crew: Few, day: Few)
   | refill_before(Pick, Refill)
   | wait_for_lane(Pick)
   | hold_up(Pick, HeldMinutes)
   | tick_off(Pick)
   | keep_open(street: Few, Hours)
+  | untick(Pick)
+  | switch_day(crew: Few, day: Few, is_working: Bool)
+  | change_crew(crew: Few, Weekday, ends: MinuteOfDay)
+  | fill_day(Few)
+  | plan_week
+  | clear_week
+  | wait(MinuteOfDay)
+
+pub type Edits = List<Edit> where it.size <= 28
+
+// The edits that lay out today and tomorrow by hand. They leave the crews and the clock alone, and
+// leave the planner some work to do.
+fn is_layout(change: Edit) -> Bool {
+  match change {
+    :move_to(_, _, day) => day <= 2
+    :merge(_, _) | :split_off(_) | :refill_before(_, _) | :wait_for_lane(_) => true
+    :hold_up(_, _) | :tick_off(_) | :keep_open(_, _) => true
+    else => false
+  }
+}
 
 pub type Holes = List<Hole> where it.size <= 8
-pub type Edits = List<Edit> where it.size <= 10
 
+// Only the edits that `is_layout` allows are made, which is about half of them.
 pub data DrawnSheet { holes: Holes, edits: Edits }
 
 // Today is March 1. Ana works by day, the second crew's mix cools fast, and the third works through
@@ -46,7 +69,8 @@ pub fn DrawnSheet.sheet(self) -> Sheet {
   }
 
   for hole in @holes { add_hole(edit sheet, hole) }
-  for change in @edits { apply(edit sheet, change) }
+  var now = noon(1)
+  for change in @edits.filter(is_layout) { apply(edit sheet, edit now, change) }
   sheet
 }
 
@@ -60,26 +84,41 @@ fn add_hole(edit sheet: Sheet, hole: Hole) {
   if hole.crew is some(crew) { sheet.move_stop(id, Slot { crew, day: march(1) }) }
 }
 
-fn id_of(sheet: Sheet, pick: Pick) -> Int { sheet.stops[pick % sheet.stops.size].id }
-
-fn apply(edit sheet: Sheet, change: Edit) {
+pub fn apply(edit sheet: Sheet, edit now: Now, change: Edit) {
+  ids = List.filled_by(12, pick => sheet.stops[pick % sheet.stops.size].id)
   match change {
-    :merge(first, second) => merge(edit sheet, id_of(sheet, first), id_of(sheet, second), noon(1))
-    :split_off(pick) => if sheet.job(id_of(sheet, pick)) is some(job) {
-      sheet.split_off(id_of(sheet, pick), job.number())
+    :merge(first, second) => merge(edit sheet, ids[first], ids[second], now)
+    :split_off(pick) => if sheet.job(ids[pick]) is some(job) {
+      sheet.split_off(ids[pick], job.number())
     }
-    :move_to(pick, crew, is_tomorrow) => sheet.move_stop(id_of(sheet, pick), Slot {
-      crew,
-      day: march(if is_tomorrow { 2 } else { 1 }),
-    })
-    :refill_before(pick, kind) => if sheet.stop(id_of(sheet, pick))?.slot is some(slot) {
-      sheet.add_refill(kind, slot, before: id_of(sheet, pick))
+    :move_to(pick, crew, day) => sheet.move_stop(ids[pick], Slot { crew, day: march(day) })
+    :refill_before(pick, kind) => if sheet.stop(ids[pick])?.slot is some(slot) {
+      sheet.add_refill(kind, slot, before: ids[pick])
     }
-    :wait_for_lane(pick) => sheet.set_waits_for_lane(id_of(sheet, pick), true)
-    :hold_up(pick, minutes) => sheet.set_hold_up(id_of(sheet, pick), minutes)
-    :tick_off(pick) => tick_off(edit sheet, id_of(sheet, pick), march(1))
+    :wait_for_lane(pick) => sheet.set_waits_for_lane(ids[pick], true)
+    :hold_up(pick, minutes) => sheet.set_hold_up(ids[pick], minutes)
+    :tick_off(pick) => tick_off(edit sheet, ids[pick], now.day)
     :keep_open(street, hours) =>
       sheet.city.keep_open.push(KeepOpen { road: :street(street), hours })
+    :untick(pick) => _ = days_off.untick(edit sheet, ids[pick], now)
+    :switch_day(crew, day, is_working) =>
+      _ = days_off.switch_day(edit sheet, Slot { crew, day: march(day) }, is_working, now)
+    :change_crew(id, weekday, ends) => {
+      var crew = copy sheet.crews[id - 1]
+      crew.shift.to = ends
+      crew.calendar.weekdays = [weekday]
+      _ = days_off.save_crew(edit sheet, crew, now)
+    }
+    :fill_day(day) => _ = fill_day(edit sheet, march(day), now)
+    :plan_week => _ = plan_week(edit sheet, now)
+    :clear_week => _ = clear_week(edit sheet, now)
+    :wait(minutes) => {
+      later = Int(now.minute) + minutes
+      now = Now {
+        day: days_after(now.day, later / minutes_per_day),
+        minute: later % minutes_per_day,
+      }
+    }
   }
 }
 

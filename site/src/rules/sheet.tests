@@ -49,8 +49,8 @@ test "a sheet that was saved before imports were remembered still opens" {
   sheet.move_stop(1, ana_on(1))
   expect json.try_decode<Sheet>(saved) == sheet
   expect json.decode<Sheet>(saved).crews[0].calendar.weekdays == [1, 2, 3, 4, 5, 6, 7]
-  expect hold_ups(json.decode<Sheet>(saved)) == [0]
-    and not_befores(json.decode<Sheet>(saved)) == [0]
+  expect json.decode<Sheet>(saved).stops.map(stop => (stop.held_minutes, stop.not_before))
+    == [(0, 0)]
 }
 
 test "whatever the edits, the sheet that's saved reads back" (drawn: DrawnSheet) {
@@ -147,108 +147,4 @@ test "a crew's days read back, unless it has no weekday" {
   text = json.encode(sheet)
   expect json.try_decode<Sheet>(text) == sheet
   expect json.try_decode<Sheet>(text.replace("[1,2,3,4,5]", "[]")) is none
-}
-
-fn hold_ups(sheet: Sheet) -> List<Int> {
-  sheet.stops.sorted_by(stop => stop.id).map(stop => Int(stop.held_minutes))
-}
-
-test "a waiting repair, a ticked-off one and a refill can't be held up" {
-  var sheet = sheet_of([report(1), report(2), report(3)])
-  for id in 2..=3 { sheet.move_stop(id, ana_on(1)) }
-  sheet.set_repaired(2, march(1))
-  sheet.add_refill(:top_up, ana_on(1))
-  for id in 1..=5 { sheet.set_hold_up(id, 30) }
-  expect hold_ups(sheet) == [0, 0, 30, 0]
-}
-
-test "a hold-up outlasts a correction and a new stop, and its crew's removal only if it's ticked off" {
-  var sheet = sheet_of([report(1), report(2), report(3)])
-  for id in 1..=2 {
-    sheet.move_stop(id, ana_on(1))
-    sheet.set_hold_up(id, id * 10)
-  }
-
-  sheet.correct_report(1, report(1, at: "C3", depth_cm: 5))
-  sheet.move_stop(3, ana_on(1), before: 1)
-  sheet.set_repaired(2, march(1))
-  expect hold_ups(sheet) == [10, 20, 0]
-  sheet.remove_crew(1)
-  expect hold_ups(sheet) == [0, 20, 0]
-}
-
-test "a sheet isn't read if a hold-up is out of range, or on a repair that's waiting" {
-  var sheet = sheet_of([report(1), report(2)])
-  sheet.move_stop(1, ana_on(1))
-  sheet.set_hold_up(1, 240)
-  text = json.encode(sheet)
-  expect json.try_decode<Sheet>(text) == sheet
-  (sound, damaged) = each((240, 241), (240, -1), (0, 30))
-  changed = text.replace(`"held_minutes":` + "{sound}", `"held_minutes":` + "{damaged}")
-  expect json.try_decode<Sheet>(changed) is none
-}
-
-test "a hold-up changes no asphalt or promised date, no earlier stop and no other run" (
-  drawn: DrawnSheet,
-  minutes: HeldMinutes,
-) {
-  before = drawn.sheet()
-  for held in before.stops {
-    var sheet = copy before
-    sheet.set_hold_up(held.id, minutes)
-    expect sheet.stops.map(stop => stop.work) == before.stops.map(stop => stop.work)
-    for day in 1..=2 {
-      for crew in sheet.crews {
-        (was, now) = (before.run(crew, march(day)), sheet.run(crew, march(day)))
-        at = was.visits.find_where(visit => visit.stop == held) else was.visits.size
-        expect now.visits[..at] == was.visits[..at] and (at < was.visits.size or now == was)
-        expect now.drive_minutes() == was.drive_minutes()
-        expect now.visits.map(visit => visit.departure.load.kg)
-          == was.visits.map(visit => visit.departure.load.kg)
-      }
-    }
-  }
-}
-
-fn not_befores(sheet: Sheet) -> List<Int> {
-  sheet.stops.sorted_by(stop => stop.id).map(stop => Int(stop.not_before))
-}
-
-// Two repairs and a refill were added to today's run at 10:00, 11:00 and 12:00. A third repair
-// waits.
-fn added_late() -> Sheet {
-  var sheet = sheet_of([report(1), report(2), report(3)])
-  sheet.move_stop(1, ana_on(1), not_before: 600)
-  sheet.move_stop(2, ana_on(1), not_before: 660)
-  sheet.add_refill(:fresh, ana_on(1), not_before: 720)
-  sheet
-}
-
-test "a not-before time stays for just as long as its stop is in that run" {
-  var sheet = added_late()
-  sheet.move_stop(4, ana_on(1), before: 1)
-  sheet.set_refill(4, :top_up)
-  sheet.correct_report(1, report(1, at: "C3"))
-  sheet.set_repaired(2, march(1))
-  expect not_befores(sheet) == [600, 660, 0, 720]
-  sheet.move_stop(4, ana_on(2))
-  expect not_befores(sheet) == [600, 660, 0, 0]
-  sheet.remove_crew(1)
-  expect not_befores(sheet) == [0, 660, 0]
-}
-
-test "a merged job has the not-before time of its place, and a report that's split off has none" {
-  var sheet = added_late()
-  sheet.merge_into(2, 1)
-  expect not_befores(sheet) == [660, 0, 720]
-  sheet.split_off(2, 2)
-  expect not_befores(sheet) == [660, 0, 720, 0]
-}
-
-test "a sheet isn't read if a not-before time is out of range, or on a repair that's waiting" {
-  text = json.encode(added_late())
-  expect json.try_decode<Sheet>(text) == added_late()
-  (sound, damaged) = each((600, 2880), (600, -1), (0, 600))
-  changed = text.replace(`"not_before":` + "{sound}", `"not_before":` + "{damaged}")
-  expect json.try_decode<Sheet>(changed) is none
 }

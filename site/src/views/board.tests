@@ -1,6 +1,6 @@
 import test_tabs { css }
 import ../pages {
-  anas_tuesday, bos_tuesday, busy_day, choose, friday, go_to, open_sheet, saturday, tuesday,
+  anas_tuesday, bos_tuesday, busy_day, choose, friday, open_sheet, saturday, tuesday,
 }
 import ../rules/fixtures { ana, ana_on, report, sheet_of, weekday_sheet }
 import ../rules/hours { Hours }

@@ -1,4 +1,4 @@
-import test_tabs { css, wait }
+import test_tabs { css }
 import ../pages { busy_day, choose, open_sheet, wait_until }
 
 with test_tabs

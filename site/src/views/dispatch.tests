@@ -1,4 +1,4 @@
-import test_tabs { BrowserTab, css, wait }
+import test_tabs { BrowserTab, css }
 import ../pages { busy_day, choose, friday, go_to, open_sheet, saturday, tuesday, wait_until }
 import ../rules/calendar { Calendar }
 import ../rules/fixtures { ana, ana_on, march, report, sheet_of, weekday_sheet }

@@ -1,4 +1,4 @@
-import test_tabs { css, open_tab }
+import test_tabs { css }
 import ../pages { busy_day, go_to, open_example, open_sheet, tuesday }
 import ../rules/fixtures { march }
 import ../rules/hours { days_after }

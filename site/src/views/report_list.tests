@@ -1,5 +1,5 @@
 import json
-import test_tabs { BrowserTab, css, wait }
+import test_tabs { BrowserTab, css }
 import ../pages { busy_day, choose, go_to, open_sheet, wait_until }
 import ../rules/fixtures { march, sheet_of }
 

@@ -1,4 +1,4 @@
-import test_tabs { BrowserTab, css, wait }
+import test_tabs { BrowserTab, css }
 import ../pages { bos_tuesday, busy_day, go_to, open_sheet, wait_until }
 import ../rules/fixtures { ana_on, one_a_day, report, sheet_of, weekday_ana, weekday_sheet }
 import ../rules/grid { Corner }
