@@ -86,7 +86,7 @@ test "the shifts aren't said to have ended while one hasn't, or if there are non
 
 // Ana's repair at A2 is flagged, since Alder St must stay open from 07:00. One at B2 is waiting.
 fn flagged_morning(open_until: Int) -> Sheet {
-  var sheet = sheet_of([report(1, at: "A2", due: 5), report(2, at: "B2", due: 5)])
+  var sheet = sheet_of([report(1, at: "A2", due: 12), report(2, at: "B2", due: 12)])
   sheet.city.keep_open.push(KeepOpen {
     road: :street(1),
     hours: Hours { from: 420, to: open_until },
@@ -265,4 +265,53 @@ test "a stop keeps the time when it was added, until it leaves its run" with tes
   go_to(tab, "Dispatch")
   for item in ["Take out of the run", "Give to Ana"] { choose(tab, "#2 Alder St at 2nd Ave", item) }
   expect times(tab) == ["07:08–07:50", "07:56–08:38"]
+}
+
+// It's 11:00, and Ana's run has had A2. A5 has just been slotted in, after a fresh load.
+fn slotted_in_at_eleven() -> BrowserTab {
+  var sheet = sheet_of([report(1, at: "A2", due: 12), report(2, at: "A5", due: 12)])
+  sheet.move_stop(1, ana_on(1))
+  tab = open_sheet(sheet, at: "11:00")
+  choose(tab, "#2 Alder St at 5th Ave", "Slot in where it fits best")
+  tab
+}
+
+test "the planner's fresh load keeps its not-before time as a top-up" with test_tabs {
+  tab = slotted_in_at_eleven()
+  choose(tab, "Fresh load at the plant", "Make it a top-up")
+  expect times(tab) == ["07:02–07:44", "11:02–11:12", "Not before 11:00", "11:20–12:02"]
+  expect tab.texts(css(".run li:nth-child(3) .flag")) == ["Mix too cold after 10:00"]
+  expect tab.is_visible("Back at 12:10")
+}
+
+test "without the planner's refill, its repair shows its own not-before time" with test_tabs {
+  tab = slotted_in_at_eleven()
+  choose(tab, "Fresh load at the plant", "Take out of the run")
+  expect times(tab) == ["07:02–07:44", "11:06–11:48", "Not before 11:00"]
+  expect tab.texts(css(".run li:nth-child(2) .flag")) == ["Mix too cold after 10:00"]
+  expect tab.is_visible("Back at 11:56") and tab.is_visible("2 repairs · 480 kg · 16 min driving")
+}
+
+test "a run whose flagged stop has begun takes no more until that's ticked off" with test_tabs {
+  tab = open_sheet(flagged_morning(450), at: "11:00")
+  tab.click("Fill the runs")
+  expect times(tab) == ["07:02–07:44"] and tab.is_disabled("Undo")
+  go_to(tab, "Job sheets")
+  tab.click("Repaired #1 Alder St at 2nd Ave")
+  go_to(tab, "Dispatch")
+  tab.click("Fill the runs")
+  expect tab.texts(css(".run .title"))[1..] == ["Fresh load at the plant", "Birch St at 2nd Ave"]
+  expect times(tab) == ["07:02–07:44", "11:02–11:22", "Not before 11:00", "11:26–12:08"]
+  expect tab.is_visible("Back at 12:12")
+}
+
+test "a refill can be put off to a run that has nothing else" with test_tabs {
+  var sheet = sheet_of([report(1, at: "A2", due: 12)])
+  sheet.move_stop(1, ana_on(1))
+  tab = open_sheet(sheet, at: "09:00")
+  tab.click("Add a refill for Ana")
+  choose(tab, "Fresh load at the plant", "Put off by a day")
+  tab.click(tuesday)
+  expect tab.texts(css(".run .title")) == ["Fresh load at the plant"]
+  expect times(tab) == ["07:00–07:20"] and tab.is_visible("Back at 07:20")
 }

@@ -148,6 +148,23 @@ test "files that are dropped together each get their own result, until the next 
   expect tab.texts(css(".notice")) == ["calls.csv · Added 1 report."]
 }
 
+test "files that are dropped together skip each other's rows, and are undone one by one" {
+  tab = open_sheet(sheet_of([]))
+  go_to(tab, "Reports")
+  drop_together(tab, [
+    ("east.csv", file_of(["C2"]).into_bytes()),
+    ("south.csv", file_of(["C2", "K2"]).into_bytes()),
+  ])
+  expect tab.texts(css(".notice")) == [
+    "east.csv · Added 1 report.",
+    "south.csv · Added 1 report, and skipped 1 already here or imported before.",
+  ]
+  tab.click("Undo")
+  expect tab.texts(css("tbody td:nth-child(3)")) == ["C2"]
+  tab.click("Undo")
+  expect tab.is_visible("There are no reports yet.")
+}
+
 test "a hole that's too wide is refused in a sentence that reads cleanly" {
   tab = open_sheet(sheet_of([]))
   go_to(tab, "Reports")

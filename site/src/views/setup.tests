@@ -1,8 +1,9 @@
 import test_tabs { css, open_tab }
 import ../pages { anas_tuesday, busy_day, go_to, open_example, open_sheet, saturday, tuesday }
-import ../rules/fixtures { march, report }
+import ../rules/fixtures { ana, ana_on, march, report, sheet_of }
 import ../rules/hours { days_after }
 import ../rules/stops { Slot }
+import ../rules/trucks { Crew }
 
 with test_tabs
 
@@ -29,6 +30,41 @@ test "removing a crew sends its repairs back to wait, but the last crew stays" {
   expect tab.texts(css(".crews small")) == ["07:00–15:00 · 1,000 kg · hot for 3 h", "Every day"]
   go_to(tab, "Dispatch")
   expect tab.count(css(".waiting .stop")) == 4 and tab.texts(css(".run h2")) == ["Bo"]
+}
+
+test "removing a crew sends back its unticked past repair, and Undo brings back its whole run" {
+  var sheet = sheet_of([report(1, at: "A2", due: 12), report(2, at: "A5", due: 12)])
+  sheet.add_crew(Crew { ..ana, name: "Bo" })
+  for id in 1..=2 { sheet.move_stop(id, ana_on(1)) }
+  sheet.add_refill(:top_up, ana_on(1), before: 2)
+  sheet.set_repaired(1, march(1))
+  sheet.set_hold_up(2, 30)
+  tab = open_sheet(sheet, at: "16:00")
+  go_to(tab, "Setup")
+  tab.click("Remove Ana")
+  go_to(tab, "Promises")
+  expect tab.texts(css(".stats dd")) == ["0", "1", "0", "1"]
+  go_to(tab, "Dispatch")
+  expect tab.texts(css(".waiting .title")) == ["Alder St at 5th Ave"]
+  expect not tab.is_visible("All repaired")
+  tab.click("Undo")
+  expect tab.texts(css(".timing b, .held"))
+    == ["07:02–07:44", "07:46–07:56", "08:04–09:16", "Held up 30 min"]
+  expect tab.has_text(css(".notice"), "shifts that have ended: 1 repair.")
+}
+
+test "a removed crew's repairs are exported after the others, in the order of its runs" {
+  var sheet = busy_day()
+  sheet.add_crew(Crew { ..ana, name: "Bo" })
+  sheet.move_stop(3, ana_on(1), before: 1)
+  sheet.add_report(report(5, at: "K2"))
+  tab = open_sheet(sheet)
+  go_to(tab, "Setup")
+  tab.click("Remove Ana")
+  go_to(tab, "Reports")
+  tab.click("Export open reports")
+  expect tab.downloads()[0].text().lines()[1..].map(line => copy line.cut(',').0)
+    == ["C3", "K2", "A10", "A2", "A9"]
 }
 
 test "the plant and the travel time can change, but not to nonsense" {
