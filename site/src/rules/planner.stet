@@ -1,78 +1,68 @@
 // Slots waiting repairs into a day's runs, one at a time. Its plans may not be the shortest.
 import time { Date }
 import ./city { City }
-import ./hours { Now, RunMinute }
+import ./hours { Now }
 import ./past_spec { has_same_past, minute_of, spares_the_past }
 import ./planner_spec {
-  adds_to, changes_one_run, ends_late, is_plan_for, is_within, keeps_dates, only_fills,
-  spares_begun_runs, spares_closed_runs,
+  adds_to, changes_one_run, ends_late, is_plan_for, is_ready_to_add, is_within, keeps_dates,
+  only_fills, spares_begun_runs, spares_closed_runs,
 }
 import ./refills { all_fits }
 import ./run_spec { is_done_or_unflagged, has_same_work, is_estimate, stops_of }
-import ./runs { Run, Visit, estimate }
+import ./runs { Run, Visit }
 import ./sheet { Sheet }
-import ./sheet_spec { has_begun, in_run, inserted, is_off, is_over }
-import ./stops { Slot, Stop }
+import ./sheet_spec { has_begun, in_run, inserted, is_to_be_driven, sent_back }
+import ./stops { Slot, Stop, any_time }
 import ./trucks { Refill }
 
-// `run` is how the day would go with a repair inserted at `index`, and then any refill at its own.
-// The crew sets out for neither of them sooner than `not_before`.
-pub data Plan {
-  index: Size,
-  waits_for_lane: Bool,
-  not_before: RunMinute,
-  refill: (Size, Refill)? = none,
-  run: Run,
-}
+// `run` is how the day would go with `repair` inserted at `index`, and then any refill at its own.
+// The refill shares the repair's not-before time.
+pub data Plan { index: Size, repair: Stop, refill: (Size, Refill)? = none, run: Run }
 
 // Plans are compared by whether the repair would miss its date, and then by the minutes that it
 // adds. A crew that has been idle until now is no worse a choice for that.
-fn Plan.cost(self, before: Run, stop: Stop, day: Date) -> (Bool, Int) {
-  misses = @run.visits.any(visit => visit.stop.id == stop.id and is_late(visit, day))
+fn Plan.cost(self, before: Run, day: Date) -> (Bool, Int) {
+  misses = @run.visits.any(visit => visit.stop.id == @repair.id and is_late(visit, day))
   (misses, @run.busy_minutes() - before.busy_minutes())
+}
+
+fn Plan.is_blocked(self) -> Bool {
+  @run.visits.any(visit => visit.stop.id == @repair.id and visit.broken_rule is not none)
 }
 
 // Adds this repair to the run where it costs the least, along with a refill or a wait if it needs
 // one. It's none unless the whole run is then free of flags, apart from its ticked-off repairs.
-pub fn with_repair(run: Run, stop: Stop, not_before: RunMinute, day: Date, city: City) -> Plan? {
+pub fn with_repair(run: Run, repair: Stop, day: Date, city: City) -> Plan? {
   claim if result is some(plan) {
     every visit in plan.run.visits { visit.stop.is_repaired() or not visit.is_flagged() }
   }
 
   claim if result is some(plan) {
-    is_plan_for(plan, run, stop, city)
-      and plan.not_before == not_before
-      and keeps_dates(run, plan.run, day)
+    is_plan_for(plan, run, repair, city) and keeps_dates(run, plan.run, day)
   }
 
   var best: Plan? = none
-  for plain in insertions(run, stop, not_before, city)
-      .sorted_by(plan => plan.cost(run, stop, day)) {
+  for plain in insertions(run, repair, city).sorted_by(plan => plan.cost(run, day)) {
     // A refill only adds time, so it can't shorten the day, or lower the cost of any of the rest.
     if plain.run.returns > run.crew.shift.end() { continue }
-    if best is some(found) and found.cost(run, stop, day) <= plain.cost(run, stop, day) { break }
+    if best is some(found) and found.cost(run, day) <= plain.cost(run, day) { break }
 
     var plans = with_refills(plain, city)
 
     // A refill can delay the repair into its road's hours.
-    if not plain.waits_for_lane and plans.any(plan => plan.is_blocked(stop)) {
-      plans += with_refills(insertion(run, stop, plain.index, true, not_before, city), city)
+    if not plain.repair.waits_for_lane and plans.any(plan => plan.is_blocked()) {
+      plans += with_refills(insertion(run, repair, plain.index, city, waits_for_lane: true), city)
     }
 
     for tried in plans {
-      invariant if best is some(plan) {
-        is_plan_for(plan, run, stop, city) and plan.not_before == not_before
-      }
+      invariant if best is some(plan) { is_plan_for(plan, run, repair, city) }
 
       if tried.run.visits.any(visit => visit.is_flagged() and not visit.stop.is_repaired()) {
         continue
       }
 
       if makes_one_late(run, tried.run, day) { continue }
-      if best is some(found) and found.cost(run, stop, day) <= tried.cost(run, stop, day) {
-        continue
-      }
-
+      if best is some(found) and found.cost(run, day) <= tried.cost(run, day) { continue }
       best = tried
     }
   }
@@ -80,27 +70,24 @@ pub fn with_repair(run: Run, stop: Stop, not_before: RunMinute, day: Date, city:
   best
 }
 
-fn Plan.is_blocked(self, stop: Stop) -> Bool {
-  @run.visits.any(visit => visit.stop.id == stop.id and visit.broken_rule is not none)
-}
-
 // The plan as it is, and with each refill that gets it past the stop where its mix gives out.
 fn with_refills(plain: Plan, city: City) -> List<Plan> {
-  claim every plan in result { plan.not_before == plain.not_before }
+  claim every plan in result { plan.repair == plain.repair }
   claim every run: Run {
-    every stop: Stop {
-      if plain.refill is none and is_plan_for(plain, run, stop, city) {
-        every plan in result { is_plan_for(plan, run, stop, city) }
+    every repair: Stop {
+      if plain.refill is none and is_plan_for(plain, run, repair, city) {
+        every plan in result { is_plan_for(plan, run, repair, city) }
       }
     }
   }
 
-  fits = all_fits(plain.run, plain.not_before, city)
+  not_before = plain.repair.not_before
+  fits = all_fits(plain.run, not_before, city)
   prove every fit in fits {
-    if is_estimate(plain.run, city) { has_same_past(plain.run, fit.run, plain.not_before, city) }
+    if is_estimate(plain.run, city) { has_same_past(plain.run, fit.run, not_before, city) }
   } by {
     if is_estimate(plain.run, city) {
-      spec refill = Stop.proposed_refill(fit.kind, plain.not_before)
+      spec refill = Stop.proposed_refill(fit.kind, not_before)
       past_spec.insertion_keeps_past(plain.run, fit.run, fit.index, refill, city)
     }
   }
@@ -109,18 +96,19 @@ fn with_refills(plain: Plan, city: City) -> List<Plan> {
 }
 
 // The run with the repair at each place in turn.
-fn insertions(run: Run, stop: Stop, not_before: RunMinute, city: City) -> List<Plan> {
-  claim every plan in result {
-    plan.refill is none and plan.not_before == not_before and is_plan_for(plan, run, stop, city)
-  }
-
-  claim every plan in result { plan.index >= run.stops_behind(minute: not_before) }
+fn insertions(run: Run, repair: Stop, city: City) -> List<Plan> {
+  claim every plan in result { plan.refill is none and is_plan_for(plan, run, repair, city) }
+  claim every plan in result { plan.index >= run.stops_behind(minute: repair.not_before) }
 
   var plans = List<Plan>()
-  for index in run.stops_behind(minute: not_before)..=run.visits.size {
-    plan = insertion(run, stop, index, false, not_before, city)
+  for index in run.stops_behind(minute: repair.not_before)..=run.visits.size {
+    plan = insertion(run, repair, index, city)
     plans.push(
-      if plan.is_blocked(stop) { insertion(run, stop, index, true, not_before, city) } else { plan }
+      if plan.is_blocked() {
+        insertion(run, repair, index, city, waits_for_lane: true)
+      } else {
+        plan
+      }
     )
   }
 
@@ -129,23 +117,23 @@ fn insertions(run: Run, stop: Stop, not_before: RunMinute, city: City) -> List<P
 
 fn insertion(
   run: Run,
-  stop: Stop,
+  repair: Stop,
   index: Size,
-  waits_for_lane: Bool,
-  not_before: RunMinute,
   city: City,
+  waits_for_lane: Bool = false,
 ) -> Plan {
-  claim result.refill is none and result.index == index and result.not_before == not_before
-  claim if index >= run.stops_behind(minute: not_before) { is_plan_for(result, run, stop, city) }
+  spec is_still_ahead = index >= run.stops_behind(minute: repair.not_before)
+  claim result.refill is none and result.index == index
+  claim result.repair == Stop { ..repair, waits_for_lane }
+  claim if is_still_ahead { is_plan_for(result, run, repair, city) }
 
-  var stops = run.stops()
-  stops.insert(index, Stop { ..stop, waits_for_lane, not_before })
-  longer = estimate(stops, run.crew, city)
-  proof if is_estimate(run, city) and index >= run.stops_behind(minute: not_before) {
-    past_spec.insertion_keeps_past(run, longer, index, stops[index], city)
+  added = Stop { ..repair, waits_for_lane }
+  longer = run.with_stop(index, added, city)
+  proof if is_estimate(run, city) and is_still_ahead {
+    past_spec.insertion_keeps_past(run, longer, index, added, city)
   }
 
-  Plan { index, waits_for_lane, not_before, run: longer }
+  Plan { index, repair: added, run: longer }
 }
 
 // On a night shift, a delay can push another repair past midnight, and so past its date.
@@ -192,7 +180,7 @@ pub fn slot_in(edit sheet: Sheet, id: Int, day: Date, now: Now, terms: Terms = T
   runs = sheet.runs_on(day)
   best = best_plan(runs, stop, day, sheet, now, terms) else return false
   slot = Slot { crew: best.run.crew.id, day }
-  adopt(edit sheet, stop, best, slot)
+  adopt(edit sheet, best, slot)
 
   // The sheet's run has the plan's work, so what was checked on the plan holds for it.
   spec filled = in_run(sheet.stops, slot)
@@ -205,30 +193,50 @@ pub fn slot_in(edit sheet: Sheet, id: Int, day: Date, now: Now, terms: Terms = T
   true
 }
 
+// Which runs may be added to.
+fn may_add_to(slot: Slot, sheet: Sheet, now: Now, terms: Terms) -> Bool {
+  claim result
+    == (is_to_be_driven(slot, sheet.crews, now)
+      and not (terms.spares_begun_runs and has_begun(slot, sheet.crews, now)))
+
+  if sheet.is_off(slot) or sheet.is_over(slot, now) { return false }
+  not (terms.spares_begun_runs and sheet.has_begun(slot, now))
+}
+
+// A waiting repair as it would join this run. If the shift is under way, that's from now.
+fn joining(stop: Stop, slot: Slot, sheet: Sheet, now: Now) -> Stop {
+  not_before = if sheet.has_begun(slot, now) { now.minute_of(slot.day) } else { any_time }
+  Stop { ..stop, slot, not_before }
+}
+
+// The cheapest plan of any run's, unless it misses a date that has to be met.
 fn best_plan(runs: [Run], stop: Stop, day: Date, sheet: Sheet, now: Now, terms: Terms) -> Plan? {
   claim if result is some(plan) {
-    (every visit in plan.run.visits { is_done_or_unflagged(visit) })
-      and (any run in runs {
-        is_plan_for(plan, run, stop, sheet.city) and keeps_dates(run, plan.run, day)
-      })
+    slot = Slot { crew: plan.run.crew.id, day }
+    not_before = if has_begun(slot, sheet.crews, now) { minute_of(day, now) } else { any_time }
+    is_to_be_driven(slot, sheet.crews, now)
+      and not (terms.spares_begun_runs and has_begun(slot, sheet.crews, now))
+      and plan.repair.not_before == not_before
   }
 
   claim if result is some(plan) {
-    slot = Slot { crew: plan.run.crew.id, day }
-    not (is_off(slot, sheet.crews) or is_over(slot, sheet.crews, now))
-      and not (terms.spares_begun_runs and has_begun(slot, sheet.crews, now))
-      and plan.not_before
-        == (if has_begun(slot, sheet.crews, now) { minute_of(day, now) } else { 0 })
+    repair = Stop {
+      ..stop,
+      slot: Slot { crew: plan.run.crew.id, day },
+      not_before: plan.repair.not_before,
+    }
+
+    (every visit in plan.run.visits { is_done_or_unflagged(visit) })
+      and (any run in runs {
+        is_plan_for(plan, run, repair, sheet.city) and keeps_dates(run, plan.run, day)
+      })
   }
 
   offers = runs.filter_map(run => {
     slot = Slot { crew: run.crew.id, day }
-    if sheet.is_off(slot) or sheet.is_over(slot, now) { return none }
-    is_under_way = sheet.has_begun(slot, now)
-    if terms.spares_begun_runs and is_under_way { return none }
-    not_before = if is_under_way { now.minute_of(day) } else { 0 }
-    plan = try with_repair(run, stop, not_before, day, sheet.city)
-    (plan.cost(run, stop, day), plan)
+    if not may_add_to(slot, sheet, now, terms) { return none }
+    plan = try with_repair(run, joining(stop, slot, sheet, now), day, sheet.city)
+    (plan.cost(run, day), plan)
   })
 
   ((misses_date, _), best) = try offers.min_by(offer => offer.0)
@@ -236,64 +244,37 @@ fn best_plan(runs: [Run], stop: Stop, day: Date, sheet: Sheet, now: Now, terms: 
 }
 
 // Makes the plan's additions on the sheet, where its refill gets an id.
-fn adopt(edit sheet: Sheet, stop: Stop, plan: Plan, slot: Slot) {
-  proved require sheet.stops.has(stop) and stop.is_waiting()
-  proved require not sheet.is_off(slot)
-  proved require adds_to(plan, in_run(sheet.stops, slot), stop)
+fn adopt(edit sheet: Sheet, plan: Plan, slot: Slot) {
+  proved require is_ready_to_add(plan.repair, slot, sheet)
+  proved require adds_to(plan, in_run(sheet.stops, slot))
   claim has_same_work(in_run(sheet.stops, slot), stops_of(plan.run))
   claim is_within(in_run(old sheet.stops, slot), in_run(sheet.stops, slot))
-  claim changes_one_run(old sheet, sheet, slot)
-  claim sheet.stops.has(Stop {
-    ..stop,
-    slot,
-    waits_for_lane: plan.waits_for_lane,
-    not_before: plan.not_before,
-  })
+  claim changes_one_run(old sheet, sheet, slot) and sheet.stops.has(plan.repair)
 
   spec was = in_run(sheet.stops, slot)
-  spec added = Stop {
-    ..stop,
-    slot,
-    waits_for_lane: plan.waits_for_lane,
-    not_before: plan.not_before,
-  }
-
-  add_repair(edit sheet, stop, plan, slot)
-  proof planner_spec.within_inserted(was, plan.index, added)
+  add_repair(edit sheet, plan.repair, slot, plan.index)
+  proof planner_spec.within_inserted(was, plan.index, plan.repair)
   if plan.refill is some((index, kind)) {
     spec plain = in_run(sheet.stops, slot)
-    sheet.add_refill(kind, slot, before: id_at(sheet, slot, index), not_before: plan.not_before)
-    spec now = in_run(sheet.stops, slot)
-    prove now == inserted(plain, index, now[index])
-    proof planner_spec.within_inserted(plain, index, now[index])
-    proof planner_spec.within_both(was, plain, now)
+    next = id_at(sheet, slot, index)
+    sheet.add_refill(kind, slot, before: next, not_before: plan.repair.not_before)
+    spec refilled = in_run(sheet.stops, slot)
+    prove refilled == inserted(plain, index, refilled[index])
+    proof planner_spec.within_inserted(plain, index, refilled[index])
+    proof planner_spec.within_both(was, plain, refilled)
   }
 }
 
-fn add_repair(edit sheet: Sheet, stop: Stop, plan: Plan, slot: Slot) {
-  proved require sheet.stops.has(stop) and stop.is_waiting()
-  proved require not sheet.is_off(slot)
-  proved require plan.index <= in_run(sheet.stops, slot).size
-  spec added = Stop {
-    ..stop,
-    slot,
-    waits_for_lane: plan.waits_for_lane,
-    not_before: plan.not_before,
-  }
+fn add_repair(edit sheet: Sheet, repair: Stop, slot: Slot, index: Size) {
+  proved require is_ready_to_add(repair, slot, sheet) and index <= in_run(sheet.stops, slot).size
+  claim in_run(sheet.stops, slot) == inserted(in_run(old sheet.stops, slot), index, repair)
+  claim changes_one_run(old sheet, sheet, slot) and sheet.stops.has(repair)
 
-  claim in_run(sheet.stops, slot) == inserted(in_run(old sheet.stops, slot), plan.index, added)
-  claim changes_one_run(old sheet, sheet, slot) and sheet.stops.has(added)
+  sheet.set_waits_for_lane(repair.id, repair.waits_for_lane)
+  prove sheet.stops.has(sent_back(repair))
 
-  sheet.set_waits_for_lane(stop.id, plan.waits_for_lane)
-  prove sheet.stops.has(Stop { ..stop, waits_for_lane: plan.waits_for_lane })
-
-  proof sheet_spec.run_without(sheet.stops, stop.id, slot)
-  sheet.move_stop(
-    stop.id,
-    slot,
-    before: id_at(sheet, slot, plan.index),
-    not_before: plan.not_before,
-  )
+  proof sheet_spec.run_without(sheet.stops, repair.id, slot)
+  sheet.move_stop(repair.id, slot, before: id_at(sheet, slot, index), not_before: repair.not_before)
 }
 
 fn id_at(sheet: Sheet, slot: Slot, index: Size) -> Int? {

@@ -15,23 +15,32 @@ import ./trucks { Crew }
 
 // The plan's run is the estimate of the old stops, in their order, with just the repair and the
 // plan's refill added. Neither goes ahead of work that's been done, or changes the day up to the
-// plan's own time.
-pub spec fn is_plan_for(plan: Plan, run: Run, stop: Stop, city: City) -> Bool {
-  plan.run.crew == run.crew
+// repair's not-before time.
+pub spec fn is_plan_for(plan: Plan, run: Run, repair: Stop, city: City) -> Bool {
+  plan.repair == Stop { ..repair, waits_for_lane: plan.repair.waits_for_lane }
+    and plan.run.crew == run.crew
     and is_estimate(plan.run, city)
-    and adds_to(plan, stops_of(run), stop)
-    and (if is_estimate(run, city) { has_same_past(run, plan.run, plan.not_before, city) })
+    and adds_to(plan, stops_of(run))
+    and (if is_estimate(run, city) { has_same_past(run, plan.run, repair.not_before, city) })
 }
 
-pub spec fn adds_to(plan: Plan, was: [Stop], stop: Stop) -> Bool {
-  (waits_for_lane, not_before) = (plan.waits_for_lane, plan.not_before)
-  plain = inserted(was, plan.index, Stop { ..stop, waits_for_lane, not_before })
+pub spec fn adds_to(plan: Plan, was: [Stop]) -> Bool {
+  (plain, not_before) = (inserted(was, plan.index, plan.repair), plan.repair.not_before)
   is_ahead_of_no_work(was, plan.index) and match plan.refill {
     some((index, kind)) => is_ahead_of_no_work(plain, index)
       and stops_of(plan.run)
         == inserted(plain, index, Stop { id: 0, work: :refill(kind), not_before })
     none => stops_of(plan.run) == plain
   }
+}
+
+// The repair is one of the sheet's waiting ones, as it would be in this working day's run.
+pub spec fn is_ready_to_add(repair: Stop, slot: Slot, sheet: Sheet) -> Bool {
+  (waits_for_lane, not_before) = (repair.waits_for_lane, repair.not_before)
+  not is_off(slot, sheet.crews)
+    and sheet.stop(repair.id) is some(stop)
+    and stop.is_waiting()
+    and repair == Stop { ..stop, slot, waits_for_lane, not_before }
 }
 
 spec fn is_ahead_of_no_work(stops: [Stop], index: Int) -> Bool {

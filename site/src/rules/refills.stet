@@ -1,10 +1,9 @@
 // Finds where a trip to the plant would save a run whose mix gives out.
 import ./city { City }
 import ./hours { RunMinute }
-import ./run_spec { has_good_mix, is_estimate, stops_of }
-import ./runs { Run, Visit, estimate }
-import ./sheet_spec { inserted }
-import ./stops { Stop }
+import ./run_spec { has_good_mix, is_with_stop }
+import ./runs { Run, Visit }
+import ./stops { Stop, any_time }
 import ./trucks { Refill }
 
 // `run` is how the day would go with this refill inserted at `index`.
@@ -23,18 +22,20 @@ pub fn best_fit(run: Run, city: City) -> Fit? {
 
   // What's offered is the same run with one refill more, after the work that's been done.
   claim if result is some(fit) {
-    is_refilled(run, fit.index, fit.kind, 0, fit.run, city)
+    is_with_stop(run, fit.run, fit.index, Stop { id: 0, work: :refill(fit.kind) }, city)
       and run.stops_behind() <= fit.index < run.visits.size
   }
 
   // No refill is said not to fit if one does, anywhere that the crew hasn't left behind it.
   claim if result is none and run.first_bad_mix() is some(bad) {
     every index in run.stops_behind()..=bad {
-      is_no_help(run, bad, index, :fresh, 0, city) and is_no_help(run, bad, index, :top_up, 0, city)
+      every kind: Refill {
+        is_no_help(run, bad, index, Stop { id: 0, work: :refill(kind) }, city)
+      }
     }
   }
 
-  all_fits(run, 0, city).first()
+  all_fits(run, any_time, city).first()
 }
 
 // The refills that get the crew through its first bad stop. The first upsets the fewest stops, then
@@ -42,7 +43,7 @@ pub fn best_fit(run: Run, city: City) -> Fit? {
 // whole truckload, so it loses a tie.
 pub fn all_fits(run: Run, not_before: RunMinute, city: City) -> List<Fit> {
   claim every fit in result {
-    is_refilled(run, fit.index, fit.kind, not_before, fit.run, city)
+    is_with_stop(run, fit.run, fit.index, Stop { id: 0, work: :refill(fit.kind), not_before }, city)
       and fit.run.visits.size == run.visits.size + 1
       and run.first_bad_mix() is some(bad)
       and run.stops_behind(minute: not_before) <= fit.index <= bad
@@ -51,8 +52,9 @@ pub fn all_fits(run: Run, not_before: RunMinute, city: City) -> List<Fit> {
 
   claim if result.is_empty() and run.first_bad_mix() is some(bad) {
     every index in run.stops_behind(minute: not_before)..=bad {
-      is_no_help(run, bad, index, :fresh, not_before, city)
-        and is_no_help(run, bad, index, :top_up, not_before, city)
+      every kind: Refill {
+        is_no_help(run, bad, index, Stop { id: 0, work: :refill(kind), not_before }, city)
+      }
     }
   }
 
@@ -63,17 +65,18 @@ pub fn all_fits(run: Run, not_before: RunMinute, city: City) -> List<Fit> {
     // Each refill that has been tried, and gets the crew through, has been kept.
     invariant fits.size > 0
       or (every tried in earliest..index {
-        is_no_help(run, bad, tried, :fresh, not_before, city)
-          and is_no_help(run, bad, tried, :top_up, not_before, city)
+        every kind: Refill {
+          is_no_help(run, bad, tried, Stop.proposed_refill(kind, not_before), city)
+        }
       })
 
     for count, kind in Refill.all {
       invariant fits.size > 0
         or (every tried in Refill.all[..count] {
-          is_no_help(run, bad, index, tried, not_before, city)
+          is_no_help(run, bad, index, Stop.proposed_refill(tried, not_before), city)
         })
 
-      refilled = with_refill(run, index, kind, not_before, city)
+      refilled = run.with_stop(index, Stop.proposed_refill(kind, not_before), city)
       if refilled.first_bad_mix() is some(next) and next <= bad + 1 { continue }
       fits.push(Fit { index, kind, run: refilled })
     }
@@ -82,40 +85,8 @@ pub fn all_fits(run: Run, not_before: RunMinute, city: City) -> List<Fit> {
   fits.sorted_by(fit => (fit.new_flags(run), fit.run.flag_count(), fit.run.returns, fit.index == 0))
 }
 
-spec fn is_no_help(
-  run: Run,
-  bad: Int,
-  index: Size,
-  kind: Refill,
-  not_before: RunMinute,
-  city: City,
-) -> Bool {
-  if with_refill(run, index, kind, not_before, city) returns refilled {
-    not has_good_mix(refilled, bad + 2)
-  }
-}
-
-spec fn is_refilled(
-  run: Run,
-  index: Int,
-  kind: Refill,
-  not_before: RunMinute,
-  refilled: Run,
-  city: City,
-) -> Bool {
-  refilled.crew == run.crew
-    and stops_of(refilled)
-      == inserted(stops_of(run), index, Stop { id: 0, work: :refill(kind), not_before })
-    and is_estimate(refilled, city)
-}
-
-fn with_refill(run: Run, index: Size, kind: Refill, not_before: RunMinute, city: City) -> Run {
-  claim result.visits.size == run.visits.size + 1
-  claim is_refilled(run, index, kind, not_before, result, city)
-
-  var stops = run.stops()
-  stops.insert(index, Stop.proposed_refill(kind, not_before))
-  estimate(stops, run.crew, city)
+spec fn is_no_help(run: Run, bad: Int, index: Size, refill: Stop, city: City) -> Bool {
+  if run.with_stop(index, refill, city) returns refilled { not has_good_mix(refilled, bad + 2) }
 }
 
 // How many stops the delay would push into new trouble, such as a rush hour.

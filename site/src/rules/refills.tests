@@ -2,6 +2,7 @@ import ./drawn { DrawnSheet }
 import ./fixtures { ana, march, repair_at, town }
 import ./hours { Hours }
 import ./lanes { KeepOpen }
+import ./runs { estimate }
 import ./sheet { Sheet }
 import ./stops { Slot }
 import ./trucks { Crew }

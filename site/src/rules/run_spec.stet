@@ -3,6 +3,7 @@ import ./city { City }
 import ./grid { Corner }
 import ./lanes { blocks_a_lane, is_first_clear, is_never_clear }
 import ./runs { Run, Truck, Visit }
+import ./sheet_spec { inserted }
 import ./stops { Stop }
 import ./trucks { Crew, Load }
 
@@ -16,6 +17,13 @@ pub spec fn is_estimate(run: Run, city: City) -> Bool {
 }
 
 pub spec fn stops_of(run: Run) -> [Stop] { run.visits.map(visit => visit.stop) }
+
+// `longer` is how the same crew's day goes with this one stop more.
+pub spec fn is_with_stop(run: Run, longer: Run, index: Int, stop: Stop, city: City) -> Bool {
+  longer.crew == run.crew
+    and stops_of(longer) == inserted(stops_of(run), index, stop)
+    and is_estimate(longer, city)
+}
 
 pub spec fn has_no_flag(visit: Visit) -> Bool {
   not (visit.is_short or visit.is_cold or visit.is_overtime) and visit.broken_rule is none

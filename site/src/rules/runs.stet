@@ -6,7 +6,7 @@ import ./hours { RunMinute, days_after, minutes_per_day }
 import ./jobs { Job }
 import ./lanes { KeepOpen, broken_rule, first_clear_start }
 import ./run_spec
-import ./stops { Stop }
+import ./stops { Stop, any_time }
 import ./trucks { Crew, Load, Refill }
 
 // Where a truck is, when, and with what.
@@ -69,7 +69,7 @@ fn Visit.is_behind(self, minute: Int) -> Bool { @stop.is_repaired() or @sets_out
 
 // How many stops the crew has left behind it, going by what's ticked off and what it has set out
 // for before this minute. Nothing can be added among those.
-pub fn Run.stops_behind(self, minute: RunMinute = 0) -> Size {
+pub fn Run.stops_behind(self, minute: RunMinute = any_time) -> Size {
   claim result <= @visits.size and (result == 0 or @visits[result - 1].is_behind(minute))
   claim every i in result..@visits.size {
     not @visits[i].stop.is_repaired() and @visits[i].sets_out() >= minute
@@ -87,6 +87,16 @@ pub fn Run.first_bad_mix(self) -> Size? {
   }
 
   @visits.find_where(visit => visit.has_bad_mix() and not visit.stop.is_repaired())
+}
+
+// How the day would go with one stop more.
+pub fn Run.with_stop(self, index: Size, stop: Stop, city: City) -> Run {
+  claim result.visits.size == @visits.size + 1
+  claim run_spec.is_with_stop(self, result, index, stop, city)
+
+  var stops = @stops()
+  stops.insert(index, stop)
+  estimate(stops, @crew, city)
 }
 
 pub fn estimate(stops: [Stop], crew: Crew, city: City) -> Run {

@@ -15,7 +15,7 @@ import ./sheet_spec {
   is_to_be_driven, is_unmade, keeps_finished, keeps_hold_ups, keeps_not_before, keeps_reports,
   keeps_reports_but, lands_before, respects_days_off, sent_back,
 }
-import ./stops { HeldMinutes, Slot, Stop, Work }
+import ./stops { HeldMinutes, Slot, Stop, Work, any_time }
 import ./trucks { Crew, Refill }
 
 pub type Sheet {
@@ -340,7 +340,7 @@ pub fn Sheet.add_refill(
   kind: Refill,
   slot: Slot,
   before: Int? = none,
-  not_before: RunMinute = 0,
+  not_before: RunMinute = any_time,
 ) {
   spec refill = Stop { id: old @next_stop, work: :refill(kind), slot, not_before }
   claim if @is_off(slot) {
@@ -371,9 +371,9 @@ pub fn Sheet.move_stop(
   id: Int,
   slot: Slot?,
   before: Int? = none,
-  not_before: RunMinute = 0,
+  not_before: RunMinute = any_time,
 ) {
-  require slot is not none or not_before == 0
+  require slot is not none or not_before == any_time
   claim keeps_reports(old @stops, @stops)
   claim all_but(@stops, id) == all_but(old @stops, id)
   claim every other: Slot {

@@ -1,7 +1,7 @@
 // The words in which a sheet's edits are claimed. None of this is built into the page.
 import ./hours { Now, minutes_per_day }
 import ./jobs { Job, Report }
-import ./stops { Slot, Stop }
+import ./stops { Slot, Stop, any_time }
 import ./trucks { Crew }
 
 // How many times a report is on the sheet.
@@ -116,7 +116,7 @@ pub spec fn keeps_not_before(was: [Stop], now: [Stop]) -> Bool {
 
 // The repair as it is once it's waiting again.
 pub spec fn sent_back(stop: Stop) -> Stop {
-  Stop { ..stop, slot: none, held_minutes: 0, not_before: 0 }
+  Stop { ..stop, slot: none, held_minutes: 0, not_before: any_time }
 }
 
 // A repair that's still to be made.

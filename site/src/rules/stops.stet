@@ -13,6 +13,9 @@ pub data Slot is Json { crew: Int, day: Date }
 
 pub type HeldMinutes = Int where 0 <= it <= 240
 
+// The not-before time of a stop that the crew may set out for as soon as it's free.
+pub const any_time = 0
+
 pub data Stop is Json {
   key id: Int,
   work: Work,
@@ -23,7 +26,7 @@ pub data Stop is Json {
   // How much longer a repair takes in this run, as when a parked car has to be towed.
   held_minutes: HeldMinutes = 0,
   // The crew sets out for it no sooner than this, which is when the planner added it to a shift
-  // that was under way. It's 0 for any other stop.
+  // that was under way. It's `any_time` for any other stop.
   not_before: RunMinute = 0,
 }
 
@@ -42,7 +45,7 @@ pub fn Stop.is_waiting(self) -> Bool { @is_open() and @slot is none }
 pub fn Stop.can_be_held_up(self) -> Bool { @is_open() and @slot is not none }
 
 // A hold-up and a not-before time belong to the run where they were given.
-pub fn Stop.move_to(edit self, slot: Slot?, not_before: RunMinute = 0) {
+pub fn Stop.move_to(edit self, slot: Slot?, not_before: RunMinute = any_time) {
   if slot != @slot { (@held_minutes, @not_before) = (0, not_before) }
   @slot = slot
 }
