@@ -75,7 +75,7 @@ fn send_back(edit sheet: Sheet, now: Now) -> Int {
   claim keeps_reports(old sheet.stops, sheet.stops) and keeps_finished(old sheet.stops, sheet.stops)
 
   leaving = sheet.stops.filter(stop => has_to_leave(stop, sheet, now))
-  sheet.take_out(leaving)
+  sheet.take_out(stop => leaving.has(stop))
 }
 
 // A refill stays if finished work came after it, since that work's times and mix depend on it.

@@ -216,15 +216,15 @@ pub proof fn run_without(stops: [Stop], id: Int, slot: Slot) {
   claim in_run(all_but(stops, id), slot) == in_run(stops, slot)
 }
 
-pub spec fn taken_out(stops: [Stop], leaving: [Stop]) -> [Stop] {
+pub spec fn taken_out(stops: [Stop], is_leaving: pure fn(Stop) -> Bool) -> [Stop] {
   stops
-    .filter(stop => stop.is_repair() or stop.is_repaired() or not leaving.has(stop))
-    .map(stop => if stop.is_open() and leaving.has(stop) { sent_back(stop) } else { stop })
+    .filter(stop => stop.is_repair() or stop.is_repaired() or not is_leaving(stop))
+    .map(stop => if stop.is_open() and is_leaving(stop) { sent_back(stop) } else { stop })
 }
 
-pub proof fn run_taken_out(stops: [Stop], leaving: [Stop], slot: Slot) {
-  claim in_run(taken_out(stops, leaving), slot)
-    == in_run(stops, slot).filter(stop => stop.is_repaired() or not leaving.has(stop))
+pub proof fn run_taken_out(stops: [Stop], is_leaving: pure fn(Stop) -> Bool, slot: Slot) {
+  claim in_run(taken_out(stops, is_leaving), slot)
+    == in_run(stops, slot).filter(stop => stop.is_repaired() or not is_leaving(stop))
 
-  if stops.size > 0 { run_taken_out(stops[1..], leaving, slot) }
+  if stops.size > 0 { run_taken_out(stops[1..], is_leaving, slot) }
 }

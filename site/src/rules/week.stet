@@ -94,5 +94,5 @@ pub fn clear_week(edit sheet: Sheet, now: Now) -> Int {
     stop => stop.slot is some(slot) and week.has(slot.day) and not sheet.has_begun(slot, now)
   )
 
-  sheet.take_out(leaving)
+  sheet.take_out(stop => leaving.has(stop))
 }

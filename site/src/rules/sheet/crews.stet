@@ -22,27 +22,33 @@ pub fn Sheet.remove_crew(edit self, id: Int) {
   }
 
   @crews.retain(crew => crew.id != id)
-  leaving = @stops.filter(stop => stop.slot?.crew == id)
-  for done, stop in leaving {
-    // Only the crew's own stops move, and each is settled in its turn.
-    invariant every left in @stops {
-      left.slot?.crew != id
-        or left.is_repaired()
-        or (any i in done..leaving.size { leaving[i].id == left.id })
-    }
-
-    invariant every left in @stops {
-      every gone in leaving {
-        left.id != gone.id or left.slot is none or left.slot?.crew == id
-      }
-    }
-
-    invariant every slot: Slot {
-      slot.crew == id or in_run(@stops, slot) == in_run(old @stops, slot)
-    }
-
-    invariant keeps_reports(old @stops, @stops)
-
-    @move_stop(stop.id, none)
-  }
+  @move_to_end(id)
+  _ = @take_out(stop => stop.slot?.crew == id)
 }
+
+// Puts what a crew has still to do after all the other stops, so that its repairs come last when
+// reports are exported.
+fn Sheet.move_to_end(edit self, crew: Int) {
+  claim @crews == old @crews
+  claim every slot: Slot {
+    slot.crew == crew or in_run(@stops, slot) == in_run(old @stops, slot)
+  } by {
+    if slot.crew != crew {
+      sheet_spec.filter_within(
+        old @stops,
+        stop => not is_left_to(crew, stop),
+        stop => stop.slot == slot,
+      )
+    }
+  }
+
+  proof permutation_partition(
+    @stops,
+    stop => not is_left_to(crew, stop),
+    stop => is_left_to(crew, stop),
+  )
+  @stops = @stops.filter(stop => not is_left_to(crew, stop))
+    + @stops.filter(stop => is_left_to(crew, stop))
+}
+
+fn is_left_to(crew: Int, stop: Stop) -> Bool { stop.slot?.crew == crew and not stop.is_repaired() }

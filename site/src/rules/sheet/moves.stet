@@ -110,34 +110,34 @@ pub fn Sheet.put_off(edit self, id: Int, now: Now) {
   @move_stop(id, Slot { ..slot, day: @next_shift(crew, slot.day, now) })
 }
 
-// Sends the unmade repairs among these stops back to wait, and returns how many that was. The
-// refills among them are dropped.
-pub fn Sheet.take_out(edit self, leaving: [Stop]) -> Int {
-  claim result == old @stops.count(stop => is_unmade(stop) and leaving.has(stop))
+// Sends the unmade repairs among the stops that are leaving back to wait, and returns how many that
+// was. The refills among them are dropped.
+pub fn Sheet.take_out(edit self, is_leaving: pure fn(Stop) -> Bool) -> Int {
+  claim result == old @stops.count(stop => is_unmade(stop) and is_leaving(stop))
   claim keeps_reports(old @stops, @stops) and keeps_finished(old @stops, @stops)
   claim every stop in old @stops {
-    if is_unmade(stop) and leaving.has(stop) { @stops.has(sent_back(stop)) }
+    if is_unmade(stop) and is_leaving(stop) { @stops.has(sent_back(stop)) }
   }
 
   claim every stop in @stops {
-    stop.slot is none or stop.is_repaired() or not leaving.has(stop)
+    stop.slot is none or stop.is_repaired() or not is_leaving(stop)
   }
 
   claim every stop in @stops { stop.slot is none or old @stops.has(stop) }
 
   claim every slot: Slot {
     in_run(@stops, slot)
-      == in_run(old @stops, slot).filter(stop => stop.is_repaired() or not leaving.has(stop))
+      == in_run(old @stops, slot).filter(stop => stop.is_repaired() or not is_leaving(stop))
   } by {
-    sheet_spec.run_taken_out(old @stops, leaving, slot)
+    sheet_spec.run_taken_out(old @stops, is_leaving, slot)
   }
 
-  count = @stops.count(stop => stop.is_open() and leaving.has(stop))
-  @stops.retain(stop => stop.is_repair() or stop.is_repaired() or not leaving.has(stop))
+  count = @stops.count(stop => stop.is_open() and is_leaving(stop))
+  @stops.retain(stop => stop.is_repair() or stop.is_repaired() or not is_leaving(stop))
   for edit stop in @stops {
-    if stop.is_open() and leaving.has(stop) { stop.move_to(none) }
+    if stop.is_open() and is_leaving(stop) { stop.move_to(none) }
   }
 
-  prove @stops == sheet_spec.taken_out(old @stops, leaving)
+  prove @stops == sheet_spec.taken_out(old @stops, is_leaving)
   count
 }
