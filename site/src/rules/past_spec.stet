@@ -2,12 +2,12 @@
 // page.
 import time { Date }
 import ./city { City }
-import ./hours { Now, minutes_per_day }
+import ./hours { Now }
 import ./planner_spec { changes_one_run }
 import ./run_spec { driving, has_same_work, is_estimate, stops_of, truck_before }
 import ./runs { Run }
 import ./sheet { Sheet }
-import ./sheet_spec { in_run, inserted }
+import ./sheet_spec { in_run, inserted, minute_of }
 import ./stops { Slot, Stop }
 
 // When the crew has to set out for its stop `i`, to arrive when the plan says that it does.
@@ -35,10 +35,6 @@ pub spec fn has_same_past(was: Run, now: Run, minute: Int, city: City) -> Bool {
   opaque
 
   keeps_past(was, now, minute, city) and keeps_past(now, was, minute, city)
-}
-
-pub spec fn minute_of(day: Date, now: Now) -> Int {
-  (now.day.day_number() - day.day_number()) * minutes_per_day + now.minute
 }
 
 // Up to now, each crew's day is just what it was.

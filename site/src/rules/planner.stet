@@ -2,7 +2,7 @@
 import time { Date }
 import ./city { City }
 import ./hours { Now }
-import ./past_spec { has_same_past, minute_of, spares_the_past }
+import ./past_spec { has_same_past, spares_the_past }
 import ./planner_spec {
   adds_to, changes_one_run, ends_late, is_plan_for, is_ready_to_add, is_within, keeps_dates,
   only_fills, spares_begun_runs, spares_closed_runs,
@@ -11,7 +11,7 @@ import ./refills { all_fits }
 import ./run_spec { is_done_or_unflagged, has_same_work, is_estimate, stops_of }
 import ./runs { Run, Visit }
 import ./sheet { Sheet }
-import ./sheet_spec { has_begun, in_run, inserted, is_to_be_driven, sent_back }
+import ./sheet_spec { has_begun, in_run, inserted, is_to_be_driven, minute_of, sent_back }
 import ./stops { Slot, Stop, any_time }
 import ./trucks { Refill }
 

@@ -13,8 +13,8 @@ import ./run_spec { is_estimate, stops_of }
 import ./runs { Run, Visit, estimate }
 import ./sheet_spec {
   all_but, closes_none, in_run, is_far_from_the_rest, is_moved, is_replaced, is_split_off,
-  is_to_be_driven, is_unmade, keeps_finished, keeps_hold_ups, keeps_not_before, keeps_reports,
-  keeps_reports_but, lands_before, respects_days_off, sent_back,
+  is_to_be_driven, is_unmade, keeps_finished, keeps_reports, keeps_reports_but, lands_before,
+  lasts_for_one_run, respects_days_off, sent_back,
 }
 import ./stops { HeldMinutes, Slot, Stop, Work, any_time }
 import ./trucks { Crew, Refill }
@@ -55,10 +55,14 @@ pub type Sheet {
     stop.held_minutes == 0 or (stop.is_repair() and stop.slot is not none)
   }
   // A hold-up lasts for just as long as its repair stays in the run where it was given.
-  claim every method except [set_hold_up] { keeps_hold_ups(old @stops, @stops) }
+  claim every method except [set_hold_up] {
+    lasts_for_one_run(old @stops, @stops, stop => stop.held_minutes)
+  }
   // So does a not-before time, which a stop can be given only as it joins a run.
   claim every stop in @stops { stop.not_before == 0 or stop.slot is not none }
-  claim every method except [move_stop, add_refill] { keeps_not_before(old @stops, @stops) }
+  claim every method except [move_stop, add_refill] {
+    lasts_for_one_run(old @stops, @stops, stop => stop.not_before)
+  }
   // Only the edits that are meant to can add, change or drop a report.
   claim every method except [
     add_stop,

@@ -1,4 +1,5 @@
 // The words in which a sheet's edits are claimed. None of this is built into the page.
+import time { Date }
 import ./hours { Now, minutes_per_day }
 import ./jobs { Job, Report }
 import ./stops { Slot, Stop, any_time }
@@ -90,27 +91,15 @@ pub spec fn keeps_finished(was: [Stop], now: [Stop]) -> Bool {
   every stop in was { stop.repaired_on is none or now.has(stop) }
 }
 
-// A stop that's in the same run as before has the same hold-up, and any other has none.
-pub spec fn keeps_hold_ups(was: [Stop], now: [Stop]) -> Bool {
+// These minutes belong to a stop's stay in one run. A stop that's in the same run as before has the
+// same number of them, and any other has 0.
+pub spec fn lasts_for_one_run(was: [Stop], now: [Stop], minutes: fn(Stop) -> Int) -> Bool {
   every stop in now {
-    (every before in was {
-      if before.id == stop.id and before.slot == stop.slot {
-        stop.held_minutes == before.held_minutes
-      }
+    (every earlier in was {
+      if earlier.id == stop.id and earlier.slot == stop.slot { minutes(stop) == minutes(earlier) }
     })
-      and (stop.held_minutes == 0
-        or (any before in was { before.id == stop.id and before.slot == stop.slot }))
-  }
-}
-
-// A stop that's in the same run as before has the same not-before time, and any other has none.
-pub spec fn keeps_not_before(was: [Stop], now: [Stop]) -> Bool {
-  every stop in now {
-    (every before in was {
-      if before.id == stop.id and before.slot == stop.slot { stop.not_before == before.not_before }
-    })
-      and (stop.not_before == 0
-        or (any before in was { before.id == stop.id and before.slot == stop.slot }))
+      and (minutes(stop) == 0
+        or (any earlier in was { earlier.id == stop.id and earlier.slot == stop.slot }))
   }
 }
 
@@ -122,17 +111,22 @@ pub spec fn sent_back(stop: Stop) -> Stop {
 // A repair that's still to be made.
 pub spec fn is_unmade(stop: Stop) -> Bool { stop.work is :repair(_) and stop.repaired_on is none }
 
+// The time as a run on this day counts it.
+pub spec fn minute_of(day: Date, now: Now) -> Int {
+  (now.day.day_number() - day.day_number()) * minutes_per_day + now.minute
+}
+
 // A run is over from the minute that its crew's shift ends, which may be after midnight. If its
 // crew has been removed, it's over once its day has gone.
 pub spec fn is_over(slot: Slot, crews: [Crew], now: Now) -> Bool {
-  minute = (now.day.day_number() - slot.day.day_number()) * minutes_per_day + now.minute
+  minute = minute_of(slot.day, now)
   if crews.all(crew => crew.id != slot.crew) { return minute >= minutes_per_day }
   any crew in crews { crew.id == slot.crew and minute >= crew.shift.end() }
 }
 
 // From the minute that its crew's shift starts, or else its day does if the crew has been removed.
 pub spec fn has_begun(slot: Slot, crews: [Crew], now: Now) -> Bool {
-  minute = (now.day.day_number() - slot.day.day_number()) * minutes_per_day + now.minute
+  minute = minute_of(slot.day, now)
   if crews.all(crew => crew.id != slot.crew) { return minute >= 0 }
   any crew in crews { crew.id == slot.crew and minute >= crew.shift.from }
 }
