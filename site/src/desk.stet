@@ -53,8 +53,8 @@ pub live can_redo = @history.can_redo()
 // Every edit goes through here, so that it's saved and can be undone.
 pub fn change<R: Owned>(make_change: pure fn(edit Sheet) -> R) -> R {
   (before, answer) = @saved.change(latest => {
-    was = copy latest
-    (was, make_change(edit latest))
+    unchanged = copy latest
+    (unchanged, make_change(edit latest))
   })
 
   if before != @saved.value { @history.record(before) }

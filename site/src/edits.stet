@@ -41,8 +41,8 @@ pub fn merge(first: Int, second: Int) {
   change(sheet => merging.merge(edit sheet, first, second, now))
 }
 
-pub fn move_stop(id: Int, slot: Slot?, before: Int? = none) {
-  change(sheet => sheet.move_stop(id, slot, before: before))
+pub fn move_stop(id: Int, slot: Slot?, ahead_of: Int? = none) {
+  change(sheet => sheet.move_stop(id, slot, ahead_of: ahead_of))
 }
 
 pub fn put_off(id: Int) {
@@ -54,8 +54,8 @@ pub fn set_hold_up(id: Int, minutes: HeldMinutes) {
   change(sheet => sheet.set_hold_up(id, minutes))
 }
 
-pub fn add_refill(kind: Refill, slot: Slot, before: Int? = none) {
-  change(sheet => sheet.add_refill(kind, slot, before: before))
+pub fn add_refill(kind: Refill, slot: Slot, ahead_of: Int? = none) {
+  change(sheet => sheet.add_refill(kind, slot, ahead_of: ahead_of))
 }
 
 // The planner works on the day that's shown.

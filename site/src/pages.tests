@@ -15,10 +15,10 @@ const hours_behind = 9h
 // Lets time pass until the page's clock shows a time such as "14:45".
 pub fn wait_until(time: Str) {
   local = (Clock.now() - hours_behind).ms()
-  now = local / 1m.ms()
-  minutes = List.filled_by(minutes_per_day, later => clock(now + later)).find(time)
+  minute = local / 1m.ms()
+  ahead = List.filled_by(minutes_per_day, later => clock(minute + later)).find(time)
     else panic("that's a time")
-  if minutes > 0 { wait(Duration.from_ms((now + minutes) * 1m.ms() - local)) }
+  if ahead > 0 { wait(Duration.from_ms((minute + ahead) * 1m.ms() - local)) }
 }
 
 fn blank_tab_at(time: Str) -> BrowserTab {
@@ -80,7 +80,7 @@ pub fn anas_tuesday() -> Sheet {
     report(3, at: "A8", due: 12),
   ])
   for id in 1..=3 { sheet.move_stop(id, ana_on(2)) }
-  sheet.add_refill(:top_up, ana_on(2), before: 3)
+  sheet.add_refill(:top_up, ana_on(2), ahead_of: 3)
   sheet
 }
 

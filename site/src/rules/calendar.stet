@@ -37,14 +37,15 @@ pub fn Calendar.switch_day(edit self, day: Date, is_working: Bool) {
   }
 }
 
-// There always is one, since some weekday is worked and only so many dates have been switched.
-pub fn Calendar.next_working_day(self, after: Date) -> Date {
-  claim after < result and @works_on(result)
-  claim every day: Date { not (after < day < result and @works_on(day)) }
+// The first that's later than `from`. There always is one, since some weekday is worked and only so
+// many dates have been switched.
+pub fn Calendar.next_working_day(self, from: Date) -> Date {
+  claim from < result and @works_on(result)
+  claim every day: Date { not (from < day < result and @works_on(day)) }
 
-  var next = days_after(after, 1)
+  var next = days_after(from, 1)
   while not @works_on(next) {
-    invariant after < next and (every day: Date { not (after < day < next and @works_on(day)) })
+    invariant from < next and (every day: Date { not (from < day < next and @works_on(day)) })
 
     next = days_after(next, 1)
   }

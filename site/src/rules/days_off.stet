@@ -57,15 +57,15 @@ spec fn is_called_off(slot: Slot?, crews: [Crew], now: Now) -> Bool {
 
 // The unmade repairs of the runs that are called off are waiting, there were `count` of them, and
 // every other run is as it was.
-spec fn is_sent_back(was: [Stop], sheet: Sheet, now: Now, count: Int) -> Bool {
-  count == was.count(stop => is_unmade(stop) and is_called_off(stop.slot, sheet.crews, now))
-    and (every stop in was {
+spec fn is_sent_back(before: [Stop], sheet: Sheet, now: Now, count: Int) -> Bool {
+  count == before.count(stop => is_unmade(stop) and is_called_off(stop.slot, sheet.crews, now))
+    and (every stop in before {
       if is_unmade(stop) and is_called_off(stop.slot, sheet.crews, now) {
         sheet.stops.has(sent_back(stop))
       }
     })
     and (every slot: Slot {
-      is_called_off(slot, sheet.crews, now) or in_run(sheet.stops, slot) == in_run(was, slot)
+      is_called_off(slot, sheet.crews, now) or in_run(sheet.stops, slot) == in_run(before, slot)
     })
 }
 

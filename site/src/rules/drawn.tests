@@ -93,7 +93,7 @@ pub fn apply(edit sheet: Sheet, edit now: Now, change: Edit) {
     }
     :move_to(pick, crew, day) => sheet.move_stop(ids[pick], Slot { crew, day: march(day) })
     :refill_before(pick, kind) => if sheet.stop(ids[pick])?.slot is some(slot) {
-      sheet.add_refill(kind, slot, before: ids[pick])
+      sheet.add_refill(kind, slot, ahead_of: ids[pick])
     }
     :wait_for_lane(pick) => sheet.set_waits_for_lane(ids[pick], true)
     :hold_up(pick, minutes) => sheet.set_hold_up(ids[pick], minutes)

@@ -7,44 +7,46 @@ import ./trucks { Crew }
 
 // Of the first `count` stops, each has the same reports and the same asphalt as before. Each has
 // the same times too, up to and including the start of the stop `id`.
-pub spec fn changes_only_times_from(id: Int, was: Run, now: Run, count: Int) -> Bool {
-  count <= was.visits.size
-    and now.visits.size == was.visits.size
+pub spec fn changes_only_times_from(id: Int, before: Run, after: Run, count: Int) -> Bool {
+  count <= before.visits.size
+    and after.visits.size == before.visits.size
     and (every i in 0..count {
-      (before, after) = (was.visits[i], now.visits[i])
-      after.stop.work == before.stop.work
-        and after.departure.load.kg == before.departure.load.kg
-        and after.is_short == before.is_short
-        and ((any at in 0..i { was.visits[at].stop.id == id })
-          or (after.arrival == before.arrival
-            and after.starts == before.starts
-            and (before.stop.id == id or run_spec.goes_alike(before, after))))
+      (plain, held) = (before.visits[i], after.visits[i])
+      held.stop.work == plain.stop.work
+        and held.departure.load.kg == plain.departure.load.kg
+        and held.is_short == plain.is_short
+        and ((any at in 0..i { before.visits[at].stop.id == id })
+          or (held.arrival == plain.arrival
+            and held.starts == plain.starts
+            and (plain.stop.id == id or run_spec.goes_alike(plain, held))))
     })
 }
 
 // The stops are the same, apart from the hold-up of the stop `id`.
-pub spec fn differ_in_hold_up(was: [Stop], now: [Stop], id: Int) -> Bool {
-  now.size == was.size
-    and (every i in 0..was.size {
-      now[i] == was[i]
-        or (was[i].id == id and now[i] == Stop { ..was[i], held_minutes: now[i].held_minutes })
+pub spec fn differ_in_hold_up(before: [Stop], after: [Stop], id: Int) -> Bool {
+  after.size == before.size
+    and (every i in 0..before.size {
+      after[i] == before[i]
+        or (before[i].id == id
+          and after[i] == Stop { ..before[i], held_minutes: after[i].held_minutes })
     })
 }
 
-pub proof fn spares_what_came_first(id: Int, was: Run, now: Run, city: City, count: Int) {
-  require is_estimate(was, city) and is_estimate(now, city) and was.crew == now.crew
-  require differ_in_hold_up(stops_of(was), stops_of(now), id) and 0 <= count <= was.visits.size
-  claim changes_only_times_from(id, was, now, count)
+pub proof fn spares_what_came_first(id: Int, before: Run, after: Run, city: City, count: Int) {
+  require is_estimate(before, city) and is_estimate(after, city) and before.crew == after.crew
+  require differ_in_hold_up(stops_of(before), stops_of(after), id)
+    and 0 <= count <= before.visits.size
+  claim changes_only_times_from(id, before, after, count)
 
   if count > 0 {
-    spares_what_came_first(id, was, now, city, count - 1)
-    if (every at in 0..count { was.visits[at].stop.id != id }) {
-      spec truck = truck_before(was.visits, count - 1, was.crew, city)
+    spares_what_came_first(id, before, after, city, count - 1)
+    if (every at in 0..count { before.visits[at].stop.id != id }) {
+      spec truck = truck_before(before.visits, count - 1, before.crew, city)
       run_spec.same_stop_goes_alike(
         truck,
-        was.visits[count - 1],
-        now.visits[count - 1],
-        was.crew,
+        before.visits[count - 1],
+        after.visits[count - 1],
+        before.crew,
         city,
       )
     }

@@ -26,7 +26,7 @@ test "a hold-up outlasts a correction and a new stop, and its crew's removal onl
   }
 
   sheet.correct_report(1, report(1, at: "C3", depth_cm: 5))
-  sheet.move_stop(3, ana_on(1), before: 1)
+  sheet.move_stop(3, ana_on(1), ahead_of: 1)
   sheet.set_repaired(2, march(1))
   expect hold_ups(sheet) == [10, 20, 0]
   sheet.remove_crew(1)
@@ -55,12 +55,13 @@ test "a hold-up changes no asphalt or promised date, no earlier stop and no othe
     expect sheet.stops.map(stop => stop.work) == before.stops.map(stop => stop.work)
     for day in 1..=2 {
       for crew in sheet.crews {
-        (was, now) = (before.run(crew, march(day)), sheet.run(crew, march(day)))
-        at = was.visits.find_where(visit => visit.stop == held) else was.visits.size
-        expect now.visits[..at] == was.visits[..at] and (at < was.visits.size or now == was)
-        expect now.drive_minutes() == was.drive_minutes()
-        expect now.visits.map(visit => visit.departure.load.kg)
-          == was.visits.map(visit => visit.departure.load.kg)
+        (plain, delayed) = (before.run(crew, march(day)), sheet.run(crew, march(day)))
+        at = plain.visits.find_where(visit => visit.stop == held) else plain.visits.size
+        expect delayed.visits[..at] == plain.visits[..at]
+          and (at < plain.visits.size or delayed == plain)
+        expect delayed.drive_minutes() == plain.drive_minutes()
+        expect delayed.visits.map(visit => visit.departure.load.kg)
+          == plain.visits.map(visit => visit.departure.load.kg)
       }
     }
   }
@@ -78,8 +79,8 @@ test "whatever is done and whenever, a hold-up lasts just while its repair stays
     apply(edit sheet, edit now, change)
     if change is :hold_up(_, _) { continue }
     for stop in sheet.stops {
-      was = before.stops.first_where(other => other.id == stop.id and other.slot == stop.slot)
-      expect stop.held_minutes == (was?.held_minutes else 0)
+      stayed = before.stops.first_where(other => other.id == stop.id and other.slot == stop.slot)
+      expect stop.held_minutes == (stayed?.held_minutes else 0)
     }
   }
 }

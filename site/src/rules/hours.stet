@@ -49,9 +49,9 @@ pub fn Hours.overlaps(self, starts: Int, ends: Int) -> Bool {
   first_covered < ends
 }
 
-// The first time from `now` on that a clock shows `of_day`.
-pub fn next_time(of_day: MinuteOfDay, now: Int) -> Int {
-  now + (of_day - now).floor_mod(minutes_per_day)
+// The first time that a clock shows `of_day`, at `from` or later.
+pub fn next_time(of_day: MinuteOfDay, from: Int) -> Int {
+  from + (of_day - from).floor_mod(minutes_per_day)
 }
 
 pub fn days_after(day: Date, count: Int) -> Date {

@@ -21,7 +21,7 @@ fn added_late() -> Sheet {
 
 test "a not-before time stays for just as long as its stop is in that run" {
   var sheet = added_late()
-  sheet.move_stop(4, ana_on(1), before: 1)
+  sheet.move_stop(4, ana_on(1), ahead_of: 1)
   sheet.set_refill(4, :top_up)
   sheet.correct_report(1, report(1, at: "C3"))
   sheet.set_repaired(2, march(1))
@@ -63,14 +63,14 @@ test "whatever is done and whenever, a not-before time lasts just while its stop
     before = copy sheet
     apply(edit sheet, edit now, change)
     for stop in sheet.stops {
-      was = before.stops.first_where(other => other.id == stop.id and other.slot == stop.slot)
+      stayed = before.stops.first_where(other => other.id == stop.id and other.slot == stop.slot)
       given = if change is :fill_day(_) and stop.slot is some(slot) and sheet.has_begun(slot, now) {
         now.minute_of(slot.day)
       } else {
         0
       }
 
-      expect stop.not_before == (was.map(one => Int(one.not_before)) else given)
+      expect stop.not_before == (stayed.map(one => Int(one.not_before)) else given)
     }
   }
 }

@@ -31,18 +31,20 @@ spec fn keeps_past(run: Run, other: Run, minute: Int, city: City) -> Bool {
 }
 
 // No stop that the crew has set out for is moved, and it has set out for no new one.
-pub spec fn has_same_past(was: Run, now: Run, minute: Int, city: City) -> Bool {
+pub spec fn has_same_past(before: Run, after: Run, minute: Int, city: City) -> Bool {
   opaque
 
-  keeps_past(was, now, minute, city) and keeps_past(now, was, minute, city)
+  keeps_past(before, after, minute, city) and keeps_past(after, before, minute, city)
 }
 
 // Up to now, each crew's day is just what it was.
 pub spec fn spares_the_past(before: Sheet, after: Sheet, day: Date, now: Now) -> Bool {
   minute = minute_of(day, now)
   every crew in before.crews {
-    if before.run(crew, day) returns was {
-      if after.run(crew, day) returns filled { has_same_past(was, filled, minute, before.city) }
+    if before.run(crew, day) returns unfilled {
+      if after.run(crew, day) returns filled {
+        has_same_past(unfilled, filled, minute, before.city)
+      }
     }
   }
 }
@@ -67,36 +69,37 @@ proof fn sets_out_in_order(run: Run, count: Int, city: City) {
   if count > 0 { sets_out_in_order(run, count - 1, city) }
 }
 
-proof fn has_no_past_yet(was: Run, now: Run, minute: Int, city: City) {
-  require is_estimate(was, city) and is_estimate(now, city) and was.crew == now.crew
-  require minute <= was.crew.shift.from
-  claim has_same_past(was, now, minute, city)
+proof fn has_no_past_yet(before: Run, after: Run, minute: Int, city: City) {
+  require is_estimate(before, city) and is_estimate(after, city) and before.crew == after.crew
+  require minute <= before.crew.shift.from
+  claim has_same_past(before, after, minute, city)
 
-  sets_out_in_order(was, was.visits.size, city)
-  sets_out_in_order(now, now.visits.size, city)
+  sets_out_in_order(before, before.visits.size, city)
+  sets_out_in_order(after, after.visits.size, city)
 }
 
-proof fn same_work_has_same_past(was: Run, now: Run, minute: Int, city: City) {
-  require is_estimate(was, city) and is_estimate(now, city) and was.crew == now.crew
-  require has_same_work(stops_of(was), stops_of(now))
-  claim has_same_past(was, now, minute, city)
+proof fn same_work_has_same_past(before: Run, after: Run, minute: Int, city: City) {
+  require is_estimate(before, city) and is_estimate(after, city) and before.crew == after.crew
+  require has_same_work(stops_of(before), stops_of(after))
+  claim has_same_past(before, after, minute, city)
 
-  run_spec.same_work_goes_alike(was, now, city, was.visits.size)
-  sets_out_in_order(was, was.visits.size, city)
-  sets_out_in_order(now, now.visits.size, city)
+  run_spec.same_work_goes_alike(before, after, city, before.visits.size)
+  sets_out_in_order(before, before.visits.size, city)
+  sets_out_in_order(after, after.visits.size, city)
 }
 
 // The stops ahead of a new one are timed as they were. It and the rest are all from its time on.
-pub proof fn insertion_keeps_past(was: Run, now: Run, index: Int, stop: Stop, city: City) {
-  require is_estimate(was, city) and is_estimate(now, city) and was.crew == now.crew
-  require 0 <= index <= was.visits.size and stops_of(now) == inserted(stops_of(was), index, stop)
-  require every i in index..was.visits.size { was.visits[i].sets_out() >= stop.not_before }
-  claim has_same_past(was, now, stop.not_before, city)
+pub proof fn insertion_keeps_past(before: Run, after: Run, index: Int, stop: Stop, city: City) {
+  require is_estimate(before, city) and is_estimate(after, city) and before.crew == after.crew
+  require 0 <= index <= before.visits.size
+    and stops_of(after) == inserted(stops_of(before), index, stop)
+  require every i in index..before.visits.size { before.visits[i].sets_out() >= stop.not_before }
+  claim has_same_past(before, after, stop.not_before, city)
 
-  run_spec.same_work_goes_alike(was, now, city, index)
-  sets_out_in_order(was, was.visits.size, city)
-  sets_out_in_order(now, now.visits.size, city)
-  prove now.visits[index].stop == stop
+  run_spec.same_work_goes_alike(before, after, city, index)
+  sets_out_in_order(before, before.visits.size, city)
+  sets_out_in_order(after, after.visits.size, city)
+  prove after.visits[index].stop == stop
 }
 
 // What was checked on one crew's plan holds for the sheet that takes it on.
@@ -122,25 +125,27 @@ pub proof fn spared_as_checked(
   claim spares_the_past(before, after, day, now)
 
   prove every crew in before.crews {
-    if before.run(crew, day) returns was {
-      if after.run(crew, day) returns filled { has_same_past(was, filled, minute, before.city) }
+    if before.run(crew, day) returns unfilled {
+      if after.run(crew, day) returns filled {
+        has_same_past(unfilled, filled, minute, before.city)
+      }
     }
   } by {
-    if before.run(crew, day) returns was {
+    if before.run(crew, day) returns unfilled {
       if after.run(crew, day) returns filled {
         if crew != known.crew {
           // The other crews' runs haven't changed.
-          same_work_has_same_past(was, filled, minute, before.city)
+          same_work_has_same_past(unfilled, filled, minute, before.city)
         } else if minute <= crew.shift.from {
-          has_no_past_yet(was, filled, minute, before.city)
+          has_no_past_yet(unfilled, filled, minute, before.city)
         } else {
           // The plan's two runs have the same work as the sheet's, before and after.
-          same_work_has_same_past(was, known, minute, before.city)
+          same_work_has_same_past(unfilled, known, minute, before.city)
           same_work_has_same_past(checked, filled, minute, before.city)
-          pasts_add_up(was, known, checked, minute, before.city)
+          pasts_add_up(unfilled, known, checked, minute, before.city)
 
           // So the past is handed on from the first of the four to the last.
-          pasts_add_up(was, checked, filled, minute, before.city)
+          pasts_add_up(unfilled, checked, filled, minute, before.city)
         }
       }
     }

@@ -141,8 +141,8 @@ fn makes_one_late(run: Run, longer: Run, day: Date) -> Bool {
   claim result == not keeps_dates(run, longer, day)
 
   longer.visits.any(
-    now => is_late(now, day)
-      and run.visits.any(was => was.stop.work == now.stop.work and not is_late(was, day))
+    after => is_late(after, day)
+      and run.visits.any(before => before.stop.work == after.stop.work and not is_late(before, day))
   )
 }
 
@@ -251,17 +251,17 @@ fn adopt(edit sheet: Sheet, plan: Plan, slot: Slot) {
   claim is_within(in_run(old sheet.stops, slot), in_run(sheet.stops, slot))
   claim changes_one_run(old sheet, sheet, slot) and sheet.stops.has(plan.repair)
 
-  spec was = in_run(sheet.stops, slot)
+  spec before = in_run(sheet.stops, slot)
   add_repair(edit sheet, plan.repair, slot, plan.index)
-  proof planner_spec.within_inserted(was, plan.index, plan.repair)
+  proof planner_spec.within_inserted(before, plan.index, plan.repair)
   if plan.refill is some((index, kind)) {
     spec plain = in_run(sheet.stops, slot)
     next = id_at(sheet, slot, index)
-    sheet.add_refill(kind, slot, before: next, not_before: plan.repair.not_before)
+    sheet.add_refill(kind, slot, ahead_of: next, not_before: plan.repair.not_before)
     spec refilled = in_run(sheet.stops, slot)
     prove refilled == inserted(plain, index, refilled[index])
     proof planner_spec.within_inserted(plain, index, refilled[index])
-    proof planner_spec.within_both(was, plain, refilled)
+    proof planner_spec.within_both(before, plain, refilled)
   }
 }
 
@@ -274,7 +274,12 @@ fn add_repair(edit sheet: Sheet, repair: Stop, slot: Slot, index: Size) {
   prove sheet.stops.has(sent_back(repair))
 
   proof sheet_spec.run_without(sheet.stops, repair.id, slot)
-  sheet.move_stop(repair.id, slot, before: id_at(sheet, slot, index), not_before: repair.not_before)
+  sheet.move_stop(
+    repair.id,
+    slot,
+    ahead_of: id_at(sheet, slot, index),
+    not_before: repair.not_before,
+  )
 }
 
 fn id_at(sheet: Sheet, slot: Slot, index: Size) -> Int? {

@@ -170,10 +170,10 @@ test "filling a day that's under way adds to its runs, and harms nothing in them
   kept = kept_ids(sheet, noon(1))
   expect kept_ids(before, noon(1)).all(id => kept.has(id))
   for crew in sheet.crews {
-    (was, now) = (before.run(crew, march(1)), sheet.run(crew, march(1)))
-    expect now.stops().filter(stop => before.stops.has(stop)) == was.stops()
-    expect now.visits[..was.stops_behind()] == was.visits[..was.stops_behind()]
-    expect now == was or (open_flags(now) == 0 and now.returns <= crew.shift.end())
+    (unfilled, filled) = (before.run(crew, march(1)), sheet.run(crew, march(1)))
+    expect filled.stops().filter(stop => before.stops.has(stop)) == unfilled.stops()
+    expect filled.visits[..unfilled.stops_behind()] == unfilled.visits[..unfilled.stops_behind()]
+    expect filled == unfilled or (open_flags(filled) == 0 and filled.returns <= crew.shift.end())
   }
 }
 
@@ -226,14 +226,14 @@ fn runs_by_hand(sheet: Sheet, run: Run, id: Int, minute: Later) -> List<Run> {
     for waits in [false, true] {
       var tried = sheet
       tried.set_waits_for_lane(id, waits)
-      tried.move_stop(id, slot, before: run.visits.get(index)?.stop.id, not_before: minute)
+      tried.move_stop(id, slot, ahead_of: run.visits.get(index)?.stop.id, not_before: minute)
       longer = tried.run(run.crew, march(1))
       runs.push(longer)
       if not longer.visits.any(visit => visit.has_bad_mix() and visit.stop.is_open()) { continue }
       for next in longer.visits[behind..] {
         for kind in Refill.all {
           var refilled = copy tried
-          refilled.add_refill(kind, slot, before: next.stop.id, not_before: minute)
+          refilled.add_refill(kind, slot, ahead_of: next.stop.id, not_before: minute)
           runs.push(refilled.run(run.crew, march(1)))
         }
       }

@@ -24,9 +24,9 @@ pub spec fn is_plan_for(plan: Plan, run: Run, repair: Stop, city: City) -> Bool 
     and (if is_estimate(run, city) { has_same_past(run, plan.run, repair.not_before, city) })
 }
 
-pub spec fn adds_to(plan: Plan, was: [Stop]) -> Bool {
-  (plain, not_before) = (inserted(was, plan.index, plan.repair), plan.repair.not_before)
-  is_ahead_of_no_work(was, plan.index) and match plan.refill {
+pub spec fn adds_to(plan: Plan, before: [Stop]) -> Bool {
+  (plain, not_before) = (inserted(before, plan.index, plan.repair), plan.repair.not_before)
+  is_ahead_of_no_work(before, plan.index) and match plan.refill {
     some((index, kind)) => is_ahead_of_no_work(plain, index)
       and stops_of(plan.run)
         == inserted(plain, index, Stop { id: 0, work: :refill(kind), not_before })
@@ -47,28 +47,28 @@ spec fn is_ahead_of_no_work(stops: [Stop], index: Int) -> Bool {
   0 <= index <= stops.size and (every i in index..stops.size { stops[i].repaired_on is none })
 }
 
-pub spec fn changes_one_run(was: Sheet, now: Sheet, slot: Slot) -> Bool {
-  now.city == was.city
-    and now.crews == was.crews
-    and keeps_reports(was.stops, now.stops)
-    and keeps_finished(was.stops, now.stops)
+pub spec fn changes_one_run(before: Sheet, after: Sheet, slot: Slot) -> Bool {
+  after.city == before.city
+    and after.crews == before.crews
+    and keeps_reports(before.stops, after.stops)
+    and keeps_finished(before.stops, after.stops)
     and (every other: Slot {
-      other == slot or in_run(now.stops, other) == in_run(was.stops, other)
+      other == slot or in_run(after.stops, other) == in_run(before.stops, other)
     })
 }
 
 // No report is lost or repeated, other days are left alone, and this day's runs are only filled.
-pub spec fn only_fills(was: Sheet, now: Sheet, day: Date) -> Bool {
-  now.city == was.city
-    and now.crews == was.crews
-    and keeps_reports(was.stops, now.stops)
-    and keeps_finished(was.stops, now.stops)
+pub spec fn only_fills(before: Sheet, after: Sheet, day: Date) -> Bool {
+  after.city == before.city
+    and after.crews == before.crews
+    and keeps_reports(before.stops, after.stops)
+    and keeps_finished(before.stops, after.stops)
     and (every slot: Slot {
-      slot.day == day or in_run(now.stops, slot) == in_run(was.stops, slot)
+      slot.day == day or in_run(after.stops, slot) == in_run(before.stops, slot)
     })
-    and (every crew in was.crews {
+    and (every crew in before.crews {
       slot = Slot { crew: crew.id, day }
-      is_filled_from(in_run(was.stops, slot), in_run(now.stops, slot), crew, was.city, day)
+      is_filled_from(in_run(before.stops, slot), in_run(after.stops, slot), crew, before.city, day)
     })
 }
 
@@ -127,11 +127,17 @@ pub proof fn filled_twice(
 
 // A run's stops are as they were. Or else they have only been added to, have no flag on what's
 // left to do, and keep every date that they kept before.
-pub spec fn is_filled_from(was: [Stop], now: [Stop], crew: Crew, city: City, day: Date) -> Bool {
-  now == was
-    or (is_within(was, now)
-      and is_sound(now, crew, city)
-      and stays_in_time(was, now, crew, city, day))
+pub spec fn is_filled_from(
+  before: [Stop],
+  after: [Stop],
+  crew: Crew,
+  city: City,
+  day: Date,
+) -> Bool {
+  after == before
+    or (is_within(before, after)
+      and is_sound(after, crew, city)
+      and stays_in_time(before, after, crew, city, day))
 }
 
 pub spec fn ends_late(visit: Visit, day: Date) -> Bool {
@@ -140,16 +146,24 @@ pub spec fn ends_late(visit: Visit, day: Date) -> Bool {
 }
 
 pub spec fn keeps_dates(run: Run, longer: Run, day: Date) -> Bool {
-  every was in run.visits {
-    every now in longer.visits {
-      now.stop.work != was.stop.work or ends_late(was, day) or not ends_late(now, day)
+  every before in run.visits {
+    every after in longer.visits {
+      after.stop.work != before.stop.work or ends_late(before, day) or not ends_late(after, day)
     }
   }
 }
 
-pub spec fn stays_in_time(was: [Stop], now: [Stop], crew: Crew, city: City, day: Date) -> Bool {
-  every stop in was {
-    if is_in_time(stop.work, was, crew, city, day) { is_in_time(stop.work, now, crew, city, day) }
+pub spec fn stays_in_time(
+  before: [Stop],
+  after: [Stop],
+  crew: Crew,
+  city: City,
+  day: Date,
+) -> Bool {
+  every stop in before {
+    if is_in_time(stop.work, before, crew, city, day) {
+      is_in_time(stop.work, after, crew, city, day)
+    }
   }
 }
 
@@ -164,22 +178,22 @@ spec fn is_in_time(work: Work, stops: [Stop], crew: Crew, city: City, day: Date)
 }
 
 // A repair that had no flag and met its date still does, once its run has been filled.
-pub proof fn stays_kept(was: Run, now: Run, kept: Visit, city: City, day: Date) {
-  require is_estimate(was, city) and is_estimate(now, city) and was.crew == now.crew
-  require is_filled_from(stops_of(was), stops_of(now), was.crew, city, day)
-  require was.visits.has(kept)
+pub proof fn stays_kept(before: Run, after: Run, kept: Visit, city: City, day: Date) {
+  require is_estimate(before, city) and is_estimate(after, city) and before.crew == after.crew
+  require is_filled_from(stops_of(before), stops_of(after), before.crew, city, day)
+  require before.visits.has(kept)
     and is_unmade(kept.stop)
     and has_no_flag(kept)
     and not ends_late(kept, day)
-  require every visit in was.visits { visit == kept or visit.stop.work != kept.stop.work }
-  claim every visit in now.visits {
+  require every visit in before.visits { visit == kept or visit.stop.work != kept.stop.work }
+  claim every visit in after.visits {
     if visit.stop == kept.stop { has_no_flag(visit) and not ends_late(visit, day) }
   }
 
-  if stops_of(now) == stops_of(was) {
-    run_spec.same_work_goes_alike(now, was, city, was.visits.size)
+  if stops_of(after) == stops_of(before) {
+    run_spec.same_work_goes_alike(after, before, city, before.visits.size)
   } else {
-    in_time_as_estimated(was, kept.stop.work, city, day)
+    in_time_as_estimated(before, kept.stop.work, city, day)
   }
 }
 
@@ -269,12 +283,12 @@ proof fn one_in_time_as_checked(run: Run, checked: Run, stops: [Stop], city: Cit
   require keeps_dates(run, checked, day) and has_same_work(stops, stops_of(checked))
   claim stays_in_time(stops_of(run), stops, run.crew, city, day)
 
-  prove every now: Run {
-    if now.crew == run.crew and stops_of(now) == stops and is_estimate(now, city) {
-      keeps_dates(run, now, day)
+  prove every after: Run {
+    if after.crew == run.crew and stops_of(after) == stops and is_estimate(after, city) {
+      keeps_dates(run, after, day)
     }
   } by {
-    run_spec.same_work_goes_alike(now, checked, city, stops.size)
+    run_spec.same_work_goes_alike(after, checked, city, stops.size)
   }
 }
 

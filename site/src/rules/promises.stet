@@ -248,13 +248,13 @@ pub fn review(sheet: Sheet, now: Now) -> List<Promise> {
 pub fn tick_off(edit sheet: Sheet, id: Int, today: Date) {
   // No other repair is closed, nor one whose run is still to come, and none on a day still to come.
   claim sheet.stops.size == old sheet.stops.size
-  claim every i, was in old sheet.stops {
-    sheet.stops[i] == was
-      or (was.id == id
-        and was.slot is some(slot)
+  claim every i, before in old sheet.stops {
+    sheet.stops[i] == before
+      or (before.id == id
+        and before.slot is some(slot)
         and sheet.stops[i].repaired_on is some(day)
         and slot.day <= day <= today
-        and sheet.stops[i] == Stop { ..was, repaired_on: day })
+        and sheet.stops[i] == Stop { ..before, repaired_on: day })
   }
 
   claim every now: Now {

@@ -66,7 +66,7 @@ test "forgetting finished repairs doesn't change the date on which another is re
   var sheet = sheet_of([report(1), report(2, due: 1)])
   sheet.save_crew(Crew { ..ana, shift: Hours { from: 1380, to: 300 } })
   for id in 1..=2 { sheet.move_stop(id, ana_on(1)) }
-  sheet.add_refill(:fresh, ana_on(1), before: 2)
+  sheet.add_refill(:fresh, ana_on(1), ahead_of: 2)
   tick_off(edit sheet, 1, march(1))
   _ = sheet.forget_before(march(2))
   tick_off(edit sheet, 2, march(2))

@@ -99,9 +99,9 @@ pub fn Fit.new_flags(self, before: Run) -> Int {
   count
 }
 
-fn gains_a_flag(was: Visit, now: Visit) -> Bool {
-  (now.is_short and not was.is_short)
-    or (now.is_cold and not was.is_cold)
-    or (now.is_overtime and not was.is_overtime)
-    or (now.broken_rule is not none and was.broken_rule is none)
+fn gains_a_flag(before: Visit, after: Visit) -> Bool {
+  (after.is_short and not before.is_short)
+    or (after.is_cold and not before.is_cold)
+    or (after.is_overtime and not before.is_overtime)
+    or (after.broken_rule is not none and before.broken_rule is none)
 }

@@ -69,15 +69,15 @@ fn upset_by_hand(sheet: Sheet, run: Run, index: Size, kind: Refill) -> Int? {
   tried.add_refill(
     kind,
     Slot { crew: run.crew.id, day: march(1) },
-    before: run.visits[index].stop.id,
+    ahead_of: run.visits[index].stop.id,
   )
   refilled = tried.run(run.crew, march(1))
   if refilled.first_bad_mix() is some(next) and next <= (try run.first_bad_mix()) + 1 {
     return none
   }
 
-  (was, now) = (flags_in(run), flags_in(refilled))
-  run.visits.count(visit => now.any(flag => flag.0 == visit.stop.id and not was.has(flag)))
+  (before, after) = (flags_in(run), flags_in(refilled))
+  run.visits.count(visit => after.any(flag => flag.0 == visit.stop.id and not before.has(flag)))
 }
 
 test "an offer counts the stops that it would upset, and no refill upsets fewer" (

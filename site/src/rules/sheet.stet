@@ -13,7 +13,7 @@ import ./run_spec { is_estimate, stops_of }
 import ./runs { Run, Visit, estimate }
 import ./sheet_spec {
   all_but, closes_none, in_run, is_far_from_the_rest, is_moved, is_replaced, is_split_off,
-  is_to_be_driven, is_unmade, keeps_finished, keeps_reports, keeps_reports_but, lands_before,
+  is_to_be_driven, is_unmade, keeps_finished, keeps_reports, keeps_reports_but, lands_ahead_of,
   lasts_for_one_run, respects_days_off, sent_back,
 }
 import ./stops { HeldMinutes, Slot, Stop, Work, any_time }

@@ -10,55 +10,56 @@ pub spec fn copies(stops: [Stop], report: Report) -> Int {
   stops.sum(stop => if stop.work is :repair(job) { job.reports.count_of(report) } else { 0 })
 }
 
-pub spec fn keeps_reports(was: [Stop], now: [Stop]) -> Bool {
-  every report: Report { copies(now, report) == copies(was, report) }
+pub spec fn keeps_reports(before: [Stop], after: [Stop]) -> Bool {
+  every report: Report { copies(after, report) == copies(before, report) }
 }
 
-pub spec fn keeps_reports_but(number: Int, was: [Stop], now: [Stop]) -> Bool {
+pub spec fn keeps_reports_but(number: Int, before: [Stop], after: [Stop]) -> Bool {
   every report: Report {
-    report.number == number or copies(now, report) == copies(was, report)
+    report.number == number or copies(after, report) == copies(before, report)
   }
 }
 
 // The job `id` has this report in place of the one with its number, and nothing else has changed.
-pub spec fn is_replaced(was: [Stop], now: [Stop], id: Int, report: Report) -> Bool {
-  now.size == was.size
-    and (every at, stop in was {
+pub spec fn is_replaced(before: [Stop], after: [Stop], id: Int, report: Report) -> Bool {
+  after.size == before.size
+    and (every at, stop in before {
       if stop.id == id and stop.work is :repair(job) {
-        now[at].work is :repair(corrected)
-          and now[at] == Stop { ..stop, work: :repair(corrected) }
+        after[at].work is :repair(corrected)
+          and after[at] == Stop { ..stop, work: :repair(corrected) }
           and corrected.reports.size == job.reports.size
           and (every i, other in job.reports {
             corrected.reports[i] == (if other.number == report.number { report } else { other })
           })
       } else {
-        now[at] == stop
+        after[at] == stop
       }
     })
 }
 
 // This report is waiting by itself. The job `id` has lost the one with its number, and nothing else
 // has changed.
-pub spec fn is_split_off(was: [Stop], now: [Stop], id: Int, report: Report) -> Bool {
-  now.size == was.size + 1
-    and now[was.size] == Stop { id: now[was.size].id, work: :repair(Job { reports: [report] }) }
-    and (every at, stop in was {
+pub spec fn is_split_off(before: [Stop], after: [Stop], id: Int, report: Report) -> Bool {
+  after.size == before.size + 1
+    and after[before.size]
+      == Stop { id: after[before.size].id, work: :repair(Job { reports: [report] }) }
+    and (every at, stop in before {
       if stop.id == id and stop.work is :repair(job) {
-        now[at].work is :repair(rest)
-          and now[at] == Stop { ..stop, work: :repair(rest) }
+        after[at].work is :repair(rest)
+          and after[at] == Stop { ..stop, work: :repair(rest) }
           and (any i, other in job.reports {
             other.number == report.number and rest.reports == job.reports.without(i)
           })
       } else {
-        now[at] == stop
+        after[at] == stop
       }
     })
 }
 
 // The correction gives one of the job's reports a new corner.
 pub spec fn is_moved(report: Report, job: Job) -> Bool {
-  any was in job.reports {
-    was.number == report.number and was.place.corner != report.place.corner
+  any before in job.reports {
+    before.number == report.number and before.place.corner != report.place.corner
   }
 }
 
@@ -82,24 +83,24 @@ spec fn is_closed(stops: [Stop], number: Int) -> Bool {
   }
 }
 
-pub spec fn closes_none(was: [Stop], now: [Stop]) -> Bool {
-  every number: Int { is_closed(was, number) or not is_closed(now, number) }
+pub spec fn closes_none(before: [Stop], after: [Stop]) -> Bool {
+  every number: Int { is_closed(before, number) or not is_closed(after, number) }
 }
 
 // Each ticked-off repair is still there as it was, with its run and its date.
-pub spec fn keeps_finished(was: [Stop], now: [Stop]) -> Bool {
-  every stop in was { stop.repaired_on is none or now.has(stop) }
+pub spec fn keeps_finished(before: [Stop], after: [Stop]) -> Bool {
+  every stop in before { stop.repaired_on is none or after.has(stop) }
 }
 
 // These minutes belong to a stop's stay in one run. A stop that's in the same run as before has the
 // same number of them, and any other has 0.
-pub spec fn lasts_for_one_run(was: [Stop], now: [Stop], minutes: fn(Stop) -> Int) -> Bool {
-  every stop in now {
-    (every earlier in was {
+pub spec fn lasts_for_one_run(before: [Stop], after: [Stop], minutes: fn(Stop) -> Int) -> Bool {
+  every stop in after {
+    (every earlier in before {
       if earlier.id == stop.id and earlier.slot == stop.slot { minutes(stop) == minutes(earlier) }
     })
       and (minutes(stop) == 0
-        or (any earlier in was { earlier.id == stop.id and earlier.slot == stop.slot }))
+        or (any earlier in before { earlier.id == stop.id and earlier.slot == stop.slot }))
   }
 }
 
@@ -159,11 +160,11 @@ pub spec fn inserted(stops: [Stop], index: Int, stop: Stop) -> [Stop] {
   if 0 <= index <= stops.size { stops[..index] + [stop] + stops[index..] } else { stops }
 }
 
-// `stop` went in ahead of the stop `before`, or last if that's none, and the rest kept their order.
-pub spec fn lands_before(was: [Stop], now: [Stop], stop: Stop, before: Int?) -> Bool {
-  (if before is none { now == was + [stop] })
-    and (every i, next in was {
-      if before == next.id { now == inserted(was, i, stop) }
+// `stop` went in ahead of the stop with that id, or else last, and the rest kept their order.
+pub spec fn lands_ahead_of(before: [Stop], after: [Stop], stop: Stop, ahead_of: Int?) -> Bool {
+  (if ahead_of is none { after == before + [stop] })
+    and (every i, next in before {
+      if ahead_of == next.id { after == inserted(before, i, stop) }
     })
 }
 
@@ -179,16 +180,16 @@ pub proof fn removes_just_one(stops: [Stop], at: Int) {
 }
 
 // To go ahead of a stop in the sheet's list is to go ahead of it in its run.
-pub proof fn lands_in_run(stops: [Stop], at: Int, stop: Stop, slot: Slot, before: Int?) {
+pub proof fn lands_in_run(stops: [Stop], at: Int, stop: Stop, slot: Slot, ahead_of: Int?) {
   require has_distinct_ids(stops) and stop.slot == slot
-  require at == (stops.find_where(other => other.id == before) else stops.size)
-  claim lands_before(in_run(stops, slot), in_run(inserted(stops, at, stop), slot), stop, before)
+  require at == (stops.find_where(other => other.id == ahead_of) else stops.size)
+  claim lands_ahead_of(in_run(stops, slot), in_run(inserted(stops, at, stop), slot), stop, ahead_of)
 
   spec ahead = in_run(stops[..at], slot)
-  prove every other in ahead { other.id != before }
+  prove every other in ahead { other.id != ahead_of }
   if at < stops.size {
     spec rest = in_run(stops[at + 1..], slot)
-    prove every other in rest { other.id != before }
+    prove every other in rest { other.id != ahead_of }
   }
 }
 

@@ -22,13 +22,13 @@ pub Refill is Json
 // `hot_until` is when the oldest mix on board becomes too cold to lay.
 pub data Load { kg: Int, hot_until: Int }
 
-pub fn Crew.fresh_load(self, now: Int) -> Load {
-  Load { kg: @capacity_kg, hot_until: now + @hot_minutes }
+pub fn Crew.fresh_load(self, loaded_at: Int) -> Load {
+  Load { kg: @capacity_kg, hot_until: loaded_at + @hot_minutes }
 }
 
-pub fn Load.refilled(self, refill: Refill, crew: Crew, now: Int) -> Load {
+pub fn Load.refilled(self, refill: Refill, crew: Crew, loaded_at: Int) -> Load {
   match refill {
-    :fresh => crew.fresh_load(now)
+    :fresh => crew.fresh_load(loaded_at)
     :top_up => Load { kg: crew.capacity_kg, hot_until: @hot_until }
   }
 }

@@ -143,7 +143,7 @@ test "clearing the week leaves a run that has begun, next week's, and what's tic
   (minute, days, stops_left) = each((419, [1, 0, 0, 0, 8], 5), (420, [1, 1, 0, 0, 8], 6))
   var sheet = sheet_of(List.filled(5, report(0)))
   for i, day in [1, 1, 2, 7, 8] { sheet.move_stop(i + 1, ana_on(day)) }
-  sheet.add_refill(:fresh, ana_on(1), before: 1)
+  sheet.add_refill(:fresh, ana_on(1), ahead_of: 1)
   sheet.add_refill(:top_up, ana_on(2))
   sheet.set_repaired(1, march(1))
   expect clear_week(edit sheet, Now { day: march(1), minute }) == days.count(day => day == 0)

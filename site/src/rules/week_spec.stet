@@ -99,10 +99,10 @@ proof fn filling_keeps_one(before: Sheet, after: Sheet, id: Int, now: Now) {
       and before.crew(slot.crew) is some(crew)
       and before.planned_visit(stop) is some(kept) {
     stays_on_sheet(before, after, stop, crew, slot.day, now)
-    if before.run(crew, slot.day) returns was {
+    if before.run(crew, slot.day) returns unfilled {
       if after.run(crew, slot.day) returns filled {
-        visited_once(before, slot, was, kept)
-        planner_spec.stays_kept(was, filled, kept, before.city, slot.day)
+        visited_once(before, slot, unfilled, kept)
+        planner_spec.stays_kept(unfilled, filled, kept, before.city, slot.day)
       }
     }
   }

@@ -45,7 +45,7 @@ fn drop_card(move: sortable.Move<Int>) {
   }
 
   slot = driver.map(crew => Slot { crew: crew.id, day: desk.day })
-  edits.move_stop(move.id, slot, before: move.before)
+  edits.move_stop(move.id, slot, ahead_of: move.before)
 }
 
 fn add_refill(crew: Int) {

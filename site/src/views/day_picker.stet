@@ -8,8 +8,8 @@ import ../rules/hours { days_after }
 const days_shown = 7
 
 fn days_around(day: Date, today: Date) -> List<Date> {
-  before = time.days_between(today, day).floor_mod(days_shown)
-  List.filled_by(days_shown, i => days_after(day, i - before))
+  position = time.days_between(today, day).floor_mod(days_shown)
+  List.filled_by(days_shown, i => days_after(day, i - position))
 }
 
 pub view DayPicker() {

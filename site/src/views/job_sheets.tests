@@ -9,8 +9,8 @@ with test_tabs
 
 test "a crew's sheet gives its stops in order, with what to lay and load" {
   var sheet = busy_day()
-  sheet.add_refill(:top_up, ana_on(1), before: 2)
-  sheet.add_refill(:fresh, ana_on(1), before: 3)
+  sheet.add_refill(:top_up, ana_on(1), ahead_of: 2)
+  sheet.add_refill(:fresh, ana_on(1), ahead_of: 3)
   tab = open_sheet(sheet)
   go_to(tab, "Job sheets")
   expect tab.texts(css("time")).join(" ")

@@ -18,10 +18,10 @@ pub fn Offer.new(fit: Fit, run: Run) -> Offer {
   }
 }
 
-pub view RefillOffer(offer: Offer, before: Stop) {
+pub view RefillOffer(offer: Offer, ahead_of: Stop) {
   fn accept() {
-    slot = before.slot else return
-    edits.add_refill(offer.kind, slot, before: before.id)
+    slot = ahead_of.slot else return
+    edits.add_refill(offer.kind, slot, ahead_of: ahead_of.id)
   }
 
   <div class="offer">
@@ -35,7 +35,7 @@ pub view RefillOffer(offer: Offer, before: Stop) {
     </p>
     <button
       class="small"
-      aria-label="Add the refill before {words.stop_name(before)}"
+      aria-label="Add the refill before {words.stop_name(ahead_of)}"
       on.click={accept()}
     >
       "Add"

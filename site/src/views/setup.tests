@@ -36,7 +36,7 @@ test "removing a crew sends back its unticked past repair, and Undo brings back 
   var sheet = sheet_of([report(1, at: "A2", due: 12), report(2, at: "A5", due: 12)])
   sheet.add_crew(Crew { ..ana, name: "Bo" })
   for id in 1..=2 { sheet.move_stop(id, ana_on(1)) }
-  sheet.add_refill(:top_up, ana_on(1), before: 2)
+  sheet.add_refill(:top_up, ana_on(1), ahead_of: 2)
   sheet.set_repaired(1, march(1))
   sheet.set_hold_up(2, 30)
   tab = open_sheet(sheet, at: "16:00")
@@ -56,7 +56,7 @@ test "removing a crew sends back its unticked past repair, and Undo brings back 
 test "a removed crew's repairs are exported after the others, in the order of its runs" {
   var sheet = busy_day()
   sheet.add_crew(Crew { ..ana, name: "Bo" })
-  sheet.move_stop(3, ana_on(1), before: 1)
+  sheet.move_stop(3, ana_on(1), ahead_of: 1)
   sheet.add_report(report(5, at: "K2"))
   tab = open_sheet(sheet)
   go_to(tab, "Setup")

@@ -33,7 +33,7 @@ fn icon_for(trouble: Trouble) -> icons.Drawing {
 }
 
 pub view StopCard(card: Card) {
-  if card.offer is some(offer) { <RefillOffer offer={offer} before={card.stop}/> }
+  if card.offer is some(offer) { <RefillOffer offer={offer} ahead_of={card.stop}/> }
   <div class="stop" class.refill={not card.stop.is_repair()}>
     <div class="heading">
       if card.visit is not none { <span class="order">"{card.number}"</span> }

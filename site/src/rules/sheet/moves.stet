@@ -5,14 +5,14 @@ pub fn Sheet.add_refill(
   edit self,
   kind: Refill,
   slot: Slot,
-  before: Int? = none,
+  ahead_of: Int? = none,
   not_before: RunMinute = any_time,
 ) {
   spec refill = Stop { id: old @next_stop, work: :refill(kind), slot, not_before }
   claim if @is_off(slot) {
     identical(self, old self)
   } else {
-    lands_before(in_run(old @stops, slot), in_run(@stops, slot), refill, before)
+    lands_ahead_of(in_run(old @stops, slot), in_run(@stops, slot), refill, ahead_of)
   }
 
   claim all_but(@stops, refill.id) == old @stops
@@ -22,7 +22,7 @@ pub fn Sheet.add_refill(
 
   if @is_off(slot) { return }
   id = @add_stop(:refill(kind))
-  @move_stop(id, slot, before: before, not_before: not_before)
+  @move_stop(id, slot, ahead_of: ahead_of, not_before: not_before)
 }
 
 // A repair that's been made stays in the run that made it, and no stop joins a run on a day off.
@@ -30,13 +30,13 @@ fn Sheet.may_move(self, stop: Stop, to: Slot?) -> Bool {
   stop.slot == to or not (stop.is_repaired() or (to is some(slot) and @is_off(slot)))
 }
 
-// Puts a stop in a run, ahead of the stop `before` or else last. With no run, a repair goes back to
-// wait, and a refill is dropped. `not_before` is for a stop that's new to the run.
+// Puts a stop in a run, ahead of the stop with that id or else last. With no run, a repair goes
+// back to wait, and a refill is dropped. `not_before` is for a stop that's new to the run.
 pub fn Sheet.move_stop(
   edit self,
   id: Int,
   slot: Slot?,
-  before: Int? = none,
+  ahead_of: Int? = none,
   not_before: RunMinute = any_time,
 ) {
   require slot is not none or not_before == any_time
@@ -65,7 +65,12 @@ pub fn Sheet.move_stop(
 
     match slot {
       some(run) => @stop(id) == moved
-        and lands_before(in_run(all_but(old @stops, id), run), in_run(@stops, run), moved, before)
+        and lands_ahead_of(
+          in_run(all_but(old @stops, id), run),
+          in_run(@stops, run),
+          moved,
+          ahead_of,
+        )
       none => @stop(id) == (if stop.is_repair() { some(moved) } else { none })
     }
   } else {
@@ -78,9 +83,9 @@ pub fn Sheet.move_stop(
   var stop = @stops.remove(from)
   if slot is none and not stop.is_repair() { return }
   stop.move_to(slot, not_before: not_before)
-  to = @stops.find_where(other => other.id == before) else @stops.size
+  to = @stops.find_where(other => other.id == ahead_of) else @stops.size
   if slot is some(run) {
-    proof sheet_spec.lands_in_run(@stops, to, stop, run, before)
+    proof sheet_spec.lands_in_run(@stops, to, stop, run, ahead_of)
   }
 
   @stops.insert(to, stop)

@@ -5,7 +5,7 @@ test "a repair that's put in one run leaves the other" {
   var sheet = sheet_of([report(1), report(2), report(3)])
   sheet.move_stop(2, ana_on(1))
   sheet.move_stop(1, ana_on(1))
-  sheet.move_stop(3, ana_on(1), before: 1)
+  sheet.move_stop(3, ana_on(1), ahead_of: 1)
   expect run_ids(sheet, 1) == [2, 3, 1] and waiting_ids(sheet) == []
   sheet.move_stop(3, ana_on(2))
   sheet.move_stop(2, none)

@@ -17,7 +17,9 @@ pub fn Sheet.remember_imported(edit self, rows: [Report]) { @imported.extend(row
 pub fn Sheet.correct_report(edit self, id: Int, report: Report) -> ignorable Bool {
   claim keeps_reports_but(report.number, old @stops, @stops)
   claim result
-    == (old @job(id) is some(was) and is_moved(report, was) and is_far_from_the_rest(report, was))
+    == (old @job(id) is some(before)
+      and is_moved(report, before)
+      and is_far_from_the_rest(report, before))
   claim if result {
     is_split_off(old @stops, @stops, id, report)
   } else {
@@ -25,7 +27,7 @@ pub fn Sheet.correct_report(edit self, id: Int, report: Report) -> ignorable Boo
   }
 
   // A hole that's been moved isn't left to be ticked off with others that are all somewhere else.
-  claim if old @job(id) is some(was) and is_moved(report, was) {
+  claim if old @job(id) is some(before) and is_moved(report, before) {
     every stop in @stops {
       if stop.work is :repair(job) and job.reports.has(report) {
         not is_far_from_the_rest(report, job)
@@ -58,8 +60,8 @@ pub fn Sheet.remove_report(edit self, id: Int, number: Int) {
     every report in job.reports { report.number != number }
   }
 
-  claim if @stop(id) is some(now) {
-    old @stop(id) is some(was) and now == Stop { ..was, work: now.work }
+  claim if @stop(id) is some(after) {
+    old @stop(id) is some(before) and after == Stop { ..before, work: after.work }
   }
 
   at = @position(id) else return

@@ -73,17 +73,18 @@ pub fn Sheet.set_hold_up(edit self, id: Int, minutes: HeldMinutes) {
   // of another run.
   claim every crew in @crews {
     every day: Date {
-      if (old self).run(crew, day) returns was {
-        if @run(crew, day) returns now {
-          changes_only_times_from(id, was, now, was.visits.size)
-            and (old @stop(id)?.slot == Slot { crew: crew.id, day } or now.returns == was.returns)
+      if (old self).run(crew, day) returns before {
+        if @run(crew, day) returns after {
+          changes_only_times_from(id, before, after, before.visits.size)
+            and (old @stop(id)?.slot == Slot { crew: crew.id, day }
+              or after.returns == before.returns)
         }
       }
     }
   } by {
-    if (old self).run(crew, day) returns was {
-      if @run(crew, day) returns now {
-        hold_up_spec.spares_what_came_first(id, was, now, @city, was.visits.size)
+    if (old self).run(crew, day) returns before {
+      if @run(crew, day) returns after {
+        hold_up_spec.spares_what_came_first(id, before, after, @city, before.visits.size)
       }
     }
   }

@@ -22,16 +22,16 @@ pub fn Sheet.is_off(self, slot: Slot) -> Bool {
 }
 
 // The crew's first working day after this one whose run isn't over.
-pub fn Sheet.next_shift(self, crew: Crew, after: Date, now: Now) -> Date {
-  claim after < result and crew.calendar.works_on(result)
+pub fn Sheet.next_shift(self, crew: Crew, from: Date, now: Now) -> Date {
+  claim from < result and crew.calendar.works_on(result)
   claim not sheet_spec.is_over(Slot { crew: crew.id, day: result }, @crews, now)
   claim every day: Date {
-    if after < day < result and crew.calendar.works_on(day) {
+    if from < day < result and crew.calendar.works_on(day) {
       sheet_spec.is_over(Slot { crew: crew.id, day }, @crews, now)
     }
   }
 
-  var next = crew.calendar.next_working_day(after)
+  var next = crew.calendar.next_working_day(from)
   while @is_over(Slot { crew: crew.id, day: next }, now) {
     next = crew.calendar.next_working_day(next)
   }
