@@ -87,7 +87,7 @@ view Page() {
         }
       </tabs.Panel>
     </main>
-    if desk.opened is some(promise) { <JobDialog promise={promise}/> }
+    if desk.shown_promise is some(promise) { <JobDialog promise={promise}/> }
     <HoldUpDialog/>
     <dialog.ConfirmDialog/>
     <toasts.ToastList/>

@@ -20,7 +20,7 @@ fn local_now() -> Now {
 pub var now = local_now()
 pub live today = @now.day
 pub var day = local_now().day
-var opened_id: Int? = none
+var shown_id: Int? = none
 
 var history = History<Sheet>.new(max_steps: 100)
 
@@ -32,7 +32,7 @@ pub live runs = @sheet.runs_on(@day)
 pub live fits = @runs.map(run => if is_off(run.crew) { none } else { best_fit(run, @sheet.city) })
 pub live waiting = @sheet.waiting()
 pub live all_promises = review(@sheet, @now)
-pub live opened = @all_promises.first_where(promise => promise.stop.id == @opened_id)
+pub live shown_promise = @all_promises.first_where(promise => promise.stop.id == @shown_id)
 
 // No crew would be sent to a repair that's slotted into a day that has gone.
 pub live day_to_plan: Date? = if @day < @today { none } else { @day }
@@ -72,7 +72,7 @@ pub fn redo_change() {
 }
 
 pub fn show_day(chosen: Date) { @day = chosen }
-pub fn open_job(id: Int?) { @opened_id = id }
+pub fn show_job(id: Int?) { @shown_id = id }
 
 // Timers stop while a computer sleeps, so an edit that depends on the time looks for itself.
 pub fn read_clock() -> Now {

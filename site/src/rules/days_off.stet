@@ -3,7 +3,7 @@
 import ./hours { Now }
 import ./sheet { Sheet }
 import ./sheet_spec {
-  all_but, in_run, is_off, is_over, is_unmade, keeps_finished, keeps_reports, respects_days_off,
+  all_but, in_run, is_off, is_over, is_unmade, keeps_repaired, keeps_reports, respects_days_off,
   sent_back,
 }
 import ./stops { Slot, Stop }
@@ -13,7 +13,7 @@ import ./trucks { Crew }
 pub fn save_crew(edit sheet: Sheet, crew: Crew, now: Now) -> Int {
   claim is_sent_back(old sheet.stops, sheet, now, result)
   claim respects_days_off(sheet.stops, sheet.crews, now)
-  claim keeps_reports(old sheet.stops, sheet.stops) and keeps_finished(old sheet.stops, sheet.stops)
+  claim keeps_reports(old sheet.stops, sheet.stops) and keeps_repaired(old sheet.stops, sheet.stops)
   claim if old sheet.crew(crew.id) is not none { sheet.crew(crew.id) == crew }
 
   sheet.save_crew(crew)
@@ -34,7 +34,7 @@ pub fn switch_day(edit sheet: Sheet, slot: Slot, is_working: Bool, now: Now) -> 
     other == slot or is_off(other, sheet.crews) == is_off(other, old sheet.crews)
   }
 
-  claim keeps_reports(old sheet.stops, sheet.stops) and keeps_finished(old sheet.stops, sheet.stops)
+  claim keeps_reports(old sheet.stops, sheet.stops) and keeps_repaired(old sheet.stops, sheet.stops)
 
   if slot.day < now.day { return 0 }
   var crew = sheet.crew(slot.crew) else return 0
@@ -45,7 +45,7 @@ pub fn switch_day(edit sheet: Sheet, slot: Slot, is_working: Bool, now: Now) -> 
 pub fn untick(edit sheet: Sheet, id: Int, now: Now) -> Int {
   claim respects_days_off(sheet.stops, sheet.crews, now)
   claim keeps_reports(old sheet.stops, sheet.stops)
-  claim keeps_finished(all_but(old sheet.stops, id), sheet.stops)
+  claim keeps_repaired(all_but(old sheet.stops, id), sheet.stops)
 
   sheet.set_repaired(id, none)
   send_back(edit sheet, now)
@@ -72,7 +72,7 @@ spec fn is_sent_back(before: [Stop], sheet: Sheet, now: Now, count: Int) -> Bool
 fn send_back(edit sheet: Sheet, now: Now) -> Int {
   claim is_sent_back(old sheet.stops, sheet, now, result) and sheet.crews == old sheet.crews
   claim respects_days_off(sheet.stops, sheet.crews, now)
-  claim keeps_reports(old sheet.stops, sheet.stops) and keeps_finished(old sheet.stops, sheet.stops)
+  claim keeps_reports(old sheet.stops, sheet.stops) and keeps_repaired(old sheet.stops, sheet.stops)
 
   leaving = sheet.stops.filter(stop => has_to_leave(stop, sheet, now))
   sheet.take_out(stop => leaving.has(stop))
@@ -82,10 +82,10 @@ fn send_back(edit sheet: Sheet, now: Now) -> Int {
 fn has_to_leave(stop: Stop, sheet: Sheet, now: Now) -> Bool {
   slot = stop.slot else return false
   if not sheet.is_off(slot) or sheet.is_over(slot, now) { return false }
-  stop.is_repair() or not is_ahead_of_finished_work(stop, sheet)
+  stop.is_repair() or not is_ahead_of_repaired_work(stop, sheet)
 }
 
-fn is_ahead_of_finished_work(stop: Stop, sheet: Sheet) -> Bool {
+fn is_ahead_of_repaired_work(stop: Stop, sheet: Sheet) -> Bool {
   at = sheet.stops.find_where(other => other.id == stop.id) else return false
   sheet.stops[at..].any(later => later.slot == stop.slot and later.is_repaired())
 }

@@ -100,7 +100,7 @@ test "whatever is done and whenever, no work is stranded on a day off, lost or u
     }
 
     for stop in sheet.stops {
-      if stop.is_open() and stop.slot is some(slot) {
+      if stop.is_unmade() and stop.slot is some(slot) {
         expect sheet.crews[slot.crew - 1].calendar.works_on(slot.day) or sheet.is_over(slot, now)
       }
     }

@@ -7,8 +7,8 @@ pub data Listed { key id: Int, job: Job }
 
 pub data Pair { first: Listed, second: Listed }
 
-fn open_jobs(sheet: Sheet) -> List<Listed> {
-  sheet.stops.filter_map(stop => Listed { id: stop.id, job: try stop.open_job() })
+fn unmade_jobs(sheet: Sheet) -> List<Listed> {
+  sheet.stops.filter_map(stop => Listed { id: stop.id, job: try stop.unmade_job() })
 }
 
 // Callers name the nearest corner, so a hole in the middle of a block is reported at both ends.
@@ -25,7 +25,7 @@ fn are_kept_apart(sheet: Sheet, a: Job, b: Job) -> Bool {
 }
 
 pub fn likely_pairs(sheet: Sheet) -> List<Pair> {
-  jobs = open_jobs(sheet).sorted_by(listed => listed.job.number())
+  jobs = unmade_jobs(sheet).sorted_by(listed => listed.job.number())
   var pairs = List<Pair>()
   for i, first in jobs {
     for second in jobs[i + 1..] {
@@ -48,7 +48,7 @@ pub fn keep_apart(edit sheet: Sheet, pair: Pair) {
 // The other jobs that this one could be merged with, nearest first.
 pub fn nearby(sheet: Sheet, id: Int) -> List<Listed> {
   corner = (sheet.job(id) else return []).place().corner
-  open_jobs(sheet)
+  unmade_jobs(sheet)
     .filter(other => other.id != id and corner.blocks_to(other.job.place().corner) <= nearby_blocks)
     .sorted_by(other => corner.blocks_to(other.job.place().corner))
 }

@@ -52,7 +52,7 @@ fn timetable(sheet: Sheet, now: Now) -> Map<Int, Planned> {
   for day in 1..=2 {
     for run in sheet.runs_on(march(day)) {
       has_ended = (now.day.day - day) * minutes_per_day + now.minute >= run.crew.shift.end()
-      for visit in run.visits.filter(visit => visit.stop.is_open()) {
+      for visit in run.visits.filter(visit => visit.stop.is_unmade()) {
         places[visit.stop.id] = Planned { has_ended, day, starts: visit.starts }
       }
     }

@@ -5,10 +5,10 @@ import ./hours { Now }
 import ./past_spec { has_same_past, spares_the_past }
 import ./planner_spec {
   adds_to, changes_one_run, ends_late, is_plan_for, is_ready_to_add, is_within, keeps_dates,
-  only_fills, spares_begun_runs, spares_closed_runs,
+  only_fills, spares_begun_runs, spares_runs_off_or_over,
 }
 import ./refills { all_fits }
-import ./run_spec { is_done_or_unflagged, has_same_work, is_estimate, stops_of }
+import ./run_spec { has_same_work, is_estimate, is_repaired_or_unflagged, stops_of }
 import ./runs { Run, Visit }
 import ./sheet { Sheet }
 import ./sheet_spec { has_begun, in_run, inserted, is_to_be_driven, minute_of, sent_back }
@@ -165,7 +165,7 @@ pub fn slot_in(edit sheet: Sheet, id: Int, day: Date, now: Now, terms: Terms = T
   }
 
   claim only_fills(old sheet, sheet, day)
-  claim spares_closed_runs(old sheet, sheet, now)
+  claim spares_runs_off_or_over(old sheet, sheet, now)
   claim spares_the_past(old sheet, sheet, day, now)
 
   // The runs could be timed as they were, which `fill_day` needs to chain the claim above.
@@ -226,7 +226,7 @@ fn best_plan(runs: [Run], stop: Stop, day: Date, sheet: Sheet, now: Now, terms: 
       not_before: plan.repair.not_before,
     }
 
-    (every visit in plan.run.visits { is_done_or_unflagged(visit) })
+    (every visit in plan.run.visits { is_repaired_or_unflagged(visit) })
       and (any run in runs {
         is_plan_for(plan, run, repair, sheet.city) and keeps_dates(run, plan.run, day)
       })
@@ -291,7 +291,7 @@ fn id_at(sheet: Sheet, slot: Slot, index: Size) -> Int? {
 // Slots in all that fit, with the earliest promise first, and returns how many did.
 pub fn fill_day(edit sheet: Sheet, day: Date, now: Now) -> Int {
   claim only_fills(old sheet, sheet, day)
-  claim spares_closed_runs(old sheet, sheet, now)
+  claim spares_runs_off_or_over(old sheet, sheet, now)
   claim spares_the_past(old sheet, sheet, day, now)
 
   // A crew that's given more work gets a job sheet with no flag on what's left to do.
@@ -299,14 +299,14 @@ pub fn fill_day(edit sheet: Sheet, day: Date, now: Now) -> Int {
     slot = Slot { crew: crew.id, day }
     if sheet.run(crew, day) returns run {
       stops_of(run) == in_run(old sheet.stops, slot)
-        or (every visit in run.visits { is_done_or_unflagged(visit) })
+        or (every visit in run.visits { is_repaired_or_unflagged(visit) })
     }
   }
 
   var count = 0
   for stop in sheet.waiting() {
     // Each repair only fills the day, and so do any number of them.
-    invariant only_fills(old sheet, sheet, day) and spares_closed_runs(old sheet, sheet, now)
+    invariant only_fills(old sheet, sheet, day) and spares_runs_off_or_over(old sheet, sheet, now)
 
     // None of them changes the day up to now.
     invariant spares_the_past(old sheet, sheet, day, now)

@@ -154,7 +154,7 @@ test "every repair that's slotted in keeps its promise" (
 }
 
 // The flags on all but the repairs that have been ticked off.
-fn open_flags(run: Run) -> Int {
+fn unmade_flags(run: Run) -> Int {
   run.visits.count(visit => visit.is_flagged() and visit.stop.repaired_on is none)
 }
 
@@ -173,7 +173,7 @@ test "filling a day that's under way adds to its runs, and harms nothing in them
     (unfilled, filled) = (before.run(crew, march(1)), sheet.run(crew, march(1)))
     expect filled.stops().filter(stop => before.stops.has(stop)) == unfilled.stops()
     expect filled.visits[..unfilled.stops_behind()] == unfilled.visits[..unfilled.stops_behind()]
-    expect filled == unfilled or (open_flags(filled) == 0 and filled.returns <= crew.shift.end())
+    expect filled == unfilled or (unmade_flags(filled) == 0 and filled.returns <= crew.shift.end())
   }
 }
 
@@ -229,7 +229,7 @@ fn runs_by_hand(sheet: Sheet, run: Run, id: Int, minute: Later) -> List<Run> {
       tried.move_stop(id, slot, ahead_of: run.visits.get(index)?.stop.id, not_before: minute)
       longer = tried.run(run.crew, march(1))
       runs.push(longer)
-      if not longer.visits.any(visit => visit.has_bad_mix() and visit.stop.is_open()) { continue }
+      if not longer.visits.any(visit => visit.has_bad_mix() and visit.stop.is_unmade()) { continue }
       for next in longer.visits[behind..] {
         for kind in Refill.all {
           var refilled = copy tried
@@ -250,7 +250,7 @@ fn best_by_hand(sheet: Sheet, id: Int, minute: Later) -> (Bool, Int)? {
   for run in sheet.runs_on(march(1)) {
     for longer in runs_by_hand(sheet, run, id, minute) {
       met = dates_met(longer)
-      if open_flags(longer) == 0 and met.filter(other => other != id) == dates_met(run) {
+      if unmade_flags(longer) == 0 and met.filter(other => other != id) == dates_met(run) {
         outcomes.push(
           (not met.has(id), minutes_of(longer, sheet.city) - minutes_of(run, sheet.city))
         )

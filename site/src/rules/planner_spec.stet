@@ -4,11 +4,11 @@ import ./city { City }
 import ./hours { Now, minutes_per_day }
 import ./past_spec { has_same_past }
 import ./planner { Plan }
-import ./run_spec { is_done_or_unflagged, has_no_flag, has_same_work, is_estimate, stops_of }
+import ./run_spec { has_no_flag, has_same_work, is_estimate, is_repaired_or_unflagged, stops_of }
 import ./runs { Run, Visit }
 import ./sheet { Sheet }
 import ./sheet_spec {
-  has_begun, in_run, inserted, is_off, is_over, is_unmade, keeps_finished, keeps_reports,
+  has_begun, in_run, inserted, is_off, is_over, is_unmade, keeps_repaired, keeps_reports,
 }
 import ./stops { Slot, Stop, Work }
 import ./trucks { Crew }
@@ -51,7 +51,7 @@ pub spec fn changes_one_run(before: Sheet, after: Sheet, slot: Slot) -> Bool {
   after.city == before.city
     and after.crews == before.crews
     and keeps_reports(before.stops, after.stops)
-    and keeps_finished(before.stops, after.stops)
+    and keeps_repaired(before.stops, after.stops)
     and (every other: Slot {
       other == slot or in_run(after.stops, other) == in_run(before.stops, other)
     })
@@ -62,7 +62,7 @@ pub spec fn only_fills(before: Sheet, after: Sheet, day: Date) -> Bool {
   after.city == before.city
     and after.crews == before.crews
     and keeps_reports(before.stops, after.stops)
-    and keeps_finished(before.stops, after.stops)
+    and keeps_repaired(before.stops, after.stops)
     and (every slot: Slot {
       slot.day == day or in_run(after.stops, slot) == in_run(before.stops, slot)
     })
@@ -73,7 +73,7 @@ pub spec fn only_fills(before: Sheet, after: Sheet, day: Date) -> Bool {
 }
 
 // No work is given to a crew that's off, or has gone home.
-pub spec fn spares_closed_runs(before: Sheet, after: Sheet, now: Now) -> Bool {
+pub spec fn spares_runs_off_or_over(before: Sheet, after: Sheet, now: Now) -> Bool {
   every slot: Slot {
     if is_off(slot, before.crews) or is_over(slot, before.crews, now) {
       in_run(after.stops, slot) == in_run(before.stops, slot)
@@ -216,7 +216,7 @@ pub spec fn is_sound(stops: [Stop], crew: Crew, city: City) -> Bool {
 
   every run: Run {
     if run.crew == crew and stops_of(run) == stops and is_estimate(run, city) {
-      every visit in run.visits { is_done_or_unflagged(visit) }
+      every visit in run.visits { is_repaired_or_unflagged(visit) }
     }
   }
 }
@@ -254,12 +254,12 @@ pub proof fn within_both(few: [Stop], more: [Stop], many: [Stop]) {
 // What was checked on the plan's run holds for any stops that call for the same work.
 pub proof fn sound_as_checked(checked: Run, stops: [Stop], city: City) {
   require is_estimate(checked, city) and has_same_work(stops, stops_of(checked))
-  require every visit in checked.visits { is_done_or_unflagged(visit) }
+  require every visit in checked.visits { is_repaired_or_unflagged(visit) }
   claim is_sound(stops, checked.crew, city)
 
   prove every run: Run {
     if run.crew == checked.crew and stops_of(run) == stops and is_estimate(run, city) {
-      every visit in run.visits { is_done_or_unflagged(visit) }
+      every visit in run.visits { is_repaired_or_unflagged(visit) }
     }
   } by {
     run_spec.same_work_goes_alike(run, checked, city, stops.size)

@@ -19,8 +19,8 @@ pub type Outlook =
   | unconfirmed(day: Date)
   | waiting
 
-// An open promise has no plan yet, and there's still time to make one.
-pub type Verdict = missed | open | kept | closed
+// A promise that's still to plan has no run yet, and there's time to give it one.
+pub type Verdict = missed | to_plan | kept | repaired
 
 // Why no run could make a repair on any day, or else on any day that's soon enough.
 pub type Obstacle = too_large | no_free_stretch | no_crew_in_time
@@ -63,7 +63,7 @@ spec fn has_no_crew_in_time(job: Job, sheet: Sheet, now: Now) -> Bool {
 // still to be driven settles it. Without one, it's missed if it's due or can't be made in time.
 spec fn has_right_verdict(promise: Promise, sheet: Sheet, now: Now) -> Bool {
   Promise { stop, job, verdict, .. } = promise
-  if stop.repaired_on is not none { return verdict == :closed }
+  if stop.repaired_on is not none { return verdict == :repaired }
   if stop.slot is some(slot)
       and not is_over(slot, sheet.crews, now)
       and sheet.crew(slot.crew) is some(crew) {
@@ -81,7 +81,7 @@ spec fn has_right_verdict(promise: Promise, sheet: Sheet, now: Now) -> Bool {
   is_hopeless = is_too_large(job, sheet)
     or has_no_free_stretch(job, sheet)
     or has_no_crew_in_time(job, sheet, now)
-  verdict == (if is_due or is_hopeless { :missed } else { :open })
+  verdict == (if is_due or is_hopeless { :missed } else { :to_plan })
 }
 
 spec fn is_kept(stop: Stop, job: Job, sheet: Sheet, now: Now) -> Bool {
@@ -138,33 +138,33 @@ fn outlook_for(sheet: Sheet, stop: Stop, now: Now) -> Outlook {
 
 fn verdict_on(outlook: Outlook, promised: Date, today: Date) -> Verdict {
   match outlook {
-    :repaired(_) => :closed
+    :repaired(_) => :repaired
     :planned(day) => if day <= promised and today <= promised { :kept } else { :missed }
     :flagged(_, _) => :missed
-    :unconfirmed(_) | :waiting => if promised <= today { :missed } else { :open }
+    :unconfirmed(_) | :waiting => if promised <= today { :missed } else { :to_plan }
   }
 }
 
 fn judge(sheet: Sheet, stop: Stop, job: Job, now: Now) -> Promise {
   claim result.stop == stop and result.job == job
-  claim (result.verdict == :closed) == stop.is_repaired()
+  claim (result.verdict == :repaired) == stop.is_repaired()
   claim if sheet.stops.has(stop) { has_right_verdict(result, sheet, now) }
 
   // No caller is told that all is well unless a crew can make the repair by that caller's date.
   claim (result.verdict == :kept) == is_kept(stop, job, sheet, now)
 
-  claim if result.verdict == :open {
+  claim if result.verdict == :to_plan {
     every report in job.reports { now.day < report.promised }
   }
 
   // A promise is left to plan only if some truck could carry its mix, and its roads come free.
-  claim if result.verdict == :open {
+  claim if result.verdict == :to_plan {
     (sheet.crews.is_empty() or (any crew in sheet.crews { job.kg() <= crew.capacity_kg }))
       and (any starts in 0..minutes_per_day { is_clear(sheet.city.keep_open, job, starts) })
   }
 
   // Nor is it left to plan if every crew that could carry it is off until after a caller's date.
-  claim if result.verdict == :open and not sheet.crews.is_empty() {
+  claim if result.verdict == :to_plan and not sheet.crews.is_empty() {
     any crew in sheet.crews {
       job.kg() <= crew.capacity_kg
         and (any day: Date {
@@ -246,7 +246,7 @@ pub fn review(sheet: Sheet, now: Now) -> List<Promise> {
 
 // Records that a repair was made when its run planned it. A run that's still to come has made none.
 pub fn tick_off(edit sheet: Sheet, id: Int, today: Date) {
-  // No other repair is closed, nor one whose run is still to come, and none on a day still to come.
+  // No other repair is ticked off, nor one whose run is still to come, and none for a later day.
   claim sheet.stops.size == old sheet.stops.size
   claim every i, before in old sheet.stops {
     sheet.stops[i] == before

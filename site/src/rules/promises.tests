@@ -13,7 +13,7 @@ fn verdicts(sheet: Sheet, today: Int) -> List<Verdict> {
 test "a repair with no run is missed from the day that it's due" {
   sheet = sheet_of([report(1, due: 6), report(2, due: 5), report(3, due: 4)])
   expect review(sheet, noon(5)).map(promise => promise.job.number()) == [3, 2, 1]
-  expect verdicts(sheet, 5) == [:missed, :missed, :open]
+  expect verdicts(sheet, 5) == [:missed, :missed, :to_plan]
 }
 
 test "the promised day is in time, and the next isn't" {
@@ -39,9 +39,9 @@ test "a merge can make a planned repair late" {
 test "a past run counts only once it's ticked off" {
   var sheet = sheet_of([report(1, due: 10)])
   sheet.move_stop(1, ana_on(5))
-  expect verdicts(sheet, 6) == [:open] and verdicts(sheet, 10) == [:missed]
+  expect verdicts(sheet, 6) == [:to_plan] and verdicts(sheet, 10) == [:missed]
   sheet.set_repaired(1, march(5))
-  expect verdicts(sheet, 11) == [:closed]
+  expect verdicts(sheet, 11) == [:repaired]
 }
 
 test "a repair that ends after midnight is made on the next day" {
@@ -90,20 +90,20 @@ test "it's the largest truck that counts, and with no crews none does" {
   var sheet = sheet_of([report(1, depth_cm: 25)])
   expect only_obstacles(sheet) == [:too_large] and verdicts(sheet, 1) == [:missed]
   sheet.add_crew(Crew { ..ana, capacity_kg: 600 })
-  expect verdicts(sheet, 1) == [:open]
+  expect verdicts(sheet, 1) == [:to_plan]
   for id in 1..=2 { sheet.remove_crew(id) }
-  expect verdicts(sheet, 1) == [:open]
+  expect verdicts(sheet, 1) == [:to_plan]
   sheet.city.keep_open.push(KeepOpen { road: :street(1), hours: Hours { from: 0, to: 0 } })
   expect only_obstacles(sheet) == [:no_free_stretch] and verdicts(sheet, 1) == [:missed]
 }
 
 test "a free stretch may cross midnight, and has to suit each of a merged job's roads" {
   // The street is free from 23:39, and the avenue until 00:20 or 00:21.
-  (until, verdict) = each((20, Verdict.missed), (21, Verdict.open))
+  (until, verdict) = each((20, Verdict.missed), (21, Verdict.to_plan))
   var sheet = sheet_of([report(1), report(2, along: :avenue)])
   sheet.city.keep_open.push(KeepOpen { road: :street(1), hours: Hours { from: 600, to: 1419 } })
   sheet.city.keep_open.push(KeepOpen { road: :avenue(1), hours: Hours { from: until, to: 600 } })
-  expect verdicts(sheet, 1) == [:open, :open]
+  expect verdicts(sheet, 1) == [:to_plan, :to_plan]
   merge(edit sheet, 1, 2, noon(1))
   expect verdicts(sheet, 1) == [verdict]
 }
@@ -112,18 +112,18 @@ test "a hole that was too large is repaired all the same, once it's ticked off" 
   var sheet = sheet_of([report(1, depth_cm: 25)])
   sheet.move_stop(1, ana_on(1))
   tick_off(edit sheet, 1, march(1))
-  expect verdicts(sheet, 2) == [:closed]
+  expect verdicts(sheet, 2) == [:repaired]
 }
 
 test "a working shift counts until it's over, even one that began yesterday" {
-  (minute, verdict) = each((299, Verdict.open), (300, Verdict.missed))
+  (minute, verdict) = each((299, Verdict.to_plan), (300, Verdict.missed))
   var sheet = sheet_of([report(1, due: 11)])
   sheet.save_crew(friday_night_bo())
   expect review(sheet, Now { day: march(6), minute })[0].verdict == verdict
 }
 
 test "a repair from a run that's over is missed if its crew isn't back in time" {
-  (due, verdict) = each((7, Verdict.missed), (8, Verdict.open))
+  (due, verdict) = each((7, Verdict.missed), (8, Verdict.to_plan))
   var sheet = weekday_sheet([report(1, due: due)])
   sheet.move_stop(1, ana_on(5))
   expect verdicts(sheet, 5) == [:kept] and verdicts(sheet, 6) == [verdict]
@@ -138,5 +138,5 @@ test "the crews' days aren't the reason for a repair that's missed anyway" {
 
 test "a promise at the end of the calendar is still to plan" {
   promised = Date.of(9999, 12, 31) else panic("that's a date")
-  expect verdicts(weekday_sheet([Report { ..report(1), promised }]), 6) == [:open]
+  expect verdicts(weekday_sheet([Report { ..report(1), promised }]), 6) == [:to_plan]
 }

@@ -91,7 +91,7 @@ fn add_unknown(edit sheet: Sheet, rows: [Report]) -> Int {
 pub fn write(sheet: Sheet) -> Text {
   var file = csv.Writer.for_people(',')
   file.write_header<Row>()
-  for job in sheet.stops.filter_map(stop => stop.open_job()) {
+  for job in sheet.stops.filter_map(stop => stop.unmade_job()) {
     for report in job.reports {
       file.write_record(row_for(report)) catch _ { panic("a Row fits its own header") }
     }

@@ -29,7 +29,7 @@ pub spec fn has_no_flag(visit: Visit) -> Bool {
   not (visit.is_short or visit.is_cold or visit.is_overtime) and visit.broken_rule is none
 }
 
-pub spec fn is_done_or_unflagged(visit: Visit) -> Bool {
+pub spec fn is_repaired_or_unflagged(visit: Visit) -> Bool {
   visit.stop.repaired_on is not none or has_no_flag(visit)
 }
 

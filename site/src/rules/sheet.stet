@@ -12,9 +12,9 @@ import ./jobs { Job, Report }
 import ./run_spec { is_estimate, stops_of }
 import ./runs { Run, Visit, estimate }
 import ./sheet_spec {
-  all_but, closes_none, in_run, is_far_from_the_rest, is_moved, is_replaced, is_split_off,
-  is_to_be_driven, is_unmade, keeps_finished, keeps_reports, keeps_reports_but, lands_ahead_of,
-  lasts_for_one_run, respects_days_off, sent_back,
+  all_but, in_run, is_far_from_the_rest, is_moved, is_replaced, is_split_off, is_to_be_driven,
+  is_unmade, keeps_repaired, keeps_reports, keeps_reports_but, lands_ahead_of, lasts_for_one_run,
+  marks_none_repaired, respects_days_off, sent_back,
 }
 import ./stops { HeldMinutes, Slot, Stop, Work, any_time }
 import ./trucks { Crew, Refill }
@@ -73,8 +73,8 @@ pub type Sheet {
     forget_before,
     clear_reports,
   ] { keeps_reports(old @stops, @stops) }
-  // Only ticking off closes a report. No other edit makes a hole that's still there look repaired.
-  claim every method except [set_repaired] { closes_none(old @stops, @stops) }
+  // No edit but ticking off can make a hole that's still there look repaired.
+  claim every method except [set_repaired] { marks_none_repaired(old @stops, @stops) }
   // Only a change of crew, or unticking, can leave work where nobody will come for it. The page
   // makes those edits through days_off.stet, which sends that work back.
   claim every method except [add_crew, save_crew, set_repaired] {
@@ -119,7 +119,7 @@ pub fn Sheet.stop(self, id: Int) -> Stop? {
 }
 
 pub fn Sheet.job(self, id: Int) -> Job? { @stops[try @position(id)].job() }
-fn Sheet.open_job(self, id: Int) -> Job? { @stops[try @position(id)].open_job() }
+fn Sheet.unmade_job(self, id: Int) -> Job? { @stops[try @position(id)].unmade_job() }
 
 pub fn Sheet.crew(self, id: Int) -> Crew? {
   claim every crew in @crews { (result == crew) == (crew.id == id) }

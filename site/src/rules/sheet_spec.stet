@@ -75,7 +75,7 @@ pub spec fn is_far_from_the_rest(report: Report, job: Job) -> Bool {
 }
 
 // The report with this number is in a job that's been ticked off.
-spec fn is_closed(stops: [Stop], number: Int) -> Bool {
+spec fn is_repaired(stops: [Stop], number: Int) -> Bool {
   any stop in stops {
     stop.repaired_on is not none
       and stop.work is :repair(job)
@@ -83,12 +83,14 @@ spec fn is_closed(stops: [Stop], number: Int) -> Bool {
   }
 }
 
-pub spec fn closes_none(before: [Stop], after: [Stop]) -> Bool {
-  every number: Int { is_closed(before, number) or not is_closed(after, number) }
+pub spec fn marks_none_repaired(before: [Stop], after: [Stop]) -> Bool {
+  every number: Int {
+    is_repaired(before, number) or not is_repaired(after, number)
+  }
 }
 
 // Each ticked-off repair is still there as it was, with its run and its date.
-pub spec fn keeps_finished(before: [Stop], after: [Stop]) -> Bool {
+pub spec fn keeps_repaired(before: [Stop], after: [Stop]) -> Bool {
   every stop in before { stop.repaired_on is none or after.has(stop) }
 }
 
@@ -214,7 +216,7 @@ pub proof fn run_without(stops: [Stop], id: Int, slot: Slot) {
 pub spec fn taken_out(stops: [Stop], is_leaving: pure fn(Stop) -> Bool) -> [Stop] {
   stops
     .filter(stop => stop.is_repair() or stop.is_repaired() or not is_leaving(stop))
-    .map(stop => if stop.is_open() and is_leaving(stop) { sent_back(stop) } else { stop })
+    .map(stop => if stop.is_unmade() and is_leaving(stop) { sent_back(stop) } else { stop })
 }
 
 pub proof fn run_taken_out(stops: [Stop], is_leaving: pure fn(Stop) -> Bool, slot: Slot) {

@@ -34,15 +34,15 @@ pub fn Stop.job(self) -> Job? {
   if @work is :repair(job) { job } else { none }
 }
 
-pub fn Stop.open_job(self) -> Job? {
+pub fn Stop.unmade_job(self) -> Job? {
   if @is_repaired() { none } else { @job() }
 }
 
 pub fn Stop.is_repair(self) -> Bool { @work is :repair(_) }
 pub fn Stop.is_repaired(self) -> Bool { @repaired_on is not none }
-pub fn Stop.is_open(self) -> Bool { @is_repair() and not @is_repaired() }
-pub fn Stop.is_waiting(self) -> Bool { @is_open() and @slot is none }
-pub fn Stop.can_be_held_up(self) -> Bool { @is_open() and @slot is not none }
+pub fn Stop.is_unmade(self) -> Bool { @is_repair() and not @is_repaired() }
+pub fn Stop.is_waiting(self) -> Bool { @is_unmade() and @slot is none }
+pub fn Stop.can_be_held_up(self) -> Bool { @is_unmade() and @slot is not none }
 
 // A hold-up and a not-before time belong to the run where they were given.
 pub fn Stop.move_to(edit self, slot: Slot?, not_before: RunMinute = any_time) {

@@ -4,7 +4,7 @@ import ./hours { Now, days_after }
 import ./planner { Terms, slot_in }
 import ./promises { is_planned_in_time }
 import ./sheet { Sheet }
-import ./sheet_spec { in_run, is_unmade, keeps_finished, keeps_reports, sent_back }
+import ./sheet_spec { in_run, is_unmade, keeps_repaired, keeps_reports, sent_back }
 import ./stops { Slot, Stop }
 import ./week_spec { is_ahead, keeps_promises, only_fills_week }
 
@@ -74,7 +74,7 @@ fn plan_round(edit sheet: Sheet, stops: [Stop], terms: Terms, now: Now) {
 
 // Returns how many repairs went back to waiting.
 pub fn clear_week(edit sheet: Sheet, now: Now) -> Int {
-  claim keeps_reports(old sheet.stops, sheet.stops) and keeps_finished(old sheet.stops, sheet.stops)
+  claim keeps_reports(old sheet.stops, sheet.stops) and keeps_repaired(old sheet.stops, sheet.stops)
   claim every slot: Slot {
     if is_ahead(slot, old sheet, now) {
       every stop in in_run(sheet.stops, slot) { stop.is_repaired() }

@@ -6,7 +6,7 @@ import ./promises { is_planned_in_time }
 import ./run_spec { stops_of }
 import ./runs { Run, Visit }
 import ./sheet { Sheet }
-import ./sheet_spec { has_begun, in_run, is_off, keeps_finished, keeps_reports }
+import ./sheet_spec { has_begun, in_run, is_off, keeps_repaired, keeps_reports }
 import ./stops { Slot, Stop }
 import ./trucks { Crew }
 
@@ -25,7 +25,7 @@ pub spec fn only_fills_week(before: Sheet, after: Sheet, now: Now) -> Bool {
   after.city == before.city
     and after.crews == before.crews
     and keeps_reports(before.stops, after.stops)
-    and keeps_finished(before.stops, after.stops)
+    and keeps_repaired(before.stops, after.stops)
     and (every slot: Slot {
       (is_ahead(slot, before, now) and not is_off(slot, before.crews))
         or in_run(after.stops, slot) == in_run(before.stops, slot)

@@ -127,8 +127,8 @@ view MapPin(pin: Pin, pins_under: Int) {
     tabindex="-1"
     aria-label={pin.title}
     data-tip={pin.title}
-    on.click={desk.open_job(pin.id)}
-    on.keydown.enter.prevent={desk.open_job(pin.id)}
+    on.click={desk.show_job(pin.id)}
+    on.keydown.enter.prevent={desk.show_job(pin.id)}
   >
     if pin.is_flagged { <circle class="halo" r="17"/> }
     <circle class="dot" r={if pin.label.is_empty() { 8 } else { 13 }}/>

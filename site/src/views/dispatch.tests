@@ -96,7 +96,7 @@ fn flagged_morning(open_until: Int) -> Sheet {
   sheet
 }
 
-test "a flag on a repair that's been ticked off doesn't close its run" with test_tabs {
+test "a flag on a repair that's been ticked off doesn't stop the planner" with test_tabs {
   tab = open_sheet(flagged_morning(450), at: "06:00")
   go_to(tab, "Job sheets")
   tab.click("Repaired #1 Alder St at 2nd Ave")
@@ -106,7 +106,7 @@ test "a flag on a repair that's been ticked off doesn't close its run" with test
   expect tab.texts(css(".flag")) == ["Alder St must stay open 07:00–07:30"]
 }
 
-test "a flag on an unmade repair closes its run, unless the new repair clears it" with test_tabs {
+test "an unmade repair's flag stops the planner, unless the new repair clears it" with test_tabs {
   // With B2 ahead of it, A2 starts at 07:48.
   (open_until, times) = each((469, "07:02–07:44"), (450, "07:04–07:46 07:48–08:30"))
   tab = open_sheet(flagged_morning(open_until), at: "06:00")

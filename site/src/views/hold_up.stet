@@ -23,8 +23,9 @@ view HoldUpForm(stop: Stop, on.close) {
   live is_refused = @has_tried and @minutes is none
 
   // Another tab may have moved the repair, or ticked it off, since the form was opened.
-  live has_gone =
-    not (desk.sheet.stop(stop.id) is some(latest) and latest.is_open() and latest.slot == stop.slot)
+  live has_gone = not (desk.sheet.stop(stop.id) is some(latest)
+    and latest.is_unmade()
+    and latest.slot == stop.slot)
 
   fn submit() {
     @has_tried = true

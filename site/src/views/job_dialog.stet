@@ -14,7 +14,7 @@ import ./words
 pub view JobDialog(promise: Promise) {
   live job = promise.job
 
-  <Dialog aria-label={words.job_name(@job)} class="job roomy" on.close={desk.open_job(none)}>
+  <Dialog aria-label={words.job_name(@job)} class="job roomy" on.close={desk.show_job(none)}>
     <div class="stack">
       <hgroup>
         <h2>{words.job_name(@job)}</h2>
@@ -33,9 +33,9 @@ pub view JobDialog(promise: Promise) {
           <ReportRow id={promise.stop.id} report={report} is_alone={@job.reports.size == 1}/>
         }
       </ul>
-      if promise.stop.is_open() { <Neighbors id={promise.stop.id}/> }
+      if promise.stop.is_unmade() { <Neighbors id={promise.stop.id}/> }
       <div class="row">
-        <button class="end" autofocus on.click={desk.open_job(none)}>"Close"</button>
+        <button class="end" autofocus on.click={desk.show_job(none)}>"Close"</button>
       </div>
     </div>
   </Dialog>
@@ -54,7 +54,7 @@ view ReportRow(id: Int, report: Report, is_alone: Bool) {
   }
 
   fn delete() {
-    if is_alone { desk.open_job(none) }
+    if is_alone { desk.show_job(none) }
     edits.remove_report(id, report.number)
   }
 
@@ -96,7 +96,7 @@ view Neighbors(id: Int) {
   // The merged job may take the other's place in a run, and the dialog follows it there.
   fn merge_with(other: Int) {
     edits.merge(id, other)
-    if desk.sheet.stop(id) is none { desk.open_job(other) }
+    if desk.sheet.stop(id) is none { desk.show_job(other) }
   }
 
   if @others.is_empty() { return }

@@ -53,7 +53,7 @@ pub view JobTable(promises: [Promise], label: Str, empty: Str, has_search: Bool 
   <data_table.Table table={@table} label={label} empty={empty}>
     view cell(row, field) {
       match field {
-        "place" => <button class="link" on.click={desk.open_job(row.id)}>{row.place}</button>
+        "place" => <button class="link" on.click={desk.show_job(row.id)}>{row.place}</button>
         "kg" => "{words.kg(row.kg)}"
         "promised" => "{locale.date(row.promised)}"
         "plan" => <span class="plan" class.danger={row.is_missed}>{row.plan}</span>

@@ -11,14 +11,14 @@ pub fn promises_that_are(verdict: Verdict) -> List<Promise> {
 
 pub view PromiseList() {
   live missed = promises_that_are(:missed)
-  live open = promises_that_are(:open)
+  live to_plan = promises_that_are(:to_plan)
 
   <div class="page">
     <dl class="stats panel screen-only">
       <div><dt>"Will be missed"</dt><dd class.danger={@missed.size > 0}>"{@missed.size}"</dd></div>
-      <div><dt>"Still to plan"</dt><dd>"{@open.size}"</dd></div>
+      <div><dt>"Still to plan"</dt><dd>"{@to_plan.size}"</dd></div>
       <div><dt>"Planned in time"</dt><dd>"{promises_that_are(:kept).size}"</dd></div>
-      <div><dt>"Repaired"</dt><dd>"{promises_that_are(:closed).size}"</dd></div>
+      <div><dt>"Repaired"</dt><dd>"{promises_that_are(:repaired).size}"</dd></div>
     </dl>
     <section class="panel stack missed">
       <header class="row">
@@ -34,12 +34,12 @@ pub view PromiseList() {
       </header>
       <JobTable promises={@missed} label="Missed promises" empty="None, as the plan stands."/>
     </section>
-    <section class="panel stack open">
+    <section class="panel stack to-plan">
       <hgroup>
         <h2>"Still to plan"</h2><p>"These will be missed too, unless they get a run in time."</p>
       </hgroup>
       <JobTable
-        promises={@open}
+        promises={@to_plan}
         label="Promises still to plan"
         empty="There’s nothing more to plan."
       />

@@ -40,7 +40,7 @@ test "each missed promise is listed with its reason, earliest first" {
     "Mar 10, 2027",
     "Ana, today: Mix runs out, 220 kg short",
   ]
-  expect tab.texts(css(".open .link")) == ["Kapok St at 9th Ave"]
+  expect tab.texts(css(".to-plan .link")) == ["Kapok St at 9th Ave"]
 }
 
 test "a missed promise names its own crew, its day and all that's wrong" {
@@ -96,7 +96,7 @@ test "a run is over from the minute that its shift ends, without a reload" {
   expect tab.texts(css(".stats dd")) == ["1", "1", "0", "0"]
   expect tab.texts(css(".missed .link, .missed .plan"))
     == ["Alder St at 2nd Ave", "Ana, today: Not ticked off"]
-  expect tab.texts(css(".open .link, .open .plan"))
+  expect tab.texts(css(".to-plan .link, .to-plan .plan"))
     == ["Alder St at 5th Ave", "Ana, today: Not ticked off"]
 
   go_to(tab, "Dispatch")
@@ -144,7 +144,7 @@ test "a hole whose road is free for just long enough is still to plan, and fits"
   sheet.city.keep_open.push(alder_free_until(522))
   tab = open_sheet(sheet, at: "06:00")
   go_to(tab, "Promises")
-  expect tab.texts(css(".open .plan")) == ["Not in a run"]
+  expect tab.texts(css(".to-plan .plan")) == ["Not in a run"]
   go_to(tab, "Dispatch")
   expect tab.count(css(".flag")) == 0
   tab.click("Fill the runs")
@@ -182,7 +182,7 @@ test "a hole that's due before its crew's next shift is a missed promise at once
   go_to(tab, "Promises")
   expect tab.texts(css(".missed .link, .missed .plan"))
     == ["Alder St at 2nd Ave", "Not in a run. No crew is working in time"]
-  expect tab.texts(css(".open .link, .open .plan")) == ["Alder St at 5th Ave", "Not in a run"]
+  expect tab.texts(css(".to-plan .link, .to-plan .plan")) == ["Alder St at 5th Ave", "Not in a run"]
 }
 
 test "only a crew whose truck could carry a repair counts as working in time" {
@@ -191,5 +191,5 @@ test "only a crew whose truck could carry a repair counts as working in time" {
   tab = open_sheet(sheet)
   go_to(tab, "Promises")
   expect tab.texts(css(".missed .plan")) == ["Not in a run. No crew is working in time"]
-  expect tab.has_text(css(".open tbody"), "Mar 4, 2027")
+  expect tab.has_text(css(".to-plan tbody"), "Mar 4, 2027")
 }

@@ -38,7 +38,7 @@ pub view StopCard(card: Card) {
     <div class="heading">
       if card.visit is not none { <span class="order">"{card.number}"</span> }
       match card.stop.work {
-        :repair(job) => <button class="plain title" on.click={desk.open_job(card.stop.id)}>
+        :repair(job) => <button class="plain title" on.click={desk.show_job(card.stop.id)}>
           {job.place().title()}
         </button>
         :refill(_) => <span class="title">{words.stop_name(card.stop)}</span>

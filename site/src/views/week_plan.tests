@@ -28,7 +28,7 @@ test "planning the week says how it went, shows where promises are missed, and i
 
   go_to(tab, "Promises")
   expect tab.texts(css(".missed .plan")) == ["Ana, Mar 4: 6 days late", "Ana, Mar 5: 3 days late"]
-  expect tab.texts(css(".open .link")) == ["Cedar St at 3rd Ave"]
+  expect tab.texts(css(".to-plan .link")) == ["Cedar St at 3rd Ave"]
   tab.click("Undo")
   go_to(tab, "Dispatch")
   expect tab.count(css(".waiting .stop")) == 5 and tab.is_disabled("Undo")

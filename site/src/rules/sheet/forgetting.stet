@@ -24,7 +24,7 @@ pub fn Sheet.forget_before(edit self, day: Date) -> Int {
   }
 
   repairs = @stops.count(stop => stop.is_repair())
-  unsettled = @stops.filter(stop => stop.is_open()).filter_map(stop => stop.slot)
+  unsettled = @stops.filter(stop => stop.is_unmade()).filter_map(stop => stop.slot)
   @stops.retain(stop => is_needed(stop, day, unsettled))
   proof sheet_spec.filter_within(old @stops, stop => is_needed(stop, day, unsettled), is_unmade)
   prove every run: Slot {
@@ -41,7 +41,7 @@ pub fn Sheet.forget_before(edit self, day: Date) -> Int {
 }
 
 fn is_needed(stop: Stop, day: Date, unsettled: [Slot]) -> Bool {
-  stop.is_open() or (stop.slot is some(slot) and (slot.day >= day or unsettled.has(slot)))
+  stop.is_unmade() or (stop.slot is some(slot) and (slot.day >= day or unsettled.has(slot)))
 }
 
 pub fn Sheet.clear_reports(edit self) {

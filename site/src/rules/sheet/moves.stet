@@ -119,7 +119,7 @@ pub fn Sheet.put_off(edit self, id: Int, now: Now) {
 // was. The refills among them are dropped.
 pub fn Sheet.take_out(edit self, is_leaving: pure fn(Stop) -> Bool) -> Int {
   claim result == old @stops.count(stop => is_unmade(stop) and is_leaving(stop))
-  claim keeps_reports(old @stops, @stops) and keeps_finished(old @stops, @stops)
+  claim keeps_reports(old @stops, @stops) and keeps_repaired(old @stops, @stops)
   claim every stop in old @stops {
     if is_unmade(stop) and is_leaving(stop) { @stops.has(sent_back(stop)) }
   }
@@ -137,10 +137,10 @@ pub fn Sheet.take_out(edit self, is_leaving: pure fn(Stop) -> Bool) -> Int {
     sheet_spec.run_taken_out(old @stops, is_leaving, slot)
   }
 
-  count = @stops.count(stop => stop.is_open() and is_leaving(stop))
+  count = @stops.count(stop => stop.is_unmade() and is_leaving(stop))
   @stops.retain(stop => stop.is_repair() or stop.is_repaired() or not is_leaving(stop))
   for edit stop in @stops {
-    if stop.is_open() and is_leaving(stop) { stop.move_to(none) }
+    if stop.is_unmade() and is_leaving(stop) { stop.move_to(none) }
   }
 
   prove @stops == sheet_spec.taken_out(old @stops, is_leaving)

@@ -80,7 +80,9 @@ pub fn Sheet.merge_into(edit self, stays: Int, goes: Int) {
   claim @stops.filter(stop => stop.id != stays and stop.id != goes)
     == old @stops.filter(stop => stop.id != stays and stop.id != goes)
   claim keeps_reports(old @stops, @stops)
-  claim if stays != goes and old @open_job(stays) is some(a) and old @open_job(goes) is some(b) {
+  claim if stays != goes
+      and old @unmade_job(stays) is some(a)
+      and old @unmade_job(goes) is some(b) {
     @stops.sum(stop => stop.kg()) == old @stops.sum(stop => stop.kg()) - min(a.kg(), b.kg())
       and @stop(goes) is none
       and @stop(stays) is some(stop)
@@ -93,7 +95,7 @@ pub fn Sheet.merge_into(edit self, stays: Int, goes: Int) {
 
   (some(at), some(from)) = (@position(stays), @position(goes)) else return
   if at == from { return }
-  (some(staying), some(going)) = (@stops[at].open_job(), @stops[from].open_job()) else return
+  (some(staying), some(going)) = (@stops[at].unmade_job(), @stops[from].unmade_job()) else return
   merged = staying.merged_with(going)
   proof stays_well_numbered(staying, going, merged, @next_report)
   @stops[at].work = :repair(merged)
