@@ -2,12 +2,15 @@
 import time { Date }
 import ./hours { Now, days_after, minutes_per_day }
 import ./jobs { Job }
-import ./lanes { first_clear_start, is_clear, is_never_clear }
-import ./run_spec { has_no_flag }
+import ./lanes { first_clear_start }
+import ./promise_spec {
+  could_still_be_kept, has_no_crew_in_time, has_no_free_stretch, is_too_large, right_verdict,
+  works_by,
+}
 import ./runs { Visit }
 import ./sheet { Sheet }
 import ./sheet_spec { is_over, respects_days_off }
-import ./stops { Slot, Stop }
+import ./stops { Stop }
 import ./trucks { Crew }
 
 pub type Outlook =
@@ -32,68 +35,6 @@ pub data Promise {
   outlook: Outlook,
   obstacles: List<Obstacle>,
   verdict: Verdict,
-}
-
-spec fn is_too_large(job: Job, sheet: Sheet) -> Bool {
-  sheet.crews.size > 0 and (every crew in sheet.crews { job.kg() > crew.capacity_kg })
-}
-
-// There's no minute of the day at which the repair could start, even if it ran past midnight.
-spec fn has_no_free_stretch(job: Job, sheet: Sheet) -> Bool {
-  is_never_clear(sheet.city.keep_open, job, 0)
-}
-
-// The crew has a working shift that isn't over, and that starts on or before the date.
-spec fn works_by(crew: Crew, promised: Date, sheet: Sheet, now: Now) -> Bool {
-  any day: Date {
-    day <= promised
-      and crew.calendar.works_on(day)
-      and not is_over(Slot { crew: crew.id, day }, sheet.crews, now)
-  }
-}
-
-spec fn has_no_crew_in_time(job: Job, sheet: Sheet, now: Now) -> Bool {
-  sheet.crews.size > 0
-    and (every crew in sheet.crews {
-      job.kg() > crew.capacity_kg or not works_by(crew, job.promised(), sheet, now)
-    })
-}
-
-// The verdict is the one that the stop's own run and its reports' dates call for. A run that's
-// still to be driven settles it. Without one, it's missed if it's due or can't be made in time.
-spec fn has_right_verdict(promise: Promise, sheet: Sheet, now: Now) -> Bool {
-  Promise { stop, job, verdict, .. } = promise
-  if stop.repaired_on is not none { return verdict == :repaired }
-  if stop.slot is some(slot)
-      and not is_over(slot, sheet.crews, now)
-      and sheet.crew(slot.crew) is some(crew) {
-    return any visit in sheet.run(crew, slot.day).visits {
-      is_in_time = every report in job.reports {
-        visit.end_day(slot.day) <= report.promised and now.day <= report.promised
-      }
-
-      visit.stop == stop
-        and verdict == (if has_no_flag(visit) and is_in_time { :kept } else { :missed })
-    }
-  }
-
-  is_due = any report in job.reports { report.promised <= now.day }
-  is_hopeless = is_too_large(job, sheet)
-    or has_no_free_stretch(job, sheet)
-    or has_no_crew_in_time(job, sheet, now)
-  verdict == (if is_due or is_hopeless { :missed } else { :to_plan })
-}
-
-spec fn is_kept(stop: Stop, job: Job, sheet: Sheet, now: Now) -> Bool {
-  not stop.is_repaired()
-    and stop.slot is some(slot)
-    and not is_over(slot, sheet.crews, now)
-    and sheet.planned_visit(stop) is some(visit)
-    and not (visit.is_short or visit.is_cold or visit.is_overtime)
-    and visit.broken_rule is none
-    and (every report in job.reports {
-      visit.end_day(slot.day) <= report.promised and now.day <= report.promised
-    })
 }
 
 fn has_shift_by(crew: Crew, promised: Date, sheet: Sheet, now: Now) -> Bool {
@@ -146,42 +87,17 @@ fn verdict_on(outlook: Outlook, promised: Date, today: Date) -> Verdict {
 }
 
 fn judge(sheet: Sheet, stop: Stop, job: Job, now: Now) -> Promise {
+  proved require sheet.stops.has(stop)
   claim result.stop == stop and result.job == job
-  claim (result.verdict == :repaired) == stop.is_repaired()
-  claim if sheet.stops.has(stop) { has_right_verdict(result, sheet, now) }
+  claim result.verdict == right_verdict(stop, job, sheet, now)
 
-  // No caller is told that all is well unless a crew can make the repair by that caller's date.
-  claim (result.verdict == :kept) == is_kept(stop, job, sheet, now)
-
-  claim if result.verdict == :to_plan {
-    every report in job.reports { now.day < report.promised }
-  }
-
-  // A promise is left to plan only if some truck could carry its mix, and its roads come free.
-  claim if result.verdict == :to_plan {
-    (sheet.crews.is_empty() or (any crew in sheet.crews { job.kg() <= crew.capacity_kg }))
-      and (any starts in 0..minutes_per_day { is_clear(sheet.city.keep_open, job, starts) })
-  }
-
-  // Nor is it left to plan if every crew that could carry it is off until after a caller's date.
-  claim if result.verdict == :to_plan and not sheet.crews.is_empty() {
-    any crew in sheet.crews {
-      job.kg() <= crew.capacity_kg
-        and (any day: Date {
-          crew.calendar.works_on(day)
-            and day.day_number() >= now.day.day_number() - 1
-            and (every report in job.reports { day <= report.promised })
-        })
-    }
-  }
-
-  claim if not stop.is_repaired() and (any report in job.reports { report.promised < now.day }) {
-    result.verdict == :missed
-  }
-
-  // The page asks what became of just these.
+  // The verdict doesn't say which repairs the page asks about, and this does.
   claim (result.outlook is :unconfirmed(_))
     == (not stop.is_repaired() and stop.slot is some(slot) and is_over(slot, sheet.crews, now))
+
+  // This follows from the verdict, and is a check on that rule: no promise is left as still to plan
+  // when it's already lost.
+  claim if result.verdict == :to_plan { could_still_be_kept(job, sheet, now) }
 
   outlook = outlook_for(sheet, stop, now)
   obstacles = if outlook is :waiting | :unconfirmed(_) { obstacles_to(job, sheet, now) } else { [] }
@@ -198,7 +114,7 @@ pub fn is_planned_in_time(sheet: Sheet, id: Int, now: Now) -> Bool {
   claim result
     == (sheet.stop(id) is some(stop)
       and stop.work is :repair(job)
-      and is_kept(stop, job, sheet, now))
+      and right_verdict(stop, job, sheet, now) == :kept)
 
   stop = sheet.stop(id) else return false
   stop.work is :repair(job) and judge(sheet, stop, job, now).verdict == :kept
@@ -212,7 +128,8 @@ pub fn review(sheet: Sheet, now: Now) -> List<Promise> {
     sheet.stops.filter(stop => stop.work is :repair(_)),
   )
   claim every promise in result {
-    promise.stop.work == :repair(promise.job) and has_right_verdict(promise, sheet, now)
+    promise.stop.work == :repair(promise.job)
+      and promise.verdict == right_verdict(promise.stop, promise.job, sheet, now)
   }
 
   claim every i in 1..result.size { result[i - 1].job.promised() <= result[i].job.promised() }
