@@ -4,8 +4,8 @@ import ./rules/days_off
 import ./rules/jobs { Report }
 import ./rules/merging
 import ./rules/planner
-import ./rules/promises { tick_off }
 import ./rules/stops { HeldMinutes, Slot }
+import ./rules/ticking
 import ./rules/trucks { Crew, Refill }
 import ./rules/week { Tally }
 
@@ -33,7 +33,7 @@ pub fn switch_day(slot: Slot, is_working: Bool) -> Int {
 
 pub fn untick(id: Int) -> Int {
   now = desk.read_clock()
-  change(sheet => days_off.untick(edit sheet, id, now))
+  change(sheet => ticking.untick(edit sheet, id, now))
 }
 
 pub fn merge(first: Int, second: Int) {
@@ -81,10 +81,10 @@ pub fn clear_week() -> Int {
   change(sheet => week.clear_week(edit sheet, now))
 }
 
-pub fn set_repaired(ids: [Int]) {
+pub fn tick_off(ids: [Int]) {
   today = desk.today
   change(sheet => {
-    for id in ids { tick_off(edit sheet, id, today) }
+    for id in ids { ticking.tick_off(edit sheet, id, today) }
   })
 }
 

@@ -1,10 +1,9 @@
-// The edits that can leave work in a run on its crew's day off. Each sends that work back, and
-// returns how many repairs went back to waiting.
+// The changes to a crew, which can leave work in a run on its day off. Each sends that work back,
+// and returns how many repairs went back to waiting.
 import ./hours { Now }
 import ./sheet { Sheet }
 import ./sheet_spec {
-  all_but, in_run, is_off, is_over, is_unmade, keeps_repaired, keeps_reports, respects_days_off,
-  sent_back,
+  in_run, is_off, is_over, is_unmade, keeps_repaired, keeps_reports, respects_days_off, sent_back,
 }
 import ./stops { Slot, Stop }
 import ./trucks { Crew }
@@ -42,22 +41,13 @@ pub fn switch_day(edit sheet: Sheet, slot: Slot, is_working: Bool, now: Now) -> 
   save_crew(edit sheet, crew, now)
 }
 
-pub fn untick(edit sheet: Sheet, id: Int, now: Now) -> Int {
-  claim respects_days_off(sheet.stops, sheet.crews, now)
-  claim keeps_reports(old sheet.stops, sheet.stops)
-  claim keeps_repaired(all_but(old sheet.stops, id), sheet.stops)
-
-  sheet.set_repaired(id, none)
-  send_back(edit sheet, now)
-}
-
 spec fn is_called_off(slot: Slot?, crews: [Crew], now: Now) -> Bool {
   slot is some(run) and is_off(run, crews) and not is_over(run, crews, now)
 }
 
 // The unmade repairs of the runs that are called off are waiting, there were `count` of them, and
 // every other run is as it was.
-spec fn is_sent_back(before: [Stop], sheet: Sheet, now: Now, count: Int) -> Bool {
+pub spec fn is_sent_back(before: [Stop], sheet: Sheet, now: Now, count: Int) -> Bool {
   count == before.count(stop => is_unmade(stop) and is_called_off(stop.slot, sheet.crews, now))
     and (every stop in before {
       if is_unmade(stop) and is_called_off(stop.slot, sheet.crews, now) {
@@ -69,7 +59,8 @@ spec fn is_sent_back(before: [Stop], sheet: Sheet, now: Now, count: Int) -> Bool
     })
 }
 
-fn send_back(edit sheet: Sheet, now: Now) -> Int {
+// Empties the runs that are called off, of all but repaired work and the refills ahead of it.
+pub fn send_back(edit sheet: Sheet, now: Now) -> Int {
   claim is_sent_back(old sheet.stops, sheet, now, result) and sheet.crews == old sheet.crews
   claim respects_days_off(sheet.stops, sheet.crews, now)
   claim keeps_reports(old sheet.stops, sheet.stops) and keeps_repaired(old sheet.stops, sheet.stops)

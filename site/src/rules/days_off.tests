@@ -2,6 +2,7 @@ import ./calendar { Calendar }
 import ./drawn { DrawnWeek, Edits, apply }
 import ./fixtures { ana, ana_on, march, noon, report, run_ids, waiting_ids, weekday_sheet }
 import ./hours { Hours }
+import ./ticking { untick }
 
 // On March 1, Ana has the repairs 1, 2 and 3, with the refills 4, 5 and 6 ahead of each in turn.
 fn monday() -> Sheet {

@@ -9,9 +9,9 @@ import ./jobs { Report }
 import ./lanes { KeepOpen }
 import ./merging { merge }
 import ./planner { fill_day }
-import ./promises { tick_off }
 import ./sheet { Sheet }
 import ./stops { HeldMinutes, Slot }
+import ./ticking { tick_off, untick }
 import ./trucks { Crew, Refill }
 import ./week { clear_week, plan_week }
 
@@ -100,7 +100,7 @@ pub fn apply(edit sheet: Sheet, edit now: Now, change: Edit) {
     :tick_off(pick) => tick_off(edit sheet, ids[pick], now.day)
     :keep_open(street, hours) =>
       sheet.city.keep_open.push(KeepOpen { road: :street(street), hours })
-    :untick(pick) => _ = days_off.untick(edit sheet, ids[pick], now)
+    :untick(pick) => _ = untick(edit sheet, ids[pick], now)
     :switch_day(crew, day, is_working) =>
       _ = days_off.switch_day(edit sheet, Slot { crew, day: march(day) }, is_working, now)
     :change_crew(id, weekday, ends) => {

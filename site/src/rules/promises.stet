@@ -9,7 +9,7 @@ import ./promise_spec {
 }
 import ./runs { Visit }
 import ./sheet { Sheet }
-import ./sheet_spec { is_over, respects_days_off }
+import ./sheet_spec { is_over }
 import ./stops { Stop }
 import ./trucks { Crew }
 
@@ -159,30 +159,4 @@ pub fn review(sheet: Sheet, now: Now) -> List<Promise> {
   }
 
   promises.sorted_by(promise => (promise.job.promised(), promise.job.number()))
-}
-
-// Records that a repair was made when its run planned it. A run that's still to come has made none.
-pub fn tick_off(edit sheet: Sheet, id: Int, today: Date) {
-  // No other repair is ticked off, nor one whose run is still to come, and none for a later day.
-  claim sheet.stops.size == old sheet.stops.size
-  claim every i, before in old sheet.stops {
-    sheet.stops[i] == before
-      or (before.id == id
-        and before.slot is some(slot)
-        and sheet.stops[i].repaired_on is some(day)
-        and slot.day <= day <= today
-        and sheet.stops[i] == Stop { ..before, repaired_on: day })
-  }
-
-  claim every now: Now {
-    if respects_days_off(old sheet.stops, old sheet.crews, now) {
-      respects_days_off(sheet.stops, sheet.crews, now)
-    }
-  }
-
-  stop = sheet.stop(id) else return
-  (some(slot), some(visit)) = (stop.slot, sheet.planned_visit(stop)) else return
-  if slot.day <= today {
-    sheet.set_repaired(id, [visit.end_day(slot.day), today].min())
-  }
 }

@@ -76,7 +76,7 @@ pub type Sheet {
   // No edit but ticking off can make a hole that's still there look repaired.
   claim every method except [set_repaired] { marks_none_repaired(old @stops, @stops) }
   // Only a change of crew, or unticking, can leave work where nobody will come for it. The page
-  // makes those edits through days_off.stet, which sends that work back.
+  // makes those edits through days_off.stet and ticking.stet, which send that work back.
   claim every method except [add_crew, save_crew, set_repaired] {
     every now: Now {
       if respects_days_off(old @stops, old @crews, now) { respects_days_off(@stops, @crews, now) }

@@ -25,7 +25,7 @@ fn instruction(visit: Visit) -> Text {
 }
 
 fn set_repaired(id: Int, is_repaired: Bool) {
-  if is_repaired { return edits.set_repaired([id]) }
+  if is_repaired { return edits.tick_off([id]) }
   count = edits.untick(id)
   if count > 0 { toasts.show(words.sent_back(count)) }
 }

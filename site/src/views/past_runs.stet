@@ -12,7 +12,7 @@ pub view PastRuns() {
     <span>
       "Not ticked off from shifts that have ended: {@ids.size.with_noun("repair", "repairs")}. Tick each on its job sheet, or settle them together."
     </span>
-    <button class="small end" on.click={edits.set_repaired(@ids)}>"All repaired"</button>
+    <button class="small end" on.click={edits.tick_off(@ids)}>"All repaired"</button>
     <button class="small" on.click={edits.put_back(@ids)}>"Back to waiting"</button>
   </div>
 }
