@@ -4,6 +4,9 @@ stet 56 sha384:658c0ceddce032c2ec93ad0d6c2df790ca35b82e3f3ce2910de0543e517042ed5
 limits site
   may connect to self
 
+  // Views change the sheet only through edits.stet, so that every edit is in one list.
+  only site/src/edits may use site/src/desk.change
+
   // The planner is reached through one place, which refuses a day that has gone.
   only site/src/edits, site/src/rules/ may use site/src/rules/planner.slot_in
   only site/src/edits, site/src/rules/ may use site/src/rules/planner.fill_day

@@ -3,18 +3,14 @@ import icons { Icon }
 import widgets/dialog { Dialog }
 import ../desk
 import ../edits
-import ../rules/duplicates { Pair, keep_apart, likely_pairs }
+import ../rules/duplicates { Pair, likely_pairs }
 import ../rules/jobs { Job }
 import ./clicks { is_single }
 import ./words
 
 fn answer(pair: Pair, is_same: Bool, click: PointerEvent) {
   if not is_single(click) { return }
-  if is_same {
-    edits.merge(pair.first.id, pair.second.id)
-  } else {
-    desk.change(sheet => keep_apart(edit sheet, pair))
-  }
+  if is_same { edits.merge(pair.first.id, pair.second.id) } else { edits.keep_apart(pair) }
 }
 
 pub view DuplicateReview() {

@@ -2,11 +2,10 @@
 import widgets/dialog { confirm }
 import widgets/toasts
 import ../desk
-import ../example { example_sheet }
+import ../edits
 
 fn forget_past() {
-  today = desk.today
-  count = desk.change(sheet => sheet.forget_before(today))
+  count = edits.forget_past()
   toasts.show("Forgot {count.with_noun("finished repair", "finished repairs")} from before today.")
 }
 
@@ -20,7 +19,7 @@ action clear_reports() {
     accept: "Clear",
     is_destructive: true,
   ) {
-    desk.change(sheet => sheet.clear_reports())
+    edits.clear_reports()
     toasts.show("The sheet is ready for your own reports.")
   }
 }
@@ -33,9 +32,8 @@ action load_example() {
     accept: "Replace",
     is_destructive: true,
   ) {
-    today = desk.today
-    desk.change(sheet => sheet = example_sheet(today))
-    desk.show_day(today)
+    edits.load_example()
+    desk.show_day(desk.today)
   }
 }
 

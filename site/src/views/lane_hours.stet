@@ -1,6 +1,7 @@
 // The hours when roads have to stay open, and the form for adding some.
 import widgets/dialog { AlertDialog }
 import ../desk
+import ../edits
 import ../rules/grid { all_roads }
 import ../rules/hours { Hours }
 import ../rules/lanes { KeepOpen }
@@ -9,7 +10,7 @@ import ./hours_fields { HoursFields, TypedHours }
 
 fn remove(rule: KeepOpen, click: PointerEvent) {
   if not is_single(click) { return }
-  desk.change(sheet => sheet.city.keep_open.retain(other => other != rule))
+  edits.remove_lane_hours(rule)
 }
 
 pub view LaneHours() {
@@ -18,7 +19,7 @@ pub view LaneHours() {
 
   fn add(rule: KeepOpen) {
     @is_adding = false
-    if not @rules.has(rule) { desk.change(sheet => sheet.city.keep_open.push(rule)) }
+    if not @rules.has(rule) { edits.add_lane_hours(rule) }
   }
 
   <section class="panel stack lanes">

@@ -1,6 +1,7 @@
 import icons { Icon }
 import widgets/toasts
 import ../desk
+import ../edits
 import ../rules/jobs { Report }
 import ./report_form { ReportForm }
 import ./words
@@ -10,7 +11,7 @@ pub view NewReportButton() {
 
   fn add(report: Report) {
     @is_open = false
-    id = desk.change(sheet => sheet.add_report(report))
+    id = edits.add_report(report)
     if desk.sheet.job(id) is some(job) {
       toasts.show("{words.job_name(job)} is waiting for a run.")
     }

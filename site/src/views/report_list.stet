@@ -4,6 +4,7 @@ import csv
 import icons { Icon }
 import uploads { DropZone, FileButton }
 import ../desk
+import ../edits
 import ../rules/report_file { Imported }
 import ./duplicate_review { DuplicateReview }
 import ./job_table { JobTable }
@@ -33,16 +34,11 @@ fn refusal(error: csv.RecordError) -> Text {
 
 // Returns what to tell the dispatcher.
 fn import_text(text: Str) -> Text {
-  desk.change(sheet => {
-    imported = report_file.add_to(edit sheet, text) catch e {
-      return match e {
-        csv.RecordError(error) => refusal(error)
-        csv.ParseError(error) => "Refused: {error}."
-      }
-    }
-
-    summary(imported)
-  })
+  match edits.import_reports(text) {
+    :imported(imported) => summary(imported)
+    :bad_row(error) => refusal(error)
+    :not_csv(error) => "Refused: {error}."
+  }
 }
 
 data Outcome { file_name: Text, text: Text }

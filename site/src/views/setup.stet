@@ -1,6 +1,7 @@
 // The screen for the facts that change less often than the reports do.
 import widgets/toasts
 import ../desk
+import ../edits
 import ../rules/city { City }
 import ../rules/grid { Corner }
 import ./crew_list { CrewList }
@@ -8,11 +9,9 @@ import ./housekeeping { Housekeeping }
 import ./lane_hours { LaneHours }
 import ./words
 
-fn set_city(city: City) { desk.change(sheet => sheet.city = city) }
-
 fn move_plant(typed: Str) {
   plant = Corner.parse(typed) else return toasts.show(words.off_grid, kind: :error)
-  set_city(City { ..desk.sheet.city, plant })
+  edits.set_city(City { ..desk.sheet.city, plant })
 }
 
 pub view Setup() {
@@ -41,7 +40,7 @@ view PlantAndTravel(city: City) {
         <input
           inputmode="numeric"
           value={city.block_minutes}
-          on.change={set_city(City { ..city, block_minutes: value })}
+          on.change={edits.set_city(City { ..city, block_minutes: value })}
         />
       </label>
       <label>
@@ -49,7 +48,7 @@ view PlantAndTravel(city: City) {
         <input
           inputmode="numeric"
           value={city.fresh_minutes}
-          on.change={set_city(City { ..city, fresh_minutes: value })}
+          on.change={edits.set_city(City { ..city, fresh_minutes: value })}
         />
       </label>
       <label>
@@ -57,7 +56,7 @@ view PlantAndTravel(city: City) {
         <input
           inputmode="numeric"
           value={city.top_up_minutes}
-          on.change={set_city(City { ..city, top_up_minutes: value })}
+          on.change={edits.set_city(City { ..city, top_up_minutes: value })}
         />
       </label>
     </div>
