@@ -1,6 +1,5 @@
 // The screen on which a day is planned.
 import icons { Icon }
-import widgets/toasts
 import ../desk
 import ../edits
 import ./board { Board }
@@ -10,22 +9,8 @@ import ./day_picker { DayPicker }
 import ./duplicate_review { DuplicateReview }
 import ./new_report { NewReportButton }
 import ./past_runs { PastRuns }
+import ./planning { fill_runs }
 import ./words
-
-fn fill_runs() {
-  count = edits.fill_day()
-  if count == 0 and desk.are_all_off {
-    toasts.show(words.all_off, kind: :warning)
-  } else if count == 0 and desk.have_shifts_ended {
-    toasts.show(words.shifts_ended, kind: :warning)
-  } else if count == 0 {
-    toasts.show("No run can take a waiting repair and be free of flags.", kind: :warning)
-  } else {
-    toasts.show(
-      "Slotted in {count.with_noun("repair", "repairs")}, with {desk.waiting.size} still waiting."
-    )
-  }
-}
 
 pub view Dispatch() {
   <div class="dispatch">

@@ -1,23 +1,12 @@
 // The ways to move or change a stop without dragging it.
 import icons { Icon }
 import widgets/menus { Menu, MenuItem }
-import widgets/toasts
 import ../desk
 import ../edits
 import ../rules/stops { Slot, Stop }
 import ./hold_up { ask_hold_up }
+import ./planning { find_slot }
 import ./words
-
-fn find_slot(id: Int) {
-  if edits.slot_in(id) { return }
-  if desk.are_all_off {
-    toasts.show(words.all_off, kind: :warning)
-  } else if desk.have_shifts_ended {
-    toasts.show(words.shifts_ended, kind: :warning)
-  } else {
-    toasts.show("No run on this day can take it and be free of flags.", kind: :warning)
-  }
-}
 
 pub view StopMenu(stop: Stop) {
   <Menu class="ghost icon small" aria-label="Options for {words.stop_name(stop)}">

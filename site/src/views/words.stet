@@ -13,8 +13,6 @@ import ../rules/trucks { Crew, Refill }
 const crew_colors = 6
 
 pub const off_grid = "A position is a letter and a number, from A1 to L16."
-pub const all_off = "No crew is working on this day."
-pub const shifts_ended = "This day’s shifts have ended."
 
 // Which of the style sheet's crew colors a crew has.
 pub fn color_number(crew: Crew) -> Int { (crew.id - 1).floor_mod(crew_colors) + 1 }
