@@ -1,96 +1,137 @@
 # Pothole Crew Runs
 
-A dispatch sheet that puts reported potholes into crews' runs, and checks the asphalt that each truck carries, how long that stays hot, and the hours when lanes may be closed. It's a web page with no server, and saves your work in the browser. It's written in Stet, whose pages are experimental.
+This page helps a city dispatcher put reported potholes into crews' runs. It works out each run's times, and flags a stop where the asphalt would run out or go cold, the road must stay open, or the crew would be back late. It prints the crews' job sheets, and lists the promised dates that the plan will miss. It has no server, and saves your work in the browser.
 
-    stet run --watch    # serves the page, and needs Node 22.15 or later
-    stet test           # runs the tests, some of them in Chromium
-    stet prove          # proves the claims
-    stet release        # writes the site to site/dist
+To start it, run `stet run --watch` and open the address that it prints. That needs Node 22.15 or later.
 
-## Limits
+## Planning a day
 
-- A shift that's under way is timed from its start, from the hold-ups that have been typed in, and from when the planner added its stops.
-- A stop that you place by hand takes no account of the clock, so it can be timed in hours that have gone, and count as planned in time. That goes for dragging, Give to, Put off by a day, and refills, offered ones included.
-- Only the report that a correction moves is checked against its job. Others that are far apart, as on an older saved sheet, stay merged until you split them.
-- A refill offer weighs flags, and not promised dates.
-- Past runs are estimated from today's crews and city, and shown as off by today's weekdays.
-- A run that's over is taken to stay over, so setting the clock back can reopen one on a day off.
-- Plan the week holds the page while it works. With 500 reports and three crews that's 1 to 2 seconds, or up to 13 if every road has lane hours twice a day.
-- The sheet is kept in one browser, with no backup.
+A first visit shows an example city, and **Load the example** under **Setup** brings it back. These steps plan its tomorrow, so they go the same way at any hour.
 
-## Using it
+1. Under **Dispatch**, click the day after Today. The three runs are empty, and nine repairs are waiting.
+2. Click **2 possible duplicates**. Press **Keep both** for the pair on Cedar St, and **Merge** for the pair on Kapok St. The merged hole takes 174 kg once.
+3. Open the menu on the card for Juniper St at 10th Ave, and choose **Give to Chen**. The repair is at 07:08–08:31, and is flagged "Juniper St must stay open 08:00–09:00".
+4. Tick **Wait 1 h 52 min, until 09:00** on that card. The repair moves to 09:00–10:23, and the flag goes.
+5. Give Kapok St at 8th Ave to Chen too. It's at 10:29–11:03, and is flagged "Mix too cold after 11:00".
+6. A dashed row says "Fresh load fits here". Press its **Add** button, and the flag goes.
+7. Press **Fill the runs**. The page says "Slotted in 6 repairs, with 0 still waiting."
+8. Open **Job sheets** to print the runs. Chen's has the crew back at the plant at 12:57. On the day, you tick each repair off here.
+9. Open **Promises**. Kapok St at 8th Ave was due today, so it's listed as "Chen, tomorrow: 1 day late". The others that are missed come from today's runs.
 
-The page opens on an example day with something wrong in each run. To begin on your own, clear it under **Setup**, where the crews, their weekdays, the plant and the lane hours are too.
+To plan your own city, press **Clear all reports** under **Setup**, and enter your crews, plant and lane hours there. Add reports by hand, or import CSV files under **Reports**. Click a pothole anywhere to correct, merge, split or delete its reports. You can also drag cards between runs, or plan seven days at once under **Week**, where each cell opens its day.
 
-1. **Add reports** by hand, or import CSV files under **Reports**. The page points out possible duplicates to merge. Click a pothole anywhere to correct, merge, split or delete its reports.
-2. **Drag repairs into runs** under **Dispatch**, or use a card's menu, or press **Fill the runs**. A stop is flagged if the mix runs out or goes cold, if its road must stay open, or if the crew would be back late. A dashed row shows where a refill fits. If a crew loses time at a repair, type the minutes under **Held up** in its menu. The **Working** switch above a crew's run makes the day that's shown a day off, or a working day.
-3. **Plan the week,** or clear it, under **Week**. Click a cell there to open its day.
-4. **Print the job sheets,** and tick repairs off as they're made.
-5. **Check Promises** for the dates that the plan will miss, and why.
-
-The last 100 edits can be undone, with the button or Ctrl+Z, until you reload or another tab changes the sheet.
+Each change is one step for **Undo** or Ctrl+Z. The last 100 are kept until you reload, or another tab changes the sheet.
 
 ## The rules
 
-- **Merged reports use asphalt once, and keep the earliest promised date.** The largest reported size counts. The job answers to the lane hours of every road that its reports name. If only one was in a run, the job stays there. If both were, it takes a run that isn't over, then a place where the merged job is planned in time, and then the sooner place.
-- **A correction splits a merged report off** if it moves it to a corner that's more than two blocks from every other report in its job. That report waits, the rest of the job stays where it is, ticked off or not, and the page says so. One Undo reverses both changes. A correction that leaves the corner as it was splits nothing off.
-- **A refill resets the cooling clock only for a fresh load,** which replaces what's in the truck. A top-up fills the truck and leaves the clock running, even if the estimate has the truck empty by then. Mix has to be hot until the repair ends.
-- **A repair is flagged if any part of it falls in hours when its road must stay open.** One minute is enough, but ending just as those hours begin is fine. They're the same every day, and may cross midnight. A crew can be told to wait for the lane, while its mix cools.
-- **A crew has to be back by the end of its shift.** A stop is flagged if it couldn't be from there, and that goes for a refill too.
-- **A refill is offered** before the stop where the mix gives out, and never ahead of a repair that's been ticked off. A fresh load before the first stop can save a crew that then waits for a lane. It wastes a truckload, so it's offered only if no later place does as well.
-- **An unmade repair in a run can be held up** by whole minutes from 0 to 240. A new number replaces the old one, 0 removes it, and anything else is refused. The repair takes that much longer, and the stops after it, the return and the flags follow on. The minutes aren't driving. A hold-up changes no repair's asphalt or promised date, no earlier stop's times, and no other run's times. Each change is one step to undo. Older saved sheets have none.
-- **A hold-up belongs to that repair in that run.** It stays when the run is reordered or added to, when a report is corrected, and when the repair is ticked off or unticked. It's dropped when the repair leaves the run, by any route. A merged job has the hold-up of the place that it keeps, and a report that's split off has none.
-- **A hold-up never moves its own repair's start.** The wait for a lane, and the wait that a card offers, leave that repair's hold-up out. If it then runs into its road's hours, it's flagged. A hold-up doesn't count toward whether a repair can be made at all.
-- **A run is over from the minute that its crew's shift ends,** even on its own day, and a night run goes on past midnight. From then on its repairs count only if they're ticked off, and Dispatch and Week both ask about the others.
-- **A crew works on its weekdays,** of which it has at least one. New crews, and those on older saved sheets, work all seven. One date, from today on, can be switched to off or working. That wins over the weekdays, even if they change later. A night shift belongs to the day on which it starts.
-- **Nothing can be added to a run on a day off,** by hand or by the planner, and no unmade repair is ever in one unless it's over. Put off by a day goes to the crew's first later working day whose run isn't over.
-- **When a day becomes a day off,** its run's unmade repairs go back to waiting, and the page says how many. Its refills go, except those ahead of a ticked-off repair. Ticked-off repairs stay, and go back to waiting if they're unticked. A run that's over is left alone, so a repair that's unticked there stays, and the page asks about it. If a longer shift means that such a run is no longer over, it's emptied then.
-- **Filling the runs only adds to them,** and never to a run that's over, on a crew's day off, or on a day that has gone. It leaves a run with no flag or else as it was, and never makes another repair late. It may add a repair that clears another's flag. A flag on a ticked-off repair doesn't count, though the repair still takes its time and mix. Each repair goes where it meets its own date, if it can, and then where it adds the least time.
-- **The planner uses no time that has gone.** When Fill the runs or Slot in adds a repair or a refill to a shift that's under way, the crew sets out for it no sooner than the minute when it was added. Until then it waits where it is, and its mix cools. That wait isn't driving, and doesn't count when places are compared. A stop that it delays says "Not before 11:00" on its card and the job sheet. That time is saved, kept and dropped as a hold-up is, and older saved sheets have none.
-- **Neither of those buttons puts anything ahead of a stop that the crew has set out for,** by the plan, before now. So if such a stop is flagged and isn't ticked off, its run takes no more from them.
-- **Plan the week** covers today and the next six days, and leaves alone any run whose shift has begun. It only adds, flags no stop, and breaks no promise that was planned in time, before it or by its own first round. It takes the waiting repairs in three rounds, each by earliest promise and then lowest report number. Within a day, it chooses as Fill the runs does. It then says how many it planned in time, how many late, and how many still wait.
-  1. Those due within the week. Each goes on the earliest day where it's planned in time, if there is one.
-  2. Those overdue, or left by round 1. Each goes on the earliest day with room.
-  3. Those due after the week, likewise.
-- **Clear the week** sends unmade repairs back to waiting and drops every refill, in the week's runs whose shifts haven't begun. Each of the two buttons, and each change of working days, is one step to undo. None of them loses a report or undoes a finished repair.
-- **A promise will be missed** if its repair ends on a later date, or is flagged, or is due by today and has no run. Any other that has no run is listed as still to plan. An unticked repair in a run that's over counts as having no run.
-- **A repair that can't be made is missed at once,** if it has no run or its run is over. That's one that needs more mix than the largest truck holds, or whose roads' lane hours leave no free stretch as long as the repair. The stretch may cross midnight. With no crews, only lane hours count. Promises and its waiting card give the reason, or both.
-- **A repair that no crew is working in time for is missed at once too,** if it would otherwise be still to plan. That's when no crew whose truck could carry it has a working shift that isn't over and starts on or before its promised date. Promises and its waiting card say so. With no crews, this doesn't apply.
-- **An import skips a row that an earlier import has read, or that the sheet has now.** So a growing file can be imported again, whatever was corrected, deleted or forgotten in between. A row with any changed value is a new row. That memory is saved with the sheet, and undoing an import undoes it. Clear all reports and Load the example empty it. A sheet that was saved without one begins it at its next import. It only grows, and about 35,000 rows fill what a browser will store.
-- **An import names each column that it ignores,** and goes ahead. Such a column's values don't make a row new. A file with the same heading twice is refused, though, even if both columns would be ignored.
-- **Files that are dropped together are imported one by one,** in order, and each is one step to undo. One bad row refuses its whole file, and doesn't stop the others. The page shows each file's name with its own result, until the next import or a reload.
-- **Forgetting finished repairs** drops a past run only once none of its repairs is left to tick off.
+A *job* is one pothole, with all its reports. A *run* is one crew's stops for one day, and a *stop* is a repair or a refill at the plant. A repair is *unmade* until it's ticked off, and is *waiting* while it's in no run.
 
-The estimates are simple. The city is a grid from A1 to L16 with one plant, and each block takes the same time to drive. Trucks are always loaded full. A hole is cut square and filled at 2,400 kg a cubic meter, which takes 12 minutes and one more for each 8 kg.
+### Reports
+
+- **Merged reports use asphalt once, and keep the earliest promised date.** The largest size counts, and so do the lane hours of every road that they name. If only one was in a run, the job stays there. If both were, it prefers a run that isn't over, then a place where it's planned in time, and then the sooner place.
+- **A correction splits a report off** if it moves it to a new corner that's more than two blocks from all the rest of its job. The page says so, and that report waits. The rest of the job stays where it is, ticked off or not.
+- **Files are imported one by one,** in order, and each is its own step to undo. One bad row refuses its whole file, but not the others. Columns that the page doesn't use are named and ignored. Each file's result shows until the next import or a reload.
+- **An import skips a row that's on the sheet, or that an earlier import has read,** even if its report has since been corrected, deleted or forgotten. A changed value makes a row new, unless its column is ignored. This memory is saved and undone with the sheet, and Clear all reports and Load the example empty it.
+- **Forget finished repairs** drops a past run only once none of its repairs is unmade.
+
+### Times and flags
+
+- **The estimates are simple.** The city is a grid from A1 to L16 with one plant, and each block takes the same time to drive. A hole is cut square and filled at 2,400 kg a cubic meter, which takes 12 minutes and one more for each 8 kg. Both figures are rounded up.
+- **There has to be enough mix, and it has to be hot until the repair ends.** Trucks are always loaded full. A fresh load replaces the mix and restarts the cooling clock. A top-up leaves the clock running, even if the truck was empty.
+- **A repair is flagged if even one minute of it falls when its road must stay open.** It may end just as those hours begin. They're the same every day, and may cross midnight. A crew can be told to wait for the lane, while its mix cools.
+- **Any stop is flagged if the crew couldn't be back from it by the end of its shift.**
+- **A refill is offered** before the stop where the mix gives out, and never ahead of a ticked-off repair. One before the first stop wastes a truckload, so it's offered only if no later place does as well.
+
+### Delays
+
+- **An unmade repair in a run can be held up** from its menu, by whole minutes from 0 to 240. A new number replaces the old one, and 0 removes it. The repair ends that much later, and the later stops, the return and the flags follow on. Nothing else changes, not even its own start or wait for the lane, so it's flagged if it runs into its road's hours.
+- **A stop that the planner adds to a shift under way gets a not-before time,** which is the minute when it was added. Until then the crew waits where it is, and its mix cools. If that delays the stop, its card and job sheet say "Not before 11:00".
+- **Both delays last just while their stop stays in that run,** and neither counts as driving. A merged job has those of the place that it keeps, and a report that's split off has none.
+
+### Shifts and days off
+
+- **A crew works on its weekdays,** of which it has at least one, and a new crew has all seven. The **Working** switch above a run overrides them for one date from today on, even if they change later. A night shift belongs to the day on which it starts.
+- **A run is over from the minute that its shift ends.** Dispatch and Week then ask about its unmade repairs.
+- **Nothing can be added to a run on a day off.** Put off by a day goes to the crew's first later working day whose run isn't over.
+- **A run on a day off is emptied, unless it's over.** Its unmade repairs go back to waiting, and the page says how many. Only ticked-off repairs stay, with the refills ahead of them. The same happens when a repair is unticked there, or a longer shift means that the run is no longer over.
+
+### The planner
+
+- **The planner only adds to runs,** whether you press Fill the runs, Slot in or Plan the week. It leaves a run with no flag or else as it was, and never makes another repair late. It may add a repair that clears another's flag. A flag on a ticked-off repair doesn't count, though that repair still takes its time and mix.
+- **It uses no time that has gone.** It adds nothing to a past day or a run that's over, and nothing ahead of a stop that the plan has the crew already setting out for. So if such a stop is flagged, the planner adds no more to that run until it's ticked off.
+- **Within a day, each repair goes where it meets its own date,** if it can, and then where it adds the least time. Waiting for a not-before time isn't counted.
+- **Plan the week** covers the runs of today and the next six days whose shifts haven't begun. First, repairs that are due within the week go on the earliest day where they're in time. Next, those that are overdue or left over go on the earliest day with room, and last, so do those due later. Each round goes by earliest promise, and then by lowest report number. The page says how many are in time, late and still waiting.
+- **Clear the week** sends those same runs' unmade repairs back to waiting, and drops their refills.
+
+### Promises
+
+- **A repair in a run that isn't over is planned in time,** unless it's flagged, or ends after its promised date, or that date has gone. Then its promise is missed.
+- **Any other unmade repair is still to plan,** unless it's due by today, or one of the reasons below applies. Then it's missed at once, and Promises and its waiting card give the reasons.
+  - It needs more mix than the largest truck holds.
+  - Its roads' lane hours leave no free stretch as long as the repair, without any hold-up. The stretch may cross midnight.
+  - No crew that could carry it has a working shift that isn't over and starts by its promised date. This reason is given only if nothing else makes it missed.
+
+  With no crews, only the reason about lane hours applies.
+
+### Saved sheets
+
+- **Older sheets still open.** Their crews work all seven days, they have no delays, and their memory of imports begins with the next one.
+- **A damaged sheet is refused.** That's one where two stops, reports or crews share a number, or a crew has no weekday, or a delay is out of range or on a stop that can't have it.
 
 ## What's proved, and what's only tested
 
-The left column is proved for every input, though the proofs don't rule out a crash or a hang. The rules are in site/src/rules, and the files there that end in `_spec` define the words that the claims use. Three gaps apply to every row:
+The proofs hold for every input, though they don't rule out a crash or a hang. They cover the rules, and not the page. All that the page shows and does is only tested, including whether it gives the rules the right crew, day, time and stop. So are Undo and Load the example, which replace the whole sheet, and "no edit" below leaves them out. Nothing checks that the estimates suit real roads, or that a crew keeps to them.
 
-- **All that the page shows and does is only tested.** That includes passing the right crew, day, time and stop to these rules, splitting the promises into lists, dragging, saving, reloading and printing.
-- **Undo and Load the example are only tested.** They replace the whole sheet, so "no edit" below leaves them out.
-- **Times are the plan's.** Nothing proves that a crew keeps to them, or that it still has time for a stop that's placed by hand. A repair that's dragged in at 14:45 can be timed at 07:18, and count as planned in time.
+| Subject | Proved | Only tested |
+|-|-|-|
+| Reports | No two share a number. No edit loses, repeats or changes a report, except one that it's meant to add, correct or drop. A correction splits a report off exactly as the rule says. Forgetting keeps each unmade repair's whole run, and every run from today on. | Tests cover spotting duplicates. |
+| Merging | The asphalt and the date follow the rule, and other stops keep their places. The job is planned in time if it would be in either place. A planned repair stays in a run, and doesn't move from a run that isn't over to one that is. It moves to a later day only from a run that's over, or to be in time. | Tests check that the sooner place wins a tie. |
+| Imports | Every imported row is remembered, and no edit but Clear all reports forgets one. An import adds no more reports than it has new rows. | Tests cover reading and writing CSV, and check that each new row is added and each row on the sheet is skipped. |
+| Moving stops | A run holds just its own stops, in order. A stop lands where it's put, and the rest keep their order. A ticked-off repair can't leave its run. Removing a crew leaves it no unmade repair, and leaves other crews' runs alone. | Tests cover changing the city, or a refill's kind. |
+| Times and flags | Each hole's kilograms and minutes, each time in a run and each flag are exactly what the rules give. A lane flag names hours that the repair breaks. A wait for the lane is the shortest that will do. A run with no flag ends within its shift. | Tests cover the totals at the top of a run. |
+| Refill offers | There's an offer whenever one refill would give good mix to every unmade repair, up to the first that's short or cold. The offer does that, and is never ahead of ticked-off work. | Tests check the count of stops that it would flag, that no other refill flags fewer, and how ties are settled. |
+| Delays | Only an unmade repair in a run can be given a hold-up. That moves its end by just those minutes, and changes no asphalt, promised date, earlier time or other run. A stop gets a not-before time only as it joins a run. Both last just while it stays there. | Tests cover the minutes that are typed. They check that neither delay is driving, and that only the planner gives a not-before time. |
+| Days off | A switched date overrides the weekdays, and changes no other date. Put off by a day picks the right day. Nothing joins a run on a day off, and no unmade repair is ever in one that isn't over. Just those repairs go back to waiting, and their count is right. Other runs and ticked-off repairs stay as they were. | Tests check which refills stay, and that a repair which is unticked there ends up waiting. |
+| The planner | It adds a repair with at most one refill, and neither goes ahead of ticked-off work or changes the crew's day up to now. It keeps a run's stops in order, and leaves alone other days' runs, and those that are over or on a day off. It leaves no flag on a run that it adds to, except on ticked-off repairs, and makes no other repair late. Those last two hold because each plan is checked on every call, and dropped if it fails. | Tests check that it places a repair as well as could be done by hand, and takes the earliest promise first. They also check its counts, that it fills no past day, and that Plan the week flags no ticked-off repair. |
+| The week | Plan the week changes no run that has begun or is outside the week. A promise that was planned in time, before it or by its first round, still is afterward. Clear the week empties just the runs that the rule names. Neither changes a ticked-off repair. | Tests check the order of the rounds, and the choice of the earliest day. |
+| Promises | Each job is listed once, with the earliest date first, and has exactly the verdict that the rules give. No edit but ticking off marks a repair as made. That marks no other repair, and none in a later day's run. | Tests cover reading the clock and the reasons that are shown. They check that ticking off does mark the repair, and with which date. |
+| Saved sheets | A sheet is checked for damage each time that it's read. | Tests cover saving, reloading and older sheets. |
 
-| Proved | Only tested |
-|-|-|
-| **Sizes.** A hole's kilograms and minutes are those given above, rounded up. | Nothing checks that those figures suit real roads. |
-| **Merging.** A merged job takes just the asphalt of its largest report, and has the earliest of their dates. Other stops keep their places, though their times and flags may change. The job is planned in time if it would be in either of the two places. A planned repair stays in a run, and doesn't move from one that isn't over to one that is. It moves to a later day only from a run that's over, or to a place where it's in time. | Spotting duplicates. That the sooner place wins where the two are otherwise alike. |
-| **Reports.** No two share a number. Correcting or deleting one leaves all the others. A correction splits a report off exactly when it moves it more than two blocks from all the rest of its job. That report is then waiting, and the rest keep their place, and stay ticked off if they were. Forgetting finished repairs keeps every unmade one with its whole run, and every run from today on. Apart from those, and adding or clearing reports, no edit loses, repeats or changes a report. No edit but ticking off marks one as repaired. | |
-| **Imports.** Every row that's imported is remembered, and no edit but Clear all reports forgets one. An import adds at most as many reports as it has new rows, so importing the same rows again adds nothing. | Reading and writing CSV, naming the ignored columns, and giving each file's result. That each new row is added, and that one which the sheet has is skipped. |
-| **Runs.** A run holds just its crew's stops for its day, in order. A repair or a refill lands where it's put, and the rest keep their order. A ticked-off repair can't be moved out of its run. Removing a crew leaves no unmade repair with it, and leaves other crews' runs alone. | Changing the city or a refill's kind. |
-| **Days off.** A switched date wins over the weekdays, and switching one changes no other. Put off by a day takes a stop to its crew's first later working day whose run isn't over. Nothing can be added to a run on a day off. No edit leaves an unmade repair in such a run unless it's over, and that stays true as time passes. When a day becomes a day off, just those repairs go back to waiting, and their count is right. Working days' runs, runs that are over and ticked-off repairs stay as they were. | Which refills stay on a day off. That a repair which is unticked there ends up waiting, and not in another run. That older sheets work all seven days. |
-| **Times.** Each arrival, start and end, and the return to the plant, is exactly what the driving, work, waits, hold-ups, not-before times and loading add up to. A wait for the lane is the shortest after which the repair fits without its hold-up. A stop is flagged as past the shift exactly when the crew couldn't be back from it in time, so a run with no flag ends within its shift. | The totals at the top of a run. |
-| **Hold-ups.** Only an unmade repair in a run can be given one. Setting it changes no repair's asphalt or promised date, no earlier stop's times, and no other run's times. The repair starts just when it would with no hold-up, and ends that much later. Other edits keep a hold-up while its repair stays in that run, and drop it when the repair leaves. | Reading and refusing what's typed. That the minutes aren't counted as driving. That older sheets have none. |
-| **Not-before times.** A stop gets one only as it joins a run. Every edit keeps it while the stop stays in that run, and drops it when the stop leaves. | That only the planner gives one. That the wait isn't counted as driving, or when places are compared. That older sheets have none. |
-| **Mix.** A repair is flagged as short exactly when it and the others since the last refill call for more than a truckload. It's flagged as cold exactly when it ends too long after the last fresh load. | |
-| **Lanes.** A repair has a lane flag exactly when one of its minutes falls while one of its roads must stay open, across midnight too. The flag names hours that it breaks. | |
-| **Refills.** An offer is for the first unmade repair in a run that's short or cold. It adds one refill, never ahead of ticked-off work, after which no unmade repair up to and including that one is short or cold. There's an offer whenever one refill would do that. It may still flag other stops, or make them miss their dates. | The count of stops that it would give a new flag, and that no other refill flags fewer. How ties are settled. |
-| **Fill the runs, and Slot in.** A repair is added with at most one refill, and neither goes ahead of ticked-off work. The crew sets out for neither before now, and each stop that it has set out for keeps its place and its times. A run that's added to keeps its stops in order, has no flag except on ticked-off repairs, and meets every date that it met before. The flags and dates hold because each plan is checked on every call, and dropped if it fails. Other days are left alone, and so is any run that's over or on a day off. | That it finds a place when there is one, and one that meets the repair's date if it can. That it never fills a day that has gone, and takes the earliest promise first. Its count, and its messages. |
-| **The week.** Plan the week adds to runs as safely as Fill the runs does. It changes no run that has begun, is on a day off or is outside the week. Whatever was planned in time, before it or by its first round, still is. Clear the week sends unmade repairs back to waiting and drops the refills, in just the week's runs that haven't begun. Neither changes a ticked-off repair. | That it plans anything, the order of the rounds, and the choice of the earliest day. That a ticked-off repair gains no flag. The counts that both buttons give. |
-| **Promises.** Each job is listed once, with the earliest date first. It's missed, still to plan, planned in time or repaired exactly as the rules above say. None is planned in time in a run whose shift has ended. One that's overdue and not ticked off is always missed. Ticking off closes no other repair, and none in a later day's run. It can close one in today's run before the shift begins. | Reading the date and the time from the clock. The reason that's given for a miss. That ticking off closes the repair, and on which date. |
+## Limits
 
-A saved sheet is checked as it's read, and is refused if two stops, reports or crews share a number, if a crew has no weekday, if a hold-up is out of range or on anything but a repair in a run, or if a not-before time is out of range or on a stop that's in no run.
+**Reports**
+- An import refuses "Street" with a capital, and a file with the same heading twice, even on ignored columns. A note that's just a quotation mark can swallow the next row.
+- A new report that's merged with an unticked past repair is ticked off with it.
+- Only the report that a correction moves is checked against its job. Others that are far apart stay merged until you split them.
 
-## Stet's parts
+**Planning**
+- A repair that has to wait for its lane may be planned only by a second press.
+- A stop that you place by hand ignores the clock, so it can be timed in hours that have gone, and still count as planned in time. That goes for dragging, Give to, Put off by a day and refills.
+- A stop that no refill can save hides the offer for later ones. An offer is timed as if placed by hand, so a card may say that none fits where one made now would. An offer weighs flags, and not promised dates.
+- A repair that outlasts the mix's heat, or whose road is free only outside every shift, stays under Still to plan.
+- Plan the week holds the page while it works. With 500 reports and three crews that's 1 to 2 seconds, or up to 13 if every road has lane hours twice a day.
+
+**Times**
+- A shift that's under way is timed only from its start and its delays.
+- A repair in today's run can be ticked off before the shift begins.
+- A job sheet has the crew leave the plant as its shift starts, even if its first stop says "Not before".
+- Past runs are estimated from today's crews, weekdays and city. Changing a shift can reopen a run that's over. So can setting the clock back, even on a day off.
+- Removing a crew sends its unticked past repairs back to waiting without asking.
+- Times ignore a change of the clocks.
+
+**Saving**
+- The sheet is kept in one browser, with no backup. An unreadable sheet can't be brought back in the page.
+- An open form can overwrite another tab's change.
+- The memory of imports only grows, and about 35,000 rows fill what a browser will store.
+
+## Working on the code
+
+The page is written in Stet, whose pages are experimental.
+
+    stet test       # runs the tests, some of them in Chromium
+    stet prove      # proves the claims
+    stet release    # writes the site to site/dist
+
+The code is in site/src. The rules and their claims are in rules/, where the files that end in `_spec` define the words that the claims use. The screens are in views/. They read the page's state from desk.stet, and change the sheet only through edits.stet. The tests share pages.tests, rules/fixtures.tests and rules/drawn.tests, and readme.tests runs the example above.
 
 The page uses the starter's look, data_table, sortable, zoomable, undo, uploads, icons, dialog, toasts, tabs, menus, tooltips and shortcuts. It leaves out panes, since the page scrolls as a whole and its columns wrap on a phone, and combobox, since a plain select holds the 28 roads. A job sheet is an ordered list and not a data_table, because its order mustn't be changed by sorting.
