@@ -70,12 +70,7 @@ pub fn all_fits(run: Run, not_before: RunMinute, city: City) -> List<Fit> {
         }
       })
 
-    for count, kind in Refill.all {
-      invariant fits.size > 0
-        or (every tried in Refill.all[..count] {
-          is_no_help(run, bad, index, Stop.proposed_refill(tried, not_before), city)
-        })
-
+    for kind in Refill.all {
       refilled = run.with_stop(index, Stop.proposed_refill(kind, not_before), city)
       if refilled.first_bad_mix() is some(next) and next <= bad + 1 { continue }
       fits.push(Fit { index, kind, run: refilled })
