@@ -19,16 +19,22 @@ import ./trucks { Refill }
 // The refill shares the repair's not-before time.
 pub data Plan { index: Size, repair: Stop, refill: (Size, Refill)? = none, run: Run }
 
+// The repair's own visit, which a refill ahead of it puts one place later.
+fn Plan.visit(self) -> read Visit {
+  claim every stops: List<Stop> {
+    if adds_to(self, stops) { result.stop == @repair }
+  }
+
+  @run.visits[if @refill is some((index, _)) and index <= @index { @index + 1 } else { @index }]
+}
+
 // Plans are compared by whether the repair would miss its date, and then by the minutes that it
 // adds. A crew that has been idle until now is no worse a choice for that.
 fn Plan.cost(self, before: Run, day: Date) -> (Bool, Int) {
-  misses = @run.visits.any(visit => visit.stop.id == @repair.id and is_late(visit, day))
-  (misses, @run.busy_minutes() - before.busy_minutes())
+  (is_late(@visit(), day), @run.busy_minutes() - before.busy_minutes())
 }
 
-fn Plan.is_blocked(self) -> Bool {
-  @run.visits.any(visit => visit.stop.id == @repair.id and visit.broken_rule is not none)
-}
+fn Plan.is_blocked(self) -> Bool { @visit().broken_rule is not none }
 
 // Adds this repair to the run where it costs the least, along with a refill or a wait if it needs
 // one. It's none unless the whole run is then free of flags, apart from its ticked-off repairs.
