@@ -5,14 +5,19 @@ import ../edits
 
 pub fn fill_runs() {
   count = edits.fill_day()
-  if count == 0 { return warn_none_added("No run can take a waiting repair and be free of flags.") }
+  if count == 0 {
+    return warn_none_added("No run can take a waiting repair and be free of flags.")
+  }
+
   toasts.show(
     "Slotted in {count.with_noun("repair", "repairs")}, with {desk.waiting.size} still waiting."
   )
 }
 
 pub fn find_slot(id: Int) {
-  if not edits.slot_in(id) { warn_none_added("No run on this day can take it and be free of flags.") }
+  if not edits.slot_in(id) {
+    warn_none_added("No run on this day can take it and be free of flags.")
+  }
 }
 
 // `no_room` is the reason to give if some crew still has time to work.
